@@ -1,0 +1,39 @@
+# Notes
+
+## Open questions for the owner
+- **What is a blank field when there's nothing to report?** The brief has four classes and no fifth. A blank is *current* if the fact hasn't been given yet or has been withdrawn, and *missing* otherwise.
+- **When should a trainee see their marks?** If they're told at once, an old fact hardly gets to linger. So the editor chooses for each drill: at the end, which is the default, or after each summary.
+- **May a trainee take a drill twice?** Not today, since a second run would stand in for saved summaries. An editor can copy the drill.
+- **Who may join?** Anyone who can reach the site and confirm an email address becomes a trainee. One line in share/joining.stet makes it invitation only.
+
+## Rules that must always hold
+
+### Who may see and do what
+- A visitor can only join, sign in or reset a password.
+- A trainee sees the published drills, the bulletins that they have opened, and their own summaries and marks. They never see a draft, or anyone else's work.
+- An editor writes, publishes and closes any drill, and sees every trainee's summaries. Editors know the answers, so they don't take drills.
+- An admin is an editor who also gives out roles.
+
+### Drills
+- Only an editor can write or change a drill.
+- Every bulletin and every on-air summary is labeled as a drill.
+- A drill that anyone has started can't be reworded or deleted, so a mark never changes.
+
+### Taking a drill
+- Bulletins are opened one at a time, in order. The next stays hidden until the summary of this one is saved.
+- A summary is only saved by its own trainee, for the bulletin that they opened last, while the drill is open.
+- Nobody can change or remove a saved summary.
+
+### Marks
+- A summary is judged only against the bulletins that its trainee had opened by then. A lucky guess at a later value is *never reported*.
+- The latest word on each fact prevails. Each field gets exactly one mark:
+
+| Mark | The field |
+|-|-|
+| Current | has the value that stands, or is blank while none does |
+| Outdated | has a value that a bulletin gave, and a later one corrected or withdrew |
+| Missing | is blank while a value stands |
+| Never reported | has a value that no bulletin so far gave for that fact |
+
+## Other rules that a user would notice
+- A value that's corrected and later restored is current again.
