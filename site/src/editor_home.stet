@@ -1,0 +1,50 @@
+// Every drill, as an editor sees them.
+import icons { Icon }
+import ../../src/drill { Status }
+import ../../src/drills { ListedDrill }
+import ./details_forms { NewDrillDialog }
+
+pub view EditorHome() {
+  live listed = Server.drills.list()
+  var is_creating = false
+
+  <header>
+    <hgroup>
+      <h1>"Drills"</h1>
+      <p>"Write the bulletins, and see which corrections get past your trainees."</p>
+    </hgroup>
+    <button class="primary" on.click={@is_creating = true}>
+      <Icon name={icons.plus}/>"New drill"
+    </button>
+  </header>
+  if @is_creating { <NewDrillDialog on.close={@is_creating = false}/> }
+
+  all = @listed else return
+
+  if all.is_empty() {
+    <div class="empty">
+      <Icon name={icons.radio_tower}/>
+      <h2>"No drills yet"</h2>
+      <p>"A drill is a series of invented bulletins that set, correct and withdraw facts."</p>
+    </div>
+  }
+  <ul class="drill-cards">
+    for one in all { <DrillCard listed={one}/> }
+  </ul>
+}
+
+view DrillCard(listed: ListedDrill) {
+  <li class="card drill-card">
+    <h2>{listed.details.title}</h2>
+    <p class="row muted"><StatusBadge status={listed.status}/>"By {listed.author}"</p>
+    <p class="briefing">{listed.details.briefing}</p>
+  </li>
+}
+
+pub view StatusBadge(status: Status) {
+  match status {
+    :draft => <span class="badge warning">"Draft"</span>
+    :open => <span class="badge success">"Open"</span>
+    :closed => <span class="badge">"Closed"</span>
+  }
+}

@@ -1,0 +1,11 @@
+// The first screen, which lists the drills.
+import ../../src/account
+import ./editor_home { EditorHome }
+import ./layout { Shell }
+
+view HomeScreen() at "/" in Shell {
+  live is_editor = await Server.account.is_editor()
+
+  <title>"Drills"</title>
+  if @is_editor { <EditorHome/> } else { <h1>"Your drills"</h1> }
+}
