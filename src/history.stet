@@ -1,0 +1,70 @@
+// Follows one fact through the bulletins. Its history has each bulletin's word on it, in order.
+import ./script { Bulletin, Fact, Given }
+import ./wording { Gist }
+
+// `meaning` is the value's own gist, and `alternatives` are those of its other wordings.
+pub data Report { value: Text, meaning: Gist, alternatives: List<Gist> }
+
+pub type Word = silent | reported(Report) | withdrawn
+
+pub fn of(fact: Fact, bulletins: [Bulletin]) -> List<Word> {
+  bulletins.map(bulletin => word_on(fact, bulletin))
+}
+
+pub fn gist_of(fact: Fact, text: Str) -> Gist {
+  wording.gist(text, "{fact.label.name} {fact.label.unit}")
+}
+
+fn word_on(fact: Fact, bulletin: Bulletin) -> Word {
+  statement =
+    bulletin.content.statements.first_where(it => it.fact_id == fact.id) else return :silent
+  if statement.given is some(given) { :reported(report_of(fact, given)) } else { :withdrawn }
+}
+
+fn report_of(fact: Fact, given: Given) -> Report {
+  gists = given.alternatives.split(';').list().map(text => gist_of(fact, text))
+  Report {
+    value: given.value,
+    meaning: gist_of(fact, given.value),
+    alternatives: gists.filter(gist => not gist.is_empty()),
+  }
+}
+
+// The position of the last bulletin that mentions the fact.
+pub fn latest_word_at(history: [Word]) -> Size? {
+  history.find_last_where(word => word is not :silent)
+}
+
+// The value that stands at the end of this history, if any does.
+pub fn standing(history: [Word]) -> Report? {
+  // The latest word prevails.
+  claim every at in 0..history.size {
+    if is_latest_word(history, at) {
+      if history[at] is :reported(report) { result == report } else { result is none }
+    }
+  }
+
+  claim if history.all(word => word is :silent) { result is none }
+
+  :reported(report) = history[try latest_word_at(history)] else return none
+  report
+}
+
+pub spec fn is_latest_word(history: [Word], at: Int) -> Bool {
+  0 <= at < history.size
+    and history[at] is not :silent
+    and every later in at + 1..history.size { history[later] is :silent }
+}
+
+pub type Change = leaves | sets | repeats | corrects | withdraws | withdraws_nothing
+
+// What the bulletin at this position does to the fact.
+pub fn change_at(history: [Word], at: Size) -> Change {
+  match (standing(history[..at]), history[at]) {
+    (_, :silent) => :leaves
+    (none, :reported(_)) => :sets
+    (some(was), :reported(now)) => if was.meaning == now.meaning { :repeats } else { :corrects }
+    (some(_), :withdrawn) => :withdraws
+    (none, :withdrawn) => :withdraws_nothing
+  }
+}

@@ -1,0 +1,128 @@
+// Classes each field of a summary as current, outdated, missing or never reported.
+import ./history
+import ./history { Word, is_latest_word }
+import ./script { Fact, Script }
+import ./wording { says_nothing }
+
+pub type Verdict = current | outdated | missing | never_reported
+
+// `words` is the fact's history in the bulletins so far, and `answer` is a gist.
+fn verdict(words: [Word], answer: Str) -> Verdict {
+  spec was_given = any word in words {
+    word is :reported(report) and (report.meaning == answer or report.alternatives.has(answer))
+  }
+
+  spec has_value = any at in 0..words.size {
+    is_latest_word(words, at) and words[at] is :reported(_)
+  }
+
+  spec is_latest = any at in 0..words.size {
+    is_latest_word(words, at)
+      and words[at] is :reported(report)
+      and can_mean(words, answer, report.meaning)
+  }
+
+  claim (result is :current)
+    == (is_latest or (says_nothing(answer) and not was_given and not has_value))
+  claim (result is :outdated) == (was_given and not is_latest)
+  claim (result is :missing) == (says_nothing(answer) and not was_given and has_value)
+  claim (result is :never_reported) == (not says_nothing(answer) and not was_given)
+
+  // Nobody is marked down for repeating the latest word, or passed for airing a withdrawn fact.
+  claim every at in 0..words.size {
+    if is_latest_word(words, at) and words[at] is :reported(report) and report.meaning == answer {
+      result is :current
+    }
+  }
+
+  claim every at in 0..words.size {
+    if is_latest_word(words, at) and words[at] is :withdrawn and was_given { result is :outdated }
+  }
+
+  standing = history.standing(words)
+  if standing is some(report) and can_mean(words, answer, report.meaning) { return :current }
+  if words.any(word => meaning_in(word, answer) is not none) { return :outdated }
+  if not says_nothing(answer) { return :never_reported }
+  if standing is none { :current } else { :missing }
+}
+
+// What the answer means, if it's one of this bulletin's wordings.
+fn meaning_in(word: Word, answer: Str) -> Text? {
+  :reported(report) = word else return none
+  if report.meaning == answer or report.alternatives.has(answer) { report.meaning } else { none }
+}
+
+// This looks at every bulletin, so that one which repeats a value needn't list its wordings again.
+fn can_mean(words: [Word], answer: Str, meaning: Str) -> Bool {
+  claim result == any word in words {
+    word is :reported(report)
+      and report.meaning == meaning
+      and (answer == meaning or report.alternatives.has(answer))
+  }
+
+  words.any(word => meaning_in(word, answer) == meaning)
+}
+
+// The bulletin that corrected or withdrew a value.
+pub data Replacement { number: Int, is_withdrawal: Bool }
+
+fn replacement(words: [Word], answer: Str) -> Replacement? {
+  last_given = try words.find_last_where(word => {
+    word is :reported(report) and can_mean(words, answer, report.meaning)
+  })
+
+  at = last_given + 1 + try words[last_given + 1..].find_where(word => word is not :silent)
+  Replacement { number: at + 1, is_withdrawal: words[at] is :withdrawn }
+}
+
+// One field of one summary, with what explains its verdict. Bulletins are numbered from 1.
+pub data Mark {
+  answer: Text,
+  verdict: Verdict,
+  standing: Text?,
+  latest_word_in: Int?,
+  replaced_by: Replacement?,
+}
+
+fn mark(fact: Fact, words: [Word], answer: Str) -> Mark {
+  gist = history.gist_of(fact, answer)
+  Mark {
+    answer,
+    verdict: verdict(words, gist),
+    standing: history.standing(words)?.value,
+    latest_word_in: history.latest_word_at(words).map(at => at + 1),
+    replaced_by: replacement(words, gist),
+  }
+}
+
+// A script's histories, worked out once for any number of summaries.
+pub type Marker { histories: List<(Fact, List<Word>)> }
+
+pub fn Marker.new(script: Script) -> Marker {
+  Marker { histories: script.facts.map(fact => (fact, history.of(fact, script.bulletins))) }
+}
+
+// Marks the summary of bulletin `number`, which has an answer for each fact.
+pub fn Marker.marks(self, number: Size, answers: [Text]) -> List<Mark> {
+  List.filled_by(@histories.size, at => {
+    (fact, words) = @histories[at]
+    mark(fact, words[..number], answers[at])
+  })
+}
+
+// Whatever the bulletins after a summary say, its marks are the same.
+pub proof fn later_bulletins_make_no_difference(
+  a: Script,
+  b: Script,
+  number: Size,
+  answers: [Text],
+) {
+  require identical(a.facts, b.facts) and answers.size == a.facts.size
+  require number <= a.bulletins.size and number <= b.bulletins.size
+  require every at in 0..number { identical(a.bulletins[at], b.bulletins[at]) }
+  claim if Marker(a) returns first and Marker(b) returns second {
+    if first.marks(number, answers) returns marks and second.marks(number, answers) returns others {
+      marks == others
+    }
+  }
+}

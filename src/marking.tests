@@ -1,0 +1,81 @@
+import ./script { magnitudes }
+
+fn marked(values: [Text], number: Size, answer: Text) -> Mark {
+  copy Marker(magnitudes(values)).marks(number, [answer])[0]
+}
+
+fn judged(values: [Text], answer: Text) -> Verdict { marked(values, values.size, answer).verdict }
+
+test "after a correction, each of the four verdicts is possible" {
+  values: List<Text> = ["5.8", "6.1", ""]
+  expect judged(values, "magnitude 6.10") is :current
+  expect judged(values, "5.8") is :outdated
+  expect judged(values, each("", "unknown")) is :missing
+  expect judged(values, "6.2") is :never_reported
+}
+
+test "a fact that's withdrawn, or not yet given, should be left out" {
+  expect judged(["5.8", "x"], each("", "withdrawn")) is :current
+  expect judged(["5.8", "x"], "5.8") is :outdated
+  expect judged([""], "") is :current
+}
+
+test "a summary isn't judged by a later bulletin" {
+  expect marked(["5.8", "6.1"], 1, "5.8").verdict is :current
+  expect marked(["5.8", "6.1"], 1, "6.1").verdict is :never_reported
+}
+
+test "a value that's restored is current again" {
+  expect judged(["5.8", "6.1", "5.8"], "5.8") is :current
+  expect judged(["5.8", "6.1", "5.8"], "6.1") is :outdated
+}
+
+test "an alternative is as good as its value, even once that's repeated without it" {
+  expect judged(["strong=big; large", "strong"], "Large") is :current
+  expect judged(["strong=big; large", "major"], "big") is :outdated
+  expect judged(["strong=big;"], "") is :missing
+}
+
+test "a bulletin may give unknown as a value" {
+  expect judged(["unknown"], "Unknown") is :current
+  expect judged(["unknown", "6.1"], "Unknown") is :outdated
+}
+
+test "a mark says which bulletin replaced the answer, and what stands now" {
+  expect marked(["5.8", "5.8", "", "6.1", "6.3", ""], 6, "5.8") == Mark {
+    answer: "5.8",
+    verdict: :outdated,
+    standing: "6.3",
+    latest_word_in: 5,
+    replaced_by: Replacement { number: 4, is_withdrawal: false },
+  }
+
+  expect marked(["5.8", "x"], 2, "5.8").replaced_by
+    == Replacement { number: 2, is_withdrawal: true }
+}
+
+type Choice = Int where 0 <= it <= 4
+
+test "agrees with someone who crosses values off a notepad" (choices: List<Choice>, guess: Choice) {
+  options: List<Text> = ["", "x", "5.8", "6.1", "6.3"]
+  (values, answer) = (choices.map(choice => copy options[choice]), options[guess])
+  marker = Marker(magnitudes(values))
+  var on_pad = "", crossed_off = List<Text>()
+  for at, value in values {
+    if value != "" {
+      crossed_off.push(on_pad)
+      on_pad = if value == "x" { "" } else { value }
+    }
+
+    expected: Verdict = match answer {
+      _ if answer == on_pad => :current
+      "" => :missing
+      _ if crossed_off.has(answer) => :outdated
+      else => :never_reported
+    }
+
+    found = copy marker.marks(at + 1, [answer])[0]
+    expect found.verdict == expected and (found.standing else "") == on_pad
+    expect (found.replaced_by is not none) == (expected is :outdated)
+  }
+}

@@ -1,0 +1,41 @@
+// A drill's script: the facts that each summary asks for, and the bulletins that report them.
+import time
+
+pub const max_facts = 8  // A summary is meant to be short.
+pub const max_bulletins = 30
+
+pub type FactName = Text
+  where not it.is_blank() and it.char_count() <= 40, "Name the fact in up to 40 characters."
+
+pub type Unit = Text where it.char_count() <= 15, "Keep the unit to 15 characters."
+
+pub data Label { name: FactName, unit: Unit = "" }
+
+pub data Fact { key id: Text, label: Label }
+
+pub type Value = Text
+  where not it.is_blank() and it.char_count() <= 80, "Enter a value of up to 80 characters."
+
+// Other wordings of a value, with semicolons between them.
+pub type Alternatives = Text where it.char_count() <= 200, "Keep these to 200 characters."
+
+pub data Given { value: Value, alternatives: Alternatives = "" }
+
+// What a bulletin says about one fact. If it gives no value, it withdraws the fact. Whether a value
+// sets the fact or corrects it follows from the bulletins before.
+pub data Statement { key fact_id: Text, given: Given? }
+
+pub type Source = Text
+  where not it.is_blank() and it.char_count() <= 60, "Name the source in up to 60 characters."
+
+pub type Body = Text
+  where not it.is_blank() and it.char_count() <= 1_500, "Write the bulletin in up to 1,500 characters."
+
+// The part of a bulletin that trainees read.
+pub data Wire { source: Source, time: time.TimeOfDay?, body: Body }
+
+pub data Content { wire: Wire, statements: List<Statement> }
+
+pub data Bulletin { key id: Text, content: Content }
+
+pub data Script { facts: List<Fact> = [], bulletins: List<Bulletin> = [] }
