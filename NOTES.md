@@ -40,3 +40,4 @@
 - An answer matches a value whatever its case, spacing and punctuation, the order of a list, or the spelling of a number ("6.10", "6,1", "twelve", "none"). It may repeat the fact's name or unit. Accents and signs count, and a misspelling is *never reported*.
 - "Unknown", "not known", "unconfirmed", "not confirmed", "withdrawn", "TBC", "N/A" and a dash count as a blank, unless a bulletin gave that very value.
 - An editor can list other wordings for a value. They count from that bulletin on, even if a later one repeats the value without them.
+- A drill has up to 8 facts, each with a name of its own, and up to 30 bulletins. Removing a fact removes what the bulletins state about it, and leaves their text alone.

@@ -59,7 +59,7 @@ pub spec fn is_latest_word(history: [Word], at: Int) -> Bool {
 pub type Change = leaves | sets | repeats | corrects | withdraws | withdraws_nothing
 
 // What the bulletin at this position does to the fact.
-pub fn change_at(history: [Word], at: Size) -> Change {
+fn change_at(history: [Word], at: Size) -> Change {
   match (standing(history[..at]), history[at]) {
     (_, :silent) => :leaves
     (none, :reported(_)) => :sets
@@ -67,4 +67,16 @@ pub fn change_at(history: [Word], at: Size) -> Change {
     (some(_), :withdrawn) => :withdraws
     (none, :withdrawn) => :withdraws_nothing
   }
+}
+
+// What one bulletin does to one fact, and the value that stands before and after it.
+pub data Step { change: Change, before: Text?, after: Text? }
+
+pub fn steps(fact: Fact, bulletins: [Bulletin]) -> List<Step> {
+  history = of(fact, bulletins)
+  List.filled_by(history.size, at => Step {
+    change: change_at(history, at),
+    before: standing(history[..at])?.value,
+    after: standing(history[..at + 1])?.value,
+  })
 }

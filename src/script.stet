@@ -29,7 +29,8 @@ pub type Source = Text
   where not it.is_blank() and it.char_count() <= 60, "Name the source in up to 60 characters."
 
 pub type Body = Text
-  where not it.is_blank() and it.char_count() <= 1_500, "Write the bulletin in up to 1,500 characters."
+  where not it.is_blank() and it.char_count() <= 1_500,
+    "Write the bulletin in up to 1,500 characters."
 
 // The part of a bulletin that trainees read.
 pub data Wire { source: Source, time: time.TimeOfDay?, body: Body }

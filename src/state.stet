@@ -1,10 +1,12 @@
 // What the server saves, and the rules that it follows. Rows are held in memory, and each change is
 // synced to a log on disk before the reply is sent.
 import server/members
+import server/private_rows { Private }
 import server/saved_state
 import server/store
 import ./drill { Drill }
 import ./roles { Role }
+import ./script { Script }
 
 // A form shows the message that follows each `where`.
 pub type UserName = Text
@@ -14,6 +16,9 @@ pub type State {
   // By user id. Show these to others, and not email addresses.
   pub names: store.Table<Text, UserName> = store.Table(),
   pub drills: store.Table<Text, Drill> = store.Table(),  // by id
+
+  // By drill id, which is also the row's owner. Only access.stet can look inside one.
+  pub scripts: store.Table<Text, Private<Script>> = store.Table(),
 }
 
 pub State is store.Tables
@@ -39,14 +44,27 @@ pub State is saved_state.Stored {
   // This runs after every change, whichever mutation, job or sign-up made it. If a rule is broken,
   // nothing is saved. Each `proved require` has `stet prove` show that no mutation breaks its rule.
   fn rules(before: State, after: State, edit tx: saved_state.Tx) {
-    State { names, drills } = after
+    State { names, drills, scripts } = after
     is_editor = tx.role >= Role.editor.rank()
 
     only_own_name = names.all_changes(before.names, (member_id, _, _) => member_id == tx.user_id)
     tx.guard_rule("only an editor can set someone else's name", only_own_name or is_editor)
 
     no_drill_changed = drills.all_changes(before.drills, (_, _, _) => false)
+      and scripts.all_changes(before.scripts, (_, _, _) => false)
     kept_editors = tx.keeps_rule("only an editor can change a drill", is_editor or no_drill_changed)
     proved require kept_editors
+
+    only_drafts = scripts.all_changes(before.scripts, (id, _, _) => before.is_unpublished(id))
+      and drills.all_changes(before.drills, (id, was, now) => {
+        before.is_unpublished(id) or now?.details == was?.details
+      })
+
+    kept_wording = tx.keeps_rule("only a draft can be reworded or deleted", only_drafts)
+    proved require kept_wording
   }
+}
+
+fn State.is_unpublished(self, drill_id: Str) -> Bool {
+  @drills.get(drill_id)?.status is none | some(:draft)
 }

@@ -2,14 +2,20 @@
 // would notice if a rule were weakened or removed.
 import ./drill { Status }
 import ./drills { titled }
+import ./script { magnitudes }
 
 fn drill_that_is(status: Status) -> Drill {
   Drill { details: titled("Quake"), author_id: "eve", status }
 }
 
+// Each drill's id is the name of its status.
 fn sample_state() -> State {
   var sample = State {}
-  sample.drills.insert("draft", drill_that_is(:draft))
+  for status in Status.all {
+    sample.drills.insert(status.name, drill_that_is(status))
+    sample.scripts.insert(status.name, Private(status.name, magnitudes(["5.8", "6.1", "x"])))
+  }
+
   sample
 }
 
@@ -32,5 +38,15 @@ test "only an editor can change a drill" {
   who = each("eve", "ann")
   expect is_allowed(who, db => db.drills.put("new", drill_that_is(:draft))) == (who == "eve")
   expect is_allowed(who, db => db.drills.put("draft", drill_that_is(:open))) == (who == "eve")
+  expect is_allowed(who, db => db.scripts.remove("draft")) == (who == "eve")
   expect is_allowed(who, db => db.drills.remove("draft")) == (who == "eve")
+}
+
+test "only a draft can be reworded or deleted" {
+  status = each(Status.draft, Status.open, Status.closed)
+  (id, is_draft) = (status.name, status is :draft)
+  renamed = Drill { ..drill_that_is(status), details: titled("Other") }
+  expect is_allowed("eve", db => db.scripts.put(id, Private(id, Script {}))) == is_draft
+  expect is_allowed("eve", db => db.drills.put(id, renamed)) == is_draft
+  expect is_allowed("eve", db => db.drills.remove(id)) == is_draft
 }
