@@ -41,3 +41,4 @@
 - "Unknown", "not known", "unconfirmed", "not confirmed", "withdrawn", "TBC", "N/A" and a dash count as a blank, unless a bulletin gave that very value.
 - An editor can list other wordings for a value. They count from that bulletin on, even if a later one repeats the value without them.
 - A drill has up to 8 facts, each with a name of its own, and up to 30 bulletins. Removing a fact removes what the bulletins state about it, and leaves their text alone.
+- A drill can't be published without a bulletin that sets a fact, or if one withdraws a fact that has no value or gives only punctuation as a value. A bulletin may change no fact at all.

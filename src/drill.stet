@@ -14,3 +14,5 @@ pub type Status = draft | open | closed
 
 // `revision` goes up with every change, so that nobody publishes or deletes what they haven't seen.
 pub data Drill { details: Details, author_id: Text, status: Status = :draft, revision: Int = 1 }
+
+pub data Version { key id: Text, revision: Int }

@@ -1,10 +1,11 @@
 // What editors do to a drill as a whole.
-import calls { Edit }
+import calls { Edit, Seen }
 import server/backend { Staff, Tx }
 import server/private_rows { Private }
 import ./access
 import ./account
-import ./drill { Details, Drill, Status }
+import ./drill { Details, Drill, Status, Title, Version }
+import ./proofreading
 import ./script { Script }
 import ./state { State }
 
@@ -21,9 +22,27 @@ export query list(editor: Staff, db: State) -> List<ListedDrill> {
 
 // Returns the new draft's id.
 export mutation create(editor: Staff, edit db: State, edit tx: Tx, details: Details) -> Text {
+  add_draft(edit db, edit tx, editor, details, Script {})
+}
+
+// Returns the id of a new draft that has the same script.
+export mutation duplicate(editor: Staff, edit db: State, edit tx: Tx, id: Text) -> Text {
+  details = access.any_drill(db, editor, id).details
+  title = Title.of("{details.title} (copy)") else details.title
+  written = access.whole_script(db, editor, id)
+  add_draft(edit db, edit tx, editor, Details { ..details, title }, written)
+}
+
+fn add_draft(
+  edit db: State,
+  edit tx: Tx,
+  editor: Staff,
+  details: Details,
+  written: Script,
+) -> Text {
   id = tx.new_id()
   db.drills.insert(id, Drill { details, author_id: editor.id })
-  db.scripts.insert(id, Private(id, Script {}))
+  db.scripts.insert(id, Private(id, written))
   id
 }
 
@@ -37,4 +56,25 @@ export mutation describe(
   details = change.over(saved.details)
   db.drills.put(id, Drill { ..saved, details, revision: saved.revision + 1 })
   details
+}
+
+// Publishes, closes or reopens a drill, or makes it a draft again.
+export mutation set_status(editor: Staff, edit db: State, seen: Seen<Version>, status: Status) {
+  id = seen.value.id
+  saved = access.any_drill(db, editor, id)
+  seen.check_unchanged(Version { id, revision: saved.revision })
+  if status is not :draft { check_is_sound(access.whole_script(db, editor, id)) }
+  db.drills.put(id, Drill { ..saved, status, revision: saved.revision + 1 })
+}
+
+fn check_is_sound(written: Script) {
+  problem = proofreading.remarks(written).first_where(it => it.weight is :problem) else return
+  fail calls.invalid("This drill isn't ready. {problem.text}")
+}
+
+export mutation delete(editor: Staff, edit db: State, seen: Seen<Version>) {
+  id = seen.value.id
+  seen.check_unchanged(Version { id, revision: access.draft(db, editor, id).revision })
+  db.drills.remove(id)
+  db.scripts.remove(id)
 }

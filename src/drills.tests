@@ -1,11 +1,37 @@
 import test_tabs { css }
-import server/scenarios { anonymous }
+import server/scenarios { TestClient, anonymous }
 import ./account { joined, signed_in }
-import ./drill { Feedback, Title }
+import ./drill { Feedback }
 import ./main { play }
+import ./script { Statement, magnitudes, saying }
+import ./writing
+import ./writing { manuscript }
 
 pub fn titled(title: Title, feedback: Feedback = :at_the_end) -> Details {
   Details { title, briefing: "", feedback }
+}
+
+// Writes a draft with the script that `magnitudes` makes, and returns its id.
+pub fn drafted(editor: TestClient, values: [Text], feedback: Feedback = :at_the_end) -> Text {
+  written = magnitudes(values)
+  id = editor.send(Server.drills.create(titled("Quake", feedback)))
+  fact_id = editor.send(Server.writing.add_fact(id, written.facts[0].label))
+  for bulletin in written.bulletins {
+    statements = bulletin.content.statements.map(it => Statement { ..it, fact_id })
+    _ = editor.send(Server.writing.add_bulletin(id, saying(bulletin.content.wire.body, statements)))
+  }
+
+  id
+}
+
+pub fn published(editor: TestClient, values: [Text], feedback: Feedback = :at_the_end) -> Text {
+  id = drafted(editor, values, feedback)
+  change_status(editor, id, :open)
+  id
+}
+
+pub fn change_status(editor: TestClient, id: Str, status: Status) {
+  editor.send(Server.drills.set_status(Seen.of(manuscript(editor, id).version), status))
 }
 
 test "an editor's drills are listed, newest first" with scenarios, test_tabs {
@@ -28,5 +54,53 @@ test "neither a trainee nor a visitor can create a drill" with scenarios {
     creating = Server.drills.create(titled("Mine"))
     expect joined("ann").send(creating) fails e and e.kind is :forbidden
     expect anonymous().send(creating) fails e and e.kind is :signed_out
+  })
+}
+
+test "a problem stops a drill from being published, but advice doesn't" with scenarios {
+  play(() => {
+    eve = signed_in("admin")
+    expect change_status(eve, drafted(eve, ["x", "5.8"]), :open) fails e
+      and e.message.contains("Bulletin 1 withdraws Magnitude")
+    expect manuscript(eve, published(eve, ["5.8"])).status is :open
+  })
+}
+
+test "nobody publishes or deletes a draft that has changed since they saw it" with scenarios {
+  play(() => {
+    eve = signed_in("admin")
+    id = drafted(eve, ["5.8"])
+    seen = Seen.of(manuscript(eve, id).version)
+    _ = eve.send(Server.writing.add_bulletin(id, saying("Half written", [])))
+    expect eve.send(Server.drills.set_status(seen, :open)) fails e and e.code == "changed_elsewhere"
+    expect eve.send(Server.drills.delete(seen)) fails e and e.code == "changed_elsewhere"
+  })
+}
+
+test "a published drill can't be changed or deleted, but its copy can" with scenarios {
+  play(() => {
+    eve = signed_in("admin")
+    id = published(eve, ["5.8", "6.1"])
+    was = manuscript(eve, id)
+    (fact, bulletin, other) = (was.facts[0], was.bulletins[0], saying("Other", []))
+    replies = [
+      eve.post_call(Server.drills.describe(id, Edit.of(was.details, titled("Other")))),
+      eve.post_call(Server.drills.delete(Seen.of(was.version))),
+      eve.post_call(Server.writing.add_fact(id, fact.label)),
+      eve.post_call(Server.writing.update_fact(id, fact.id, Edit.of(fact.label, fact.label))),
+      eve.post_call(Server.writing.remove_fact(id, Seen.of(fact))),
+      eve.post_call(Server.writing.add_bulletin(id, other)),
+      eve.post_call(
+        Server.writing.update_bulletin(id, bulletin.id, Edit.of(bulletin.content, other))
+      ),
+      eve.post_call(Server.writing.move_bulletin(id, bulletin.id, none)),
+      eve.post_call(Server.writing.remove_bulletin(id, Seen.of(bulletin))),
+    ]
+    expect replies.all(reply => reply.contains("This drill has been published"))
+
+    new = manuscript(eve, eve.send(Server.drills.duplicate(id)))
+    expect new.details.title == "Quake (copy)" and new.bulletins == was.bulletins
+    eve.send(Server.drills.delete(Seen.of(new.version)))
+    expect manuscript(eve, id) == was and eve.send(Server.drills.list()).size == 1
   })
 }

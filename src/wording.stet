@@ -22,6 +22,12 @@ const ways_to_say_nothing: List<Text> = [
 
 pub fn says_nothing(answer: Str) -> Bool { ways_to_say_nothing.has(answer) }
 
+// Whether a longer text has every word of a gist.
+pub fn mentions(text: Str, wanted: Str) -> Bool {
+  words = tokens(text)
+  tokens(wanted).all(word => word == "and" or words.has(word))
+}
+
 // "Quayside and Old Town" lists the same places as "Old Town, Quayside".
 fn in_any_order(words: [Text]) -> Text {
   var items: List<List<Text>> = [[]]

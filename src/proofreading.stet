@@ -1,0 +1,48 @@
+// Finds the mistakes in a draft, since it can't be mended once a trainee has started it.
+import ./history
+import ./script { Fact, Script }
+import ./wording
+
+// A problem stops a drill from being published. Advice may be ignored.
+pub type Weight = problem | advice
+
+pub data Remark { weight: Weight, text: Text }
+
+pub fn remarks(written: Script) -> List<Remark> {
+  if written.facts.is_empty() { return [problem("Add a fact for trainees to report.")] }
+  if written.bulletins.all(bulletin => bulletin.content.statements.is_empty()) {
+    return [problem("Add a bulletin that sets a fact.")]
+  }
+
+  var found = written.facts.flat_map(fact => remarks_on(fact, written))
+  steps = written.facts.flat_map(fact => history.steps(fact, written.bulletins))
+  if not steps.any(step => step.change is :corrects | :withdraws) {
+    found.push(advice("No fact is corrected or withdrawn, so nothing can become outdated."))
+  }
+
+  found
+}
+
+fn remarks_on(fact: Fact, written: Script) -> List<Remark> {
+  steps = history.steps(fact, written.bulletins)
+  var found = List<Remark>()
+  for at, word in history.of(fact, written.bulletins) {
+    (bulletin, name) = ("Bulletin {at + 1}", fact.label.name)
+    if steps[at].change is :withdraws_nothing {
+      found.push(problem("{bulletin} withdraws {name}, which has no value at that point."))
+    }
+
+    :reported(report) = word else continue
+    body = written.bulletins[at].content.wire.body
+    if report.meaning.is_empty() {
+      found.push(problem("{bulletin} gives {name} as “{report.value}”, which reads as a blank."))
+    } else if not (report.alternatives + [report.meaning]).any(it => wording.mentions(body, it)) {
+      found.push(advice("{bulletin} gives {name} as “{report.value}”, but its text doesn't."))
+    }
+  }
+
+  found
+}
+
+fn problem(text: Str) -> Remark { Remark { weight: :problem, text } }
+fn advice(text: Str) -> Remark { Remark { weight: :advice, text } }
