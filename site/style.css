@@ -29,3 +29,18 @@ fieldset[name=code] { display: contents }
 .drill-cards { display: grid; grid-template-columns: repeat(auto-fill, minmax(min(20rem, 100%), 1fr)); gap: 1rem; padding: 0; list-style: none }
 .drill-card { display: flex; flex-direction: column; gap: .6rem; margin: 0 }
 .drill-card .briefing { flex: 1 }
+.drill-card h2 a { color: inherit; text-decoration: none }
+.drill-card h2 a:hover { text-decoration: underline }
+.briefing { white-space: pre-line }
+
+.statements { display: grid; gap: .35rem; margin: 0; padding: 0; list-style: none }
+.statements li { margin: 0 }
+.revision del { color: var(--muted-foreground); background: none }
+
+/* One fact at one bulletin, in a FactGrid. */
+.fact-grid td:has(.square) { padding: 2px }
+.square { display: grid; align-content: center; min-width: 6.5rem; min-height: 3.1rem; padding: .3rem .6rem; border-radius: 4px; background: var(--soft, var(--muted)); line-height: 1.3; white-space: normal; overflow-wrap: anywhere }
+.square small { color: var(--tone, var(--muted-foreground)); font-size: .75rem; font-weight: 600 }
+.sets { --tone: var(--primary-text); --soft: var(--selected) }
+.corrects { --tone: var(--warning); --soft: var(--warning-soft) }
+.withdraws, .withdraws_nothing { --tone: var(--destructive); --soft: var(--destructive-soft) }

@@ -6,6 +6,7 @@ import ./access
 import ./account
 import ./drill { Details, Drill, Status, Title, Version }
 import ./proofreading
+import ./sample
 import ./script { Script }
 import ./state { State }
 
@@ -23,6 +24,10 @@ export query list(editor: Staff, db: State) -> List<ListedDrill> {
 // Returns the new draft's id.
 export mutation create(editor: Staff, edit db: State, edit tx: Tx, details: Details) -> Text {
   add_draft(edit db, edit tx, editor, details, Script {})
+}
+
+export mutation add_sample(editor: Staff, edit db: State, edit tx: Tx) -> Text {
+  add_draft(edit db, edit tx, editor, sample.details(), sample.written())
 }
 
 // Returns the id of a new draft that has the same script.

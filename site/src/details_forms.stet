@@ -1,5 +1,6 @@
 // The forms for a drill's title, briefing and feedback.
 import editing { Draft }
+import router
 import widgets/dialog
 import ../../src/drill { Details }
 import ../../src/drills
@@ -13,9 +14,9 @@ pub view NewDrillDialog(on.close) {
       edits={edit @draft}
       key="new"
       on.submit={
-        _ = await Server.drills.create(form)
+        id = await Server.drills.create(form)
         form.reset()
-        on.close()
+        router.push("/drills/{id}/script")
       }
     >
       <h2>"Create a drill"</h2>

@@ -1,5 +1,6 @@
 // Every drill, as an editor sees them.
 import icons { Icon }
+import router
 import ../../src/drill { Status }
 import ../../src/drills { ListedDrill }
 import ./details_forms { NewDrillDialog }
@@ -13,6 +14,14 @@ pub view EditorHome() {
       <h1>"Drills"</h1>
       <p>"Write the bulletins, and see which corrections get past your trainees."</p>
     </hgroup>
+    <button
+      on.click={
+        id = await Server.drills.add_sample()
+        router.push("/drills/{id}/script")
+      }
+    >
+      "Add the sample drill"
+    </button>
     <button class="primary" on.click={@is_creating = true}>
       <Icon name={icons.plus}/>"New drill"
     </button>
@@ -35,7 +44,7 @@ pub view EditorHome() {
 
 view DrillCard(listed: ListedDrill) {
   <li class="card drill-card">
-    <h2>{listed.details.title}</h2>
+    <h2><a href="/drills/{listed.id}/script">{listed.details.title}</a></h2>
     <p class="row muted"><StatusBadge status={listed.status}/>"By {listed.author}"</p>
     <p class="briefing">{listed.details.briefing}</p>
   </li>

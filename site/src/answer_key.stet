@@ -1,0 +1,75 @@
+// Shows an editor what each bulletin does to the facts.
+import ../../src/history { Step }
+import ../../src/manuscripts { Manuscript }
+import ../../src/script { Label }
+import ./fact_grid { FactGrid }
+import ./wires { with_unit }
+
+pub view AnswerKey(manuscript: Manuscript) {
+  <section>
+    <hgroup>
+      <h2>"Answer key"</h2>
+      <p>"What a perfect summary says after each bulletin. Trainees don't see this."</p>
+    </hgroup>
+    <FactGrid
+      label="Answer key"
+      facts={manuscript.facts}
+      bulletin_count={manuscript.bulletins.size}
+    >
+      view square(fact, bulletin) {
+        <KeySquare
+          step={manuscript.steps[fact][bulletin]}
+          unit={manuscript.facts[fact].label.unit}
+        />
+      }
+    </FactGrid>
+  </section>
+}
+
+view KeySquare(step: Step, unit: Str) {
+  <div class="square {step.change.name}">
+    <span>{with_unit(step.after else "—", unit)}</span>
+    match step.change {
+      :sets => <small>"Set"</small>
+      :repeats => <small>"Repeated"</small>
+      :corrects => <small>"Corrected"</small>
+      :withdraws | :withdraws_nothing => <small>"Withdrawn"</small>
+      :leaves => {}
+    }
+  </div>
+}
+
+// What the bulletin at this position states.
+pub view Statements(manuscript: Manuscript, position: Int) {
+  <ul class="statements">
+    for at, fact in manuscript.facts {
+      step = manuscript.steps[at].get(position) else continue
+      if step.change is not :leaves { <StatementLine label={fact.label} step={step}/> }
+    }
+  </ul>
+}
+
+view StatementLine(label: Label, step: Step) {
+  <li>
+    match step.change {
+      :sets => <span class="badge primary">"Sets"</span>
+      :corrects => <span class="badge warning">"Corrects"</span>
+      :withdraws | :withdraws_nothing => <span class="badge danger">"Withdraws"</span>
+      :repeats | :leaves => <span class="badge">"Repeats"</span>
+    }
+    " {label.name}: "
+    <Revision
+      before={if step.change is not :repeats { step.before } else { none }}
+      after={step.after}
+      unit={label.unit}
+    />
+  </li>
+}
+
+pub view Revision(before: Text?, after: Text?, unit: Str) {
+  <span class="revision">
+    if before is some(value) { <del>{with_unit(value, unit)}</del> }
+    if before is not none and after is not none { " → " }
+    if after is some(value) { <strong>{with_unit(value, unit)}</strong> }
+  </span>
+}

@@ -1,0 +1,25 @@
+// How a bulletin is drawn. Every screen uses this, so none shows one without its drill label.
+import ../../src/script { Wire }
+
+pub view DrillTape() { <p class="tape"><span>"Drill · not a real event"</span></p> }
+
+pub view WireCard(number: Int, wire: Wire, children: view()) {
+  <article class="wire" aria-label="Wire {number}">
+    <DrillTape/>
+    <header>
+      <h3>"Bulletin {number}"</h3>
+      <span class="source">{wire.source}</span>
+      if wire.time is some(clock) {
+        <span class="clock">"{Int(clock.hour).zero_pad(2)}:{Int(clock.minute).zero_pad(2)}"</span>
+      }
+    </header>
+    <p class="copy">{wire.body}</p>
+    children()
+  </article>
+}
+
+// Only a bare number needs its unit, since "10 km" or "shallow" reads well as it is.
+pub fn with_unit(value: Str, unit: Str) -> Text {
+  ends_in_digit = value.trim().bytes.last() is some(byte) and byte.is_digit()
+  if ends_in_digit and not unit.is_blank() { "{value} {unit}" } else { value }
+}
