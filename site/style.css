@@ -4,6 +4,7 @@
 
 :root {
   --radius: 6px;
+  --font-size: 15px;
   --font-heading: Charter, "Iowan Old Style", Georgia, "Liberation Serif", serif;
   --font-wire: ui-monospace, Menlo, Consolas, "Liberation Mono", monospace;
 

@@ -12,9 +12,9 @@ test "the script says what each bulletin does, and the answer key follows the la
     eve = signed_in("admin")
     tab = eve.open_tab("/drills/{drafted(eve, ["", "5.8", "6.1", "", "6.1", "x"])}/script")
     expect tab.texts(css(".statements li")) == [
-      "Sets Magnitude: 5.8",
+      "Changes no fact", "Sets Magnitude: 5.8",
       "Corrects Magnitude: 5.8 → 6.1",
-      "Repeats Magnitude: 6.1",
+      "Changes no fact", "Repeats Magnitude: 6.1",
       "Withdraws Magnitude: 6.1",
     ]
     expect tab.texts(css(".square span")) == ["—", "5.8", "6.1", "6.1", "6.1", "—"]
@@ -35,6 +35,68 @@ test "an editor loads the sample, publishes and closes it, and deletes a copy" {
     expect tab.texts(css("h1")) == ["Morning quake off Port Averil (copy)"]
     click_each(tab, ["More", "Delete draft", "Delete it"])
     expect tab.address() == "/" and tab.texts(css(".drill-card .badge")) == ["Open"]
+  })
+}
+
+test "an editor writes a drill from nothing" {
+  play(() => {
+    tab = signed_in("admin").open_tab("/")
+    tab.click("New drill")
+    tab.type("Title", "Night quake")
+    tab.click("Create draft")
+    expect tab.is_visible("Add a fact for trainees to report.")
+    tab.type("New fact", "Depth")
+    tab.type("New fact's unit", "km")
+    tab.click("Add fact")
+
+    for depth in ["10", "18", ""] {
+      click_each(tab, ["Add bulletin", "Mention Depth"])
+      tab.type("Source", "Survey")
+      tab.type("Text", "The depth: {depth}")
+      expect tab.is_visible("Stands at 10 km") == (depth == "18")
+      if depth == "" { tab.click("Withdraw Depth") } else { tab.type("Value of Depth", depth) }
+      tab.click("Save bulletin")
+    }
+
+    expect tab.texts(css(".statements li"))
+      == ["Sets Depth: 10 km", "Corrects Depth: 10 km → 18 km", "Withdraws Depth: 18 km"]
+    expect tab.is_visible("This drill is ready to publish.")
+  })
+}
+
+test "an editor reworks a draft, and is told what no longer fits" {
+  play(() => {
+    eve = signed_in("admin")
+    tab = eve.open_tab("/drills/{drafted(eve, ["5.8", "x", "x"])}/script")
+    tab.click("Edit details")
+    tab.type("Title", "Second try")
+    click_each(tab, ["Save details", "Edit Magnitude"])
+    tab.type("Name", "Size")
+    click_each(tab, ["Save fact", "Edit bulletin 3", "Withdraw Size"])
+    tab.type("Value of Size", "6.3")
+    tab.type("Time", "07:05")
+    click_each(tab, ["Save bulletin", "Remove bulletin 1", "Remove it"])
+
+    expect tab.texts(css("h1")) == ["Second try"] and tab.is_visible("07:05")
+    expect tab.texts(css(".alert")) == [
+      "Bulletin 1 withdraws Size, which has no value at that point.",
+      "Bulletin 2 gives Size as “6.3”, but its text doesn't.",
+      "No fact is corrected or withdrawn, so nothing can become outdated.",
+    ]
+    click_each(tab, ["Remove Size", "Remove it"])
+    expect tab.texts(css(".statements li")) == ["Changes no fact", "Changes no fact"]
+  })
+}
+
+test "moving a bulletin changes which value corrects which" {
+  play(() => {
+    eve = signed_in("admin")
+    tab = eve.open_tab("/drills/{drafted(eve, ["5.8", "6.1"])}/script")
+    tab.click(css("li:first-child > .sortable-handle"))
+    tab.press("arrowdown")
+    tab.press("enter")
+    expect tab.texts(css(".statements li"))
+      == ["Sets Magnitude: 6.1", "Corrects Magnitude: 6.1 → 5.8"]
   })
 }
 

@@ -42,6 +42,9 @@ view KeySquare(step: Step, unit: Str) {
 // What the bulletin at this position states.
 pub view Statements(manuscript: Manuscript, position: Int) {
   <ul class="statements">
+    if manuscript.steps.all(steps => steps.get(position)?.change == :leaves) {
+      <li class="muted">"Changes no fact"</li>
+    }
     for at, fact in manuscript.facts {
       step = manuscript.steps[at].get(position) else continue
       if step.change is not :leaves { <StatementLine label={fact.label} step={step}/> }

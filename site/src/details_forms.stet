@@ -29,6 +29,28 @@ pub view NewDrillDialog(on.close) {
   </dialog.AlertDialog>
 }
 
+pub view EditDetailsDialog(id: Str, details: Details, on.close) {
+  var draft = Draft.of(details)
+
+  <dialog.AlertDialog aria-label="Drill details" on.close={on.close()}>
+    <form
+      edits={edit @draft}
+      key={id}
+      on.submit={
+        await Server.drills.describe(id, form)
+        on.close()
+      }
+    >
+      <h2>"Drill details"</h2>
+      <DetailsFields details={edit @draft}/>
+      <footer>
+        <button type="button" on.click={on.close()}>"Cancel"</button>
+        <button class="primary">"Save details"</button>
+      </footer>
+    </form>
+  </dialog.AlertDialog>
+}
+
 view DetailsFields(edit details: Draft<Details>) {
   <Field label="Title" value={edit @details.title} required autofocus/>
   <label>

@@ -49,7 +49,7 @@ view DrillActions(manuscript: Manuscript) {
     }
   }
 
-  <div class="row">
+  <div class="row end">
     match manuscript.status {
       :draft => <button class="primary" on.click={await publish()}>"Publish"</button>
       :open => <button on.click={await close()}>"Close drill"</button>

@@ -1,25 +1,29 @@
 // Where editors read a drill, and write it while it's a draft.
 import ../../src/manuscripts { Manuscript }
 import ../../src/proofreading { Remark }
-import ./answer_key { AnswerKey, Statements }
+import ./answer_key { AnswerKey }
+import ./bulletin_list { DraftBulletins, PublishedBulletins }
+import ./details_forms { EditDetailsDialog }
 import ./drill_header { DrillHeader }
+import ./facts_card { FactsCard }
 import ./layout { Shell }
-import ./wires { WireCard }
 
 view ScriptScreen(id: Text) at "/drills/{id}/script" in Shell {
   live manuscript = await Server.manuscripts.one(id)
+  live is_draft = @manuscript.status is :draft
 
   <DrillHeader manuscript={@manuscript}/>
   <div class="workbench">
     <div class="stack">
+      if @is_draft { <Remarks remarks={@manuscript.remarks}/> }
       <BriefingCard manuscript={@manuscript}/>
-      if @manuscript.status is :draft { <Remarks remarks={@manuscript.remarks}/> }
+      <FactsCard drill_id={id} facts={@manuscript.facts} is_draft={@is_draft}/>
     </div>
     <div class="stack">
-      for at, bulletin in @manuscript.bulletins {
-        <WireCard number={at + 1} wire={bulletin.content.wire}>
-          <Statements manuscript={@manuscript} position={at}/>
-        </WireCard>
+      if @is_draft {
+        <DraftBulletins manuscript={@manuscript}/>
+      } else {
+        <PublishedBulletins manuscript={@manuscript}/>
       }
     </div>
   </div>
@@ -30,10 +34,21 @@ view ScriptScreen(id: Text) at "/drills/{id}/script" in Shell {
 
 view BriefingCard(manuscript: Manuscript) {
   live details = manuscript.details
+  var is_editing = false
 
+  if @is_editing {
+    <EditDetailsDialog
+      id={manuscript.version.id}
+      details={@details}
+      on.close={@is_editing = false}
+    />
+  }
   <div class="card stack">
     <div class="row">
       <h2>"Briefing"</h2>
+      if manuscript.status is :draft {
+        <button class="small end" on.click={@is_editing = true}>"Edit details"</button>
+      }
     </div>
     if not @details.briefing.is_blank() { <p class="briefing">{@details.briefing}</p> }
     <p class="muted">

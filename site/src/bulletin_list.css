@@ -1,0 +1,4 @@
+footer { display: flex; flex-wrap: wrap; align-items: end; gap: .5rem; padding: .7rem 1.1rem; border-top: 1px dashed var(--border); background: var(--card) }
+.end { margin-inline-start: auto }
+.drafts { gap: 1rem }
+.drafts > :global(li) { padding: 0; border: 0; background: none }
