@@ -1,11 +1,15 @@
 // Who may see and do what. Queries and mutations get their rows from these functions. One that
 // takes a `Staff` is for editors and admins, since the server makes that for nobody else.
 import calls
-import server/backend { Staff }
+import server/backend { Staff, User }
 import server/private_rows
 import ./drill { Drill }
-import ./script { Script }
+import ./roles { Role }
+import ./run { Summary }
+import ./script { Released, Script }
 import ./state { State }
+
+// ## Editors
 
 // Every drill and its id, newest first.
 pub fn all_drills(db: State, _editor: Staff) -> List<(Text, Drill)> {
@@ -30,6 +34,54 @@ pub fn draft(db: State, editor: Staff, id: Str) -> Drill {
 pub fn whole_script(db: State, _editor: Staff, id: Str) -> Script {
   stored = db.scripts.get(id) else fail no_such_drill()
   stored.read(private_rows.read_as(id)) else panic("a script belongs to its drill")
+}
+
+// ## Trainees
+
+pub fn trainees_drills(db: State, user: User) -> List<(Text, Drill)> {
+  db.drills.all().reversed().to_list().filter(((id, saved)) => is_offered(db, user, id, saved))
+}
+
+fn is_offered(db: State, user: User, id: Str, saved: Drill) -> Bool {
+  saved.status is :open or (saved.status is :closed and db.opened(id, user.id) > 0)
+}
+
+pub fn trainees_drill(db: State, user: User, id: Str) -> Drill {
+  claim if succeeds { result.status is not :draft }
+
+  if user.role >= Role.editor.rank() {
+    fail calls.forbidden("Editors can see the answers, so only trainees take a drill.")
+  }
+
+  if db.drills.get(id) is some(saved) and saved.status is not :draft { return saved }
+  fail no_such_drill()
+}
+
+pub fn check_may_take(db: State, user: User, id: Str) {
+  if trainees_drill(db, user, id).status is :closed {
+    fail calls.invalid("An editor has closed this drill.")
+  }
+}
+
+// This is the only way for a trainee's call to look inside a script.
+pub fn released_script(db: State, user: User, id: Str) -> Released {
+  claim if succeeds {
+    result.script.bulletins.size == (db.runs.get((id, user.id))?.opened else 0)
+  }
+
+  stored = db.scripts.get(id) else fail no_such_drill()
+  written = stored.read(private_rows.read_as(id)) else panic("a script belongs to its drill")
+  written.through(db.opened(id, user.id))
+}
+
+// These are in the order of their bulletins.
+pub fn own_summaries(db: State, user: User, id: Str) -> List<Summary> {
+  read_summaries(db, private_rows.read_as(user.id), id)
+}
+
+fn read_summaries(db: State, reader: private_rows.Reader, id: Str) -> List<Summary> {
+  stored = db.summaries.all().under((id, reader.owner)).values()
+  stored.map(row => copy (row.read(reader) else panic("a summary belongs to its trainee")))
 }
 
 fn no_such_drill() -> calls.CallError { calls.not_found("That drill isn't available.") }

@@ -68,6 +68,10 @@ export mutation set_status(editor: Staff, edit db: State, seen: Seen<Version>, s
   id = seen.value.id
   saved = access.any_drill(db, editor, id)
   seen.check_unchanged(Version { id, revision: saved.revision })
+  if status is :draft and db.runs.count_under(id) > 0 {
+    fail calls.invalid("A trainee has started this drill, so it can't be a draft again.")
+  }
+
   if status is not :draft { check_is_sound(access.whole_script(db, editor, id)) }
   db.drills.put(id, Drill { ..saved, status, revision: saved.revision + 1 })
 }

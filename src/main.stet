@@ -17,8 +17,12 @@ import ./people
 import ./routes
 import ./state { database }
 
-// Only these functions can look inside a script.
-claim never uses private_rows.read_as except [access.whole_script]
+// Only these functions can look inside a script or a summary.
+claim never uses private_rows.read_as except [
+  access.whole_script,
+  access.released_script,
+  access.own_summaries,
+]
 
 fn main() {
   system.private_file_modes()  // so that this machine's other users can't read what it saves

@@ -13,6 +13,7 @@ pub data Manuscript {
   version: Version,
   details: Details,
   status: Status,
+  is_started: Bool,
   facts: List<Fact>,
   bulletins: List<Bulletin>,
   steps: List<List<Step>>,  // by fact, and then by bulletin
@@ -26,6 +27,7 @@ export query one(editor: Staff, db: State, id: Text) -> Manuscript {
     version: Version { id, revision: saved.revision },
     details: saved.details,
     status: saved.status,
+    is_started: db.runs.count_under(id) > 0,
     facts: written.facts,
     bulletins: written.bulletins,
     steps: written.facts.map(fact => history.steps(fact, written.bulletins)),

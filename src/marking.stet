@@ -1,6 +1,7 @@
 // Classes each field of a summary as current, outdated, missing or never reported.
 import ./history
 import ./history { Word, is_latest_word }
+import ./run { Answer }
 import ./script { Fact, Script }
 import ./wording { says_nothing }
 
@@ -103,11 +104,16 @@ pub fn Marker.new(script: Script) -> Marker {
 }
 
 // Marks the summary of bulletin `number`, which has an answer for each fact.
-pub fn Marker.marks(self, number: Size, answers: [Text]) -> List<Mark> {
+fn Marker.marks(self, number: Size, answers: [Answer]) -> List<Mark> {
   List.filled_by(@histories.size, at => {
     (fact, words) = @histories[at]
     mark(fact, words[..number], answers[at])
   })
+}
+
+// Marks a run's summaries, which are in the order of their bulletins.
+pub fn Marker.mark_all(self, summaries: [List<Answer>]) -> List<List<Mark>> {
+  List.filled_by(summaries.size, at => @marks(at + 1, summaries[at]))
 }
 
 // Whatever the bulletins after a summary say, its marks are the same.
@@ -115,7 +121,7 @@ pub proof fn later_bulletins_make_no_difference(
   a: Script,
   b: Script,
   number: Size,
-  answers: [Text],
+  answers: [Answer],
 ) {
   require identical(a.facts, b.facts) and answers.size == a.facts.size
   require number <= a.bulletins.size and number <= b.bulletins.size

@@ -40,3 +40,16 @@ pub data Content { wire: Wire, statements: List<Statement> }
 pub data Bulletin { key id: Text, content: Content }
 
 pub data Script { facts: List<Fact> = [], bulletins: List<Bulletin> = [] }
+
+// A script that stops at the last bulletin that someone has opened. `bulletin_count` is how many
+// the whole one has.
+pub data Released { script: Script, bulletin_count: Size }
+
+pub fn Script.through(self, opened: Size) -> Released {
+  claim result.script.bulletins == @bulletins[..opened]
+
+  Released {
+    script: Script { facts: @facts, bulletins: @bulletins[..opened] },
+    bulletin_count: @bulletins.size,
+  }
+}

@@ -62,7 +62,7 @@ view DrillActions(manuscript: Manuscript) {
       <menus.MenuItem on.click={await duplicate()}>"Make a copy"</menus.MenuItem>
       if manuscript.status is :draft {
         <menus.MenuItem on.click={await delete()}>"Delete draft"</menus.MenuItem>
-      } else {
+      } else if not manuscript.is_started {
         <menus.MenuItem on.click={await Server.drills.set_status(@decision.seen, :draft)}>
           "Back to draft"
         </menus.MenuItem>

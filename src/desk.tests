@@ -1,0 +1,157 @@
+// Scenes in which trainees call the server directly, as anyone could.
+import calls { Seen }
+import tasks
+import server/scenarios { TestClient, kill, start }
+import ./account { joined, signed_in }
+import ./drills { change_status, drafted, published }
+import ./main { play }
+import ./marking { Verdict }
+import ./writing { manuscript }
+
+with scenarios
+
+// Opens a bulletin for each answer, and saves that as its summary.
+pub fn work_through(trainee: TestClient, id: Str, answers: [Str], from: Int = 1) {
+  for at, answer in answers {
+    trainee.send(Server.desk.open_bulletin(id, from + at))
+    trainee.send(Server.desk.save_summary(id, from + at, [answer]))
+  }
+}
+
+pub fn saved_answers(trainee: TestClient, id: Str) -> List<Text> {
+  rounds = trainee.send(Server.desk.my_sitting(id)).rounds
+  rounds.filter_map(round => round.answers.map(answers => answers.join("|")))
+}
+
+fn shown_verdicts(trainee: TestClient, id: Str) -> List<Verdict> {
+  rounds = trainee.send(Server.desk.my_sitting(id)).rounds
+  rounds.filter_map(round => round.marks.map(marks => marks[0].verdict))
+}
+
+fn shown_bodies(trainee: TestClient, id: Str) -> List<Text> {
+  trainee.send(Server.desk.my_sitting(id)).rounds.map(round => "{round.wire.body}")
+}
+
+test "the next bulletin stays hidden until this trainee's own summary is saved" {
+  play(() => {
+    (ann, id) = (joined("ann"), published(signed_in("admin"), ["5.8", "6.1", "6.3"]))
+    work_through(joined("bo"), id, ["5.8", "6.1", "6.3"])
+    expect shown_bodies(ann, id).is_empty()
+    for _ in 0..2 { ann.send(Server.desk.open_bulletin(id, 1)) }
+    expect ann.send(Server.desk.open_bulletin(id, 2)) fails e
+      and e.message == "Save your summary of bulletin 1 before you open the next."
+    expect shown_bodies(ann, id) == ["It is 5.8."]
+
+    ann.send(Server.desk.save_summary(id, 1, [""]))
+    for number in [Int.min_value(), 0, 3, 4] {
+      expect ann.send(Server.desk.open_bulletin(id, number)) fails e and e.kind is :invalid
+    }
+
+    ann.send(Server.desk.open_bulletin(id, 2))
+    expect shown_bodies(ann, id) == ["It is 5.8.", "It is 6.1."]
+  })
+}
+
+test "a summary is for an open bulletin, has every field, and is final even after a restart" {
+  play(() => {
+    (ann, id) = (joined("ann"), published(signed_in("admin"), ["5.8", "6.1"]))
+    for number in [0, 1] {
+      expect ann.send(Server.desk.save_summary(id, number, ["5.8"])) fails e
+        and e.message.contains("Open that")
+    }
+
+    ann.send(Server.desk.open_bulletin(id, 1))
+    expect ann.send(Server.desk.save_summary(id, 1, [])) fails e and e.message.contains("each fact")
+    ann.send(Server.desk.save_summary(id, 1, ["8.5"]))
+    kill()
+    start([])
+    expect ann.send(Server.desk.save_summary(id, 1, ["5.8"])) fails e
+      and e.message.contains("can't be changed")
+    expect saved_answers(ann, id) == ["8.5"]
+  })
+}
+
+test "marks wait for the end, unless the editor gives them after each summary" {
+  play(() => {
+    (eve, ann) = (signed_in("admin"), joined("ann"))
+    (held, coached) =
+      (published(eve, ["5.8", "6.1", ""]), published(eve, ["5.8", "6.1", ""], :after_each_summary))
+    for id in [copy held, copy coached] { work_through(ann, id, ["6.1", "5.8"]) }
+    expect shown_verdicts(ann, coached) == [:never_reported, :outdated]
+    expect shown_verdicts(ann, held).is_empty()
+    ann.send(Server.desk.open_bulletin(held, 3))
+    expect shown_verdicts(ann, held).is_empty()
+    work_through(ann, held, ["6.1"], from: 3)
+    expect shown_verdicts(ann, held) == [:never_reported, :outdated, :current]
+  })
+}
+
+test "closing a drill stops a trainee where they are, and reopening it lets them go on" {
+  play(() => {
+    (eve, ann) = (signed_in("admin"), joined("ann"))
+    id = published(eve, ["5.8", "6.1", "6.3"])
+    work_through(ann, id, ["5.8"])
+    ann.send(Server.desk.open_bulletin(id, 2))
+    change_status(eve, id, :closed)
+    expect ann.send(Server.desk.save_summary(id, 2, ["6.1"])) fails e
+      and e.message.contains("closed")
+    expect shown_verdicts(ann, id) == [:current] and shown_bodies(ann, id).size == 2
+
+    bo = joined("bo")
+    expect bo.send(Server.desk.assignments()).is_empty()
+    expect bo.send(Server.desk.open_bulletin(id, 1)) fails e and e.message.contains("closed")
+    expect change_status(eve, id, :draft) fails e and e.message.contains("has started")
+
+    change_status(eve, id, :open)
+    work_through(ann, id, ["6.1"], from: 2)
+    expect saved_answers(ann, id) == ["5.8", "6.1"]
+  })
+}
+
+test "nobody takes a draft, and an editor takes nothing" {
+  play(() => {
+    eve = signed_in("admin")
+    expect work_through(joined("ann"), drafted(eve, ["5.8"]), [""]) fails e and e.kind is :not_found
+    expect work_through(eve, published(eve, ["5.8"]), [""]) fails e and e.kind is :forbidden
+  })
+}
+
+test "of two summaries that race for one bulletin, just one is saved" {
+  play(() => {
+    (ann, id) = (joined("ann"), published(signed_in("admin"), ["5.8"]))
+    ann.send(Server.desk.open_bulletin(id, 1))
+    statuses = simulate(only: [], () => {
+      tasks.map_index(2, i => ann.post_call(Server.desk.save_summary(id, 1, ["{i}"])).status())
+    })
+
+    expect statuses.count(status => status == 200) == 1
+    expect saved_answers(ann, id) == ["{statuses.find(200) else never}"]
+  })
+}
+
+test "if a trainee starts a drill as an editor takes it back, just one of them succeeds" {
+  play(() => {
+    (eve, ann) = (signed_in("admin"), joined("ann"))
+    id = published(eve, ["5.8"])
+    seen = Seen.of(manuscript(eve, id).version)
+    replies = simulate(only: [], () => tasks.map_index(2, i => match i {
+      0 => ann.post_call(Server.desk.open_bulletin(id, 1))
+      else => eve.post_call(Server.drills.set_status(seen, :draft))
+    }))
+
+    expect replies.count(reply => reply.status() == 200) == 1
+  })
+}
+
+test "a summary is saved once, even if the server crashes or its disk fails" {
+  set_time_limit(5m)
+  play(() => {
+    (ann, id) = (joined("ann"), published(signed_in("admin"), ["5.8"]))
+    ann.send(Server.desk.open_bulletin(id, 1))
+    (retrying, saving) =
+      (ann.with_header("idempotency-key", "k1"), Server.desk.save_summary(id, 1, ["5.8"]))
+    _ = simulate(() => retrying.post_call(saving))
+    retrying.send(saving)
+    expect saved_answers(ann, id) == ["5.8"]
+  })
+}

@@ -1,0 +1,55 @@
+// A run as its trainee sees it. It's made from the released bulletins alone, so neither its marks
+// nor anything else in it can depend on a later one.
+import ./drill { Details, Drill, Feedback }
+import ./marking { Mark, Marker }
+import ./run { Answer }
+import ./script { Fact, Released, Wire }
+
+pub type Stage = between_bulletins | writing | finished | closed
+
+// A bulletin that's been opened. `answers` is none until its summary is saved, and `marks` is none
+// until they may be shown.
+pub data Round { key number: Int, wire: Wire, answers: List<Answer>?, marks: List<Mark>? }
+
+pub data Sitting {
+  details: Details,
+  stage: Stage,
+  facts: List<Fact>,
+  bulletin_count: Int,
+  rounds: List<Round>,
+}
+
+pub fn stage_of(saved: Drill, released: Released, summary_count: Int) -> Stage {
+  if summary_count == released.bulletin_count { return :finished }
+  if saved.status is :closed { return :closed }
+  if summary_count < released.script.bulletins.size { :writing } else { :between_bulletins }
+}
+
+pub table are_marks_due(feedback: Feedback, stage: Stage) -> Bool {
+  :after_each_summary | _                              => true
+  :at_the_end         | :finished or :closed           => true
+  :at_the_end         | :writing or :between_bulletins => false
+}
+
+pub fn Sitting.new(saved: Drill, released: Released, summaries: [List<Answer>]) -> Sitting {
+  stage = stage_of(saved, released, summaries.size)
+  marks: List<List<Mark>> = if are_marks_due(saved.details.feedback, stage) {
+    Marker(released.script).mark_all(summaries)
+  } else {
+    []
+  }
+
+  bulletins = released.script.bulletins
+  Sitting {
+    details: saved.details,
+    stage,
+    facts: released.script.facts,
+    bulletin_count: released.bulletin_count,
+    rounds: List.filled_by(bulletins.size, at => Round {
+      number: at + 1,
+      wire: bulletins[at].content.wire,
+      answers: summaries.get(at),
+      marks: marks.get(at),
+    }),
+  }
+}
