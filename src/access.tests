@@ -1,17 +1,25 @@
+import calls { Edit }
 import server/access_test { Customer }
-import server/scenarios { anonymous }
+import server/scenarios { TestClient, anonymous }
 import server/two_worlds
 import ./account { joined, signed_in }
+import ./desk
+import ./desk { work_through }
+import ./drills { change_status, drafted, published, titled }
 import ./main { play }
 import ./people { invited }
+import ./script { gives, saying, withdraws }
+import ./writing
+import ./writing { manuscript }
 
 // This fails if a user can see or change what's another's, or use what's only for editors. It finds
 // each export by itself.
 test "each route keeps users apart" with scenarios {
   set_time_limit(5m)
-  access_test.run(play, set_up_users, [
+  access_test.run(play_with_a_drill, set_up_users, [
     :shared("/_calls/account/join"),
     :shared("/_calls/reset/*"),
+    :shared_input("/_calls/desk/*", "id"),  // Every trainee may take the same drill.
   ])
 }
 
@@ -30,6 +38,66 @@ test "only editors can tell what a trainee's email address is" with scenarios {
   })
 }
 
+test "a trainee can't tell what the next bulletin says, even from their marks" with scenarios {
+  set_time_limit(5m)
+  two_worlds.run(play, worlds => {
+    (eve, ann) = (signed_in("admin"), joined("ann"))
+    id = drafted(eve, ["5.8", ""], :after_each_summary)
+    fact_id = copy manuscript(eve, id).facts[0].id
+    _ = worlds.secretly_either(
+      owner: eve,
+      outsiders: [copy ann, anonymous()],
+      () => eve.post_call(Server.writing.add_bulletin(id, saying("Now 6.1.", [
+        gives(fact_id, "6.1"),
+      ]))),
+      () => eve.post_call(Server.writing.add_bulletin(id, saying("Drop it.", [
+        withdraws(fact_id),
+      ]))),
+    )
+
+    change_status(eve, id, :open)
+    work_through(ann, id, ["6.1"])
+    ann.send(Server.desk.open_bulletin(id, 2))
+    expect ann.send(Server.desk.open_bulletin(id, 3)) fails _
+  })
+}
+
+test "a trainee can't tell whether they were right until their marks are due" with scenarios {
+  set_time_limit(5m)
+  two_worlds.run(play, worlds => {
+    (eve, ann) = (signed_in("admin"), joined("ann"))
+    id = drafted(eve, ["5.8"], :at_the_end)
+    fact_id = copy manuscript(eve, id).facts[0].id
+    _ = worlds.secretly_either(
+      owner: eve,
+      outsiders: [copy ann],
+      () => eve.post_call(Server.writing.add_bulletin(id, saying("In doubt.", []))),
+      () => eve.post_call(Server.writing.add_bulletin(id, saying("In doubt.", [
+        withdraws(fact_id),
+      ]))),
+    )
+
+    _ = eve.send(Server.writing.add_bulletin(id, saying("No news.", [])))
+    change_status(eve, id, :open)
+    work_through(ann, id, ["5.8", "5.8"])
+  })
+}
+
+test "a trainee can't tell what another has written" with scenarios {
+  set_time_limit(5m)
+  two_worlds.run(play, worlds => {
+    (ann, bo, id) = (joined("ann"), joined("bo"), published(signed_in("admin"), ["5.8"]))
+    work_through(bo, id, ["5.8"])
+    ann.send(Server.desk.open_bulletin(id, 1))
+    _ = worlds.secretly_either(
+      owner: ann,
+      outsiders: [bo, anonymous()],
+      () => ann.post_call(Server.desk.save_summary(id, 1, ["5.8"])),
+      () => ann.post_call(Server.desk.save_summary(id, 1, ["8.5"])),
+    )
+  })
+}
+
 // List what a lower role may use after `except`, so that a route that's added later is refused too.
 const only_for_admins = """
   /_calls/people/* except /_calls/people/list /_calls/people/invite /_calls/people/withdraw
@@ -43,6 +111,10 @@ fn set_up_users(name: Str) -> Customer {
   expect signed_out.post("/_calls/sign_out", "").status() == 204
   ((clerk, _), (leaver, leaver_id)) =
     (invited("clerk-{name}", :editor), invited("left-{name}", :editor))
+  work_through(user, user.send(Server.desk.assignments())[0].id, ["{name}'s answer"])
+  _ = admin.send(
+    Server.drills.describe(drafted(admin, ["5.8"]), Edit.of(titled("Quake"), titled("Draft")))
+  )
   Customer {
     people: [user],
     staff: [copy admin, copy clerk],  // They may see every user's data.
@@ -52,4 +124,12 @@ fn set_up_users(name: Str) -> Customer {
     refused: [(signed_out, "/_calls/account/my_name"), (clerk, only_for_admins)],
     leavers: [(leaver, admin.new_call(Server.people.set_disabled(leaver_id, true)))],
   }
+}
+
+// Both users take the same drill, which is where their work could get mixed up.
+fn play_with_a_drill(scene: fn()) {
+  play(() => {
+    _ = published(signed_in("admin"), ["5.8", "6.1", "x"])
+    scene()
+  })
 }

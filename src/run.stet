@@ -1,7 +1,7 @@
 // What's saved as one trainee works through one drill.
 
 // `opened` is how many bulletins have been released to them, and `opened_at` is when the last was.
-pub data Run { opened: Size, opened_at: Moment }
+pub data Run { opened: Size, opened_at: Moment } where opened >= 1
 
 pub type Answer = Text where it.char_count() <= 120, "Keep this to 120 characters."
 

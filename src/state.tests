@@ -79,7 +79,7 @@ test "a trainee does only their own work, in an open drill" {
 
 test "the next bulletin waits for this one's summary" {
   expect is_allowed("bo", db => force_open(edit db, "open", "bo", 2))
-  expect not is_allowed("bo", db => force_open(edit db, "open", "bo", each(0, 3)))
+  expect not is_allowed("bo", db => force_open(edit db, "open", "bo", 3))
   expect not is_allowed("bo", db => db.runs.remove(("open", "bo")))
   who = each("ann", "cy")
   expect not is_allowed(who, db => force_open(edit db, "open", who, 2))
