@@ -45,3 +45,5 @@
 - A published drill can go back to being a draft until someone starts it.
 - Closing a drill stops everyone where they are, and shows them their marks so far, but no more bulletins. If it's reopened, they go on from there. It isn't listed for those who hadn't started.
 - A trainee is told from the start how many bulletins there are, and what the fields are called.
+- Each summary starts as a copy of the trainee's last, and they may reread earlier bulletins. Enter doesn't save it.
+- Once a trainee has typed two letters of a name that a released bulletin gave for that fact, its spelling is offered, whether or not it's still current.

@@ -45,3 +45,6 @@ fieldset[name=code] { display: contents }
 .sets { --tone: var(--primary-text); --soft: var(--selected) }
 .corrects { --tone: var(--warning); --soft: var(--warning-soft) }
 .withdraws, .withdraws_nothing { --tone: var(--destructive); --soft: var(--destructive-soft) }
+
+.drill-tag { display: inline-block; padding: .25rem .5rem; border-radius: 3px; background: var(--tape); color: var(--tape-ink); font: 700 .7rem/1.1 var(--font-sans); letter-spacing: .12em; text-transform: uppercase; vertical-align: middle; print-color-adjust: exact }
+.side-by-side { display: grid; grid-template-columns: repeat(auto-fit, minmax(min(24rem, 100%), 1fr)); align-items: start; gap: 1.5rem }

@@ -1,9 +1,10 @@
 // A run as its trainee sees it. It's made from the released bulletins alone, so neither its marks
 // nor anything else in it can depend on a later one.
 import ./drill { Details, Drill, Feedback }
+import ./history
 import ./marking { Mark, Marker }
 import ./run { Answer }
-import ./script { Fact, Released, Wire }
+import ./script { Bulletin, Fact, Released, Wire }
 
 pub type Stage = between_bulletins | writing | finished | closed
 
@@ -17,6 +18,7 @@ pub data Sitting {
   facts: List<Fact>,
   bulletin_count: Int,
   rounds: List<Round>,
+  spellings: List<List<Text>>,  // by fact
 }
 
 pub fn stage_of(saved: Drill, released: Released, summary_count: Int) -> Stage {
@@ -51,5 +53,20 @@ pub fn Sitting.new(saved: Drill, released: Released, summaries: [List<Answer>]) 
       answers: summaries.get(at),
       marks: marks.get(at),
     }),
+    spellings: released.script.facts.map(fact => spellings_of(fact, bulletins)),
   }
+}
+
+// The names and phrases that this fact has been given, to help a trainee spell them. They're
+// sorted, so their order doesn't tell which is current.
+fn spellings_of(fact: Fact, bulletins: [Bulletin]) -> List<Text> {
+  var values = List<Text>()
+  for word in history.of(fact, bulletins) {
+    :reported(report) = word else continue
+    if not report.value.bytes.any(byte => byte.is_digit()) and not values.has(report.value) {
+      values.push(report.value)
+    }
+  }
+
+  values.sorted()
 }

@@ -2,10 +2,11 @@
 import ../../src/account
 import ./editor_home { EditorHome }
 import ./layout { Shell }
+import ./trainee_home { TraineeHome }
 
 view HomeScreen() at "/" in Shell {
   live is_editor = await Server.account.is_editor()
 
   <title>"Drills"</title>
-  if @is_editor { <EditorHome/> } else { <h1>"Your drills"</h1> }
+  if @is_editor { <EditorHome/> } else { <TraineeHome/> }
 }

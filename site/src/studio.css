@@ -1,0 +1,5 @@
+.opening { max-width: 46rem; padding: 0; overflow: hidden }
+.opening > .stack { padding: 1.5rem }
+.briefing { font-family: var(--font-heading); font-size: 1.3rem; line-height: 1.45 }
+.incoming { padding: .75rem 1rem; border-radius: var(--radius); background: var(--selected); color: var(--primary-text) }
+.incoming strong { flex: 1 1 12rem }

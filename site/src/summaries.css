@@ -1,0 +1,13 @@
+.on-air { overflow: hidden; border: 1px solid var(--border); border-radius: var(--radius); background: var(--card) }
+header { display: flex; flex-wrap: nowrap; align-items: center; gap: .6rem; margin: 0; padding: .75rem 1.1rem; background: var(--studio); color: white; print-color-adjust: exact }
+h3 { flex: 1; margin: 0; color: inherit; font-size: 1.05rem }
+
+form { gap: .75rem; max-width: none; margin: 0; padding: 1.1rem }
+form > footer { flex-wrap: nowrap; align-items: center; gap: 1rem; margin-top: .4rem }
+footer small { flex: 1 }
+.answer-field { grid-template-columns: minmax(0, 2fr) minmax(0, 3fr); align-items: center; gap: .75rem }
+
+.aired { display: block; margin: 0 }
+.aired > div { display: grid; grid-template-columns: minmax(0, 9.5rem) minmax(0, 1fr) auto; align-items: baseline; gap: .15rem .75rem; padding: .7rem 1.1rem }
+.aired > div + div { border-top: 1px solid var(--border) }
+dt, dd { margin: 0 }

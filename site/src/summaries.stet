@@ -1,0 +1,110 @@
+// An on-air summary, as it's being written and once it's saved.
+import drafts
+import editing
+import editing { Draft }
+import icons { Icon }
+import text_search
+import widgets/combobox
+import ../../src/run { Answer }
+import ../../src/script { Fact, Label }
+import ../../src/sitting { Round, Sitting }
+import ./wires { with_unit }
+
+pub data Entry { number: Int, answers: List<Answer> }
+
+view OnAir(number: Int, children: view()) {
+  <article class="on-air">
+    <header>
+      <Icon name={icons.mic}/>
+      <h3>"On air after bulletin {number}"</h3>
+      <span class="drill-tag">"Drill"</span>
+    </header>
+    children()
+  </article>
+}
+
+// It starts as a copy of the last summary, as a newsreader's script does. That's how old facts
+// linger in a real newsroom.
+pub view SummaryForm(sitting: Sitting, number: Int, on.save: Entry) {
+  var draft = Draft.of(Entry { number, answers: last_answers(sitting) })
+
+  <OnAir number={number}>
+    <form
+      edits={edit @draft}
+      key={number}
+      on.submit={
+        await on.save(form)
+        form.reset()
+      }
+    >
+      for at, fact in sitting.facts {
+        <AnswerField
+          label={fact.label}
+          spellings={sitting.spellings[at]}
+          answer={edit @draft.answers[at]}
+        />
+      }
+      <drafts.Autosave name="summary {number}"/>
+      <footer>
+        <small class="muted">
+          "Leave a field blank if there's nothing to report. A saved summary can't be changed."
+        </small>
+        <button class="primary">"Save summary"</button>
+      </footer>
+    </form>
+  </OnAir>
+}
+
+fn last_answers(sitting: Sitting) -> List<Answer> {
+  saved = sitting.rounds.filter_map(round => round.answers)
+  saved.last() else List.filled(sitting.facts.size, "")
+}
+
+view AnswerField(label: Label, spellings: [Text], edit answer: Draft<Answer>) {
+  live offered = spellings.filter(spelling => is_near(@answer.text(), spelling))
+
+  // Enter mustn't send the form, since saving can't be undone.
+  <label class="answer-field" on.keydown.enter={event.prevent_default()}>
+    <span>
+      {label.name}
+      if not label.unit.is_blank() { <span class="muted">" ({label.unit})"</span> }
+    </span>
+    <combobox.Combobox
+      text={@answer.text()}
+      options={@offered}
+      form-part={edit @answer}
+      on.input={editing.enter(edit @answer, value)}
+      on.pick={editing.enter(edit @answer, value)}
+    >
+      view row(spelling) { {spelling} }
+    </combobox.Combobox>
+  </label>
+}
+
+// A spelling is only offered once they've begun to type it, so that it can't give a correction
+// away.
+fn is_near(typed: Str, spelling: Str) -> Bool {
+  (start, whole) = (text_search.fold(typed.trim()), text_search.fold(spelling))
+  start.char_count() >= 2 and start != whole and (whole.starts_with(start) or start.contains(whole))
+}
+
+pub view SavedSummary(facts: [Fact], round: Round) {
+  answers = round.answers else return
+
+  <OnAir number={round.number}>
+    <dl class="aired">
+      for at, fact in facts {
+        <div>
+          <dt>{fact.label.name}</dt>
+          <dd class="said">
+            if answers[at].is_blank() {
+              <span class="muted">"Left blank"</span>
+            } else {
+              <strong>{with_unit(answers[at], fact.label.unit)}</strong>
+            }
+          </dd>
+        </div>
+      }
+    </dl>
+  </OnAir>
+}

@@ -1,0 +1,116 @@
+// Scenes in which a trainee takes a drill through the page.
+import test_tabs { BrowserTab, css }
+import server/scenarios { wait }
+import ./account { joined, signed_in }
+import ./desk { saved_answers, work_through }
+import ./drills { change_status, drafted, published }
+import ./main { play }
+
+with scenarios, test_tabs
+
+pub fn go_on_air(tab: BrowserTab, number: Int, answer: Str) {
+  tab.click("Open bulletin {number}")
+  tab.type("Magnitude", answer)
+  tab.click("Save summary")
+}
+
+test "a trainee opens the bulletins in turn, and each summary starts from their last" {
+  play(() => {
+    _ = published(signed_in("admin"), ["5.8", "6.1", "x"])
+    tab = joined("ann").open_tab("/")
+    tab.click("Start Quake")
+    go_on_air(tab, 1, "5.8")
+    expect tab.texts(css(".copy")) == ["It is 5.8."] and tab.texts(css(".said")) == ["5.8"]
+    expect tab.count(css("input")) == 0 and tab.is_visible("1 of 3 summaries saved")
+    expect tab.is_visible(css(".wire .tape")) and tab.is_visible(css(".on-air .drill-tag"))
+
+    go_on_air(tab, 2, "6.2")
+    tab.click("Open bulletin 3")
+    expect tab.value("Magnitude") == "6.2"
+    tab.click("Earlier bulletins (2)")
+    expect tab.texts(css(".copy")) == ["It is x.", "It is 6.1.", "It is 5.8."]
+  })
+}
+
+test "a trainee's list has their own progress, and no drafts" {
+  play(() => {
+    (eve, ann) = (signed_in("admin"), joined("ann"))
+    _ = drafted(eve, ["5.8"])
+    expect ann.open_tab("/").is_visible("The wires are quiet")
+    work_through(ann, published(eve, ["5.8"]), ["5.8"])
+    work_through(ann, published(eve, ["5.8", "", "x"]), ["5.8", "5.8"])
+    work_through(joined("bo"), published(eve, ["5.8", "x"]), ["5.8"])
+
+    tab = ann.open_tab("/")
+    expect tab.texts(css(".drill-card a")) == ["Start", "Continue", "Review"]
+    expect tab.texts(css(".progress"))
+      == ["0 of 2 summaries saved", "2 of 3 summaries saved", "1 of 1 summary saved"]
+    expect tab.count(css(".ticks .done")) == 3
+  })
+}
+
+test "neither Enter nor a reload saves a summary, and what was typed stays" {
+  play(() => {
+    (ann, id) = (joined("ann"), published(signed_in("admin"), ["5.8", "6.1"]))
+    tab = ann.open_tab("/drills/{id}")
+    go_on_air(tab, 1, "5.8")
+    tab.click("Open bulletin 2")
+    tab.type("Magnitude", "6.1")
+    tab.press_in("Magnitude", "enter")
+    tab.reload()
+    expect tab.value("Magnitude") == "6.1" and saved_answers(ann, id) == ["5.8"]
+  })
+}
+
+test "a name's spelling is offered once it's been begun, if it's been released" {
+  play(() => {
+    (ann, id) = (joined("ann"), published(signed_in("admin"), ["Strong", "Stiff", "Mild", "Stark"]))
+    work_through(ann, id, ["", ""])
+    tab = ann.open_tab("/drills/{id}")
+    tab.click("Open bulletin 3")
+    tab.type("Magnitude", "s")
+    expect tab.count(css("[role=option]")) == 0
+    tab.type("Magnitude", "st")
+    expect tab.texts(css("[role=option]")) == ["Stiff", "Strong"]
+    for key in ["arrowdown", "arrowdown", "enter"] { tab.press(key) }
+    expect tab.value("Magnitude") == "Strong"
+  })
+}
+
+test "a summary is saved once, whatever the network does" {
+  play(() => {
+    (ann, id) = (joined("ann"), published(signed_in("admin"), ["5.8", "6.1"]))
+    tab = ann.open_tab("/drills/{id}")
+    tab.click("Open bulletin 1")
+    tab.type("Magnitude", "5.8")
+    tab.set_network(each(:lost_request(1), :lost_reply(1), :repeat(5s)))
+    tab.click("Save summary")
+    wait(45s)
+    expect saved_answers(ann, id) == ["5.8"] and tab.is_visible("Open bulletin 2")
+    expect not tab.has_text(css("body"), "already saved")
+  })
+}
+
+test "a late save from a second device is refused, and shows the summary that stands" {
+  play(() => {
+    (ann, id) = (joined("ann"), published(signed_in("admin"), ["5.8", "6.1"]))
+    phone = ann.open_tab("/drills/{id}")
+    phone.click("Open bulletin 1")
+    phone.type("Magnitude", "5.8")
+    phone.set_network(:late_request(2s))
+    phone.click("Save summary")
+    work_through(ann, id, ["8.5"])
+    wait(8s)
+    expect phone.has_text(css("body"), "You've already saved your summary of bulletin 1")
+    expect phone.texts(css(".said")) == ["8.5"]
+  })
+}
+
+test "a field that's too long is explained, and nothing is saved" {
+  play(() => {
+    (ann, id) = (joined("ann"), published(signed_in("admin"), ["5.8"]))
+    tab = ann.open_tab("/drills/{id}")
+    go_on_air(tab, 1, "very ".repeat(30))
+    expect tab.is_visible("Keep this to 120 characters.") and saved_answers(ann, id).is_empty()
+  })
+}
