@@ -48,3 +48,11 @@ fieldset[name=code] { display: contents }
 
 .drill-tag { display: inline-block; padding: .25rem .5rem; border-radius: 3px; background: var(--tape); color: var(--tape-ink); font: 700 .7rem/1.1 var(--font-sans); letter-spacing: .12em; text-transform: uppercase; vertical-align: middle; print-color-adjust: exact }
 .side-by-side { display: grid; grid-template-columns: repeat(auto-fit, minmax(min(24rem, 100%), 1fr)); align-items: start; gap: 1.5rem }
+
+.current { --tone: var(--success); --soft: var(--success-soft) }
+.outdated { --tone: var(--destructive); --soft: var(--destructive-soft) }
+.missing { --tone: var(--warning); --soft: var(--warning-soft) }
+.never_reported { --tone: light-dark(#6d28d9, #c4b5fd); --soft: light-dark(#f1eafe, #2d2248) }
+.verdict { display: inline-flex; align-items: center; gap: .25rem; color: var(--tone); font-weight: 600; white-space: nowrap }
+.verdict svg { width: 1.1em; height: 1.1em }
+.tally dd { color: var(--tone) }

@@ -1,5 +1,7 @@
 // A run as its trainee sees it. It's made from the released bulletins alone, so neither its marks
 // nor anything else in it can depend on a later one.
+import ./corrections
+import ./corrections { Faced }
 import ./drill { Details, Drill, Feedback }
 import ./history
 import ./marking { Mark, Marker }
@@ -18,6 +20,7 @@ pub data Sitting {
   facts: List<Fact>,
   bulletin_count: Int,
   rounds: List<Round>,
+  corrections: List<Faced>,
   spellings: List<List<Text>>,  // by fact
 }
 
@@ -53,6 +56,7 @@ pub fn Sitting.new(saved: Drill, released: Released, summaries: [List<Answer>]) 
       answers: summaries.get(at),
       marks: marks.get(at),
     }),
+    corrections: corrections.faced(released.script, marks),
     spellings: released.script.facts.map(fact => spellings_of(fact, bulletins)),
   }
 }

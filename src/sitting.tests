@@ -114,3 +114,58 @@ test "a field that's too long is explained, and nothing is saved" {
     expect tab.is_visible("Keep this to 120 characters.") and saved_answers(ann, id).is_empty()
   })
 }
+
+test "the debrief counts, places and explains every mark" {
+  play(() => {
+    id = published(signed_in("admin"), ["5.8", "6.1", "", "x", "6.3", "6.4", "6.5", ""])
+    tab = joined("ann").open_tab("/drills/{id}")
+    for at, answer in ["6.1", "5.8", "5.8", "5.8", "", "", "6.5", "6.3"] {
+      expect tab.count(css(".verdict")) == 0
+      go_on_air(tab, at + 1, answer)
+    }
+
+    expect tab.texts(css(".tally dt")) == ["Current", "Outdated", "Missing", "Never reported"]
+    expect tab.texts(css(".tally dd")) == ["1", "4", "2", "1"]
+    expect tab.texts(css(".square > span")) == ["6.1", "5.8", "5.8", "5.8", "—", "—", "6.5", "6.3"]
+    expect tab.texts(css(".square .verdict")) == [
+      "Never reported", "Outdated", "Outdated", "Outdated", "Missing", "Missing", "Current",
+      "Outdated",
+    ]
+    expect tab.is_visible("1 of 4 caught at once")
+    expect tab.texts(css(".revision")) == ["5.8 → 6.1", "6.1 → withdrawn", "6.3 → 6.4", "6.4 → 6.5"]
+    expect tab.texts(css(".outcome")) == [
+      "Lingered for 3 bulletins Overlooked",
+      "Lingered for 1 bulletin Overlooked",
+      "Blank or never reported Fumbled",
+      "Caught",
+    ]
+
+    expect tab.texts(css(".why"))
+      == ["No bulletin had said this. The latest word was “5.8”, in bulletin 1."]
+    expect reasons_at(tab, 3) == ["The latest word was “6.1”, in bulletin 2."]
+    expect reasons_at(tab, 4) == ["Bulletin 2 corrected this. Bulletin 4 had withdrawn this fact."]
+    expect reasons_at(tab, 5) == ["The latest word was “6.3”, in bulletin 5."]
+    expect reasons_at(tab, 7).is_empty()
+  })
+}
+
+fn reasons_at(tab: BrowserTab, number: Int) -> List<Text> {
+  tab.click(css("[role=tab]", text: "Bulletin {number}"))
+  tab.texts(css(".why"))
+}
+
+test "a coached trainee sees each mark at once, and is told when the drill closes" {
+  play(() => {
+    eve = signed_in("admin")
+    id = published(eve, ["5.8", "6.1", "x"], :after_each_summary)
+    tab = joined("ann").open_tab("/drills/{id}")
+    for number in 1..=2 { go_on_air(tab, number, "5.8") }
+    expect tab.texts(css(".verdict")) == ["Outdated"]
+
+    change_status(eve, id, :closed)
+    wait(10s)
+    expect tab.has_text(css("main"), "An editor has closed this drill.")
+      and not tab.is_visible("Open bulletin 3")
+    expect tab.texts(css(".outcome")) == ["Still on air after 1 bulletin Overlooked"]
+  })
+}

@@ -1,11 +1,21 @@
 // A drill in progress, with the bulletins on one side and the on-air summary on the other.
 import icons { Icon }
 import ../../src/sitting { Round, Sitting }
+import ./debrief { Debrief }
 import ./summaries { Entry, SavedSummary, SummaryForm }
 import ./wires { DrillTape, WireCard }
 
 pub view Studio(sitting: Sitting, on.open: Int, on.save: Entry) {
-  if sitting.rounds.last() is some(round) {
+  if sitting.stage is :finished | :closed and not sitting.rounds.is_empty() {
+    <p class="alert" role="status">
+      if sitting.stage is :closed {
+        "An editor has closed this drill. Here's how you did up to then."
+      } else {
+        "That was the last bulletin. Here's how your summaries held up."
+      }
+    </p>
+    <Debrief sitting={sitting}/>
+  } else if sitting.rounds.last() is some(round) {
     <div class="side-by-side">
       <div class="stack">
         if sitting.stage is :between_bulletins {

@@ -8,6 +8,7 @@ import widgets/combobox
 import ../../src/run { Answer }
 import ../../src/script { Fact, Label }
 import ../../src/sitting { Round, Sitting }
+import ./verdicts { VerdictLabel, explanation }
 import ./wires { with_unit }
 
 pub data Entry { number: Int, answers: List<Answer> }
@@ -103,6 +104,10 @@ pub view SavedSummary(facts: [Fact], round: Round) {
               <strong>{with_unit(answers[at], fact.label.unit)}</strong>
             }
           </dd>
+          if round.marks is some(marks) {
+            <dd><VerdictLabel verdict={marks[at].verdict}/></dd>
+            if explanation(marks[at], fact.label.unit) is some(why) { <dd class="why">{why}</dd> }
+          }
         </div>
       }
     </dl>

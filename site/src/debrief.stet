@@ -1,0 +1,104 @@
+// All the marks of one run. A trainee sees this at the end, and an editor at any time.
+import widgets/tabs
+import ../../src/corrections { Faced }
+import ../../src/marking { Verdict }
+import ../../src/sitting { Sitting }
+import ./answer_key { Revision }
+import ./fact_grid { FactGrid }
+import ./summaries { SavedSummary }
+import ./verdicts { OutcomeLabel, VerdictLabel, label_of }
+import ./wires { WireCard, with_unit }
+
+pub view Debrief(sitting: Sitting) {
+  live marks = sitting.rounds.filter_map(round => round.marks)
+
+  <dl class="stats">
+    for verdict in Verdict.all key verdict {
+      <div class="tally {verdict.name}">
+        <dt>{label_of(verdict)}</dt>
+        <dd>"{@marks.sum(summary => summary.count(mark => mark.verdict == verdict))}"</dd>
+      </div>
+    }
+  </dl>
+  if not sitting.corrections.is_empty() { <Corrections faced={sitting.corrections}/> }
+  if not @marks.is_empty() {
+    <section>
+      <hgroup>
+        <h2>"What went on air"</h2><p>"Each field is judged by the bulletins up to that one."</p>
+      </hgroup>
+      <FactGrid label="What went on air" facts={sitting.facts} bulletin_count={@marks.size}>
+        view square(fact, bulletin) {
+          mark = @marks[bulletin][fact]
+          <div class="square {mark.verdict.name}">
+            <span>
+              if mark.answer.is_blank() {
+                "—"
+              } else {
+                {with_unit(mark.answer, sitting.facts[fact].label.unit)}
+              }
+            </span>
+            <VerdictLabel verdict={mark.verdict}/>
+          </div>
+        }
+      </FactGrid>
+    </section>
+  }
+  <Replay sitting={sitting}/>
+}
+
+view Corrections(faced: [Faced]) {
+  <section>
+    <hgroup>
+      <h2>"Corrections"</h2>
+      <p>"{faced.count(it => it.outcome is :caught)} of {faced.size} caught at once"</p>
+    </hgroup>
+    <ul class="list">
+      for at, Faced { correction, outcome } in faced key at {
+        <li>
+          <div>
+            "{correction.label.name}: "
+            <Revision
+              before={correction.before}
+              after={correction.after else "withdrawn"}
+              unit={correction.label.unit}
+            />
+            <small>"Bulletin {correction.number}"</small>
+          </div>
+          <OutcomeLabel outcome={outcome}/>
+        </li>
+      }
+    </ul>
+  </section>
+}
+
+view Replay(sitting: Sitting) {
+  var chosen = first_slip(sitting) else 1
+
+  <section>
+    <hgroup><h2>"Replay"</h2><p>"Each bulletin, beside the summary that followed it."</p></hgroup>
+    <tabs.Tabs
+      id="replay"
+      aria-label="Bulletins"
+      items={sitting.rounds.map(round => round.number)}
+      selected={@chosen}
+      on.select={@chosen = value}
+    >
+      view label(number) { "Bulletin {number}" }
+    </tabs.Tabs>
+    <tabs.Panel id="replay" class="side-by-side">
+      if sitting.rounds.get(@chosen - 1) is some(round) {
+        <WireCard number={round.number} wire={round.wire}/>
+        <SavedSummary facts={sitting.facts} round={round}/>
+        if round.answers is none {
+          <p class="empty">"No summary has been saved for this bulletin."</p>
+        }
+      }
+    </tabs.Panel>
+  </section>
+}
+
+fn first_slip(sitting: Sitting) -> Int? {
+  sitting.rounds.first_where(
+    round => round.marks is some(marks) and marks.any(mark => mark.verdict is not :current)
+  )?.number
+}
