@@ -28,9 +28,10 @@ main { overflow-wrap: break-word }
 fieldset[name=code] { display: contents }
 
 .drill-cards { display: grid; grid-template-columns: repeat(auto-fill, minmax(min(20rem, 100%), 1fr)); gap: 1rem; padding: 0; list-style: none }
-.drill-card { display: flex; flex-direction: column; gap: .6rem; margin: 0 }
+.drill-card { position: relative; display: flex; flex-direction: column; gap: .6rem; margin: 0 }
 .drill-card .briefing { flex: 1 }
 .drill-card h2 a { color: inherit; text-decoration: none }
+.drill-card h2 a::after { content: ""; position: absolute; inset: 0 }
 .drill-card h2 a:hover { text-decoration: underline }
 .briefing { white-space: pre-line }
 

@@ -5,7 +5,7 @@ import server/backend { Staff, User }
 import server/private_rows
 import ./drill { Drill }
 import ./roles { Role }
-import ./run { Summary }
+import ./run { Run, Summary }
 import ./script { Released, Script }
 import ./state { State }
 
@@ -34,6 +34,19 @@ pub fn draft(db: State, editor: Staff, id: Str) -> Drill {
 pub fn whole_script(db: State, _editor: Staff, id: Str) -> Script {
   stored = db.scripts.get(id) else fail no_such_drill()
   stored.read(private_rows.read_as(id)) else panic("a script belongs to its drill")
+}
+
+// Each trainee who has started the drill, by id.
+pub fn all_runs(db: State, _editor: Staff, id: Str) -> List<(Text, Run)> {
+  db.runs.all().under(id).map(row => (row.key().1, row.value()))
+}
+
+pub fn run_of(db: State, _editor: Staff, id: Str, trainee_id: Str) -> Run {
+  db.runs.get((id, trainee_id)) else fail calls.not_found("That trainee hasn't started this drill.")
+}
+
+pub fn summaries_of(db: State, _editor: Staff, id: Str, trainee_id: Str) -> List<Summary> {
+  read_summaries(db, private_rows.read_as(trainee_id), id)
 }
 
 // ## Trainees

@@ -10,14 +10,29 @@ import ./sample
 import ./script { Script }
 import ./state { State }
 
-pub data ListedDrill { key id: Text, details: Details, author: Text, status: Status }
+pub data ListedDrill {
+  key id: Text,
+  details: Details,
+  author: Text,
+  status: Status,
+  bulletin_count: Int,
+  started: Int,
+  finished: Int,
+}
 
 export query list(editor: Staff, db: State) -> List<ListedDrill> {
-  access.all_drills(db, editor).map(((id, saved)) => ListedDrill {
-    id,
-    details: saved.details,
-    author: account.name_of(db, saved.author_id),
-    status: saved.status,
+  access.all_drills(db, editor).map(((id, saved)) => {
+    bulletin_count = access.whole_script(db, editor, id).bulletins.size
+    runs = access.all_runs(db, editor, id)
+    ListedDrill {
+      id,
+      details: saved.details,
+      author: account.name_of(db, saved.author_id),
+      status: saved.status,
+      bulletin_count,
+      started: runs.size,
+      finished: runs.count(((trainee_id, _)) => db.summaries.has((id, trainee_id, bulletin_count))),
+    }
   })
 }
 

@@ -20,6 +20,7 @@ import ./state { database }
 // Only these functions can look inside a script or a summary.
 claim never uses private_rows.read_as except [
   access.whole_script,
+  access.summaries_of,
   access.released_script,
   access.own_summaries,
 ]

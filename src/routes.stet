@@ -8,6 +8,7 @@ import ./drills
 import ./manuscripts
 import ./people
 import ./reset
+import ./results
 import ./state { database }
 import ./writing
 
@@ -26,6 +27,7 @@ pub fn add(edit router: backend.Router) {
   manuscripts.add_routes(edit router)
   people.add_routes(edit router)
   reset.add_routes(edit router)
+  results.add_routes(edit router)
   writing.add_routes(edit router)
   backend.add_sign_out(edit router, database)
   router.background(() => account_mail.send_codes(database))

@@ -30,15 +30,20 @@ pub fn stage_of(saved: Drill, released: Released, summary_count: Int) -> Stage {
   if summary_count < released.script.bulletins.size { :writing } else { :between_bulletins }
 }
 
-pub table are_marks_due(feedback: Feedback, stage: Stage) -> Bool {
+table are_marks_due(feedback: Feedback, stage: Stage) -> Bool {
   :after_each_summary | _                              => true
   :at_the_end         | :finished or :closed           => true
   :at_the_end         | :writing or :between_bulletins => false
 }
 
-pub fn Sitting.new(saved: Drill, released: Released, summaries: [List<Answer>]) -> Sitting {
+pub fn Sitting.new(
+  saved: Drill,
+  released: Released,
+  summaries: [List<Answer>],
+  is_for_editor: Bool = false,
+) -> Sitting {
   stage = stage_of(saved, released, summaries.size)
-  marks: List<List<Mark>> = if are_marks_due(saved.details.feedback, stage) {
+  marks: List<List<Mark>> = if is_for_editor or are_marks_due(saved.details.feedback, stage) {
     Marker(released.script).mark_all(summaries)
   } else {
     []

@@ -8,6 +8,7 @@ import ./desk_screen
 import ./home_screen
 import ./people_screen
 import ./reset_screens
+import ./results_screens
 import ./script_screen
 import ./welcome { Welcome }
 

@@ -9,7 +9,12 @@ import ../../src/drills
 import ../../src/manuscripts { Manuscript }
 import ./editor_home { StatusBadge }
 
-pub view DrillHeader(manuscript: Manuscript) {
+pub table DrillPage | label: Str {
+  script            | "Script"
+  results           | "Results"
+}
+
+pub view DrillHeader(manuscript: Manuscript, page: DrillPage) {
   <title>{manuscript.details.title}</title>
   <header>
     <div class="row">
@@ -17,6 +22,16 @@ pub view DrillHeader(manuscript: Manuscript) {
     </div>
     <DrillActions manuscript={manuscript}/>
   </header>
+  <nav class="pages" aria-label="This drill">
+    for other in DrillPage.all key other {
+      <a
+        href="/drills/{manuscript.version.id}/{other.name}"
+        aria-current={if other == page { "page" }}
+      >
+        {other.label}
+      </a>
+    }
+  </nav>
 }
 
 view DrillActions(manuscript: Manuscript) {

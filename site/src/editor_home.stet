@@ -43,10 +43,17 @@ pub view EditorHome() {
 }
 
 view DrillCard(listed: ListedDrill) {
+  live page: Text = if listed.status is :draft { "script" } else { "results" }
+
   <li class="card drill-card">
-    <h2><a href="/drills/{listed.id}/script">{listed.details.title}</a></h2>
-    <p class="row muted"><StatusBadge status={listed.status}/>"By {listed.author}"</p>
-    <p class="briefing">{listed.details.briefing}</p>
+    <p class="row"><span class="drill-tag">"Drill"</span><StatusBadge status={listed.status}/></p>
+    <h2><a href="/drills/{listed.id}/{@page}">{listed.details.title}</a></h2>
+    <p class="briefing muted">{listed.details.briefing}</p>
+    <p class="counts">
+      {listed.bulletin_count.with_noun("bulletin", "bulletins")}
+      if listed.status is not :draft { " · {listed.started} started · {listed.finished} finished" }
+    </p>
+    <small class="muted">"By {listed.author}"</small>
   </li>
 }
 

@@ -12,7 +12,7 @@ view ScriptScreen(id: Text) at "/drills/{id}/script" in Shell {
   live manuscript = await Server.manuscripts.one(id)
   live is_draft = @manuscript.status is :draft
 
-  <DrillHeader manuscript={@manuscript}/>
+  <DrillHeader manuscript={@manuscript} page={:script}/>
   <div class="workbench">
     <div class="stack">
       if @is_draft { <Remarks remarks={@manuscript.remarks}/> }

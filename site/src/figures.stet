@@ -1,0 +1,24 @@
+// The sums and the small bars of the results screen.
+import ../../src/results { CorrectionResult, Oversight, Tally }
+
+pub fn total(tally: Tally) -> Int {
+  tally.current + tally.outdated + tally.missing + tally.never_reported
+}
+
+pub fn times_faced(found: CorrectionResult) -> Int {
+  found.caught + found.fumbled + found.oversights.size
+}
+
+pub fn average_lingering(oversights: [Oversight]) -> F64? {
+  if oversights.is_empty() { return none }
+  F64(oversights.sum(oversight => oversight.lingering.bulletins)) / F64(oversights.size)
+}
+
+// Each part is a class, which gives its color, and a count.
+pub view Bar(parts: [(Literal, Int)], description: Str) {
+  <div class="bar" role="img" aria-label={description} data-tip={description}>
+    for at, (tone, count) in parts key at {
+      if count > 0 { <i class={tone} style.flex-grow="{count}"></i> }
+    }
+  </div>
+}

@@ -1,0 +1,143 @@
+// A drill's results, for everyone together and for one trainee. Both follow summaries as they come.
+import ../../src/manuscripts { Manuscript }
+import ../../src/results { Results, Tally }
+import ./corrections_table { CorrectionsTable }
+import ./debrief { Debrief }
+import ./drill_header { DrillHeader }
+import ./fact_grid { FactGrid }
+import ./figures { Bar, average_lingering, times_faced, total }
+import ./layout { Shell }
+import ./progress { Progress }
+import ./trainees_table { TraineesTable }
+
+view ResultsScreen(id: Text) at "/drills/{id}/results" in Shell {
+  live manuscript = await Server.manuscripts.one(id)
+  live found = await Server.results.of_drill(id)
+  live bulletin_count = @manuscript.bulletins.size
+
+  <DrillHeader manuscript={@manuscript} page={:results}/>
+  if @found.trainees.is_empty() {
+    <div class="empty">
+      <h2>"Nobody has started this drill"</h2>
+      <p>
+        "Trainees find it in their list while it's open. Their summaries will show here as they're saved."
+      </p>
+    </div>
+    return
+  }
+
+  <Headlines found={@found} bulletin_count={@bulletin_count}/>
+  <section>
+    <hgroup>
+      <h2>"Which corrections get overlooked"</h2>
+      <p>
+        "A correction is overlooked if the summary straight after it has an old value. A + means that the trainee still hasn't dropped it."
+      </p>
+    </hgroup>
+    <CorrectionsTable drill_id={id} results={@found.corrections}/>
+  </section>
+  <Spread manuscript={@manuscript} tallies={@found.tallies}/>
+  <section>
+    <hgroup><h2>"Trainees"</h2><p>"Choose a name to replay their summaries."</p></hgroup>
+    <TraineesTable drill_id={id} trainees={@found.trainees} bulletin_count={@bulletin_count}/>
+  </section>
+}
+
+view Headlines(found: Results, bulletin_count: Int) {
+  live oversights = found.corrections.flat_map(it => copy it.oversights)
+  live trainees = found.trainees
+
+  <dl class="stats">
+    <div>
+      <dt>"Trainees finished"</dt>
+      <dd>"{@trainees.count(it => it.summary_count == bulletin_count)} of {@trainees.size}"</dd>
+    </div>
+    <div>
+      <dt>"Fields that were current"</dt>
+      <dd>"{@trainees.sum(it => it.tally.current)} of {@trainees.sum(it => total(it.tally))}"</dd>
+    </div>
+    <div>
+      <dt>"Corrections overlooked"</dt>
+      <dd>"{@oversights.size} of {found.corrections.sum(times_faced)}"</dd>
+    </div>
+    <div>
+      <dt>"An old fact lingers on average"</dt>
+      <dd>
+        if average_lingering(@oversights) is some(average) {
+          "{average.to_fixed(1)} bulletins"
+        } else {
+          "—"
+        }
+      </dd>
+    </div>
+  </dl>
+}
+
+view Spread(manuscript: Manuscript, tallies: [List<Tally>]) {
+  <section>
+    <hgroup>
+      <h2>"Where old facts linger"</h2>
+      <p>"Everyone's summaries together. A dark edge marks a correction or a withdrawal."</p>
+    </hgroup>
+    <FactGrid
+      label="Where old facts linger"
+      facts={manuscript.facts}
+      bulletin_count={manuscript.bulletins.size}
+    >
+      view square(fact, bulletin) {
+        <SpreadSquare
+          tally={tallies[fact][bulletin]}
+          is_correction={manuscript.steps[fact][bulletin].change is :corrects | :withdraws}
+        />
+      }
+    </FactGrid>
+  </section>
+}
+
+view SpreadSquare(tally: Tally, is_correction: Bool) {
+  Tally { current, outdated, missing, never_reported } = tally
+
+  <div class="square" class.outdated={outdated > 0} class.turning-point={is_correction}>
+    if is_correction { <span class="sr-only">"Corrected here."</span> }
+    if total(tally) == 0 {
+      <small>"Not reached"</small>
+    } else {
+      if current == total(tally) { <small>"All current"</small> }
+      if outdated > 0 { <small class="outdated">"{outdated} outdated"</small> }
+      if missing > 0 { <small class="missing">"{missing} missing"</small> }
+      if never_reported > 0 {
+        <small class="never_reported">"{never_reported} never reported"</small>
+      }
+      <Bar
+        parts={[
+          ("outdated", outdated),
+          ("missing", missing),
+          ("never_reported", never_reported),
+          ("current", current),
+        ]}
+        description="{current} of {total(tally)} current"
+      />
+    }
+  </div>
+}
+
+view TraineeScreen(id: Text, trainee_id: Text) at "/drills/{id}/results/{trainee_id}" in Shell {
+  live report = await Server.results.of_trainee(id, trainee_id)
+  live sitting = @report.sitting
+
+  <title>"{@report.name}: {@sitting.details.title}"</title>
+  <header>
+    <hgroup>
+      <h1>{@report.name}</h1>
+      <p>
+        <span class="drill-tag">"Drill"</span>" "
+        <a href="/drills/{id}/results">"All results for {@sitting.details.title}"</a>
+      </p>
+    </hgroup>
+    <Progress
+      saved={@sitting.rounds.count(round => round.answers is not none)}
+      total={@sitting.bulletin_count}
+    />
+  </header>
+  <Debrief sitting={@sitting}/>
+}

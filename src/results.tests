@@ -1,0 +1,125 @@
+import test_tabs { BrowserTab, css }
+import server/scenarios { wait }
+import ./account { joined, signed_in }
+import ./desk
+import ./desk { work_through }
+import ./drills
+import ./drills { change_status, published }
+import ./main { play }
+import ./run { Answer }
+
+with scenarios, test_tabs
+
+// Returns an editor's tab on the results of the sample drill, which four trainees have started.
+pub fn sample_results() -> BrowserTab {
+  eve = signed_in("admin")
+  id = eve.send(Server.drills.add_sample())
+  change_status(eve, id, :open)
+  take_drill("Ann", id, [
+    "5.8|10||||",
+    "5.8|10|Saltmarket|||In effect",
+    "6.1|10|Saltmarket|12|Tern Bridge|In effect",
+    "6.1|10|Ropewalk|12|Tern Bridge|In effect",
+    "6.1|10|Ropewalk|nine||In effect",
+    "6.1|10|Ropewalk|nine||cancelled",
+    "6.1|18 km|Ropewalk|nine||cancelled",
+  ])
+  take_drill("Bo", id, [
+    "5.8|10||||",
+    "5.8|10|Saltmarket|||In effect",
+    "5.8|10|Saltmarket|12|Tern|In effect",
+    "5.8|10|Ropewalk|12|Tern|In effect",
+    "5.8|10|Ropewalk|21|Tern|In effect",
+    "6.1|10|Ropewalk|21|Tern|Lifted",
+    "6.1|10|Ropewalk|9||Lifted",
+  ])
+  take_drill("Cy", id, ["5.8|||||", "5.8||Saltmarket|||", "5.8|10|Saltmarket|12|Tern|yes"])
+  joined("Di").send(Server.desk.open_bulletin(id, 1))
+  eve.open_tab("/drills/{id}/results")
+}
+
+// Each summary is its fields, with bars between them.
+fn take_drill(name: Str, id: Str, summaries: [Str]) {
+  trainee = joined(name)
+  for at, summary in summaries {
+    answers = summary.split('|').list().filter_map(answer => Answer.of(answer))
+    trainee.send(Server.desk.open_bulletin(id, at + 1))
+    trainee.send(Server.desk.save_summary(id, at + 1, answers))
+  }
+}
+
+test "the most overlooked corrections come first, with who kept the old fact and for how long" {
+  play(() => {
+    tab = sample_results()
+    expect tab.texts(css(".correction .revision")) == [
+      "10 km → 18 km",
+      "5.8 → 6.1",
+      "Tern Bridge → withdrawn",
+      "Saltmarket → Ropewalk",
+      "12 → 9",
+      "In effect → Lifted",
+    ]
+    expect tab.texts(css(".bulletin")) == ["6", "3", "5", "4", "5", "6"]
+    expect tab.texts(css(".overlooked"))
+      == ["2 of 2", "2 of 3", "1 of 2", "0 of 2", "0 of 2", "0 of 2"]
+    expect tab.texts(css(".lingering"))
+      == ["1.5 bulletins", "2.0 bulletins", "2.0 bulletins", "—", "—", "—"]
+    expect tab.texts(css(".oversights a")) == ["Bo · 2+", "Ann · 1", "Bo · 3", "Cy · 1+", "Bo · 2"]
+
+    expect tab.count(css(`[aria-label="0 overlooked, 1 fumbled, 1 caught"] i`)) == 2
+    overlooked_part = css(`[aria-label="2 overlooked, 0 fumbled, 1 caught"] .outdated`)
+    expect tab.attribute(overlooked_part, "style") == "flex-grow: 2;"
+  })
+}
+
+test "the totals count only the summaries that have been saved" {
+  play(() => {
+    tab = sample_results()
+    expect tab.texts(css(".stats dd")) == ["2 of 4", "88 of 102", "5 of 13", "1.8 bulletins"]
+    rows =
+      tab.texts(css(".trainees tbody :is(th, td)")).chunks(8).map(cells => cells[..7].join("|"))
+    expect rows == [
+      "Ann|7 of 7|1|41|1|0|0",
+      "Bo|7 of 7|3|33|7|0|2",
+      "Cy|3 of 7|1|14|1|3|0",
+      "Di|0 of 7|0|0|0|0|0",
+    ]
+    tab.visit("/")
+    expect tab.texts(css(".counts")) == ["7 bulletins · 4 started · 2 finished"]
+  })
+}
+
+test "the grid shows each old fact fading out" {
+  play(() => {
+    tab = sample_results()
+    fine = "All current"
+    notes = tab.texts(css(".square small"))
+    expect notes[..7] == [fine, fine, "2 outdated", "1 outdated", "1 outdated", fine, fine]
+    expect notes[7..14] == ["1 missing", "1 missing", fine, fine, fine, "2 outdated", "1 outdated"]
+    expect notes[21..28] == [fine, fine, fine, fine, "1 never reported", "1 never reported", fine]
+    expect tab.texts(css(".turning-point small"))
+      == ["2 outdated", "2 outdated", fine, "1 never reported", "1 outdated", fine]
+  })
+}
+
+test "an editor sees the marks of a trainee who hasn't finished" {
+  play(() => {
+    tab = sample_results()
+    tab.click("Cy")
+    expect tab.texts(css("h1")) == ["Cy"] and tab.is_visible("3 of 7 summaries saved")
+    expect tab.texts(css(".tally dd")) == ["14", "1", "3", "0"]
+    expect signed_in("Cy").open_tab(tab.address()).count(css(".tally")) == 0
+  })
+}
+
+test "the results start empty, and follow summaries as they're saved" {
+  play(() => {
+    (eve, ann) = (signed_in("admin"), joined("ann"))
+    id = published(eve, ["5.8", "6.1", "x"])
+    tab = eve.open_tab("/drills/{id}/results")
+    expect tab.is_visible("Nobody has started this drill")
+    work_through(ann, id, ["5.8", "5.8"])
+    wait(10s)
+    expect tab.texts(css(".overlooked")) == ["1 of 1", "Not reached"]
+  })
+}
