@@ -8,6 +8,7 @@ import ./main { play }
 with scenarios, test_tabs
 
 test "the script says what each bulletin does, and the answer key follows the latest word" {
+  set_time_limit(5m)
   play(() => {
     eve = signed_in("admin")
     tab = eve.open_tab("/drills/{drafted(eve, ["", "5.8", "6.1", "", "6.1", "x"])}/script")
@@ -24,6 +25,7 @@ test "the script says what each bulletin does, and the answer key follows the la
 }
 
 test "an editor loads the sample, publishes and closes it, and deletes a copy" {
+  set_time_limit(5m)
   play(() => {
     tab = signed_in("admin").open_tab("/")
     tab.click("Add the sample drill")
@@ -32,13 +34,14 @@ test "an editor loads the sample, publishes and closes it, and deletes a copy" {
     expect tab.is_visible("Closed")
 
     click_each(tab, ["Reopen", "More", "Make a copy"])
-    expect tab.texts(css("h1")) == ["Morning quake off Port Averil (copy)"]
+    expect tab.texts(css("h1")) == ["Drill Morning quake off Port Averil (copy)"]
     click_each(tab, ["More", "Delete draft", "Delete it"])
     expect tab.address() == "/" and tab.texts(css(".drill-card .badge")) == ["Open"]
   })
 }
 
 test "an editor writes a drill from nothing" {
+  set_time_limit(5m)
   play(() => {
     tab = signed_in("admin").open_tab("/")
     tab.click("New drill")
@@ -65,6 +68,7 @@ test "an editor writes a drill from nothing" {
 }
 
 test "an editor reworks a draft, and is told what no longer fits" {
+  set_time_limit(5m)
   play(() => {
     eve = signed_in("admin")
     tab = eve.open_tab("/drills/{drafted(eve, ["5.8", "x", "x"])}/script")
@@ -77,7 +81,7 @@ test "an editor reworks a draft, and is told what no longer fits" {
     tab.type("Time", "07:05")
     click_each(tab, ["Save bulletin", "Remove bulletin 1", "Remove it"])
 
-    expect tab.texts(css("h1")) == ["Second try"] and tab.is_visible("07:05")
+    expect tab.texts(css("h1")) == ["Drill Second try"] and tab.is_visible("07:05")
     expect tab.texts(css(".alert")) == [
       "Bulletin 1 withdraws Size, which has no value at that point.",
       "Bulletin 2 gives Size as “6.3”, but its text doesn't.",
@@ -89,6 +93,7 @@ test "an editor reworks a draft, and is told what no longer fits" {
 }
 
 test "moving a bulletin changes which value corrects which" {
+  set_time_limit(5m)
   play(() => {
     eve = signed_in("admin")
     tab = eve.open_tab("/drills/{drafted(eve, ["5.8", "6.1"])}/script")

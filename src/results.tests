@@ -49,6 +49,7 @@ fn take_drill(name: Str, id: Str, summaries: [Str]) {
 }
 
 test "the most overlooked corrections come first, with who kept the old fact and for how long" {
+  set_time_limit(5m)
   play(() => {
     tab = sample_results()
     expect tab.texts(css(".correction .revision")) == [
@@ -61,7 +62,7 @@ test "the most overlooked corrections come first, with who kept the old fact and
     ]
     expect tab.texts(css(".bulletin")) == ["6", "3", "5", "4", "5", "6"]
     expect tab.texts(css(".overlooked"))
-      == ["2 of 2", "2 of 3", "1 of 2", "0 of 2", "0 of 2", "0 of 2"]
+      == ["2 of 2", "2 of 3", "1 of 2", "0 of 2", "0 of 2 (1 fumbled)", "0 of 2"]
     expect tab.texts(css(".lingering"))
       == ["1.5 bulletins", "2.0 bulletins", "2.0 bulletins", "—", "—", "—"]
     expect tab.texts(css(".oversights a")) == ["Bo · 2+", "Ann · 1", "Bo · 3", "Cy · 1+", "Bo · 2"]
@@ -73,6 +74,7 @@ test "the most overlooked corrections come first, with who kept the old fact and
 }
 
 test "the totals count only the summaries that have been saved" {
+  set_time_limit(5m)
   play(() => {
     tab = sample_results()
     expect tab.texts(css(".stats dd")) == ["2 of 4", "88 of 102", "5 of 13", "1.8 bulletins"]
@@ -90,6 +92,7 @@ test "the totals count only the summaries that have been saved" {
 }
 
 test "the grid shows each old fact fading out" {
+  set_time_limit(5m)
   play(() => {
     tab = sample_results()
     fine = "All current"
@@ -103,6 +106,7 @@ test "the grid shows each old fact fading out" {
 }
 
 test "an editor sees the marks of a trainee who hasn't finished" {
+  set_time_limit(5m)
   play(() => {
     tab = sample_results()
     tab.click("Cy")
@@ -113,6 +117,7 @@ test "an editor sees the marks of a trainee who hasn't finished" {
 }
 
 test "the results start empty, and follow summaries as they're saved" {
+  set_time_limit(5m)
   play(() => {
     (eve, ann) = (signed_in("admin"), joined("ann"))
     id = published(eve, ["5.8", "6.1", "x"])

@@ -7,6 +7,7 @@ import ./desk
 import ./drills
 import ./manuscripts
 import ./people
+import ./rehearsal
 import ./reset
 import ./results
 import ./state { database }
@@ -26,6 +27,7 @@ pub fn add(edit router: backend.Router) {
   drills.add_routes(edit router)
   manuscripts.add_routes(edit router)
   people.add_routes(edit router)
+  rehearsal.add_routes(edit router)
   reset.add_routes(edit router)
   results.add_routes(edit router)
   writing.add_routes(edit router)

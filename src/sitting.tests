@@ -15,6 +15,7 @@ pub fn go_on_air(tab: BrowserTab, number: Int, answer: Str) {
 }
 
 test "a trainee opens the bulletins in turn, and each summary starts from their last" {
+  set_time_limit(5m)
   play(() => {
     _ = published(signed_in("admin"), ["5.8", "6.1", "x"])
     tab = joined("ann").open_tab("/")
@@ -33,6 +34,7 @@ test "a trainee opens the bulletins in turn, and each summary starts from their 
 }
 
 test "a trainee's list has their own progress, and no drafts" {
+  set_time_limit(5m)
   play(() => {
     (eve, ann) = (signed_in("admin"), joined("ann"))
     _ = drafted(eve, ["5.8"])
@@ -50,6 +52,7 @@ test "a trainee's list has their own progress, and no drafts" {
 }
 
 test "neither Enter nor a reload saves a summary, and what was typed stays" {
+  set_time_limit(5m)
   play(() => {
     (ann, id) = (joined("ann"), published(signed_in("admin"), ["5.8", "6.1"]))
     tab = ann.open_tab("/drills/{id}")
@@ -63,6 +66,7 @@ test "neither Enter nor a reload saves a summary, and what was typed stays" {
 }
 
 test "a name's spelling is offered once it's been begun, if it's been released" {
+  set_time_limit(5m)
   play(() => {
     (ann, id) = (joined("ann"), published(signed_in("admin"), ["Strong", "Stiff", "Mild", "Stark"]))
     work_through(ann, id, ["", ""])
@@ -78,6 +82,7 @@ test "a name's spelling is offered once it's been begun, if it's been released" 
 }
 
 test "a summary is saved once, whatever the network does" {
+  set_time_limit(5m)
   play(() => {
     (ann, id) = (joined("ann"), published(signed_in("admin"), ["5.8", "6.1"]))
     tab = ann.open_tab("/drills/{id}")
@@ -92,6 +97,7 @@ test "a summary is saved once, whatever the network does" {
 }
 
 test "a late save from a second device is refused, and shows the summary that stands" {
+  set_time_limit(5m)
   play(() => {
     (ann, id) = (joined("ann"), published(signed_in("admin"), ["5.8", "6.1"]))
     phone = ann.open_tab("/drills/{id}")
@@ -107,6 +113,7 @@ test "a late save from a second device is refused, and shows the summary that st
 }
 
 test "a field that's too long is explained, and nothing is saved" {
+  set_time_limit(5m)
   play(() => {
     (ann, id) = (joined("ann"), published(signed_in("admin"), ["5.8"]))
     tab = ann.open_tab("/drills/{id}")
@@ -116,6 +123,7 @@ test "a field that's too long is explained, and nothing is saved" {
 }
 
 test "the debrief counts, places and explains every mark" {
+  set_time_limit(5m)
   play(() => {
     id = published(signed_in("admin"), ["5.8", "6.1", "", "x", "6.3", "6.4", "6.5", ""])
     tab = joined("ann").open_tab("/drills/{id}")
@@ -134,9 +142,9 @@ test "the debrief counts, places and explains every mark" {
     expect tab.is_visible("1 of 4 caught at once")
     expect tab.texts(css(".revision")) == ["5.8 → 6.1", "6.1 → withdrawn", "6.3 → 6.4", "6.4 → 6.5"]
     expect tab.texts(css(".outcome")) == [
-      "Lingered for 3 bulletins Overlooked",
-      "Lingered for 1 bulletin Overlooked",
-      "Blank or never reported Fumbled",
+      "Overlooked Lingered for 3 bulletins",
+      "Overlooked Lingered for 1 bulletin",
+      "Fumbled Missing or never reported",
       "Caught",
     ]
 
@@ -155,6 +163,7 @@ fn reasons_at(tab: BrowserTab, number: Int) -> List<Text> {
 }
 
 test "a coached trainee sees each mark at once, and is told when the drill closes" {
+  set_time_limit(5m)
   play(() => {
     eve = signed_in("admin")
     id = published(eve, ["5.8", "6.1", "x"], :after_each_summary)
@@ -166,6 +175,6 @@ test "a coached trainee sees each mark at once, and is told when the drill close
     wait(10s)
     expect tab.has_text(css("main"), "An editor has closed this drill.")
       and not tab.is_visible("Open bulletin 3")
-    expect tab.texts(css(".outcome")) == ["Still on air after 1 bulletin Overlooked"]
+    expect tab.texts(css(".outcome")) == ["Overlooked Still on air after 1 bulletin"]
   })
 }

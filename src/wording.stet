@@ -8,9 +8,11 @@ pub type Gist = Text
 
 // `context` is the fact's name and unit, whose words add nothing to an answer.
 pub fn gist(wording: Str, context: Str) -> Gist {
-  filler = tokens("the {context}").filter(token => token != "and" and not token[0].is_digit())
   all = tokens(wording)
-  telling = all.filter(token => not filler.has(token))
+  if says_nothing(all.join(" ")) { return all.join(" ") }
+
+  filler = tokens("the {context}").filter(token => token.chars.all(char => unicode.is_letter(char)))
+  telling = all.filter(token => token == "and" or not filler.has(token))
 
   // "Warning" is a fair value for a fact that's named "Tsunami warning".
   in_any_order(if telling.is_empty() { all } else { telling })

@@ -24,6 +24,12 @@ test "the fact's own name and unit may be repeated" {
   expect not are_same("1 hour", "hour", context: "Line 1 delay")
 }
 
+test "a fact's name doesn't swallow a sign, a separator or a way to report nothing" {
+  expect not are_same("5-", "5", context: "Intensity - city center")
+  expect are_same("A1 and B2", "B2, A1", context: "Roads and bridges")
+  expect says_nothing(gist("Not confirmed", "Confirmed dead"))
+}
+
 test "a list matches in any order" {
   expect are_same("Old Town, Quayside and Eastmoor", "Eastmoor & Old Town, and Quayside")
   expect not are_same("North Quay and South Hill", "South Quay and North Hill")

@@ -7,6 +7,7 @@ import ./account_screen
 import ./desk_screen
 import ./home_screen
 import ./people_screen
+import ./rehearsal_screen
 import ./reset_screens
 import ./results_screens
 import ./script_screen

@@ -80,6 +80,7 @@ view CorrectionCell(drill_id: Str, found: CorrectionResult, field: Str) {
     "overlooked" if times_faced(found) == 0 => <div class="overlooked muted">"Not reached"</div>
     "overlooked" => <div class="overlooked">
       "{oversights.size} of {times_faced(found)}"
+      if fumbled > 0 { <small class="muted">" ({fumbled} fumbled)"</small> }
       <Bar
         parts={[("outdated", oversights.size), ("missing", fumbled), ("current", caught)]}
         description="{oversights.size} overlooked, {fumbled} fumbled, {caught} caught"

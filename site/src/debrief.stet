@@ -52,18 +52,15 @@ view Corrections(faced: [Faced]) {
       <h2>"Corrections"</h2>
       <p>"{faced.count(it => it.outcome is :caught)} of {faced.size} caught at once"</p>
     </hgroup>
-    <ul class="list">
+    <ul class="corrections">
       for at, Faced { correction, outcome } in faced key at {
-        <li>
-          <div>
-            "{correction.label.name}: "
-            <Revision
-              before={correction.before}
-              after={correction.after else "withdrawn"}
-              unit={correction.label.unit}
-            />
-            <small>"Bulletin {correction.number}"</small>
-          </div>
+        <li class="card">
+          <small class="muted">"{correction.label.name}, in bulletin {correction.number}"</small>
+          <Revision
+            before={correction.before}
+            after={correction.after else "withdrawn"}
+            unit={correction.label.unit}
+          />
           <OutcomeLabel outcome={outcome}/>
         </li>
       }

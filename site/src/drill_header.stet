@@ -11,14 +11,16 @@ import ./editor_home { StatusBadge }
 
 pub table DrillPage | label: Str {
   script            | "Script"
+  rehearsal         | "Rehearsal"
   results           | "Results"
 }
 
 pub view DrillHeader(manuscript: Manuscript, page: DrillPage) {
-  <title>{manuscript.details.title}</title>
+  <title>"Drill: {manuscript.details.title}"</title>
   <header>
     <div class="row">
-      <h1>{manuscript.details.title}</h1><StatusBadge status={manuscript.status}/>
+      <h1><span class="drill-tag">"Drill"</span>" {manuscript.details.title}"</h1>
+      <StatusBadge status={manuscript.status}/>
     </div>
     <DrillActions manuscript={manuscript}/>
   </header>

@@ -31,7 +31,7 @@ view ResultsScreen(id: Text) at "/drills/{id}/results" in Shell {
     <hgroup>
       <h2>"Which corrections get overlooked"</h2>
       <p>
-        "A correction is overlooked if the summary straight after it has an old value. A + means that the trainee still hasn't dropped it."
+        "A correction is overlooked if the summary straight after it has an old value, and fumbled if the field is missing or never reported. A + means that the old value is still on air."
       </p>
     </hgroup>
     <CorrectionsTable drill_id={id} results={@found.corrections}/>

@@ -7,7 +7,7 @@ import ./wires { DrillTape, WireCard }
 
 pub view Studio(sitting: Sitting, on.open: Int, on.save: Entry) {
   if sitting.stage is :finished | :closed and not sitting.rounds.is_empty() {
-    <p class="alert" role="status">
+    <p class="sign-off" tabindex="-1" autofocus>
       if sitting.stage is :closed {
         "An editor has closed this drill. Here's how you did up to then."
       } else {
@@ -21,7 +21,10 @@ pub view Studio(sitting: Sitting, on.open: Int, on.save: Entry) {
         if sitting.stage is :between_bulletins {
           <Incoming number={round.number + 1} on.open={await on.open(value)}/>
         }
-        <WireCard number={round.number} wire={round.wire}/>
+        // Each new bulletin takes the focus, so that it's scrolled to and read out.
+        <div key={round.number} tabindex="-1" autofocus={sitting.stage is :writing}>
+          <WireCard number={round.number} wire={round.wire}/>
+        </div>
         <EarlierBulletins rounds={sitting.rounds[..round.number - 1]}/>
       </div>
       if sitting.stage is :writing {
@@ -53,7 +56,7 @@ view Briefing(sitting: Sitting, on.start) {
           "You'll open {sitting.bulletin_count.with_noun("bulletin", "bulletins")}, one at a time. Any of them may set, correct or withdraw a fact, and the latest word stands."
         </li>
         <li>
-          "After each, bring your on-air summary up to date. Leave a field blank if there's nothing that you can report."
+          "After each, bring your on-air summary up to date. Give just the value in each field, and leave it blank if there's none to report."
         </li>
         <li>
           "Saving a summary releases the next bulletin. Like a broadcast, it can't be taken back."

@@ -3,9 +3,11 @@ header { display: flex; flex-wrap: nowrap; align-items: center; gap: .6rem; marg
 h3 { flex: 1; margin: 0; color: inherit; font-size: 1.05rem }
 
 form { gap: .75rem; max-width: none; margin: 0; padding: 1.1rem }
-form > footer { flex-wrap: nowrap; align-items: center; gap: 1rem; margin-top: .4rem }
-footer small { flex: 1 }
-.answer-field { grid-template-columns: minmax(0, 2fr) minmax(0, 3fr); align-items: center; gap: .75rem }
+form > footer { align-items: center; gap: .75rem; margin-top: .4rem }
+footer small { flex: 1 1 14rem }
+.answer-field { display: flex; flex-direction: row; align-items: center; gap: .75rem; margin: 0 }
+.answer-field > span { flex: 0 0 min(9.5rem, 42%) }
+.answer-field :global(input) { flex: 1; width: 100%; min-width: 0 }
 
 .aired { display: block; margin: 0 }
 .aired > div { display: grid; grid-template-columns: minmax(0, 9.5rem) minmax(0, 1fr) auto; align-items: baseline; gap: .15rem .75rem; padding: .7rem 1.1rem }

@@ -50,15 +50,13 @@ pub view OutcomeLabel(outcome: Outcome) {
     match outcome {
       :caught => <span class="badge success">"Caught"</span>
       :fumbled => {
-        <span class="muted">"Blank or never reported "</span>
         <span class="badge warning">"Fumbled"</span>
+        " Missing or never reported"
       }
       :overlooked(lingering) => {
-        <span class="muted">
-          if lingering.is_still_on_air { "Still on air after " } else { "Lingered for " }
-          "{lingering.bulletins.with_noun("bulletin", "bulletins")} "
-        </span>
         <span class="badge danger">"Overlooked"</span>
+        if lingering.is_still_on_air { " Still on air after " } else { " Lingered for " }
+        "{lingering.bulletins.with_noun("bulletin", "bulletins")}"
       }
     }
   </span>
