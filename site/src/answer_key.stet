@@ -3,40 +3,19 @@ import ../../src/history { Step }
 import ../../src/manuscripts { Manuscript }
 import ../../src/script { Label }
 import ./fact_grid { FactGrid }
+import ./squares { Square }
 import ./wires { with_unit }
 
 pub view AnswerKey(manuscript: Manuscript) {
+  live squares = manuscript.steps.map(steps => steps.map(step => Square.scripted(step)))
+
   <section>
     <hgroup>
       <h2>"Answer key"</h2>
       <p>"What a perfect summary says after each bulletin. Trainees don't see this."</p>
     </hgroup>
-    <FactGrid
-      label="Answer key"
-      facts={manuscript.facts}
-      bulletin_count={manuscript.bulletins.size}
-    >
-      view square(fact, bulletin) {
-        <KeySquare
-          step={manuscript.steps[fact][bulletin]}
-          unit={manuscript.facts[fact].label.unit}
-        />
-      }
-    </FactGrid>
+    <FactGrid label="Answer key" facts={manuscript.facts} squares={@squares}/>
   </section>
-}
-
-view KeySquare(step: Step, unit: Str) {
-  <div class="square {step.change.name}">
-    <span>{with_unit(step.after else "—", unit)}</span>
-    match step.change {
-      :sets => <small>"Set"</small>
-      :repeats => <small>"Repeated"</small>
-      :corrects => <small>"Corrected"</small>
-      :withdraws | :withdraws_nothing => <small>"Withdrawn"</small>
-      :leaves => {}
-    }
-  </div>
 }
 
 // What the bulletin at this position states.

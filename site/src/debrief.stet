@@ -5,12 +5,15 @@ import ../../src/marking { Verdict }
 import ../../src/sitting { Sitting }
 import ./answer_key { Revision }
 import ./fact_grid { FactGrid }
+import ./squares { Square }
 import ./summaries { SavedSummary }
-import ./verdicts { OutcomeLabel, VerdictLabel, label_of }
-import ./wires { WireCard, with_unit }
+import ./verdicts { OutcomeLabel, label_of }
+import ./wires { WireCard }
 
 pub view Debrief(sitting: Sitting) {
   live marks = sitting.rounds.filter_map(round => round.marks)
+  live squares =
+    List.filled_by(sitting.facts.size, fact => @marks.map(summary => Square.aired(summary[fact])))
 
   <dl class="stats">
     for verdict in Verdict.all key verdict {
@@ -26,21 +29,7 @@ pub view Debrief(sitting: Sitting) {
       <hgroup>
         <h2>"What went on air"</h2><p>"Each field is judged by the bulletins up to that one."</p>
       </hgroup>
-      <FactGrid label="What went on air" facts={sitting.facts} bulletin_count={@marks.size}>
-        view square(fact, bulletin) {
-          mark = @marks[bulletin][fact]
-          <div class="square {mark.verdict.name}">
-            <span>
-              if mark.answer.is_blank() {
-                "—"
-              } else {
-                {with_unit(mark.answer, sitting.facts[fact].label.unit)}
-              }
-            </span>
-            <VerdictLabel verdict={mark.verdict}/>
-          </div>
-        }
-      </FactGrid>
+      <FactGrid label="What went on air" facts={sitting.facts} squares={@squares}/>
     </section>
   }
   <Replay sitting={sitting}/>

@@ -2,22 +2,25 @@
 import fields
 import extra/data_table
 import ../../src/script { Fact }
+import ./squares { Square, SquareView }
 
 pub data GridRow { position: Int, name: Text }
 
 pub GridRow is fields.Fields
 
-// `square` is given the positions of a fact and a bulletin.
-pub view FactGrid(label: Str, facts: [Fact], bulletin_count: Size, square: view(Int, Int)) {
+// `squares` is by fact, and then by bulletin.
+pub view FactGrid(label: Str, facts: [Fact], squares: [List<Square>]) {
   live rows = List.filled_by(facts.size, at => GridRow { position: at, name: facts[at].label.name })
-  live columns = columns_for(bulletin_count)
+  live columns = columns_for(squares.first()?.size else 0)
   live table = data_table.table(@rows, row => "{row.position}", @columns)
 
   <div class="fact-grid">
     <data_table.Table table={@table} label={label} cards={false} class="pin-first">
       view cell(row, field) {
         if field.to_int() is some(at) {
-          if row.position < facts.size and at < bulletin_count { square(row.position, at) }
+          if squares.get(row.position)?.get(at) is some(square) {
+            <SquareView square={square} unit={facts[row.position].label.unit}/>
+          }
         } else {
           <strong>{row.name}</strong>
         }
@@ -26,6 +29,7 @@ pub view FactGrid(label: Str, facts: [Fact], bulletin_count: Size, square: view(
   </div>
 }
 
+// A bulletin's column has its position as its field.
 fn columns_for(bulletin_count: Size) -> List<data_table.Column> {
   var columns: List<data_table.Column> = [data_table.column("name", "Fact", sortable: false)]
   for at in 0..bulletin_count {

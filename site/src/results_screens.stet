@@ -5,9 +5,10 @@ import ./corrections_table { CorrectionsTable }
 import ./debrief { Debrief }
 import ./drill_header { DrillHeader }
 import ./fact_grid { FactGrid }
-import ./figures { Bar, average_lingering, times_faced, total }
+import ./figures { average_lingering, times_faced, total }
 import ./layout { Shell }
 import ./progress { Progress }
+import ./squares { Square }
 import ./trainees_table { TraineesTable }
 
 view ResultsScreen(id: Text) at "/drills/{id}/results" in Shell {
@@ -74,51 +75,18 @@ view Headlines(found: Results, bulletin_count: Int) {
 }
 
 view Spread(manuscript: Manuscript, tallies: [List<Tally>]) {
+  live squares = List.filled_by(tallies.size, fact => {
+    steps = manuscript.steps[fact]
+    List.filled_by(steps.size, at => Square.tallied(tallies[fact][at], steps[at]))
+  })
+
   <section>
     <hgroup>
       <h2>"Where old facts linger"</h2>
       <p>"Everyone's summaries together. A dark edge marks a correction or a withdrawal."</p>
     </hgroup>
-    <FactGrid
-      label="Where old facts linger"
-      facts={manuscript.facts}
-      bulletin_count={manuscript.bulletins.size}
-    >
-      view square(fact, bulletin) {
-        <SpreadSquare
-          tally={tallies[fact][bulletin]}
-          is_correction={manuscript.steps[fact][bulletin].change is :corrects | :withdraws}
-        />
-      }
-    </FactGrid>
+    <FactGrid label="Where old facts linger" facts={manuscript.facts} squares={@squares}/>
   </section>
-}
-
-view SpreadSquare(tally: Tally, is_correction: Bool) {
-  Tally { current, outdated, missing, never_reported } = tally
-
-  <div class="square" class.outdated={outdated > 0} class.turning-point={is_correction}>
-    if is_correction { <span class="sr-only">"Corrected here."</span> }
-    if total(tally) == 0 {
-      <small>"Not reached"</small>
-    } else {
-      if current == total(tally) { <small>"All current"</small> }
-      if outdated > 0 { <small class="outdated">"{outdated} outdated"</small> }
-      if missing > 0 { <small class="missing">"{missing} missing"</small> }
-      if never_reported > 0 {
-        <small class="never_reported">"{never_reported} never reported"</small>
-      }
-      <Bar
-        parts={[
-          ("outdated", outdated),
-          ("missing", missing),
-          ("never_reported", never_reported),
-          ("current", current),
-        ]}
-        description="{current} of {total(tally)} current"
-      />
-    }
-  </div>
 }
 
 view TraineeScreen(id: Text, trainee_id: Text) at "/drills/{id}/results/{trainee_id}" in Shell {

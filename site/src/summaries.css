@@ -5,8 +5,8 @@ h3 { flex: 1; margin: 0; color: inherit; font-size: 1.05rem }
 form { gap: .75rem; max-width: none; margin: 0; padding: 1.1rem }
 form > footer { align-items: center; gap: .75rem; margin-top: .4rem }
 footer small { flex: 1 1 14rem }
-.answer-field { display: flex; flex-direction: row; align-items: center; gap: .75rem; margin: 0 }
-.answer-field > span { flex: 0 0 min(9.5rem, 42%) }
+.answer-field { display: flex; flex-direction: row; align-items: center; gap: 0; margin: 0 }
+.answer-field > span { flex: 0 0 min(10.25rem, 45%); padding-inline-end: .75rem }
 .answer-field :global(input) { flex: 1; width: 100%; min-width: 0 }
 
 .aired { display: block; margin: 0 }

@@ -27,6 +27,7 @@ view OnAir(number: Int, children: view()) {
 // It starts as a copy of the last summary, as a newsreader's script does. That's how old facts
 // linger in a real newsroom.
 pub view SummaryForm(sitting: Sitting, number: Int, on.save: Entry) {
+  // allow(unchecked-edit): this adds a summary, and the one that it starts from never changes.
   var draft = Draft.of(Entry { number, answers: last_answers(sitting) })
 
   <OnAir number={number}>
@@ -39,6 +40,7 @@ pub view SummaryForm(sitting: Sitting, number: Int, on.save: Entry) {
       }
     >
       for at, fact in sitting.facts {
+        // allow(old-index): the answers are in the order of the facts, and never move.
         <AnswerField
           label={fact.label}
           spellings={sitting.spellings[at]}
