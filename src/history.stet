@@ -1,6 +1,6 @@
 // Follows one fact through the bulletins. Its history has each bulletin's word on it, in order.
 import ./script { Bulletin, Fact, Given }
-import ./wording { Gist }
+import ./wording { Filler, Gist }
 
 // `meaning` is the value's own gist, and `alternatives` are those of its other wordings.
 pub data Report { value: Text, meaning: Gist, alternatives: List<Gist> }
@@ -8,24 +8,23 @@ pub data Report { value: Text, meaning: Gist, alternatives: List<Gist> }
 pub type Word = silent | reported(Report) | withdrawn
 
 pub fn of(fact: Fact, bulletins: [Bulletin]) -> List<Word> {
-  bulletins.map(bulletin => word_on(fact, bulletin))
+  filler = filler_of(fact)
+  bulletins.map(bulletin => word_on(fact, bulletin, filler))
 }
 
-pub fn gist_of(fact: Fact, text: Str) -> Gist {
-  wording.gist(text, "{fact.label.name} {fact.label.unit}")
-}
+pub fn filler_of(fact: Fact) -> Filler { wording.filler_in("{fact.label.name} {fact.label.unit}") }
 
-fn word_on(fact: Fact, bulletin: Bulletin) -> Word {
+fn word_on(fact: Fact, bulletin: Bulletin, filler: Filler) -> Word {
   statement =
     bulletin.content.statements.first_where(it => it.fact_id == fact.id) else return :silent
-  if statement.given is some(given) { :reported(report_of(fact, given)) } else { :withdrawn }
+  if statement.given is some(given) { :reported(report_of(given, filler)) } else { :withdrawn }
 }
 
-fn report_of(fact: Fact, given: Given) -> Report {
-  gists = given.alternatives.split(';').list().map(text => gist_of(fact, text))
+fn report_of(given: Given, filler: Filler) -> Report {
+  gists = given.alternatives.split(';').list().map(text => wording.gist(text, filler))
   Report {
     value: given.value,
-    meaning: gist_of(fact, given.value),
+    meaning: wording.gist(given.value, filler),
     alternatives: gists.filter(gist => not gist.is_empty()),
   }
 }

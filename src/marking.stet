@@ -2,8 +2,9 @@
 import ./history
 import ./history { Word, is_latest_word }
 import ./run { Answer }
-import ./script { Fact, Script }
-import ./wording { says_nothing }
+import ./script { Script }
+import ./wording
+import ./wording { Filler, says_nothing }
 
 pub type Verdict = current | outdated | missing | never_reported
 
@@ -68,10 +69,9 @@ fn can_mean(words: [Word], answer: Str, meaning: Str) -> Bool {
 pub data Replacement { number: Int, is_withdrawal: Bool }
 
 fn replacement(words: [Word], answer: Str) -> Replacement? {
-  last_given = try words.find_last_where(word => {
-    word is :reported(report) and can_mean(words, answer, report.meaning)
-  })
-
+  meaning = try words.filter_map(word => meaning_in(word, answer)).last()
+  last_given =
+    try words.find_last_where(word => word is :reported(report) and report.meaning == meaning)
   at = last_given + 1 + try words[last_given + 1..].find_where(word => word is not :silent)
   Replacement { number: at + 1, is_withdrawal: words[at] is :withdrawn }
 }
@@ -85,8 +85,8 @@ pub data Mark {
   replaced_by: Replacement?,
 }
 
-fn mark(fact: Fact, words: [Word], answer: Str) -> Mark {
-  gist = history.gist_of(fact, answer)
+fn mark(filler: Filler, words: [Word], answer: Str) -> Mark {
+  gist = wording.gist(answer, filler)
   Mark {
     answer,
     verdict: verdict(words, gist),
@@ -97,17 +97,21 @@ fn mark(fact: Fact, words: [Word], answer: Str) -> Mark {
 }
 
 // A script's histories, worked out once for any number of summaries.
-pub type Marker { histories: List<(Fact, List<Word>)> }
+pub type Marker { histories: List<(Filler, List<Word>)> }
 
 pub fn Marker.new(script: Script) -> Marker {
-  Marker { histories: script.facts.map(fact => (fact, history.of(fact, script.bulletins))) }
+  Marker {
+    histories: script.facts.map(
+      fact => (history.filler_of(fact), history.of(fact, script.bulletins))
+    ),
+  }
 }
 
 // Marks the summary of bulletin `number`, which has an answer for each fact.
 fn Marker.marks(self, number: Size, answers: [Answer]) -> List<Mark> {
   List.filled_by(@histories.size, at => {
-    (fact, words) = @histories[at]
-    mark(fact, words[..number], answers[at])
+    (filler, words) = @histories[at]
+    mark(filler, words[..number], answers[at])
   })
 }
 

@@ -36,7 +36,7 @@ fn remarks_on(fact: Fact, written: Script) -> List<Remark> {
     body = written.bulletins[at].content.wire.body
     if report.meaning.is_empty() {
       found.push(problem("{bulletin} gives {name} as “{report.value}”, which reads as a blank."))
-    } else if not (report.alternatives + [report.meaning]).any(it => wording.mentions(body, it)) {
+    } else if not wording.mentions_any(body, report.alternatives + [report.meaning]) {
       found.push(advice("{bulletin} gives {name} as “{report.value}”, but its text doesn't."))
     }
   }

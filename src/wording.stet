@@ -6,13 +6,19 @@ import ./numbers
 // What's left of a wording once its spelling is set aside. Wordings match if their gists are equal.
 pub type Gist = Text
 
-// `context` is the fact's name and unit, whose words add nothing to an answer.
-pub fn gist(wording: Str, context: Str) -> Gist {
+// The words that add nothing to an answer, because the fact's name or unit already has them.
+pub type Filler = List<Text>
+
+pub fn filler_in(label: Str) -> Filler {
+  tokens("the {label}")
+    .filter(token => token != "and" and token.chars.all(char => unicode.is_letter(char)))
+}
+
+pub fn gist(wording: Str, filler: Filler) -> Gist {
   all = tokens(wording)
   if says_nothing(all.join(" ")) { return all.join(" ") }
 
-  filler = tokens("the {context}").filter(token => token.chars.all(char => unicode.is_letter(char)))
-  telling = all.filter(token => token == "and" or not filler.has(token))
+  telling = all.filter(token => not filler.has(token))
 
   // "Warning" is a fair value for a fact that's named "Tsunami warning".
   in_any_order(if telling.is_empty() { all } else { telling })
@@ -24,10 +30,10 @@ const ways_to_say_nothing: List<Text> = [
 
 pub fn says_nothing(answer: Str) -> Bool { ways_to_say_nothing.has(answer) }
 
-// Whether a longer text has every word of a gist.
-pub fn mentions(text: Str, wanted: Str) -> Bool {
-  words = tokens(text)
-  tokens(wanted).all(word => word == "and" or words.has(word))
+// Whether a longer text has every word of one of these gists.
+pub fn mentions_any(text: Str, gists: [Gist]) -> Bool {
+  words = Set.of(tokens(text))
+  gists.any(wanted => tokens(wanted).all(word => word == "and" or words.has(word)))
 }
 
 // "Quayside and Old Town" lists the same places as "Old Town, Quayside".

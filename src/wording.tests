@@ -1,4 +1,6 @@
-fn are_same(a: Str, b: Str, context: Str = "") -> Bool { gist(a, context) == gist(b, context) }
+fn are_same(a: Str, b: Str, context: Str = "") -> Bool {
+  gist(a, filler_in(context)) == gist(b, filler_in(context))
+}
 
 test "case, spacing and punctuation make no difference" {
   expect are_same("St. Brannock's Quay", "  st brannock’s   QUAY!")
@@ -20,14 +22,14 @@ test "the fact's own name and unit may be repeated" {
   expect are_same("Magnitude 6.1", "6.1", context: "Magnitude")
   expect are_same(each("10km", "ten km"), "10", context: "Depth km")
   expect are_same("the Harbour district", "Harbour", context: "Affected district")
-  expect not says_nothing(gist("Warning", "Tsunami warning"))
+  expect not says_nothing(gist("Warning", filler_in("Tsunami warning")))
   expect not are_same("1 hour", "hour", context: "Line 1 delay")
 }
 
 test "a fact's name doesn't swallow a sign, a separator or a way to report nothing" {
   expect not are_same("5-", "5", context: "Intensity - city center")
   expect are_same("A1 and B2", "B2, A1", context: "Roads and bridges")
-  expect says_nothing(gist("Not confirmed", "Confirmed dead"))
+  expect says_nothing(gist("Not confirmed", filler_in("Confirmed dead")))
 }
 
 test "a list matches in any order" {
@@ -53,9 +55,9 @@ test "two numbers match only if they're equal" (a: u16, b: u16, hundredths: u8) 
 
 test "there are several ways to report nothing" {
   expect says_nothing(
-    gist(each("", " \u{a0}", "?", "—", "N/A", "Unknown", "not confirmed"), "Depth")
+    gist(each("", " \u{a0}", "?", "—", "N/A", "Unknown", "not confirmed"), filler_in("Depth"))
   )
-  expect not says_nothing(gist(each("0", "None"), "People injured"))
+  expect not says_nothing(gist(each("0", "None"), filler_in("People injured")))
 }
 
 test "any text has a gist, which the spaces around it don't change" (text: Text, context: Text) {

@@ -1,0 +1,105 @@
+#!/usr/bin/env python3
+"""Has a class take the largest drill that's allowed, all at once, on the built server."""
+import json
+import os
+import re
+import subprocess
+import time
+import urllib.error
+import urllib.request
+from concurrent.futures import ThreadPoolExecutor
+
+FACTS, BULLETINS, TRAINEES = 8, 30, 10
+URL = os.environ["URL"]
+PASSWORD = "a long test password"
+
+
+class Client:
+    def __init__(self):
+        self.opener = urllib.request.build_opener(
+            urllib.request.ProxyHandler({}), urllib.request.HTTPCookieProcessor()
+        )
+
+    def call(self, route, **arguments):
+        headers = {"Content-Type": "application/json", "Origin": URL}
+        request = urllib.request.Request(f"{URL}/_calls/{route}", json.dumps(arguments).encode(), headers)
+        try:
+            return json.load(self.opener.open(request, timeout=30))
+        except urllib.error.HTTPError as refusal:
+            raise SystemExit(f"{route}: {refusal.code} {refusal.read().decode()}")
+
+
+def wait_for_log(pattern):
+    for _ in range(600):
+        with open("server.log") as log:
+            if found := re.search(pattern, log.read(), re.DOTALL):
+                return found
+        time.sleep(0.05)
+    raise SystemExit(f"the server never logged {pattern}")
+
+
+def value(number):
+    return f"{number} ".ljust(80, "é")
+
+
+def publish_drill(editor):
+    """Every bulletin corrects every fact, and every text is as long as it may be."""
+    details = {"title": "Largest", "briefing": "é" * 600, "feedback": "after_each_summary"}
+    drill = editor.call("drills/create", details=details)
+    labels = [{"name": f"Fact {n} ".ljust(40, "x"), "unit": "u" * 15} for n in range(FACTS)]
+    facts = [editor.call("writing/add_fact", id=drill, label=label) for label in labels]
+    for number in range(1, BULLETINS + 1):
+        given = {"value": value(number), "alternatives": ";".join(f"{number}x{n}" for n in range(60))[:200]}
+        content = {
+            "wire": {"source": "é" * 60, "time": None, "body": "é " * 750},
+            "statements": [{"fact_id": fact, "given": given} for fact in facts],
+        }
+        editor.call("writing/add_bulletin", id=drill, content=content)
+    editor.call("drills/set_status", seen=editor.call("manuscripts/one", id=drill)["version"], status="open")
+    return drill
+
+
+def join(name):
+    trainee = Client()
+    account = {"name": name, "email": f"{name}@example.com", "password": PASSWORD}
+    trainee.call("account/join", **account, code=None)
+    code = wait_for_log(rf"{name}@example.com.*?mail:   ([\w-]+)\n")[1]
+    trainee.call("account/join", **account, code=code)
+    return trainee
+
+
+def stay_a_bulletin_behind(trainee, drill):
+    for number in range(1, BULLETINS + 1):
+        trainee.call("desk/open_bulletin", id=drill, number=number)
+        assert len(trainee.call("desk/my_sitting", id=drill)["rounds"]) == number
+        trainee.call("desk/save_summary", id=drill, number=number, answers=[value(number - 1)] * FACTS)
+
+
+def run_class():
+    wait_for_log("listening")
+    editor = Client()
+    editor.call("account/sign_in", email="editor@example.com", password=PASSWORD)
+    drill = publish_drill(editor)
+    trainees = [join(f"trainee{n}") for n in range(TRAINEES)]
+    with ThreadPoolExecutor(TRAINEES) as pool:
+        list(pool.map(lambda trainee: stay_a_bulletin_behind(trainee, drill), trainees))
+
+    started = time.monotonic()
+    results = editor.call("results/of_drill", id=drill)
+    print(f"The results took {time.monotonic() - started:.2f} s.")
+
+    corrections = FACTS * (BULLETINS - 1)
+    tally = {"current": 0, "outdated": corrections, "missing": 0, "never_reported": FACTS}
+    assert [trainee["tally"] for trainee in results["trainees"]] == [tally] * TRAINEES
+    lingering = [[each["lingering"]["bulletins"] for each in row["oversights"]] for row in results["corrections"]]
+    assert lingering == [[1] * TRAINEES] * corrections
+
+
+settings = {**os.environ, "ADMIN_EMAIL": "editor@example.com", "ADMIN_PASSWORD": PASSWORD, "SMTP": "log"}
+with open("server.log", "w") as output:
+    server = subprocess.Popen([os.environ["PROGRAM"]], env=settings, stdout=output, stderr=output)
+    try:
+        run_class()
+    finally:
+        server.terminate()
+        server.wait()
