@@ -2,3 +2,5 @@ footer { display: flex; flex-wrap: wrap; align-items: end; gap: .5rem; padding: 
 .end { margin-inline-start: auto }
 .drafts { gap: 1rem }
 .drafts > :global(li) { padding: 0; border: 0; background: none }
+.add { justify-content: center; width: 100%; min-height: 3.25rem; border: 1px dashed var(--input); color: var(--primary-text) }
+.add:not(:hover) { background: none }

@@ -47,7 +47,7 @@ pub view DraftBulletins(manuscript: Manuscript) {
       }
     </Sortable>
   }
-  <button on.click={@is_adding = true}><Icon name={icons.plus}/>"Add bulletin"</button>
+  <button class="add" on.click={@is_adding = true}><Icon name={icons.plus}/>"Add bulletin"</button>
 
   if @is_adding {
     <NewBulletinDialog manuscript={manuscript} on.close={@is_adding = false}/>
