@@ -112,6 +112,11 @@ test "an editor sees the marks of a trainee who hasn't finished" {
     tab.click("Cy")
     expect tab.texts(css("h1")) == ["Cy"] and tab.is_visible("3 of 7 summaries saved")
     expect tab.texts(css(".tally dd")) == ["14", "1", "3", "0"]
+    expect tab.texts(css(".square > span")).chunks(3).map(row => row.join("|"))
+      == ["5.8|5.8|5.8", "—|—|10 km", "—|Saltmarket|Saltmarket", "—|—|12", "—|—|Tern", "—|—|yes"]
+    expect tab.texts(css(".aired .said"))[..2] == ["5.8", "Left blank"]
+    expect tab.texts(css(".aired .verdict"))[..3] == ["Current", "Missing", "Current"]
+    expect tab.texts(css(".why")) == ["The latest word was “10 km”, in bulletin 1."]
     expect signed_in("Cy").open_tab(tab.address()).count(css(".tally")) == 0
   })
 }
@@ -126,5 +131,21 @@ test "the results start empty, and follow summaries as they're saved" {
     work_through(ann, id, ["5.8", "5.8"])
     wait(10s)
     expect tab.texts(css(".overlooked")) == ["1 of 1", "Not reached"]
+  })
+}
+
+test "a trainee was last active when they last opened a bulletin or saved a summary" {
+  set_time_limit(5m)
+  play(() => {
+    (eve, ann, bo) = (signed_in("admin"), joined("ann"), joined("bo"))
+    id = published(eve, ["5.8", "6.1"])
+    for trainee in [copy ann, copy bo] { work_through(trainee, id, ["5.8"]) }
+    wait(10m)
+    for trainee in [copy ann, copy bo] { trainee.send(Server.desk.open_bulletin(id, 2)) }
+    wait(5m)
+    ann.send(Server.desk.save_summary(id, 2, ["6.1"]))
+    wait(125s)
+    expect eve.open_tab("/drills/{id}/results").texts(css("time"))
+      == ["2 minutes ago", "7 minutes ago"]
   })
 }

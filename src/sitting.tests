@@ -178,3 +178,19 @@ test "a coached trainee sees each mark at once, and is told when the drill close
     expect tab.texts(css(".outcome")) == ["Overlooked Still on air after 1 bulletin"]
   })
 }
+
+test "each field is saved under its own fact, and one that isn't touched is carried over" {
+  set_time_limit(5m)
+  play(() => {
+    (eve, ann) = (signed_in("admin"), joined("ann"))
+    id = eve.send(Server.drills.add_sample())
+    change_status(eve, id, :open)
+    tab = ann.open_tab("/drills/{id}")
+    go_on_air(tab, 1, "5.8")
+    tab.click("Open bulletin 2")
+    tab.type("People injured", "3")
+    tab.type("Depth (km)", "10")
+    tab.click("Save summary")
+    expect saved_answers(ann, id) == ["5.8|||||", "5.8|10||3||"]
+  })
+}

@@ -83,7 +83,7 @@ view Spread(manuscript: Manuscript, tallies: [List<Tally>]) {
   <section>
     <hgroup>
       <h2>"Where old facts linger"</h2>
-      <p>"Everyone's summaries together. A dark edge marks a correction or a withdrawal."</p>
+      <p>"Everyone's summaries together. A thick edge marks a correction or a withdrawal."</p>
     </hgroup>
     <FactGrid label="Where old facts linger" facts={manuscript.facts} squares={@squares}/>
   </section>
