@@ -12,6 +12,7 @@
 - A visitor can only join, sign in or reset a password.
 - A trainee sees the published drills, the bulletins that they have opened, and their own summaries and marks. They never see a draft, or anyone else's work.
 - An editor writes, publishes and closes any drill, and sees every trainee's summaries. Editors know the answers, so they don't take drills.
+- An editor may also invite and disable trainees.
 - An admin is an editor who also gives out roles.
 
 ### Drills
