@@ -24,7 +24,7 @@ For marking (src/marking.stet, src/history.stet and src/corrections.stet):
 - Given a field's marks from a correction on, it's overlooked just if the first is outdated, and lingers for as long as they stay outdated by the same bulletin. Finding the corrections, those marks and that bulletin is only tested.
 
 ## What's only tested
-- That no call shows a trainee a later bulletin, a mark that isn't due, or someone else's summary. The tests change just that secret and compare the replies. The compiler also checks that only four functions in src/access.stet can unlock a saved script or summary.
+- That no call shows a trainee a later bulletin, a mark that isn't due, or someone else's summary. The tests change just that secret and compare the replies. The compiler also checks that only four functions in src/access.stet make the `Reader` that opens a saved script or summary.
 - That what's allowed succeeds, including through races, lost replies, crashes and restarts.
 - The totals in the results, the proofreading of drafts, accounts, and everything on the page.
 
