@@ -1,5 +1,6 @@
 #!/usr/bin/env python3
 """Has a class take the largest drill that's allowed, all at once, on the built server."""
+import fcntl
 import json
 import os
 import re
@@ -94,6 +95,9 @@ def run_class():
     lingering = [[each["lingering"]["bulletins"] for each in row["oversights"]] for row in results["corrections"]]
     assert lingering == [[1] * TRAINEES] * corrections
 
+
+# play.sh takes the same lock, and says why.
+fcntl.flock(os.open(os.path.dirname(os.path.abspath(__file__)), os.O_RDONLY), fcntl.LOCK_EX)
 
 settings = {**os.environ, "ADMIN_EMAIL": "editor@example.com", "ADMIN_PASSWORD": PASSWORD, "SMTP": "log"}
 with open("server.log", "w") as output:
