@@ -9,4 +9,14 @@ cd "$(dirname "$0")/.." || exit
 exec 9<test
 if command -v flock >/dev/null; then flock 9; fi
 
-exec node "$STET_ROOT/web/browser/screenshots.mjs" --skip-without-chromium "$PROGRAM" tmp/frames.png
+# That still happens now and then, so that one error, and no other, gets the whole check run again.
+for _ in 1 2 3 4; do
+  output=$(node "$STET_ROOT/web/browser/screenshots.mjs" --skip-without-chromium "$PROGRAM" tmp/frames.png 2>&1)
+  status=$?
+  printf '%s\n' "$output"
+  case $output in
+    *"ENOTEMPTY: directory not empty, rmdir"*/browser-*) ;;
+    *) break ;;
+  esac
+done
+exit $status
