@@ -1,10 +1,7 @@
 # Notes
 
 ## Open questions for the owner
-- **What is a blank field when there's nothing to report?** The brief has four classes and no fifth. A blank is *current* if the fact hasn't been given yet or has been withdrawn, and *missing* otherwise.
-- **When should a trainee see their marks?** If they're told at once, an old fact hardly gets to linger. So the editor chooses for each drill: at the end, which is the default, or after each summary.
-- **May a trainee take a drill twice?** Not today, since a second run would stand in for saved summaries. An editor can copy the drill.
-- **Who may join?** Anyone who can reach the site and confirm an email address becomes a trainee. One line in share/joining.stet makes it invitation only.
+None.
 
 ## Rules that must always hold
 
@@ -45,6 +42,9 @@
 - A drill can't be published without a bulletin that sets a fact, or if one withdraws a fact that has no value or gives only punctuation as a value. A bulletin may change no fact at all.
 - A published drill can go back to being a draft until someone starts it.
 - Closing a drill stops everyone where they are, and shows them their marks so far, but no more bulletins. If it's reopened, they go on from there. It isn't listed for those who hadn't started.
+- Anyone who can reach the site and confirm an email address may join, as a trainee.
+- A trainee takes each drill once. An editor can copy the drill for a second run.
+- The editor chooses when a drill's trainees see their marks: at the end, which is the default, or after each summary.
 - A trainee is told from the start how many bulletins there are, and what the fields are called.
 - Each summary starts as a copy of the trainee's last, and they may reread earlier bulletins. Enter doesn't save it.
 - Once a trainee has typed two letters of a name that a released bulletin gave for that fact, its spelling is offered, whether or not it's still current.
