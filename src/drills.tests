@@ -3,7 +3,7 @@ import server/scenarios { TestClient, anonymous }
 import ./account { joined, signed_in }
 import ./drill { Feedback }
 import ./main { play }
-import ./script { Statement, magnitudes, saying }
+import ./script { FactName, Statement, one_fact, saying }
 import ./writing
 import ./writing { manuscript }
 
@@ -11,9 +11,9 @@ pub fn titled(title: Title, feedback: Feedback = :at_the_end) -> Details {
   Details { title, briefing: "", feedback }
 }
 
-// Writes a draft with the script that `magnitudes` makes, and returns its id.
-pub fn drafted(editor: TestClient, values: [Text], feedback: Feedback = :at_the_end) -> Text {
-  written = magnitudes(values)
+// Writes a draft with the script that `one_fact` makes, and returns its id.
+pub fn drafted(editor: TestClient, values: [Text], feedback: Feedback = :at_the_end, name: FactName = "Magnitude") -> Text {
+  written = one_fact(name, values)
   id = editor.send(Server.drills.create(titled("Quake", feedback)))
   fact_id = editor.send(Server.writing.add_fact(id, written.facts[0].label))
   for bulletin in written.bulletins {

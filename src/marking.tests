@@ -1,4 +1,4 @@
-import ./script { magnitudes }
+import ./script { FactName, magnitudes, one_fact }
 
 fn marked(values: [Text], number: Size, answer: Text) -> Mark {
   copy Marker(magnitudes(values)).marks(number, [answer])[0]
@@ -78,4 +78,23 @@ test "agrees with someone who crosses values off a notepad" (choices: List<Choic
     expect found.verdict == expected and (found.standing else "") == on_pad
     expect (found.replaced_by is not none) == (expected is :outdated)
   }
+}
+
+fn judged_under(name: FactName, values: [Text], answer: Text) -> Verdict {
+  Marker(one_fact(name, values)).marks(values.size, [answer])[0].verdict
+}
+
+const tsunami = "Tsunami warning or advisory"
+
+test "one word of the fact's name in place of another says something else" {
+  expect judged_under(tsunami, ["Warning issued", "Advisory issued"], "Warning issued") is :outdated
+
+  toll: List<Text> = ["2 dead, 14 injured"]
+  expect judged_under("Dead and injured", toll, "14 injured, 2 dead") is :current
+  expect judged_under("Dead and injured", toll, "14 dead, 2 injured") is :never_reported
+}
+
+test "the fact's name may be added to a value that's one of its words" {
+  expect judged_under("Tsunami warning", ["Warning"], "Tsunami warning") is :current
+  expect judged_under("Tsunami warning", ["Warning", "Lifted"], "Tsunami warning") is :outdated
 }

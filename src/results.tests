@@ -4,7 +4,7 @@ import ./account { joined, signed_in }
 import ./desk
 import ./desk { work_through }
 import ./drills
-import ./drills { change_status, published }
+import ./drills { change_status, drafted, published }
 import ./main { play }
 import ./run { Answer }
 
@@ -147,5 +147,35 @@ test "a trainee was last active when they last opened a bulletin or saved a summ
     wait(125s)
     expect eve.open_tab("/drills/{id}/results").texts(css("time"))
       == ["2 minutes ago", "7 minutes ago"]
+  })
+}
+
+test "a correction is listed even if its values differ only in words of the fact's name" {
+  set_time_limit(5m)
+  play(() => {
+    eve = signed_in("admin")
+    id = drafted(
+      eve,
+      ["Warning issued", "Advisory issued", ""],
+      name: "Tsunami warning or advisory",
+    )
+    change_status(eve, id, :open)
+    take_drill("Ann", id, ["Warning issued", "Warning issued", "Warning issued"])
+    take_drill("Bo", id, ["Warning issued", "Tsunami advisory issued", "Issued"])
+
+    tab = eve.open_tab("/drills/{id}/script")
+    expect tab.texts(css(".statements li"))[1]
+      == "Corrects Tsunami warning or advisory: Warning issued → Advisory issued"
+    tab.visit("/drills/{id}/results")
+    expect tab.texts(css(".overlooked")) == ["1 of 2"]
+    expect tab.texts(css(".oversights a")) == ["Ann · 2+"]
+
+    tab.click("Ann")
+    expect tab.texts(css(".square .verdict")) == ["Current", "Outdated", "Outdated"]
+    expect tab.texts(css(".outcome")) == ["Overlooked Still on air after 2 bulletins"]
+    tab.back()
+    tab.click("Bo")
+    expect tab.texts(css(".square .verdict")) == ["Current", "Current", "Current"]
+    expect tab.texts(css(".outcome")) == ["Caught"]
   })
 }

@@ -12,7 +12,7 @@ pub fn saying(body: Body, statements: [Statement]) -> Content {
 
 // A script with one fact, and a bulletin for each value. "" is one that doesn't mention the fact,
 // "x" withdraws it, and "a=b" gives a with b as an alternative.
-pub fn magnitudes(values: [Text]) -> Script {
+pub fn one_fact(name: FactName, values: [Text]) -> Script {
   bulletins = List.filled_by(values.size, at => {
     (value, alternatives) = values[at].cut('=')
     statements: List<Statement> = match value {
@@ -24,5 +24,7 @@ pub fn magnitudes(values: [Text]) -> Script {
     Bulletin { id: "{at}", content: saying("It is {value}.", statements) }
   })
 
-  Script { facts: [Fact { id: "m", label: Label { name: "Magnitude" } }], bulletins }
+  Script { facts: [Fact { id: "m", label: Label { name } }], bulletins }
 }
+
+pub fn magnitudes(values: [Text]) -> Script { one_fact("Magnitude", values) }
