@@ -98,3 +98,64 @@ test "the fact's name may be added to a value that's one of its words" {
   expect judged_under("Tsunami warning", ["Warning"], "Tsunami warning") is :current
   expect judged_under("Tsunami warning", ["Warning", "Lifted"], "Tsunami warning") is :outdated
 }
+
+table NameWord | text: Str {
+  red          | "red"
+  amber        | "amber"
+  alert        | "alert"
+  watch        | "watch"
+  either       | "or"
+  both         | "and"
+}
+
+// No two of these say the same, whichever of their words the fact's name has.
+table Level    | text: Str {
+  red_alert    | "red alert"
+  amber_alert  | "amber alert"
+  red_watch    | "red watch"
+  two_red      | "2 red"
+  two_amber    | "2 amber"
+  mostly_amber | "2 red , 14 amber"
+  mostly_red   | "14 red , 2 amber"
+}
+
+// A vague bulletin repeats the value that stands, and leaves out the words of the fact's name.
+type News = gives(Level) | vague | withdraws
+
+test "whatever a fact is called, only the value that stands is current" (
+  name_words: List<NameWord>,
+  bulletins: List<News>,
+) {
+  named = name_words[..min(5, name_words.size)].map(word => "{word.text}")
+  name = "Level {named.join(" ")}"
+  var values: List<Text> = [""], given = List<Level>(), standing: Level? = none
+  for news in bulletins {
+    match news {
+      :gives(level) => {
+        values.push(level.text)
+        given.push(level)
+        standing = level
+      }
+      :vague => {
+        words = (standing?.text else "").split(' ').list()
+        values.push(words.filter(word => not named.has(word)).join(" "))
+      }
+      :withdraws => {
+        values.push("x")
+        standing = none
+      }
+    }
+  }
+
+  marker = Marker(one_fact(name, values))
+  for level in Level.all {
+    expected: Verdict = match level {
+      _ if level == standing => :current
+      _ if given.has(level) => :outdated
+      else => :never_reported
+    }
+
+    expect marker.marks(values.size, [level.text])[0].verdict == expected
+    expect marker.marks(values.size, ["Level {level.text}"])[0].verdict == expected
+  }
+}
