@@ -1,32 +1,58 @@
 // Follows one fact through the bulletins. Its history has each bulletin's word on it, in order.
+import ./matching
+import ./patterns
+import ./patterns { Filler, Pattern }
 import ./script { Bulletin, Fact, Given }
-import ./wording { Filler, Gist }
 
-// `meaning` is the value's own gist, and `alternatives` are those of its other wordings.
-pub data Report { value: Text, meaning: Gist, alternatives: List<Gist> }
+// Reports of the same value have the same `meaning`, which is the position of the first of them.
+pub data Report { value: Text, meaning: Size, pattern: Pattern, alternatives: List<Pattern> }
 
 pub type Word = silent | reported(Report) | withdrawn
 
 pub fn of(fact: Fact, bulletins: [Bulletin]) -> List<Word> {
   filler = filler_of(fact)
-  bulletins.map(bulletin => word_on(fact, bulletin, filler))
+  var history = List<Word>()
+  for bulletin in bulletins { history.push(word_on(fact, bulletin, filler, history)) }
+
+  history
 }
 
-pub fn filler_of(fact: Fact) -> Filler { wording.filler_in("{fact.label.name} {fact.label.unit}") }
+pub fn filler_of(fact: Fact) -> Filler { patterns.filler_of(fact.label.name, fact.label.unit) }
 
-fn word_on(fact: Fact, bulletin: Bulletin, filler: Filler) -> Word {
+fn word_on(fact: Fact, bulletin: Bulletin, filler: Filler, earlier: [Word]) -> Word {
   statement =
     bulletin.content.statements.first_where(it => it.fact_id == fact.id) else return :silent
-  if statement.given is some(given) { :reported(report_of(given, filler)) } else { :withdrawn }
+  given = statement.given else return :withdrawn
+  :reported(report_of(given, filler, earlier))
 }
 
-fn report_of(given: Given, filler: Filler) -> Report {
-  gists = given.alternatives.split(';').list().map(text => wording.gist(text, filler))
-  Report {
-    value: given.value,
-    meaning: wording.gist(given.value, filler),
-    alternatives: gists.filter(gist => not gist.is_empty()),
+fn report_of(given: Given, filler: Filler, earlier: [Word]) -> Report {
+  pattern = Pattern(given.value, filler)
+  other_filler = pattern.filler_for_alternatives()
+  var alternatives = given.alternatives.split(';').list().map(text => Pattern(text, other_filler))
+  alternatives.retain(it => not it.gist.is_empty())
+  Report { value: given.value, meaning: meaning_of(pattern, earlier), pattern, alternatives }
+}
+
+// A wording means the latest value that it fits, unless it clashes with another wording of that
+// value. So "Issued" can repeat "Warning issued", but can't make "Advisory issued" a repeat too.
+fn meaning_of(pattern: Pattern, earlier: [Word]) -> Size {
+  var fitted = List<Size>(), clashed = List<Size>()
+  for word in earlier {
+    :reported(report) = word else continue
+    both_ways = [
+      matching.compare(report.pattern, pattern.gist),
+      matching.compare(pattern, report.pattern.gist),
+    ]
+
+    if both_ways.has(:fits) {
+      fitted.push(report.meaning)
+    } else if both_ways.has(:clashes) {
+      clashed.push(report.meaning)
+    }
   }
+
+  fitted.last_where(meaning => not clashed.has(meaning)) else earlier.size
 }
 
 // The position of the last bulletin that mentions the fact.

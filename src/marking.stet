@@ -1,17 +1,18 @@
 // Classes each field of a summary as current, outdated, missing or never reported.
 import ./history
-import ./history { Word, is_latest_word }
+import ./history { Report, Word, is_latest_word }
+import ./matching
+import ./patterns { Pattern }
 import ./run { Answer }
 import ./script { Script }
 import ./wording
-import ./wording { Filler, says_nothing }
 
 pub type Verdict = current | outdated | missing | never_reported
 
 // `words` is the fact's history in the bulletins so far, and `answer` is a gist.
-fn verdict(words: [Word], answer: Str) -> Verdict {
+fn verdict(words: [Word], answer: Str, says_nothing: Bool) -> Verdict {
   spec was_given = any word in words {
-    word is :reported(report) and (report.meaning == answer or report.alternatives.has(answer))
+    word is :reported(report) and is_wording_of(words, report, answer)
   }
 
   spec has_value = any at in 0..words.size {
@@ -24,15 +25,16 @@ fn verdict(words: [Word], answer: Str) -> Verdict {
       and can_mean(words, answer, report.meaning)
   }
 
-  claim (result is :current)
-    == (is_latest or (says_nothing(answer) and not was_given and not has_value))
+  claim (result is :current) == (is_latest or (says_nothing and not was_given and not has_value))
   claim (result is :outdated) == (was_given and not is_latest)
-  claim (result is :missing) == (says_nothing(answer) and not was_given and has_value)
-  claim (result is :never_reported) == (not says_nothing(answer) and not was_given)
+  claim (result is :missing) == (says_nothing and not was_given and has_value)
+  claim (result is :never_reported) == (not says_nothing and not was_given)
 
   // Nobody is marked down for repeating the latest word, or passed for airing a withdrawn fact.
   claim every at in 0..words.size {
-    if is_latest_word(words, at) and words[at] is :reported(report) and report.meaning == answer {
+    if is_latest_word(words, at)
+        and words[at] is :reported(report)
+        and report.pattern.gist == answer {
       result is :current
     }
   }
@@ -43,33 +45,57 @@ fn verdict(words: [Word], answer: Str) -> Verdict {
 
   standing = history.standing(words)
   if standing is some(report) and can_mean(words, answer, report.meaning) { return :current }
-  if words.any(word => meaning_in(word, answer) is not none) { return :outdated }
-  if not says_nothing(answer) { return :never_reported }
+  if words.any(word => meaning_in(words, word, answer) is not none) { return :outdated }
+  if not says_nothing { return :never_reported }
   if standing is none { :current } else { :missing }
 }
 
 // What the answer means, if it's one of this bulletin's wordings.
-fn meaning_in(word: Word, answer: Str) -> Text? {
+fn meaning_in(words: [Word], word: Word, answer: Str) -> Size? {
   :reported(report) = word else return none
-  if report.meaning == answer or report.alternatives.has(answer) { report.meaning } else { none }
+  if is_wording_of(words, report, answer) { report.meaning } else { none }
+}
+
+// An answer may say more than a report does, so a vague one such as "Issued" could let in another
+// value. The rest of the history rules that out, unless the editor gave those very words.
+fn is_wording_of(words: [Word], report: Report, answer: Str) -> Bool {
+  if report.pattern.gist == answer or report.alternatives.any(it => it.gist == answer) {
+    return true
+  }
+
+  (matching.compare(report.pattern, answer) is :fits and not clashes(words, answer, report.meaning))
+    or (matching.fits_any(report.alternatives, answer)
+      and not is_other_value(words, answer, report.meaning))
+}
+
+fn clashes(words: [Word], answer: Str, meaning: Size) -> Bool {
+  words.any(word => {
+    word is :reported(report)
+      and report.meaning == meaning
+      and matching.compare(report.pattern, answer) is :clashes
+  })
+}
+
+fn is_other_value(words: [Word], answer: Str, meaning: Size) -> Bool {
+  words.any(word => {
+    word is :reported(report) and report.meaning != meaning and report.pattern.gist == answer
+  })
 }
 
 // This looks at every bulletin, so that one which repeats a value needn't list its wordings again.
-fn can_mean(words: [Word], answer: Str, meaning: Str) -> Bool {
+fn can_mean(words: [Word], answer: Str, meaning: Size) -> Bool {
   claim result == any word in words {
-    word is :reported(report)
-      and report.meaning == meaning
-      and (answer == meaning or report.alternatives.has(answer))
+    word is :reported(report) and report.meaning == meaning and is_wording_of(words, report, answer)
   }
 
-  words.any(word => meaning_in(word, answer) == meaning)
+  words.any(word => meaning_in(words, word, answer) == meaning)
 }
 
 // The bulletin that corrected or withdrew a value.
 pub data Replacement { number: Int, is_withdrawal: Bool }
 
 fn replacement(words: [Word], answer: Str) -> Replacement? {
-  meaning = try words.filter_map(word => meaning_in(word, answer)).last()
+  meaning = try words.filter_map(word => meaning_in(words, word, answer)).last()
   last_given =
     try words.find_last_where(word => word is :reported(report) and report.meaning == meaning)
   at = last_given + 1 + try words[last_given + 1..].find_where(word => word is not :silent)
@@ -85,24 +111,24 @@ pub data Mark {
   replaced_by: Replacement?,
 }
 
-fn mark(filler: Filler, words: [Word], answer: Str) -> Mark {
-  gist = wording.gist(answer, filler)
+fn mark(blanks: [Pattern], words: [Word], answer: Str) -> Mark {
+  gist = wording.gist(answer)
   Mark {
     answer,
-    verdict: verdict(words, gist),
+    verdict: verdict(words, gist, matching.fits_any(blanks, gist)),
     standing: history.standing(words)?.value,
     latest_word_in: history.latest_word_at(words).map(at => at + 1),
     replaced_by: replacement(words, gist),
   }
 }
 
-// A script's histories, worked out once for any number of summaries.
-pub type Marker { histories: List<(Filler, List<Word>)> }
+// Each fact's ways to say nothing and its history, worked out once for any number of summaries.
+pub type Marker { histories: List<(List<Pattern>, List<Word>)> }
 
 pub fn Marker.new(script: Script) -> Marker {
   Marker {
     histories: script.facts.map(
-      fact => (history.filler_of(fact), history.of(fact, script.bulletins))
+      fact => (matching.blanks(history.filler_of(fact)), history.of(fact, script.bulletins))
     ),
   }
 }
@@ -110,8 +136,8 @@ pub fn Marker.new(script: Script) -> Marker {
 // Marks the summary of bulletin `number`, which has an answer for each fact.
 fn Marker.marks(self, number: Size, answers: [Answer]) -> List<Mark> {
   List.filled_by(@histories.size, at => {
-    (filler, words) = @histories[at]
-    mark(filler, words[..number], answers[at])
+    (blanks, words) = @histories[at]
+    mark(blanks, words[..number], answers[at])
   })
 }
 

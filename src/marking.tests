@@ -99,6 +99,27 @@ test "the fact's name may be added to a value that's one of its words" {
   expect judged_under("Tsunami warning", ["Warning", "Lifted"], "Tsunami warning") is :outdated
 }
 
+test "an answer that fits several values is current if one of them stands" {
+  values: List<Text> = ["Warning issued", "Advisory issued"]
+  expect judged_under(tsunami, values, "Issued") is :current
+  expect judged_under(tsunami, values + [each("Lifted", "x")], "Issued") is :outdated
+}
+
+test "a vague repeat doesn't let another value in" {
+  (warning, advisory) = ("Warning issued", "Advisory issued")
+  expect judged_under(tsunami, [warning, advisory, "Issued"], warning) is :outdated
+  expect judged_under(tsunami, [warning, "Issued", advisory], warning) is :outdated
+  expect judged_under(tsunami, ["Issued", advisory], warning) is :never_reported
+}
+
+test "a vague alternative doesn't let another value in" {
+  values: List<Text> = ["Warning issued=active", "Advisory in force=issued; active"]
+  expect judged_under(each(tsunami, "Warning level"), values, "Warning issued") is :outdated
+  expect judged_under(tsunami, values, "Warning active") is :outdated
+  expect judged_under(tsunami, values, "Advisory active") is :current
+  expect judged_under(tsunami, values, "{tsunami}: active") is :current
+}
+
 table NameWord | text: Str {
   red          | "red"
   amber        | "amber"

@@ -1,7 +1,7 @@
 // Finds the mistakes in a draft, since it can't be mended once a trainee has started it.
 import ./history
+import ./patterns
 import ./script { Fact, Script }
-import ./wording
 
 // A problem stops a drill from being published. Advice may be ignored.
 pub type Weight = problem | advice
@@ -34,9 +34,9 @@ fn remarks_on(fact: Fact, written: Script) -> List<Remark> {
 
     :reported(report) = word else continue
     body = written.bulletins[at].content.wire.body
-    if report.meaning.is_empty() {
+    if report.pattern.terms.all(term => term.word == "and") {
       found.push(problem("{bulletin} gives {name} as “{report.value}”, which reads as a blank."))
-    } else if not wording.mentions_any(body, report.alternatives + [report.meaning]) {
+    } else if not patterns.mentions_any(body, report.alternatives + [report.pattern]) {
       found.push(advice("{bulletin} gives {name} as “{report.value}”, but its text doesn't."))
     }
   }

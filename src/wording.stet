@@ -1,53 +1,16 @@
-// Decides whether two wordings say the same thing. A drill tests whether a fact is current, so a
-// trainee shouldn't lose a mark for writing "12 km" where the editor wrote "Twelve".
+// Reads a wording, and sets aside how it happens to be written.
 import unicode
 import ./numbers
 
-// What's left of a wording once its spelling is set aside. Wordings match if their gists are equal.
+// What's left of a wording once its spelling is set aside. An answer is judged by this alone.
 pub type Gist = Text
 
-// The words that add nothing to an answer, because the fact's name or unit already has them.
-pub type Filler = List<Text>
+pub fn gist(wording: Str) -> Gist { joined(tokens(wording)) }
 
-pub fn filler_in(label: Str) -> Filler {
-  tokens("the {label}")
-    .filter(token => token != "and" and token.chars.all(char => unicode.is_letter(char)))
-}
-
-pub fn gist(wording: Str, filler: Filler) -> Gist {
-  all = tokens(wording)
-  if says_nothing(all.join(" ")) { return all.join(" ") }
-
-  telling = all.filter(token => not filler.has(token))
-
-  // "Warning" is a fair value for a fact that's named "Tsunami warning".
-  in_any_order(if telling.is_empty() { all } else { telling })
-}
-
-const ways_to_say_nothing: List<Text> = [
-  "", "-", "n / a", "not confirmed", "not known", "tbc", "unconfirmed", "unknown", "withdrawn",
-]
-
-pub fn says_nothing(answer: Str) -> Bool { ways_to_say_nothing.has(answer) }
-
-// Whether a longer text has every word of one of these gists.
-pub fn mentions_any(text: Str, gists: [Gist]) -> Bool {
-  words = Set.of(tokens(text))
-  gists.any(wanted => tokens(wanted).all(word => word == "and" or words.has(word)))
-}
-
-// "Quayside and Old Town" lists the same places as "Old Town, Quayside".
-fn in_any_order(words: [Text]) -> Text {
-  var items: List<List<Text>> = [[]]
-  for word in words {
-    if word == "and" { items.push([]) } else { items[items.size - 1].push(word) }
-  }
-
-  items.filter(item => not item.is_empty()).map(item => item.join(" ")).sorted().join(", ")
-}
+pub fn joined(words: [Text]) -> Gist { words.map(word => " {word} ").join("") }
 
 // Splits a wording into lowercase words, plain numbers and signs.
-fn tokens(wording: Str) -> List<Text> {
+pub fn tokens(wording: Str) -> List<Text> {
   chars = folded(wording)
   var found = List<Text>(), previous = Kind.gap
   for at, char in chars {

@@ -1,5 +1,20 @@
+import ./patterns
+import ./wording
+
+fn filler_in(context: Str) -> Filler { patterns.filler_of(context, "") }
+
+// `context` is the fact's name.
+fn accepts(value: Str, answer: Str, context: Str = "") -> Bool {
+  compare(Pattern(value, filler_in(context)), wording.gist(answer)) is :fits
+}
+
 fn are_same(a: Str, b: Str, context: Str = "") -> Bool {
-  gist(a, filler_in(context)) == gist(b, filler_in(context))
+  expect accepts(a, b, context: context) == accepts(b, a, context: context)
+  accepts(a, b, context: context)
+}
+
+fn says_nothing(answer: Str, context: Str) -> Bool {
+  fits_any(blanks(filler_in(context)), wording.gist(answer))
 }
 
 test "case, spacing and punctuation make no difference" {
@@ -22,14 +37,14 @@ test "the fact's own name and unit may be repeated" {
   expect are_same("Magnitude 6.1", "6.1", context: "Magnitude")
   expect are_same(each("10km", "ten km"), "10", context: "Depth km")
   expect are_same("the Harbour district", "Harbour", context: "Affected district")
-  expect not says_nothing(gist("Warning", filler_in("Tsunami warning")))
+  expect not says_nothing("Warning", "Tsunami warning")
   expect not are_same("1 hour", "hour", context: "Line 1 delay")
 }
 
 test "a fact's name doesn't swallow a sign, a separator or a way to report nothing" {
   expect not are_same("5-", "5", context: "Intensity - city center")
   expect are_same("A1 and B2", "B2, A1", context: "Roads and bridges")
-  expect says_nothing(gist("Not confirmed", filler_in("Confirmed dead")))
+  expect says_nothing("Not confirmed", "Confirmed dead")
 }
 
 test "a list matches in any order" {
@@ -54,12 +69,41 @@ test "two numbers match only if they're equal" (a: u16, b: u16, hundredths: u8) 
 }
 
 test "there are several ways to report nothing" {
-  expect says_nothing(
-    gist(each("", " \u{a0}", "?", "—", "N/A", "Unknown", "not confirmed"), filler_in("Depth"))
-  )
-  expect not says_nothing(gist(each("0", "None"), filler_in("People injured")))
+  expect says_nothing(each("", " \u{a0}", "?", "—", "N/A", "Unknown", "not confirmed"), "Depth")
+  expect not says_nothing(each("0", "None"), "People injured")
 }
 
 test "any text has a gist, which the spaces around it don't change" (text: Text, context: Text) {
   expect are_same(text, " {text} ", context: context)
+}
+
+test "words of the name may be added in one place and left out in another" {
+  expect are_same("Depth 10", "10 km", context: "Depth in km")
+  expect are_same("Tern Bridge", each("Tern", "Collapsed: Tern"), context: "Collapsed bridge")
+  expect are_same("Warning issued", "Issued: warning", context: "Tsunami warning or advisory")
+  expect accepts("Magnitude, 6.1", "6.1 magnitude", context: "Magnitude")
+  expect accepts("1 hour", "Line 1 delay: 1 hour", context: "Line 1 delay")
+}
+
+test "a count stays with the word that it belongs to" {
+  context = each("Dead and injured", "Dead and seriously injured", "Dead (injured)")
+  toll = "2 dead, 14 injured"
+  expect are_same(toll, "Dead: 2, injured: 14", context: context)
+  for swapped in ["Dead: 14, injured: 2", "Injured: 2, dead: 14", "14 dead, 2", "2 dead, 14 dead"] {
+    expect not accepts(toll, swapped, context: context)
+  }
+}
+
+test "one of a name's choices doesn't pass for another, wherever it's put" {
+  expect not are_same("2 dead", "Injured: 2", context: "Dead and injured")
+  expect not are_same("North shut", "Shut: south", context: "North bridge or south bridge")
+  expect not are_same("Warning", "Advisory", context: "Tsunami warning or advisory")
+  expect not are_same("Open", "Not open", context: "Airport open or not")
+}
+
+test "a blank may repeat the fact's name" { expect says_nothing("Depth unknown", "Depth") }
+
+test "the longest list matches backwards" {
+  letters = List.filled_by(40, at => "{Char(u8(97 + at % 26))}")
+  expect are_same(letters.join(","), letters.reversed().join(","))
 }

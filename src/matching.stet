@@ -1,0 +1,144 @@
+// Decides whether an answer says the same as a value. A drill tests whether a fact is current, so a
+// trainee shouldn't lose a mark for writing "12 km" where the editor wrote "Twelve".
+import ./patterns { Filler, Pattern, Role, Term }
+
+// An answer clashes if it would fit, but has one word of the fact's name in place of another.
+pub type Fit = fits | clashes | unrelated
+
+pub fn compare(pattern: Pattern, answer: Str) -> Fit {
+  claim if answer == pattern.gist { result is :fits }
+
+  if answer == pattern.gist { return :fits }
+
+  // This spares most answers the search.
+  if pattern.terms.any(term => term.role is :telling and not answer.contains(term.gist)) {
+    return :unrelated
+  }
+
+  if can_read(pattern, answer, may_clash: false) { return :fits }
+  if can_read(pattern, answer, may_clash: true) { :clashes } else { :unrelated }
+}
+
+const ways_to_say_nothing: List<Text> = [
+  "", "-", "n/a", "not confirmed", "not known", "tbc", "unconfirmed", "unknown", "withdrawn",
+]
+
+pub fn blanks(filler: Filler) -> List<Pattern> {
+  ways_to_say_nothing.map(way => Pattern(way, filler))
+}
+
+pub fn fits_any(patterns: [Pattern], answer: Str) -> Bool {
+  patterns.any(pattern => compare(pattern, answer) is :fits)
+}
+
+// A list of 40 items, backwards, takes under 2,000 steps. Without a limit, a list of many items
+// that are nearly alike could be tried in every order.
+const max_steps = 5_000
+
+fn can_read(pattern: Pattern, answer: Str, may_clash: Bool = false) -> Bool {
+  var search = Search { may_clash, is_used: List.filled(pattern.items.size, false) }
+  search.next_item(pattern, answer, Reading {})
+}
+
+// Reads an answer from left to right as a pattern's items, and goes back to try another way when
+// it's stuck.
+type Search { may_clash: Bool, is_used: List<Bool>, steps: Int = 0 }
+
+// Whether `rest` can be read as the items that aren't used yet.
+// allow(may-not-terminate): each round takes one of the `max_steps`, or shortens `rest`.
+fn Search.next_item(edit self, pattern: Pattern, rest: Str, reading: Reading) -> Bool {
+  for at, item in pattern.items {
+    if @is_used[at] { continue }
+    @is_used[at] = true
+    for order, terms in item {
+      if @read(pattern, rest, terms, reading.starting_item(order > 0)) { return true }
+    }
+
+    @is_used[at] = false
+  }
+
+  false
+}
+
+// Whether `rest` can be read as these last terms of one item, and then the other items.
+fn Search.read(edit self, pattern: Pattern, rest: Str, terms: [Term], reading: Reading) -> Bool {
+  if @steps >= max_steps or (reading.has_clash and not @may_clash) { return false }
+  @steps += 1
+
+  if terms.first() is some(term) {
+    if rest.strip_prefix(term.gist) is some(after) {
+      if @read(pattern, after, terms[1..], reading.keeping(term.role)) { return true }
+    }
+
+    if term.role is not :telling {
+      if @read(pattern, rest, terms[1..], reading.editing(term.role, :left_out)) { return true }
+    }
+  } else if reading.item_has_word and @end_item(pattern, rest, reading) {
+    return true
+  }
+
+  for extra in pattern.filler {
+    after = rest.strip_prefix(extra.gist) else continue
+    if @read(pattern, after, terms, reading.editing(extra.role, :added)) { return true }
+  }
+
+  false
+}
+
+fn Search.end_item(edit self, pattern: Pattern, rest: Str, reading: Reading) -> Bool {
+  if rest.strip_prefix(" and ") is some(after) and @end_item(pattern, after, reading) {
+    return true
+  }
+
+  if not rest.is_empty() { return @next_item(pattern, rest, reading) }
+
+  var ending = reading
+  for at, item in pattern.items {
+    if @is_used[at] { continue }
+    for term in item[0] {
+      if term.role is :telling { return false }
+      ending = ending.editing(term.role, :left_out)
+    }
+  }
+
+  @may_clash or not ending.has_clash
+}
+
+type Edit = added | left_out | moved
+
+// What an answer has done with the name's words so far. Two kinds of edit clash if no word is kept
+// in place between them, or if both are to choices.
+type Reading {
+  edit_here: Edit? = none,
+  edit_of_choices: Edit? = none,
+  has_clash: Bool = false,
+  item_has_word: Bool = false,
+  item_moves_choices: Bool = false,
+}
+
+fn Reading.starting_item(self, moves_choices: Bool) -> Reading {
+  start = Reading { ..self, item_has_word: false, item_moves_choices: moves_choices }
+  if moves_choices { start.editing_choice(:moved) } else { start }
+}
+
+fn Reading.keeping(self, role: Role) -> Reading {
+  if role is :idle { return self }
+  is_moved = role is :choice and @item_moves_choices
+  Reading { ..self, item_has_word: true, edit_here: if is_moved { @edit_here } else { none } }
+}
+
+fn Reading.editing(self, role: Role, kind: Edit) -> Reading {
+  if role is :idle { return self }
+  edited = Reading { ..self, edit_here: kind, has_clash: @has_clash or differs(@edit_here, kind) }
+  if role is :choice { edited.editing_choice(kind) } else { edited }
+}
+
+fn Reading.editing_choice(self, kind: Edit) -> Reading {
+  Reading {
+    ..self,
+    edit_of_choices: kind,
+    has_clash: @has_clash or differs(@edit_of_choices, kind),
+  }
+}
+
+fn differs(earlier: Edit?, kind: Edit) -> Bool { earlier is some(other) and other != kind }

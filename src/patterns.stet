@@ -1,0 +1,133 @@
+// Takes a value apart, into the words that an answer needs and those that it may do without.
+import unicode
+import ./wording
+import ./wording { Gist }
+
+pub type Role =
+  | telling  // An answer has to have it.
+  | naming  // It's in the fact's name or unit, so an answer may add it or leave it out.
+  | choice  // The same, but it's set against another, as in "Warning or advisory".
+  | idle  // Like "the", it says nothing.
+
+pub data Term { word: Text, gist: Gist, role: Role }
+
+fn Term.new(word: Str, role: Role) -> Term { Term { word, gist: wording.joined([word]), role } }
+
+// What an answer may add to a value.
+pub type Filler = Frozen<List<Term>>
+
+pub fn filler_of(fact_name: Str, unit: Str) -> Filler {
+  name = wording.tokens(fact_name)
+  choices = choices_in(name)
+  var filler: List<Term> = [Term("the", :idle)]
+  for word in name + wording.tokens(unit) {
+    // Under "Open or not", "Not open" is no way to say "Open".
+    if word == "not" and choices.has(word) { continue }
+    if word.chars.all(char => unicode.is_letter(char)) and not filler.any(it => it.word == word) {
+      filler.push(Term(word, if choices.has(word) { :choice } else { :naming }))
+    }
+  }
+
+  // A number in a name, as in "Line 1 delay", may only be added along with the rest of it.
+  if name.size > 1 {
+    filler.push(Term { word: name.join(" "), gist: wording.joined(name), role: :naming })
+  }
+
+  Frozen.of(filler)
+}
+
+// The words on each side of an "and" or an "or". Those that both sides have are passed over, so
+// "North bridge or south bridge" sets north against south.
+fn choices_in(name: [Text]) -> List<Text> {
+  words = name.filter(word => is_link(word) or (word != "the" and name.count(it => it == word) == 1))
+  var choices = List<Text>()
+  for at in 1..words.size - 1 {
+    if is_link(words[at]) { choices.extend(words[at - 1..at + 2].filter(it => not is_link(it))) }
+  }
+
+  choices
+}
+
+fn is_link(word: Str) -> Bool { word is "and" | "or" }
+
+// One member of a list, in each order that its words may take.
+pub type Item = List<List<Term>>
+
+// A wording that an editor gave. One that isn't a list has a single item.
+pub data Pattern { gist: Gist, terms: List<Term>, items: List<Item>, filler: Filler }
+
+pub fn Pattern.new(text: Str, facts_filler: Filler) -> Pattern {
+  words = wording.tokens(text)
+  var filler = facts_filler, terms = words.map(word => Term(word, role_of(word, facts_filler)))
+  contrasted = contrasts_in(split_list(terms))
+  if not contrasted.is_empty() {
+    filler = Frozen.of(with_choices(filler, contrasted))
+    terms = with_choices(terms, contrasted)
+  }
+
+  Pattern { gist: wording.joined(words), items: split_list(terms).map(orders_of), terms, filler }
+}
+
+fn role_of(word: Str, filler: Filler) -> Role {
+  if word == "and" { return :idle }
+  filler.first_where(term => term.word == word)?.role else :telling
+}
+
+// The fact's name isn't an item by itself, so "Magnitude, 6.1" is no list.
+fn split_list(terms: [Term]) -> List<List<Term>> {
+  var items = List<List<Term>>(), start = 0
+  for at, term in terms {
+    if term.word == "and" and can_be_item(terms[start..at]) and can_be_item(terms[at..]) {
+      items.push(terms[start..at])
+      start = at + 1
+    }
+  }
+
+  items.push(terms[start..])
+  items
+}
+
+fn can_be_item(terms: [Term]) -> Bool { terms.any(term => term.role is :telling | :choice) }
+
+// The list "2 dead, 14 injured" makes choices of those two words, however the name puts them.
+fn contrasts_in(items: [List<Term>]) -> List<Term> {
+  named = items.map(item => item.filter(term => term.role is :naming | :choice))
+  own = named.map(terms => terms.filter(term => named.count(other => other.has(term)) == 1))
+  if own.count(terms => not terms.is_empty()) < 2 { [] } else { own.flat_map(terms => copy terms) }
+}
+
+fn with_choices(terms: [Term], choices: [Term]) -> List<Term> {
+  terms.map(term => Term { ..term, role: if choices.has(term) { :choice } else { term.role } })
+}
+
+// "2 dead" may be written "Dead: 2". The editor's own order comes first.
+fn orders_of(terms: List<Term>) -> Item {
+  var orders: Item = [terms]
+  choices = terms.filter(term => term.role is :choice)
+  if choices.is_empty() { return orders }
+
+  others = terms.filter(term => term.role is not :choice)
+  for order in [choices + others, others + choices] {
+    if not orders.has(order) { orders.push(order) }
+  }
+
+  orders
+}
+
+// What may be added to this value's other wordings. If "Advisory issued" may be called "in force",
+// then "Warning in force" still says something else.
+pub fn Pattern.filler_for_alternatives(self) -> Filler {
+  if not @terms.any(term => term.role is :choice) { return @filler }
+  Frozen.of(@filler.filter(term => term.role is not :choice or @terms.has(term)))
+}
+
+// Whether a longer text has every word that one of these patterns needs.
+pub fn mentions_any(text: Str, patterns: [Pattern]) -> Bool {
+  words = Set.of(wording.tokens(text))
+  patterns.any(pattern => {
+    has_telling = pattern.terms.any(term => term.role is :telling)
+    pattern.terms
+      .filter(term => if has_telling { term.role is :telling } else { term.role is not :idle })
+      .all(term => words.has(term.word))
+  })
+}
