@@ -1,3 +1,4 @@
+import ./sample
 import ./script { FactName, magnitudes, one_fact }
 
 fn marked(values: [Text], number: Size, answer: Text) -> Mark {
@@ -179,4 +180,41 @@ test "whatever a fact is called, only the value that stands is current" (
     expect marker.marks(values.size, [level.text])[0].verdict == expected
     expect marker.marks(values.size, ["Level {level.text}"])[0].verdict == expected
   }
+}
+
+fn judged_in_sample(fact_id: Str, answer: Answer) -> Verdict {
+  written = sample.written()
+  at = written.facts.find_where(fact => fact.id == fact_id) else panic("the sample has this fact")
+  Marker(written).marks(6, List.filled(written.facts.size, answer))[at].verdict
+}
+
+test "spacing and punctuation cost no marks in the sample" {
+  expect judged_in_sample("magnitude", "magnitude-6.1") is :current
+  expect judged_in_sample("depth", "18-km") is :current
+  expect judged_in_sample("district", each("Rope walk", "‘Ropewalk’")) is :current
+  expect judged_in_sample("district", "Salt Market") is :outdated
+  expect judged_in_sample("bridge", "Tern") is :outdated
+  expect judged_in_sample("district", "T.B.C.") is :missing
+}
+
+test "another number, a misspelling or an added word is never reported" {
+  expect judged_in_sample("magnitude", each("61", "6 1", "-6.1")) is :never_reported
+  expect judged_in_sample("district", "Ropwalk") is :never_reported
+  expect judged_in_sample("depth", "10 km deep") is :never_reported
+}
+
+test "codes, initials and lists may be punctuated in any way" {
+  expect judged_under("Road closed", ["A-7"], "A7") is :current
+  expect judged_under("Source", ["USGS"], "U.S.G.S.") is :current
+
+  both: List<Text> = ["Old Town and Quayside"]
+  expect judged_under("District", both, each("Old Town/Quayside", "Quayside/Old Town")) is :current
+  expect judged_under("District", both, "Old Town") is :never_reported
+  expect judged_under("District", both, "N/A") is :missing
+}
+
+test "a number's sign counts" {
+  expect judged_under("Intensity", ["5-", "5+"], "5+") is :current
+  expect judged_under("Intensity", ["5-", "5+"], "5-") is :outdated
+  expect judged_under("Intensity", ["5-", "5+"], "5") is :never_reported
 }

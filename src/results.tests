@@ -179,3 +179,21 @@ test "a correction is listed even if its values differ only in words of the fact
     expect tab.texts(css(".outcome")) == ["Caught"]
   })
 }
+
+test "an old fact lingers in the words that are said on air" {
+  set_time_limit(5m)
+  play(() => {
+    eve = signed_in("admin")
+    id = eve.send(Server.drills.add_sample())
+    change_status(eve, id, :open)
+    take_drill("Ann", id, ["5.8-magnitude|||||"; 7])
+
+    tab = eve.open_tab("/drills/{id}/results")
+    expect tab.texts(css(".oversights a")) == ["Ann · 5+"]
+    expect tab.texts(css(".bulletin"))[0] == "3"
+    tab.click("Ann")
+    expect tab.texts(css(".square .verdict"))[..7]
+      == ["Current", "Current", "Outdated", "Outdated", "Outdated", "Outdated", "Outdated"]
+    expect tab.texts(css(".outcome"))[0] == "Overlooked Still on air after 5 bulletins"
+  })
+}
