@@ -218,3 +218,53 @@ test "a number's sign counts" {
   expect judged_under("Intensity", ["5-", "5+"], "5-") is :outdated
   expect judged_under("Intensity", ["5-", "5+"], "5") is :never_reported
 }
+
+const all_joints =
+  "| |\u{a0}|-|–|—| - |.|. |…|,|, |;|:|/| / |&|'|‘|’|´|\"|«|„|(|)|[|]|!|?|¿|*|_|·|、"
+
+// Takes out a text's spaces, and puts a drawn joint at each place that isn't in a number.
+fn rejoined(text: Str, draws: [u8]) -> Text {
+  (chars, joints) = (text.replace(" ", ""), all_joints.split('|').list())
+  var written = ""
+  for at, byte in chars.bytes {
+    is_in_number = at > 0 and chars.bytes[at - 1..at + 1].all(it => it.is_digit() or it == '.')
+    if at > 0 and not is_in_number and draws.get(at - 1) is some(draw) {
+      written.add(joints[Int(draw) % joints.size])
+    }
+
+    written.push_char(Char(byte))
+  }
+
+  written
+}
+
+// A fact's name, a value, and an answer that reports it.
+const right_answers: List<(Text, Text, Text)> = [
+  ("District", "Ropewalk", "the Ropewalk district"),
+  ("District", "Tenby Sands", "Tenby Sands"),
+  ("District", "Seven Oaks", "Seven Oaks"),
+  ("District", "Old Town and Quay", "Quay Old Town"),
+  ("District", "Old Town/Quay", "Quay and Old Town"),
+  ("Collapsed bridge", "Tern", "Tern Bridge"),
+  ("Magnitude", "5.8", "5.8 magnitude"),
+  ("Depth in km", "18", "depth 18 km"),
+  ("People injured", "41", "forty one injured"),
+  ("Dead and injured", "2 dead, 14 injured", "14 injured 2 dead"),
+  ("Road closed", "A-7", "A 7"),
+  ("Source", "U.S.G.S.", "USGS"),
+  ("Tsunami advisory", "In effect=in force", "advisory in force"),
+]
+
+test "spacing and punctuation outside a number never change a mark" (draws: List<u8>) {
+  for (name, value, plain) in right_answers {
+    answer = rejoined(plain, draws)
+    expect judged_under(name, [value], answer) is :current
+    expect judged_under(name, [value, "other"], answer) is :outdated
+    expect judged_under(name, [value], rejoined("not known", draws)) is :missing
+    expect judged_under(name, [value], rejoined("{plain} z", draws)) is :never_reported
+
+    // A bulletin that writes it this way only repeats it.
+    own_words = value.cut('=').0
+    expect judged_under(name, [value, rejoined(own_words, draws)], plain) is :current
+  }
+}
