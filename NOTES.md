@@ -25,6 +25,7 @@ None.
 ### Marks
 - A summary is judged only against the bulletins that its trainee had opened by then. A lucky guess at a later value is *never reported*.
 - Whatever a fact is called, a value that a bulletin has replaced with a different one is never marked current.
+- Spacing or punctuation outside a number never turns a value that was reported into one that wasn't.
 - The latest word on each fact prevails. Each field gets exactly one mark:
 
 | Mark | The field |
@@ -36,7 +37,7 @@ None.
 
 ## Other rules that a user would notice
 - A value that's corrected and later restored is current again.
-- An answer matches a value whatever its case, spacing and punctuation, the order of a list, or the spelling of a number ("6.10", "6,1", "twelve", "none"). Accents and signs count, and a misspelling is *never reported*.
+- An answer matches a value whatever its case, spacing and punctuation, the order of a list, or the spelling of a number ("6.10", "6,1", "twelve", "none"). Accents and signs count, and so do spacing and punctuation in a number. A misspelling or an added word is *never reported*.
 - An answer may add or leave out words of the fact's name or unit. One that puts one of those words where the value has another says something else. The same goes for whether a bulletin repeats or corrects.
 - An answer that leaves out so much that it fits several released values is current if one of them stands. Otherwise it's outdated, and counts as the last of them.
 - A vaguer repeat doesn't change a value. After "Warning issued" and then "Issued", "Advisory issued" is still something else.

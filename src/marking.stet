@@ -63,15 +63,17 @@ fn is_wording_of(words: [Word], report: Report, answer: Str) -> Bool {
     return true
   }
 
-  (matching.compare(report.pattern, answer) is :fits and not clashes(words, answer, report.meaning))
+  (matching.compare(report.pattern, answer) is :fits and not clashes(words, answer, report))
     or (matching.fits_any(report.alternatives, answer)
       and not is_other_value(words, answer, report.meaning))
 }
 
-fn clashes(words: [Word], answer: Str, meaning: Size) -> Bool {
+// Whether the answer clashes with a bulletin that gave the same value in other words.
+fn clashes(words: [Word], answer: Str, fitted: Report) -> Bool {
   words.any(word => {
     word is :reported(report)
-      and report.meaning == meaning
+      and report.meaning == fitted.meaning
+      and report.pattern.gist != fitted.pattern.gist
       and matching.compare(report.pattern, answer) is :clashes
   })
 }

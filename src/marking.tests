@@ -219,12 +219,19 @@ test "a number's sign counts" {
   expect judged_under("Intensity", ["5-", "5+"], "5") is :never_reported
 }
 
+test "a repeat with a stray comma doesn't take a mark away" {
+  tolls: List<Text> = ["2 dead, 14 injured", "2, dead 14 injured"]
+  expect judged_under("Dead and injured", tolls, "14 injured, 2 dead") is :current
+}
+
 const all_joints =
   "| |\u{a0}|-|–|—| - |.|. |…|,|, |;|:|/| / |&|'|‘|’|´|\"|«|„|(|)|[|]|!|?|¿|*|_|·|、"
 
-// Takes out a text's spaces, and puts a drawn joint at each place that isn't in a number.
+// Puts a drawn joint at each place that isn't in a number. The text's own are taken out first,
+// since two together, as in "A -7", can make a minus sign.
 fn rejoined(text: Str, draws: [u8]) -> Text {
-  (chars, joints) = (text.replace(" ", ""), all_joints.split('|').list())
+  chars = text.replace(" ", "").replace("-", "").replace(",", "")
+  joints = all_joints.split('|').list()
   var written = ""
   for at, byte in chars.bytes {
     is_in_number = at > 0 and chars.bytes[at - 1..at + 1].all(it => it.is_digit() or it == '.')

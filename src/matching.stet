@@ -11,7 +11,9 @@ pub fn compare(pattern: Pattern, answer: Str) -> Fit {
   if answer == pattern.gist { return :fits }
 
   // This spares most answers the search.
-  if pattern.terms.any(term => term.role is :telling and not answer.contains(term.gist)) {
+  if pattern.terms.any(
+    term => term.role is :telling and not term.gists.any(gist => answer.contains(gist))
+  ) {
     return :unrelated
   }
 
@@ -19,8 +21,9 @@ pub fn compare(pattern: Pattern, answer: Str) -> Fit {
   if can_read(pattern, answer, may_clash: true) { :clashes } else { :unrelated }
 }
 
+// Each is one word, so that no part of it can be left out.
 const ways_to_say_nothing: List<Text> = [
-  "", "-", "n/a", "not confirmed", "not known", "tbc", "unconfirmed", "unknown", "withdrawn",
+  "", "-", "na", "notconfirmed", "notknown", "tbc", "unconfirmed", "unknown", "withdrawn",
 ]
 
 pub fn blanks(filler: Filler) -> List<Pattern> {
@@ -66,7 +69,8 @@ fn Search.read(edit self, pattern: Pattern, rest: Str, terms: [Term], reading: R
   @steps += 1
 
   if terms.first() is some(term) {
-    if rest.strip_prefix(term.gist) is some(after) {
+    for gist in term.gists {
+      after = after_word(rest, gist, term.role) else continue
       if @read(pattern, after, terms[1..], reading.keeping(term.role)) { return true }
     }
 
@@ -78,7 +82,7 @@ fn Search.read(edit self, pattern: Pattern, rest: Str, terms: [Term], reading: R
   }
 
   for extra in pattern.filler {
-    after = rest.strip_prefix(extra.gist) else continue
+    after = after_word(rest, extra.gists[0], extra.role) else continue
     if @read(pattern, after, terms, reading.editing(extra.role, :added)) { return true }
   }
 
@@ -86,9 +90,7 @@ fn Search.read(edit self, pattern: Pattern, rest: Str, terms: [Term], reading: R
 }
 
 fn Search.end_item(edit self, pattern: Pattern, rest: Str, reading: Reading) -> Bool {
-  if rest.strip_prefix(" and ") is some(after) and @end_item(pattern, after, reading) {
-    return true
-  }
+  if rest.strip_prefix("and") is some(after) and @end_item(pattern, after, reading) { return true }
 
   if not rest.is_empty() { return @next_item(pattern, rest, reading) }
 
@@ -102,6 +104,15 @@ fn Search.end_item(edit self, pattern: Pattern, rest: Str, reading: Reading) -> 
   }
 
   @may_clash or not ending.has_clash
+}
+
+fn after_word(rest: Str, gist: Str, role: Role) -> Str? {
+  from rest
+
+  after = try rest.strip_prefix(gist)
+
+  // "10 mm" isn't the unit "m" twice.
+  if role is :naming and gist.size == 1 and after == gist { none } else { after }
 }
 
 type Edit = added | left_out | moved

@@ -81,7 +81,7 @@ test "words of the name may be added in one place and left out in another" {
   expect are_same("Depth 10", "10 km", context: "Depth in km")
   expect are_same("Tern Bridge", each("Tern", "Collapsed: Tern"), context: "Collapsed bridge")
   expect are_same("Warning issued", "Issued: warning", context: "Tsunami warning or advisory")
-  expect accepts("Magnitude, 6.1", "6.1 magnitude", context: "Magnitude")
+  expect are_same("Magnitude, 6.1", "6.1 magnitude", context: "Magnitude")
   expect accepts("1 hour", "Line 1 delay: 1 hour", context: "Line 1 delay")
 }
 
@@ -89,6 +89,7 @@ test "a count stays with the word that it belongs to" {
   context = each("Dead and injured", "Dead and seriously injured", "Dead (injured)")
   toll = "2 dead, 14 injured"
   expect are_same(toll, "Dead: 2, injured: 14", context: context)
+  expect not accepts("Dead, 2; injured, 14", "Dead, 14; injured, 2", context: context)
   for swapped in ["Dead: 14, injured: 2", "Injured: 2, dead: 14", "14 dead, 2", "2 dead, 14 dead"] {
     expect not accepts(toll, swapped, context: context)
   }
@@ -106,4 +107,29 @@ test "a blank may repeat the fact's name" { expect says_nothing("Depth unknown",
 test "the longest list matches backwards" {
   letters = List.filled_by(40, at => "{Char(u8(97 + at % 26))}")
   expect are_same(letters.join(","), letters.reversed().join(","))
+}
+
+test "a dash counts only as part of a number" {
+  expect are_same("10-12", each("10 – 12", "10—12"))
+  expect not are_same("10-12", each("10 12", "12-10", "1012"))
+  expect are_same("-0.5", each("−.5", "(-0.5)", "Tide: -0.5"), context: "Tide")
+  expect are_same("6.1", each("Magnitude - 6.1", "…6.1", "[6.1]"), context: "Magnitude")
+  expect not are_same("6.1", "Magnitude -6.1", context: "Magnitude")
+  expect not are_same("-", "")
+}
+
+test "other marks count within a number" {
+  expect not are_same("1/2", each("2/1", "1 2", "12", "1.2"))
+  expect not are_same("61", each("6'1", "6 1"))
+  expect not are_same("40", "40%")
+  expect are_same("40", "40%", context: "Homes without power %")
+}
+
+test "running words together doesn't add or lose one" {
+  expect not accepts("Tonbridge", "Ton", context: "Collapsed bridge")
+  expect not accepts("Tenby", "10 by")
+  expect not accepts("Old Town", "Old and Town")
+  expect not are_same("Over", "Andover")
+  expect not are_same("6", each("sixty", "sixteen"))
+  expect not are_same(each("10", "10 m"), "10 mm", context: "Wave height m")
 }

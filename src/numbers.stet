@@ -19,13 +19,26 @@ pub fn in_figures(words: [Text]) -> List<Text> {
         written.push("{ten.first_bytes(1)}{units}")
       }
       some(number) => written.push("{number}")
-      none => written.push(if word.bytes.any(byte => byte.is_digit()) { plain(word) } else { word })
+      none => written.push(if is_figure(word) { plain(word) } else { word })
     }
 
     follows_tens = tens.has(word)
   }
 
   written
+}
+
+pub fn is_figure(word: Str) -> Bool { word.bytes.any(byte => byte.is_digit()) }
+
+// The ways to spell out a plain figure below 100, without spaces.
+pub fn in_letters(figure: Str) -> List<Text> {
+  number = figure.to_int() else return []
+  match number {
+    0 => ["zero", "none", "no"]
+    1..=19 => [small[number]]
+    20..=99 => ["{tens[number / 10 - 2]}{if number % 10 == 0 { "" } else { small[number % 10] }}"]
+    else => []
+  }
 }
 
 fn spelled_out(word: Str) -> Int? {
@@ -35,7 +48,7 @@ fn spelled_out(word: Str) -> Int? {
 }
 
 // "1,200" becomes "1200", "06,10" becomes "6.1", and "04:10" becomes "4:10".
-fn plain(figure: Str) -> Text {
+pub fn plain(figure: Str) -> Text {
   (whole, fraction) = figure.replace(",", if has_thousands(figure) { "" } else { "." }).cut('.')
   var start = whole, end = fraction else ""
   while start.strip_prefix("0") is some(rest) { start = rest }

@@ -1,5 +1,6 @@
 // Takes a value apart, into the words that an answer needs and those that it may do without.
 import unicode
+import ./numbers
 import ./wording
 import ./wording { Gist }
 
@@ -9,32 +10,42 @@ pub type Role =
   | choice  // The same, but it's set against another, as in "Warning or advisory".
   | idle  // Like "the", it says nothing.
 
-pub data Term { word: Text, gist: Gist, role: Role }
+// A number has a gist in figures, and may have others in letters.
+pub data Term { word: Text, gists: List<Gist>, role: Role }
 
-fn Term.new(word: Str, role: Role) -> Term { Term { word, gist: wording.joined([word]), role } }
+fn Term.new(word: Str, role: Role) -> Term {
+  var gists = numbers.in_letters(word)
+  gists.push(wording.joined([word]))
+  Term { word, gists, role }
+}
 
 // What an answer may add to a value.
 pub type Filler = Frozen<List<Term>>
 
 pub fn filler_of(fact_name: Str, unit: Str) -> Filler {
-  name = wording.tokens(fact_name)
+  (name, unit_words) = (words_in(fact_name), words_in(unit))
   choices = choices_in(name)
   var filler: List<Term> = [Term("the", :idle)]
-  for word in name + wording.tokens(unit) {
+  for word in name + unit_words {
     // Under "Open or not", "Not open" is no way to say "Open".
-    if word == "not" and choices.has(word) { continue }
-    if word.chars.all(char => unicode.is_letter(char)) and not filler.any(it => it.word == word) {
+    if (word == "not" and choices.has(word)) or filler.any(it => it.word == word) { continue }
+    if word.chars.all(char => unicode.is_letter(char)) or word is "%" | "°" {
       filler.push(Term(word, if choices.has(word) { :choice } else { :naming }))
     }
   }
 
   // A number in a name, as in "Line 1 delay", may only be added along with the rest of it.
-  if name.size > 1 {
-    filler.push(Term { word: name.join(" "), gist: wording.joined(name), role: :naming })
+  for (whole, size) in [(fact_name, name.size), (unit, unit_words.size)] {
+    gist = wording.gist(whole)
+    if size > 1 and not gist.is_empty() {
+      filler.push(Term { word: whole, gists: [gist], role: :naming })
+    }
   }
 
   Frozen.of(filler)
 }
+
+fn words_in(text: Str) -> List<Text> { wording.words(wording.tokens(text)) }
 
 // The words on each side of an "and" or an "or". Those that both sides have are passed over, so
 // "North bridge or south bridge" sets north against south.
@@ -57,15 +68,16 @@ pub type Item = List<List<Term>>
 pub data Pattern { gist: Gist, terms: List<Term>, items: List<Item>, filler: Filler }
 
 pub fn Pattern.new(text: Str, facts_filler: Filler) -> Pattern {
-  words = wording.tokens(text)
-  var filler = facts_filler, terms = words.map(word => Term(word, role_of(word, facts_filler)))
+  tokens = wording.tokens(text)
+  var filler = facts_filler
+  var terms = wording.words(tokens).map(word => Term(word, role_of(word, facts_filler)))
   contrasted = contrasts_in(split_list(terms))
   if not contrasted.is_empty() {
     filler = Frozen.of(with_choices(filler, contrasted))
     terms = with_choices(terms, contrasted)
   }
 
-  Pattern { gist: wording.joined(words), items: split_list(terms).map(orders_of), terms, filler }
+  Pattern { gist: wording.joined(tokens), items: split_list(terms).map(orders_of), terms, filler }
 }
 
 fn role_of(word: Str, filler: Filler) -> Role {
@@ -73,11 +85,14 @@ fn role_of(word: Str, filler: Filler) -> Role {
   filler.first_where(term => term.word == word)?.role else :telling
 }
 
-// The fact's name isn't an item by itself, so "Magnitude, 6.1" is no list.
+// The name's words are no item by themselves, so "Dead, 2" isn't a list. Its choices can be where
+// there's no number for them to go with, as in "Warning and advisory".
 fn split_list(terms: [Term]) -> List<List<Term>> {
+  has_number = terms.any(term => numbers.is_figure(term.word))
+  is_core = terms.map(term => term.role is :telling or (term.role is :choice and not has_number))
   var items = List<List<Term>>(), start = 0
   for at, term in terms {
-    if term.word == "and" and can_be_item(terms[start..at]) and can_be_item(terms[at..]) {
+    if term.word == "and" and is_core[start..at].has(true) and is_core[at..].has(true) {
       items.push(terms[start..at])
       start = at + 1
     }
@@ -86,8 +101,6 @@ fn split_list(terms: [Term]) -> List<List<Term>> {
   items.push(terms[start..])
   items
 }
-
-fn can_be_item(terms: [Term]) -> Bool { terms.any(term => term.role is :telling | :choice) }
 
 // The list "2 dead, 14 injured" makes choices of those two words, however the name puts them.
 fn contrasts_in(items: [List<Term>]) -> List<Term> {
@@ -121,13 +134,27 @@ pub fn Pattern.filler_for_alternatives(self) -> Filler {
   Frozen.of(@filler.filter(term => term.role is not :choice or @terms.has(term)))
 }
 
-// Whether a longer text has every word that one of these patterns needs.
+// Whether a longer text has every word that one of these patterns needs, however it spaces them.
 pub fn mentions_any(text: Str, patterns: [Pattern]) -> Bool {
-  words = Set.of(wording.tokens(text))
+  gists = words_in(text).map(word => wording.joined([word]))
   patterns.any(pattern => {
     has_telling = pattern.terms.any(term => term.role is :telling)
-    pattern.terms
+    needed = pattern.terms
       .filter(term => if has_telling { term.role is :telling } else { term.role is not :idle })
-      .all(term => words.has(term.word))
+      .map(term => wording.joined([term.word]))
+    needed.all(gist => has_run(gists, gist)) or has_run(gists, needed.join(""))
   })
+}
+
+// Whether some of these parts in a row make up `whole`.
+fn has_run(parts: [Gist], whole: Str) -> Bool {
+  for start in 0..parts.size {
+    var rest = whole
+    for part in parts[start..] {
+      rest = rest.strip_prefix(part) else break
+      if rest.is_empty() { return true }
+    }
+  }
+
+  false
 }

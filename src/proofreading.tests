@@ -30,3 +30,12 @@ test "a bulletin's text should have its value, or another wording of it" {
   written.bulletins[1].content.wire.body = "It was strong."
   expect remarks(written).is_empty()
 }
+
+test "a bulletin's text may space its value differently" {
+  var written = magnitudes(["USGS", "Rope walk"])
+  written.bulletins[0].content.wire.body = "So says the U.S.G.S. today."
+  written.bulletins[1].content.wire.body = "It is ‘Ropewalk’."
+  expect remarks(written).is_empty()
+  written.bulletins[1].content.wire.body = "It is a tightrope walk."
+  expect remarks(written).map(remark => remark.weight) == [:advice]
+}

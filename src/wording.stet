@@ -2,14 +2,29 @@
 import unicode
 import ./numbers
 
-// What's left of a wording once its spelling is set aside. An answer is judged by this alone.
+// A wording's letters, figures and signs, run together. An answer is judged by this alone, so its
+// spacing and punctuation can't cost a mark.
 pub type Gist = Text
 
 pub fn gist(wording: Str) -> Gist { joined(tokens(wording)) }
 
-pub fn joined(words: [Text]) -> Gist { words.map(word => " {word} ").join("") }
+// A figure is set in brackets, so that "6 1" isn't "61".
+pub fn joined(parts: [Text]) -> Gist {
+  var text = ""
+  for part in parts {
+    if part == "," { continue }
+    if numbers.is_figure(part) { text.add("[{numbers.plain(part)}]") } else { text.add(part) }
+  }
 
-// Splits a wording into lowercase words, plain numbers and signs.
+  text
+}
+
+// The words that these tokens make, with numbers in figures, and "and" for each separator.
+pub fn words(parts: [Text]) -> List<Text> {
+  numbers.in_figures(parts.map(part => if part == "," { "and" } else { copy part }))
+}
+
+// Splits a wording into lowercase words, figures, signs, and a comma for each separator.
 pub fn tokens(wording: Str) -> List<Text> {
   chars = folded(wording)
   var found = List<Text>(), previous = Kind.gap
@@ -18,21 +33,23 @@ pub fn tokens(wording: Str) -> List<Text> {
     match kind {
       :letter | :digit if kind == previous => found[found.size - 1].push_char(char)
       :letter | :digit | :sign => found.push("{char}")
-      :separator => found.push("and")
+      :separator => found.push(",")
       :gap => {}
     }
 
     previous = kind
   }
 
-  numbers.in_figures(found)
+  // A bulletin may give a dash as a value, which isn't the same as giving none.
+  if found.is_empty() and chars.has('-') { ["-"] } else { found }
 }
 
 fn folded(wording: Str) -> List<Char> {
   var chars = List<Char>()
-  for char in unicode.fold_full(unicode.nfkc(wording)).chars {
-    if char is '\'' | '’' or unicode.is_default_ignorable(char) { continue }
-    chars.push(if char is '‐' | '–' | '—' | '−' { '-' } else { char })
+  for char in unicode.fold_full(unicode.nfkc(wording.replace("´", "'"))).chars {
+    is_apostrophe = char is '\'' | '’' | 'ʼ' and not (chars.last() else ' ').is_digit()
+    if is_apostrophe or unicode.is_default_ignorable(char) { continue }
+    chars.push(if char == '−' or unicode.category(char) is :dash_punctuation { '-' } else { char })
   }
 
   chars
@@ -45,11 +62,30 @@ fn kind_at(chars: [Char], at: Int) -> Kind {
   (before, char, after) = (chars.get(at - 1) else ' ', chars[at], chars.get(at + 1) else ' ')
   match char {
     '0'..='9' => :digit
-    '.' if after.is_digit() and not unicode.is_letter(before) => :digit
+    '.' if after.is_digit() and before != '.' and not is_letter(before) => :digit
     ',' | ':' if before.is_digit() and after.is_digit() => :digit
-    ',' | ';' | '&' => :separator
-    '-' if unicode.is_letter(before) and unicode.is_letter(after) => :gap
-    ' ' | '\t' | '\n' | '\r' | '.' | ':' | '!' | '?' | '(' | ')' | '"' | '“' | '”' => :gap
-    else => if unicode.is_word_char(char) { :letter } else { :sign }
+    '-' => if is_numbers_dash(chars, at) { :sign } else { :gap }
+    _ if is_letter(char) => :letter
+    '%' | '‰' => :sign
+    ';' | '&' => :separator
+    _ if before.is_digit() and after.is_digit() and not char.is_space() => :sign
+    ',' | '/' | '|' => :separator
+    else => if is_symbol(char) { :sign } else { :gap }
   }
+}
+
+// A dash counts in "10 - 12", "-5" and "5-", but not in "18-km", "A-7" or "Depth - 18".
+fn is_numbers_dash(chars: [Char], at: Int) -> Bool {
+  nearest = [chars[..at].last_where(it => it != ' '), chars[at + 1..].first_where(it => it != ' ')]
+  if nearest.all(it => it is some(char) and char.is_digit()) { return true }
+
+  touching = [chars.get(at - 1) else ' ', chars.get(at + 1) else ' ']
+  starts_fraction = touching[1] == '.' and (chars.get(at + 2) else ' ').is_digit()
+  (starts_fraction or touching.any(char => char.is_digit())) and not touching.any(is_letter)
+}
+
+fn is_letter(char: Char) -> Bool { unicode.is_word_char(char) and not char.is_digit() }
+
+fn is_symbol(char: Char) -> Bool {
+  unicode.category(char) is :math_symbol | :currency_symbol | :other_symbol | :other_number
 }
