@@ -81,6 +81,31 @@ test "a name's spelling is offered once it's been begun, if it's been released" 
   })
 }
 
+test "nothing is shown or announced when there's no spelling to offer" {
+  set_time_limit(5m)
+  play(() => {
+    eve = signed_in("admin")
+    id = eve.send(Server.drills.add_sample())
+    change_status(eve, id, :open)
+    tab = joined("ann").open_tab("/drills/{id}")
+    go_on_air(tab, 1, "")
+    tab.click("Open bulletin 2")
+    announcers = css("[aria-live], [role=status], [role=alert]")
+    (shown, announced) = (tab.texts(css("body")), tab.texts(announcers))
+
+    district = "Worst-hit district"
+    typing = [(district, "S"), (district, "Saltmarket"), (district, "Zzz"), ("Magnitude", "5.8")]
+    for (field, typed) in typing {
+      tab.type(field, typed)
+      expect not tab.is_visible("No matches") and not tab.is_visible(css("[role=listbox]"))
+      expect tab.texts(css("body")) == shown and tab.texts(announcers) == announced
+    }
+
+    tab.type(district, "Sal")
+    expect tab.texts(css("[role=option]")) == ["Saltmarket"]
+  })
+}
+
 test "a summary is saved once, whatever the network does" {
   set_time_limit(5m)
   play(() => {
