@@ -52,7 +52,7 @@ None.
 - The editor chooses when a drill's trainees see their marks: at the end, which is the default, or after each summary.
 - A trainee is told from the start how many bulletins there are, and what the fields are called.
 - Each summary starts as a copy of the trainee's last, and they may reread earlier bulletins. Enter doesn't save it.
-- Once a trainee has typed two letters of a name that a released bulletin gave for that fact, its spelling is offered, whether or not it's still current.
+- Once a trainee has typed two letters of a name that a released bulletin gave for that fact, its spelling is offered, whether or not it's still current. When there's none to offer, nothing is shown or announced.
 - A correction or a withdrawal is *caught* if that field is current in the summary of its own bulletin, *overlooked* if it's outdated, and otherwise *fumbled*.
 - An overlooked fact *lingers* for as many bulletins in a row as that same old value stays in the summaries, counting the correction's own. If it outlives a second correction, both were overlooked. Going back to it later is outdated, but isn't lingering.
 - A drill's results count everyone who has saved the summary in question, even if they haven't finished or have since been promoted or disabled. A fact that's still on air counts for as long as it has lingered so far.

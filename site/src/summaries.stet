@@ -63,6 +63,7 @@ fn last_answers(sitting: Sitting) -> List<Answer> {
   saved.last() else List.filled(sitting.facts.size, "")
 }
 
+// With no spelling to offer it says nothing, since "No matches" would read as a verdict.
 view AnswerField(label: Label, spellings: [Text], edit answer: Draft<Answer>) {
   live offered = spellings.filter(spelling => is_near(@answer.text(), spelling))
 
@@ -75,6 +76,7 @@ view AnswerField(label: Label, spellings: [Text], edit answer: Draft<Answer>) {
     <combobox.Combobox
       text={@answer.text()}
       options={@offered}
+      no_options=""
       form-part={edit @answer}
       on.input={editing.enter(edit @answer, value)}
       on.pick={editing.enter(edit @answer, value)}
