@@ -21,9 +21,8 @@ pub fn compare(pattern: Pattern, answer: Str) -> Fit {
   if can_read(pattern, answer, may_clash: true) { :clashes } else { :unrelated }
 }
 
-// Each is one word, so that no part of it can be left out.
 const ways_to_say_nothing: List<Text> = [
-  "", "-", "na", "notconfirmed", "notknown", "tbc", "unconfirmed", "unknown", "withdrawn",
+  "", "-", "na", "not confirmed", "not known", "tbc", "unconfirmed", "unknown", "withdrawn",
 ]
 
 pub fn blanks(filler: Filler) -> List<Pattern> {

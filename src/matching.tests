@@ -99,7 +99,11 @@ test "one of a name's choices doesn't pass for another, wherever it's put" {
   expect not are_same("2 dead", "Injured: 2", context: "Dead and injured")
   expect not are_same("North shut", "Shut: south", context: "North bridge or south bridge")
   expect not are_same("Warning", "Advisory", context: "Tsunami warning or advisory")
-  expect not are_same("Open", "Not open", context: "Airport open or not")
+}
+
+test "no name makes a value the same as its denial" {
+  expect not are_same("Open", "Not open", context: each("Airport open or not", "Roads not open"))
+  expect are_same("12", "12 not accounted for", context: "People not accounted for")
 }
 
 test "a blank may repeat the fact's name" { expect says_nothing("Depth unknown", "Depth") }

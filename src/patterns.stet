@@ -23,12 +23,11 @@ fn Term.new(word: Str, role: Role) -> Term {
 pub type Filler = Frozen<List<Term>>
 
 pub fn filler_of(fact_name: Str, unit: Str) -> Filler {
-  (name, unit_words) = (words_in(fact_name), words_in(unit))
+  (name, unit_words) = (words_in(wording.tokens(fact_name)), words_in(wording.tokens(unit)))
   choices = choices_in(name)
   var filler: List<Term> = [Term("the", :idle)]
   for word in name + unit_words {
-    // Under "Open or not", "Not open" is no way to say "Open".
-    if (word == "not" and choices.has(word)) or filler.any(it => it.word == word) { continue }
+    if word == "not" or filler.any(it => it.word == word) { continue }
     if word.chars.all(char => unicode.is_letter(char)) or word is "%" | "°" {
       filler.push(Term(word, if choices.has(word) { :choice } else { :naming }))
     }
@@ -45,7 +44,19 @@ pub fn filler_of(fact_name: Str, unit: Str) -> Filler {
   Frozen.of(filler)
 }
 
-fn words_in(text: Str) -> List<Text> { wording.words(wording.tokens(text)) }
+// "Not" is kept with the word after it, so that no name makes "Not open" a way to say "Open".
+fn words_in(tokens: [Text]) -> List<Text> {
+  var words = List<Text>()
+  for word in take wording.words(tokens) {
+    if words.last() == "not" and word != "and" and not numbers.is_figure(word) {
+      words[words.size - 1].add(word)
+    } else {
+      words.push(word)
+    }
+  }
+
+  words
+}
 
 // The words on each side of an "and" or an "or". Those that both sides have are passed over, so
 // "North bridge or south bridge" sets north against south.
@@ -70,7 +81,7 @@ pub data Pattern { gist: Gist, terms: List<Term>, items: List<Item>, filler: Fil
 pub fn Pattern.new(text: Str, facts_filler: Filler) -> Pattern {
   tokens = wording.tokens(text)
   var filler = facts_filler
-  var terms = wording.words(tokens).map(word => Term(word, role_of(word, facts_filler)))
+  var terms = words_in(tokens).map(word => Term(word, role_of(word, facts_filler)))
   contrasted = contrasts_in(split_list(terms))
   if not contrasted.is_empty() {
     filler = Frozen.of(with_choices(filler, contrasted))
@@ -136,7 +147,7 @@ pub fn Pattern.filler_for_alternatives(self) -> Filler {
 
 // Whether a longer text has every word that one of these patterns needs, however it spaces them.
 pub fn mentions_any(text: Str, patterns: [Pattern]) -> Bool {
-  gists = words_in(text).map(word => wording.joined([word]))
+  gists = wording.words(wording.tokens(text)).map(word => wording.joined([word]))
   patterns.any(pattern => {
     has_telling = pattern.terms.any(term => term.role is :telling)
     needed = pattern.terms
