@@ -45,9 +45,15 @@ fn verdict(words: [Word], answer: Str, says_nothing: Bool) -> Verdict {
 
   standing = history.standing(words)
   if standing is some(report) and can_mean(words, answer, report.meaning) { return :current }
-  if words.any(word => meaning_in(words, word, answer) is not none) { return :outdated }
+  if last_meaning(words, answer) is not none { return :outdated }
   if not says_nothing { return :never_reported }
   if standing is none { :current } else { :missing }
+}
+
+// The latest of the values that the answer is a wording of.
+fn last_meaning(words: [Word], answer: Str) -> Size? {
+  at = try words.find_last_where(word => meaning_in(words, word, answer) is not none)
+  meaning_in(words, words[at], answer)
 }
 
 // What the answer means, if it's one of this bulletin's wordings.
@@ -90,14 +96,16 @@ fn can_mean(words: [Word], answer: Str, meaning: Size) -> Bool {
     word is :reported(report) and report.meaning == meaning and is_wording_of(words, report, answer)
   }
 
-  words.any(word => meaning_in(words, word, answer) == meaning)
+  words.any(word => {
+    word is :reported(report) and report.meaning == meaning and is_wording_of(words, report, answer)
+  })
 }
 
 // The bulletin that corrected or withdrew a value.
 pub data Replacement { number: Int, is_withdrawal: Bool }
 
 fn replacement(words: [Word], answer: Str) -> Replacement? {
-  meaning = try words.filter_map(word => meaning_in(words, word, answer)).last()
+  meaning = try last_meaning(words, answer)
   last_given =
     try words.find_last_where(word => word is :reported(report) and report.meaning == meaning)
   at = last_given + 1 + try words[last_given + 1..].find_where(word => word is not :silent)

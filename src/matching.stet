@@ -1,6 +1,6 @@
 // Decides whether an answer says the same as a value. A drill tests whether a fact is current, so a
 // trainee shouldn't lose a mark for writing "12 km" where the editor wrote "Twelve".
-import ./patterns { Filler, Pattern, Role, Term }
+import ./patterns { Filler, Item, Pattern, Role, Term }
 
 // An answer clashes if it would fit, but has one word of the fact's name in place of another.
 pub type Fit = fits | clashes | unrelated
@@ -33,27 +33,28 @@ pub fn fits_any(patterns: [Pattern], answer: Str) -> Bool {
   patterns.any(pattern => compare(pattern, answer) is :fits)
 }
 
-// A list of 40 items, backwards, takes under 2,000 steps. Without a limit, a list of many items
+// A list of 40 items, backwards, takes under 1,000 steps. Without a limit, a list of many items
 // that are nearly alike could be tried in every order.
-const max_steps = 5_000
+const max_steps = 2_000
 
 fn can_read(pattern: Pattern, answer: Str, may_clash: Bool = false) -> Bool {
-  var search = Search { may_clash, is_used: List.filled(pattern.items.size, false) }
-  search.next_item(pattern, answer, Reading {})
+  items = pattern.items()
+  var search = Search { filler: pattern.filler, may_clash, is_used: List.filled(items.size, false) }
+  search.next_item(items, answer, Reading {})
 }
 
 // Reads an answer from left to right as a pattern's items, and goes back to try another way when
 // it's stuck.
-type Search { may_clash: Bool, is_used: List<Bool>, steps: Int = 0 }
+type Search { filler: Filler, may_clash: Bool, is_used: List<Bool>, steps: Int = 0 }
 
 // Whether `rest` can be read as the items that aren't used yet.
 // allow(may-not-terminate): each round takes one of the `max_steps`, or shortens `rest`.
-fn Search.next_item(edit self, pattern: Pattern, rest: Str, reading: Reading) -> Bool {
-  for at, item in pattern.items {
+fn Search.next_item(edit self, items: [Item], rest: Str, reading: Reading) -> Bool {
+  for at, item in items {
     if @is_used[at] { continue }
     @is_used[at] = true
     for order, terms in item {
-      if @read(pattern, rest, terms, reading.starting_item(order > 0)) { return true }
+      if @read(items, rest, terms, reading.starting_item(order > 0)) { return true }
     }
 
     @is_used[at] = false
@@ -63,38 +64,38 @@ fn Search.next_item(edit self, pattern: Pattern, rest: Str, reading: Reading) ->
 }
 
 // Whether `rest` can be read as these last terms of one item, and then the other items.
-fn Search.read(edit self, pattern: Pattern, rest: Str, terms: [Term], reading: Reading) -> Bool {
+fn Search.read(edit self, items: [Item], rest: Str, terms: [Term], reading: Reading) -> Bool {
   if @steps >= max_steps or (reading.has_clash and not @may_clash) { return false }
   @steps += 1
 
   if terms.first() is some(term) {
     for gist in term.gists {
       after = after_word(rest, gist, term.role) else continue
-      if @read(pattern, after, terms[1..], reading.keeping(term.role)) { return true }
+      if @read(items, after, terms[1..], reading.keeping(term.role)) { return true }
     }
 
     if term.role is not :telling {
-      if @read(pattern, rest, terms[1..], reading.editing(term.role, :left_out)) { return true }
+      if @read(items, rest, terms[1..], reading.editing(term.role, :left_out)) { return true }
     }
-  } else if reading.item_has_word and @end_item(pattern, rest, reading) {
+  } else if reading.item_has_word and @end_item(items, rest, reading) {
     return true
   }
 
-  for extra in pattern.filler {
+  for extra in copy @filler {
     after = after_word(rest, extra.gists[0], extra.role) else continue
-    if @read(pattern, after, terms, reading.editing(extra.role, :added)) { return true }
+    if @read(items, after, terms, reading.editing(extra.role, :added)) { return true }
   }
 
   false
 }
 
-fn Search.end_item(edit self, pattern: Pattern, rest: Str, reading: Reading) -> Bool {
-  if rest.strip_prefix("and") is some(after) and @end_item(pattern, after, reading) { return true }
+fn Search.end_item(edit self, items: [Item], rest: Str, reading: Reading) -> Bool {
+  if rest.strip_prefix("and") is some(after) and @end_item(items, after, reading) { return true }
 
-  if not rest.is_empty() { return @next_item(pattern, rest, reading) }
+  if not rest.is_empty() { return @next_item(items, rest, reading) }
 
   var ending = reading
-  for at, item in pattern.items {
+  for at, item in items {
     if @is_used[at] { continue }
     for term in item[0] {
       if term.role is :telling { return false }

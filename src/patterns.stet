@@ -75,21 +75,24 @@ fn is_link(word: Str) -> Bool { word is "and" | "or" }
 // One member of a list, in each order that its words may take.
 pub type Item = List<List<Term>>
 
-// A wording that an editor gave. One that isn't a list has a single item.
-pub data Pattern { gist: Gist, terms: List<Term>, items: List<Item>, filler: Filler }
+// A wording that an editor gave.
+pub data Pattern { gist: Gist, terms: List<Term>, filler: Filler }
 
 pub fn Pattern.new(text: Str, facts_filler: Filler) -> Pattern {
   tokens = wording.tokens(text)
   var filler = facts_filler
   var terms = words_in(tokens).map(word => Term(word, role_of(word, facts_filler)))
-  contrasted = contrasts_in(split_list(terms))
-  if not contrasted.is_empty() {
+  if terms.count(term => term.role is :naming | :choice) >= 2 {
+    contrasted = contrasts_in(split_list(terms))
     filler = Frozen.of(with_choices(filler, contrasted))
     terms = with_choices(terms, contrasted)
   }
 
-  Pattern { gist: wording.joined(tokens), items: split_list(terms).map(orders_of), terms, filler }
+  Pattern { gist: wording.joined(tokens), terms, filler }
 }
+
+// A pattern that isn't a list has a single item.
+pub fn Pattern.items(self) -> List<Item> { split_list(@terms).map(orders_of) }
 
 fn role_of(word: Str, filler: Filler) -> Role {
   if word == "and" { return :idle }
