@@ -10,11 +10,41 @@ pub data Report { value: Text, meaning: Size, pattern: Pattern, alternatives: Li
 pub type Word = silent | reported(Report) | withdrawn
 
 pub fn of(fact: Fact, bulletins: [Bulletin]) -> List<Word> {
+  claim result.size == bulletins.size and is_history(result, fact, bulletins)
+
   filler = filler_of(fact)
   var history = List<Word>()
-  for bulletin in bulletins { history.push(word_on(fact, bulletin, filler, history)) }
+  for at, bulletin in bulletins {
+    invariant history.size == at and is_history(history, fact, bulletins)
+
+    history.push(word_on(fact, bulletin, filler, history))
+  }
 
   history
+}
+
+// Each word follows from its own bulletin and the words before it.
+pub spec fn is_history(history: [Word], fact: Fact, bulletins: [Bulletin]) -> Bool {
+  history.size <= bulletins.size and every at in 0..history.size {
+    identical(history[at], word_on(fact, bulletins[at], filler_of(fact), history[..at]))
+  }
+}
+
+// Bulletins that start alike have histories that do.
+pub proof fn starts_alike(
+  fact: Fact,
+  a: [Bulletin],
+  b: [Bulletin],
+  first: [Word],
+  second: [Word],
+  count: Size,
+) {
+  require is_history(first, fact, a) and is_history(second, fact, b)
+  require count <= first.size and count <= second.size
+  require every at in 0..count { identical(a[at], b[at]) }
+  claim identical(first[..count], second[..count])
+
+  if count > 0 { starts_alike(fact, a, b, first, second, count - 1) }
 }
 
 pub fn filler_of(fact: Fact) -> Filler { patterns.filler_of(fact.label.name, fact.label.unit) }

@@ -43,6 +43,19 @@ fn verdict(words: [Word], answer: Str, says_nothing: Bool) -> Verdict {
     if is_latest_word(words, at) and words[at] is :withdrawn and was_given { result is :outdated }
   }
 
+  // Another value only passes for the one that stands if it fits a bulletin's own words for that,
+  // or the editor listed it word for word.
+  claim if result is :current
+      and history.standing(words) is some(latest)
+      and is_other_value(words, answer, latest.meaning) {
+    any word in words {
+      word is :reported(report)
+        and report.meaning == latest.meaning
+        and (matching.compare(report.pattern, answer) is :fits
+          or report.alternatives.any(it => it.gist == answer))
+    }
+  }
+
   standing = history.standing(words)
   if standing is some(report) and can_mean(words, answer, report.meaning) { return :current }
   if last_meaning(words, answer) is not none { return :outdated }
@@ -169,6 +182,21 @@ pub proof fn later_bulletins_make_no_difference(
   claim if Marker(a) returns first and Marker(b) returns second {
     if first.marks(number, answers) returns marks and second.marks(number, answers) returns others {
       marks == others
+    }
+  }
+
+  if Marker(a) returns first and Marker(b) returns second {
+    prove every at in 0..a.facts.size {
+      identical(first.histories[at].1[..number], second.histories[at].1[..number])
+    } by {
+      history.starts_alike(
+        a.facts[at],
+        a.bulletins,
+        b.bulletins,
+        first.histories[at].1,
+        second.histories[at].1,
+        number,
+      )
     }
   }
 }

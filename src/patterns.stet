@@ -6,9 +6,9 @@ import ./wording { Gist }
 
 pub type Role =
   | telling  // An answer has to have it.
-  | naming  // It's in the fact's name or unit, so an answer may add it or leave it out.
-  | choice  // The same, but it's set against another, as in "Warning or advisory".
-  | idle  // Like "the", it says nothing.
+  | naming   // It's in the fact's name or unit, so an answer may add it or leave it out.
+  | choice   // The same, but it's set against another, as in "Warning or advisory".
+  | idle     // Like "the", it says nothing.
 
 // A number has a gist in figures, and may have others in letters.
 pub data Term { word: Text, gists: List<Gist>, role: Role }
@@ -61,10 +61,13 @@ fn words_in(tokens: [Text]) -> List<Text> {
 // The words on each side of an "and" or an "or". Those that both sides have are passed over, so
 // "North bridge or south bridge" sets north against south.
 fn choices_in(name: [Text]) -> List<Text> {
-  words = name.filter(word => is_link(word) or (word != "the" and name.count(it => it == word) == 1))
+  words =
+    name.filter(word => is_link(word) or (word != "the" and name.count(it => it == word) == 1))
   var choices = List<Text>()
   for at in 1..words.size - 1 {
-    if is_link(words[at]) { choices.extend(words[at - 1..at + 2].filter(it => not is_link(it))) }
+    if is_link(words[at]) {
+      choices.extend(words[at - 1..at + 2].filter(it => not is_link(it)))
+    }
   }
 
   choices
