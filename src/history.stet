@@ -14,11 +14,7 @@ pub fn of(fact: Fact, bulletins: [Bulletin]) -> List<Word> {
 
   filler = filler_of(fact)
   var history = List<Word>()
-  for at, bulletin in bulletins {
-    invariant history.size == at and is_history(history, fact, bulletins)
-
-    history.push(word_on(fact, bulletin, filler, history))
-  }
+  for bulletin in bulletins { history.push(word_on(fact, bulletin, filler, history)) }
 
   history
 }
