@@ -113,6 +113,13 @@ test "a vague repeat doesn't let another value in" {
   expect judged_under(tsunami, ["Issued", advisory], warning) is :never_reported
 }
 
+test "a list of the name's choices isn't the same as one of them" {
+  values: List<Text> = ["Warning", "Warning and advisory", "Advisory"]
+  expect judged_under(tsunami, values, each("Warning", "Warning and advisory")) is :outdated
+  expect judged_under(tsunami, ["Warning", "Warning/advisory", "Advisory"], "Warning") is :outdated
+  expect judged_under(tsunami, ["Warning and advisory issued"], "Issued") is :current
+}
+
 test "a vague alternative doesn't let another value in" {
   values: List<Text> = ["Warning issued=active", "Advisory in force=issued; active"]
   expect judged_under(each(tsunami, "Warning level"), values, "Warning issued") is :outdated
