@@ -40,6 +40,7 @@ None.
 - An answer matches a value whatever its case, spacing and punctuation, the order of a list, or the spelling of a number ("6.10", "6,1", "twelve", "none"). Accents and signs count, and so do spacing and punctuation in a number. A misspelling or an added word is *never reported*.
 - An answer may add or leave out words of the fact's name or unit. One that puts one of those words where the value has another says something else. The same goes for whether a bulletin repeats or corrects.
 - An answer that leaves out so much that it fits several released values is current if one of them stands. Otherwise it's outdated, and counts as the last of them.
+- "Not" can't be added or left out by itself. Nor can half of a list: from "Warning and advisory" to "Advisory" is a correction, whatever the fact is called.
 - A vaguer repeat doesn't change a value. After "Warning issued" and then "Issued", "Advisory issued" is still something else.
 - "Unknown", "not known", "unconfirmed", "not confirmed", "withdrawn", "TBC", "N/A" and a dash count as a blank, unless a bulletin gave that very value.
 - An editor can list other wordings for a value. They count from that bulletin on, even if a later one repeats the value without them.

@@ -71,11 +71,8 @@ fn meaning_of(pattern: Pattern, earlier: [Word]) -> Size {
       matching.compare(pattern, report.pattern.gist),
     ]
 
-    if both_ways.has(:fits) {
-      fitted.push(report.meaning)
-    } else if both_ways.has(:clashes) {
-      clashed.push(report.meaning)
-    }
+    if both_ways.has(:fits) { fitted.push(report.meaning) }
+    if both_ways.has(:clashes) { clashed.push(report.meaning) }
   }
 
   fitted.last_where(meaning => not clashed.has(meaning)) else earlier.size

@@ -87,13 +87,18 @@ fn is_wording_of(words: [Word], report: Report, answer: Str) -> Bool {
       and not is_other_value(words, answer, report.meaning))
 }
 
-// Whether the answer clashes with a bulletin that gave the same value in other words.
+// An answer that fits one report may clash with another of the same value. Or it may be a different
+// value, such as "North and south", which only looks like "North" with words of the name added.
 fn clashes(words: [Word], answer: Str, fitted: Report) -> Bool {
   words.any(word => {
-    word is :reported(report)
-      and report.meaning == fitted.meaning
-      and report.pattern.gist != fitted.pattern.gist
-      and matching.compare(report.pattern, answer) is :clashes
+    :reported(other) = word else return false
+    if other.meaning == fitted.meaning {
+      other.pattern.gist != fitted.pattern.gist
+        and matching.compare(other.pattern, answer) is :clashes
+    } else {
+      other.pattern.gist == answer
+        and matching.compare(other.pattern, fitted.pattern.gist) is :clashes
+    }
   })
 }
 

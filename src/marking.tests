@@ -118,6 +118,10 @@ test "a list of the name's choices isn't the same as one of them" {
   expect judged_under(tsunami, values, each("Warning", "Warning and advisory")) is :outdated
   expect judged_under(tsunami, ["Warning", "Warning/advisory", "Advisory"], "Warning") is :outdated
   expect judged_under(tsunami, ["Warning and advisory issued"], "Issued") is :current
+
+  (lanes, both) = ("North and south lanes", each("North and south", "North/south"))
+  expect judged_under(lanes, [both, "North"], both) is :outdated
+  expect judged_under(lanes, ["North", both], "North") is :outdated
 }
 
 test "a vague alternative doesn't let another value in" {

@@ -77,7 +77,7 @@ fn Search.read(edit self, items: [Item], rest: Str, terms: [Term], reading: Read
     if term.role is not :telling {
       if @read(items, rest, terms[1..], reading.editing(term.role, :left_out)) { return true }
     }
-  } else if reading.item_has_word and @end_item(items, rest, reading) {
+  } else if (reading.item_has_word or reading.has_clash) and @end_item(items, rest, reading) {
     return true
   }
 
@@ -97,6 +97,9 @@ fn Search.end_item(edit self, items: [Item], rest: Str, reading: Reading) -> Boo
   var ending = reading
   for at, item in items {
     if @is_used[at] { continue }
+
+    // "Advisory" is only half of the list "Warning and advisory".
+    if ending.has_kept_choice { ending.has_clash = true }
     for term in item[0] {
       if term.role is :telling { return false }
       ending = ending.editing(term.role, :left_out)
@@ -123,6 +126,7 @@ type Reading {
   edit_here: Edit? = none,
   edit_of_choices: Edit? = none,
   has_clash: Bool = false,
+  has_kept_choice: Bool = false,
   item_has_word: Bool = false,
   item_moves_choices: Bool = false,
 }
@@ -135,7 +139,12 @@ fn Reading.starting_item(self, moves_choices: Bool) -> Reading {
 fn Reading.keeping(self, role: Role) -> Reading {
   if role is :idle { return self }
   is_moved = role is :choice and @item_moves_choices
-  Reading { ..self, item_has_word: true, edit_here: if is_moved { @edit_here } else { none } }
+  Reading {
+    ..self,
+    item_has_word: true,
+    has_kept_choice: @has_kept_choice or role is :choice,
+    edit_here: if is_moved { @edit_here } else { none },
+  }
 }
 
 fn Reading.editing(self, role: Role, kind: Edit) -> Reading {
