@@ -1,7 +1,9 @@
 # Notes
 
 ## Open questions for the owner
-None.
+- **Should "12 injured" pass for "12 people", under "People injured"?** It doesn't, since it puts one word of the name where the value has another. An editor can give "12", or list the other wording.
+- **Is "Warning" to "Warning lifted" a correction, under "Warning issued or lifted"?** It's a repeat, since it only adds a word of the name. The script says so, and a shorter name makes it a correction.
+- **May an editor list a replaced value as another wording of the new one?** It's then current, as the editor has said that the two aren't different.
 
 ## Rules that must always hold
 

@@ -11,6 +11,16 @@ Sign in at http://127.0.0.1:8081, choose **Add the sample drill**, and rehearse 
 
 To check it, run `stet prove --thorough` and `stet test --thorough --scripts`, which needs Chromium and Python 3. Run `stet accept` after changing a saved type.
 
+## Limits of matching
+Where no simple rule can settle a wording, this is what the app does.
+- **A dash** that touches a letter joins words. Otherwise it's a sign if it touches a figure, and a range between two. So "magnitude-6.1" and "- 6.1" are 6.1, "A -7" isn't "A-7", "5-intensity" isn't "5-", and "A-" is "A".
+- **A mark between two digits** is part of the number, so "7/9" and "7,9" aren't lists. Symbols such as +, =, > and % count anywhere, though a % or ° in the fact's name or unit is like its words.
+- **An answer's letters are run together.** Under "Collapsed bridge", "Cambridge" passes for "Cam". "North East" passes for the list "North and East", and a bulletin that goes from one to the other repeats.
+- **Only the editor's value is split into words and items.** "Tern" doesn't pass for "Ternbridge". A value can be reordered only where it has "and", "&", a comma, a semicolon, a slash or a bar.
+- **The app doesn't know what a name's words mean.** Two of them differ if they take the same place, so under "People injured", "12 injured" isn't "12 people". In different places they differ only if they're on each side of an "and", an "or" or a separator in the name, or label different items of the value. A number in a name may only be added with the whole name, and never left out.
+- **An answer that leaves out the labels** isn't read by its order, so "14, 2" passes for "2 dead, 14 injured".
+- **One comparison stops after 2,000 steps,** and then doesn't match. That takes a long list of nearly equal items, or of the name's own words. A drill that's full of those can be too slow to open or publish.
+
 ## What's proved
 For every change that the server can make (src/state.stet):
 - A saved summary is never changed or removed.
@@ -20,12 +30,14 @@ For every change that the server can make (src/state.stet):
 
 For marking (src/marking.stet, src/history.stet and src/corrections.stet):
 - Whatever the bulletins after a summary say, its marks are the same.
-- Given what each bulletin said about a fact, the latest word prevails, and an answer gets exactly the mark that NOTES.md describes. Collecting what they said, and deciding whether two wordings match or one is a blank, are only tested.
+- Given what each bulletin said about a fact, the latest word prevails, and an answer gets exactly the mark that NOTES.md describes. Collecting what they said, and deciding whether an answer fits a wording, whether it's a blank, and whether two bulletins give the same value, are only tested.
+- The latest value, in its bulletin's own words, is always current. While it stands, another value is never current in its own words, unless those also fit a bulletin's words for the one that stands, or the editor listed them for it.
 - Given a field's marks from a correction on, it's overlooked just if the first is outdated, and lingers for as long as they stay outdated by the same bulletin. Finding the corrections, those marks and that bulletin is only tested.
 
 ## What's only tested
 - That no call shows a trainee a later bulletin, a mark that isn't due, or someone else's summary. The tests change just that secret and compare the replies. The compiler also checks that only four functions in src/access.stet make the `Reader` that opens a saved script or summary.
 - That what's allowed succeeds, including through races, lost replies, crashes and restarts.
+- That no name of a fact makes a replaced value current, and that spacing and punctuation outside a number never change a mark. Both are tried on generated cases.
 - The totals in the results, the proofreading of drafts, accounts, and everything on the page.
 
 Nothing stops a trainee from reading ahead with a second account, unless you make joining invitation only in share/joining.stet.

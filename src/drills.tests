@@ -12,7 +12,12 @@ pub fn titled(title: Title, feedback: Feedback = :at_the_end) -> Details {
 }
 
 // Writes a draft with the script that `one_fact` makes, and returns its id.
-pub fn drafted(editor: TestClient, values: [Text], feedback: Feedback = :at_the_end, name: FactName = "Magnitude") -> Text {
+pub fn drafted(
+  editor: TestClient,
+  values: [Text],
+  feedback: Feedback = :at_the_end,
+  name: FactName = "Magnitude",
+) -> Text {
   written = one_fact(name, values)
   id = editor.send(Server.drills.create(titled("Quake", feedback)))
   fact_id = editor.send(Server.writing.add_fact(id, written.facts[0].label))
