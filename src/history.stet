@@ -3,6 +3,7 @@ import ./matching
 import ./patterns
 import ./patterns { Filler, Pattern }
 import ./script { Bulletin, Fact, Given }
+import ./wording
 
 // Reports of the same value have the same `meaning`, which is the position of the first of them.
 pub data Report { value: Text, meaning: Size, pattern: Pattern, alternatives: List<Pattern> }
@@ -11,6 +12,14 @@ pub type Word = silent | reported(Report) | withdrawn
 
 pub fn of(fact: Fact, bulletins: [Bulletin]) -> List<Word> {
   claim result.size == bulletins.size and is_history(result, fact, bulletins)
+  claim every at in 0..bulletins.size { is_stated(result[at], fact, bulletins[at]) }
+
+  // A value is only taken for a repeat if its words fit an earlier report of that value.
+  claim every at in 0..bulletins.size {
+    if result[at] is :reported(report) and report.meaning != at {
+      fits_earlier(report.pattern, report.meaning, result[..at])
+    }
+  }
 
   filler = filler_of(fact)
   var history = List<Word>()
@@ -19,7 +28,43 @@ pub fn of(fact: Fact, bulletins: [Bulletin]) -> List<Word> {
   history
 }
 
-// Each word follows from its own bulletin and the words before it.
+// The word holds what this bulletin states about this fact.
+pub spec fn is_stated(word: Word, fact: Fact, bulletin: Bulletin) -> Bool {
+  statements = bulletin.content.statements
+  match word {
+    :silent => every it in statements { it.fact_id != fact.id }
+    :withdrawn => any it in statements { it.fact_id == fact.id and it.given is none }
+    :reported(report) => any it in statements {
+      it.fact_id == fact.id and it.given is some(given) and is_report_of(report, given)
+    }
+  }
+}
+
+// It has the editor's value, each of their other wordings that isn't blank, and no more.
+spec fn is_report_of(report: Report, given: Given) -> Bool {
+  listed = given.alternatives.split(';').list()
+  report.value == given.value
+    and report.pattern.gist == wording.gist(given.value)
+    and (every text in listed {
+      wording.gist(text).is_empty()
+        or any it in report.alternatives { it.gist == wording.gist(text) }
+    })
+    and every it in report.alternatives {
+      not it.gist.is_empty() and any text in listed { it.gist == wording.gist(text) }
+    }
+}
+
+spec fn fits_earlier(pattern: Pattern, meaning: Int, earlier: [Word]) -> Bool {
+  any word in earlier {
+    word is :reported(other)
+      and other.meaning == meaning
+      and (matching.compare(other.pattern, pattern.gist) is :fits
+        or matching.compare(pattern, other.pattern.gist) is :fits)
+  }
+}
+
+// Each word follows from its own bulletin and the words before it. This only says what a word
+// depends on, and `is_stated` says what it is.
 pub spec fn is_history(history: [Word], fact: Fact, bulletins: [Bulletin]) -> Bool {
   history.size <= bulletins.size and every at in 0..history.size {
     identical(history[at], word_on(fact, bulletins[at], filler_of(fact), history[..at]))
@@ -46,6 +91,8 @@ pub proof fn starts_alike(
 pub fn filler_of(fact: Fact) -> Filler { patterns.filler_of(fact.label.name, fact.label.unit) }
 
 fn word_on(fact: Fact, bulletin: Bulletin, filler: Filler, earlier: [Word]) -> Word {
+  claim is_stated(result, fact, bulletin)
+
   statement =
     bulletin.content.statements.first_where(it => it.fact_id == fact.id) else return :silent
   given = statement.given else return :withdrawn
@@ -53,6 +100,8 @@ fn word_on(fact: Fact, bulletin: Bulletin, filler: Filler, earlier: [Word]) -> W
 }
 
 fn report_of(given: Given, filler: Filler, earlier: [Word]) -> Report {
+  claim is_report_of(result, given)
+
   pattern = Pattern(given.value, filler)
   other_filler = pattern.filler_for_alternatives()
   var alternatives = given.alternatives.split(';').list().map(text => Pattern(text, other_filler))
@@ -63,6 +112,8 @@ fn report_of(given: Given, filler: Filler, earlier: [Word]) -> Report {
 // A wording means the latest value that it fits, unless it clashes with another wording of that
 // value. So "Issued" can repeat "Warning issued", but can't make "Advisory issued" a repeat too.
 fn meaning_of(pattern: Pattern, earlier: [Word]) -> Size {
+  claim result == earlier.size or fits_earlier(pattern, result, earlier)
+
   var fitted = List<Size>(), clashed = List<Size>()
   for word in earlier {
     :reported(report) = word else continue

@@ -82,6 +82,8 @@ pub type Item = List<List<Term>>
 pub data Pattern { gist: Gist, terms: List<Term>, filler: Filler }
 
 pub fn Pattern.new(text: Str, facts_filler: Filler) -> Pattern {
+  claim result.gist == wording.gist(text)
+
   tokens = wording.tokens(text)
   var filler = facts_filler
   var terms = words_in(tokens).map(word => Term(word, role_of(word, facts_filler)))
