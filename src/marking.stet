@@ -1,10 +1,12 @@
 // Classes each field of a summary as current, outdated, missing or never reported.
+part fair_marks
+
 import ./history
 import ./history { Report, Word, is_latest_word }
 import ./matching
 import ./patterns { Pattern }
 import ./run { Answer }
-import ./script { Script }
+import ./script { Bulletin, Fact, Given, Script }
 import ./wording
 
 pub type Verdict = current | outdated | missing | never_reported
@@ -140,6 +142,24 @@ pub data Mark {
 }
 
 fn mark(blanks: [Pattern], words: [Word], answer: Str) -> Mark {
+  claim result.answer == answer
+  claim result.verdict
+    == verdict(words, wording.gist(answer), matching.fits_any(blanks, wording.gist(answer)))
+  claim every at in 0..words.size {
+    if is_latest_word(words, at) {
+      result.latest_word_in == at + 1
+        and if words[at] is :reported(report) {
+          result.standing == report.value
+        } else {
+          result.standing is none
+        }
+    }
+  }
+
+  claim if words.all(word => word is :silent) {
+    result.standing is none and result.latest_word_in is none
+  }
+
   gist = wording.gist(answer)
   Mark {
     answer,
@@ -154,6 +174,8 @@ fn mark(blanks: [Pattern], words: [Word], answer: Str) -> Mark {
 pub type Marker { histories: List<(List<Pattern>, List<Word>)> }
 
 pub fn Marker.new(script: Script) -> Marker {
+  claim result.is_for(script)
+
   Marker {
     histories: script.facts.map(
       fact => (matching.blanks(history.filler_of(fact)), history.of(fact, script.bulletins))
@@ -161,8 +183,30 @@ pub fn Marker.new(script: Script) -> Marker {
   }
 }
 
+pub spec fn Marker.is_for(self, script: Script) -> Bool {
+  @histories.size == script.facts.size and every at in 0..script.facts.size {
+    (fact, (blanks, words)) = (script.facts[at], @histories[at])
+    identical(blanks, matching.blanks(history.filler_of(fact)))
+      and words.size == script.bulletins.size
+      and history.is_history(words, fact, script.bulletins)
+      and every i in 0..words.size { history.is_stated(words[i], fact, script.bulletins[i]) }
+  }
+}
+
+// Each answer is marked against its own fact, in just the first `number` bulletins.
+pub spec fn Marker.are_marks_of(self, marks: [Mark], number: Int, answers: [Answer]) -> Bool {
+  marks.size == @histories.size and every at in 0..marks.size {
+    (blanks, words) = @histories[at]
+    0 <= number <= words.size
+      and at < answers.size
+      and identical(marks[at], mark(blanks, words[..number], answers[at]))
+  }
+}
+
 // Marks the summary of bulletin `number`, which has an answer for each fact.
 fn Marker.marks(self, number: Size, answers: [Answer]) -> List<Mark> {
+  claim @are_marks_of(result, number, answers)
+
   List.filled_by(@histories.size, at => {
     (blanks, words) = @histories[at]
     mark(blanks, words[..number], answers[at])
@@ -171,37 +215,11 @@ fn Marker.marks(self, number: Size, answers: [Answer]) -> List<Mark> {
 
 // Marks a run's summaries, which are in the order of their bulletins.
 pub fn Marker.mark_all(self, summaries: [List<Answer>]) -> List<List<Mark>> {
+  // Summary N is judged against exactly N bulletins.
+  claim result.size == summaries.size
+  claim every number in 1..=summaries.size {
+    @are_marks_of(result[number - 1], number, summaries[number - 1])
+  }
+
   List.filled_by(summaries.size, at => @marks(at + 1, summaries[at]))
-}
-
-// Whatever the bulletins after a summary say, its marks are the same.
-pub proof fn later_bulletins_make_no_difference(
-  a: Script,
-  b: Script,
-  number: Size,
-  answers: [Answer],
-) {
-  require identical(a.facts, b.facts) and answers.size == a.facts.size
-  require number <= a.bulletins.size and number <= b.bulletins.size
-  require every at in 0..number { identical(a.bulletins[at], b.bulletins[at]) }
-  claim if Marker(a) returns first and Marker(b) returns second {
-    if first.marks(number, answers) returns marks and second.marks(number, answers) returns others {
-      marks == others
-    }
-  }
-
-  if Marker(a) returns first and Marker(b) returns second {
-    prove every at in 0..a.facts.size {
-      identical(first.histories[at].1[..number], second.histories[at].1[..number])
-    } by {
-      history.starts_alike(
-        a.facts[at],
-        a.bulletins,
-        b.bulletins,
-        first.histories[at].1,
-        second.histories[at].1,
-        number,
-      )
-    }
-  }
 }

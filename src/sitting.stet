@@ -42,6 +42,27 @@ pub fn Sitting.new(
   summaries: [List<Answer>],
   is_for_editor: Bool = false,
 ) -> Sitting {
+  // Round N has bulletin N, the summary of it, and no marks but that summary's.
+  claim result.rounds.size == released.script.bulletins.size
+  claim every at, round in result.rounds {
+    round.number == at + 1
+      and round.wire == released.script.bulletins[at].content.wire
+      and round.answers == summaries.get(at)
+  }
+
+  claim if Marker(released.script) returns marker and marker.mark_all(summaries) returns all {
+    every at, round in result.rounds { round.marks is none or round.marks == all.get(at) }
+  }
+
+  // A trainee sees their marks as soon as the editor meant them to, and no sooner.
+  spec are_shown = is_for_editor
+    or saved.details.feedback is :after_each_summary
+    or saved.status is :closed
+    or summaries.size == released.bulletin_count
+  claim every at, round in result.rounds {
+    (round.marks is not none) == (are_shown and at < summaries.size)
+  }
+
   stage = stage_of(saved, released, summaries.size)
   marks: List<List<Mark>> = if is_for_editor or are_marks_due(saved.details.feedback, stage) {
     Marker(released.script).mark_all(summaries)

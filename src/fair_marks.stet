@@ -1,0 +1,119 @@
+// What a trainee can rely on from `mark_all`. These claims are worded from the script as the editor
+// wrote it, so they don't share a mistake with the histories that marking uses.
+part of marking
+
+// Whatever the bulletins after a summary say, and whatever the other summaries do, its marks are
+// the same. So an editor, whose marker has the whole script, sees the marks that the trainee does.
+pub proof fn later_bulletins_make_no_difference(
+  a: Script,
+  b: Script,
+  run_a: [List<Answer>],
+  run_b: [List<Answer>],
+  number: Size,
+) {
+  require 1 <= number <= run_a.size <= a.bulletins.size and number <= run_b.size <= b.bulletins.size
+  require identical(a.facts, b.facts) and identical(run_a[number - 1], run_b[number - 1])
+  require every at in 0..number { identical(a.bulletins[at], b.bulletins[at]) }
+  claim if Marker(a) returns first and Marker(b) returns second {
+    if first.mark_all(run_a) returns marks and second.mark_all(run_b) returns others {
+      marks[number - 1] == others[number - 1]
+    }
+  }
+
+  if Marker(a) returns first and Marker(b) returns second {
+    prove every at in 0..a.facts.size {
+      identical(first.histories[at].1[..number], second.histories[at].1[..number])
+    } by {
+      history.starts_alike(
+        a.facts[at],
+        a.bulletins,
+        b.bulletins,
+        first.histories[at].1,
+        second.histories[at].1,
+        number,
+      )
+    }
+  }
+}
+
+// Nobody is marked down for airing the latest value that they've been given, in its own words.
+pub proof fn latest_value_is_current(
+  script: Script,
+  run: [List<Answer>],
+  number: Size,
+  field: Size,
+  given_at: Size,
+  given: Given,
+) {
+  require is_field(script, run, number, field) and given_at < number
+  require states(script.bulletins[given_at], script.facts[field], given)
+  require every at in given_at + 1..number { is_silent(script.bulletins[at], script.facts[field]) }
+  require wording.gist(run[number - 1][field]) == wording.gist(given.value)
+  claim if Marker(script) returns marker and marker.mark_all(run) returns marks {
+    marks[number - 1][field].verdict is :current
+  }
+
+  // That bulletin has the latest word in the fact's history.
+  if Marker(script) returns marker {
+    prove is_latest_word(marker.histories[field].1[..number], given_at)
+  }
+}
+
+// Nobody gets away with airing a value once they've been told that the fact is withdrawn.
+pub proof fn withdrawn_value_is_outdated(
+  script: Script,
+  run: [List<Answer>],
+  number: Size,
+  field: Size,
+  given_at: Size,
+  given: Given,
+  withdrawn_at: Size,
+) {
+  require is_field(script, run, number, field) and given_at < withdrawn_at < number
+  require states(script.bulletins[given_at], script.facts[field], given)
+  require states(script.bulletins[withdrawn_at], script.facts[field], none)
+  require every at in withdrawn_at + 1..number {
+    is_silent(script.bulletins[at], script.facts[field])
+  }
+
+  require wording.gist(run[number - 1][field]) == wording.gist(given.value)
+  claim if Marker(script) returns marker and marker.mark_all(run) returns marks {
+    marks[number - 1][field].verdict is :outdated
+  }
+
+  // The withdrawal is the latest word in the fact's history.
+  if Marker(script) returns marker {
+    prove is_latest_word(marker.histories[field].1[..number], withdrawn_at)
+  }
+}
+
+// Nobody is told that they've missed a fact, or kept an old one, before any bulletin mentions it.
+pub proof fn unmentioned_fact_is_not_missed(
+  script: Script,
+  run: [List<Answer>],
+  number: Size,
+  field: Size,
+) {
+  require is_field(script, run, number, field)
+  require every at in 0..number { is_silent(script.bulletins[at], script.facts[field]) }
+  claim if Marker(script) returns marker and marker.mark_all(run) returns marks {
+    marks[number - 1][field].verdict is :current | :never_reported
+      and marks[number - 1][field].standing is none
+  }
+}
+
+spec fn is_field(script: Script, run: [List<Answer>], number: Int, field: Int) -> Bool {
+  1 <= number <= run.size <= script.bulletins.size
+    and field < script.facts.size
+    and run[number - 1].size == script.facts.size
+}
+
+spec fn is_silent(bulletin: Bulletin, fact: Fact) -> Bool {
+  every it in bulletin.content.statements { it.fact_id != fact.id }
+}
+
+spec fn states(bulletin: Bulletin, fact: Fact, given: Given?) -> Bool {
+  not is_silent(bulletin, fact) and every it in bulletin.content.statements {
+    if it.fact_id == fact.id { it.given == given }
+  }
+}
