@@ -17,12 +17,13 @@ import ./people
 import ./routes
 import ./state { database }
 
-// Only these functions can look inside a script or a summary.
+// Only these functions can look inside a script or a summary. The invariants only count what's there.
 claim never uses private_rows.read_as except [
   access.whole_script,
   access.summaries_of,
   access.released_script,
   access.own_summaries,
+  state.State.invariants,
 ]
 
 fn main() {

@@ -109,7 +109,138 @@ pub State is saved_state.Stored {
     is_final = summaries.all_old_rows(before.summaries, _ => false)
     kept_final = tx.keeps_rule("a saved summary is never changed or removed", is_final)
     proved require kept_final
+
+    // No mutation makes the rows invalid.
+    if not tx.skips_proof {
+      proved require if before.is_valid() { after.is_valid() }
+    }
   }
+
+  // What reads rely on. This runs after every change too, and on all of the saved rows when a new
+  // build starts, with an empty `before`.
+  fn invariants(before: State, after: State, edit checks: saved_state.Checks) {
+    State { names: _, drills, scripts, runs, summaries } = after
+
+    has_script = drills.all_changes(before.drills, (id, was, now) => {
+      (was is not none and now is not none) or scripts.has(id) == drills.has(id)
+    })
+      and scripts.all_changes(before.scripts, (id, _, now) => {
+        if now is some(stored) { drills.has(id) and stored.owner == id } else { not drills.has(id) }
+      })
+
+    kept_script = checks.keeps_rule("each drill has a script, which it owns", has_script)
+    proved require kept_script
+
+    is_published = runs.all_changes(
+      before.runs,
+      ((id, _), _, now) => now is none or not after.is_unpublished(id),
+    )
+    kept_published = checks.keeps_rule("a run's drill is published", is_published)
+    proved require kept_published
+
+    is_within_script = runs.all_changes(before.runs, ((id, _), _, now) => {
+      (now?.opened else 0) <= after.bulletin_count(id)
+    })
+
+    kept_within = checks.keeps_rule("nobody opens more bulletins than there are", is_within_script)
+    proved require kept_within
+
+    is_trainees = summaries.all_changes(before.summaries, ((_, trainee_id, _), _, now) => {
+      now is none or now?.owner == trainee_id
+    })
+
+    kept_owner = checks.keeps_rule("a summary's owner is the trainee in its key", is_trainees)
+    proved require kept_owner
+
+    is_complete = summaries.all_changes(before.summaries, ((id, _, _), _, now) => {
+      if now is some(stored) { after.fact_count(id) == answer_count(stored) } else { true }
+    })
+
+    kept_complete = checks.keeps_rule("a summary has one answer for each fact", is_complete)
+    proved require kept_complete
+
+    // A read takes a run's Nth summary to be that of bulletin N. That no mutation breaks this is
+    // proved with `is_valid`, in `rules`.
+    has_no_gap = runs.all_changes(before.runs, ((id, trainee_id), _, now) => {
+      after.has_reached(id, trainee_id, now?.opened else 1)
+    })
+      and summaries.all_changes(before.summaries, ((id, trainee_id, number), _, now) => {
+        now is none
+          or (number <= after.opened(id, trainee_id) and after.has_reached(id, trainee_id, number))
+      })
+
+    checks.guard_rule("summaries match the opened bulletins, with no gap", has_no_gap)
+
+    // The guards above are enough. At a start, the prover can't follow the two that look inside a
+    // private row, so `has_valid_sizes` says just what they do.
+    proved require if before.is_valid() and checks.have_passed() { after.has_valid_scripts() }
+    proved require if before.is_valid() and checks.have_passed() { after.has_valid_runs() }
+    proved require if before.is_valid() and checks.have_passed() { after.has_valid_summaries() }
+  }
+}
+
+// What the invariants make true of all the rows.
+pub spec fn State.is_valid(self) -> Bool {
+  @has_valid_scripts() and @has_valid_runs() and @has_valid_summaries() and @has_valid_sizes()
+}
+
+spec fn State.has_valid_scripts(self) -> Bool {
+  every id: Text {
+    (@scripts.row(id) is none) == (@drills.row(id) is none)
+      and if @scripts.row(id) is some(stored) { stored.owner == id }
+  }
+}
+
+spec fn State.has_valid_runs(self) -> Bool {
+  every id: Text, trainee_id: Text {
+    if @runs.row((id, trainee_id)) is some(run) {
+      not @is_unpublished(id) and @has_reached(id, trainee_id, run.opened)
+    }
+  }
+}
+
+spec fn State.has_valid_summaries(self) -> Bool {
+  every id: Text, trainee_id: Text, number: Int {
+    if @summaries.row((id, trainee_id, number)) is some(stored) {
+      stored.owner == trainee_id
+        and number <= @opened(id, trainee_id)
+        and @has_reached(id, trainee_id, number)
+    }
+  }
+}
+
+spec fn State.has_valid_sizes(self) -> Bool {
+  every id: Text, trainee_id: Text {
+    @opened(id, trainee_id) <= @bulletin_count(id) and every number: Int {
+      if @summaries.row((id, trainee_id, number)) is some(stored) {
+        @fact_count(id) == answer_count(stored)
+      }
+    }
+  }
+}
+
+pub proof fn new_state_is_valid() { claim State {}.is_valid() }
+
+// Whether this is the first bulletin, or the summary of the one before it is saved.
+fn State.has_reached(self, drill_id: Str, trainee_id: Str, number: Int) -> Bool {
+  number == 1 or (number > 1 and @summaries.has((drill_id, trainee_id, number - 1)))
+}
+
+// These three are all that the invariants learn from inside a private row.
+fn State.bulletin_count(self, drill_id: Str) -> Size {
+  @scripts.read(drill_id, stored => contents(stored).bulletins.size) else 0
+}
+
+fn State.fact_count(self, drill_id: Str) -> Size? {
+  @scripts.read(drill_id, stored => contents(stored).facts.size)
+}
+
+fn answer_count(stored: Private<Summary>) -> Size { contents(stored).answers.size }
+
+fn contents<T>(stored: Private<T>) -> read T {
+  claim never panics
+
+  stored.read(private_rows.read_as(stored.owner)) else panic("a row's owner can read it")
 }
 
 fn State.is_unpublished(self, drill_id: Str) -> Bool {

@@ -1,5 +1,6 @@
-// These tests break each rule in `State.rules` on purpose. The mutations never do, so nothing else
-// would notice if a rule were weakened or removed.
+// These tests break each rule in `State.rules` and `State.invariants` on purpose. The mutations
+// never do, so nothing else would notice if a rule were weakened or removed. Each names the rule
+// that it expects to be broken, since another may refuse the same change.
 import ./drill { Status }
 import ./drills { titled }
 import ./script { magnitudes }
@@ -32,67 +33,135 @@ fn force_summary(edit db: State, trainee_id: Str, number: Int, answer: Str) {
 }
 
 // Eve is an editor, and everyone else is a trainee.
-fn is_allowed(user_id: Str, make_edit: fn(edit State)) -> Bool {
-  before = sample_state()
+fn broken_in(before: State, user_id: Str, make_edit: fn(edit State)) -> Text? {
   role = if user_id == "eve" { Role.editor } else { Role.trainee }
   var after = copy before, tx = saved_state.fake_tx(user_id, Moment.epoch(), role.rank())
   make_edit(edit after)
   saved_state.run_rules(before, after, edit tx)
-  tx.broken_rule is none
+  tx.broken_rule.map(rule => "{rule.text()}")
+}
+
+fn broken_by(user_id: Str, make_edit: fn(edit State)) -> Text? {
+  broken_in(sample_state(), user_id, make_edit)
+}
+
+fn is_allowed(user_id: Str, make_edit: fn(edit State)) -> Bool {
+  broken_by(user_id, make_edit) is none
+}
+
+fn add_draft(edit db: State, id: Str, owner: Str) {
+  db.drills.put(id, drill_that_is(:draft))
+  db.scripts.put(id, Private(owner, Script {}))
+}
+
+fn delete(edit db: State, id: Str) {
+  db.drills.remove(id)
+  db.scripts.remove(id)
 }
 
 test "only an editor can set someone else's name" {
   expect is_allowed(each("ann", "eve"), db => db.names.put("ann", "Ann"))
-  expect not is_allowed("bo", db => db.names.put("ann", "Ann"))
+  expect broken_by("bo", db => db.names.put("ann", "Ann"))
+    == "only an editor can set someone else's name"
 }
 
 test "only an editor can change a drill" {
   who = each("eve", "ann")
-  expect is_allowed(who, db => db.drills.put("new", drill_that_is(:draft))) == (who == "eve")
-  expect is_allowed(who, db => db.drills.put("draft", drill_that_is(:open))) == (who == "eve")
-  expect is_allowed(who, db => db.scripts.remove("draft")) == (who == "eve")
-  expect is_allowed(who, db => db.drills.remove("draft")) == (who == "eve")
+  rule: Text? = if who == "eve" { none } else { "only an editor can change a drill" }
+  expect broken_by(who, db => add_draft(edit db, "new", "new")) == rule
+  expect broken_by(who, db => db.drills.put("draft", drill_that_is(:open))) == rule
+  expect broken_by(who, db => db.scripts.put("draft", Private("draft", Script {}))) == rule
+  expect broken_by(who, db => delete(edit db, "draft")) == rule
 }
 
 test "only a draft can be reworded or deleted" {
   status = each(Status.draft, Status.open, Status.closed)
-  (id, is_draft) = (status.name, status is :draft)
-  renamed = Drill { ..drill_that_is(status), details: titled("Other") }
-  expect is_allowed("eve", db => db.scripts.put(id, Private(id, Script {}))) == is_draft
-  expect is_allowed("eve", db => db.drills.put(id, renamed)) == is_draft
-  expect is_allowed("eve", db => db.drills.remove(id)) == is_draft
+  rule: Text? = if status is :draft { none } else { "only a draft can be reworded or deleted" }
+  (id, renamed) = (status.name, Drill { ..drill_that_is(status), details: titled("Other") })
+  expect broken_by("eve", db => db.scripts.put(id, Private(id, Script {}))) == rule
+  expect broken_by("eve", db => db.drills.put(id, renamed)) == rule
+  expect broken_by("eve", db => delete(edit db, id)) == rule
 }
 
 test "a drill that anyone has started stays published" {
   expect is_allowed("eve", db => db.drills.put("closed", drill_that_is(:draft)))
   expect is_allowed("eve", db => db.drills.put("open", drill_that_is(:closed)))
-  expect not is_allowed("eve", db => db.drills.put("open", drill_that_is(:draft)))
+  expect broken_by("eve", db => db.drills.put("open", drill_that_is(:draft)))
+    == "a drill that anyone has started stays published"
 }
 
 test "a trainee does only their own work, in an open drill" {
+  rule = "a trainee does only their own work, in an open drill"
   expect is_allowed("cy", db => force_open(edit db, "open", "cy", 1))
-  expect not is_allowed("cy", db => force_open(edit db, each("draft", "closed", "gone"), "cy", 1))
-  expect not is_allowed("eve", db => force_open(edit db, "open", "eve", 1))
-  expect not is_allowed("ann", db => force_open(edit db, "open", "cy", 1))
-  expect not is_allowed(each("bo", "eve"), db => force_summary(edit db, "ann", 1, "5.8"))
+  expect broken_by("cy", db => force_open(edit db, each("draft", "closed", "gone"), "cy", 1))
+    == rule
+  expect broken_by("eve", db => force_open(edit db, "open", "eve", 1)) == rule
+  expect broken_by("ann", db => force_open(edit db, "open", "cy", 1)) == rule
+  expect broken_by(each("bo", "eve"), db => force_summary(edit db, "ann", 1, "5.8")) == rule
 }
 
 test "the next bulletin waits for this one's summary" {
+  rule = "the next bulletin waits for this one's summary"
   expect is_allowed("bo", db => force_open(edit db, "open", "bo", 2))
-  expect not is_allowed("bo", db => force_open(edit db, "open", "bo", 3))
-  expect not is_allowed("bo", db => db.runs.remove(("open", "bo")))
+  expect broken_by("bo", db => force_open(edit db, "open", "bo", 3)) == rule
+  expect broken_by("bo", db => db.runs.remove(("open", "bo"))) == rule
   who = each("ann", "cy")
-  expect not is_allowed(who, db => force_open(edit db, "open", who, 2))
+  expect broken_by(who, db => force_open(edit db, "open", who, 2)) == rule
 }
 
 test "a summary is of the bulletin that was opened last" {
+  rule = "a summary is of the bulletin that was opened last"
   expect is_allowed("ann", db => force_summary(edit db, "ann", 1, "5.8"))
-  expect not is_allowed("ann", db => force_summary(edit db, "ann", each(0, 2), "5.8"))
-  expect not is_allowed("cy", db => force_summary(edit db, "cy", 1, "5.8"))
+  expect broken_by("ann", db => force_summary(edit db, "ann", each(0, 2), "5.8")) == rule
+  expect broken_by("cy", db => force_summary(edit db, "cy", 1, "5.8")) == rule
 }
 
 test "a saved summary is never changed or removed" {
-  who = each("bo", "eve")
-  expect not is_allowed(who, db => force_summary(edit db, "bo", 1, "6.1"))
-  expect not is_allowed(who, db => db.summaries.remove(("open", "bo", 1)))
+  rule = "a saved summary is never changed or removed"
+  expect broken_by("bo", db => force_summary(edit db, "bo", 1, "6.1")) == rule
+  expect broken_by("bo", db => db.summaries.remove(("open", "bo", 1))) == rule
+  expect not is_allowed("eve", db => force_summary(edit db, "bo", 1, "6.1"))
+  expect not is_allowed("eve", db => db.summaries.remove(("open", "bo", 1)))
+}
+
+test "each drill has a script, which it owns" {
+  rule = "each drill has a script, which it owns"
+  expect broken_by("eve", db => db.drills.put("new", drill_that_is(:draft))) == rule
+  expect broken_by("eve", db => db.scripts.put("new", Private("new", Script {}))) == rule
+  expect broken_by("eve", db => db.drills.remove("draft")) == rule
+  expect broken_by("eve", db => db.scripts.remove("draft")) == rule
+  expect broken_by("eve", db => add_draft(edit db, "new", "draft")) == rule
+}
+
+test "nobody opens more bulletins than there are" {
+  var saved = sample_state()
+  force_open(edit saved, "open", "bo", 2)
+  force_summary(edit saved, "bo", 2, "6.1")
+  expect broken_in(saved, "bo", db => force_open(edit db, "open", "bo", 3)) is none
+
+  force_open(edit saved, "open", "bo", 3)
+  force_summary(edit saved, "bo", 3, "")
+  expect broken_in(saved, "bo", db => force_open(edit db, "open", "bo", 4))
+    == "nobody opens more bulletins than there are"
+}
+
+test "a summary's owner is the trainee in its key" {
+  summary = Private("bo", Summary { answers: ["5.8"], saved_at: Moment.epoch() })
+  expect broken_by("ann", db => db.summaries.put(("open", "ann", 1), summary))
+    == "a summary's owner is the trainee in its key"
+}
+
+test "a summary has one answer for each fact" {
+  summary =
+    Private("ann", Summary { answers: List.filled(each(0, 2), "5.8"), saved_at: Moment.epoch() })
+  expect broken_by("ann", db => db.summaries.put(("open", "ann", 1), summary))
+    == "a summary has one answer for each fact"
+}
+
+// `rules` refuses every change that would open a gap, so this starts from rows that have one.
+test "summaries match the opened bulletins, with no gap" {
+  var skipped = sample_state()
+  force_open(edit skipped, "open", "ann", 2)
+  expect broken_in(skipped, "ann", db => force_summary(edit db, "ann", 2, "6.1"))
+    == "summaries match the opened bulletins, with no gap"
 }
