@@ -23,6 +23,7 @@
 - Bulletins are opened one at a time, in order. The next stays hidden until the summary of this one is saved.
 - A summary is only saved by its own trainee, for the bulletin that they opened last, while the drill is open.
 - Nobody can change or remove a saved summary.
+- A summary belongs to the trainee who saved it, and has one answer for each of the drill's facts. Nobody has opened more bulletins than the drill has.
 
 ### Marks
 - A summary is judged only against the bulletins that its trainee had opened by then. A lucky guess at a later value is *never reported*.

@@ -27,15 +27,25 @@ For every change that the server can make (src/state.stet):
 - A trainee's count of opened bulletins starts at one, and only goes up by one once the last one's summary is saved. A summary is of the bulletin that was opened last.
 - Trainees open bulletins and save summaries only in their own name, and only while the drill is open.
 - Only editors and admins change drills. Only a draft can be reworded or deleted, and a drill that anyone has started never becomes one again.
+- Each drill has its script, and only a published one has runs. Nobody has opened more bulletins than there are. A summary belongs to the trainee in its key, has one answer for each fact, and follows the one before it with no gap.
 
-For marking (src/marking.stet, src/history.stet and src/corrections.stet):
-- Whatever the bulletins after a summary say, its marks are the same.
-- Given what each bulletin said about a fact, the latest word prevails, and an answer gets exactly the mark that NOTES.md describes. Collecting what they said, and deciding whether an answer fits a wording, whether it's a blank, and whether two bulletins give the same value, are only tested.
+These are also checked on every change. The last line is checked on all the saved rows when a new build starts, and it won't start if one breaks it.
+
+For the hidden bulletins (src/privacy.stet):
+- Rewriting the bulletins that a trainee hasn't opened, but not their number, changes no reply or refusal of their four calls in src/desk.stet, and nothing that those save. This says nothing of timing or panics.
+- The compiler checks that no other call uses `released_script`, and that only four functions in src/access.stet and the invariants look inside a saved script or summary. That editors' calls refuse a trainee is only tested.
+
+For marking (src/marking.stet, src/fair_marks.stet, src/history.stet, src/sitting.stet and src/corrections.stet):
+- Summary N is judged against exactly the first N bulletins, each answer against its own fact. Whatever later bulletins or other summaries say, its marks are the same.
+- A fact's history holds just what each bulletin stated about it: nothing, a withdrawal, or a value and its other wordings. A value is only taken for a repeat if it fits an earlier report of that value.
+- The latest word prevails, and an answer gets exactly the mark that NOTES.md describes. Reading a wording, and deciding whether an answer fits it, whether it's a blank, and whether two wordings that fit are the same value, are only tested.
+- Once a fact is withdrawn, and until it's given again, its values are outdated in their own words. A fact that no bulletin has mentioned yet is never missing or outdated.
+- Given a trainee's bulletins and summaries, each round has its own bulletin, summary and marks, and has the marks just when they're due. Reading the summaries from the store in order is only tested.
 - The latest value, in its bulletin's own words, is always current. While it stands, another value is never current in its own words, unless those also fit a bulletin's words for the one that stands, or the editor listed them for it.
 - Given a field's marks from a correction on, it's overlooked just if the first is outdated, and lingers for as long as they stay outdated by the same bulletin. Finding the corrections, those marks and that bulletin is only tested.
 
 ## What's only tested
-- That no call shows a trainee a later bulletin, a mark that isn't due, or someone else's summary. The tests change just that secret and compare the replies. The compiler also checks that only four functions in src/access.stet make the `Reader` that opens a saved script or summary.
+- That no other call shows a trainee a later bulletin, and none a draft, a mark that isn't due, or someone else's summary. For all but drafts, the tests change just that secret and compare the replies.
 - That what's allowed succeeds, including through races, lost replies, crashes and restarts.
 - That no name of a fact makes a replaced value current, and that spacing and punctuation outside a number never change a mark. Both are tried on generated cases.
 - The totals in the results, the proofreading of drafts, accounts, and everything on the page.

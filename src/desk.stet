@@ -21,7 +21,7 @@ pub data Assignment {
 // The drills that are open, and the closed ones that this trainee had started.
 export query assignments(user: User, db: State) -> List<Assignment> {
   access.trainees_drills(db, user).map(((id, saved)) => {
-    released = access.released_script(db, user, id)
+    released = access.released_script(db, user, id) catch _ { panic("each drill has a script") }
     summary_count = access.own_summaries(db, user, id).size
     Assignment {
       id,

@@ -13,7 +13,9 @@ import server/http
 import server/private_rows
 import server/saved_state
 import ./access
+import ./desk
 import ./people
+import ./privacy
 import ./routes
 import ./state { database }
 
@@ -24,6 +26,15 @@ claim never uses private_rows.read_as except [
   access.released_script,
   access.own_summaries,
   state.State.invariants,
+]
+
+// These are the only calls that can read a script without being an editor's. If you add one, prove
+// in privacy.stet that it gives nothing away.
+claim never uses access.released_script except [
+  desk.assignments,
+  desk.my_sitting,
+  desk.open_bulletin,
+  desk.save_summary,
 ]
 
 fn main() {

@@ -1,0 +1,119 @@
+// Proves that no reply to a trainee depends on a bulletin that they haven't opened. Each function
+// makes one of desk.stet's calls twice, with a script rewritten in between, and compares the
+// replies or the refusals. Nothing calls this code.
+import server/backend { Tx, User }
+import server/private_rows { Private }
+import ./desk
+import ./run { Answer }
+import ./script { Script }
+import ./state { State }
+
+// Whether `rewritten` has to look like the drill's own script to this trainee. They're told
+// its facts, how many bulletins it has, and those that they've opened. This doesn't call
+// access.stet, or a mistake there would change the rule along with the code.
+fn must_look_alike(db: State, user: User, id: Str, rewritten: Script) -> Bool {
+  stored = db.scripts.get(id) else return false
+  written = stored.read(private_rows.read_as(id)) else return false
+  opened = db.runs.get((id, user.id))?.opened else 0
+  rewritten.facts == written.facts
+    and rewritten.bulletins.size == written.bulletins.size
+    and opened <= written.bulletins.size
+    and rewritten.bulletins[..opened] == written.bulletins[..opened]
+}
+
+fn with_script(take db: State, id: Str, rewritten: Script) -> State {
+  db.scripts.put(id, Private(id, rewritten))
+  db
+}
+
+type Outcome<T, E> = replied(T) | refused(E)
+
+fn outcome<T, E>(call: fn() -> T fails E) -> Outcome<T, E> {
+  :replied(call() catch refusal { return :refused(refusal) })
+}
+
+pub fn sitting_tells_nothing(
+  edit db: State,
+  user: User,
+  id: Text,
+  rewritten: Script,
+  asked_id: Text,
+) -> ProofOnly<Bool> fails nothing {
+  claim result
+
+  if not must_look_alike(db, user, id, rewritten) { return proof_only(true) }
+  before = outcome(() => desk.my_sitting(user, db, asked_id))
+  db.scripts.put(id, Private(id, rewritten))
+  after = outcome(() => desk.my_sitting(user, db, asked_id))
+  proof_only(identical(before, after))
+}
+
+pub fn assignments_tell_nothing(
+  edit db: State,
+  user: User,
+  id: Text,
+  rewritten: Script,
+) -> ProofOnly<Bool> fails nothing {
+  claim result
+
+  if not must_look_alike(db, user, id, rewritten) { return proof_only(true) }
+  before = outcome(() => desk.assignments(user, db))
+  db.scripts.put(id, Private(id, rewritten))
+  after = outcome(() => desk.assignments(user, db))
+  prove if before is :replied(first) and after is :replied(second) { first.size == second.size }
+  prove if before is :replied(first) and after is :replied(second) {
+    every at in 0..first.size { identical(first[at], second[at]) }
+  }
+
+  prove if before is :replied(first) and after is :replied(second) { identical(first, second) }
+  prove (before is :replied(_)) == (after is :replied(_))
+  proof_only(identical(before, after))
+}
+
+// A mutation also saves the same rows, so it can't copy the secret to where a query would show it.
+pub fn opening_tells_nothing(
+  edit db: State,
+  edit tx: Tx,
+  user: User,
+  id: Text,
+  rewritten: Script,
+  asked_id: Text,
+  number: Int,
+) -> ProofOnly<Bool> fails nothing {
+  claim result
+
+  if not must_look_alike(db, user, id, rewritten) { return proof_only(true) }
+  var other = with_script(copy db, id, rewritten)
+  first = outcome(() => desk.open_bulletin(user, edit db, edit tx, asked_id, number))
+  // allow(lost-edit): the copy is only compared.
+  second = outcome(() => desk.open_bulletin(user, edit other, edit tx, asked_id, number))
+  proof_only(identical(first, second) and differ_only_in_scripts(db, other))
+}
+
+pub fn saving_tells_nothing(
+  edit db: State,
+  edit tx: Tx,
+  user: User,
+  id: Text,
+  rewritten: Script,
+  asked_id: Text,
+  number: Int,
+  answers: List<Answer>,
+) -> ProofOnly<Bool> fails nothing {
+  claim result
+
+  if not must_look_alike(db, user, id, rewritten) { return proof_only(true) }
+  var other = with_script(copy db, id, rewritten)
+  first = outcome(() => desk.save_summary(user, edit db, edit tx, asked_id, number, answers))
+  // allow(lost-edit): the copy is only compared.
+  second = outcome(() => desk.save_summary(user, edit other, edit tx, asked_id, number, answers))
+  proof_only(identical(first, second) and differ_only_in_scripts(db, other))
+}
+
+spec fn differ_only_in_scripts(db: State, other: State) -> Bool {
+  State { names, drills, scripts: _, runs, summaries } = db
+  identical(names, other.names)
+    and identical(drills, other.drills)
+    and identical(runs.contents(), other.runs.contents())
+    and identical(summaries.contents(), other.summaries.contents())
+}
