@@ -48,7 +48,8 @@ For marking (src/marking.stet, src/fair_marks.stet, src/history.stet, src/sittin
 - That no other call shows a trainee a later bulletin, and none a draft, a mark that isn't due, or someone else's summary. For all but drafts, the tests change just that secret and compare the replies.
 - That what's allowed succeeds, including through races, lost replies, crashes and restarts.
 - That no name of a fact makes a replaced value current, and that spacing and punctuation outside a number never change a mark. Both are tried on generated cases.
-- The totals in the results, the proofreading of drafts, accounts, and everything on the page.
+- Finding the corrections, the bulletin that replaced an answer, and the totals in the results. On generated drills and classes, the server's replies are compared with a plain model, src/notepad.tests.
+- The proofreading of drafts, accounts, and everything on the page.
 
 Nothing stops a trainee from reading ahead with a second account, unless you make joining invitation only in share/joining.stet.
 

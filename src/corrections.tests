@@ -1,4 +1,5 @@
 import ./marking { Marker }
+import ./notepad { Class, trainee_count }
 import ./run { Answer }
 import ./script { magnitudes }
 
@@ -43,4 +44,15 @@ test "someone who is always a bulletin behind keeps each old fact for one" {
 test "going back to an old fact doesn't undo a catch, or add to how long it lingered" {
   expect outcomes(["5.8", "6.1", ""], ["5.8", "6.1", "5.8"]) == [:caught]
   expect outcomes(["5.8", "6.1", "", ""], ["5.8", "5.8", "6.1", "5.8"]) == [dropped_after(1)]
+}
+
+test "the corrections, marks and lingering agree with a notepad's" (class: Class) {
+  written = class.script()
+  expect all_in(written) == class.corrections()
+  marker = Marker(written)
+  for who in 0..trainee_count {
+    marks = marker.mark_all(class.summaries(who))
+    expect marks == class.marks(who)
+    expect faced(written, marks) == class.faced(who)
+  }
 }

@@ -6,7 +6,11 @@ import ./desk { work_through }
 import ./drills
 import ./drills { change_status, drafted, published }
 import ./main { play }
+import ./notepad
+import ./notepad { Class }
 import ./run { Answer }
+import ./script { Content, Statement }
+import ./writing
 
 with scenarios, test_tabs
 
@@ -195,5 +199,96 @@ test "an old fact lingers in the words that are said on air" {
     expect tab.texts(css(".square .verdict"))[..7]
       == ["Current", "Current", "Outdated", "Outdated", "Outdated", "Outdated", "Outdated"]
     expect tab.texts(css(".outcome"))[0] == "Overlooked Still on air after 5 bulletins"
+  })
+}
+
+// Has an editor write and publish the class's drill, and returns its id.
+fn published_for(class: Class) -> Text {
+  (eve, written) = (signed_in("admin"), class.script())
+  id = eve.send(Server.drills.create(drills.titled("Quake", :after_each_summary)))
+  fact_ids =
+    Map.of(written.facts, fact => (copy fact.id, eve.send(Server.writing.add_fact(id, fact.label))))
+  for bulletin in written.bulletins {
+    statements = bulletin.content.statements.map(it => Statement {
+      ..it,
+      fact_id: fact_ids.get(it.fact_id) else never,
+    })
+
+    _ = eve.send(Server.writing.add_bulletin(id, Content { ..bulletin.content, statements }))
+  }
+
+  change_status(eve, id, :open)
+  id
+}
+
+fn counted(marks: [Mark]) -> Tally {
+  var tally = Tally { current: 0, outdated: 0, missing: 0, never_reported: 0 }
+  for mark in marks {
+    match mark.verdict {
+      :current => tally.current += 1
+      :outdated => tally.outdated += 1
+      :missing => tally.missing += 1
+      :never_reported => tally.never_reported += 1
+    }
+  }
+
+  tally
+}
+
+test "the server's results agree with a notepad's" (class: Class) {
+  set_time_limit(5m)
+  play(() => {
+    (eve, id) = (signed_in("admin"), published_for(class))
+    names: List<Text> = ["Ann", "Bo", "Cy"]
+    for who, name in names {
+      trainee = joined(name)
+      trainee.send(Server.desk.open_bulletin(id, 1))
+      for at, answers in class.summaries(who) {
+        trainee.send(Server.desk.open_bulletin(id, at + 1))
+        trainee.send(Server.desk.save_summary(id, at + 1, answers))
+      }
+    }
+
+    results = eve.send(Server.results.of_drill(id))
+    expect results.trainees.map(row => copy row.name).sorted() == names
+    for row in results.trainees {
+      who = names.find(row.name) else never
+      (marks, faced) = (class.marks(who), class.faced(who))
+      expect row.summary_count == marks.size
+      expect row.tally == counted(marks.flat_map(summary => copy summary))
+      expect row.overlooked == faced.count(it => it.outcome is :overlooked(_))
+
+      sitting = signed_in(row.name).send(Server.desk.my_sitting(id))
+      expect sitting.rounds.filter_map(round => copy round.marks) == marks
+      expect sitting.corrections == faced
+      expect eve.send(Server.results.of_trainee(id, row.id)).sitting == sitting
+    }
+
+    expect results.corrections.map(row => copy row.correction) == class.corrections()
+    for row in results.corrections {
+      outcomes = List.filled_by(names.size, who => class.outcome(who, row.correction))
+      expect row.caught == outcomes.count(it => it is some(:caught))
+      expect row.fumbled == outcomes.count(it => it is some(:fumbled))
+      expect row.oversights.size == outcomes.count(it => it is some(:overlooked(_)))
+      for who, outcome in outcomes {
+        some(:overlooked(lingering)) = outcome else continue
+        trainee = results.trainees.first_where(it => it.name == names[who]) else never
+        expect row.oversights.has(Oversight {
+          trainee_id: trainee.id,
+          name: trainee.name,
+          lingering,
+        })
+      }
+
+      spans = row.oversights.map(it => it.lingering.bulletins)
+      expect spans == spans.sorted().reversed()
+    }
+
+    everyones = List.filled_by(names.size, who => class.marks(who))
+    expect results.tallies == List.filled_by(notepad.fact_count, fact => {
+      List.filled_by(class.script().bulletins.size, at => {
+        counted(everyones.filter(marks => at < marks.size).map(marks => copy marks[at][fact]))
+      })
+    })
   })
 }
