@@ -4,6 +4,7 @@
 - **Should "12 injured" pass for "12 people", under "People injured"?** It doesn't, since it puts one word of the name where the value has another. An editor can give "12", or list the other wording.
 - **Is "Warning" to "Warning lifted" a correction, under "Warning issued or lifted"?** It's a repeat, since it only adds a word of the name. The script says so, and a shorter name makes it a correction.
 - **May an editor list a replaced value as another wording of the new one?** It's then current, as the editor has said that the two aren't different.
+- **Is "Warning, advisory" a list, under "Tsunami warning"?** It isn't, since a comma after a word of the name may only set off a label, as in "Warning, lifted". So "Advisory" repeats it, and the script says so. With "and", "&" or a slash, it's a correction.
 
 ## Rules that must always hold
 
@@ -44,6 +45,7 @@
 - An answer may add or leave out words of the fact's name or unit. One that puts one of those words where the value has another says something else. The same goes for whether a bulletin repeats or corrects.
 - An answer that leaves out so much that it fits several released values is current if one of them stands. Otherwise it's outdated, and counts as the last of them.
 - "Not" can't be added or left out by itself. Nor can half of a list: from "Warning and advisory" to "Advisory" is a correction, whatever the fact is called.
+- A replaced value is still outdated with words of the name around it, or with the whole name in front as a label, even if that also fits the value that stands or one of its other wordings.
 - A vaguer repeat doesn't change a value. After "Warning issued" and then "Issued", "Advisory issued" is still something else.
 - "Unknown", "not known", "unconfirmed", "not confirmed", "withdrawn", "TBC", "N/A" and a dash count as a blank, unless a bulletin gave that very value.
 - An editor can list other wordings for a value. They count from that bulletin on, even if a later one repeats the value without them.

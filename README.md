@@ -18,6 +18,8 @@ Where no simple rule can settle a wording, this is what the app does.
 - **An answer's letters are run together.** Under "Collapsed bridge", "Cambridge" passes for "Cam". "North East" passes for the list "North and East", and a bulletin that goes from one to the other repeats.
 - **Only the editor's value is split into words and items.** "Tern" doesn't pass for "Ternbridge". A value can be reordered only where it has "and", "&", a comma, a semicolon, a slash or a bar.
 - **The app doesn't know what a name's words mean.** Two of them differ if they take the same place, so under "People injured", "12 injured" isn't "12 people". In different places they differ only if they're on each side of an "and", an "or" or a separator in the name, or label different items of the value. A number in a name may only be added with the whole name, and never left out.
+- **A list that has a word of the name beside a link** is only safe from being halved if it uses "and", "&" or a slash. If that half has other words, or the list has a number, the rest still passes for the list until a bulletin gives it as a value. So under "Tsunami warning", "Advisory issued" can pass for "Advisory and warning issued", as "Tern, Cam" does for "Tern Bridge and Cam" under "Bridge".
+- **A value that's only words of the name** is also fitted by an answer that repeats the whole name. Under "Warning or advisory", that name followed by "warning" passes for "Advisory", until a bulletin gives "Warning".
 - **An answer that leaves out the labels** isn't read by its order, so "14, 2" passes for "2 dead, 14 injured".
 - **One comparison stops after 2,000 steps,** and then doesn't match. That takes a long list of nearly equal items, or of the name's own words. A drill that's full of those can be too slow to open or publish.
 
@@ -47,7 +49,7 @@ For marking (src/marking.stet, src/fair_marks.stet, src/history.stet, src/sittin
 ## What's only tested
 - That no other call shows a trainee a later bulletin, and none a draft, a mark that isn't due, or someone else's summary. For all but drafts, the tests change just that secret and compare the replies.
 - That what's allowed succeeds, including through races, lost replies, crashes and restarts.
-- That no name of a fact makes a replaced value current, and that spacing and punctuation outside a number never change a mark. Both are tried on generated cases.
+- That no name of a fact makes a replaced value current, and that spacing and punctuation outside a number never change a mark. Both are tried on generated cases. For the first, those include values that are part of one another, other wordings, units, and answers with the name added.
 - Finding the corrections, the bulletin that replaced an answer, and the totals in the results. On generated drills and classes, the server's replies are compared with a plain model, src/notepad.tests.
 - The proofreading of drafts, accounts, and everything on the page.
 

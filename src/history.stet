@@ -123,7 +123,9 @@ fn meaning_of(pattern: Pattern, earlier: [Word]) -> Size {
     ]
 
     if both_ways.has(:fits) { fitted.push(report.meaning) }
-    if both_ways.has(:clashes) { clashed.push(report.meaning) }
+    if both_ways.has(:clashes) or patterns.is_list_and_part(pattern, report.pattern) {
+      clashed.push(report.meaning)
+    }
   }
 
   fitted.last_where(meaning => not clashed.has(meaning)) else earlier.size

@@ -19,7 +19,8 @@ import ./privacy
 import ./routes
 import ./state { database }
 
-// Only these functions can look inside a script or a summary. The invariants only count what's there.
+// Only these functions can look inside a script or a summary. The invariants only count what's
+// there.
 claim never uses private_rows.read_as except [
   access.whole_script,
   access.summaries_of,

@@ -86,7 +86,28 @@ fn is_wording_of(words: [Word], report: Report, answer: Str) -> Bool {
 
   (matching.compare(report.pattern, answer) is :fits and not clashes(words, answer, report))
     or (matching.fits_any(report.alternatives, answer)
-      and not is_other_value(words, answer, report.meaning))
+      and not is_other_value(words, answer, report.meaning)
+      and not pads_other_value(words, answer, report))
+}
+
+// Whether the answer only fits this report's alternatives by way of another value's words.
+fn pads_other_value(words: [Word], answer: Str, fitted: Report) -> Bool {
+  words.any(word => {
+    word is :reported(other)
+      and other.meaning != fitted.meaning
+      and padding_of(other.pattern, answer) is some(padding)
+      and (other.pattern.is_labeled_in(answer)
+        or not matching.fits_any(fitted.alternatives, padding))
+      and not fitted.alternatives.any(it => it.gist == other.pattern.gist)
+  })
+}
+
+// If the answer is all of `value` with words of the name around it, this returns those words. They
+// may be an answer themselves, as in "North and south lanes: north".
+fn padding_of(value: Pattern, answer: Str) -> Text? {
+  if value.gist.is_empty() { return none }
+  (before, some(after)) = answer.cut_text(value.gist) else return none
+  if matching.compare(value, answer) is :fits { "{before}{after}" } else { none }
 }
 
 // An answer that fits one report may clash with another of the same value. Or it may be a different
@@ -98,10 +119,21 @@ fn clashes(words: [Word], answer: Str, fitted: Report) -> Bool {
       other.pattern.gist != fitted.pattern.gist
         and matching.compare(other.pattern, answer) is :clashes
     } else {
-      other.pattern.gist == answer
-        and matching.compare(other.pattern, fitted.pattern.gist) is :clashes
+      is_rather(other.pattern, fitted.pattern, answer)
     }
   })
+}
+
+// Whether an answer that fits one value is really another, which it gives in full.
+fn is_rather(other: Pattern, fitted: Pattern, answer: Str) -> Bool {
+  padding = padding_of(other, answer) else return false
+  if fitted.is_labeled_in(answer) { return false }
+  if other.is_part_of(fitted) {
+    return other.is_labeled_in(answer) or fitted.is_halved_in(answer)
+  }
+
+  (fitted.is_part_of(other) or matching.compare(other, fitted.gist) is :clashes)
+    and (other.is_labeled_in(answer) or matching.compare(fitted, padding) is not :fits)
 }
 
 fn is_other_value(words: [Word], answer: Str, meaning: Size) -> Bool {

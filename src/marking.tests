@@ -193,6 +193,127 @@ test "whatever a fact is called, only the value that stands is current" (
   }
 }
 
+test "half of a list is a correction, even if the name has only some of its words" {
+  name =
+    each("Tsunami warning", "Tsunami warning or alert", "Warning and alert", "Warning (advisory)")
+  both = each("Warning and advisory", "Advisory & warning", "Warning/advisory")
+  expect judged_under(name, [both, "Advisory"], both) is :outdated
+  expect judged_under(name, ["Advisory", both], "Advisory") is :outdated
+  expect judged_under(name, [both], "Advisory and warning") is :current
+}
+
+test "a list can still do without the name's other words, and a label isn't half of one" {
+  (name, both) = ("Tsunami warning", "Tsunami warning and advisory")
+  expect judged_under(name, [both], "Warning and advisory") is :current
+  expect judged_under(name, [both, "Tsunami advisory"], both) is :outdated
+  expect judged_under(name, ["Warning, lifted"], "Lifted") is :current
+  expect judged_under("Collapsed bridge", ["Tern Bridge and Cam"], "Cam and Tern") is :current
+  expect judged_under("Roads and bridges", ["Roads and bridges closed"], "Closed") is :current
+  expect judged_under("Dead (injured)", ["12 dead and injured"], "12") is :current
+}
+
+test "half of a list is a correction, even if both halves share a word" {
+  (both, half) = each(
+    ("Advisory and warning issued", "Advisory issued"),
+    ("Tsunami warning and advisory", "Tsunami advisory"),
+  )
+  expect judged_under("Warning level", [both, half], both) is :outdated
+  expect judged_under("Warning level", [half, both], half) is :outdated
+
+  repeated: List<Text> = ["Harbour district and Quay", "Harbour, Quay"]
+  expect judged_under("District", repeated, repeated[0]) is :current
+}
+
+test "adding a word of the name doesn't bring an old value back" {
+  (lanes, narrowed) = ("North and south lanes", ["North and south", "North"].map(it => "{it}"))
+  expect judged_under(lanes, narrowed, "The north and south lanes") is :outdated
+  expect judged_under(lanes, narrowed, "{lanes}: north") is :current
+  expect judged_under(lanes, narrowed.reversed(), "{lanes}: north") is :outdated
+  expect judged_under(lanes, narrowed.reversed(), "The south and north lanes") is :current
+  expect judged_under(tsunami, ["Warning", "Advisory"], "{tsunami}: warning") is :outdated
+  expect judged_under(tsunami, ["Warning", "Advisory"], "{tsunami}: advisory") is :current
+
+  values: List<Text> = ["Warning issued", "Advisory in force=issued"]
+  expect judged_under("Tsunami warning level", values, "Tsunami warning issued") is :outdated
+  expect judged_under("Tsunami warning level", values, "Tsunami warning level: issued") is :current
+  expect judged_under("Red alert", ["Red alert", "Amber=alert"], "Red alert: red alert")
+    is :outdated
+  expect judged_under("Code red", ["Red/amber", "Amber"], "Code red: amber") is :current
+}
+
+// Most of these are part of another, as a list or as a figure. No two say the same.
+table Part    | items: Str {
+  red         | "red"
+  amber       | "amber"
+  red_amber   | "red,amber"
+  amber_green | "amber,green"
+  all_three   | "green,red,amber"
+  one         | "1"
+  ten         | "10"
+  one_tenth   | "0.1"
+  one_and_ten | "1,10"
+}
+
+table Link  | text: Str {
+  spelled   | " and "
+  ampersand | " & "
+  slash     | "/"
+}
+
+// A code is another wording of just one value. Every value could be called by its noun alone.
+type Nickname = no_other | code | noun_alone
+type Dispatch = gives(Part, Nickname) | withdraws
+type Dispatches = List<Dispatch> where it.size <= 12
+type FewWords = List<NameWord> where it.size <= 5
+
+fn code_of(part: Part) -> Text { "code {Int(part) + 100}" }
+
+test "a replaced value stays outdated among its parts, alternatives and units" (
+  name_words: FewWords,
+  unit_word: NameWord?,
+  link: Link,
+  has_noun: Bool,
+  bulletins: Dispatches,
+) {
+  set_time_limit(2m)
+  noun = if has_noun { "alert" } else { "" }
+  wordings = Part.all.map(part => "{part.items.replace(",", link.text)} {noun}")
+  values = bulletins.map(dispatch => match dispatch {
+    :gives(part, :no_other) => "{wordings[Int(part)]}"
+    :gives(part, :code) => "{wordings[Int(part)]}={code_of(part)}"
+    :gives(part, :noun_alone) => "{wordings[Int(part)]}={noun}"
+    :withdraws => "x"
+  })
+
+  // "Level" is kept away from any "or", which would make it a choice that an answer can't just add.
+  var written = one_fact("Level now {name_words.map(word => "{word.text}").join(" ")}", values)
+  written.facts[0].label.unit = "km {unit_word?.text else ""}"
+  (marker, steps) = (Marker(written), history.steps(written.facts[0], written.bulletins))
+  var given = Map<Text, Part>(), standing: Part? = none
+  for at, dispatch in bulletins {
+    was = copy standing
+    standing = none
+    if dispatch is :gives(part, nickname) {
+      standing = part
+      given[wordings[Int(part)]] = part
+      if nickname is :code { given[code_of(part)] = part }
+      expect (steps[at].change is :corrects) == (was is not none and was != part)
+    }
+
+    for text, part in given {
+      expected: Verdict = if part == standing { :current } else { :outdated }
+      for answer in [
+        "{text}",
+        "Level: {text}",
+        "{written.facts[0].label.name}: {text}",
+        "the {text} km",
+      ] {
+        expect (answer, marker.marks(at + 1, [answer])[0].verdict) == (answer, expected)
+      }
+    }
+  }
+}
+
 fn judged_in_sample(fact_id: Str, answer: Answer) -> Verdict {
   written = sample.written()
   at = written.facts.find_where(fact => fact.id == fact_id) else panic("the sample has this fact")

@@ -149,6 +149,7 @@ fn Reading.keeping(self, role: Role) -> Reading {
 
 fn Reading.editing(self, role: Role, kind: Edit) -> Reading {
   if role is :idle { return self }
+  if role is :listed { return Reading { ..self, has_clash: true } }
   edited = Reading { ..self, edit_here: kind, has_clash: @has_clash or differs(@edit_here, kind) }
   if role is :choice { edited.editing_choice(kind) } else { edited }
 }

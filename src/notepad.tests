@@ -1,5 +1,5 @@
-// A plain model of marking, written from NOTES.md. It follows each fact on a notepad, and shares only
-// types with the real code. Its values are numbers, so matching them is plain equality.
+// A plain model of marking, written from NOTES.md. It follows each fact on a notepad, and shares
+// only types with the real code. Its values are numbers, so matching them is plain equality.
 import ./corrections { Correction, Faced, Lingering, Outcome }
 import ./marking { Mark, Replacement, Verdict }
 import ./run { Answer }
@@ -44,7 +44,9 @@ fn Class.pad(self, fact: Int) -> List<Text> {
 
 fn label_of(fact: Int) -> Label { Label { name: ["Magnitude", "Depth"][fact] } }
 
-fn unless_blank(value: Str) -> Text? { if value == "" { none } else { value } }
+fn unless_blank(value: Str) -> Text? {
+  if value == "" { none } else { value }
+}
 
 pub fn Class.script(self) -> Script {
   bulletins = List.filled_by(@later.size + 1, at => {
@@ -60,7 +62,10 @@ pub fn Class.script(self) -> Script {
     Bulletin { id: "{at}", content: saying("News.", statements) }
   })
 
-  Script { facts: List.filled_by(fact_count, at => Fact { id: "{at}", label: label_of(at) }), bulletins }
+  Script {
+    facts: List.filled_by(fact_count, at => Fact { id: "{at}", label: label_of(at) }),
+    bulletins,
+  }
 }
 
 // What a trainee means by one field of each summary that they've saved.
@@ -85,11 +90,17 @@ fn Class.answer(self, who: Int, fact: Int, number: Int) -> Answer {
 }
 
 pub fn Class.summaries(self, who: Int) -> List<List<Answer>> {
-  List.filled_by(@meant(who, 0).size, at => List.filled_by(fact_count, fact => @answer(who, fact, at + 1)))
+  List.filled_by(
+    @meant(who, 0).size,
+    at => List.filled_by(fact_count, fact => @answer(who, fact, at + 1)),
+  )
 }
 
 pub fn Class.marks(self, who: Int) -> List<List<Mark>> {
-  List.filled_by(@meant(who, 0).size, at => List.filled_by(fact_count, fact => @mark(who, fact, at + 1)))
+  List.filled_by(
+    @meant(who, 0).size,
+    at => List.filled_by(fact_count, fact => @mark(who, fact, at + 1)),
+  )
 }
 
 fn Class.mark(self, who: Int, fact: Int, number: Int) -> Mark {
@@ -111,7 +122,13 @@ fn Class.mark(self, who: Int, fact: Int, number: Int) -> Mark {
     else => :never_reported
   }
 
-  Mark { answer: @answer(who, fact, number), verdict, standing: unless_blank(pad[number]), latest_word_in, replaced_by: crossed_off }
+  Mark {
+    answer: @answer(who, fact, number),
+    verdict,
+    standing: unless_blank(pad[number]),
+    latest_word_in,
+    replaced_by: crossed_off,
+  }
 }
 
 pub fn Class.corrections(self) -> List<Correction> {
@@ -120,7 +137,13 @@ pub fn Class.corrections(self) -> List<Correction> {
     for fact in 0..fact_count {
       pad = @pad(fact)
       if pad[number - 1] == "" or pad[number - 1] == pad[number] { continue }
-      found.push(Correction { number, fact_position: fact, label: label_of(fact), before: pad[number - 1], after: unless_blank(pad[number]) })
+      found.push(Correction {
+        number,
+        fact_position: fact,
+        label: label_of(fact),
+        before: pad[number - 1],
+        after: unless_blank(pad[number]),
+      })
     }
   }
 

@@ -8,6 +8,7 @@ pub type Role =
   | telling  // An answer has to have it.
   | naming   // It's in the fact's name or unit, so an answer may add it or leave it out.
   | choice   // The same, but it's set against another, as in "Warning or advisory".
+  | listed   // The same, but without it a list is one short, which says something else.
   | idle     // Like "the", it says nothing.
 
 // A number has a gist in figures, and may have others in letters.
@@ -78,8 +79,8 @@ fn is_link(word: Str) -> Bool { word is "and" | "or" }
 // One member of a list, in each order that its words may take.
 pub type Item = List<List<Term>>
 
-// A wording that an editor gave.
-pub data Pattern { gist: Gist, terms: List<Term>, filler: Filler }
+// A wording that an editor gave. If it's a list, `sides` has the words beside its links.
+pub data Pattern { gist: Gist, terms: List<Term>, sides: List<Text>, filler: Filler }
 
 pub fn Pattern.new(text: Str, facts_filler: Filler) -> Pattern {
   claim result.gist == wording.gist(text)
@@ -87,28 +88,83 @@ pub fn Pattern.new(text: Str, facts_filler: Filler) -> Pattern {
   tokens = wording.tokens(text)
   var filler = facts_filler
   var terms = words_in(tokens).map(word => Term(word, role_of(word, facts_filler)))
+
+  // A comma may only set off a label, as in "Warning, lifted".
+  is_linked = tokens.has("and") or text.has('&') or text.has('/')
+  sides: List<Text> = if is_linked { choices_in(words_in(tokens)) } else { [] }
+  if is_linked { terms = with_listed(terms, sides) }
   if terms.count(term => term.role is :naming | :choice) >= 2 {
     contrasted = contrasts_in(split_list(terms))
     filler = Frozen.of(with_choices(filler, contrasted))
     terms = with_choices(terms, contrasted)
   }
 
-  Pattern { gist: wording.joined(tokens), terms, filler }
+  Pattern { gist: wording.joined(tokens), terms, sides, filler }
 }
 
 // A pattern that isn't a list has a single item.
 pub fn Pattern.items(self) -> List<Item> { split_list(@terms).map(orders_of) }
+
+// Whether one of these is a list, and the other is only a part of it. An answer's gist can't tell
+// "Advisory issued" from "Advisory, issued", but two bulletins' own words can.
+pub fn is_list_and_part(a: Pattern, b: Pattern) -> Bool { a.is_part_of(b) or b.is_part_of(a) }
+
+// It has fewer links than the list, and only some of the words beside them.
+pub fn Pattern.is_part_of(self, list: Pattern) -> Bool {
+  not list.sides.is_empty() and @link_count() < list.link_count() and list.is_halved_in(@gist)
+}
+
+pub fn Pattern.is_halved_in(self, gist: Str) -> Bool {
+  are_kept = @terms
+    .filter(term => @sides.has(term.word))
+    .map(term => term.gists.any(it => gist.contains(it)))
+  are_kept.has(true) and are_kept.has(false)
+}
+
+// Whether the answer is this value, after the whole of a name or a unit that has several words.
+pub fn Pattern.is_labeled_in(self, answer: Str) -> Bool {
+  label = answer.strip_suffix(@gist) else return false
+  @filler.any(term => term.gists[0] == label and wording.tokens(term.word).size > 1)
+}
+
+fn Pattern.link_count(self) -> Size { @terms.count(term => term.word == "and") }
 
 fn role_of(word: Str, filler: Filler) -> Role {
   if word == "and" { return :idle }
   filler.first_where(term => term.word == word)?.role else :telling
 }
 
+// Under "Tsunami warning", one half of "Warning and advisory" has only a word of the name, and
+// could be left out. So such a list needs the words beside its links, unless the name has them as
+// choices.
+fn with_listed(terms: [Term], sides: [Text]) -> List<Term> {
+  if terms.any(term => numbers.is_figure(term.word)) or not has_bare_part(terms) { return terms }
+  if terms.all(term => term.role is :choice or not sides.has(term.word)) { return terms }
+  terms.map(term => {
+    is_listed = term.role is :naming | :choice and sides.has(term.word)
+    Term { ..term, role: if is_listed { :listed } else { term.role } }
+  })
+}
+
+// Whether some stretch between links has no telling word.
+fn has_bare_part(terms: [Term]) -> Bool {
+  var is_bare = true
+  for term in terms {
+    if term.role is :telling { is_bare = false }
+    if term.word != "and" { continue }
+    if is_bare { return true }
+    is_bare = true
+  }
+
+  is_bare
+}
+
 // The name's words are no item by themselves, so "Dead, 2" isn't a list. Its choices can be where
 // there's no number for them to go with, as in "Warning and advisory".
 fn split_list(terms: [Term]) -> List<List<Term>> {
   has_number = terms.any(term => numbers.is_figure(term.word))
-  is_core = terms.map(term => term.role is :telling or (term.role is :choice and not has_number))
+  is_core =
+    terms.map(term => term.role is :telling | :listed or (term.role is :choice and not has_number))
   var items = List<List<Term>>(), start = 0
   for at, term in terms {
     if term.word == "and" and is_core[start..at].has(true) and is_core[at..].has(true) {

@@ -85,6 +85,7 @@ pub fn opening_tells_nothing(
   if not must_look_alike(db, user, id, rewritten) { return proof_only(true) }
   var other = with_script(copy db, id, rewritten)
   first = outcome(() => desk.open_bulletin(user, edit db, edit tx, asked_id, number))
+
   // allow(lost-edit): the copy is only compared.
   second = outcome(() => desk.open_bulletin(user, edit other, edit tx, asked_id, number))
   proof_only(identical(first, second) and differ_only_in_scripts(db, other))
@@ -105,6 +106,7 @@ pub fn saving_tells_nothing(
   if not must_look_alike(db, user, id, rewritten) { return proof_only(true) }
   var other = with_script(copy db, id, rewritten)
   first = outcome(() => desk.save_summary(user, edit db, edit tx, asked_id, number, answers))
+
   // allow(lost-edit): the copy is only compared.
   second = outcome(() => desk.save_summary(user, edit other, edit tx, asked_id, number, answers))
   proof_only(identical(first, second) and differ_only_in_scripts(db, other))
