@@ -65,6 +65,18 @@ test "neither Enter nor a reload saves a summary, and what was typed stays" {
   })
 }
 
+test "Enter doesn't save a summary while Shift is still held for a capital" {
+  set_time_limit(5m)
+  play(() => {
+    (ann, id) = (joined("ann"), published(signed_in("admin"), ["VI"]))
+    tab = ann.open_tab("/drills/{id}")
+    tab.click("Open bulletin 1")
+    tab.type("Magnitude", "V")
+    tab.press_in("Magnitude", "shift+enter")
+    expect saved_answers(ann, id).is_empty()
+  })
+}
+
 test "a name's spelling is offered once it's been begun, if it's been released" {
   set_time_limit(5m)
   play(() => {
