@@ -77,6 +77,29 @@ test "Enter doesn't save a summary while Shift is still held for a capital" {
   })
 }
 
+test "no key saves a summary from a field, and Enter does from its button" {
+  set_time_limit(5m)
+  play(() => {
+    (ann, id) = (joined("ann"), published(signed_in("admin"), ["Strong"]))
+    tab = ann.open_tab("/drills/{id}")
+    tab.click("Open bulletin 1")
+
+    held = each("", "shift+", "ctrl+", "alt+", "meta+", "ctrl+shift+", "alt+shift+")
+
+    // A spelling is on offer for "St", so its list hears the key too.
+    for typed in ["St", "5.8"] {
+      for key in ["enter", "escape", "tab", "arrowdown"] {
+        tab.type("Magnitude", typed)
+        tab.press_in("Magnitude", "{held}{key}")
+        expect saved_answers(ann, id).is_empty()
+      }
+    }
+
+    tab.press_in("Save summary", "enter")
+    expect saved_answers(ann, id) == ["5.8"]
+  })
+}
+
 test "a name's spelling is offered once it's been begun, if it's been released" {
   set_time_limit(5m)
   play(() => {
