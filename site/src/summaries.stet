@@ -67,8 +67,9 @@ fn last_answers(sitting: Sitting) -> List<Answer> {
 view AnswerField(label: Label, spellings: [Text], edit answer: Draft<Answer>) {
   live offered = spellings.filter(spelling => is_near(@answer.text(), spelling))
 
-  // Enter mustn't send the form, since saving can't be undone.
-  <label class="answer-field" on.keydown.enter={event.prevent_default()}>
+  // Enter mustn't send the form, since saving can't be undone. `on.keydown.enter` would miss it
+  // while Shift is held.
+  <label class="answer-field" on.keydown={if event.key == "Enter" { event.prevent_default() }}>
     <span>
       {label.name}
       if not label.unit.is_blank() { <span class="muted">" ({label.unit})"</span> }
