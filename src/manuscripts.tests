@@ -92,6 +92,28 @@ test "an editor reworks a draft, and is told what no longer fits" {
   })
 }
 
+test "a half-written bulletin survives Escape, with its facts, and can then be saved" {
+  set_time_limit(5m)
+  play(() => {
+    eve = signed_in("admin")
+    tab = eve.open_tab("/drills/{drafted(eve, ["5.8"])}/script")
+    click_each(tab, ["Add bulletin", "Mention Magnitude"])
+    tab.type("Text", "It is now 6.1.")
+    tab.type("Value of Magnitude", "6.1")
+    tab.press("escape")
+
+    tab.click("Add bulletin")
+    expect tab.value("Text") == "It is now 6.1."
+    tab.type("Source", "Survey")
+    tab.click("Save bulletin")
+    expect tab.texts(css(".statements li"))
+      == ["Sets Magnitude: 5.8", "Corrects Magnitude: 5.8 → 6.1"]
+
+    tab.click("Add bulletin")
+    expect tab.value("Text") == ""
+  })
+}
+
 test "moving a bulletin changes which value corrects which" {
   set_time_limit(5m)
   play(() => {
