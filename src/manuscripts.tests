@@ -114,6 +114,35 @@ test "a half-written bulletin survives Escape, with its facts, and can then be s
   })
 }
 
+test "what's typed in any dialog is kept until it's saved or canceled" {
+  set_time_limit(5m)
+  play(() => {
+    eve = signed_in("admin")
+    script_path = "/drills/{drafted(eve, ["5.8", "6.1"])}/script"
+    (opener, field) = each(
+      ("New drill", "Briefing"),
+      ("Edit details", "Briefing"),
+      ("Add bulletin", "Text"),
+      ("Edit bulletin 2", "Text"),
+    )
+    tab = eve.open_tab(if opener == "New drill" { "/" } else { script_path })
+    tab.click(opener)
+    untouched = tab.value(field)
+    tab.type(field, "Hard work")
+
+    tab.press("escape")
+    tab.click(opener)
+    expect tab.value(field) == "Hard work"
+
+    tab.reload()
+    tab.click(opener)
+    expect tab.value(field) == "Hard work"
+
+    click_each(tab, ["Cancel", opener])
+    expect tab.value(field) == untouched and not tab.has_text(css("body"), "Hard work")
+  })
+}
+
 test "moving a bulletin changes which value corrects which" {
   set_time_limit(5m)
   play(() => {
