@@ -51,6 +51,7 @@
 - An editor can list other wordings for a value. They count from that bulletin on, even if a later one repeats the value without them.
 - A drill has up to 8 facts, each with a name of its own, and up to 30 bulletins. Removing a fact removes what the bulletins state about it, and leaves their text alone.
 - A drill can't be published without a bulletin that sets a fact, or if one withdraws a fact that has no value or gives only punctuation as a value. A bulletin may change no fact at all.
+- What an editor types in a dialog stays on their device until they save it or choose Cancel. Escape and a reload keep it.
 - A published drill can go back to being a draft until someone starts it.
 - Closing a drill stops everyone where they are, and shows them their marks so far, but no more bulletins. If it's reopened, they go on from there. It isn't listed for those who hadn't started.
 - Anyone who can reach the site and confirm an email address may join, as a trainee.

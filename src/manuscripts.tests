@@ -119,13 +119,14 @@ test "what's typed in any dialog is kept until it's saved or canceled" {
   play(() => {
     eve = signed_in("admin")
     script_path = "/drills/{drafted(eve, ["5.8", "6.1"])}/script"
-    (opener, field) = each(
-      ("New drill", "Briefing"),
-      ("Edit details", "Briefing"),
-      ("Add bulletin", "Text"),
-      ("Edit bulletin 2", "Text"),
+    (opener, name, field, saver) = each(
+      ("New drill", "Title", "Briefing", "Create draft"),
+      ("Edit details", "Title", "Briefing", "Save details"),
+      ("Add bulletin", "Source", "Text", "Save bulletin"),
+      ("Edit bulletin 2", "Source", "Text", "Save bulletin"),
     )
-    tab = eve.open_tab(if opener == "New drill" { "/" } else { script_path })
+    path = if opener == "New drill" { "/" } else { script_path }
+    tab = eve.open_tab(path)
     tab.click(opener)
     untouched = tab.value(field)
     tab.type(field, "Hard work")
@@ -140,6 +141,11 @@ test "what's typed in any dialog is kept until it's saved or canceled" {
 
     click_each(tab, ["Cancel", opener])
     expect tab.value(field) == untouched and not tab.has_text(css("body"), "Hard work")
+
+    for label in [name, field] { tab.type(label, "Done") }
+    tab.click(saver)
+    tab.visit(path)
+    expect tab.is_visible("Done") and not tab.has_text(css("body"), "hasn't been saved")
   })
 }
 

@@ -1,11 +1,12 @@
 // The dialogs that add a bulletin and edit one.
+import drafts
 import editing { Draft }
 import icons { Icon }
 import widgets/dialog
 import ../../src/manuscripts { Manuscript }
 import ../../src/script { Bulletin, Content, Label, Statement }
 import ../../src/writing
-import ./layout { Field }
+import ./layout { DialogButtons, Field }
 import ./wires { with_unit }
 
 pub view NewBulletinDialog(manuscript: Manuscript, on.close) {
@@ -22,12 +23,9 @@ pub view NewBulletinDialog(manuscript: Manuscript, on.close) {
         on.close()
       }
     >
-      <BulletinFields
-        content={edit @draft}
-        manuscript={manuscript}
-        position={@position}
-        on.cancel={on.close()}
-      />
+      <BulletinFields content={edit @draft} manuscript={manuscript} position={@position}/>
+      <drafts.Autosave name="new bulletin"/>
+      <DialogButtons save_label="Save bulletin" on.close={on.close()}/>
     </form>
   </dialog.AlertDialog>
 }
@@ -44,22 +42,14 @@ pub view EditBulletinDialog(manuscript: Manuscript, bulletin: Bulletin, position
         on.close()
       }
     >
-      <BulletinFields
-        content={edit @draft}
-        manuscript={manuscript}
-        position={position}
-        on.cancel={on.close()}
-      />
+      <BulletinFields content={edit @draft} manuscript={manuscript} position={position}/>
+      <drafts.Autosave name="bulletin {bulletin.id}"/>
+      <DialogButtons save_label="Save bulletin" on.close={on.close()}/>
     </form>
   </dialog.AlertDialog>
 }
 
-view BulletinFields(
-  edit content: Draft<Content>,
-  manuscript: Manuscript,
-  position: Int,
-  on.cancel,
-) {
+view BulletinFields(edit content: Draft<Content>, manuscript: Manuscript, position: Int) {
   live unmentioned = manuscript.facts.filter(fact => {
     not @content.statements.any(statement => statement.fact_id.text() == fact.id)
   })
@@ -116,10 +106,6 @@ view BulletinFields(
       </button>
     }
   </div>
-  <footer>
-    <button type="button" on.click={on.cancel()}>"Cancel"</button>
-    <button class="primary">"Save bulletin"</button>
-  </footer>
 }
 
 // A fact's label, and the value that stands just before the bulletin at this position.

@@ -1,10 +1,11 @@
 // The forms for a drill's title, briefing and feedback.
+import drafts
 import editing { Draft }
 import router
 import widgets/dialog
 import ../../src/drill { Details }
 import ../../src/drills
-import ./layout { Field }
+import ./layout { DialogButtons, Field }
 
 pub view NewDrillDialog(on.close) {
   var draft = Draft<Details>.blank().preset((edit new) => new.feedback.set(:at_the_end))
@@ -21,10 +22,8 @@ pub view NewDrillDialog(on.close) {
     >
       <h2>"Create a drill"</h2>
       <DetailsFields details={edit @draft}/>
-      <footer>
-        <button type="button" on.click={on.close()}>"Cancel"</button>
-        <button class="primary">"Create draft"</button>
-      </footer>
+      <drafts.Autosave name="new drill"/>
+      <DialogButtons save_label="Create draft" on.close={on.close()}/>
     </form>
   </dialog.AlertDialog>
 }
@@ -43,10 +42,8 @@ pub view EditDetailsDialog(id: Str, details: Details, on.close) {
     >
       <h2>"Drill details"</h2>
       <DetailsFields details={edit @draft}/>
-      <footer>
-        <button type="button" on.click={on.close()}>"Cancel"</button>
-        <button class="primary">"Save details"</button>
-      </footer>
+      <drafts.Autosave name="details"/>
+      <DialogButtons save_label="Save details" on.close={on.close()}/>
     </form>
   </dialog.AlertDialog>
 }

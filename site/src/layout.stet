@@ -67,3 +67,12 @@ pub view Shell(children: view()) in Layout {
 // An input and its label. If what's typed is refused, Stet puts the reason after the label, inside
 // the div.
 pub view Field(label: Str, ...input) {<div><label>{label} <input .../></label></div>}
+
+// The end of a dialog's form. Escape only closes the dialog, and its `drafts.Autosave` keeps what
+// was typed. Cancel discards that.
+pub view DialogButtons(save_label: Str, on.close) {
+  <footer>
+    <button type="button" on.click={form.reset(); on.close()}>"Cancel"</button>
+    <button class="primary">{save_label}</button>
+  </footer>
+}
