@@ -43,14 +43,12 @@ def value(number):
     return f"{number} ".ljust(80, "é")
 
 
-def publish_drill(editor):
-    """Every bulletin corrects every fact, and every text is as long as it may be."""
+def publish_drill(editor, labels, givens):
+    """There's a bulletin for each of `givens`, which gives it for every fact."""
     details = {"title": "Largest", "briefing": "é" * 600, "feedback": "after_each_summary"}
     drill = editor.call("drills/create", details=details)
-    labels = [{"name": f"Fact {n} ".ljust(40, "x"), "unit": "u" * 15} for n in range(FACTS)]
     facts = [editor.call("writing/add_fact", id=drill, label=label) for label in labels]
-    for number in range(1, BULLETINS + 1):
-        given = {"value": value(number), "alternatives": ";".join(f"{number}x{n}" for n in range(60))[:200]}
+    for given in givens:
         content = {
             "wire": {"source": "é" * 60, "time": None, "body": "é " * 750},
             "statements": [{"fact_id": fact, "given": given} for fact in facts],
@@ -58,6 +56,14 @@ def publish_drill(editor):
         editor.call("writing/add_bulletin", id=drill, content=content)
     editor.call("drills/set_status", seen=editor.call("manuscripts/one", id=drill)["version"], status="open")
     return drill
+
+
+def timed_results(editor, drill):
+    started = time.monotonic()
+    results = editor.call("results/of_drill", id=drill)
+    seconds = time.monotonic() - started
+    print(f"The results took {seconds:.2f} s.")
+    return results, seconds
 
 
 def join(name):
@@ -76,24 +82,41 @@ def stay_a_bulletin_behind(trainee, drill):
         trainee.call("desk/save_summary", id=drill, number=number, answers=[value(number - 1)] * FACTS)
 
 
-def run_class():
-    wait_for_log("listening")
-    editor = Client()
-    editor.call("account/sign_in", email="editor@example.com", password=PASSWORD)
-    drill = publish_drill(editor)
+def run_class(editor):
+    """Every bulletin corrects every fact, and every text is as long as it may be."""
+    labels = [{"name": f"Fact {n} ".ljust(40, "x"), "unit": "u" * 15} for n in range(FACTS)]
+    givens = [
+        {"value": value(number), "alternatives": ";".join(f"{number}x{n}" for n in range(60))[:200]}
+        for number in range(1, BULLETINS + 1)
+    ]
+    drill = publish_drill(editor, labels, givens)
     trainees = [join(f"trainee{n}") for n in range(TRAINEES)]
     with ThreadPoolExecutor(TRAINEES) as pool:
         list(pool.map(lambda trainee: stay_a_bulletin_behind(trainee, drill), trainees))
 
-    started = time.monotonic()
-    results = editor.call("results/of_drill", id=drill)
-    print(f"The results took {time.monotonic() - started:.2f} s.")
-
+    results, _ = timed_results(editor, drill)
     corrections = FACTS * (BULLETINS - 1)
     tally = {"current": 0, "outdated": corrections, "missing": 0, "never_reported": FACTS}
     assert [trainee["tally"] for trainee in results["trainees"]] == [tally] * TRAINEES
     lingering = [[each["lingering"]["bulletins"] for each in row["oversights"]] for row in results["corrections"]]
     assert lingering == [[1] * TRAINEES] * corrections
+
+
+def run_prank(editor):
+    """A trainee fills each field with its own name, and then every word that a bulletin has used."""
+    names = [f"{kind} toll" for kind in "Dead Hurt Lost Fire Road Rail Home Farm".split()]
+    figures = [n % 5 + 1 for n in range(BULLETINS)]
+    givens = [{"value": f"{n}", "alternatives": f"about {n}; some {n}; only {n}; just {n}"} for n in figures]
+    drill = publish_drill(editor, [{"name": name, "unit": ""} for name in names], givens)
+    answers = [name.replace(" ", "") * 11 + " 1 2 3 4 5 about some only just" for name in names]
+    trainee = join("prankster")
+    for number in range(1, BULLETINS + 1):
+        trainee.call("desk/open_bulletin", id=drill, number=number)
+        trainee.call("desk/save_summary", id=drill, number=number, answers=answers)
+
+    results, seconds = timed_results(editor, drill)
+    assert results["trainees"][0]["tally"]["never_reported"] == FACTS * BULLETINS
+    assert seconds < 4, "one trainee's answers have stalled the results"
 
 
 # play.sh takes the same lock, and says why.
@@ -103,7 +126,11 @@ settings = {**os.environ, "ADMIN_EMAIL": "editor@example.com", "ADMIN_PASSWORD":
 with open("server.log", "w") as output:
     server = subprocess.Popen([os.environ["PROGRAM"]], env=settings, stdout=output, stderr=output)
     try:
-        run_class()
+        wait_for_log("listening")
+        admin = Client()
+        admin.call("account/sign_in", email="editor@example.com", password=PASSWORD)
+        run_class(admin)
+        run_prank(admin)
     finally:
         server.terminate()
         server.wait()
