@@ -137,3 +137,38 @@ test "running words together doesn't add or lose one" {
   expect not are_same("6", each("sixty", "sixteen"))
   expect not are_same(each("10", "10 m"), "10 mm", context: "Wave height m")
 }
+
+table Piece  | text: Str {
+  whole_name | "dead or hurt"
+  whole_unit | "in all"
+  dead       | "dead"
+  either     | "or"
+  hurt       | "hurt"
+  both       | "and"
+  two        | "2"
+  nine       | "9"
+}
+
+type Pieces = List<Piece> where it.size <= 3
+type Repeats = Int where 1 <= it <= 20
+
+// Results are worked out on every visit, from answers that any trainee may choose.
+test "the work grows no faster than the answer, however that repeats the name" (
+  start: Pieces,
+  repeated: Pieces,
+  repeats: Repeats,
+) {
+  filler = patterns.filler_of("Dead or hurt", "in all")
+  texts = start.map(piece => "{piece.text}")
+    + List.filled(repeats, repeated.map(piece => "{piece.text}").join(" "))
+  word_count = wording.tokens(texts.join(" ")).size
+  for value in ["2", "Dead", "2 dead", "2 dead, 9 hurt"] {
+    pattern = Pattern(value, filler)
+    items = pattern.items()
+    var search = Search { filler, may_clash: true, is_used: List.filled(items.size, false) }
+
+    // Nothing fits the last word, so every way to read the rest is tried.
+    expect not search.next_item(items, wording.gist("{texts.join(" ")} z"), Reading {})
+    expect search.steps <= 8 * (pattern.terms.size + 1) * (word_count + 1)
+  }
+}
