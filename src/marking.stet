@@ -53,7 +53,7 @@ fn verdict(words: [Word], answer: Str, says_nothing: Bool) -> Verdict {
     any word in words {
       word is :reported(report)
         and report.meaning == latest.meaning
-        and (matching.compare(report.pattern, answer) is :fits
+        and (matching.fits(report.pattern, answer)
           or report.alternatives.any(it => it.gist == answer))
     }
   }
@@ -84,7 +84,7 @@ fn is_wording_of(words: [Word], report: Report, answer: Str) -> Bool {
     return true
   }
 
-  (matching.compare(report.pattern, answer) is :fits and not clashes(words, answer, report))
+  (matching.fits(report.pattern, answer) and not clashes(words, answer, report))
     or (matching.fits_any(report.alternatives, answer)
       and not is_other_value(words, answer, report.meaning)
       and not pads_other_value(words, answer, report))
@@ -107,7 +107,7 @@ fn pads_other_value(words: [Word], answer: Str, fitted: Report) -> Bool {
 fn padding_of(value: Pattern, answer: Str) -> Text? {
   if value.gist.is_empty() { return none }
   (before, some(after)) = answer.cut_text(value.gist) else return none
-  if matching.compare(value, answer) is :fits { "{before}{after}" } else { none }
+  if matching.fits(value, answer) { "{before}{after}" } else { none }
 }
 
 // An answer that fits one report may clash with another of the same value. Or it may be a different
@@ -133,7 +133,7 @@ fn is_rather(other: Pattern, fitted: Pattern, answer: Str) -> Bool {
   }
 
   (fitted.is_part_of(other) or matching.compare(other, fitted.gist) is :clashes)
-    and (other.is_labeled_in(answer) or matching.compare(fitted, padding) is not :fits)
+    and (other.is_labeled_in(answer) or not matching.fits(fitted, padding))
 }
 
 fn is_other_value(words: [Word], answer: Str, meaning: Size) -> Bool {

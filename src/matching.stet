@@ -6,19 +6,16 @@ import ./patterns { Filler, Item, Pattern, Role, Term }
 pub type Fit = fits | clashes | unrelated
 
 pub fn compare(pattern: Pattern, answer: Str) -> Fit {
-  claim if answer == pattern.gist { result is :fits }
+  claim (result is :fits) == fits(pattern, answer)
 
-  if answer == pattern.gist { return :fits }
-
-  // This spares most answers the search.
-  if pattern.terms.any(
-    term => term.role is :telling and not term.gists.any(gist => answer.contains(gist))
-  ) {
-    return :unrelated
-  }
-
-  if can_read(pattern, answer, may_clash: false) { return :fits }
+  if fits(pattern, answer) { return :fits }
   if can_read(pattern, answer, may_clash: true) { :clashes } else { :unrelated }
+}
+
+pub fn fits(pattern: Pattern, answer: Str) -> Bool {
+  claim if answer == pattern.gist { result }
+
+  answer == pattern.gist or can_read(pattern, answer)
 }
 
 const ways_to_say_nothing: List<Text> = [
@@ -30,7 +27,7 @@ pub fn blanks(filler: Filler) -> List<Pattern> {
 }
 
 pub fn fits_any(patterns: [Pattern], answer: Str) -> Bool {
-  patterns.any(pattern => compare(pattern, answer) is :fits)
+  patterns.any(pattern => fits(pattern, answer))
 }
 
 // A list of 40 items, backwards, takes under 1,000 steps. Without a limit, a list of many items
@@ -38,6 +35,13 @@ pub fn fits_any(patterns: [Pattern], answer: Str) -> Bool {
 const max_steps = 2_000
 
 fn can_read(pattern: Pattern, answer: Str, may_clash: Bool = false) -> Bool {
+  // This spares most answers the search.
+  if pattern.terms.any(
+    term => term.role is :telling and not term.gists.any(gist => answer.contains(gist))
+  ) {
+    return false
+  }
+
   items = pattern.items()
   var search = Search { filler: pattern.filler, may_clash, is_used: List.filled(items.size, false) }
   search.next_item(items, answer, Reading {})
@@ -45,7 +49,16 @@ fn can_read(pattern: Pattern, answer: Str, may_clash: Bool = false) -> Bool {
 
 // Reads an answer from left to right as a pattern's items, and goes back to try another way when
 // it's stuck.
-type Search { filler: Filler, may_clash: Bool, is_used: List<Bool>, steps: Int = 0 }
+type Search {
+  filler: Filler,
+  may_clash: Bool,
+  is_used: List<Bool>,
+  steps: Int = 0,
+  tried: Set<Place> = Set(),
+}
+
+// All that the rest of a search depends on.
+type Place { is_used: List<Bool>, terms_left: Size, rest_size: Size, reading: Reading }
 
 // Whether `rest` can be read as the items that aren't used yet.
 // allow(may-not-terminate): each round takes one of the `max_steps`, or shortens `rest`.
@@ -54,7 +67,7 @@ fn Search.next_item(edit self, items: [Item], rest: Str, reading: Reading) -> Bo
     if @is_used[at] { continue }
     @is_used[at] = true
     for order, terms in item {
-      if @read(items, rest, terms, reading.starting_item(order > 0)) { return true }
+      if @read(items, rest, terms, reading.starting_item(at, order)) { return true }
     }
 
     @is_used[at] = false
@@ -83,7 +96,18 @@ fn Search.read(edit self, items: [Item], rest: Str, terms: [Term], reading: Read
 
   for extra in copy @filler {
     after = after_word(rest, extra.gists[0], extra.role) else continue
-    if @read(items, after, terms, reading.editing(extra.role, :added)) { return true }
+    added = reading.editing(extra.role, :added)
+
+    // A name can be read whole or word by word, so each repeat of it would double the work.
+    // allow(repeated-copy): it's only copied where a word is added, and each place needs its own.
+    place = Place {
+      is_used: @is_used,
+      terms_left: terms.size,
+      rest_size: after.size,
+      reading: added,
+    }
+
+    if @tried.add(place) and @read(items, after, terms, added) { return true }
   }
 
   false
@@ -127,18 +151,19 @@ type Reading {
   edit_of_choices: Edit? = none,
   has_clash: Bool = false,
   has_kept_choice: Bool = false,
+  item: Size = 0,
+  item_order: Size = 0,  // Any but the first moves the item's choices.
   item_has_word: Bool = false,
-  item_moves_choices: Bool = false,
 }
 
-fn Reading.starting_item(self, moves_choices: Bool) -> Reading {
-  start = Reading { ..self, item_has_word: false, item_moves_choices: moves_choices }
-  if moves_choices { start.editing_choice(:moved) } else { start }
+fn Reading.starting_item(self, item: Size, item_order: Size) -> Reading {
+  start = Reading { ..self, item, item_order, item_has_word: false }
+  if item_order > 0 { start.editing_choice(:moved) } else { start }
 }
 
 fn Reading.keeping(self, role: Role) -> Reading {
   if role is :idle { return self }
-  is_moved = role is :choice and @item_moves_choices
+  is_moved = role is :choice and @item_order > 0
   Reading {
     ..self,
     item_has_word: true,
