@@ -314,6 +314,17 @@ test "a replaced value stays outdated among its parts, alternatives and units" (
   }
 }
 
+test "a value that has a word of the name inside it is a value of its own" {
+  (name, one, other) = each(
+    ("Warning in force", "Active", "Inactive"),
+    ("Collapsed bridge", "Cam", "Cambridge"),
+    ("Worst-hit town", "George", "Georgetown"),
+    ("Power out", "With", "Without"),
+  )
+  expect judged_under(name, [one, other], one) is :outdated
+  expect judged_under(name, [other, one], other) is :outdated
+}
+
 fn judged_in_sample(fact_id: Str, answer: Answer) -> Verdict {
   written = sample.written()
   at = written.facts.find_where(fact => fact.id == fact_id) else panic("the sample has this fact")
