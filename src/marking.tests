@@ -325,6 +325,56 @@ test "a value that has a word of the name inside it is a value of its own" {
   expect judged_under(name, [other, one], other) is :outdated
 }
 
+test "a bulletin may still add the name as a word, or space its value differently" {
+  values: List<Text> = ["Tern", "Tern Bridge", "Ternbridge", "Collapsed: Ternbridge", "Tern"]
+  written = one_fact("Collapsed bridge", values)
+  expect history.steps(written.facts[0], written.bulletins)[1..].all(it => it.change is :repeats)
+  expect judged_under("Collapsed bridge", ["Tern"], "Ternbridge") is :current
+}
+
+table Affix | text: Str {
+  bare      | ""
+  inside    | "in"
+  outside   | "out"
+  article   | "the"
+}
+
+// A single word, such as "inlet", "letout" or "let". No two of them say the same.
+data Compound { prefix: Affix, suffix: Affix }
+
+fn Compound.text(self) -> Text { "{@prefix.text}let{@suffix.text}" }
+
+// A bulletin may give its word as the value, or list it as another wording of a code.
+type Compounds = List<(Compound, Bool)> where it.size <= 6
+type Affixes = List<Affix> where it.size <= 3
+
+test "a replaced word stays outdated, whatever parts of it the fact's name has" (
+  name_words: Affixes,
+  bulletins: Compounds,
+  is_labeled: Bool,
+) {
+  name = "Level {name_words.map(word => "{word.text}").join(" ")} now"
+  values = bulletins.map(((word, is_listed)) => {
+    if is_listed {
+      "Code {Int(word.prefix)} of {Int(word.suffix)}={word.text()}"
+    } else if is_labeled {
+      "{name}: {word.text()}"
+    } else {
+      word.text()
+    }
+  })
+
+  marker = Marker(one_fact(name, values))
+  for at, (latest, _) in bulletins {
+    for (word, _) in bulletins[..at + 1] {
+      expected: Verdict = if word == latest { :current } else { :outdated }
+      for answer in [word.text(), "Level: {word.text()}", "{word.text()} now"] {
+        expect (answer, marker.marks(at + 1, [answer])[0].verdict) == (answer, expected)
+      }
+    }
+  }
+}
+
 fn judged_in_sample(fact_id: Str, answer: Answer) -> Verdict {
   written = sample.written()
   at = written.facts.find_where(fact => fact.id == fact_id) else panic("the sample has this fact")
