@@ -46,6 +46,7 @@
 - An answer that leaves out so much that it fits several released values is current if one of them stands. Otherwise it's outdated, and counts as the last of them.
 - "Not" can't be added or left out by itself. Nor can half of a list: from "Warning and advisory" to "Advisory" is a correction, whatever the fact is called.
 - A replaced value is still outdated with words of the name around it, or with the whole name in front as a label, even if that also fits the value that stands or one of its other wordings. It's current if the added words give the value that stands, as in "North and south lanes: north".
+- A word of the name inside a longer word isn't an added word, when a bulletin writes it. From "Active" to "Inactive" is a correction under "Warning in force", and so is "Tern" to "Ternbridge" under "Collapsed bridge". Once both have been given, an answer with the longer word's letters means that one.
 - A vaguer repeat doesn't change a value. After "Warning issued" and then "Issued", "Advisory issued" is still something else.
 - "Unknown", "not known", "unconfirmed", "not confirmed", "withdrawn", "TBC", "N/A" and a dash count as a blank, unless a bulletin gave that very value.
 - An editor can list other wordings for a value. They count from that bulletin on, even if a later one repeats the value without them.

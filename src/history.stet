@@ -122,7 +122,11 @@ fn meaning_of(pattern: Pattern, earlier: [Word]) -> Size {
       matching.compare(pattern, report.pattern.gist),
     ]
 
-    if both_ways.has(:fits) { fitted.push(report.meaning) }
+    if (both_ways[0] is :fits and not pattern.says_more_than(report.pattern))
+        or (both_ways[1] is :fits and not report.pattern.says_more_than(pattern)) {
+      fitted.push(report.meaning)
+    }
+
     if both_ways.has(:clashes) or patterns.is_list_and_part(pattern, report.pattern) {
       clashed.push(report.meaning)
     }

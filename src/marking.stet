@@ -84,10 +84,27 @@ fn is_wording_of(words: [Word], report: Report, answer: Str) -> Bool {
     return true
   }
 
-  (matching.fits(report.pattern, answer) and not clashes(words, answer, report))
-    or (matching.fits_any(report.alternatives, answer)
+  (fits_unsplit(words, answer, report.pattern, report.meaning)
+      and not clashes(words, answer, report))
+    or (report.alternatives.any(it => fits_unsplit(words, answer, it, report.meaning))
       and not is_other_value(words, answer, report.meaning)
       and not pads_other_value(words, answer, report))
+}
+
+// Whether the answer fits this wording, and needn't split a word of another value to do so.
+fn fits_unsplit(words: [Word], answer: Str, pattern: Pattern, meaning: Size) -> Bool {
+  if not matching.fits(pattern, answer) { return false }
+  pattern.is_labeled_in(answer) or not words.any(word => {
+    word is :reported(other)
+      and other.meaning != meaning
+      and (is_fuller(other.pattern, pattern, answer)
+        or other.alternatives.any(it => is_fuller(it, pattern, answer)))
+  })
+}
+
+// Whether the answer also fits `other`, which has all that `fitted` needs, inside a longer word.
+fn is_fuller(other: Pattern, fitted: Pattern, answer: Str) -> Bool {
+  not fitted.says_more_than(other) and other.says_more_than(fitted) and matching.fits(other, answer)
 }
 
 // Whether the answer only fits this report's alternatives by way of another value's words.
@@ -98,7 +115,9 @@ fn pads_other_value(words: [Word], answer: Str, fitted: Report) -> Bool {
       and padding_of(other.pattern, answer) is some(padding)
       and (other.pattern.is_labeled_in(answer)
         or not matching.fits_any(fitted.alternatives, padding))
-      and not fitted.alternatives.any(it => it.gist == other.pattern.gist)
+      and not fitted.alternatives.any(it => {
+        it.gist == other.pattern.gist or is_fuller(it, other.pattern, answer)
+      })
   })
 }
 

@@ -127,6 +127,16 @@ pub fn Pattern.is_labeled_in(self, answer: Str) -> Bool {
   @filler.any(term => term.gists[0] == label and wording.tokens(term.word).size > 1)
 }
 
+// Whether this needs a word that neither `other` nor the fact's name has. Under "Warning in force",
+// the letters of "Inactive" fit "Active", but the editor wrote them as a word of their own.
+pub fn Pattern.says_more_than(self, other: Pattern) -> Bool {
+  @terms.any(term => {
+    term.role is :telling and not term.gists.any(gist => {
+      other.gist.contains(gist) or @filler.any(it => it.gists[0].contains(gist))
+    })
+  })
+}
+
 fn Pattern.link_count(self) -> Size { @terms.count(term => term.word == "and") }
 
 fn role_of(word: Str, filler: Filler) -> Role {
