@@ -1,5 +1,5 @@
 import ./sample
-import ./script { FactName, magnitudes, one_fact }
+import ./script { FactName, Unit, magnitudes, one_fact }
 
 fn marked(values: [Text], number: Size, answer: Text) -> Mark {
   copy Marker(magnitudes(values)).marks(number, [answer])[0]
@@ -394,6 +394,18 @@ test "another number, a misspelling or an added word is never reported" {
   expect judged_in_sample("magnitude", each("61", "6 1", "-6.1")) is :never_reported
   expect judged_in_sample("district", "Ropwalk") is :never_reported
   expect judged_in_sample("depth", "10 km deep") is :never_reported
+}
+
+fn judged_in(unit: Unit, values: [Text], answer: Text) -> Verdict {
+  var written = one_fact("Damage", values)
+  written.facts[0].label.unit = unit
+  Marker(written).marks(values.size, [answer])[0].verdict
+}
+
+test "a unit with a power or a currency may be left out or added" {
+  expect judged_in("km²", ["40 km²"], "40") is :current
+  expect judged_in("€", ["500"], "500 €") is :current
+  expect judged_in("$ million", ["$5 million"], "5") is :current
 }
 
 test "codes, initials and lists may be punctuated in any way" {
