@@ -408,6 +408,50 @@ test "a unit with a power or a currency may be left out or added" {
   expect judged_in("$ million", ["$5 million"], "5") is :current
 }
 
+table UnitPart | text: Str {
+  km           | "km"
+  area         | "m²"
+  volume       | "m3"
+  per_second   | "/s"
+  million      | " million"
+  per_thousand | " per 1,000"
+  dollar       | "$"
+  euro         | "€"
+  percent      | "%"
+  per_mille    | "‰"
+  degrees      | "°C"
+}
+
+type UnitParts = List<UnitPart> where 1 <= it.size <= 3
+type Figures = List<(u8, Bool)> where 1 <= it.size <= 4
+
+test "whatever the unit, a figure has the same mark with it and without it" (
+  parts: UnitParts,
+  bulletins: Figures,
+  aired: u8,
+) {
+  unit = parts.map(part => "{part.text}").join("").trim().first_bytes(15)
+  values = bulletins.map(((figure, has_unit)) => "{figure % 4} {if has_unit { unit } else { "" }}")
+  figures = bulletins.map(((figure, _)) => figure % 4)
+  expected: Verdict = match aired % 4 {
+    figure if figures.last() == figure => :current
+    figure if figures.has(figure) => :outdated
+    else => :never_reported
+  }
+
+  for answer in ["{aired % 4}", "{aired % 4} {unit}"] {
+    expect (answer, judged_in(unit, values, answer)) == (answer, expected)
+  }
+}
+
+test "another power or currency is still something else" {
+  expect judged_in("km²", ["40 km²"], each("40 km", "40 km³")) is :never_reported
+  expect judged_in("km²", ["40 km²", "40 km"], "40 km²") is :outdated
+  expect judged_in("€", [each("500", "500 €")], "500 $") is :never_reported
+  expect judged_in("€ or $", ["500 €", "500 $"], "500 €") is :outdated
+  expect judged_in("€ or $", ["500 €", "$500"], "500 €") is :outdated
+}
+
 test "codes, initials and lists may be punctuated in any way" {
   expect judged_under("Road closed", ["A-7"], "A7") is :current
   expect judged_under("Source", ["USGS"], "U.S.G.S.") is :current
