@@ -27,9 +27,14 @@ pub fn filler_of(fact_name: Str, unit: Str) -> Filler {
   (name, unit_words) = (words_in(wording.tokens(fact_name)), words_in(wording.tokens(unit)))
   choices = choices_in(name)
   var filler: List<Term> = [Term("the", :idle)]
-  for word in name + unit_words {
+  words = name + unit_words
+
+  // With a choice of currencies, a value's own says something.
+  has_one_currency = Set.of(words.filter(is_currency)).size == 1
+  for word in words {
     if word == "not" or filler.any(it => it.word == word) { continue }
-    if word.chars.all(char => unicode.is_letter(char)) or word is "%" | "°" {
+    is_units_sign = word is "%" | "‰" | "°" or (has_one_currency and is_currency(word))
+    if is_units_sign or word.chars.all(char => unicode.is_letter(char)) {
       filler.push(Term(word, if choices.has(word) { :choice } else { :naming }))
     }
   }
@@ -43,6 +48,10 @@ pub fn filler_of(fact_name: Str, unit: Str) -> Filler {
   }
 
   Frozen.of(filler)
+}
+
+fn is_currency(word: Text) -> Bool {
+  word.chars.all(char => unicode.category(char) is :currency_symbol)
 }
 
 // "Not" is kept with the word after it, so that no name makes "Not open" a way to say "Open".
@@ -87,7 +96,7 @@ pub fn Pattern.new(text: Str, facts_filler: Filler) -> Pattern {
 
   tokens = wording.tokens(text)
   var filler = facts_filler
-  var terms = words_in(tokens).map(word => Term(word, role_of(word, facts_filler)))
+  var terms = terms_of(words_in(tokens), facts_filler)
 
   // A comma may only set off a label, as in "Warning, lifted".
   is_linked = tokens.has("and") or text.has('&') or text.has('/')
@@ -138,6 +147,35 @@ pub fn Pattern.says_more_than(self, other: Pattern) -> Bool {
 }
 
 fn Pattern.link_count(self) -> Size { @terms.count(term => term.word == "and") }
+
+fn terms_of(words: [Text], filler: Filler) -> List<Term> {
+  var terms = List<Term>(), at = 0
+  while at < words.size {
+    terms.push(Term(words[at], role_of(words[at], filler)))
+    if numbers.is_figure(words[at]) and whole_unit(words[at..], filler) is some((unit, size)) {
+      terms.push(unit)
+      at += size
+    }
+
+    at += 1
+  }
+
+  terms
+}
+
+// The unit after the figure that these words start with, and its number of words, if it has to be
+// one term. Word by word, "40 km²" would need its 2, and "40 /s" would be a list.
+fn whole_unit(words: [Text], filler: Filler) -> (Term, Size)? {
+  for term in copy filler {
+    if term.word.chars.all(char => unicode.is_letter(char)) { continue }
+    own = words_in(wording.tokens(term.word))
+    if own.size >= words.size or words[1..own.size + 1] != own { continue }
+    is_list = choices_in(words[..own.size + 1]).has(words[0])
+    if is_list or own.any(word => role_of(word, filler) is :telling) { return (term, own.size) }
+  }
+
+  none
+}
 
 fn role_of(word: Str, filler: Filler) -> Role {
   if word == "and" { return :idle }
