@@ -33,6 +33,13 @@ test "a number matches however it's written" {
   expect are_same("04:10", "4:10")
 }
 
+test "figures and words in other scripts are read like any others" {
+  expect not are_same("६.१", "६१") and not are_same("٦٫١", "٦١")
+  expect are_same("6.1", each("६.१", "٦٫١", "۶٫۱۰"))
+  expect are_same("1200", "١٬٢٠٠")
+  expect are_same("6.1", "तीव्रता ६.१", context: "तीव्रता")
+}
+
 test "the fact's own name and unit may be repeated" {
   expect are_same("Magnitude 6.1", "6.1", context: "Magnitude")
   expect are_same(each("10km", "ten km"), "10", context: "Depth km")
