@@ -34,7 +34,7 @@ pub fn filler_of(fact_name: Str, unit: Str) -> Filler {
   for word in words {
     if word == "not" or filler.any(it => it.word == word) { continue }
     is_units_sign = word is "%" | "‰" | "°" or (has_one_currency and is_currency(word))
-    if is_units_sign or word.chars.all(char => unicode.is_letter(char)) {
+    if is_units_sign or word.chars.all(wording.is_letter) {
       filler.push(Term(word, if choices.has(word) { :choice } else { :naming }))
     }
   }
@@ -167,7 +167,7 @@ fn terms_of(words: [Text], filler: Filler) -> List<Term> {
 // one term. Word by word, "40 km²" would need its 2, and "40 /s" would be a list.
 fn whole_unit(words: [Text], filler: Filler) -> (Term, Size)? {
   for term in copy filler {
-    if term.word.chars.all(char => unicode.is_letter(char)) { continue }
+    if term.word.chars.all(wording.is_letter) { continue }
     own = words_in(wording.tokens(term.word))
     if own.size >= words.size or words[1..own.size + 1] != own { continue }
     is_list = choices_in(words[..own.size + 1]).has(words[0])

@@ -49,10 +49,21 @@ fn folded(wording: Str) -> List<Char> {
   for char in unicode.fold_full(unicode.nfkc(wording.replace("´", "'"))).chars {
     is_apostrophe = char is '\'' | '’' | 'ʼ' and not (chars.last() else ' ').is_digit()
     if is_apostrophe or unicode.is_default_ignorable(char) { continue }
-    chars.push(if char == '−' or unicode.category(char) is :dash_punctuation { '-' } else { char })
+    chars.push(plain(char))
   }
 
   chars
+}
+
+// Other scripts have their own digits, and their own marks to put between them.
+fn plain(char: Char) -> Char {
+  if unicode.digit_value(char) is some(digit) { return Char(u8(48 + digit)) }
+  match char {
+    '٫' => '.'
+    '٬' => ','
+    _ if char == '−' or unicode.category(char) is :dash_punctuation => '-'
+    else => char
+  }
 }
 
 type Kind = letter | digit | sign | separator | gap
@@ -84,7 +95,8 @@ fn is_numbers_dash(chars: [Char], at: Int) -> Bool {
   (starts_fraction or touching.any(char => char.is_digit())) and not touching.any(is_letter)
 }
 
-fn is_letter(char: Char) -> Bool { unicode.is_word_char(char) and not char.is_digit() }
+// This includes the marks that some scripts write their vowels with.
+pub fn is_letter(char: Char) -> Bool { unicode.is_word_char(char) and not char.is_digit() }
 
 fn is_symbol(char: Char) -> Bool {
   unicode.category(char) is :math_symbol | :currency_symbol | :other_symbol | :other_number
