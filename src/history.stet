@@ -177,8 +177,9 @@ fn change_at(history: [Word], at: Size) -> Change {
 // What one bulletin does to one fact, and the value that stands before and after it.
 pub data Step { change: Change, before: Text?, after: Text? }
 
-pub fn steps(fact: Fact, bulletins: [Bulletin]) -> List<Step> {
-  history = of(fact, bulletins)
+pub fn steps(fact: Fact, bulletins: [Bulletin]) -> List<Step> { steps_in(of(fact, bulletins)) }
+
+pub fn steps_in(history: [Word]) -> List<Step> {
   List.filled_by(history.size, at => Step {
     change: change_at(history, at),
     before: standing(history[..at])?.value,

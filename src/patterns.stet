@@ -11,8 +11,9 @@ pub type Role =
   | listed   // The same, but without it a list is one short, which says something else.
   | idle     // Like "the", it says nothing.
 
-// A number has a gist in figures, and may have others in letters.
-pub data Term { word: Text, gists: List<Gist>, role: Role }
+// A number has a gist in figures, and may have others in letters. A term that's the whole of a name
+// or a unit has its words in `parts`.
+pub data Term { word: Text, gists: List<Gist>, role: Role, parts: List<Text> = [] }
 
 fn Term.new(word: Str, role: Role) -> Term {
   var gists = numbers.in_letters(word)
@@ -40,10 +41,10 @@ pub fn filler_of(fact_name: Str, unit: Str) -> Filler {
   }
 
   // A number in a name, as in "Line 1 delay", may only be added along with the rest of it.
-  for (whole, size) in [(fact_name, name.size), (unit, unit_words.size)] {
+  for (whole, parts) in [(fact_name, name), (unit, unit_words)] {
     gist = wording.gist(whole)
-    if size > 1 and not gist.is_empty() {
-      filler.push(Term { word: whole, gists: [gist], role: :naming })
+    if parts.size > 1 and not gist.is_empty() {
+      filler.push(Term { word: whole, gists: [gist], role: :naming, parts })
     }
   }
 
@@ -133,7 +134,7 @@ pub fn Pattern.is_halved_in(self, gist: Str) -> Bool {
 // Whether the answer is this value, after the whole of a name or a unit that has several words.
 pub fn Pattern.is_labeled_in(self, answer: Str) -> Bool {
   label = answer.strip_suffix(@gist) else return false
-  @filler.any(term => term.gists[0] == label and wording.tokens(term.word).size > 1)
+  @filler.any(term => term.gists[0] == label and not term.parts.is_empty())
 }
 
 // Whether this needs a word that neither `other` nor the fact's name has. Under "Warning in force",
@@ -152,9 +153,9 @@ fn terms_of(words: [Text], filler: Filler) -> List<Term> {
   var terms = List<Term>(), at = 0
   while at < words.size {
     terms.push(Term(words[at], role_of(words[at], filler)))
-    if numbers.is_figure(words[at]) and whole_unit(words[at..], filler) is some((unit, size)) {
+    if numbers.is_figure(words[at]) and whole_unit(words[at..], filler) is some(unit) {
+      at += unit.parts.size
       terms.push(unit)
-      at += size
     }
 
     at += 1
@@ -163,18 +164,15 @@ fn terms_of(words: [Text], filler: Filler) -> List<Term> {
   terms
 }
 
-// The unit after the figure that these words start with, and its number of words, if it has to be
-// one term. Word by word, "40 km²" would need its 2, and "40 /s" would be a list.
-fn whole_unit(words: [Text], filler: Filler) -> (Term, Size)? {
-  for term in copy filler {
-    if term.word.chars.all(wording.is_letter) { continue }
-    own = words_in(wording.tokens(term.word))
-    if own.size >= words.size or words[1..own.size + 1] != own { continue }
-    is_list = choices_in(words[..own.size + 1]).has(words[0])
-    if is_list or own.any(word => role_of(word, filler) is :telling) { return (term, own.size) }
-  }
-
-  none
+// The unit after the figure that these words start with, if it has to be one term. Word by word,
+// "40 km²" would need its 2, and "40 /s" would be a list.
+fn whole_unit(words: [Text], filler: Filler) -> Term? {
+  filler.first_where(term => {
+    size = term.parts.size
+    if not 0 < size < words.size or words[1..size + 1] != term.parts { return false }
+    term.parts.any(word => role_of(word, filler) is :telling)
+      or choices_in(words[..size + 1]).has(words[0])
+  })
 }
 
 fn role_of(word: Str, filler: Filler) -> Role {

@@ -1,5 +1,6 @@
 // Finds the mistakes in a draft, since it can't be mended once a trainee has started it.
 import ./history
+import ./history { Step, Word }
 import ./patterns
 import ./script { Fact, Script }
 
@@ -14,19 +15,24 @@ pub fn remarks(written: Script) -> List<Remark> {
     return [problem("Add a bulletin that sets a fact.")]
   }
 
-  var found = written.facts.flat_map(fact => remarks_on(fact, written))
-  steps = written.facts.flat_map(fact => history.steps(fact, written.bulletins))
-  if not steps.any(step => step.change is :corrects | :withdraws) {
+  var found = List<Remark>(), has_correction = false
+  for fact in written.facts {
+    words = history.of(fact, written.bulletins)
+    steps = history.steps_in(words)
+    found.append(remarks_on(fact, words, steps, written))
+    if steps.any(step => step.change is :corrects | :withdraws) { has_correction = true }
+  }
+
+  if not has_correction {
     found.push(advice("No fact is corrected or withdrawn, so nothing can become outdated."))
   }
 
   found
 }
 
-fn remarks_on(fact: Fact, written: Script) -> List<Remark> {
-  steps = history.steps(fact, written.bulletins)
+fn remarks_on(fact: Fact, words: [Word], steps: [Step], written: Script) -> List<Remark> {
   var found = List<Remark>()
-  for at, word in history.of(fact, written.bulletins) {
+  for at, word in words {
     (bulletin, name) = ("Bulletin {at + 1}", fact.label.name)
     if steps[at].change is :withdraws_nothing {
       found.push(problem("{bulletin} withdraws {name}, which has no value at that point."))
