@@ -1,10 +1,16 @@
 # Notes
 
 ## Open questions for the owner
-- **Should "12 injured" pass for "12 people", under "People injured"?** It doesn't, since it puts one word of the name where the value has another. An editor can give "12", or list the other wording.
-- **Is "Warning" to "Warning lifted" a correction, under "Warning issued or lifted"?** It's a repeat, since it only adds a word of the name. The script says so, and a shorter name makes it a correction.
+- **Should an editor be able to say that a value is a correction?** Today its wording decides, and each change below is taken for a repeat. The old value then stays current and the results list no correction, against the rule that a replaced value is never current. Each follows from another of your rules, so no wording rule can mend it. The script shows "Repeats", and rewording the value or the name gets round it. A tick box would settle them all, and a warning before publishing would at least point them out.
+  - *The name's words may be added or left out:* "Warning" to "Warning lifted" under "Warning issued or lifted", "Warning, advisory" to "Advisory" under "Tsunami warning", and "A7 closed, B2 open" to "A7 and B2 open" under "Roads closed".
+  - *A list may be in any order:* "2 / 14" to "14 / 2" under "Dead / injured", "35.1, 39.7" to "39.7, 35.1", and "A7, A9 closed; B2 open" to "A9 closed; A7, B2 open".
+  - *Spacing and punctuation make no difference:* "North and East" to "North East", "VI-" to "VI", and "I-II" to "III".
+- **Is it a correction when a bulletin gives one of the value's other wordings?** It is. After "Lifted", with "cancelled" listed, a bulletin that gives "Cancelled" makes "Lifted" outdated, unless the editor lists that too. Taking it for a repeat would hide a real correction wherever a wording is loose, as from "6.1", with "6" listed, to "6".
 - **May an editor list a replaced value as another wording of the new one?** It's then current, as the editor has said that the two aren't different.
-- **Is "Warning, advisory" a list, under "Tsunami warning"?** It isn't, since a comma after a word of the name may only set off a label, as in "Warning, lifted". So "Advisory" repeats it, and the script says so. With "and", "&" or a slash, it's a correction.
+- **Should a wrong answer pass if it can be read as a right one?** It does, so that no right one is marked down. "14, 2" passes for "2 dead, 14 injured", and under "Warning in force", "Inactive" passes for "Active" until a bulletin gives it. README.md lists the rest. The alternative is to make the name's words, or the spaces round them, count.
+- **Should "12 injured" pass for "12 people", under "People injured"?** It doesn't, since it puts one word of the name where the value has another. An editor can give "12", or list the other wording.
+- **May a trainee's browser hold the spellings before they're typed?** It's sent each value without a figure from the bulletins that they've opened. So someone who inspects the page can see which bulletin brought a new one, before their marks are due. The alternative is to ask the server as they type.
+- **Should the results tell two trainees of the same name apart?** They show only the name, which anyone may choose on joining. They could show editors the email address too.
 
 ## Rules that must always hold
 
@@ -41,7 +47,7 @@
 
 ## Other rules that a user would notice
 - A value that's corrected and later restored is current again.
-- An answer matches a value whatever its case, spacing and punctuation, the order of a list, or the spelling of a number ("6.10", "6,1", "twelve", "none"). Accents and signs count, and so do spacing and punctuation in a number. A misspelling or an added word is *never reported*.
+- An answer matches a value whatever its case, spacing and punctuation, the order of a list, or the spelling of a number ("6.10", "6,1", "twelve", "none"). Digits may be in any script. Accents and signs count, and so do spacing and punctuation in a number. A misspelling or an added word is *never reported*.
 - An answer may add or leave out words of the fact's name or unit. One that puts one of those words where the value has another says something else. The same goes for whether a bulletin repeats or corrects.
 - An answer that leaves out so much that it fits several released values is current if one of them stands. Otherwise it's outdated, and counts as the last of them.
 - "Not" can't be added or left out by itself. Nor can half of a list: from "Warning and advisory" to "Advisory" is a correction, whatever the fact is called.
@@ -59,7 +65,7 @@
 - A trainee takes each drill once. An editor can copy the drill for a second run.
 - The editor chooses when a drill's trainees see their marks: at the end, which is the default, or after each summary.
 - A trainee is told from the start how many bulletins there are, and what the fields are called.
-- Each summary starts as a copy of the trainee's last, and they may reread earlier bulletins. Enter doesn't save it.
+- Each summary starts as a copy of the trainee's last, and they may reread earlier bulletins. No key saves it from a field, not even Enter.
 - Once a trainee has typed two letters of a name that a released bulletin gave for that fact, its spelling is offered, whether or not it's still current. When there's none to offer, nothing is shown or announced.
 - A correction or a withdrawal is *caught* if that field is current in the summary of its own bulletin, *overlooked* if it's outdated, and otherwise *fumbled*.
 - An overlooked fact *lingers* for as many bulletins in a row as that same old value stays in the summaries, counting the correction's own. If it outlives a second correction, both were overlooked. Going back to it later is outdated, but isn't lingering.

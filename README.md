@@ -14,14 +14,15 @@ To check it, run `stet prove --thorough` and `stet test --thorough --scripts`, w
 ## Limits of matching
 Where no simple rule can settle a wording, this is what the app does.
 - **A dash** that touches a letter joins words. Otherwise it's a sign if it touches a figure, and a range between two. So "magnitude-6.1" and "- 6.1" are 6.1, "A -7" isn't "A-7", "5-intensity" isn't "5-", and "A-" is "A".
-- **A mark between two digits** is part of the number, so "7/9" and "7,9" aren't lists. Symbols such as +, =, > and % count anywhere, though a % or ° in the fact's name or unit is like its words.
-- **An answer's letters are run together.** Under "Collapsed bridge", "Cambridge" passes for "Cam". "North East" passes for the list "North and East", and a bulletin that goes from one to the other repeats.
+- **A mark between two digits** is part of the number, so "7/9" and "7,9" aren't lists. Symbols such as +, =, > and % count anywhere, though a %, a ‰, a ° or a lone currency in the fact's name or unit is like its words.
+- **Only whole numbers below 100 may be spelled out,** so "two hundred" isn't "200". Two in a row may be read as one, so "twenty-five" passes for "20 dead, 5 injured" under "Dead and injured". A raised digit is read as a plain one, so "km²" is "km2", and "10³" is "103".
+- **An answer's letters are run together.** Under "Collapsed bridge", "Cambridge" passes for "Cam" until a bulletin gives it. "North East" passes for the list "North and East", and a bulletin that goes from one to the other repeats.
 - **Only the editor's value is split into words and items.** "Tern" doesn't pass for "Ternbridge". A value can be reordered only where it has "and", "&", a comma, a semicolon, a slash or a bar.
-- **The app doesn't know what a name's words mean.** Two of them differ if they take the same place, so under "People injured", "12 injured" isn't "12 people". In different places they differ only if they're on each side of an "and", an "or" or a separator in the name, or label different items of the value. A number in a name may only be added with the whole name, and never left out.
+- **The app doesn't know what a name's words mean.** Two of them differ if they take the same place, so under "People injured", "12 injured" isn't "12 people". In different places they differ only if they're on each side of an "and", an "or" or a separator in the name, or label different items of the value. A number in a name or a unit may only be added with the whole of it, and only left out with the whole of it, after a figure.
 - **A list that has a word of the name beside a link** is only safe from being halved if it uses "and", "&" or a slash. If that half has other words, or the list has a number, the rest still passes for the list until a bulletin gives it as a value. So under "Tsunami warning", "Advisory issued" can pass for "Advisory and warning issued", as "Tern, Cam" does for "Tern Bridge and Cam" under "Bridge".
 - **A value that's only words of the name** is also fitted by an answer that repeats the whole name. Under "Warning or advisory", that name followed by "warning" passes for "Advisory", until a bulletin gives "Warning".
 - **An answer that leaves out the labels** isn't read by its order, so "14, 2" passes for "2 dead, 14 injured".
-- **One comparison stops after 2,000 steps,** and then doesn't match. That takes a long list of nearly equal items, or of the name's own words. A drill that's full of those can be too slow to open or publish.
+- **One comparison stops after 2,000 steps,** and then doesn't match. That takes a long list of nearly equal items, or of the name's own words. A drill of the largest size that's full of those takes seconds to open or publish, and other saves wait while it's published. In one that isn't, the slowest answers that we've found add about a second to its results for each trainee who gives them.
 
 ## What's proved
 For every change that the server can make (src/state.stet):
@@ -47,9 +48,10 @@ For marking (src/marking.stet, src/fair_marks.stet, src/history.stet, src/sittin
 - Given a field's marks from a correction on, it's overlooked just if the first is outdated, and lingers for as long as they stay outdated by the same bulletin. Finding the corrections, those marks and that bulletin is only tested.
 
 ## What's only tested
-- That no other call shows a trainee a later bulletin, and none a draft, a mark that isn't due, or someone else's summary. For all but drafts, the tests change just that secret and compare the replies.
+- That no other call shows a trainee a later bulletin, and none a draft, a mark that isn't due, or someone else's summary. For all but drafts, the tests change just that secret and compare the replies. The spellings on offer do show values from the bulletins that they have opened.
 - That what's allowed succeeds, including through races, lost replies, crashes and restarts.
-- That no name of a fact makes a replaced value current, and that spacing and punctuation outside a number never change a mark. Both are tried on generated cases. For the first, those include values that are part of one another, other wordings, units, and answers with the name added.
+- That a fact's name doesn't make a replaced value current, and that spacing, punctuation outside a number and a unit don't change a mark. These are tried on generated cases. For the first, those include values and words that are part of one another, other wordings, units, and answers with the name added. NOTES.md's first question has the known exceptions, which the claims allow.
+- That matching's work grows no faster than an answer that repeats the fact's name.
 - Finding the corrections, the bulletin that replaced an answer, and the totals in the results. On generated drills and classes, the server's replies are compared with a plain model, src/notepad.tests.
 - The proofreading of drafts, accounts, and everything on the page.
 
