@@ -72,7 +72,15 @@ pub view Field(label: Str, ...input) {<div><label>{label} <input .../></label></
 // was typed. Cancel discards that.
 pub view DialogButtons(save_label: Str, on.close) {
   <footer>
-    <button type="button" on.click={form.reset(); on.close()}>"Cancel"</button>
+    <button
+      type="button"
+      on.click={
+        form.reset()
+        on.close()
+      }
+    >
+      "Cancel"
+    </button>
     <button class="primary">{save_label}</button>
   </footer>
 }
