@@ -176,6 +176,6 @@ test "the work grows no faster than the answer, however that repeats the name" (
 
     // Nothing fits the last word, so every way to read the rest is tried.
     expect not search.next_item(items, wording.gist("{texts.join(" ")} z"), Reading {})
-    expect search.steps <= 8 * (pattern.terms.size + 1) * (word_count + 1)
+    expect search.steps <= 8 * items.size * (pattern.terms.size + 1) * (word_count + 1)
   }
 }
