@@ -113,6 +113,24 @@ test "a vague repeat doesn't let another value in" {
   expect judged_under(tsunami, ["Issued", advisory], warning) is :never_reported
 }
 
+test "a replaced value is outdated in a bulletin's own words, even if those fit the new one" {
+  values: List<Text> = ["Warning issued", "Issued", "Advisory issued"]
+  expect judged_under(tsunami, values, each("Issued", " is-sued!")) is :outdated
+  expect judged_under(tsunami, ["Warning issued", "Advisory issued"], "Issued") is :current
+
+  // It's the same old fact after a second correction, so it goes on lingering.
+  expect Marker(one_fact(tsunami, values + ["Lifted"])).marks(4, ["Issued"])[0].replaced_by
+    == Replacement { number: 3, is_withdrawal: false }
+}
+
+test "a replaced value is current if the editor gave or listed its words for the new one" {
+  expect judged_under("Warning in force", ["Active", "Inactive"], "Active") is :outdated
+  expect judged_under("Warning in force", ["Active", "Inactive=Active"], "Active") is :current
+
+  values: List<Text> = ["Warning issued", "Issued", "Advisory issued", "Issued"]
+  expect judged_under(tsunami, values, "Issued") is :current
+}
+
 test "a list of the name's choices isn't the same as one of them" {
   values: List<Text> = ["Warning", "Warning and advisory", "Advisory"]
   expect judged_under(tsunami, values, each("Warning", "Warning and advisory")) is :outdated
