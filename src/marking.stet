@@ -45,17 +45,22 @@ fn verdict(words: [Word], answer: Str, says_nothing: Bool) -> Verdict {
     if is_latest_word(words, at) and words[at] is :withdrawn and was_given { result is :outdated }
   }
 
-  // Another value only passes for the one that stands if it fits a bulletin's own words for that,
-  // or the editor listed it word for word.
-  claim if result is :current
-      and history.standing(words) is some(latest)
-      and is_other_value(words, answer, latest.meaning) {
-    any word in words {
+  // Whatever else a replaced value's own words may fit, they're outdated, unless the editor gave or
+  // listed those very words for the value that stands.
+  spec is_own_words = any word in words {
+    word is :reported(report) and report.pattern.gist == answer
+  }
+
+  spec is_written_for_latest = any at in 0..words.size {
+    is_latest_word(words, at) and words[at] is :reported(latest) and any word in words {
       word is :reported(report)
         and report.meaning == latest.meaning
-        and (matching.fits(report.pattern, answer)
-          or report.alternatives.any(it => it.gist == answer))
+        and (report.pattern.gist == answer or any it in report.alternatives { it.gist == answer })
     }
+  }
+
+  claim if is_own_words {
+    result == if is_written_for_latest { :current } else { :outdated }
   }
 
   standing = history.standing(words)
