@@ -35,6 +35,7 @@
 ### Marks
 - A summary is judged only against the bulletins that its trainee had opened by then. A lucky guess at a later value is *never reported*.
 - Whatever a fact is called, a value that a bulletin has replaced with a different one is never marked current.
+- A replaced value, in a bulletin's own words (case, spacing and punctuation aside), is outdated even if it also fits the value that stands, unless the editor gave or listed those very words for that one.
 - Spacing or punctuation outside a number never turns a value that was reported into one that wasn't.
 - The latest word on each fact prevails. Each field gets exactly one mark:
 
@@ -49,7 +50,7 @@
 - A value that's corrected and later restored is current again.
 - An answer matches a value whatever its case, spacing and punctuation, the order of a list, or the spelling of a number ("6.10", "6,1", "twelve", "none"). Digits may be in any script. Accents and signs count, and so do spacing and punctuation in a number. A misspelling or an added word is *never reported*.
 - An answer may add or leave out words of the fact's name or unit. One that puts one of those words where the value has another says something else. The same goes for whether a bulletin repeats or corrects.
-- An answer that leaves out so much that it fits several released values is current if one of them stands. Otherwise it's outdated, and counts as the last of them.
+- An answer that fits several released values, and is none of them in its own words, is current if one of them stands. Otherwise it's outdated, and counts as the last of them.
 - "Not" can't be added or left out by itself. Nor can half of a list: from "Warning and advisory" to "Advisory" is a correction, whatever the fact is called.
 - A replaced value is still outdated with words of the name around it, or with the whole name in front as a label, even if that also fits the value that stands or one of its other wordings. It's current if the added words give the value that stands, as in "North and south lanes: north".
 - A word of the name inside a longer word isn't an added word, when a bulletin writes it. From "Active" to "Inactive" is a correction under "Warning in force", and so is "Tern" to "Ternbridge" under "Collapsed bridge". Once both have been given, an answer with the longer word's letters means that one.

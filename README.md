@@ -44,7 +44,7 @@ For marking (src/marking.stet, src/fair_marks.stet, src/history.stet, src/sittin
 - The latest word prevails, and an answer gets exactly the mark that NOTES.md describes. Reading a wording, and deciding whether an answer fits it, whether it's a blank, and whether two wordings that fit are the same value, are only tested.
 - Once a fact is withdrawn, and until it's given again, its values are outdated in their own words. A fact that no bulletin has mentioned yet is never missing or outdated.
 - Given a trainee's bulletins and summaries, each round has its own bulletin, summary and marks, and has the marks just when they're due. Reading the summaries from the store in order, here and for the editor's results, is only tested.
-- The latest value, in its bulletin's own words, is always current. While it stands, another value is never current in its own words, unless those also fit a bulletin's words for the one that stands, or the editor listed them for it.
+- The latest value, in its bulletin's own words, is always current. Any other value is outdated in a bulletin's own words, whatever else they fit, unless the editor gave or listed those very words for the one that stands.
 - Given a field's marks from a correction on, it's overlooked just if the first is outdated, and lingers for as long as they stay outdated by the same bulletin. Finding the corrections, those marks and that bulletin is only tested.
 
 ## What's only tested

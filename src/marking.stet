@@ -89,10 +89,10 @@ fn is_wording_of(words: [Word], report: Report, answer: Str) -> Bool {
     return true
   }
 
+  if is_other_value(words, answer, report.meaning) { return false }
   (fits_unsplit(words, answer, report.pattern, report.meaning)
       and not clashes(words, answer, report))
     or (report.alternatives.any(it => fits_unsplit(words, answer, it, report.meaning))
-      and not is_other_value(words, answer, report.meaning)
       and not pads_other_value(words, answer, report))
 }
 
