@@ -71,6 +71,15 @@ test "a problem stops a drill from being published, but advice doesn't" with sce
   })
 }
 
+test "a draft that may hide a correction waits for the editor's choice" with scenarios {
+  play(() => {
+    eve = signed_in("admin")
+    id = drafted(eve, ["2 / 14", "14 / 2", ""], name: "Dead / injured")
+    expect change_status(eve, id, each(:open, :closed)) fails e
+      and e.message.contains("“2 / 14” in bulletin 1 and “14 / 2” in bulletin 2")
+  })
+}
+
 test "nobody publishes or deletes a draft that has changed since they saw it" with scenarios {
   play(() => {
     eve = signed_in("admin")
