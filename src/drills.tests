@@ -118,3 +118,37 @@ test "a published drill can't be changed or deleted, but its copy can" with scen
     expect manuscript(eve, id) == was and eve.send(Server.drills.list()).size == 1
   })
 }
+
+// Under `toll`, matching takes many of these for one another.
+pub table Toll | text: Str {
+  quiet        | ""
+  withdrawn    | "x"
+  first        | "2 / 14"
+  swapped      | "14 / 2"
+  with_comma   | "2, 14"
+  labeled      | "2 dead / 14 injured"
+  shouted      | " 2 DEAD / 14 injured"
+  spelled      | "Two / 14"
+  dead_only    | "2 dead"
+  injured_only | "2 injured"
+  vague        | "2"
+  other        | "9"
+}
+
+pub type Tolls = List<Toll> where it.size <= 7
+pub const toll = "Dead / injured"
+
+test "unless the editor is asked, a published repeat has the same text" (tolls: Tolls)
+    with scenarios {
+  set_time_limit(5m)
+  play(() => {
+    eve = signed_in("admin")
+    id = drafted(eve, ["2 / 14"] + tolls.map(it => "{it.text}"), name: toll)
+    change_status(eve, id, :open) catch _ { return }
+    for step in manuscript(eve, id).steps[0] {
+      if step.change is :repeats and step.before is some(before) and step.after is some(after) {
+        expect before.trim().lower_ascii() == after.trim().lower_ascii()
+      }
+    }
+  })
+}
