@@ -2,11 +2,21 @@
 import ./matching
 import ./patterns
 import ./patterns { Filler, Pattern }
-import ./script { Bulletin, Fact, Given }
+import ./script { Bulletin, Choice, Fact, Given, Sameness, text_key }
 import ./wording
 
 // Reports of the same value have the same `meaning`, which is the position of the first of them.
-pub data Report { value: Text, meaning: Size, pattern: Pattern, alternatives: List<Pattern> }
+pub data Report {
+  value: Text,
+  meaning: Size,
+  pattern: Pattern,
+  alternatives: List<Pattern>,
+  doubts: List<Doubt>,
+}
+
+// An earlier report that this one was taken for, though it has another text, and what the editor
+// has said about the two.
+pub data Doubt { earlier_at: Size, sameness: Sameness? }
 
 pub type Word = silent | reported(Report) | withdrawn
 
@@ -96,26 +106,41 @@ fn word_on(fact: Fact, bulletin: Bulletin, filler: Filler, earlier: [Word]) -> W
   statement =
     bulletin.content.statements.first_where(it => it.fact_id == fact.id) else return :silent
   given = statement.given else return :withdrawn
-  :reported(report_of(given, filler, earlier))
+  choices = bulletin.choices.filter(it => it.fact_id == fact.id and it.later == given.value)
+  :reported(report_of(given, choices, filler, earlier))
 }
 
-fn report_of(given: Given, filler: Filler, earlier: [Word]) -> Report {
+fn report_of(given: Given, choices: [Choice], filler: Filler, earlier: [Word]) -> Report {
   claim is_report_of(result, given)
 
   pattern = Pattern(given.value, filler)
   other_filler = pattern.filler_for_alternatives()
   var alternatives = given.alternatives.split(';').list().map(text => Pattern(text, other_filler))
   alternatives.retain(it => not it.gist.is_empty())
-  Report { value: given.value, meaning: meaning_of(pattern, earlier), pattern, alternatives }
+  (meaning, doubts) = meaning_among(look_alikes(given.value, pattern, choices, earlier))
+  Report { value: given.value, meaning: meaning else earlier.size, pattern, alternatives, doubts }
 }
 
-// A wording means the latest value that it fits, unless it clashes with another wording of that
-// value. So "Issued" can repeat "Warning issued", but can't make "Advisory issued" a repeat too.
-fn meaning_of(pattern: Pattern, earlier: [Word]) -> Size {
-  claim result == earlier.size or fits_earlier(pattern, result, earlier)
+// An earlier report that a wording may be a repeat of.
+data LookAlike {
+  at: Size,
+  meaning: Size,
+  has_same_text: Bool,
+  has_same_gist: Bool,
+  sameness: Sameness?,
+}
 
-  var fitted = List<Size>(), clashed = List<Size>()
-  for word in earlier {
+// The reports that a wording fits, unless it clashes with another wording of the same value. So
+// "Issued" can repeat "Warning issued", but can't make "Advisory issued" a repeat too.
+fn look_alikes(
+  value: Str,
+  pattern: Pattern,
+  choices: [Choice],
+  earlier: [Word],
+) -> List<LookAlike> {
+  own_key = text_key(value)
+  var fitted = List<LookAlike>(), clashed = List<Size>()
+  for at, word in earlier {
     :reported(report) = word else continue
     both_ways = [
       matching.compare(report.pattern, pattern.gist),
@@ -124,7 +149,13 @@ fn meaning_of(pattern: Pattern, earlier: [Word]) -> Size {
 
     if (both_ways[0] is :fits and not pattern.says_more_than(report.pattern))
         or (both_ways[1] is :fits and not report.pattern.says_more_than(pattern)) {
-      fitted.push(report.meaning)
+      fitted.push(LookAlike {
+        at,
+        meaning: report.meaning,
+        has_same_text: text_key(report.value) == own_key,
+        has_same_gist: report.pattern.gist == pattern.gist,
+        sameness: choices.first_where(it => it.earlier == report.value)?.sameness,
+      })
     }
 
     if both_ways.has(:clashes) or patterns.is_list_and_part(pattern, report.pattern) {
@@ -132,7 +163,30 @@ fn meaning_of(pattern: Pattern, earlier: [Word]) -> Size {
     }
   }
 
-  fitted.last_where(meaning => not clashed.has(meaning)) else earlier.size
+  fitted.filter(it => not clashed.has(it.meaning))
+}
+
+// A wording means the latest of these values that the editor hasn't called different. So it's a
+// repeat until they choose, and for good in a drill that was published before they were asked.
+fn meaning_among(fitted: [LookAlike]) -> (Size?, List<Doubt>) {
+  var doubts = List<Doubt>(), ruled_out = List<Size>()
+  for latest in reverse fitted {
+    if ruled_out.has(latest.meaning) { continue }
+    closest = fitted.filter(it => it.meaning == latest.meaning).max_by(closeness) else never
+    if closest.has_same_text { return (latest.meaning, doubts) }
+
+    doubts.push(Doubt { earlier_at: closest.at, sameness: closest.sameness })
+    if closest.sameness != :different { return (latest.meaning, doubts) }
+    ruled_out.push(latest.meaning)
+  }
+
+  (none, doubts)
+}
+
+// One of a value's reports speaks for all of them. If no answer could tell some report from this
+// wording, it's that one, and otherwise it's one that the editor has already been asked about.
+fn closeness(it: LookAlike) -> (Bool, Bool, Bool, Bool, Size) {
+  (it.has_same_text, it.has_same_gist, it.sameness == :different, it.sameness == :same, it.at)
 }
 
 // The position of the last bulletin that mentions the fact.

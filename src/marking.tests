@@ -1,5 +1,5 @@
 import ./sample
-import ./script { FactName, Unit, magnitudes, one_fact }
+import ./script { FactName, Unit, choosing, magnitudes, one_fact }
 
 fn marked(values: [Text], number: Size, answer: Text) -> Mark {
   copy Marker(magnitudes(values)).marks(number, [answer])[0]
@@ -129,6 +129,39 @@ test "a replaced value is current if the editor gave or listed its words for the
 
   values: List<Text> = ["Warning issued", "Issued", "Advisory issued", "Issued"]
   expect judged_under(tsunami, values, "Issued") is :current
+}
+
+fn last_mark(written: Script, answer: Text) -> Mark {
+  copy Marker(written).marks(written.bulletins.size, [answer])[0]
+}
+
+test "a value that the editor has called different replaces the one that it looks like" {
+  (name, was, now) = each(
+    ("Warning issued or lifted", "Warning", "Warning lifted"),
+    ("Tsunami warning", "Warning, advisory", "Advisory"),
+    ("Roads closed", "A7 closed, B2 open", "A7 and B2 open"),
+    ("Dead / injured", "2 / 14", "14 / 2"),
+    ("Epicenter", "35.1, 39.7", "39.7, 35.1"),
+    ("Roads", "A7, A9 closed; B2 open", "A9 closed; A7, B2 open"),
+    ("District", "North and East", "North East"),
+  )
+  (first, second) = each((was, now), (now, was))
+  written = one_fact(name, [first, each("", "x"), second])
+  expect last_mark(written, first).verdict is :current
+  expect last_mark(choosing(written, 1, 3, :same), first).verdict is :current
+  expect last_mark(choosing(written, 1, 3, :different), first).verdict is :outdated
+  expect last_mark(choosing(written, 1, 3, :different), second).verdict is :current
+}
+
+test "an answer that fits both of two different values, in other words, is like any that fits several" {
+  advisory = one_fact("Tsunami warning", ["Warning, advisory", "Advisory"])
+  expect last_mark(choosing(advisory, 1, 2, :different), "Tsunami advisory").verdict is :current
+
+  tolls = choosing(one_fact("Dead / injured", ["2 / 14", "14 / 2", "9"]), 1, 2, :different)
+  marks = Marker(tolls).mark_all(List.filled(3, [each("2 and 14", "Dead / injured: 2 / 14")]))
+  expect marks.map(it => it[0].verdict) == [:current, :current, :outdated]
+  expect marks[2][0].replaced_by?.number == 3
+  expect last_mark(tolls, "2, 14").replaced_by?.number == 2
 }
 
 test "a list of the name's choices isn't the same as one of them" {

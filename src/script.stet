@@ -1,5 +1,6 @@
 // A drill's script: the facts that each summary asks for, and the bulletins that report them.
 import time
+import unicode
 
 pub const max_facts = 8  // A summary is meant to be short.
 pub const max_bulletins = 30
@@ -37,9 +38,46 @@ pub data Wire { source: Source, time: time.TimeOfDay?, body: Body }
 
 pub data Content { wire: Wire, statements: List<Statement> }
 
-pub data Bulletin { key id: Text, content: Content }
+pub type Sameness = same | different
+
+// What the editor has said about two texts that matching takes for one value.
+pub data Choice { fact_id: Text, earlier: Value, later: Value, sameness: Sameness }
+
+// Texts that differ only in case and surrounding spaces need no choice.
+pub fn text_key(value: Str) -> Text { unicode.name_key(value) }
+
+// `choices` are between this bulletin's values and earlier ones, so they give no later one away.
+pub data Bulletin { key id: Text, content: Content, choices: List<Choice> = [] }
 
 pub data Script { facts: List<Fact> = [], bulletins: List<Bulletin> = [] }
+
+pub fn Script.choices(self) -> List<Choice> { @bulletins.flat_map(it => copy it.choices) }
+
+// A choice is about two texts, wherever they are. So each bulletin gets those that it now needs,
+// and the rest are forgotten. If several are about one pair, the last prevails.
+pub fn Script.set_choices(edit self, choices: [Choice]) {
+  var by_pair = Map<(Text, Text, Text), Sameness>()
+  for Choice { fact_id, earlier, later, sameness } in choices {
+    by_pair[(fact_id, text_key(earlier), text_key(later))] = sameness
+    by_pair[(fact_id, text_key(later), text_key(earlier))] = sameness
+  }
+
+  var keys_by_fact = Map<Text, Map<Value, Text>>()
+  for edit bulletin in @bulletins {
+    bulletin.choices.clear()
+    for Statement { fact_id, given } in bulletin.content.statements {
+      later = given?.value else continue
+      later_key = text_key(later)
+      edit keys = keys_by_fact.get_or_insert(fact_id, Map())
+      for earlier, earlier_key in keys {
+        sameness = by_pair.get((fact_id, earlier_key, later_key)) else continue
+        bulletin.choices.push(Choice { fact_id, earlier, later, sameness })
+      }
+
+      keys[later] = later_key
+    }
+  }
+}
 
 // A script that stops at the last bulletin that someone has opened. `bulletin_count` is how many
 // the whole one has.

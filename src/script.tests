@@ -28,3 +28,31 @@ pub fn one_fact(name: FactName, values: [Text]) -> Script {
 }
 
 pub fn magnitudes(values: [Text]) -> Script { one_fact("Magnitude", values) }
+
+// The script once the editor has said this about the values of two of its bulletins.
+pub fn choosing(take written: Script, earlier: Int, later: Int, sameness: Sameness) -> Script {
+  values = written.bulletins.map(it => it.content.statements.first()?.given?.value)
+  choice = Choice {
+    fact_id: "m",
+    earlier: values[earlier - 1] else never,
+    later: values[later - 1] else never,
+    sameness,
+  }
+
+  written.set_choices(written.choices() + [choice])
+  written
+}
+
+test "a choice is kept with each bulletin that gives one of its texts after the other" {
+  var written = choosing(magnitudes(["12", "Twelve", "9", " TWELVE", "12"]), 1, 2, :same)
+  expect written.bulletins.map(it => it.choices.map(choice => copy choice.earlier).join("|"))
+    == ["", "12", "", "12", "Twelve| TWELVE"]
+
+  written = choosing(written, 4, 5, :different)
+  expect written.choices().map(it => it.sameness) == List.filled(4, Sameness.different)
+
+  choices = written.choices()
+  written.bulletins.truncate(1)
+  written.set_choices(choices)
+  expect written.choices().is_empty()
+}
