@@ -25,6 +25,7 @@
 - Only an editor can write or change a drill.
 - Every bulletin and every on-air summary is labeled as a drill.
 - A drill that anyone has started can't be reworded or deleted, so a mark never changes.
+- Two differently written values count as one only if the editor said so. Case and surrounding spaces aren't differences. A drill that was published before editors were asked keeps its repeats.
 
 ### Taking a drill
 - Bulletins are opened one at a time, in order. The next stays hidden until the summary of this one is saved.

@@ -1,4 +1,4 @@
-import calls { Edit }
+import calls { Edit, Seen }
 import server/access_test { Customer }
 import server/scenarios { TestClient, anonymous }
 import server/two_worlds
@@ -8,6 +8,7 @@ import ./desk { work_through }
 import ./drills { change_status, drafted, published, titled }
 import ./main { play }
 import ./people { invited }
+import ./questions { choose_first }
 import ./script { gives, saying, withdraws }
 import ./writing
 import ./writing { manuscript }
@@ -59,6 +60,25 @@ test "a trainee can't tell what the next bulletin says, even from their marks" w
     work_through(ann, id, ["6.1"])
     ann.send(Server.desk.open_bulletin(id, 2))
     expect ann.send(Server.desk.open_bulletin(id, 3)) fails _
+  })
+}
+
+test "a trainee can't tell what the editor chose about the next bulletin" with scenarios {
+  set_time_limit(5m)
+  two_worlds.run(play, worlds => {
+    (eve, ann) = (signed_in("admin"), joined("ann"))
+    id = drafted(eve, ["6", "Six"], :after_each_summary)
+    seen = Seen.of(manuscript(eve, id).questions[0])
+    expect ann.send(Server.writing.choose(id, seen, :same)) fails e and e.kind is :forbidden
+    _ = worlds.secretly_either(
+      owner: eve,
+      outsiders: [copy ann],
+      () => eve.post_call(Server.writing.choose(id, seen, :same)),
+      () => eve.post_call(Server.writing.choose(id, seen, :different)),
+    )
+
+    change_status(eve, id, :open)
+    work_through(ann, id, ["Six"])
   })
 }
 
@@ -115,6 +135,7 @@ fn set_up_users(name: Str) -> Customer {
   _ = admin.send(
     Server.drills.describe(drafted(admin, ["5.8"]), Edit.of(titled("Quake"), titled("Draft")))
   )
+  choose_first(admin, drafted(admin, ["6", "Six"]), :same)
   Customer {
     people: [user],
     staff: [copy admin, copy clerk],  // They may see every user's data.

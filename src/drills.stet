@@ -87,13 +87,20 @@ export mutation set_status(editor: Staff, edit db: State, seen: Seen<Version>, s
     fail calls.invalid("A trainee has started this drill, so it can't be a draft again.")
   }
 
-  if status is not :draft { check_is_sound(access.whole_script(db, editor, id)) }
+  if status is not :draft {
+    check_is_sound(access.whole_script(db, editor, id), saved.status)
+  }
+
   db.drills.put(id, Drill { ..saved, status, revision: saved.revision + 1 })
 }
 
-fn check_is_sound(written: Script) {
-  problem = proofreading.remarks(written).first_where(it => it.weight is :problem) else return
-  fail calls.invalid("This drill isn't ready. {problem.text}")
+// A drill that was published before editors were asked about its values can't answer now.
+fn check_is_sound(written: Script, was: Status) {
+  remarks = proofreading.remarks(written)
+  if remarks.first_where(it => it.weight is :problem or (it.weight is :question and was is :draft))
+      is some(remark) {
+    fail calls.invalid("This drill isn't ready. {remark.text}")
+  }
 }
 
 export mutation delete(editor: Staff, edit db: State, seen: Seen<Version>) {

@@ -3,6 +3,7 @@ import server/scenarios { TestClient, anonymous }
 import ./account { joined, signed_in }
 import ./drill { Feedback }
 import ./main { play }
+import ./questions { choose_first }
 import ./script { FactName, Statement, one_fact, saying }
 import ./writing
 import ./writing { manuscript }
@@ -94,7 +95,10 @@ test "nobody publishes or deletes a draft that has changed since they saw it" wi
 test "a published drill can't be changed or deleted, but its copy can" with scenarios {
   play(() => {
     eve = signed_in("admin")
-    id = published(eve, ["5.8", "6.1"])
+    id = drafted(eve, ["5.8", "5.80", "6.1"])
+    choose_first(eve, id, :same)
+    question = copy manuscript(eve, id).questions[0]
+    change_status(eve, id, :open)
     was = manuscript(eve, id)
     (fact, bulletin, other) = (was.facts[0], was.bulletins[0], saying("Other", []))
     replies = [
@@ -109,6 +113,7 @@ test "a published drill can't be changed or deleted, but its copy can" with scen
       ),
       eve.post_call(Server.writing.move_bulletin(id, bulletin.id, none)),
       eve.post_call(Server.writing.remove_bulletin(id, Seen.of(bulletin))),
+      eve.post_call(Server.writing.choose(id, Seen.of(question), :same)),
     ]
     expect replies.all(reply => reply.contains("This drill has been published"))
 
@@ -120,7 +125,7 @@ test "a published drill can't be changed or deleted, but its copy can" with scen
 }
 
 // Under `toll`, matching takes many of these for one another.
-pub table Toll | text: Str {
+table Toll     | text: Str {
   quiet        | ""
   withdrawn    | "x"
   first        | "2 / 14"
@@ -135,7 +140,7 @@ pub table Toll | text: Str {
   other        | "9"
 }
 
-pub type Tolls = List<Toll> where it.size <= 7
+type Tolls = List<Toll> where it.size <= 7
 pub const toll = "Dead / injured"
 
 test "unless the editor is asked, a published repeat has the same text" (tolls: Tolls)

@@ -2,12 +2,12 @@
 import ./matching
 import ./patterns
 import ./patterns { Filler, Pattern }
-import ./script { Bulletin, Choice, Fact, Given, Sameness, text_key }
+import ./script { Bulletin, Choice, Fact, Given, Sameness, Value, text_key }
 import ./wording
 
 // Reports of the same value have the same `meaning`, which is the position of the first of them.
 pub data Report {
-  value: Text,
+  value: Value,
   meaning: Size,
   pattern: Pattern,
   alternatives: List<Pattern>,

@@ -6,6 +6,8 @@ import ./history
 import ./history { Step }
 import ./proofreading
 import ./proofreading { Remark }
+import ./questions
+import ./questions { Question }
 import ./script { Bulletin, Fact }
 import ./state { State }
 
@@ -18,11 +20,19 @@ pub data Manuscript {
   bulletins: List<Bulletin>,
   steps: List<List<Step>>,  // by fact, and then by bulletin
   remarks: List<Remark>,
+  questions: List<Question>,
 }
 
 export query one(editor: Staff, db: State, id: Text) -> Manuscript {
   saved = access.any_drill(db, editor, id)
   written = access.whole_script(db, editor, id)
+  var steps = List<List<Step>>(), asked = List<Question>()
+  for fact in written.facts {
+    words = history.of(fact, written.bulletins)
+    steps.push(history.steps_in(words))
+    if saved.status is :draft { asked.append(questions.about(fact, words)) }
+  }
+
   Manuscript {
     version: Version { id, revision: saved.revision },
     details: saved.details,
@@ -30,7 +40,8 @@ export query one(editor: Staff, db: State, id: Text) -> Manuscript {
     is_started: db.runs.count_under(id) > 0,
     facts: written.facts,
     bulletins: written.bulletins,
-    steps: written.facts.map(fact => history.steps(fact, written.bulletins)),
+    steps,
     remarks: proofreading.remarks(written),
+    questions: asked,
   }
 }

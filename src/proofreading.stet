@@ -2,10 +2,13 @@
 import ./history
 import ./history { Step, Word }
 import ./patterns
+import ./questions
+import ./questions { Question }
 import ./script { Fact, Script }
 
-// A problem stops a drill from being published. Advice may be ignored.
-pub type Weight = problem | advice
+// A problem stops a drill from being published or rehearsed, and a question that's still open only
+// from being published. Advice may be ignored.
+pub type Weight = problem | question | advice
 
 pub data Remark { weight: Weight, text: Text }
 
@@ -20,6 +23,7 @@ pub fn remarks(written: Script) -> List<Remark> {
     words = history.of(fact, written.bulletins)
     steps = history.steps_in(words)
     found.append(remarks_on(fact, words, steps, written))
+    found.append(questions.about(fact, words).filter(it => it.sameness is none).map(asking))
     if steps.any(step => step.change is :corrects | :withdraws) { has_correction = true }
   }
 
@@ -48,6 +52,14 @@ fn remarks_on(fact: Fact, words: [Word], steps: [Step], written: Script) -> List
   }
 
   found
+}
+
+fn asking(question: Question) -> Remark {
+  Question { fact, earlier, later, .. } = question
+  Remark {
+    weight: :question,
+    text: "{fact.label.name} is “{earlier.value}” in bulletin {earlier.number} and “{later.value}” in bulletin {later.number}. On the script screen, choose whether that's the same value.",
+  }
 }
 
 fn problem(text: Str) -> Remark { Remark { weight: :problem, text } }

@@ -1,4 +1,4 @@
-import ./script { magnitudes }
+import ./script { choosing, magnitudes }
 
 test "a sound script gets no remarks" {
   expect remarks(magnitudes(["5.8", "", "6.1", "x"])).is_empty()
@@ -20,7 +20,13 @@ test "a value has to be more than punctuation" {
 }
 
 test "a script with no correction gets advice" {
-  expect remarks(magnitudes(["5.8", "5.80"])).map(remark => remark.weight) == [:advice]
+  expect remarks(choosing(magnitudes(["5.8", "5.80"]), 1, 2, :same)).map(remark => remark.weight)
+    == [:advice]
+}
+
+test "a question is remarked on until it's answered" {
+  expect remarks(magnitudes(["5.8", "5.80", "6.1"])).map(remark => remark.weight) == [:question]
+  expect remarks(choosing(magnitudes(["5.8", "5.80", "6.1"]), 1, 2, :same)).is_empty()
 }
 
 test "a bulletin's text should have its value, or another wording of it" {

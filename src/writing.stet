@@ -6,16 +6,26 @@ import server/backend { Staff, Tx }
 import server/private_rows { Private }
 import ./access
 import ./drill { Drill }
-import ./script { Bulletin, Content, Fact, Label, Script, max_bulletins, max_facts }
+import ./history
+import ./questions
+import ./questions { Question }
+import ./script {
+  Bulletin, Choice, Content, Fact, Label, Sameness, Script, max_bulletins, max_facts,
+}
 import ./state { State }
+import ./wording
 
 fn draft_script(db: State, editor: Staff, id: Str) -> Script {
   _ = access.draft(db, editor, id)
   access.whole_script(db, editor, id)
 }
 
-fn save(edit db: State, editor: Staff, id: Str, written: Script) {
+// The choices that were saved follow their texts through the edit.
+fn save(edit db: State, editor: Staff, id: Str, take written: Script, new_choice: Choice? = none) {
   saved = access.draft(db, editor, id)
+  var choices = access.whole_script(db, editor, id).choices()
+  if new_choice is some(choice) { choices.push(choice) }
+  written.set_choices(choices)
   db.drills.put(id, Drill { ..saved, revision: saved.revision + 1 })
   db.scripts.put(id, Private(id, written))
 }
@@ -152,6 +162,32 @@ fn check_statements(written: Script, content: Content) {
       fail calls.invalid("A bulletin can only say one thing about each fact.")
     }
   }
+}
+
+// ## Questions
+
+export mutation choose(
+  editor: Staff,
+  edit db: State,
+  id: Text,
+  seen: Seen<Question>,
+  sameness: Sameness,
+) {
+  written = draft_script(db, editor, id)
+  Question { earlier, later, .. } = seen.value
+  fact = written.facts.first_where(it => it.id == seen.value.fact.id) else fail removed("fact")
+  asked = questions.about(fact, history.of(fact, written.bulletins))
+  question = asked.first_where(it => it.earlier == earlier and it.later == later)
+    else fail calls.invalid("Someone has changed those bulletins since you were asked.")
+  seen.check_unchanged(question)
+  if sameness is :different and wording.gist(earlier.value) == wording.gist(later.value) {
+    fail calls.invalid(
+      "Marking can't tell “{earlier.value}” from “{later.value}”. To make them different values, reword one."
+    )
+  }
+
+  choice = Choice { fact_id: fact.id, earlier: earlier.value, later: later.value, sameness }
+  save(edit db, editor, id, written, new_choice: choice)
 }
 
 fn removed(noun: Str) -> calls.CallError { calls.invalid("Someone has removed that {noun}.") }
