@@ -162,6 +162,57 @@ test "moving a bulletin changes which value corrects which" {
   })
 }
 
+test "an editor says that a reworded value is the same, and is asked again after an edit" {
+  set_time_limit(5m)
+  play(() => {
+    eve = signed_in("admin")
+    tab = eve.open_tab(
+      "/drills/{drafted(eve, ["12", "Twelve", "9"], name: "People injured")}/script"
+    )
+    expect tab.texts(css(".alert"))
+      == ["Answer 1 question about reworded values before you publish."]
+    expect tab.texts(css(".question strong")) == ["People injured"]
+    expect tab.texts(css(".mention")) == ["Bulletin 1: “12”", "Bulletin 2: “Twelve”"]
+
+    click_each(tab, ["Different value", "Same value"])
+    expect tab.texts(css(".question [aria-pressed=true]")) == ["Same value"]
+    expect tab.texts(css(".statements li"))[1] == "Repeats People injured: Twelve"
+    expect tab.texts(css(".alert")) == ["This drill is ready to publish."]
+
+    reword(tab, 2, "People injured", "12 people")
+    expect tab.texts(css(".mention")) == ["Bulletin 1: “12”", "Bulletin 2: “12 people”"]
+    expect tab.is_visible("Choose one") and tab.count(css(".question [aria-pressed=true]")) == 0
+    tab.click("Same value")
+    expect not tab.is_visible("Choose one")
+
+    click_each(tab, ["Remove bulletin 2", "Remove it"])
+    expect tab.count(css(".question")) == 0 and tab.count(css(".wire")) == 2
+  })
+}
+
+test "an editor is told to reword values that marking can't tell apart" {
+  set_time_limit(5m)
+  play(() => {
+    eve = signed_in("admin")
+    tab = eve.open_tab("/drills/{drafted(eve, ["I-II", "III"], name: "Intensity")}/script")
+    tab.click("Different value")
+    expect tab.is_visible(
+      "Marking can't tell “I-II” from “III”. To make them different values, reword one."
+    )
+    expect tab.is_visible("Choose one")
+
+    reword(tab, 1, "Intensity", "I to II")
+    expect tab.count(css(".question")) == 0
+    expect tab.texts(css(".statements li"))[1] == "Corrects Intensity: I to II → III"
+  })
+}
+
+fn reword(tab: BrowserTab, number: Int, name: Str, value: Str) {
+  tab.click("Edit bulletin {number}")
+  tab.type("Value of {name}", value)
+  tab.click("Save bulletin")
+}
+
 pub fn click_each(tab: BrowserTab, labels: [Str]) {
   for label in labels { tab.click(label) }
 }

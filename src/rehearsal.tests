@@ -3,6 +3,7 @@ import server/scenarios
 import ./account { joined, signed_in }
 import ./drills { drafted, published }
 import ./main { play }
+import ./questions { choose_first }
 import ./sitting { go_on_air }
 
 with scenarios
@@ -19,6 +20,20 @@ test "an editor rehearses a draft and is marked, but isn't counted" with test_ta
     expect tab.is_visible("Open bulletin 1")
     tab.click("Results")
     expect tab.is_visible("Nobody has started this drill")
+  })
+}
+
+test "a reworded value repeats in a rehearsal, until it's called different" with test_tabs {
+  set_time_limit(5m)
+  play(() => {
+    eve = signed_in("admin")
+    id = drafted(eve, ["6", "Six"])
+    is_chosen = each(false, true)
+    if is_chosen { choose_first(eve, id, :different) }
+    tab = eve.open_tab("/drills/{id}/rehearsal")
+    for number in 1..=2 { go_on_air(tab, number, "6") }
+    expect tab.texts(css(".square .verdict"))
+      == ["Current", if is_chosen { "Outdated" } else { "Current" }]
   })
 }
 

@@ -6,6 +6,7 @@ import ./desk { work_through }
 import ./drills
 import ./drills { change_status, drafted, published }
 import ./main { play }
+import ./manuscripts { click_each }
 import ./notepad
 import ./notepad { Class }
 import ./run { Answer }
@@ -170,6 +171,42 @@ test "a correction is listed even if its values differ only in words of the fact
     tab = eve.open_tab("/drills/{id}/script")
     expect tab.texts(css(".statements li"))[1]
       == "Corrects Tsunami warning or advisory: Warning issued → Advisory issued"
+    tab.visit("/drills/{id}/results")
+    expect tab.texts(css(".overlooked")) == ["1 of 2"]
+    expect tab.texts(css(".oversights a")) == ["Ann · 2+"]
+
+    tab.click("Ann")
+    expect tab.texts(css(".square .verdict")) == ["Current", "Outdated", "Outdated"]
+    expect tab.texts(css(".outcome")) == ["Overlooked Still on air after 2 bulletins"]
+    tab.back()
+    tab.click("Bo")
+    expect tab.texts(css(".square .verdict")) == ["Current", "Current", "Current"]
+    expect tab.texts(css(".outcome")) == ["Caught"]
+  })
+}
+
+test "a value that the editor calls different is a correction, in the drill and in its copy" {
+  set_time_limit(5m)
+  play(() => {
+    eve = signed_in("admin")
+    tab = eve.open_tab(
+      "/drills/{drafted(eve, ["2 / 14", "14 / 2", ""], name: "Dead / injured")}/script"
+    )
+    click_each(tab, ["Publish", "Publish it"])
+    expect tab.has_text(css("body"), "choose whether that's the same value")
+      and tab.is_visible("Draft")
+
+    click_each(tab, ["Different value", "Publish", "Publish it"])
+    if each(false, true) {
+      click_each(tab, ["More", "Make a copy", "Publish", "Publish it"])
+    }
+
+    expect tab.texts(css(".statements li"))[1] == "Corrects Dead / injured: 2 / 14 → 14 / 2"
+    expect tab.count(css(".question")) == 0
+
+    id = copy eve.send(Server.drills.list())[0].id
+    take_drill("Ann", id, ["2 / 14", "2 / 14", "2 / 14"])
+    take_drill("Bo", id, ["2 / 14", "14 / 2", "14 / 2"])
     tab.visit("/drills/{id}/results")
     expect tab.texts(css(".overlooked")) == ["1 of 2"]
     expect tab.texts(css(".oversights a")) == ["Ann · 2+"]

@@ -7,6 +7,7 @@ import ./details_forms { EditDetailsDialog }
 import ./drill_header { DrillHeader }
 import ./facts_card { FactsCard }
 import ./layout { Shell }
+import ./questions_card { QuestionsCard }
 
 view ScriptScreen(id: Text) at "/drills/{id}/script" in Shell {
   live manuscript = await Server.manuscripts.one(id)
@@ -20,6 +21,9 @@ view ScriptScreen(id: Text) at "/drills/{id}/script" in Shell {
       <FactsCard drill_id={id} facts={@manuscript.facts} is_draft={@is_draft}/>
     </div>
     <div class="stack">
+      if not @manuscript.questions.is_empty() {
+        <QuestionsCard drill_id={id} questions={@manuscript.questions}/>
+      }
       if @is_draft {
         <DraftBulletins manuscript={@manuscript}/>
       } else {
@@ -61,10 +65,17 @@ view BriefingCard(manuscript: Manuscript) {
 }
 
 view Remarks(remarks: [Remark]) {
+  live open_count = remarks.count(remark => remark.weight is :question)
+
   if remarks.is_empty() {
     <p class="alert success">"This drill is ready to publish."</p>
   }
-  for at, remark in remarks key at {
+  if @open_count > 0 {
+    <p class="alert danger">
+      "Answer {@open_count.with_noun("question", "questions")} about reworded values before you publish."
+    </p>
+  }
+  for at, remark in remarks.filter(it => it.weight is not :question) key at {
     <p
       class="alert"
       class.danger={remark.weight is :problem}
