@@ -2,7 +2,6 @@
 
 ## Open questions for the owner
 - **After "Different value", should the old value be outdated with words of the name around it?** It's current if it also fits the new one, as you ruled for any answer that fits both. So after "2 / 14" and then "14 / 2", "2 / 14" is outdated, but "Dead / injured: 2 / 14" and "2 dead, 14 injured" are current. The alternative is to go by which bulletin's words the answer has inside it.
-- **Should the results tell two trainees of the same name apart?** They show only the name, which anyone may choose on joining. They could show editors the email address too.
 
 ## Rules that must always hold
 
@@ -66,4 +65,5 @@
 - Once a trainee has typed two letters of a name that a released bulletin gave for that fact, its spelling is offered, whether or not it's still current. When there's none to offer, nothing is shown or announced. Their browser holds those spellings before they're typed.
 - A correction or a withdrawal is *caught* if that field is current in the summary of its own bulletin, *overlooked* if it's outdated, and otherwise *fumbled*.
 - An overlooked fact *lingers* for as many bulletins in a row as that same old value stays in the summaries, counting the correction's own. If it outlives a second correction, both were overlooked. Going back to it later is outdated, but isn't lingering.
+- Wherever a drill's results name a trainee, the editor sees their email address too if someone else who started that drill has the same name, case and spacing aside. Trainees don't.
 - A drill's results count everyone who has saved the summary in question, even if they haven't finished or have since been promoted or disabled. A fact that's still on air counts for as long as it has lingered so far.

@@ -39,6 +39,21 @@ test "only editors can tell what a trainee's email address is" with scenarios {
   })
 }
 
+test "a trainee can't tell that another of their name has started a drill" with scenarios {
+  set_time_limit(5m)
+  two_worlds.run(play, worlds => {
+    (sam, id) = (joined("sam1", called: "Sam"), published(signed_in("admin"), ["5.8"]))
+    other = joined("sam2", called: "Sam")
+    work_through(sam, id, ["5.8"])
+    _ = worlds.secretly_either(
+      owner: other,
+      outsiders: [sam],
+      () => other.post_call(Server.desk.open_bulletin(id, 1)),
+      () => other.post_call(Server.desk.my_sitting(id)),
+    )
+  })
+}
+
 test "a trainee can't tell what the next bulletin says, even from their marks" with scenarios {
   set_time_limit(5m)
   two_worlds.run(play, worlds => {

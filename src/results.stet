@@ -1,17 +1,21 @@
 // What editors learn from a drill's summaries. Marks aren't saved, but are worked out from the
 // script and the summaries, neither of which can change.
+import unicode
 import server/backend { Staff }
+import server/http { Request }
+import server/members { Members }
 import ./access
 import ./account
 import ./corrections
 import ./corrections { Correction, Lingering }
 import ./marking { Mark, Marker }
 import ./sitting { Sitting }
-import ./state { State }
+import ./state { database, State }
 
 pub data Tally { current: Int, outdated: Int, missing: Int, never_reported: Int }
 
-pub data Oversight { key trainee_id: Text, name: Text, lingering: Lingering }
+// Here and below, `email` is none unless someone else in the drill has that name.
+pub data Oversight { key trainee_id: Text, name: Text, email: Text?, lingering: Lingering }
 
 // This counts the trainees who have saved the summary of the correction's bulletin.
 pub data CorrectionResult {
@@ -24,6 +28,7 @@ pub data CorrectionResult {
 pub data TraineeResult {
   key id: Text,
   name: Text,
+  email: Text?,
   summary_count: Int,
   tally: Tally,
   overlooked: Int,
@@ -36,11 +41,23 @@ pub data Results {
   tallies: List<List<Tally>>,  // by fact, and then by bulletin
 }
 
-data MarkedRun { trainee_id: Text, name: Text, marks: List<List<Mark>>, active_at: Moment }
+data MarkedRun {
+  trainee_id: Text,
+  name: Text,
+  email: Text?,
+  marks: List<List<Mark>>,
+  active_at: Moment,
+}
 
-export query of_drill(editor: Staff, db: State, id: Text) -> Results {
+// The addresses are kept with the accounts, which a query that takes `db` can't read.
+export query of_drill(editor: Staff, request: Request, id: Text) -> Results {
+  accounts = database.members()
+  database.read(request, db => results_of(db, accounts, editor, id))
+}
+
+fn results_of(db: State, accounts: Members, editor: Staff, id: Str) -> Results {
   written = access.whole_script(db, editor, id)
-  runs = marked_runs(db, editor, id, Marker(written))
+  runs = marked_runs(db, accounts, editor, id, Marker(written))
   all = corrections.all_in(written)
   Results {
     corrections: all.map(correction => correction_result(correction, runs)),
@@ -51,24 +68,77 @@ export query of_drill(editor: Staff, db: State, id: Text) -> Results {
   }
 }
 
-pub data TraineeReport { name: Text, sitting: Sitting }
+pub data TraineeReport { name: Text, email: Text?, sitting: Sitting }
 
-export query of_trainee(editor: Staff, db: State, id: Text, trainee_id: Text) -> TraineeReport {
+export query of_trainee(
+  editor: Staff,
+  request: Request,
+  id: Text,
+  trainee_id: Text,
+) -> TraineeReport {
+  accounts = database.members()
+  database.read(request, db => report_on(db, accounts, editor, id, trainee_id))
+}
+
+fn report_on(
+  db: State,
+  accounts: Members,
+  editor: Staff,
+  id: Str,
+  trainee_id: Str,
+) -> TraineeReport {
   run = access.run_of(db, editor, id, trainee_id)
   released = access.whole_script(db, editor, id).through(run.opened)
   summaries = access.summaries_of(db, editor, id, trainee_id).map(summary => copy summary.answers)
   TraineeReport {
     name: account.name_of(db, trainee_id),
+    email: namesakes_emails(db, accounts, editor, id).get(trainee_id),
     sitting: Sitting(access.any_drill(db, editor, id), released, summaries, is_for_editor: true),
   }
 }
 
-fn marked_runs(db: State, editor: Staff, id: Str, marker: Marker) -> List<MarkedRun> {
+// By trainee id, the address of each who shares a name with another who has started this drill.
+fn namesakes_emails(db: State, accounts: Members, editor: Staff, id: Str) -> Map<Text, Text> {
+  var ids_by_name = Map<Text, List<Text>>()
+  for (trainee_id, _) in access.all_runs(db, editor, id) {
+    ids_by_name.get_or_insert(bare_name(account.name_of(db, trainee_id)), []).push(trainee_id)
+  }
+
+  var emails = Map<Text, Text>()
+  for _, ids in ids_by_name {
+    if ids.size < 2 { continue }
+    for trainee_id in ids {
+      if accounts.get(trainee_id) is some(member) { emails[trainee_id] = member.name }
+    }
+  }
+
+  emails
+}
+
+// Sets aside case and spacing, including any that can't be seen.
+fn bare_name(name: Str) -> Text {
+  var bare = ""
+  for char in name.chars {
+    if not char.is_space() and not unicode.is_default_ignorable(char) { bare.push_char(char) }
+  }
+
+  unicode.name_key(bare)
+}
+
+fn marked_runs(
+  db: State,
+  accounts: Members,
+  editor: Staff,
+  id: Str,
+  marker: Marker,
+) -> List<MarkedRun> {
+  emails = namesakes_emails(db, accounts, editor, id)
   access.all_runs(db, editor, id).map(((trainee_id, run)) => {
     summaries = access.summaries_of(db, editor, id, trainee_id)
     MarkedRun {
       trainee_id,
       name: account.name_of(db, trainee_id),
+      email: emails.get(trainee_id),
       marks: marker.mark_all(summaries.map(summary => copy summary.answers)),
       active_at: summaries.get(run.opened - 1)?.saved_at else run.opened_at,
     }
@@ -82,8 +152,12 @@ fn correction_result(correction: Correction, runs: [MarkedRun]) -> CorrectionRes
       none => {}
       some(:caught) => found.caught += 1
       some(:fumbled) => found.fumbled += 1
-      some(:overlooked(lingering)) =>
-        found.oversights.push(Oversight { trainee_id: run.trainee_id, name: run.name, lingering })
+      some(:overlooked(lingering)) => found.oversights.push(Oversight {
+        trainee_id: run.trainee_id,
+        name: run.name,
+        email: run.email,
+        lingering,
+      })
     }
   }
 
@@ -95,6 +169,7 @@ fn trainee_result(run: MarkedRun, all: [Correction]) -> TraineeResult {
   TraineeResult {
     id: run.trainee_id,
     name: run.name,
+    email: run.email,
     summary_count: run.marks.size,
     tally: Tally(run.marks.flat_map(summary => copy summary)),
     overlooked: all.count(correction => correction.outcome(run.marks) is some(:overlooked(_))),

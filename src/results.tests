@@ -44,8 +44,8 @@ pub fn sample_results() -> BrowserTab {
 }
 
 // Each summary is its fields, with bars between them.
-fn take_drill(name: Str, id: Str, summaries: [Str]) {
-  trainee = joined(name)
+fn take_drill(name: Str, id: Str, summaries: [Str], called: Text? = none) {
+  trainee = joined(name, called: called)
   for at, summary in summaries {
     answers = summary.split('|').list().filter_map(answer => Answer.of(answer))
     trainee.send(Server.desk.open_bulletin(id, at + 1))
@@ -239,6 +239,45 @@ test "an old fact lingers in the words that are said on air" {
   })
 }
 
+test "trainees of one name are shown with their addresses, in the drills that both have started" {
+  set_time_limit(5m)
+  play(() => {
+    eve = signed_in("admin")
+    id = eve.send(Server.drills.add_sample())
+    change_status(eve, id, :open)
+    take_drill("sam1", id, ["5.8|||||"; 3], called: "Sam Lee")
+    take_drill("sam2", id, ["5.8|||||"; 4], called: "sam  lee")
+    take_drill("Ann", id, ["5.8|||||"; 5])
+
+    tab = eve.open_tab("/drills/{id}/results")
+    (first, second) = ("Sam Lee (sam1@example.com)", "sam lee (sam2@example.com)")
+    expect tab.texts(css(".trainees a")).sorted() == ["Ann", first, second]
+    expect tab.texts(css(".oversights a")) == ["Ann · 3+", "{second} · 2+", "{first} · 1+"]
+    for name in ["Ann", first, second] {
+      tab.click(name)
+      expect tab.texts(css("h1")) == [name]
+      tab.back()
+    }
+
+    other_id = published(eve, ["5.8", "6.1"])
+    work_through(signed_in("sam1"), other_id, ["5.8", "5.8"])
+    tab.visit("/drills/{other_id}/results")
+    expect tab.texts(css(".trainees a, .oversights a")) == ["Sam Lee · 1+", "Sam Lee"]
+    tab.click("Sam Lee")
+    expect tab.texts(css("h1")) == ["Sam Lee"]
+
+    signed_in("sam2").send(Server.desk.open_bulletin(other_id, 1))
+    wait(10s)
+    expect tab.texts(css("h1")) == [first]
+  })
+}
+
+test "a name is the same whatever its case and spacing, and only then" {
+  expect bare_name(each(" sam\tLEE ", "SamLee", "Sam\u{a0}Lee\u{200b}")) == bare_name("Sam Lee")
+  expect bare_name("Zoë") == bare_name("ZOE\u{308}")
+  expect bare_name(each("Sam Leigh", "Sam Lée", "Sam-Lee")) != bare_name("Sam Lee")
+}
+
 // Has an editor write and publish the class's drill, and returns its id.
 fn published_for(class: Class) -> Text {
   (eve, written) = (signed_in("admin"), class.script())
@@ -313,6 +352,7 @@ test "the server's results agree with a notepad's" (class: Class) {
         expect row.oversights.has(Oversight {
           trainee_id: trainee.id,
           name: trainee.name,
+          email: none,
           lingering,
         })
       }

@@ -14,7 +14,7 @@ pub type UserName = Text
   where not it.is_blank() and it.char_count() <= 100, "Enter a name of up to 100 characters."
 
 pub type State {
-  // By user id. Show these to others, and not email addresses.
+  // By user id. Only editors are shown an email address too.
   pub names: store.Table<Text, UserName> = store.Table(),
   pub drills: store.Table<Text, Drill> = store.Table(),  // by id
 

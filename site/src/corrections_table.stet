@@ -4,6 +4,7 @@ import extra/data_table
 import ../../src/results { CorrectionResult, Oversight }
 import ./answer_key { Revision }
 import ./figures { Bar, average_lingering, times_faced }
+import ./trainee_names { with_email }
 
 // What the table sorts by. `position` finds the rest in the results.
 pub data CorrectionRow {
@@ -107,7 +108,7 @@ view OversightLink(drill_id: Str, oversight: Oversight) {
     class.danger={oversight.lingering.is_still_on_air}
     href="/drills/{drill_id}/results/{oversight.trainee_id}"
   >
-    "{oversight.name} · {oversight.lingering.bulletins}"
+    "{with_email(oversight.name, oversight.email)} · {oversight.lingering.bulletins}"
     if oversight.lingering.is_still_on_air { "+" }
   </a>
 }

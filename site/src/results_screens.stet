@@ -9,6 +9,7 @@ import ./figures { average_lingering, times_faced, total }
 import ./layout { Shell }
 import ./progress { Progress }
 import ./squares { Square }
+import ./trainee_names { with_email }
 import ./trainees_table { TraineesTable }
 
 view ResultsScreen(id: Text) at "/drills/{id}/results" in Shell {
@@ -92,11 +93,12 @@ view Spread(manuscript: Manuscript, tallies: [List<Tally>]) {
 view TraineeScreen(id: Text, trainee_id: Text) at "/drills/{id}/results/{trainee_id}" in Shell {
   live report = await Server.results.of_trainee(id, trainee_id)
   live sitting = @report.sitting
+  live name = with_email(@report.name, @report.email)
 
-  <title>"{@report.name}: {@sitting.details.title}"</title>
+  <title>"{@name}: {@sitting.details.title}"</title>
   <header>
     <hgroup>
-      <h1>{@report.name}</h1>
+      <h1>{@name}</h1>
       <p>
         <span class="drill-tag">"Drill"</span>" "
         <a href="/drills/{id}/results">"All results for {@sitting.details.title}"</a>

@@ -3,6 +3,7 @@ import fields
 import extra/data_table
 import widgets/relative_time
 import ../../src/results { Tally, TraineeResult }
+import ./trainee_names { with_email }
 
 pub data TraineeRow {
   id: Text,
@@ -19,11 +20,11 @@ pub data TraineeRow {
 pub TraineeRow is fields.Fields
 
 fn TraineeRow.new(found: TraineeResult) -> TraineeRow {
-  TraineeResult { id, name, summary_count, tally, overlooked, active_at } = found
+  TraineeResult { id, name, email, summary_count, tally, overlooked, active_at } = found
   Tally { current, outdated, missing, never_reported } = tally
   TraineeRow {
     id,
-    name,
+    name: with_email(name, email),
     summary_count,
     overlooked,
     current,
@@ -37,7 +38,7 @@ fn TraineeRow.new(found: TraineeResult) -> TraineeRow {
 pub view TraineesTable(drill_id: Str, trainees: [TraineeResult], bulletin_count: Int) {
   live rows = trainees.map(found => TraineeRow(found))
   live columns = [
-    data_table.column("name", "Trainee"),
+    data_table.column("name", "Trainee", cell_class: "wrap"),
     data_table.column("summary_count", "Summaries"),
     data_table.column("overlooked", "Corrections overlooked"),
     data_table.column("current", "Current"),
