@@ -6,6 +6,7 @@ import ./access
 import ./account
 import ./drill { Details, Drill, Status, Title, Version }
 import ./proofreading
+import ./questions
 import ./sample
 import ./script { Script }
 import ./state { State }
@@ -80,6 +81,14 @@ export mutation describe(
 
 // Publishes, closes or reopens a drill, or makes it a draft again.
 export mutation set_status(editor: Staff, edit db: State, seen: Seen<Version>, status: Status) {
+  claim if succeeds
+      and status is not :draft
+      and (old db).drills.get(seen.value.id)?.status == :draft {
+    if access.whole_script(db, editor, seen.value.id) returns written {
+      questions.are_answered(written)
+    }
+  }
+
   id = seen.value.id
   saved = access.any_drill(db, editor, id)
   seen.check_unchanged(Version { id, revision: saved.revision })

@@ -59,6 +59,117 @@ pub proof fn latest_value_is_current(
   }
 }
 
+// Nobody gets away with airing a replaced value in its bulletin's words, whatever those may fit.
+// `stands` picks out the bulletins that give the latest value. It can be any set that parts no two
+// which have the same text, or which the editor has called the same.
+pub proof fn replaced_value_is_outdated(
+  script: Script,
+  run: [List<Answer>],
+  number: Size,
+  field: Size,
+  given_at: Size,
+  given: Given,
+  latest_at: Size,
+  stands: List<Bool>,
+) {
+  require is_field(script, run, number, field) and questions.are_answered(script)
+  require given_at < latest_at < number and stands.size == number and stands[latest_at]
+  require not is_silent(script.bulletins[latest_at], script.facts[field])
+  require every at in latest_at + 1..number { is_silent(script.bulletins[at], script.facts[field]) }
+  require parts_no_value(stands, script.facts[field], script.bulletins)
+
+  require states(script.bulletins[given_at], script.facts[field], given)
+  require wording.gist(run[number - 1][field]) == wording.gist(given.value)
+  require every at in 0..number {
+    if stands[at] {
+      not has_words(script.bulletins[at], script.facts[field], wording.gist(given.value))
+    }
+  }
+
+  claim if Marker(script) returns marker and marker.mark_all(run) returns marks {
+    marks[number - 1][field].verdict is :outdated
+  }
+
+  if Marker(script) returns marker {
+    words = marker.histories[field].1
+    prove identical(words, history.of(script.facts[field], script.bulletins))
+    prove is_latest_word(words[..number], latest_at)
+    prove every at in 0..number {
+      if words[at] is :reported(report) {
+        report.meaning <= at and stands[at] == stands[report.meaning]
+      }
+    } by {
+      stays_with_its_value(stands, script.facts[field], script.bulletins, words, at)
+    }
+
+    gist = wording.gist(given.value)
+    prove words[given_at] is :reported(report) and report.pattern.gist == gist
+    prove every at in 0..number {
+      if stands[at] and words[at] is :reported(report) {
+        report.pattern.gist != gist and every it in report.alternatives { it.gist != gist }
+      }
+    }
+
+    prove every says_nothing: Bool {
+      if verdict(words[..number], gist, says_nothing) returns found { found is :outdated }
+    }
+  }
+}
+
+proof fn stays_with_its_value(
+  stands: [Bool],
+  fact: Fact,
+  bulletins: [Bulletin],
+  words: [Word],
+  at: Size,
+) {
+  require at < stands.size <= words.size and words.size == bulletins.size
+  require parts_no_value(stands, fact, bulletins)
+  require every i in 0..words.size {
+    history.is_stated(words[i], fact, bulletins[i])
+      and history.is_accounted_for(words[i], fact, bulletins[i], words[..i])
+      and not history.is_in_doubt(words[i])
+  }
+
+  claim if words[at] is :reported(report) {
+    report.meaning <= at and stands[at] == stands[report.meaning]
+  }
+
+  prove every i in 0..at {
+    if words[i] is :reported(report) { report.meaning <= i and stands[i] == stands[report.meaning] }
+  } by {
+    stays_with_its_value(stands, fact, bulletins, words, i)
+  }
+}
+
+spec fn parts_no_value(stands: [Bool], fact: Fact, bulletins: [Bulletin]) -> Bool {
+  stands.size <= bulletins.size and every later in 0..stands.size {
+    every earlier in 0..later {
+      every a in bulletins[earlier].content.statements {
+        every b in bulletins[later].content.statements {
+          if a.fact_id == fact.id
+              and b.fact_id == fact.id
+              and a.given is some(first)
+              and b.given is some(second)
+              and history.count_as_one(fact, first.value, second.value, bulletins[later]) {
+            stands[earlier] == stands[later]
+          }
+        }
+      }
+    }
+  }
+}
+
+// The bulletin gives these words for the fact, or lists them.
+spec fn has_words(bulletin: Bulletin, fact: Fact, gist: Str) -> Bool {
+  any it in bulletin.content.statements {
+    it.fact_id == fact.id
+      and it.given is some(given)
+      and (wording.gist(given.value) == gist
+        or any text in given.alternatives.split(';').list() { wording.gist(text) == gist })
+  }
+}
+
 // Nobody gets away with airing a value once they've been told that the fact is withdrawn.
 pub proof fn withdrawn_value_is_outdated(
   script: Script,

@@ -31,6 +31,11 @@ pub fn of(fact: Fact, bulletins: [Bulletin]) -> List<Word> {
     }
   }
 
+  // Whatever fits, a repeat has its value's text, or the editor's word, or else an open question.
+  claim every at in 0..bulletins.size {
+    is_accounted_for(result[at], fact, bulletins[at], result[..at])
+  }
+
   filler = filler_of(fact)
   var history = List<Word>()
   for bulletin in bulletins { history.push(word_on(fact, bulletin, filler, history)) }
@@ -73,6 +78,28 @@ spec fn fits_earlier(pattern: Pattern, meaning: Int, earlier: [Word]) -> Bool {
   }
 }
 
+pub spec fn is_accounted_for(word: Word, fact: Fact, bulletin: Bulletin, earlier: [Word]) -> Bool {
+  if word is :reported(report) and report.meaning != earlier.size and not is_in_doubt(word) {
+    any it in earlier {
+      it is :reported(other)
+        and other.meaning == report.meaning
+        and count_as_one(fact, other.value, report.value, bulletin)
+    }
+  }
+}
+
+// The two have the same text, or the editor has said that they're the same value. `later` is the
+// bulletin's.
+pub spec fn count_as_one(fact: Fact, earlier: Str, later: Str, bulletin: Bulletin) -> Bool {
+  text_key(earlier) == text_key(later) or any it in bulletin.choices {
+    it.fact_id == fact.id and it.earlier == earlier and it.later == later and it.sameness is :same
+  }
+}
+
+pub spec fn is_in_doubt(word: Word) -> Bool {
+  word is :reported(report) and any doubt in report.doubts { doubt.sameness is none }
+}
+
 // Each word follows from its own bulletin and the words before it. This only says what a word
 // depends on, and `is_stated` says what it is.
 pub spec fn is_history(history: [Word], fact: Fact, bulletins: [Bulletin]) -> Bool {
@@ -101,7 +128,10 @@ pub proof fn starts_alike(
 pub fn filler_of(fact: Fact) -> Filler { patterns.filler_of(fact.label.name, fact.label.unit) }
 
 fn word_on(fact: Fact, bulletin: Bulletin, filler: Filler, earlier: [Word]) -> Word {
-  claim is_stated(result, fact, bulletin)
+  claim is_stated(result, fact, bulletin) and is_accounted_for(result, fact, bulletin, earlier)
+  claim if result is :reported(report) and report.meaning != earlier.size {
+    fits_earlier(report.pattern, report.meaning, earlier)
+  }
 
   statement =
     bulletin.content.statements.first_where(it => it.fact_id == fact.id) else return :silent
@@ -138,6 +168,19 @@ fn look_alikes(
   choices: [Choice],
   earlier: [Word],
 ) -> List<LookAlike> {
+  claim every it in result {
+    it.at < earlier.size
+      and earlier[it.at] is :reported(report)
+      and report.meaning == it.meaning
+      and fits_earlier(pattern, it.meaning, earlier)
+      and it.has_same_text == (text_key(report.value) == text_key(value))
+      and if it.sameness is some(sameness) {
+        any choice in choices {
+          choice.earlier == report.value and choice.sameness == sameness
+        }
+      }
+  }
+
   own_key = text_key(value)
   var fitted = List<LookAlike>(), clashed = List<Size>()
   for at, word in earlier {
@@ -169,6 +212,15 @@ fn look_alikes(
 // A wording means the latest of these values that the editor hasn't called different. So it's a
 // repeat until they choose, and for good in a drill that was published before they were asked.
 fn meaning_among(fitted: [LookAlike]) -> (Size?, List<Doubt>) {
+  claim if result.0 is some(meaning) {
+    any it in fitted {
+      it.meaning == meaning
+        and (it.has_same_text
+          or it.sameness == :same
+          or any doubt in result.1 { doubt.sameness is none })
+    }
+  }
+
   var doubts = List<Doubt>(), ruled_out = List<Size>()
   for latest in reverse fitted {
     if ruled_out.has(latest.meaning) { continue }

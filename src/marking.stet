@@ -5,6 +5,7 @@ import ./history
 import ./history { Report, Word, is_latest_word }
 import ./matching
 import ./patterns { Pattern }
+import ./questions
 import ./run { Answer }
 import ./script { Bulletin, Fact, Given, Script }
 import ./wording

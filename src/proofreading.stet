@@ -13,13 +13,19 @@ pub type Weight = problem | question | advice
 pub data Remark { weight: Weight, text: Text }
 
 pub fn remarks(written: Script) -> List<Remark> {
+  claim if result.all(it => it.weight is :advice) { questions.are_answered(written) }
+
   if written.facts.is_empty() { return [problem("Add a fact for trainees to report.")] }
   if written.bulletins.all(bulletin => bulletin.content.statements.is_empty()) {
     return [problem("Add a bulletin that sets a fact.")]
   }
 
   var found = List<Remark>(), has_correction = false
-  for fact in written.facts {
+  for at, fact in written.facts {
+    invariant if found.all(it => it.weight is :advice) {
+      every it in written.facts[..at] { questions.are_answered_about(it, written) }
+    }
+
     words = history.of(fact, written.bulletins)
     steps = history.steps_in(words)
     found.append(remarks_on(fact, words, steps, written))

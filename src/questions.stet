@@ -1,6 +1,7 @@
 // What the editor is asked about a draft, where the words can't settle whether a value is new.
-import ./history { Word }
-import ./script { Fact, Sameness, Value, text_key }
+import ./history
+import ./history { Word, is_in_doubt }
+import ./script { Fact, Sameness, Script, Value, text_key }
 
 // A value, and the number of the bulletin that gives it.
 pub data Mention { number: Int, value: Value }
@@ -10,13 +11,27 @@ pub data Question { fact: Fact, earlier: Mention, later: Mention, sameness: Same
 
 // `words` is the fact's history. Each pair of texts is asked about once, where it first comes up.
 pub fn about(fact: Fact, words: [Word]) -> List<Question> {
-  var found = List<Question>(), asked = Set<(Text, Text)>()
+  claim if any word in words { is_in_doubt(word) } {
+    any it in result { it.sameness is none }
+  }
+
+  var found = List<Question>(), asked = Set<(Text, Text, Sameness?)>()
   for at, word in words {
+    invariant if (any it in asked { it.2 is none }) or any it in words[..at] { is_in_doubt(it) } {
+      has_open(found)
+    }
+
     :reported(report) = word else continue
-    for doubt in report.doubts {
+    for i, doubt in report.doubts {
+      invariant if (any it in asked { it.2 is none })
+          or (any it in words[..at] { is_in_doubt(it) })
+          or any it in report.doubts[..i] { it.sameness is none } {
+        has_open(found)
+      }
+
       :reported(other) = words[doubt.earlier_at] else panic("a doubt is about a report")
       (first, second) = (text_key(other.value), text_key(report.value))
-      if asked.has((second, first)) or not asked.add((first, second)) { continue }
+      if not asked.add((min(first, second), max(first, second), doubt.sameness)) { continue }
       found.push(Question {
         fact,
         earlier: Mention { number: doubt.earlier_at + 1, value: other.value },
@@ -27,4 +42,19 @@ pub fn about(fact: Fact, words: [Word]) -> List<Question> {
   }
 
   found
+}
+
+spec fn has_open(asked: [Question]) -> Bool {
+  any it in asked { it.sameness is none }
+}
+
+// The editor has answered every question about this script.
+pub spec fn are_answered(written: Script) -> Bool {
+  every fact in written.facts { are_answered_about(fact, written) }
+}
+
+pub spec fn are_answered_about(fact: Fact, written: Script) -> Bool {
+  if history.of(fact, written.bulletins) returns words {
+    every word in words { not is_in_doubt(word) }
+  }
 }

@@ -11,7 +11,8 @@ pub view QuestionsCard(drill_id: Str, questions: [Question]) {
       <p>"These read alike. If they're different values, only one can be current at a time."</p>
     </hgroup>
     <ul class="list">
-      for question in questions key (question.fact.id, question.earlier.number, question.later.number) {
+      for question in questions
+          key (question.fact.id, question.earlier.number, question.later.number) {
         <QuestionRow drill_id={drill_id} question={question}/>
       }
     </ul>
