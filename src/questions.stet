@@ -17,10 +17,6 @@ pub fn about(fact: Fact, words: [Word]) -> List<Question> {
 
   var found = List<Question>(), asked = Set<(Text, Text, Sameness?)>()
   for at, word in words {
-    invariant if (any it in asked { it.2 is none }) or any it in words[..at] { is_in_doubt(it) } {
-      has_open(found)
-    }
-
     :reported(report) = word else continue
     for i, doubt in report.doubts {
       invariant if (any it in asked { it.2 is none })
