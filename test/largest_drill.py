@@ -1,6 +1,7 @@
 #!/usr/bin/env python3
 """Has a class take the largest drill that's allowed, all at once, on the built server."""
 import fcntl
+import itertools
 import json
 import os
 import re
@@ -43,8 +44,8 @@ def value(number):
     return f"{number} ".ljust(80, "é")
 
 
-def publish_drill(editor, labels, givens):
-    """There's a bulletin for each of `givens`, which gives it for every fact."""
+def publish_drill(editor, labels, givens, sameness="same"):
+    """There's a bulletin for each of `givens`, which gives it for every fact. Every question gets one answer."""
     details = {"title": "Largest", "briefing": "é" * 600, "feedback": "after_each_summary"}
     drill = editor.call("drills/create", details=details)
     facts = [editor.call("writing/add_fact", id=drill, label=label) for label in labels]
@@ -54,7 +55,14 @@ def publish_drill(editor, labels, givens):
             "statements": [{"fact_id": fact, "given": given} for fact in facts],
         }
         editor.call("writing/add_bulletin", id=drill, content=content)
-    editor.call("drills/set_status", seen=editor.call("manuscripts/one", id=drill)["version"], status="open")
+    while True:
+        manuscript = editor.call("manuscripts/one", id=drill)
+        questions = [each for each in manuscript["questions"] if each.get("sameness") is None]
+        if not questions:
+            break
+        for question in questions:
+            editor.call("writing/choose", id=drill, seen=question, sameness=sameness)
+    editor.call("drills/set_status", seen=manuscript["version"], status="open")
     return drill
 
 
@@ -119,6 +127,23 @@ def run_prank(editor):
     assert seconds < 4, "one trainee's answers have stalled the results"
 
 
+def run_rewordings(editor):
+    """Every bulletin corrects every fact to the same long list, in another of six orders."""
+    orders = [" / ".join(order) for order in itertools.permutations(letter * 24 for letter in "éöü")]
+    givens = [{"value": orders[n % len(orders)], "alternatives": ""} for n in range(BULLETINS)]
+    drill = publish_drill(editor, [{"name": f"Fact {n}", "unit": ""} for n in range(FACTS)], givens, "different")
+    trainee = join("unmoved")
+    for number in range(1, BULLETINS + 1):
+        trainee.call("desk/open_bulletin", id=drill, number=number)
+        trainee.call("desk/save_summary", id=drill, number=number, answers=[orders[0]] * FACTS)
+
+    results, _ = timed_results(editor, drill)
+    current = FACTS * BULLETINS // len(orders)
+    tally = {"current": current, "outdated": FACTS * BULLETINS - current, "missing": 0, "never_reported": 0}
+    assert results["trainees"][0]["tally"] == tally
+    assert len(results["corrections"]) == FACTS * (BULLETINS - 1)
+
+
 # play.sh takes the same lock, and says why.
 fcntl.flock(os.open(os.path.dirname(os.path.abspath(__file__)), os.O_RDONLY), fcntl.LOCK_EX)
 
@@ -131,6 +156,7 @@ with open("server.log", "w") as output:
         admin.call("account/sign_in", email="editor@example.com", password=PASSWORD)
         run_class(admin)
         run_prank(admin)
+        run_rewordings(admin)
     finally:
         server.terminate()
         server.wait()
