@@ -60,8 +60,8 @@ pub proof fn latest_value_is_current(
 }
 
 // Nobody gets away with airing a replaced value in its bulletin's words, whatever those may fit.
-// `stands` picks out the bulletins that give the latest value. It can be any set that parts no two
-// which have the same text, or which the editor has called the same.
+// `stands` picks out the bulletins that give the latest value. It may be any set of them, so long
+// as it never separates two that have the same text, or that the editor has called the same.
 pub proof fn replaced_value_is_outdated(
   script: Script,
   run: [List<Answer>],
@@ -116,6 +116,7 @@ pub proof fn replaced_value_is_outdated(
   }
 }
 
+// A report is on the same side of `stands` as the first report of its value.
 proof fn stays_with_its_value(
   stands: [Bool],
   fact: Fact,
@@ -151,7 +152,8 @@ spec fn parts_no_value(stands: [Bool], fact: Fact, bulletins: [Bulletin]) -> Boo
               and b.fact_id == fact.id
               and a.given is some(first)
               and b.given is some(second)
-              and history.count_as_one(fact, first.value, second.value, bulletins[later]) {
+              and (text_key(first.value) == text_key(second.value)
+                or history.is_said_same(fact, first.value, second.value, bulletins[later])) {
             stands[earlier] == stands[later]
           }
         }

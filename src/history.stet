@@ -8,6 +8,7 @@ import ./wording
 // Reports of the same value have the same `meaning`, which is the position of the first of them.
 pub data Report {
   value: Value,
+  value_key: Text,
   meaning: Size,
   pattern: Pattern,
   alternatives: List<Pattern>,
@@ -59,6 +60,7 @@ pub spec fn is_stated(word: Word, fact: Fact, bulletin: Bulletin) -> Bool {
 spec fn is_report_of(report: Report, given: Given) -> Bool {
   listed = given.alternatives.split(';').list()
   report.value == given.value
+    and report.value_key == text_key(given.value)
     and report.pattern.gist == wording.gist(given.value)
     and (every text in listed {
       wording.gist(text).is_empty()
@@ -83,15 +85,15 @@ pub spec fn is_accounted_for(word: Word, fact: Fact, bulletin: Bulletin, earlier
     any it in earlier {
       it is :reported(other)
         and other.meaning == report.meaning
-        and count_as_one(fact, other.value, report.value, bulletin)
+        and (other.value_key == report.value_key
+          or is_said_same(fact, other.value, report.value, bulletin))
     }
   }
 }
 
-// The two have the same text, or the editor has said that they're the same value. `later` is the
-// bulletin's.
-pub spec fn count_as_one(fact: Fact, earlier: Str, later: Str, bulletin: Bulletin) -> Bool {
-  text_key(earlier) == text_key(later) or any it in bulletin.choices {
+// The editor has said that these are the same value. `later` is the bulletin's.
+pub spec fn is_said_same(fact: Fact, earlier: Str, later: Str, bulletin: Bulletin) -> Bool {
+  any it in bulletin.choices {
     it.fact_id == fact.id and it.earlier == earlier and it.later == later and it.sameness is :same
   }
 }
@@ -147,8 +149,16 @@ fn report_of(given: Given, choices: [Choice], filler: Filler, earlier: [Word]) -
   other_filler = pattern.filler_for_alternatives()
   var alternatives = given.alternatives.split(';').list().map(text => Pattern(text, other_filler))
   alternatives.retain(it => not it.gist.is_empty())
-  (meaning, doubts) = meaning_among(look_alikes(given.value, pattern, choices, earlier))
-  Report { value: given.value, meaning: meaning else earlier.size, pattern, alternatives, doubts }
+  value_key = text_key(given.value)
+  (meaning, doubts) = meaning_among(look_alikes(value_key, pattern, choices, earlier))
+  Report {
+    value: given.value,
+    value_key,
+    meaning: meaning else earlier.size,
+    pattern,
+    alternatives,
+    doubts,
+  }
 }
 
 // An earlier report that a wording may be a repeat of.
@@ -163,7 +173,7 @@ data LookAlike {
 // The reports that a wording fits, unless it clashes with another wording of the same value. So
 // "Issued" can repeat "Warning issued", but can't make "Advisory issued" a repeat too.
 fn look_alikes(
-  value: Str,
+  value_key: Str,
   pattern: Pattern,
   choices: [Choice],
   earlier: [Word],
@@ -173,7 +183,7 @@ fn look_alikes(
       and earlier[it.at] is :reported(report)
       and report.meaning == it.meaning
       and fits_earlier(pattern, it.meaning, earlier)
-      and it.has_same_text == (text_key(report.value) == text_key(value))
+      and it.has_same_text == (report.value_key == value_key)
       and if it.sameness is some(sameness) {
         any choice in choices {
           choice.earlier == report.value and choice.sameness == sameness
@@ -181,7 +191,6 @@ fn look_alikes(
       }
   }
 
-  own_key = text_key(value)
   var fitted = List<LookAlike>(), clashed = List<Size>()
   for at, word in earlier {
     :reported(report) = word else continue
@@ -195,7 +204,7 @@ fn look_alikes(
       fitted.push(LookAlike {
         at,
         meaning: report.meaning,
-        has_same_text: text_key(report.value) == own_key,
+        has_same_text: report.value_key == value_key,
         has_same_gist: report.pattern.gist == pattern.gist,
         sameness: choices.first_where(it => it.earlier == report.value)?.sameness,
       })

@@ -7,7 +7,7 @@ import ./matching
 import ./patterns { Pattern }
 import ./questions
 import ./run { Answer }
-import ./script { Bulletin, Fact, Given, Script }
+import ./script { Bulletin, Fact, Given, Script, text_key }
 import ./wording
 
 pub type Verdict = current | outdated | missing | never_reported

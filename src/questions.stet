@@ -1,7 +1,7 @@
 // What the editor is asked about a draft, where the words can't settle whether a value is new.
 import ./history
 import ./history { Word, is_in_doubt }
-import ./script { Fact, Sameness, Script, Value, text_key }
+import ./script { Fact, Sameness, Script, Value }
 
 // A value, and the number of the bulletin that gives it.
 pub data Mention { number: Int, value: Value }
@@ -11,9 +11,7 @@ pub data Question { fact: Fact, earlier: Mention, later: Mention, sameness: Same
 
 // `words` is the fact's history. Each pair of texts is asked about once, where it first comes up.
 pub fn about(fact: Fact, words: [Word]) -> List<Question> {
-  claim if any word in words { is_in_doubt(word) } {
-    any it in result { it.sameness is none }
-  }
+  claim if any word in words { is_in_doubt(word) } { has_open(result) }
 
   var found = List<Question>(), asked = Set<(Text, Text, Sameness?)>()
   for at, word in words {
@@ -26,7 +24,7 @@ pub fn about(fact: Fact, words: [Word]) -> List<Question> {
       }
 
       :reported(other) = words[doubt.earlier_at] else panic("a doubt is about a report")
-      (first, second) = (text_key(other.value), text_key(report.value))
+      (first, second) = (other.value_key, report.value_key)
       if not asked.add((min(first, second), max(first, second), doubt.sameness)) { continue }
       found.push(Question {
         fact,
