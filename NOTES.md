@@ -42,7 +42,7 @@
 - An answer matches a value whatever its case, spacing and punctuation, the order of a list, or the spelling of a number ("6.10", "6,1", "twelve", "none"). Digits may be in any script. Accents and signs count, and so do spacing and punctuation in a number. A misspelling or an added word is *never reported*. A wrong answer that can be read as a right one passes.
 - An answer may add or leave out words of the fact's name or unit. One that puts one of those words where the value has another says something else. The same goes for whether a bulletin is taken for an earlier value.
 - Where a bulletin is taken for an earlier value of its fact, even one that has been corrected or withdrawn, and no bulletin gave that value in the same text, the script screen asks "Same value" or "Different value". A draft can't be published until every question is answered. Until then the value is a repeat, in the script and in a rehearsal.
-- A different value is a new one like any other, so it may raise a question about a still earlier one. If a value has several wordings, the editor is asked about one, and the answer goes for them all.
+- A different value is a new one like any other, so it may raise a question about a still earlier one. If the earlier value has several wordings, the editor is asked about just one, and the answer goes for the whole value.
 - "Different value" is refused if no answer could tell the two apart, as with "I-II" and "III", or "6.1" and "6.10".
 - A choice is about two texts of one fact, in either order. It can be changed while the drill is a draft, outlasts any edit that leaves both texts in it, and goes with a copy. A drill that was published before editors were asked only asks if it's copied, or made a draft again.
 - An answer that fits several released values, and is none of them in its own words, is current if one of them stands. Otherwise it's outdated, and counts as the last of them.

@@ -1,6 +1,6 @@
 # Is That Still Current
 
-Drills for a broadcaster's earthquake desk. An editor writes invented bulletins that set, correct and withdraw facts. Trainees open them one at a time, save an on-air summary after each, and have every field marked current, outdated, missing or never reported. The editor sees which corrections were overlooked, by whom, and for how many bulletins the old fact lingered. NOTES.md has the rules.
+Drills for a broadcaster's earthquake desk. An editor writes invented bulletins that set, correct and withdraw facts, and says whether a value that reads like an earlier one is the same. Trainees open them one at a time, save an on-air summary after each, and have every field marked current, outdated, missing or never reported. The editor sees which corrections were overlooked, by whom, and for how many bulletins the old fact lingered. NOTES.md has the rules.
 
 ## Starting it
 It's written in Stet, and needs Node 22.15 or later.
@@ -12,11 +12,15 @@ Sign in at http://127.0.0.1:8081, choose **Add the sample drill**, and rehearse 
 To check it, run `stet prove --thorough` and `stet test --thorough --scripts`, which needs Chromium and Python 3. Run `stet accept` after changing a saved type.
 
 ## Limits of matching
-Where no simple rule can settle a wording, this is what the app does.
+Where no simple rule can settle a wording, this is what the app does. If that makes a bulletin's value look like an earlier one, the editor is asked.
+- **"Different value" only settles the two bulletins' own words.** Any other answer that fits both is current while either stands. So after "2 / 14" and then "14 / 2", "2 and 14", "2 dead, 14 injured" and "Dead / injured: 2 / 14" are current. So is a wording that was listed for the old value, if it fits the new one.
+- **Own words are read without their spacing and punctuation.** So "I-II" and "III" can't be different values, and one has to be reworded. And after "North East" and then "North and East", a different value, "North & East" is taken for the old one.
+- **The editor is only asked about values that look alike.** Any others are different, so after "Lifted", a bulletin's "Cancelled" corrects it. To keep both current, list one for the other.
+- **A drill that was published before editors were asked** keeps its repeats, even "2 / 14" to "14 / 2". Copy it to choose.
 - **A dash** that touches a letter joins words. Otherwise it's a sign if it touches a figure, and a range between two. So "magnitude-6.1" and "- 6.1" are 6.1, "A -7" isn't "A-7", "5-intensity" isn't "5-", and "A-" is "A".
 - **A mark between two digits** is part of the number, so "7/9" and "7,9" aren't lists. Symbols such as +, =, > and % count anywhere, though a %, a ‰, a ° or a lone currency in the fact's name or unit is like its words.
 - **Only whole numbers below 100 may be spelled out,** so "two hundred" isn't "200". Two in a row may be read as one, so "twenty-five" passes for "20 dead, 5 injured" under "Dead and injured". A raised digit is read as a plain one, so "km²" is "km2", and "10³" is "103".
-- **An answer's letters are run together.** Under "Collapsed bridge", "Cambridge" passes for "Cam" until a bulletin gives it. "North East" passes for the list "North and East", and a bulletin that goes from one to the other repeats.
+- **An answer's letters are run together.** Under "Collapsed bridge", "Cambridge" passes for "Cam" until a bulletin gives it. "North East" passes for the list "North and East", until a bulletin gives it as a different value.
 - **Only the editor's value is split into words and items.** "Tern" doesn't pass for "Ternbridge". A value can be reordered only where it has "and", "&", a comma, a semicolon, a slash or a bar.
 - **The app doesn't know what a name's words mean.** Two of them differ if they take the same place, so under "People injured", "12 injured" isn't "12 people". In different places they differ only if they're on each side of an "and", an "or" or a separator in the name, or label different items of the value. A number in a name or a unit may only be added with the whole of it, and only left out with the whole of it, after a figure.
 - **A list that has a word of the name beside a link** is only safe from being halved if it uses "and", "&" or a slash. If that half has other words, or the list has a number, the rest still passes for the list until a bulletin gives it as a value. So under "Tsunami warning", "Advisory issued" can pass for "Advisory and warning issued", as "Tern, Cam" does for "Tern Bridge and Cam" under "Bridge".
@@ -38,22 +42,25 @@ For the hidden bulletins (src/privacy.stet):
 - Rewriting the bulletins that a trainee hasn't opened, but not their number, changes no reply or refusal of their four calls in src/desk.stet, and nothing that those save. This says nothing of timing or panics.
 - The compiler checks that no other call uses `released_script`, and that only four functions in src/access.stet and the invariants look inside a saved script or summary. That editors' calls refuse a trainee is only tested.
 
-For marking (src/marking.stet, src/fair_marks.stet, src/history.stet, src/sitting.stet and src/corrections.stet):
+For marking (src/marking.stet, src/fair_marks.stet, src/history.stet, src/questions.stet, src/drills.stet, src/sitting.stet and src/corrections.stet):
 - Summary N is judged against exactly the first N bulletins, each answer against its own fact. Whatever later bulletins or other summaries say, its marks are the same.
 - A fact's history holds just what each bulletin stated about it: nothing, a withdrawal, or a value and its other wordings. A value is only taken for a repeat if it fits an earlier report of that value.
-- The latest word prevails, and an answer gets exactly the mark that NOTES.md describes. Reading a wording, and deciding whether an answer fits it, whether it's a blank, and whether two wordings that fit are the same value, are only tested.
+- Publishing a draft is refused while a question about it is open. With none open, two values only count as one through a chain of texts that are the same, case and surrounding spaces aside, or that the script has the editor's "Same value" for. This holds whatever matching accepts.
+- The latest word prevails, and an answer gets exactly the mark that NOTES.md describes. Reading a wording, and deciding whether an answer fits it, whether it's a blank, and which values look alike, are only tested.
 - Once a fact is withdrawn, and until it's given again, its values are outdated in their own words. A fact that no bulletin has mentioned yet is never missing or outdated.
 - Given a trainee's bulletins and summaries, each round has its own bulletin, summary and marks, and has the marks just when they're due. Reading the summaries from the store in order, here and for the editor's results, is only tested.
-- The latest value, in its bulletin's own words, is always current. Any other value is outdated in a bulletin's own words, whatever else they fit, unless the editor gave or listed those very words for the one that stands.
+- The latest value, in its bulletin's own words, is always current. Any other value is outdated in a bulletin's own words, whatever else they fit, unless the editor gave or listed those very words for the one that stands. In a drill that was published before editors were asked, it's still matching that decides which bulletins gave another value.
 - Given a field's marks from a correction on, it's overlooked just if the first is outdated, and lingers for as long as they stay outdated by the same bulletin. Finding the corrections, those marks and that bulletin is only tested.
 
 ## What's only tested
 - That no other call shows a trainee a later bulletin, and none a draft, a mark that isn't due, or someone else's summary. For all but drafts, the tests change just that secret and compare the replies. The spellings on offer do show values from the bulletins that they have opened.
 - That what's allowed succeeds, including through races, lost replies, crashes and restarts.
-- That a fact's name doesn't make a replaced value current, and that spacing, punctuation outside a number and a unit don't change a mark. These are tried on generated cases. For the first, those include values and words that are part of one another, other wordings, units, and answers with the name added. NOTES.md's first question has the known exceptions, which the claims allow.
+- Saving the editor's choices and keeping them through edits and copies, that nothing else is asked, that "Same value" makes a repeat, and when "Different value" is refused. On generated drills, the marks are compared with what the editor meant.
+- That adding words of a fact's name doesn't make a replaced value current, and that spacing, punctuation outside a number and a unit don't change a mark. These are tried on generated cases. For the first, those include values and words that are part of one another, other wordings, units, and answers with the name added. The first of the limits above is the known exception.
 - That matching's work grows no faster than an answer that repeats the fact's name.
 - Finding the corrections, the bulletin that replaced an answer, and the totals in the results. On generated drills and classes, the server's replies are compared with a plain model, src/notepad.tests.
-- The proofreading of drafts, accounts, and everything on the page.
+- Showing editors the addresses of trainees who share a name, and that a trainee can't tell when their namesake starts a drill.
+- The rest of the proofreading of drafts, accounts, and everything on the page.
 
 Nothing stops a trainee from reading ahead with a second account, unless you make joining invitation only in share/joining.stet.
 

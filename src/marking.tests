@@ -164,6 +164,20 @@ test "an answer that fits both of two different values, in other words, is like 
   expect last_mark(tolls, "2, 14").replaced_by?.number == 2
 }
 
+test "both wordings of the same value are current, and one that's reworded apart is replaced" {
+  twelve = choosing(one_fact("People injured", ["12", "Twelve"]), 1, 2, :same)
+  expect last_mark(twelve, each("12", "Twelve")).verdict is :current
+  expect judged_under("Intensity", ["I to II", "III"], "I to II") is :outdated
+}
+
+test "the limits that README.md gives for a different value" {
+  written = choosing(one_fact("Dead / injured", ["2 / 14=two and 14", "14 / 2"]), 1, 2, :different)
+  expect last_mark(written, each("2 dead, 14 injured", "two and 14")).verdict is :current
+
+  districts = choosing(one_fact("District", ["North East", "North and East"]), 1, 2, :different)
+  expect last_mark(districts, "North & East").verdict is :outdated
+}
+
 test "a list of the name's choices isn't the same as one of them" {
   values: List<Text> = ["Warning", "Warning and advisory", "Advisory"]
   expect judged_under(tsunami, values, each("Warning", "Warning and advisory")) is :outdated
