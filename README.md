@@ -26,7 +26,7 @@ Where no simple rule can settle a wording, this is what the app does. If that ma
 - **A list that has a word of the name beside a link** is only safe from being halved if it uses "and", "&" or a slash. If that half has other words, or the list has a number, the rest still passes for the list until a bulletin gives it as a value. So under "Tsunami warning", "Advisory issued" can pass for "Advisory and warning issued", as "Tern, Cam" does for "Tern Bridge and Cam" under "Bridge".
 - **A value that's only words of the name** is also fitted by an answer that repeats the whole name. Under "Warning or advisory", that name followed by "warning" passes for "Advisory", until a bulletin gives "Warning".
 - **An answer that leaves out the labels** isn't read by its order, so "14, 2" passes for "2 dead, 14 injured".
-- **One comparison stops after 2,000 steps,** and then doesn't match. That takes a long list of nearly equal items, or of the name's own words. A drill of the largest size that's full of those takes seconds to open or publish, and other saves wait while it's published. In one that isn't, the slowest answers that we've found add about a second to its results for each trainee who gives them.
+- **One comparison stops after 2,000 steps,** and then doesn't match. That takes a long list of nearly equal items, or of the name's own words. A drill of the largest size that's full of those takes seconds to open or publish, and other saves wait while it's published, or while a question about it is answered. In one that isn't, the slowest answers that we've found add about a second to its results for each trainee who gives them.
 
 ## What's proved
 For every change that the server can make (src/state.stet):
