@@ -1,7 +1,7 @@
 # Notes
 
 ## Open questions for the owner
-- **After "Different value", should the old value be outdated with words of the name around it?** It's current if it also fits the new one, as you ruled for any answer that fits both. So after "2 / 14" and then "14 / 2", "2 / 14" is outdated, but "Dead / injured: 2 / 14" and "2 dead, 14 injured" are current. The alternative is to go by which bulletin's words the answer has inside it.
+- **Should an editor be able to rule that a lucky guess means an earlier value?** They can, since any listed wording may be given any of its fact's values. So a "6.1" written before its bulletin is current if it's ruled 5.8, though it's never credited as 6.1. The alternative is to refuse that ruling.
 
 ## Rules that must always hold
 
@@ -9,13 +9,14 @@
 - A visitor can only join, sign in or reset a password.
 - A trainee sees the published drills, the bulletins that they have opened, and their own summaries and marks. They never see a draft, or anyone else's work.
 - An editor writes, publishes and closes any drill, and sees every trainee's summaries. Editors know the answers, so they don't take drills.
+- Only an editor sees a drill's wordings and rulings, or makes, changes or removes a ruling.
 - An editor may also invite and disable trainees.
 - An admin is an editor who also gives out roles.
 
 ### Drills
 - Only an editor can write or change a drill.
 - Every bulletin and every on-air summary is labeled as a drill.
-- A drill that anyone has started can't be reworded or deleted, so a mark never changes.
+- A drill that anyone has started can't be reworded or deleted, so a mark changes only by a ruling.
 - Two differently written values count as one only if the editor said so. Case and surrounding spaces aren't differences. A drill that was published before editors were asked keeps its repeats.
 
 ### Taking a drill
@@ -25,10 +26,10 @@
 - A summary belongs to the trainee who saved it, and has one answer for each of the drill's facts. Nobody has opened more bulletins than the drill has.
 
 ### Marks
-- A summary is judged only against the bulletins that its trainee had opened by then. A lucky guess at a later value is *never reported*.
+- A summary is judged only against the bulletins that its trainee had opened by then. A lucky guess at a later value is *never reported*, unless an editor rules that it meant something else.
 - Whatever a fact is called, a replaced value is never current in a bulletin's own words (case, spacing and punctuation aside), unless the editor gave or listed those very words for the value that stands. It's outdated, even if it also fits that one, and in old drills too.
 - Spacing or punctuation outside a number never turns a value that was reported into one that wasn't.
-- The latest word on each fact prevails. Each field gets exactly one mark:
+- The latest word on each fact prevails. Each field gets exactly one mark, for what it says or is ruled to mean:
 
 | Mark | The field |
 |-|-|
@@ -36,6 +37,12 @@
 | Outdated | has a value that a bulletin gave, and a later one corrected or withdrew |
 | Missing | is blank while a value stands |
 | Never reported | has a value that no bulletin so far gave for that fact |
+
+### Rulings
+- A ruling never credits or gives away a value before its bulletin. Until a trainee has opened that bulletin, they can't tell the ruling from none at all.
+- A ruling changes only its own wording's marks, in its own fact and drill, and never the mark of words that a bulletin had given or listed by then. Removing it restores every mark exactly.
+- No ruling changes a saved summary or a script, or shows a trainee anyone else's words.
+- An editor who acts on a ruling that someone has since made, changed or removed is told, and nothing is overwritten.
 
 ## Other rules that a user would notice
 - A value that's corrected and later restored is current again.
@@ -67,3 +74,10 @@
 - An overlooked fact *lingers* for as many bulletins in a row as that same old value stays in the summaries, counting the correction's own. If it outlives a second correction, both were overlooked. Going back to it later is outdated, but isn't lingering.
 - Wherever a drill's results name a trainee, the editor sees their email address too if someone else who started that drill has the same name, case and spacing aside. Trainees don't.
 - A drill's results count everyone who has saved the summary in question, even if they haven't finished or have since been promoted or disabled. A fact that's still on air counts for as long as it has lingered so far.
+- A *wording* is all the answers to one fact that marking can't tell apart, such as "M5.8" and "m 5.8". The Wordings screen lists those in saved summaries, with their summaries, trainees and marks. It doesn't count an answer that's empty or only punctuation, or in words that a bulletin had given or listed for that fact by that summary. A dash or "unknown" is listed.
+- A wording *needs a ruling* if it has none and is never reported somewhere. Under each fact those come first, and then the rest, each with the most summaries first. The results say how many need one.
+- An editor may rule that a listed wording is Blank, is Never reported, or means one of its fact's values. Each value is offered once, in the words and with the number of the bulletin that first gave it. Any other ruling is refused. Any editor may change or remove a ruling, in an open drill, a closed one or a draft, and the screen shows who made it and when.
+- A ruled wording is marked as the ruling's words would be in the same summary, or as a blank would, or as never reported. That goes for every trainee, for summaries saved before or after, and in rehearsal. Corrections, lingering and totals follow.
+- A summary is marked as if there were no ruling if no bulletin up to it has given the words that the ruling names, or if one has given or listed the trainee's own words. Here too, words are the same if marking can't tell them apart.
+- Where a ruling changed a mark, or which old value an outdated answer counts as, the summary says so once its marks are due, as in "An editor read this as 5.8". Trainees see no other sign of rulings.
+- A copy of a drill starts with its rulings, with their editors and times, and lists them even if no summary has them. From then on the two are independent. An edit to a draft drops a ruling for good if it removes the fact, or leaves no bulletin giving the words that the ruling names.
