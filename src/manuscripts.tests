@@ -162,6 +162,23 @@ test "moving a bulletin changes which value corrects which" {
   })
 }
 
+test "on a phone, a bulletin's Remove button stays beside Edit" {
+  set_time_limit(5m)
+  play(() => {
+    eve = signed_in("admin")
+    tab = eve.open_tab("/drills/{eve.send(Server.drills.add_sample())}/script")
+    for width in [320, 360, 390, 430] {
+      tab.resize(width, 800)
+      for number in 1..=7 {
+        left = tab.bounding_box("Edit bulletin {number}")
+        right = tab.bounding_box("Remove bulletin {number}")
+        expect left.y == right.y and left.x + left.width <= right.x
+        expect right.x + right.width <= F64(width)
+      }
+    }
+  })
+}
+
 test "an editor says that a reworded value is the same, and is asked again after an edit" {
   set_time_limit(5m)
   play(() => {

@@ -89,12 +89,14 @@ view DraftBulletin(manuscript: Manuscript, bulletin: Bulletin, on.edit) {
   <WireCard number={at + 1} wire={bulletin.content.wire}>
     <footer>
       <Statements manuscript={manuscript} position={at}/>
-      <button class="small end" aria-label="Edit bulletin {at + 1}" on.click={on.edit()}>
-        "Edit"
-      </button>
-      <button class="ghost small" aria-label="Remove bulletin {at + 1}" on.click={await remove()}>
-        "Remove"
-      </button>
+      <div class="buttons">
+        <button class="small" aria-label="Edit bulletin {at + 1}" on.click={on.edit()}>
+          "Edit"
+        </button>
+        <button class="ghost small" aria-label="Remove bulletin {at + 1}" on.click={await remove()}>
+          "Remove"
+        </button>
+      </div>
     </footer>
   </WireCard>
 }
