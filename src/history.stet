@@ -250,6 +250,19 @@ fn closeness(it: LookAlike) -> (Bool, Bool, Bool, Bool, Size) {
   (it.has_same_text, it.has_same_gist, it.sameness == :different, it.sameness == :same, it.at)
 }
 
+// The position of the first bulletin that gives these words as the fact's value.
+pub fn first_given_at(history: [Word], gist: Str) -> Size? {
+  history.find_where(word => word is :reported(report) and report.pattern.gist == gist)
+}
+
+// Whether a bulletin has given these words, or listed them for its value.
+pub fn has_words(history: [Word], gist: Str) -> Bool {
+  history.any(word => {
+    word is :reported(report)
+      and (report.pattern.gist == gist or report.alternatives.any(it => it.gist == gist))
+  })
+}
+
 // The position of the last bulletin that mentions the fact.
 pub fn latest_word_at(history: [Word]) -> Size? {
   history.find_last_where(word => word is not :silent)

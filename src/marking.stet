@@ -6,9 +6,11 @@ import ./history { Report, Word, is_latest_word }
 import ./matching
 import ./patterns { Pattern }
 import ./questions
+import ./ruling { Ruling, Sense }
 import ./run { Answer }
 import ./script { Bulletin, Fact, Given, Script, text_key }
 import ./wording
+import ./wording { Gist }
 
 pub type Verdict = current | outdated | missing | never_reported
 
@@ -196,6 +198,7 @@ pub data Mark {
   standing: Text?,
   latest_word_in: Int?,
   replaced_by: Replacement?,
+  read_as: Sense? = none,  // if a ruling has changed the mark
 }
 
 fn mark(blanks: [Pattern], words: [Word], answer: Str) -> Mark {
@@ -227,23 +230,61 @@ fn mark(blanks: [Pattern], words: [Word], answer: Str) -> Mark {
   }
 }
 
-// Each fact's ways to say nothing and its history, worked out once for any number of summaries.
-pub type Marker { histories: List<(List<Pattern>, List<Word>)> }
+// The gist of each of a fact's ruled wordings, and what it's ruled to mean.
+type Senses = List<(Gist, Sense)>
 
-pub fn Marker.new(script: Script) -> Marker {
-  claim result.is_for(script)
+fn senses_of(fact: Fact, rulings: [Ruling]) -> Senses {
+  rulings.filter(it => it.fact_id == fact.id).map(it => (wording.gist(it.text), copy it.sense))
+}
+
+// What a ruling makes of an answer in the summary of these bulletins, if it has any say there.
+fn sense_in(words: [Word], senses: Senses, answer: Str) -> Sense? {
+  if senses.is_empty() { return none }
+  gist = wording.gist(answer)
+  (_, sense) = try senses.first_where(it => it.0 == gist)
+  if history.has_words(words, gist) { return none }
+  :means(value) = sense else return sense
+
+  // The ruling may spell the value as only a later bulletin does, so this takes an opened one's.
+  :reported(report) = words[try history.first_given_at(words, wording.gist(value))] else never
+  :means(report.value)
+}
+
+fn ruled_mark(blanks: [Pattern], words: [Word], senses: Senses, answer: Str) -> Mark {
+  unruled = mark(blanks, words, answer)
+  sense = sense_in(words, senses, answer) else return unruled
+  ruled = match sense {
+    :means(value) => mark(blanks, words, value)
+    :blank => mark(blanks, words, "")
+    :never_reported => Mark { ..unruled, verdict: :never_reported, replaced_by: none }
+  }
+
+  // An outdated answer's mark also says which old value it was.
+  is_changed = ruled.verdict != unruled.verdict
+    or (ruled.verdict is :outdated and ruled.replaced_by != unruled.replaced_by)
+  if is_changed { Mark { ..ruled, answer, read_as: sense } } else { unruled }
+}
+
+// Each fact's ways to say nothing, its history and its rulings, worked out once for any number of
+// summaries.
+pub type Marker { histories: List<(List<Pattern>, List<Word>)>, senses: List<Senses> }
+
+pub fn Marker.new(script: Script, rulings: [Ruling] = []) -> Marker {
+  claim result.is_for(script, rulings)
 
   Marker {
     histories: script.facts.map(
       fact => (matching.blanks(history.filler_of(fact)), history.of(fact, script.bulletins))
     ),
+    senses: script.facts.map(fact => senses_of(fact, rulings)),
   }
 }
 
-pub spec fn Marker.is_for(self, script: Script) -> Bool {
-  @histories.size == script.facts.size and every at in 0..script.facts.size {
+pub spec fn Marker.is_for(self, script: Script, rulings: [Ruling]) -> Bool {
+  @histories.size == @senses.size == script.facts.size and every at in 0..script.facts.size {
     (fact, (blanks, words)) = (script.facts[at], @histories[at])
     identical(blanks, matching.blanks(history.filler_of(fact)))
+      and identical(@senses[at], senses_of(fact, rulings))
       and words.size == script.bulletins.size
       and history.is_history(words, fact, script.bulletins)
       and every i in 0..words.size { history.is_stated(words[i], fact, script.bulletins[i]) }
@@ -256,7 +297,8 @@ pub spec fn Marker.are_marks_of(self, marks: [Mark], number: Int, answers: [Answ
     (blanks, words) = @histories[at]
     0 <= number <= words.size
       and at < answers.size
-      and identical(marks[at], mark(blanks, words[..number], answers[at]))
+      and at < @senses.size
+      and identical(marks[at], ruled_mark(blanks, words[..number], @senses[at], answers[at]))
   }
 }
 
@@ -266,7 +308,7 @@ fn Marker.marks(self, number: Size, answers: [Answer]) -> List<Mark> {
 
   List.filled_by(@histories.size, at => {
     (blanks, words) = @histories[at]
-    mark(blanks, words[..number], answers[at])
+    ruled_mark(blanks, words[..number], @senses[at], answers[at])
   })
 }
 
