@@ -156,7 +156,7 @@ fn set_up_users(name: Str) -> Customer {
     staff: [copy admin, copy clerk],  // They may see every user's data.
     staff_only: [
       "/_calls/people/*", "/_calls/drills/*", "/_calls/manuscripts/*", "/_calls/rehearsal/*",
-      "/_calls/results/*", "/_calls/writing/*",
+      "/_calls/results/*", "/_calls/wordings/*", "/_calls/writing/*",
     ],
     refused: [(signed_out, "/_calls/account/my_name"), (clerk, only_for_admins)],
     leavers: [(leaver, admin.new_call(Server.people.set_disabled(leaver_id, true)))],

@@ -280,6 +280,8 @@ pub fn Marker.new(script: Script, rulings: [Ruling] = []) -> Marker {
   }
 }
 
+pub fn Marker.history_of(self, field: Int) -> [Word] { @histories[field].1 }
+
 pub spec fn Marker.is_for(self, script: Script, rulings: [Ruling]) -> Bool {
   @histories.size == @senses.size == script.facts.size and every at in 0..script.facts.size {
     (fact, (blanks, words)) = (script.facts[at], @histories[at])

@@ -181,7 +181,7 @@ fn tally_at(runs: [MarkedRun], fact: Int, bulletin: Int) -> Tally {
   Tally(runs.filter_map(run => run.marks.get(bulletin).map(summary => copy summary[fact])))
 }
 
-fn Tally.new(marks: [Mark]) -> Tally {
+pub fn Tally.new(marks: [Mark]) -> Tally {
   Tally {
     current: marks.count(mark => mark.verdict is :current),
     outdated: marks.count(mark => mark.verdict is :outdated),

@@ -44,7 +44,7 @@ pub fn sample_results() -> BrowserTab {
 }
 
 // Each summary is its fields, with bars between them.
-fn take_drill(name: Str, id: Str, summaries: [Str], called: Text? = none) {
+pub fn take_drill(name: Str, id: Str, summaries: [Str], called: Text? = none) {
   trainee = joined(name, called: called)
   for at, summary in summaries {
     answers = summary.split('|').list().filter_map(answer => Answer.of(answer))

@@ -11,6 +11,7 @@ import ./rehearsal
 import ./reset
 import ./results
 import ./state { database }
+import ./wordings
 import ./writing
 
 // To keep one user from filling the server, add `calls_per_tenant` (`stet doc OVERLOAD`).
@@ -30,6 +31,7 @@ pub fn add(edit router: backend.Router) {
   rehearsal.add_routes(edit router)
   reset.add_routes(edit router)
   results.add_routes(edit router)
+  wordings.add_routes(edit router)
   writing.add_routes(edit router)
   backend.add_sign_out(edit router, database)
   router.background(() => account_mail.send_codes(database))

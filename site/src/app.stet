@@ -12,6 +12,7 @@ import ./reset_screens
 import ./results_screens
 import ./script_screen
 import ./welcome { Welcome }
+import ./wordings_screen
 
 // The page's settings, which an ordinary app leaves as they are.
 const config = site.Config {}

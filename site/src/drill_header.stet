@@ -13,6 +13,7 @@ pub table DrillPage | label: Str {
   script            | "Script"
   rehearsal         | "Rehearsal"
   results           | "Results"
+  wordings          | "Wordings"
 }
 
 pub view DrillHeader(manuscript: Manuscript, page: DrillPage) {

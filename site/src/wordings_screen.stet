@@ -1,0 +1,87 @@
+// Where editors see how trainees worded each fact.
+import fields
+import extra/data_table
+import ../../src/manuscripts
+import ../../src/marking { Verdict }
+import ../../src/results { Tally }
+import ../../src/wordings { FactWordings, Wording }
+import ./drill_header { DrillHeader }
+import ./layout { Shell }
+import ./verdicts { label_of }
+
+view WordingsScreen(id: Text) at "/drills/{id}/wordings" in Shell {
+  live manuscript = await Server.manuscripts.one(id)
+  live facts = await Server.wordings.of_drill(id)
+
+  <DrillHeader manuscript={@manuscript} page={:wordings}/>
+  if @facts.all(it => it.wordings.is_empty()) {
+    <div class="empty">
+      <h2>"No wordings yet"</h2>
+      <p>"Answers that aren't in a bulletin's own words will show here as they're saved."</p>
+    </div>
+    return
+  }
+
+  <p class="muted">"These answers weren't in a bulletin's own words."</p>
+  for listed in @facts.filter(it => not it.wordings.is_empty()) key listed.fact.id {
+    <FactSection listed={listed}/>
+  }
+}
+
+// What the table sorts by. `position` finds the rest in the list.
+pub data WordingRow { position: Int, gist: Text, text: Text, summaries: Int, trainees: Int }
+
+pub WordingRow is fields.Fields
+
+fn WordingRow.new(position: Int, wording: Wording) -> WordingRow {
+  Wording { gist, text, summary_count, trainee_count, .. } = wording
+  WordingRow { position, gist, text, summaries: summary_count, trainees: trainee_count }
+}
+
+view FactSection(listed: FactWordings) {
+  live name = listed.fact.label.name
+  live rows = List.filled_by(listed.wordings.size, at => WordingRow(at, listed.wordings[at]))
+  live columns = [
+    data_table.column("text", "Wording", cell_class: "wrap"),
+    data_table.column("summaries", "Summaries"),
+    data_table.column("trainees", "Trainees"),
+    data_table.column("marks", "Marks now", cell_class: "wrap", has_data: false),
+    data_table.column("ruling", "Ruling", cell_class: "wrap", has_data: false),
+  ]
+  live table = data_table.table(@rows, row => row.gist, @columns)
+
+  <section>
+    <h2>{@name}</h2>
+    <data_table.Table table={@table} label="Wordings of {@name}" class="wordings">
+      view cell(row, field) {
+        wording = listed.wordings.get(row.position) else return
+        match field {
+          "text" => <strong class="wording">{row.text}</strong>
+          "marks" => <MarksNow tally={wording.tally}/>
+          "ruling" => if wording.needs_ruling { <span class="badge warning">"Needs a ruling"</span> }
+          else => "{@table.cell_text(row, field)}"
+        }
+      }
+    </data_table.Table>
+    if @rows.size > 10 {
+      <data_table.Footer table={@table} label="Pages of wordings of {@name}"/>
+    }
+  </section>
+}
+
+table count_of(tally: Tally, verdict: Verdict) -> Int {
+  _ | :current        => tally.current
+  _ | :outdated       => tally.outdated
+  _ | :missing        => tally.missing
+  _ | :never_reported => tally.never_reported
+}
+
+view MarksNow(tally: Tally) {
+  <div class="marks">
+    for verdict in Verdict.all.filter(it => count_of(tally, it) > 0) key verdict {
+      <small class="verdict {verdict.name}">
+        "{count_of(tally, verdict)} {label_of(verdict).lower_ascii()}"
+      </small>
+    }
+  </div>
+}

@@ -1,0 +1,84 @@
+import test_tabs { BrowserTab, css }
+import server/scenarios { TestClient, anonymous, wait }
+import ./account { joined, signed_in }
+import ./desk { work_through }
+import ./drills
+import ./drills { change_status, published }
+import ./main { play }
+import ./results { take_drill }
+
+with scenarios, test_tabs
+
+pub fn published_sample(editor: TestClient) -> Text {
+  id = editor.send(Server.drills.add_sample())
+  change_status(editor, id, :open)
+  id
+}
+
+// Ann keeps "M5.8" on air after its correction, and Bo drops his "m 5.8" in time.
+pub fn sample_with_m58(editor: TestClient) -> Text {
+  id = published_sample(editor)
+  take_drill("Ann", id, [
+    "M5.8|||||", "M5.8|||||", "M5.8|||||", "5.8|||||", "6.1|||||", "6.1|||||", "6.1|||||",
+  ])
+  take_drill("Bo", id, [
+    "m 5.8|||||", "m 5.8|||||", "6.1|||||", "6.1|||||", "6.1|||||", "6.1|||||", "6.1|||||",
+  ])
+  id
+}
+
+// Each row of the screen's tables, with its summaries and trainees.
+pub fn rows_on(tab: BrowserTab) -> List<Text> {
+  tab.texts(css(".wordings tbody :is(th, td)")).chunks(5).map(cells => cells[..3].join("|"))
+}
+
+test "answers that marking can't tell apart are listed as one wording" {
+  set_time_limit(5m)
+  play(() => {
+    eve = signed_in("admin")
+    tab = eve.open_tab("/drills/{sample_with_m58(eve)}/script")
+    tab.click("Wordings")
+    expect tab.texts(css("h2")) == ["Magnitude"] and rows_on(tab) == ["M5.8|5|2"]
+    expect tab.texts(css(".marks small")) == ["5 never reported"]
+    expect tab.is_visible("Needs a ruling")
+  })
+}
+
+test "an answer isn't counted once a bulletin has given or listed its words for that fact" {
+  set_time_limit(5m)
+  play(() => {
+    eve = signed_in("admin")
+    id = published_sample(eve)
+    take_drill("Ed", id, ["6.1|?|saltmarket| |none|none"; 7])
+    tab = eve.open_tab("/drills/{id}/wordings")
+    expect tab.texts(css("h2"))
+      == ["Magnitude", "Worst-hit district", "Collapsed bridge", "Tsunami advisory"]
+    expect rows_on(tab) == ["6.1|2|1", "saltmarket|1|1", "none|7|1", "none|5|1"]
+  })
+}
+
+test "the wordings that need a ruling come first, with the most summaries first" {
+  set_time_limit(5m)
+  play(() => {
+    eve = signed_in("admin")
+    id = published(eve, ["5.8", "", "6.1", "", ""])
+    tab = eve.open_tab("/drills/{id}/wordings")
+    expect tab.is_visible("No wordings yet")
+
+    work_through(joined("ann"), id, ["unknown", "big", "magnitude 5.8", "huge", "huge"])
+    work_through(joined("bo"), id, ["Magnitude 5.8", "Magnitude 5.8", "Magnitude 5.8"])
+    wait(10s)
+    expect rows_on(tab) == ["huge|2|1", "big|1|1", "magnitude 5.8|4|2", "unknown|1|1"]
+    expect tab.texts(css(".marks small"))
+      == ["2 never reported", "1 never reported", "2 current", "2 outdated", "1 missing"]
+    expect tab.count(css(".wordings .badge")) == 2
+  })
+}
+
+test "neither a trainee nor a visitor can read the list" {
+  play(() => {
+    listing = Server.wordings.of_drill(sample_with_m58(signed_in("admin")))
+    expect signed_in("Ann").send(listing) fails e and e.kind is :forbidden
+    expect anonymous().send(listing) fails e and e.kind is :signed_out
+  })
+}
