@@ -5,6 +5,8 @@ import server/backend { Staff, User }
 import server/private_rows
 import ./drill { Drill }
 import ./roles { Role }
+import ./ruling
+import ./ruling { Ruling }
 import ./run { Run, Summary }
 import ./script { Released, Script }
 import ./state { State }
@@ -49,6 +51,8 @@ pub fn summaries_of(db: State, _editor: Staff, id: Str, trainee_id: Str) -> List
   read_summaries(db, private_rows.read_as(trainee_id), id)
 }
 
+pub fn all_rulings(db: State, _editor: Staff, id: Str) -> List<Ruling> { read_rulings(db, id) }
+
 // ## Trainees
 
 pub fn trainees_drills(db: State, user: User) -> List<(Text, Drill)> {
@@ -85,6 +89,17 @@ pub fn released_script(db: State, user: User, id: Str) -> Released {
   stored = db.scripts.get(id) else fail no_such_drill()
   written = stored.read(private_rows.read_as(id)) else panic("a script belongs to its drill")
   written.through(db.opened(id, user.id))
+}
+
+// This is the only way for a trainee's call to see a ruling. It leaves out those that name words
+// which they've yet to be given.
+pub fn released_rulings(db: State, id: Str, released: Released) -> List<Ruling> {
+  ruling.supported_by(released.script, read_rulings(db, id))
+}
+
+fn read_rulings(db: State, id: Str) -> List<Ruling> {
+  stored = db.rulings.get(id) else return []
+  stored.read(private_rows.read_as(id)) else panic("rulings belong to their drill")
 }
 
 // These are in the order of their bulletins.

@@ -9,6 +9,8 @@ import ./drills { change_status, drafted, published, titled }
 import ./main { play }
 import ./people { invited }
 import ./questions { choose_first }
+import ./ruling { Sense }
+import ./rulings { rule_on }
 import ./script { gives, saying, withdraws }
 import ./writing
 import ./writing { manuscript }
@@ -146,7 +148,12 @@ fn set_up_users(name: Str) -> Customer {
   expect signed_out.post("/_calls/sign_out", "").status() == 204
   ((clerk, _), (leaver, leaver_id)) =
     (invited("clerk-{name}", :editor), invited("left-{name}", :editor))
-  work_through(user, user.send(Server.desk.assignments())[0].id, ["{name}'s answer"])
+  id = copy user.send(Server.desk.assignments())[0].id
+  work_through(user, id, ["{name}'s answer"])
+  for sense in [some(Sense.blank), none, some(Sense.means("5.8"))] {
+    rule_on(admin, id, "{name}'s answer", sense)
+  }
+
   _ = admin.send(
     Server.drills.describe(drafted(admin, ["5.8"]), Edit.of(titled("Quake"), titled("Draft")))
   )
@@ -156,7 +163,7 @@ fn set_up_users(name: Str) -> Customer {
     staff: [copy admin, copy clerk],  // They may see every user's data.
     staff_only: [
       "/_calls/people/*", "/_calls/drills/*", "/_calls/manuscripts/*", "/_calls/rehearsal/*",
-      "/_calls/results/*", "/_calls/wordings/*", "/_calls/writing/*",
+      "/_calls/results/*", "/_calls/rulings/*", "/_calls/wordings/*", "/_calls/writing/*",
     ],
     refused: [(signed_out, "/_calls/account/my_name"), (clerk, only_for_admins)],
     leavers: [(leaver, admin.new_call(Server.people.set_disabled(leaver_id, true)))],

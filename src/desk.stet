@@ -37,7 +37,8 @@ export query assignments(user: User, db: State) -> List<Assignment> {
 export query my_sitting(user: User, db: State, id: Text) -> Sitting {
   saved = access.trainees_drill(db, user, id)
   summaries = access.own_summaries(db, user, id).map(summary => copy summary.answers)
-  Sitting(saved, access.released_script(db, user, id), summaries)
+  released = access.released_script(db, user, id)
+  Sitting(saved, released, access.released_rulings(db, id, released), summaries)
 }
 
 // The page says which bulletin it means, so that a press on an old screen can't open a later one.

@@ -19,12 +19,14 @@ import ./privacy
 import ./routes
 import ./state { database }
 
-// Only these functions can look inside a script or a summary. The invariants only count what's
-// there.
+// Only these functions can look inside a script, a summary or a ruling. The invariants only count
+// what's there.
 claim never uses private_rows.read_as except [
   access.whole_script,
   access.summaries_of,
+  access.all_rulings,
   access.released_script,
+  access.released_rulings,
   access.own_summaries,
   state.State.invariants,
 ]
@@ -37,6 +39,8 @@ claim never uses access.released_script except [
   desk.open_bulletin,
   desk.save_summary,
 ]
+
+claim never uses access.released_rulings except [desk.my_sitting]
 
 fn main() {
   system.private_file_modes()  // so that this machine's other users can't read what it saves

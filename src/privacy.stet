@@ -113,9 +113,10 @@ pub fn saving_tells_nothing(
 }
 
 spec fn differ_only_in_scripts(db: State, other: State) -> Bool {
-  State { names, drills, scripts: _, runs, summaries } = db
+  State { names, drills, scripts: _, runs, summaries, rulings } = db
   identical(names, other.names)
     and identical(drills, other.drills)
     and identical(runs.contents(), other.runs.contents())
     and identical(summaries.contents(), other.summaries.contents())
+    and identical(rulings.contents(), other.rulings.contents())
 }

@@ -23,5 +23,5 @@ export query sitting_after(
   }
 
   as_if_open = Drill { ..access.any_drill(db, editor, id), status: :open }
-  Sitting(as_if_open, written.through(opened), summaries)
+  Sitting(as_if_open, written.through(opened), access.all_rulings(db, editor, id), summaries)
 }

@@ -1,5 +1,5 @@
 // What editors learn from a drill's summaries. Marks aren't saved, but are worked out from the
-// script and the summaries, neither of which can change.
+// rulings, the script and the summaries. Only the rulings can change.
 import unicode
 import server/backend { Staff }
 import server/http { Request }
@@ -57,7 +57,8 @@ export query of_drill(editor: Staff, request: Request, id: Text) -> Results {
 
 fn results_of(db: State, accounts: Members, editor: Staff, id: Str) -> Results {
   written = access.whole_script(db, editor, id)
-  runs = marked_runs(db, accounts, editor, id, Marker(written))
+  rulings = access.all_rulings(db, editor, id)
+  runs = marked_runs(db, accounts, editor, id, Marker(written, rulings))
   all = corrections.all_in(written)
   Results {
     corrections: all.map(correction => correction_result(correction, runs)),
@@ -90,10 +91,11 @@ fn report_on(
   run = access.run_of(db, editor, id, trainee_id)
   released = access.whole_script(db, editor, id).through(run.opened)
   summaries = access.summaries_of(db, editor, id, trainee_id).map(summary => copy summary.answers)
+  (saved, rulings) = (access.any_drill(db, editor, id), access.all_rulings(db, editor, id))
   TraineeReport {
     name: account.name_of(db, trainee_id),
     email: namesakes_emails(db, accounts, editor, id).get(trainee_id),
-    sitting: Sitting(access.any_drill(db, editor, id), released, summaries, is_for_editor: true),
+    sitting: Sitting(saved, released, rulings, summaries, is_for_editor: true),
   }
 }
 

@@ -10,6 +10,7 @@ import ./people
 import ./rehearsal
 import ./reset
 import ./results
+import ./rulings
 import ./state { database }
 import ./wordings
 import ./writing
@@ -31,6 +32,7 @@ pub fn add(edit router: backend.Router) {
   rehearsal.add_routes(edit router)
   reset.add_routes(edit router)
   results.add_routes(edit router)
+  rulings.add_routes(edit router)
   wordings.add_routes(edit router)
   writing.add_routes(edit router)
   backend.add_sign_out(edit router, database)

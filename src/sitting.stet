@@ -1,10 +1,11 @@
-// A run as its trainee sees it. It's made from the released bulletins alone, so neither its marks
-// nor anything else in it can depend on a later one.
+// A run as its trainee sees it. It's made from the released bulletins and the rulings alone, so
+// neither its marks nor anything else in it can depend on a later bulletin.
 import ./corrections
 import ./corrections { Faced }
 import ./drill { Details, Drill, Feedback }
 import ./history
 import ./marking { Mark, Marker }
+import ./ruling { Ruling }
 import ./run { Answer }
 import ./script { Bulletin, Fact, Released, Wire }
 
@@ -39,6 +40,7 @@ table are_marks_due(feedback: Feedback, stage: Stage) -> Bool {
 pub fn Sitting.new(
   saved: Drill,
   released: Released,
+  rulings: [Ruling],
   summaries: [List<Answer>],
   is_for_editor: Bool = false,
 ) -> Sitting {
@@ -50,7 +52,8 @@ pub fn Sitting.new(
       and round.answers == summaries.get(at)
   }
 
-  claim if Marker(released.script) returns marker and marker.mark_all(summaries) returns all {
+  claim if Marker(released.script, rulings) returns marker
+      and marker.mark_all(summaries) returns all {
     every at, round in result.rounds { round.marks is none or round.marks == all.get(at) }
   }
 
@@ -65,7 +68,7 @@ pub fn Sitting.new(
 
   stage = stage_of(saved, released, summaries.size)
   marks: List<List<Mark>> = if is_for_editor or are_marks_due(saved.details.feedback, stage) {
-    Marker(released.script).mark_all(summaries)
+    Marker(released.script, rulings).mark_all(summaries)
   } else {
     []
   }

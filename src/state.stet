@@ -6,6 +6,7 @@ import server/saved_state
 import server/store
 import ./drill { Drill }
 import ./roles { Role }
+import ./ruling { Ruling }
 import ./run { Run, Summary }
 import ./script { Script }
 
@@ -26,6 +27,9 @@ pub type State {
 
   // By drill id, trainee id and bulletin number. The row's owner is the trainee.
   pub summaries: store.Table<(Text, Text, Int), Private<Summary>> = store.Table(),
+
+  // By drill id, which is also the row's owner. A drill that has no rulings has no row.
+  pub rulings: store.Table<Text, Private<List<Ruling>>> = store.Table(),
 }
 
 pub State is store.Tables
@@ -51,7 +55,7 @@ pub State is saved_state.Stored {
   // This runs after every change, whichever mutation, job or sign-up made it. If a rule is broken,
   // nothing is saved. Each `proved require` has `stet prove` show that no mutation breaks its rule.
   fn rules(before: State, after: State, edit tx: saved_state.Tx) {
-    State { names, drills, scripts, runs, summaries } = after
+    State { names, drills, scripts, runs, summaries, rulings } = after
     is_editor = tx.role >= Role.editor.rank()
 
     only_own_name = names.all_changes(before.names, (member_id, _, _) => member_id == tx.user_id)
@@ -61,6 +65,11 @@ pub State is saved_state.Stored {
       and scripts.all_changes(before.scripts, (_, _, _) => false)
     kept_editors = tx.keeps_rule("only an editor can change a drill", is_editor or no_drill_changed)
     proved require kept_editors
+
+    no_ruling_changed = rulings.all_changes(before.rulings, (_, _, _) => false)
+    kept_rulings =
+      tx.keeps_rule("only an editor can change a ruling", is_editor or no_ruling_changed)
+    proved require kept_rulings
 
     only_drafts = scripts.all_changes(before.scripts, (id, _, _) => before.is_unpublished(id))
       and drills.all_changes(before.drills, (id, was, now) => {
@@ -119,7 +128,7 @@ pub State is saved_state.Stored {
   // What reads rely on. This runs after every change too, and on all of the saved rows when a new
   // build starts, with an empty `before`.
   fn invariants(before: State, after: State, edit checks: saved_state.Checks) {
-    State { names: _, drills, scripts, runs, summaries } = after
+    State { names: _, drills, scripts, runs, summaries, rulings } = after
 
     has_script = drills.all_changes(before.drills, (id, was, now) => {
       (was is not none and now is not none) or scripts.has(id) == drills.has(id)
@@ -130,6 +139,12 @@ pub State is saved_state.Stored {
 
     kept_script = checks.keeps_rule("each drill has a script, which it owns", has_script)
     proved require kept_script
+
+    has_drill = rulings.all_changes(before.rulings, (id, _, now) => {
+      now is none or (drills.has(id) and now?.owner == id)
+    }) and drills.all_changes(before.drills, (id, _, now) => now is not none or not rulings.has(id))
+
+    checks.guard_rule("rulings belong to a drill, which owns them", has_drill)
 
     is_published = runs.all_changes(
       before.runs,

@@ -3,6 +3,7 @@
 // that it expects to be broken, since another may refuse the same change.
 import ./drill { Status }
 import ./drills { titled }
+import ./ruling { ruled }
 import ./script { magnitudes }
 
 fn drill_that_is(status: Status) -> Drill {
@@ -74,6 +75,20 @@ test "only an editor can change a drill" {
   expect broken_by(who, db => delete(edit db, "draft")) == rule
 }
 
+fn force_ruling(edit db: State, id: Str, owner: Str) {
+  db.rulings.put(id, Private(owner, List.filled(1, ruled("M5.8", :blank))))
+}
+
+test "only an editor can change a ruling" {
+  (who, id) = (each("eve", "ann"), each("draft", "open", "closed"))
+  rule: Text? = if who == "eve" { none } else { "only an editor can change a ruling" }
+  expect broken_by(who, db => force_ruling(edit db, id, id)) == rule
+
+  var saved = sample_state()
+  force_ruling(edit saved, id, id)
+  expect broken_in(saved, who, db => db.rulings.remove(id)) == rule
+}
+
 test "only a draft can be reworded or deleted" {
   status = each(Status.draft, Status.open, Status.closed)
   rule: Text? = if status is :draft { none } else { "only a draft can be reworded or deleted" }
@@ -131,6 +146,16 @@ test "each drill has a script, which it owns" {
   expect broken_by("eve", db => db.drills.remove("draft")) == rule
   expect broken_by("eve", db => db.scripts.remove("draft")) == rule
   expect broken_by("eve", db => add_draft(edit db, "new", "draft")) == rule
+}
+
+test "rulings belong to a drill, which owns them" {
+  rule = "rulings belong to a drill, which owns them"
+  expect broken_by("eve", db => force_ruling(edit db, "gone", "gone")) == rule
+  expect broken_by("eve", db => force_ruling(edit db, "open", "draft")) == rule
+
+  var saved = sample_state()
+  force_ruling(edit saved, "draft", "draft")
+  expect broken_in(saved, "eve", db => delete(edit db, "draft")) == rule
 }
 
 test "nobody opens more bulletins than there are" {

@@ -34,8 +34,14 @@ pub data WordingRow { position: Int, gist: Text, text: Text, summaries: Int, tra
 pub WordingRow is fields.Fields
 
 fn WordingRow.new(position: Int, wording: Wording) -> WordingRow {
-  Wording { gist, text, summary_count, trainee_count, .. } = wording
-  WordingRow { position, gist, text, summaries: summary_count, trainees: trainee_count }
+  Wording { subject, text, summary_count, trainee_count, .. } = wording
+  WordingRow {
+    position,
+    gist: subject.gist,
+    text,
+    summaries: summary_count,
+    trainees: trainee_count,
+  }
 }
 
 view FactSection(listed: FactWordings) {
@@ -58,7 +64,9 @@ view FactSection(listed: FactWordings) {
         match field {
           "text" => <strong class="wording">{row.text}</strong>
           "marks" => <MarksNow tally={wording.tally}/>
-          "ruling" => if wording.needs_ruling { <span class="badge warning">"Needs a ruling"</span> }
+          "ruling" => if wording.needs_ruling {
+            <span class="badge warning">"Needs a ruling"</span>
+          }
           else => "{@table.cell_text(row, field)}"
         }
       }

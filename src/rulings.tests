@@ -1,0 +1,196 @@
+// Scenes in which editors rule by calling the server directly.
+import server/scenarios { TestClient, anonymous }
+import ./account { joined, signed_in }
+import ./corrections { Lingering, Outcome }
+import ./desk
+import ./desk { work_through }
+import ./drills { change_status, drafted, published, toll }
+import ./main { play }
+import ./questions { choose_first }
+import ./results
+import ./results { take_drill }
+import ./sitting { Sitting }
+import ./wordings { Wording, published_sample, sample_with_m58 }
+import ./rehearsal
+
+with scenarios
+
+fn listed(editor: TestClient, id: Str) -> List<Wording> {
+  editor.send(Server.wordings.of_drill(id)).flat_map(it => copy it.wordings)
+}
+
+// What the editor now sees of this wording, or would if it were listed with no ruling.
+pub fn seen_of(editor: TestClient, id: Str, text: Str, field: Int = 0) -> Seen<Subject> {
+  (facts, gist) = (editor.send(Server.wordings.of_drill(id)), wording.gist(text))
+  ruling = facts[field].wordings.first_where(it => it.subject.gist == gist)?.subject.ruling
+  Seen.of(Subject { fact_id: facts[field].fact.id, gist, ruling })
+}
+
+pub fn rule_on(editor: TestClient, id: Str, text: Str, sense: Sense?, field: Int = 0) {
+  seen = seen_of(editor, id, text, field: field)
+  match sense {
+    some(chosen) => editor.send(Server.rulings.rule(id, seen, chosen))
+    none => editor.send(Server.rulings.remove(id, seen))
+  }
+}
+
+fn sitting_of(name: Str, id: Str) -> Sitting { signed_in(name).send(Server.desk.my_sitting(id)) }
+
+// A letter for each of the field's verdicts, which is a capital where a ruling is mentioned.
+fn letters(sitting: Sitting, field: Int = 0) -> Text {
+  marks = sitting.rounds.filter_map(round => round.marks.map(all => copy all[field]))
+  marks
+    .map(mark => {
+      letter = mark.verdict.name.first_bytes(1)
+      if mark.read_as is none { letter.lower_ascii() } else { letter.upper_ascii() }
+    })
+    .join("")
+}
+
+fn outcome_for(sitting: Sitting, field: Int = 0) -> Outcome? {
+  sitting.corrections.first_where(it => it.correction.fact_position == field)?.outcome
+}
+
+test "a ruling changes everyone's marks and the results, and removing it brings the first back" {
+  set_time_limit(5m)
+  play(() => {
+    eve = signed_in("admin")
+    id = sample_with_m58(eve)
+    (first_marks, first_results) = (sitting_of("Ann", id), eve.send(Server.results.of_drill(id)))
+    expect letters(first_marks) == "nnnoccc" and outcome_for(first_marks) == :fumbled
+
+    rule_on(eve, id, "M5.8", :means("5.8"))
+    ann = sitting_of("Ann", id)
+    expect letters(ann) == "CCOoccc" and letters(sitting_of("Bo", id)) == "CCccccc"
+    expect outcome_for(ann) == :overlooked(Lingering { bulletins: 2, is_still_on_air: false })
+    ann_id = copy first_results.trainees[0].id
+    expect eve.send(Server.results.of_trainee(id, ann_id)).sitting == ann
+    correction = copy eve.send(Server.results.of_drill(id)).corrections[0]
+    expect (correction.caught, correction.fumbled, correction.oversights.size) == (1, 0, 1)
+
+    rule_on(eve, id, "M5.8", none)
+    expect sitting_of("Ann", id) == first_marks
+    expect eve.send(Server.results.of_drill(id)) == first_results
+  })
+}
+
+test "a ruling waits for its value's bulletin, and leaves a longer wording alone" {
+  set_time_limit(5m)
+  play(() => {
+    eve = signed_in("admin")
+    id = published_sample(eve)
+    take_drill("Cy", id, ["M6.1|||||"; 7])
+    take_drill("Di", id, ["about M6.1|||||"; 7])
+    rule_on(eve, id, "M6.1", :means("6.1"))
+    cy = sitting_of("Cy", id)
+    expect letters(cy) == "nnCCCCC" and outcome_for(cy) == :caught
+    expect letters(sitting_of("Di", id)) == "nnnnnnn"
+    expect listed(eve, id).map(it => "{it.text} {it.needs_ruling}")
+      == ["about M6.1 true", "M6.1 false"]
+  })
+}
+
+test "a ruling of Blank is for one fact, and gives way to a bulletin's own words" {
+  set_time_limit(5m)
+  play(() => {
+    (eve, bridge, tsunami) = (signed_in("admin"), 4, 5)
+    id = published_sample(eve)
+    take_drill("Ed", id, ["||||none|none"; 7])
+    rule_on(eve, id, "none", :blank, field: tsunami)
+    expect letters(sitting_of("Ed", id), field: tsunami) == "CMMMMcc"
+    expect letters(sitting_of("Ed", id), field: bridge) == "nnnnnnn"
+
+    rule_on(eve, id, "none", :blank, field: bridge)
+    ed = sitting_of("Ed", id)
+    expect letters(ed, field: bridge) == "CCMMCCC" and outcome_for(ed, field: bridge) == :caught
+    expect letters(ed, field: tsunami) == "CMMMMcc"
+  })
+}
+
+test "a ruling may confirm a mark, but only for a listed wording and with what's on offer" {
+  set_time_limit(5m)
+  play(() => {
+    eve = signed_in("admin")
+    id = published_sample(eve)
+    take_drill("Fay", id, List.filled_by(7, at => if at == 0 {
+      "6.1|||||"
+    } else {
+      "6.1||Saltmarket|||"
+    }))
+
+    before = sitting_of("Fay", id)
+    rule_on(eve, id, "6.1", :never_reported)
+    after = listed(eve, id)
+    expect after.map(it => "{it.text} {it.summary_count} {it.needs_ruling}") == ["6.1 2 false"]
+
+    expect rule_on(eve, id, "Saltmarket", :means("Ropewalk"), field: 2) fails e
+      and e.message.contains("isn't on this drill's list")
+    for text in ["M7", ""] {
+      expect rule_on(eve, id, text, :blank, field: 1) fails e and e.kind is :invalid
+      expect rule_on(eve, id, text, :blank) fails e and e.kind is :invalid
+    }
+
+    for value in ["7.0", "Ropewalk", "5.80"] {
+      expect rule_on(eve, id, "6.1", :means(value)) fails e and e.message.contains("on offer")
+    }
+
+    expect listed(eve, id) == after
+    expect letters(before) == "nnccccc" and sitting_of("Fay", id) == before
+  })
+}
+
+test "a ruling settles an answer that fits two different values" {
+  set_time_limit(5m)
+  play(() => {
+    (eve, answer) = (signed_in("admin"), "2 dead, 14 injured")
+    id = drafted(eve, ["2 / 14", "14 / 2"], name: toll)
+    choose_first(eve, id, :different)
+    change_status(eve, id, :open)
+    work_through(joined("Gus"), id, [answer; 2])
+    expect letters(sitting_of("Gus", id)) == "cc"
+    expect listed(eve, id).map(it => it.needs_ruling) == [false]
+
+    rule_on(eve, id, answer, :means("2 / 14"))
+    gus = sitting_of("Gus", id)
+    expect letters(gus) == "cO"
+    expect outcome_for(gus) == :overlooked(Lingering { bulletins: 1, is_still_on_air: true })
+
+    rule_on(eve, id, answer, :never_reported)
+    expect letters(sitting_of("Gus", id)) == "NN" and outcome_for(sitting_of("Gus", id)) == :fumbled
+  })
+}
+
+test "a ruling holds for later summaries and in rehearsal, and shows when marks are due" {
+  set_time_limit(5m)
+  play(() => {
+    (eve, hal) = (signed_in("admin"), joined("Hal"))
+    (id, other_id) = (published(eve, ["5.8", "6.1", "5.8", "x"]), published(eve, ["5.8"]))
+    work_through(hal, id, ["M5.8"; 2])
+    before = sitting_of("Hal", id)
+    offers = copy eve.send(Server.wordings.of_drill(id))[0].offers
+    expect offers.map(it => "{it.value} in {it.number}") == ["5.8 in 1", "6.1 in 2"]
+
+    rule_on(eve, id, "M5.8", :means("5.8"))
+    expect letters(before) == "" and sitting_of("Hal", id) == before
+    work_through(hal, id, ["M5.8"; 2], from: 3)
+    expect letters(sitting_of("Hal", id)) == "COCO"
+    expect letters(eve.send(Server.rehearsal.sitting_after(id, 4, List.filled(4, ["m5.8"]))))
+      == "COCO"
+
+    work_through(hal, other_id, ["M5.8"])
+    expect letters(sitting_of("Hal", other_id)) == "n"
+  })
+}
+
+test "neither a trainee nor a visitor can rule" {
+  play(() => {
+    eve = signed_in("admin")
+    id = sample_with_m58(eve)
+    rule_on(eve, id, "M5.8", :blank)
+    seen = seen_of(eve, id, "M5.8")
+    for call in [Server.rulings.rule(id, seen, :never_reported), Server.rulings.remove(id, seen)] {
+      expect signed_in("Ann").send(call) fails e and e.kind is :forbidden
+      expect anonymous().send(call) fails e and e.kind is :signed_out
+    }
+  })
+}
