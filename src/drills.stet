@@ -7,6 +7,7 @@ import ./account
 import ./drill { Details, Drill, Status, Title, Version }
 import ./proofreading
 import ./questions
+import ./rulings
 import ./sample
 import ./script { Script }
 import ./state { State }
@@ -46,12 +47,14 @@ export mutation add_sample(editor: Staff, edit db: State, edit tx: Tx) -> Text {
   add_draft(edit db, edit tx, editor, sample.details(), sample.written())
 }
 
-// Returns the id of a new draft that has the same script.
+// Returns the id of a new draft that has the same script and rulings.
 export mutation duplicate(editor: Staff, edit db: State, edit tx: Tx, id: Text) -> Text {
   details = access.any_drill(db, editor, id).details
   title = Title.of("{details.title} (copy)") else details.title
   written = access.whole_script(db, editor, id)
-  add_draft(edit db, edit tx, editor, Details { ..details, title }, written)
+  copy_id = add_draft(edit db, edit tx, editor, Details { ..details, title }, written)
+  rulings.save(edit db, copy_id, access.all_rulings(db, editor, id))
+  copy_id
 }
 
 fn add_draft(
@@ -117,4 +120,5 @@ export mutation delete(editor: Staff, edit db: State, seen: Seen<Version>) {
   seen.check_unchanged(Version { id, revision: access.draft(db, editor, id).revision })
   db.drills.remove(id)
   db.scripts.remove(id)
+  db.rulings.remove(id)
 }

@@ -69,7 +69,7 @@ fn as_written(db: State, editor: Staff, id: Str, field: Int, words: [Word], gist
   none
 }
 
-fn save(edit db: State, id: Str, take rulings: List<Ruling>) {
+pub fn save(edit db: State, id: Str, take rulings: List<Ruling>) {
   if rulings.is_empty() { db.rulings.remove(id) } else { db.rulings.put(id, Private(id, rulings)) }
 }
 

@@ -1,4 +1,5 @@
 // Scenes in which editors rule by calling the server directly.
+import calls { Edit }
 import server/scenarios { TestClient, anonymous }
 import ./account { joined, signed_in }
 import ./corrections { Lingering, Outcome }
@@ -9,9 +10,12 @@ import ./main { play }
 import ./questions { choose_first }
 import ./results
 import ./results { take_drill }
+import ./script { Content, gives, saying }
 import ./sitting { Sitting }
 import ./wordings { Wording, published_sample, sample_with_m58 }
 import ./rehearsal
+import ./writing
+import ./writing { manuscript }
 
 with scenarios
 
@@ -192,5 +196,94 @@ test "neither a trainee nor a visitor can rule" {
       expect signed_in("Ann").send(call) fails e and e.kind is :forbidden
       expect anonymous().send(call) fails e and e.kind is :signed_out
     }
+  })
+}
+
+// ## Copies
+
+// Each ruled wording, and how many summaries have it.
+fn ruled_in(editor: TestClient, id: Str) -> List<Text> {
+  ruled = listed(editor, id).filter(it => it.subject.ruling is not none)
+  ruled.map(it => "{it.text} in {it.summary_count}")
+}
+
+fn rewrite_first(editor: TestClient, id: Str, content: Content) {
+  first = copy manuscript(editor, id).bulletins[0]
+  _ = editor.send(Server.writing.update_bulletin(id, first.id, Edit.of(first.content, content)))
+}
+
+// The sample's Magnitude after bulletin 1. A rehearsal only shows that mark at the end.
+fn rehearsed(editor: TestClient, id: Str, answer: Answer) -> Text {
+  summaries: List<List<Answer>> = List.filled(7, [answer, "", "", "", "", ""])
+  letters(editor.send(Server.rehearsal.sitting_after(id, 7, summaries))).first_bytes(1)
+}
+
+test "a copy starts with its drill's rulings, and the two are then independent" {
+  set_time_limit(5m)
+  play(() => {
+    eve = signed_in("admin")
+    id = sample_with_m58(eve)
+    rule_on(eve, id, "M5.8", :means("5.8"))
+    (first, second) = (eve.send(Server.drills.duplicate(id)), eve.send(Server.drills.duplicate(id)))
+    expect ruled_in(eve, first) == ["M5.8 in 0"] and rehearsed(eve, first, "M5.8") == "C"
+    expect seen_of(eve, first, "M5.8").value == seen_of(eve, id, "M5.8").value
+
+    rewrite_first(eve, first, saying("It's 5.8.", [gives("magnitude", each("5.8", "5.80"))]))
+    expect ruled_in(eve, first) == ["M5.8 in 0"] and rehearsed(eve, first, "M5.8") == "C"
+    for value in ["5.9", "5.8"] {
+      rewrite_first(eve, first, saying("News.", [gives("magnitude", value, alternatives: "5.8")]))
+      expect listed(eve, first).is_empty() and rehearsed(eve, first, "M5.8") == "n"
+    }
+
+    expect ruled_in(eve, id) == ["M5.8 in 5"]
+    rule_on(eve, id, "M5.8", none)
+    expect ruled_in(eve, id).is_empty() and ruled_in(eve, second) == ["M5.8 in 0"]
+  })
+}
+
+test "a copy's ruling can be changed, and once it's removed its wording isn't listed" {
+  set_time_limit(5m)
+  play(() => {
+    eve = signed_in("admin")
+    id = sample_with_m58(eve)
+    rule_on(eve, id, "M5.8", :means("5.8"))
+    copy_id = eve.send(Server.drills.duplicate(id))
+    rule_on(eve, copy_id, "M5.8", :blank)
+    expect rehearsed(eve, copy_id, "M5.8") == "M" and rehearsed(eve, id, "M5.8") == "C"
+
+    rule_on(eve, copy_id, "M5.8", none)
+    expect rule_on(eve, copy_id, "M5.8", :blank) fails e and e.kind is :invalid
+    expect ruled_in(eve, id) == ["M5.8 in 5"]
+  })
+}
+
+test "a ruling goes with its fact, with the last bulletin that gives its words, or with its draft" {
+  set_time_limit(5m)
+  play(() => {
+    eve = signed_in("admin")
+    id = published_sample(eve)
+    take_drill("Ann", id, ["M6.1|deep||some||"])
+    rule_on(eve, id, "M6.1", :means("6.1"))
+    rule_on(eve, id, "deep", :blank, field: 1)
+    rule_on(eve, id, "some", :never_reported, field: 3)
+    copy_id = eve.send(Server.drills.duplicate(id))
+
+    // Bulletins 3 and 6 both give 6.1.
+    eve.send(
+      Server.writing.remove_bulletin(copy_id, Seen.of(manuscript(eve, copy_id).bulletins[2]))
+    )
+    expect ruled_in(eve, copy_id) == ["M6.1 in 0", "deep in 0", "some in 0"]
+    eve.send(
+      Server.writing.remove_bulletin(copy_id, Seen.of(manuscript(eve, copy_id).bulletins[4]))
+    )
+    expect ruled_in(eve, copy_id) == ["deep in 0", "some in 0"]
+
+    seen = seen_of(eve, copy_id, "deep", field: 1)
+    eve.send(Server.writing.remove_fact(copy_id, Seen.of(manuscript(eve, copy_id).facts[1])))
+    expect ruled_in(eve, copy_id) == ["some in 0"]
+    expect eve.send(Server.rulings.remove(copy_id, seen)) fails e and e.code == "changed_elsewhere"
+
+    eve.send(Server.drills.delete(Seen.of(manuscript(eve, copy_id).version)))
+    expect ruled_in(eve, id) == ["M6.1 in 1", "deep in 1", "some in 1"]
   })
 }

@@ -9,6 +9,8 @@ import ./drill { Drill }
 import ./history
 import ./questions
 import ./questions { Question }
+import ./ruling
+import ./rulings
 import ./script {
   Bulletin, Choice, Content, Fact, Label, Sameness, Script, max_bulletins, max_facts,
 }
@@ -20,12 +22,14 @@ fn draft_script(db: State, editor: Staff, id: Str) -> Script {
   access.whole_script(db, editor, id)
 }
 
-// The choices that were saved follow their texts through the edit.
+// The choices that were saved follow their texts through the edit. A ruling is dropped if its fact
+// or its words have gone.
 fn save(edit db: State, editor: Staff, id: Str, take written: Script, new_choice: Choice? = none) {
   saved = access.draft(db, editor, id)
   var choices = access.whole_script(db, editor, id).choices()
   if new_choice is some(choice) { choices.push(choice) }
   written.set_choices(choices)
+  rulings.save(edit db, id, ruling.supported_by(written, access.all_rulings(db, editor, id)))
   db.drills.put(id, Drill { ..saved, revision: saved.revision + 1 })
   db.scripts.put(id, Private(id, written))
 }
