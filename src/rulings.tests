@@ -1,5 +1,6 @@
 // Scenes in which editors rule by calling the server directly.
 import calls { Edit }
+import tasks
 import server/scenarios { TestClient, anonymous }
 import ./account { joined, signed_in }
 import ./corrections { Lingering, Outcome }
@@ -7,6 +8,7 @@ import ./desk
 import ./desk { work_through }
 import ./drills { change_status, drafted, published, toll }
 import ./main { play }
+import ./people { invited }
 import ./questions { choose_first }
 import ./results
 import ./results { take_drill }
@@ -183,6 +185,49 @@ test "a ruling holds for later summaries and in rehearsal, and shows when marks 
 
     work_through(hal, other_id, ["M5.8"])
     expect letters(sitting_of("Hal", other_id)) == "n"
+  })
+}
+
+test "an editor who acts on a ruling that has since been made, changed or removed is refused" {
+  set_time_limit(5m)
+  play(() => {
+    (eve, flo) = (signed_in("admin"), invited("flo", :editor).0)
+    id = published(eve, ["5.8"])
+    work_through(joined("Ann"), id, ["M5.8"])
+    for sense in [some(Sense.blank), some(Sense.means("5.8")), none] {
+      stale = seen_of(flo, id, "M5.8")
+      rule_on(eve, id, "M5.8", sense)
+      for call in [
+        Server.rulings.rule(id, stale, :never_reported),
+        Server.rulings.remove(id, stale),
+      ] {
+        expect flo.send(call) fails e and e.code == "changed_elsewhere"
+      }
+
+      expect seen_of(flo, id, "M5.8").value.ruling?.sense == sense
+    }
+
+    // Another summary with the wording doesn't stop them.
+    seen = seen_of(flo, id, "M5.8")
+    work_through(joined("Bo"), id, ["m 5.8"])
+    flo.send(Server.rulings.rule(id, seen, :blank))
+  })
+}
+
+test "of editors who rule at once, one wins each wording, and no other wording's ruling is lost" {
+  set_time_limit(5m)
+  play(() => {
+    editors = [signed_in("admin"), invited("flo", :editor).0, invited("gil", :editor).0]
+    id = published(editors[0], ["5.8", "6.1"])
+    work_through(joined("Ann"), id, ["M5.8", "M6.1"])
+    seen = ["M5.8", "M5.8", "M6.1"].map(text => seen_of(editors[0], id, text))
+    senses = [Sense.means("5.8"), Sense.blank, Sense.means("6.1")]
+    statuses = simulate(only: [], () => tasks.map_index(3, i => {
+      editors[i].post_call(Server.rulings.rule(id, seen[i], senses[i])).status()
+    }))
+
+    expect (statuses[0] == 200) != (statuses[1] == 200) and statuses[2] == 200
+    expect letters(sitting_of("Ann", id)) == if statuses[0] == 200 { "CC" } else { "MC" }
   })
 }
 

@@ -1,10 +1,12 @@
 import test_tabs { BrowserTab, css }
-import server/scenarios { TestClient, anonymous, wait }
+import server/scenarios { TestClient, anonymous, kill, start, wait }
 import ./account { joined, signed_in }
 import ./desk { work_through }
 import ./drills
 import ./drills { change_status, published }
 import ./main { play }
+import ./manuscripts { click_each }
+import ./people { invited }
 import ./results { take_drill }
 
 with scenarios, test_tabs
@@ -80,5 +82,84 @@ test "neither a trainee nor a visitor can read the list" {
     listing = Server.wordings.of_drill(sample_with_m58(signed_in("admin")))
     expect signed_in("Ann").send(listing) fails e and e.kind is :forbidden
     expect anonymous().send(listing) fails e and e.kind is :signed_out
+  })
+}
+
+const m58_menu = "Rule on “M5.8” for Magnitude"
+
+test "an editor is offered each value once, and makes, changes and removes a ruling" {
+  set_time_limit(5m)
+  play(() => {
+    eve = invited("eve", :editor, called: "Eve").0
+    tab = eve.open_tab("/drills/{sample_with_m58(eve)}/wordings")
+    tab.click(m58_menu)
+    expect tab.texts(css("[role=menu] button"))
+      == ["5.8 (bulletin 1)", "6.1 (bulletin 3)", "Blank", "Never reported"]
+    tab.click("5.8 (bulletin 1)")
+    wait(125s)
+    expect tab.texts(css(".decided > *")) == ["“5.8”", "Eve, 2 minutes ago"]
+    expect tab.texts(css(".marks small")) == ["4 current", "1 outdated"]
+
+    tab.click(m58_menu)
+    expect tab.texts(css("[aria-checked=true]")) == ["5.8 (bulletin 1)"]
+    tab.click("Blank")
+    expect tab.texts(css(".decided strong, .marks small")) == ["5 missing", "Blank"]
+
+    click_each(tab, [m58_menu, "Remove ruling"])
+    expect tab.texts(css(".decided, .marks small")) == ["5 never reported", "Needs a ruling"]
+  })
+}
+
+test "an editor whose screen is behind is told, and may then change the ruling" {
+  set_time_limit(5m)
+  play(() => {
+    (eve, flo) =
+      (invited("eve", :editor, called: "Eve").0, invited("flo", :editor, called: "Flo").0)
+    id = sample_with_m58(eve)
+    take_drill("Cy", id, ["big|||||"])  // Once "M5.8" is ruled on, it moves below this.
+    change_status(eve, id, :closed)
+    (first, second) = (eve.open_tab("/drills/{id}/wordings"), flo.open_tab("/drills/{id}/wordings"))
+
+    // Her screen may also catch up just before she presses, which she could easily miss.
+    is_behind = each(true, false)
+    if is_behind { second.set_network(:offline) }
+    second.click(m58_menu)
+    click_each(first, [m58_menu, "5.8 (bulletin 1)"])
+    wait(2s)
+    expect rows_on(second)[0] == if is_behind { "M5.8|5|2" } else { "big|1|1" }
+    second.click("Blank")
+    second.set_network(:ok)
+    wait(5s)
+    expect second.has_text(
+      css("body"),
+      if is_behind {
+        "Someone has just made, changed or removed this ruling"
+      } else {
+        "That wasn't saved, because this has changed"
+      },
+    )
+    wait(2m)
+    expect second.texts(css(".decided > *")) == ["Needs a ruling", "“5.8”", "Eve, 2 minutes ago"]
+
+    click_each(second, [m58_menu, "Blank"])
+    kill()
+    start([])
+    change_status(eve, id, :open)
+    wait(3m)
+    first.reload()
+    expect first.texts(css(".decided > *")) == ["Needs a ruling", "Blank", "Flo, 3 minutes ago"]
+  })
+}
+
+test "the screen fits a small phone" {
+  set_time_limit(5m)
+  play(() => {
+    eve = signed_in("admin")
+    tab = eve.open_tab("/drills/{sample_with_m58(eve)}/wordings")
+    tab.resize(320, 800)
+    for target in ["Wordings", m58_menu] {
+      box = tab.bounding_box(target)
+      expect box.x + box.width <= 320.0 - 16.0
+    }
   })
 }

@@ -1,4 +1,4 @@
-// Where editors see how trainees worded each fact.
+// Where editors see how trainees worded each fact, and rule on what they meant.
 import fields
 import extra/data_table
 import ../../src/manuscripts
@@ -7,6 +7,7 @@ import ../../src/results { Tally }
 import ../../src/wordings { FactWordings, Wording }
 import ./drill_header { DrillHeader }
 import ./layout { Shell }
+import ./ruling_menu { RulingMenu }
 import ./verdicts { label_of }
 
 view WordingsScreen(id: Text) at "/drills/{id}/wordings" in Shell {
@@ -22,9 +23,11 @@ view WordingsScreen(id: Text) at "/drills/{id}/wordings" in Shell {
     return
   }
 
-  <p class="muted">"These answers weren't in a bulletin's own words."</p>
+  <p class="muted">
+    "These answers weren't in a bulletin's own words. A ruling says what one meant, for every trainee in this drill. A value only counts from the bulletin that gave it."
+  </p>
   for listed in @facts.filter(it => not it.wordings.is_empty()) key listed.fact.id {
-    <FactSection listed={listed}/>
+    <FactSection drill_id={id} listed={listed}/>
   }
 }
 
@@ -44,15 +47,15 @@ fn WordingRow.new(position: Int, wording: Wording) -> WordingRow {
   }
 }
 
-view FactSection(listed: FactWordings) {
+view FactSection(drill_id: Str, listed: FactWordings) {
   live name = listed.fact.label.name
   live rows = List.filled_by(listed.wordings.size, at => WordingRow(at, listed.wordings[at]))
   live columns = [
     data_table.column("text", "Wording", cell_class: "wrap"),
-    data_table.column("summaries", "Summaries"),
-    data_table.column("trainees", "Trainees"),
-    data_table.column("marks", "Marks now", cell_class: "wrap", has_data: false),
-    data_table.column("ruling", "Ruling", cell_class: "wrap", has_data: false),
+    data_table.column("summaries", "Summaries", width: 120),
+    data_table.column("trainees", "Trainees", width: 110),
+    data_table.column("marks", "Marks now", width: 230, cell_class: "wrap", has_data: false),
+    data_table.column("ruling", "Ruling", width: 290, cell_class: "wrap", has_data: false),
   ]
   live table = data_table.table(@rows, row => row.gist, @columns)
 
@@ -64,9 +67,12 @@ view FactSection(listed: FactWordings) {
         match field {
           "text" => <strong class="wording">{row.text}</strong>
           "marks" => <MarksNow tally={wording.tally}/>
-          "ruling" => if wording.needs_ruling {
-            <span class="badge warning">"Needs a ruling"</span>
-          }
+          "ruling" => <RulingMenu
+            drill_id={drill_id}
+            label={listed.fact.label}
+            offers={listed.offers}
+            wording={wording}
+          />
           else => "{@table.cell_text(row, field)}"
         }
       }
