@@ -5,12 +5,13 @@ import server/two_worlds
 import ./account { joined, signed_in }
 import ./desk
 import ./desk { work_through }
+import ./drill { Feedback }
 import ./drills { change_status, drafted, published, titled }
 import ./main { play }
 import ./people { invited }
 import ./questions { choose_first }
 import ./ruling { Sense }
-import ./rulings { rule_on }
+import ./rulings { rule_on, seen_of }
 import ./script { gives, saying, withdraws }
 import ./writing
 import ./writing { manuscript }
@@ -117,6 +118,43 @@ test "a trainee can't tell whether they were right until their marks are due" wi
     _ = eve.send(Server.writing.add_bulletin(id, saying("No news.", [])))
     change_status(eve, id, :open)
     work_through(ann, id, ["5.8", "5.8"])
+  })
+}
+
+test "a trainee can't tell a ruling from none before its bulletin, or before their marks are due"
+    with scenarios {
+  set_time_limit(5m)
+  (feedback, value) = each((Feedback.after_each_summary, "6.1"), (Feedback.at_the_end, "5.8"))
+  two_worlds.run(play, worlds => {
+    (eve, cy) = (signed_in("admin"), joined("cy"))
+    id = published(eve, ["5.8", "", "6.1"], feedback)
+    work_through(cy, id, ["M6.1", "M6.1"])
+    seen = seen_of(eve, id, "M6.1")
+    expect cy.send(Server.rulings.rule(id, seen, :blank)) fails e and e.kind is :forbidden
+    _ = worlds.secretly(
+      owner: eve,
+      outsiders: [cy, anonymous()],
+      () => eve.post_call(Server.rulings.rule(id, seen, :means(value))),
+    )
+  })
+}
+
+test "a trainee can't tell how the wording that was ruled on was written by another"
+    with scenarios {
+  set_time_limit(5m)
+  two_worlds.run(play, worlds => {
+    (eve, ann, bo) = (signed_in("admin"), joined("ann"), joined("bo"))
+    id = published(eve, ["5.8"])
+    ann.send(Server.desk.open_bulletin(id, 1))
+    _ = worlds.secretly_either(
+      owner: ann,
+      outsiders: [copy bo],
+      () => ann.post_call(Server.desk.save_summary(id, 1, ["M5.8"])),
+      () => ann.post_call(Server.desk.save_summary(id, 1, ["m, 5.80!"])),
+    )
+
+    rule_on(eve, id, "M5.8", :means("5.8"))
+    work_through(bo, id, ["m 5.8"])
   })
 }
 

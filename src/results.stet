@@ -9,8 +9,11 @@ import ./account
 import ./corrections
 import ./corrections { Correction, Lingering }
 import ./marking { Mark, Marker }
+import ./ruling { Ruling }
+import ./script { Fact }
 import ./sitting { Sitting }
 import ./state { database, State }
+import ./wording
 
 pub data Tally { current: Int, outdated: Int, missing: Int, never_reported: Int }
 
@@ -39,6 +42,7 @@ pub data Results {
   corrections: List<CorrectionResult>,
   trainees: List<TraineeResult>,
   tallies: List<List<Tally>>,  // by fact, and then by bulletin
+  needing_ruling: Int,         // how many wordings
 }
 
 data MarkedRun {
@@ -66,7 +70,28 @@ fn results_of(db: State, accounts: Members, editor: Staff, id: Str) -> Results {
     tallies: List.filled_by(written.facts.size, fact => {
       List.filled_by(written.bulletins.size, bulletin => tally_at(runs, fact, bulletin))
     }),
+    needing_ruling: count_needing_ruling(written.facts, rulings, runs),
   }
+}
+
+// Only the answers that are never reported matter here, so this doesn't list every wording.
+fn count_needing_ruling(facts: [Fact], rulings: [Ruling], runs: [MarkedRun]) -> Int {
+  var found = Set<(Text, Text)>()
+  for run in runs {
+    for summary in run.marks {
+      for field, mark in summary {
+        if mark.verdict is :never_reported {
+          _ = found.add((facts[field].id, wording.gist(mark.answer)))
+        }
+      }
+    }
+  }
+
+  for ruling in rulings {
+    _ = found.swap_remove((ruling.fact_id, wording.gist(ruling.text)))
+  }
+
+  found.size
 }
 
 pub data TraineeReport { name: Text, email: Text?, sitting: Sitting }

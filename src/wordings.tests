@@ -7,6 +7,7 @@ import ./drills { change_status, published }
 import ./main { play }
 import ./manuscripts { click_each }
 import ./people { invited }
+import ./rulings { rule_on }
 import ./results { take_drill }
 
 with scenarios, test_tabs
@@ -148,6 +149,52 @@ test "an editor whose screen is behind is told, and may then change the ruling" 
     wait(3m)
     first.reload()
     expect first.texts(css(".decided > *")) == ["Needs a ruling", "Blank", "Flo, 3 minutes ago"]
+  })
+}
+
+// What each bulletin of a replay says about a ruling, or a dash.
+fn notes_in_replay(tab: BrowserTab, bulletin_count: Int) -> List<Text> {
+  List.filled_by(bulletin_count, at => {
+    tab.click(css("[role=tab]", text: "Bulletin {at + 1}"))
+    tab.texts(css(".read-as")).first() else "-"
+  })
+}
+
+test "the results lead to the wordings that need a ruling, and both replays mention it" {
+  set_time_limit(5m)
+  play(() => {
+    eve = signed_in("admin")
+    id = sample_with_m58(eve)
+    tab = eve.open_tab("/drills/{id}/results")
+    expect tab.texts(css(".overlooked")).has("0 of 2 (1 fumbled)")
+    click_each(tab, ["1 wording needs a ruling", m58_menu, "5.8 (bulletin 1)", "Results"])
+    expect tab.is_visible("0 wordings need a ruling")
+    expect tab.texts(css(".oversights a")) == ["Ann · 2"]
+
+    tab.click("Ann")
+    for replay in [tab, signed_in("Ann").open_tab("/drills/{id}")] {
+      expect replay.texts(css(".square > span"))[..4] == ["M5.8", "M5.8", "M5.8", "5.8"]
+      expect replay.texts(css(".square .verdict"))[..5]
+        == ["Current", "Current", "Outdated", "Outdated", "Current"]
+      expect replay.texts(css(".outcome"))[0] == "Overlooked Lingered for 2 bulletins"
+      expect replay.texts(css(".said"))[0] == "M5.8"
+      note = "An editor read this as 5.8"
+      expect notes_in_replay(replay, 7) == [note, note, note, "-", "-", "-", "-"]
+    }
+  })
+}
+
+test "a replay says when an editor read an answer as a blank, or as never reported" {
+  set_time_limit(5m)
+  play(() => {
+    (eve, ann) = (signed_in("admin"), joined("ann"))
+    id = published(eve, ["5.8", "", ""])
+    work_through(ann, id, ["no idea", "magnitude 5.8", "7"])
+    expect eve.open_tab("/drills/{id}/results").is_visible("2 wordings need a ruling")
+    rule_on(eve, id, "no idea", :blank)
+    for text in ["magnitude 5.8", "7"] { rule_on(eve, id, text, :never_reported) }
+    expect notes_in_replay(ann.open_tab("/drills/{id}"), 3)
+      == ["An editor read this as a blank", "An editor read this as never reported", "-"]
   })
 }
 

@@ -13,4 +13,4 @@ footer small { flex: 1 1 14rem }
 .aired > div { display: grid; grid-template-columns: minmax(0, 9.5rem) minmax(0, 1fr) auto; align-items: baseline; gap: .15rem .75rem; padding: .7rem 1.1rem }
 .aired > div + div { border-top: 1px solid var(--border) }
 dt, dd { margin: 0 }
-.why { grid-column: 2 / -1; color: var(--muted-foreground); font-size: .85rem }
+.why, .read-as { grid-column: 2 / -1; color: var(--muted-foreground); font-size: .85rem }

@@ -8,7 +8,7 @@ import widgets/combobox
 import ../../src/run { Answer }
 import ../../src/script { Fact, Label }
 import ../../src/sitting { Round, Sitting }
-import ./verdicts { VerdictLabel, explanation }
+import ./verdicts { VerdictLabel, explanation, ruling_note }
 import ./wires { with_unit }
 
 pub data Entry { number: Int, answers: List<Answer> }
@@ -111,6 +111,9 @@ pub view SavedSummary(facts: [Fact], round: Round) {
           </dd>
           if round.marks is some(marks) {
             <dd><VerdictLabel verdict={marks[at].verdict}/></dd>
+            if marks[at].read_as is some(sense) {
+              <dd class="read-as">{ruling_note(sense, fact.label.unit)}</dd>
+            }
             if explanation(marks[at], fact.label.unit) is some(why) { <dd class="why">{why}</dd> }
           }
         </div>

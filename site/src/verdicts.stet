@@ -2,6 +2,7 @@
 import icons { Icon }
 import ../../src/corrections { Outcome }
 import ../../src/marking { Mark, Verdict }
+import ../../src/ruling { Sense }
 import ./wires { with_unit }
 
 pub table label_of(verdict: Verdict) -> Str {
@@ -33,6 +34,14 @@ pub fn explanation(mark: Mark, unit: Str) -> Text? {
       "Bulletin {by.number} {verb} this. {latest_word(mark, unit)}"
     }
     (:outdated | :missing, _) => latest_word(mark, unit)
+  }
+}
+
+pub fn ruling_note(sense: Sense, unit: Str) -> Text {
+  match sense {
+    :means(value) => "An editor read this as {with_unit(value, unit)}"
+    :blank => "An editor read this as a blank"
+    :never_reported => "An editor read this as never reported"
   }
 }
 
