@@ -49,7 +49,7 @@ test "going back to an old fact doesn't undo a catch, or add to how long it ling
 test "the corrections, marks and lingering agree with a notepad's" (class: Class) {
   written = class.script()
   expect all_in(written) == class.corrections()
-  marker = Marker(written)
+  marker = Marker(written, class.rulings())
   for who in 0..trainee_count {
     marks = marker.mark_all(class.summaries(who))
     expect marks == class.marks(who)

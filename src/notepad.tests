@@ -2,6 +2,7 @@
 // only types with the real code. Its values are numbers, so matching them is plain equality.
 import ./corrections { Correction, Faced, Lingering, Outcome }
 import ./marking { Mark, Replacement, Verdict }
+import ./ruling { Ruling, Sense, ruled }
 import ./run { Answer }
 import ./script { Bulletin, Fact, Label, Script, Statement, gives, saying, withdraws }
 
@@ -11,7 +12,16 @@ pub const trainee_count = 3
 // With so few values, they're often repeated, restored, and shared by both facts.
 pub type Figure = Int where 1 <= it <= 3
 pub type News = quiet | gives(Figure) | withdraws
-pub type Habit = keeps_last | follows | writes(Figure) | respells(Figure) | leaves_blank
+
+// Someone who labels a figure writes "Depth 2", which fits it. One who slurs it writes "M2".
+pub type Habit =
+  | keeps_last
+  | follows
+  | writes(Figure)
+  | respells(Figure)
+  | labels(Figure)
+  | slurs(Figure)
+  | leaves_blank
 
 // What one bulletin says about one fact, and what each trainee then does with that field.
 pub data Turn { news: News, habits: [Habit; trainee_count] }
@@ -19,8 +29,20 @@ pub data Turn { news: News, habits: [Habit; trainee_count] }
 pub type Turns = List<[Turn; fact_count]> where it.size <= 9
 pub type Unfinished = Int where 0 <= it <= 4
 
+// An editor tries to rule on one of a trainee's answers, or to remove its ruling.
+pub type Who = Int where 0 <= it < trainee_count
+pub type Field = Int where 0 <= it < fact_count
+pub type Decision = means(Figure) | blank | never_reported | removes
+pub data Attempt { who: Who, fact: Field, summary: u8, decision: Decision }
+pub type Attempts = List<Attempt> where it.size <= 8
+
 // A drill, and how each trainee takes it. `unfinished` is how many summaries each has yet to save.
-pub data Class { opening: Figure, later: Turns, unfinished: [Unfinished; trainee_count] }
+pub data Class {
+  opening: Figure,
+  later: Turns,
+  unfinished: [Unfinished; trainee_count],
+  attempts: Attempts,
+}
 
 // The first bulletin sets the first fact, since a drill that sets none can't be published.
 fn Class.turns(self, fact: Int) -> List<Turn> {
@@ -68,43 +90,132 @@ pub fn Class.script(self) -> Script {
   }
 }
 
-// What a trainee means by one field of each summary that they've saved.
-fn Class.meant(self, who: Int, fact: Int) -> List<Text> {
+// A trainee's wording for one field of each summary that they've saved.
+fn Class.said(self, who: Int, fact: Int) -> List<Text> {
   (turns, pad) = (@turns(fact), @pad(fact))
-  var meant = List<Text>()
+  var said = List<Text>()
   for at in 0..turns.size - @unfinished[who] {
-    meant.push(match turns[at].habits[who] {
-      :keeps_last => copy meant[at - 1]
+    said.push(match turns[at].habits[who] {
+      :keeps_last => copy said[at - 1]
       :follows => copy pad[at + 1]
       :writes(figure) | :respells(figure) => "{figure}"
+      :labels(figure) => "{label_of(fact).name} {figure}"
+      :slurs(figure) => "M{figure}"
       :leaves_blank => ""
     })
   }
 
-  meant
+  said
 }
 
 fn Class.answer(self, who: Int, fact: Int, number: Int) -> Answer {
-  meant = copy @meant(who, fact)[number - 1]
-  if @turns(fact)[number - 1].habits[who] is :respells(_) { "{meant}.0" } else { meant }
+  said = copy @said(who, fact)[number - 1]
+  if @turns(fact)[number - 1].habits[who] is :respells(_) { "{said}.0" } else { said }
+}
+
+// The trainee and the number of each summary that puts this wording on the editor's list.
+pub fn Class.uses(self, fact: Int, wording: Str) -> List<(Int, Int)> {
+  var uses = List<(Int, Int)>()
+  for who in 0..trainee_count {
+    for at, said in @said(who, fact) {
+      if said == wording and not @pad(fact)[..at + 2].has(said) { uses.push((who, at + 1)) }
+    }
+  }
+
+  uses
+}
+
+pub fn Class.wordings(self, fact: Int) -> List<Text> {
+  var listed = List<Text>()
+  for who in 0..trainee_count {
+    for said in @said(who, fact) {
+      if not listed.has(said) and not @uses(fact, said).is_empty() { listed.push(said) }
+    }
+  }
+
+  listed
+}
+
+// An attempt's wording, and what it's to mean.
+pub fn Class.terms(self, attempt: Attempt) -> (Text, Sense?) {
+  said = @said(attempt.who, attempt.fact)
+  wording: Text = if said.is_empty() { "" } else { said[Int(attempt.summary) % said.size] }
+  match attempt.decision {
+    :means(figure) => (wording, :means("{figure}"))
+    :blank => (wording, :blank)
+    :never_reported => (wording, :never_reported)
+    :removes => (wording, none)
+  }
+}
+
+pub fn Class.is_refused(self, attempt: Attempt) -> Bool {
+  (wording, some(sense)) = @terms(attempt) else return false
+  @uses(attempt.fact, wording).is_empty()
+    or (sense is :means(value) and not @pad(attempt.fact).has(value))
+}
+
+// The last attempt that isn't refused prevails.
+pub fn Class.ruling(self, fact: Int, wording: Str) -> Sense? {
+  last = try @attempts.last_where(
+    it => it.fact == fact and @terms(it).0 == wording and not @is_refused(it)
+  )
+  @terms(last).1
+}
+
+pub fn Class.rulings(self) -> List<Ruling> {
+  var rulings = List<Ruling>()
+  for fact in 0..fact_count {
+    for wording in @wordings(fact) {
+      if @ruling(fact, wording) is some(sense) {
+        rulings.push(ruled(wording, sense, fact_id: "{fact}"))
+      }
+    }
+  }
+
+  rulings
+}
+
+// What a wording says if nobody has ruled on it.
+fn unlabeled(wording: Str) -> Text { wording.cut(' ').1 else wording }
+
+// What a trainee is taken to mean by one field of each summary that they've saved.
+fn Class.meant(self, who: Int, fact: Int) -> List<Text> {
+  (pad, said) = (@pad(fact), @said(who, fact))
+  List.filled_by(said.size, at => {
+    given = pad[..at + 2]
+    match @ruling(fact, said[at]) {
+      _ if given.has(said[at]) => copy said[at]
+      some(:means(value)) if given.has(value) => Text(value)
+      some(:blank) => ""
+      some(:never_reported) => "something else"
+      else => unlabeled(said[at])
+    }
+  })
 }
 
 pub fn Class.summaries(self, who: Int) -> List<List<Answer>> {
   List.filled_by(
-    @meant(who, 0).size,
+    @said(who, 0).size,
     at => List.filled_by(fact_count, fact => @answer(who, fact, at + 1)),
   )
 }
 
 pub fn Class.marks(self, who: Int) -> List<List<Mark>> {
   List.filled_by(
-    @meant(who, 0).size,
+    @said(who, 0).size,
     at => List.filled_by(fact_count, fact => @mark(who, fact, at + 1)),
   )
 }
 
 fn Class.mark(self, who: Int, fact: Int, number: Int) -> Mark {
-  (turns, pad, meant) = (@turns(fact), @pad(fact), copy @meant(who, fact)[number - 1])
+  said = copy @said(who, fact)[number - 1]
+  found = @mark_if(who, fact, number, @meant(who, fact)[number - 1])
+  if found == @mark_if(who, fact, number, unlabeled(said)) { return found }
+  Mark { ..found, read_as: @ruling(fact, said) }
+}
+
+fn Class.mark_if(self, who: Int, fact: Int, number: Int, meant: Str) -> Mark {
+  (turns, pad) = (@turns(fact), @pad(fact))
   var crossed_off: Replacement? = none, latest_word_in: Int? = none
   for read in 1..=number {
     if turns[read - 1].news is :gives(_) or pad[read] != pad[read - 1] { latest_word_in = read }

@@ -9,8 +9,10 @@ import ./main { play }
 import ./manuscripts { click_each }
 import ./notepad
 import ./notepad { Class }
+import ./rulings { rule_on }
 import ./run { Answer }
 import ./script { Content, Statement }
+import ./wordings
 import ./writing
 
 with scenarios, test_tabs
@@ -325,6 +327,15 @@ test "the server's results agree with a notepad's" (class: Class) {
       }
     }
 
+    for attempt in class.attempts {
+      (text, sense) = class.terms(attempt)
+      if class.is_refused(attempt) {
+        expect rule_on(eve, id, text, sense, field: attempt.fact) fails e and e.kind is :invalid
+      } else {
+        rule_on(eve, id, text, sense, field: attempt.fact)
+      }
+    }
+
     results = eve.send(Server.results.of_drill(id))
     expect results.trainees.map(row => copy row.name).sorted() == names
     for row in results.trainees {
@@ -367,5 +378,20 @@ test "the server's results agree with a notepad's" (class: Class) {
         counted(everyones.filter(marks => at < marks.size).map(marks => copy marks[at][fact]))
       })
     })
+
+    lists = eve.send(Server.wordings.of_drill(id)).map(it => copy it.wordings)
+    expect results.needing_ruling == lists.sum(list => list.count(it => it.needs_ruling))
+    for fact, list in lists {
+      expect list.size == class.wordings(fact).size
+      for text in class.wordings(fact) {
+        row = list.first_where(it => it.subject.gist == wording.gist(text)) else never
+        (uses, sense) = (class.uses(fact, text), class.ruling(fact, text))
+        expect row.summary_count == uses.size and row.subject.ruling?.sense == sense
+        expect row.trainee_count == Set.of(uses.map(it => it.0)).size
+        expect row.tally
+          == counted(uses.map(((who, number)) => copy everyones[who][number - 1][fact]))
+        expect row.needs_ruling == (sense is none and row.tally.never_reported > 0)
+      }
+    }
   })
 }
