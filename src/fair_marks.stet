@@ -1,5 +1,6 @@
 // What a trainee can rely on from `mark_all`. These claims are worded from the script as the editor
-// wrote it, so they don't share a mistake with the histories that marking uses.
+// wrote it, so they don't share a mistake with the histories that marking uses. Each holds
+// whatever the editors have ruled.
 part of marking
 
 // Whatever the bulletins after a summary say, and whatever the other summaries do, its marks are
@@ -7,6 +8,7 @@ part of marking
 pub proof fn later_bulletins_make_no_difference(
   a: Script,
   b: Script,
+  rulings: List<Ruling>,
   run_a: [List<Answer>],
   run_b: [List<Answer>],
   number: Size,
@@ -14,13 +16,13 @@ pub proof fn later_bulletins_make_no_difference(
   require 1 <= number <= run_a.size <= a.bulletins.size and number <= run_b.size <= b.bulletins.size
   require identical(a.facts, b.facts) and identical(run_a[number - 1], run_b[number - 1])
   require every at in 0..number { identical(a.bulletins[at], b.bulletins[at]) }
-  claim if Marker(a) returns first and Marker(b) returns second {
+  claim if Marker(a, rulings) returns first and Marker(b, rulings) returns second {
     if first.mark_all(run_a) returns marks and second.mark_all(run_b) returns others {
       marks[number - 1] == others[number - 1]
     }
   }
 
-  if Marker(a) returns first and Marker(b) returns second {
+  if Marker(a, rulings) returns first and Marker(b, rulings) returns second {
     prove every at in 0..a.facts.size {
       identical(first.histories[at].1[..number], second.histories[at].1[..number])
     } by {
@@ -39,6 +41,7 @@ pub proof fn later_bulletins_make_no_difference(
 // Nobody is marked down for airing the latest value that they've been given, in its own words.
 pub proof fn latest_value_is_current(
   script: Script,
+  rulings: List<Ruling>,
   run: [List<Answer>],
   number: Size,
   field: Size,
@@ -49,12 +52,12 @@ pub proof fn latest_value_is_current(
   require states(script.bulletins[given_at], script.facts[field], given)
   require every at in given_at + 1..number { is_silent(script.bulletins[at], script.facts[field]) }
   require wording.gist(run[number - 1][field]) == wording.gist(given.value)
-  claim if Marker(script) returns marker and marker.mark_all(run) returns marks {
+  claim if Marker(script, rulings) returns marker and marker.mark_all(run) returns marks {
     marks[number - 1][field].verdict is :current
   }
 
   // That bulletin has the latest word in the fact's history.
-  if Marker(script) returns marker {
+  if Marker(script, rulings) returns marker {
     prove is_latest_word(marker.histories[field].1[..number], given_at)
   }
 }
@@ -64,6 +67,7 @@ pub proof fn latest_value_is_current(
 // as it never separates two that have the same text, or that the editor has called the same.
 pub proof fn replaced_value_is_outdated(
   script: Script,
+  rulings: List<Ruling>,
   run: [List<Answer>],
   number: Size,
   field: Size,
@@ -86,11 +90,11 @@ pub proof fn replaced_value_is_outdated(
     }
   }
 
-  claim if Marker(script) returns marker and marker.mark_all(run) returns marks {
+  claim if Marker(script, rulings) returns marker and marker.mark_all(run) returns marks {
     marks[number - 1][field].verdict is :outdated
   }
 
-  if Marker(script) returns marker {
+  if Marker(script, rulings) returns marker {
     words = marker.histories[field].1
     prove identical(words, history.of(script.facts[field], script.bulletins))
     prove is_latest_word(words[..number], latest_at)
@@ -175,6 +179,7 @@ spec fn has_words(bulletin: Bulletin, fact: Fact, gist: Str) -> Bool {
 // Nobody gets away with airing a value once they've been told that the fact is withdrawn.
 pub proof fn withdrawn_value_is_outdated(
   script: Script,
+  rulings: List<Ruling>,
   run: [List<Answer>],
   number: Size,
   field: Size,
@@ -190,12 +195,12 @@ pub proof fn withdrawn_value_is_outdated(
   }
 
   require wording.gist(run[number - 1][field]) == wording.gist(given.value)
-  claim if Marker(script) returns marker and marker.mark_all(run) returns marks {
+  claim if Marker(script, rulings) returns marker and marker.mark_all(run) returns marks {
     marks[number - 1][field].verdict is :outdated
   }
 
   // The withdrawal is the latest word in the fact's history.
-  if Marker(script) returns marker {
+  if Marker(script, rulings) returns marker {
     prove is_latest_word(marker.histories[field].1[..number], withdrawn_at)
   }
 }
@@ -203,15 +208,158 @@ pub proof fn withdrawn_value_is_outdated(
 // Nobody is told that they've missed a fact, or kept an old one, before any bulletin mentions it.
 pub proof fn unmentioned_fact_is_not_missed(
   script: Script,
+  rulings: List<Ruling>,
   run: [List<Answer>],
   number: Size,
   field: Size,
 ) {
   require is_field(script, run, number, field)
   require every at in 0..number { is_silent(script.bulletins[at], script.facts[field]) }
-  claim if Marker(script) returns marker and marker.mark_all(run) returns marks {
+  claim if Marker(script, rulings) returns marker and marker.mark_all(run) returns marks {
     marks[number - 1][field].verdict is :current | :never_reported
       and marks[number - 1][field].standing is none
+  }
+}
+
+// A field has just the mark that it would have with no rulings, unless one is on its own wording,
+// names no words that are yet to be given, and isn't up against a bulletin's own words.
+pub proof fn ruling_changes_nothing_else(
+  script: Script,
+  rulings: List<Ruling>,
+  run: [List<Answer>],
+  number: Size,
+  field: Size,
+) {
+  require is_field(script, run, number, field)
+  require every it in rulings {
+    not is_on(it, script.facts[field], run[number - 1][field])
+      or (it.sense is :means(value) and every at in 0..number {
+        not gives_words(script.bulletins[at], script.facts[field], wording.gist(value))
+      })
+  }
+
+  claim if Marker(script, rulings) returns marker and marker.mark_all(run) returns marks {
+    if Marker(script) returns plain and plain.mark_all(run) returns others {
+      marks[number - 1][field] == others[number - 1][field]
+    }
+  }
+
+  if Marker(script, rulings) returns marker and Marker(script) returns plain {
+    words = marker.histories[field].1
+    prove identical(plain.histories[field], marker.histories[field])
+      and plain.senses[field].is_empty()
+    prove if sense_in(words[..number], marker.senses[field], run[number - 1][field]) returns found {
+      found is none
+    }
+  }
+}
+
+// No ruling changes the mark of words that a bulletin has given or listed.
+pub proof fn bulletins_words_outrank_rulings(
+  script: Script,
+  rulings: List<Ruling>,
+  run: [List<Answer>],
+  number: Size,
+  field: Size,
+  given_at: Size,
+  given: Given,
+) {
+  require is_field(script, run, number, field) and given_at < number
+  require states(script.bulletins[given_at], script.facts[field], given)
+  require has_words(
+    script.bulletins[given_at],
+    script.facts[field],
+    wording.gist(run[number - 1][field]),
+  )
+  require not wording.gist(run[number - 1][field]).is_empty()
+  claim if Marker(script, rulings) returns marker and marker.mark_all(run) returns marks {
+    if Marker(script) returns plain and plain.mark_all(run) returns others {
+      marks[number - 1][field] == others[number - 1][field]
+    }
+  }
+
+  if Marker(script, rulings) returns marker and Marker(script) returns plain {
+    words = marker.histories[field].1
+    prove identical(plain.histories[field], marker.histories[field])
+      and plain.senses[field].is_empty()
+    prove history.has_words(words[..number], wording.gist(run[number - 1][field]))
+    prove if sense_in(words[..number], marker.senses[field], run[number - 1][field]) returns found {
+      found is none
+    }
+  }
+}
+
+// Otherwise a ruled wording gets the verdict that the ruling's words would, or a blank, or is never
+// reported. `instead` is a run that has those words or that blank in this field.
+pub proof fn ruled_wording_is_marked_as_ruled(
+  script: Script,
+  rulings: List<Ruling>,
+  run: [List<Answer>],
+  instead: [List<Answer>],
+  number: Size,
+  field: Size,
+  sense: Sense,
+) {
+  require is_field(script, run, number, field) and is_field(script, instead, number, field)
+  require any it in rulings { is_on(it, script.facts[field], run[number - 1][field]) }
+  require every it in rulings {
+    if is_on(it, script.facts[field], run[number - 1][field]) { it.sense == sense }
+  }
+
+  require every at in 0..number {
+    not has_words(script.bulletins[at], script.facts[field], wording.gist(run[number - 1][field]))
+  }
+
+  require if sense is :blank { instead[number - 1][field] == "" }
+  require if sense is :means(value) {
+    instead[number - 1][field] == value and any at in 0..number {
+      any it in script.bulletins[at].content.statements {
+        it.given is some(given)
+          and wording.gist(given.value) == wording.gist(value)
+          and states(script.bulletins[at], script.facts[field], given)
+      }
+    }
+  }
+
+  claim if Marker(script, rulings) returns marker and marker.mark_all(run) returns marks {
+    if Marker(script) returns plain and plain.mark_all(instead) returns others {
+      (found, wanted) = (marks[number - 1][field], others[number - 1][field])
+      found.answer == run[number - 1][field]
+        and if sense is :never_reported {
+          found.verdict is :never_reported
+        } else {
+          found.verdict == wanted.verdict
+            and if found.verdict is :outdated { found.replaced_by == wanted.replaced_by }
+        }
+    }
+  }
+
+  if Marker(script, rulings) returns marker and Marker(script) returns plain {
+    (words, answer) = (marker.histories[field].1[..number], run[number - 1][field])
+    prove identical(plain.histories[field], marker.histories[field])
+      and plain.senses[field].is_empty()
+    prove not history.has_words(words, wording.gist(answer))
+    prove if sense is :means(value) {
+      history.first_given_at(words, wording.gist(value)) is not none
+    }
+
+    prove if sense_in(words, marker.senses[field], answer) returns found {
+      if sense is :means(value) {
+        found is some(:means(given)) and wording.gist(given) == wording.gist(value)
+      } else {
+        found == sense
+      }
+    }
+  }
+}
+
+spec fn is_on(ruling: Ruling, fact: Fact, answer: Str) -> Bool {
+  ruling.fact_id == fact.id and wording.gist(ruling.text) == wording.gist(answer)
+}
+
+spec fn gives_words(bulletin: Bulletin, fact: Fact, gist: Str) -> Bool {
+  any it in bulletin.content.statements {
+    it.fact_id == fact.id and it.given is some(given) and wording.gist(given.value) == gist
   }
 }
 

@@ -234,6 +234,18 @@ fn mark(blanks: [Pattern], words: [Word], answer: Str) -> Mark {
 type Senses = List<(Gist, Sense)>
 
 fn senses_of(fact: Fact, rulings: [Ruling]) -> Senses {
+  claim every (gist, sense) in result {
+    any it in rulings {
+      it.fact_id == fact.id and wording.gist(it.text) == gist and it.sense == sense
+    }
+  }
+
+  claim every it in rulings {
+    if it.fact_id == fact.id {
+      any (gist, _) in result { gist == wording.gist(it.text) }
+    }
+  }
+
   rulings.filter(it => it.fact_id == fact.id).map(it => (wording.gist(it.text), copy it.sense))
 }
 
@@ -251,6 +263,21 @@ fn sense_in(words: [Word], senses: Senses, answer: Str) -> Sense? {
 }
 
 fn ruled_mark(blanks: [Pattern], words: [Word], senses: Senses, answer: Str) -> Mark {
+  // A trainee is shown their own words, and told of a ruling just if it has changed their mark.
+  claim result.answer == answer
+  claim if mark(blanks, words, answer) returns plain {
+    if result.read_as is none {
+      identical(result, plain)
+    } else {
+      result.verdict != plain.verdict or result.replaced_by != plain.replaced_by
+    }
+  }
+
+  // The value that they're told of is one that a bulletin has given them.
+  claim if result.read_as is some(:means(value)) {
+    any word in words { word is :reported(report) and report.value == value }
+  }
+
   unruled = mark(blanks, words, answer)
   sense = sense_in(words, senses, answer) else return unruled
   ruled = match sense {

@@ -3,10 +3,14 @@
 // replies or the refusals. Nothing calls this code.
 import server/backend { Tx, User }
 import server/private_rows { Private }
+import ./access
 import ./desk
+import ./ruling { Ruling, is_supported }
+import ./rulings
 import ./run { Answer }
 import ./script { Script }
 import ./state { State }
+import ./wording
 
 // Whether `rewritten` has to look like the drill's own script to this trainee. They're told
 // its facts, how many bulletins it has, and those that they've opened. This doesn't call
@@ -45,6 +49,61 @@ pub fn sitting_tells_nothing(
   before = outcome(() => desk.my_sitting(user, db, asked_id))
   db.scripts.put(id, Private(id, rewritten))
   after = outcome(() => desk.my_sitting(user, db, asked_id))
+  proof_only(identical(before, after))
+}
+
+// Whether this ruling names words that none of the bulletins that the trainee has opened gives.
+fn is_ahead_of(db: State, user: User, id: Str, ruling: Ruling) -> Bool {
+  :means(value) = ruling.sense else return false
+  stored = db.scripts.get(id) else return false
+  written = stored.read(private_rows.read_as(id)) else return false
+  opened = db.runs.get((id, user.id))?.opened else 0
+  opened <= written.bulletins.size and written.bulletins[..opened].all(bulletin => {
+    bulletin.content.statements.all(it => {
+      not (it.fact_id == ruling.fact_id
+        and it.given is some(given)
+        and wording.gist(given.value) == wording.gist(value))
+    })
+  })
+}
+
+// Whatever other rulings were made before and after it, such a ruling can't be told from none.
+pub fn ruling_tells_nothing(
+  edit db: State,
+  user: User,
+  id: Text,
+  earlier: List<Ruling>,
+  ruling: Ruling,
+  later: List<Ruling>,
+) -> ProofOnly<Bool> fails nothing {
+  claim result
+
+  if not is_ahead_of(db, user, id, ruling) { return proof_only(true) }
+  (without, including) = (earlier + later, earlier + [ruling] + later)
+  var other = copy db
+  rulings.save(edit db, id, copy without)
+
+  // allow(lost-edit): the copy is only compared.
+  rulings.save(edit other, id, copy including)
+  prove if access.released_script(db, user, id) returns released {
+    not is_supported(released.script, ruling)
+  }
+
+  prove if access.released_script(db, user, id) returns released {
+    identical(
+      without.filter(it => is_supported(released.script, it)),
+      including.filter(it => is_supported(released.script, it)),
+    )
+  }
+
+  prove if access.released_script(db, user, id) returns released
+      and access.released_rulings(db, id, released) returns first
+      and access.released_rulings(other, id, released) returns second {
+    identical(first, second)
+  }
+
+  before = outcome(() => desk.my_sitting(user, db, id))
+  after = outcome(() => desk.my_sitting(user, other, id))
   proof_only(identical(before, after))
 }
 

@@ -1,6 +1,6 @@
 // What an editor has said that a trainee's wording meant.
 import ./run { Answer }
-import ./script { Script, Value }
+import ./script { Bulletin, Script, Statement, Value }
 import ./wording
 
 pub type Sense = means(Value) | blank | never_reported
@@ -16,16 +16,66 @@ pub fn Ruling.is_about(self, fact_id: Str, gist: Str) -> Bool {
 // Leaves out each ruling whose fact isn't in this script, or whose words none of its bulletins
 // gives.
 pub fn supported_by(written: Script, rulings: [Ruling]) -> List<Ruling> {
-  if rulings.is_empty() { return [] }
-  given = written.bulletins.flat_map(bulletin => bulletin.content.statements.filter_map(it => {
-    (copy it.fact_id, wording.gist(try it.given?.value))
-  }))
+  claim identical(result, rulings.filter(it => is_supported(written, it)))
 
-  rulings.filter(it => {
-    if it.sense is :means(value) and not given.has((it.fact_id, wording.gist(value))) {
-      return false
+  if rulings.is_empty() { return [] }
+  given = given_in(written)
+  var kept = List<Ruling>()
+  for at, ruling in rulings {
+    invariant identical(kept, rulings[..at].filter(it => is_supported(written, it)))
+
+    has_words = match ruling.sense {
+      :means(value) => given.has((ruling.fact_id, wording.gist(value)))
+      :blank | :never_reported => true
     }
 
-    written.facts.any(fact => fact.id == it.fact_id)
-  })
+    is_kept = has_words and written.facts.any(fact => fact.id == ruling.fact_id)
+    prove is_kept == is_supported(written, ruling)
+    if is_kept { kept.push(ruling) }
+  }
+
+  kept
+}
+
+pub spec fn is_supported(written: Script, ruling: Ruling) -> Bool {
+  (any fact in written.facts { fact.id == ruling.fact_id })
+    and if ruling.sense is :means(value) {
+      gives(written.bulletins, ruling.fact_id, wording.gist(value))
+    }
+}
+
+spec fn gives(bulletins: [Bulletin], fact_id: Str, gist: Str) -> Bool {
+  any bulletin in bulletins { has(bulletin.content.statements, fact_id, gist) }
+}
+
+spec fn has(statements: [Statement], fact_id: Str, gist: Str) -> Bool {
+  any it in statements {
+    it.fact_id == fact_id and it.given is some(given) and wording.gist(given.value) == gist
+  }
+}
+
+// The id of each fact that a bulletin gives a value, with that value's gist.
+fn given_in(written: Script) -> Set<(Text, Text)> {
+  claim every fact_id: Text, gist: Text {
+    result.has((fact_id, gist)) == gives(written.bulletins, fact_id, gist)
+  }
+
+  var found = Set<(Text, Text)>()
+  for at, bulletin in written.bulletins {
+    invariant every fact_id: Text, gist: Text {
+      found.has((fact_id, gist)) == gives(written.bulletins[..at], fact_id, gist)
+    }
+
+    for i, it in bulletin.content.statements {
+      invariant every fact_id: Text, gist: Text {
+        found.has((fact_id, gist))
+          == (gives(written.bulletins[..at], fact_id, gist)
+            or has(bulletin.content.statements[..i], fact_id, gist))
+      }
+
+      if it.given is some(given) { _ = found.add((it.fact_id, wording.gist(given.value))) }
+    }
+  }
+
+  found
 }

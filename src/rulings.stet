@@ -21,6 +21,8 @@ export mutation rule(
   seen: Seen<Subject>,
   sense: Sense,
 ) {
+  claim differ_only_in_rulings(old db, db, id)
+
   written = access.whole_script(db, editor, id)
   var rulings = access.all_rulings(db, editor, id)
   replaced = take_out(db, edit rulings, seen)
@@ -37,9 +39,18 @@ export mutation rule(
 }
 
 export mutation remove(editor: Staff, edit db: State, id: Text, seen: Seen<Subject>) {
+  claim differ_only_in_rulings(old db, db, id)
+
   _ = access.any_drill(db, editor, id)
   var rulings = access.all_rulings(db, editor, id)
   if take_out(db, edit rulings, seen) is not none { save(edit db, id, rulings) }
+}
+
+// No summary or script has changed, and nor have another drill's rulings.
+spec fn differ_only_in_rulings(before: State, after: State, id: Str) -> Bool {
+  identical(after, State { ..before, rulings: after.rulings }) and every other: Text {
+    other == id or identical(after.rulings.row(other), before.rulings.row(other))
+  }
 }
 
 // Removes and returns the ruling on this wording. It fails if that isn't the one that the editor
