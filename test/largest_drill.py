@@ -11,7 +11,7 @@ import urllib.error
 import urllib.request
 from concurrent.futures import ThreadPoolExecutor
 
-FACTS, BULLETINS, TRAINEES = 8, 30, 10
+FACTS, BULLETINS, TRAINEES, RULED_TRAINEES = 8, 30, 10, 1
 URL = os.environ["URL"]
 PASSWORD = "a long test password"
 
@@ -144,6 +144,39 @@ def run_rewordings(editor):
     assert len(results["corrections"]) == FACTS * (BULLETINS - 1)
 
 
+def run_rulings(editor):
+    """Every answer is a wording of its own, as long as it may be, and the editor rules on one trainee's."""
+    givens = [{"value": value(number), "alternatives": ""} for number in range(1, BULLETINS + 1)]
+    drill = publish_drill(editor, [{"name": f"Fact {n}", "unit": ""} for n in range(FACTS)], givens)
+    trainees = [join(f"talker{n}") for n in range(TRAINEES)]
+
+    def talk(who):
+        for number in range(1, BULLETINS + 1):
+            answer = f"{who} said {number} ".ljust(120, "é")
+            trainees[who].call("desk/open_bulletin", id=drill, number=number)
+            trainees[who].call("desk/save_summary", id=drill, number=number, answers=[answer] * FACTS)
+
+    with ThreadPoolExecutor(TRAINEES) as pool:
+        list(pool.map(talk, range(TRAINEES)))
+
+    assert timed_results(editor, drill)[0]["needing_ruling"] == FACTS * BULLETINS * TRAINEES
+    for listed in editor.call("wordings/of_drill", id=drill):
+        assert len(listed["offers"]) == BULLETINS and len(listed["wordings"]) == BULLETINS * TRAINEES
+        for wording in listed["wordings"]:
+            who, _, number, _ = wording["text"].split()
+            if int(who) < RULED_TRAINEES:
+                editor.call("rulings/rule", id=drill, seen=wording["subject"], sense={"means": value(number)})
+
+    results, _ = timed_results(editor, drill)
+    assert results["needing_ruling"] == FACTS * BULLETINS * (TRAINEES - RULED_TRAINEES)
+    assert sum(each["tally"]["current"] for each in results["trainees"]) == FACTS * BULLETINS * RULED_TRAINEES
+    for round in trainees[0].call("desk/my_sitting", id=drill)["rounds"]:
+        assert [mark["read_as"] for mark in round["marks"]] == [{"means": value(round["number"])}] * FACTS
+
+    copied = editor.call("wordings/of_drill", id=editor.call("drills/duplicate", id=drill))
+    assert [len(listed["wordings"]) for listed in copied] == [BULLETINS * RULED_TRAINEES] * FACTS
+
+
 # play.sh takes the same lock, and says why.
 fcntl.flock(os.open(os.path.dirname(os.path.abspath(__file__)), os.O_RDONLY), fcntl.LOCK_EX)
 
@@ -157,6 +190,7 @@ with open("server.log", "w") as output:
         run_class(admin)
         run_prank(admin)
         run_rewordings(admin)
+        run_rulings(admin)
     finally:
         server.terminate()
         server.wait()
