@@ -12,7 +12,8 @@ pub data Details { title: Title, briefing: Briefing, feedback: Feedback }
 
 pub type Status = draft | open | closed
 
-// `revision` goes up with every change, so that nobody publishes or deletes what they haven't seen.
+// `revision` goes up with every change but a ruling, so that nobody publishes or deletes what they
+// haven't seen.
 pub data Drill { details: Details, author_id: Text, status: Status = :draft, revision: Int = 1 }
 
 pub data Version { key id: Text, revision: Int }

@@ -152,6 +152,39 @@ test "an editor whose screen is behind is told, and may then change the ruling" 
   })
 }
 
+test "a copy lists a ruling that no summary has, and an editor is told if it has just gone" {
+  set_time_limit(5m)
+  play(() => {
+    eve = signed_in("admin")
+    id = sample_with_m58(eve)
+    rule_on(eve, id, "M5.8", :means("5.8"))
+    copy_id = eve.send(Server.drills.duplicate(id))
+    tab = eve.open_tab("/drills/{copy_id}/wordings")
+    expect rows_on(tab) == ["M5.8|0|0"] and tab.texts(css(".decided strong")) == ["“5.8”"]
+
+    tab.set_network(:offline)
+    rule_on(eve, copy_id, "M5.8", none)
+    click_each(tab, [m58_menu, "Blank"])
+    tab.set_network(:ok)
+    wait(5s)
+    expect tab.has_text(css("body"), "Someone has just made, changed or removed this ruling")
+    expect tab.is_visible("No wordings yet")
+  })
+}
+
+test "an editor can reach the last of 30 wordings, and give it the last of 30 values" {
+  set_time_limit(5m)
+  play(() => {
+    (eve, ann) = (signed_in("admin"), joined("ann"))
+    id = published(eve, List.filled_by(30, at => "{at + 10}"))
+    for at in 0..30 { work_through(ann, id, ["M{at + 10}"], from: at + 1) }
+    tab = eve.open_tab("/drills/{id}/wordings")
+    tab.resize(390, 600)
+    click_each(tab, ["Next page", "Rule on “M39” for Magnitude", "39 (bulletin 30)"])
+    expect tab.texts(css(".marks small")).last() == "1 current"
+  })
+}
+
 // What each bulletin of a replay says about a ruling, or a dash.
 fn notes_in_replay(tab: BrowserTab, bulletin_count: Int) -> List<Text> {
   List.filled_by(bulletin_count, at => {

@@ -29,15 +29,11 @@ view ResultsScreen(id: Text) at "/drills/{id}/results" in Shell {
   }
 
   <Headlines found={@found} bulletin_count={@bulletin_count}/>
-  <p
-    class="needing-ruling"
-    class.alert={@found.needing_ruling > 0}
-    class.warning={@found.needing_ruling > 0}
-  >
+  <div class="alert" class.warning={@found.needing_ruling > 0}>
     <a href="/drills/{id}/wordings">
       "{@found.needing_ruling.with_noun("wording needs", "wordings need")} a ruling"
     </a>
-  </p>
+  </div>
   <section>
     <hgroup>
       <h2>"Which corrections get overlooked"</h2>
