@@ -77,6 +77,7 @@
 - A *wording* is all the answers to one fact that marking can't tell apart, such as "M5.8" and "m 5.8". The Wordings screen lists those in saved summaries, with their summaries, trainees and marks. It doesn't count an answer that's empty or only punctuation, or in words that a bulletin had given or listed for that fact by that summary. A dash or "unknown" is listed.
 - A wording *needs a ruling* if it has none and is never reported somewhere. Under each fact those come first, and then the rest, each with the most summaries first. The results say how many need one.
 - An editor may rule that a listed wording is Blank, is Never reported, or means one of its fact's values. Each value is offered once, in the words and with the number of the bulletin that first gave it. Any other ruling is refused. Any editor may change or remove a ruling, in an open drill, a closed one or a draft, and the screen shows who made it and when.
+- If a ruling is made and removed again while an editor's screen is behind, that editor may still rule, since what they saw is what stands.
 - A ruled wording is marked as the ruling's words would be in the same summary, or as a blank would, or as never reported. That goes for every trainee, for summaries saved before or after, and in rehearsal. Corrections, lingering and totals follow.
 - A summary is marked as if there were no ruling if no bulletin up to it has given the words that the ruling names, or if one has given or listed the trainee's own words. Here too, words are the same if marking can't tell them apart.
 - Where a ruling changed a mark, or which old value an outdated answer counts as, the summary says so once its marks are due, as in "An editor read this as 5.8". Trainees see no other sign of rulings.

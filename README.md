@@ -1,6 +1,6 @@
 # Is That Still Current
 
-Drills for a broadcaster's earthquake desk. An editor writes invented bulletins that set, correct and withdraw facts, and says whether a value that reads like an earlier one is the same. Trainees open them one at a time, save an on-air summary after each, and have every field marked current, outdated, missing or never reported. The editor sees which corrections were overlooked, by whom, and for how many bulletins the old fact lingered. NOTES.md has the rules.
+Drills for a broadcaster's earthquake desk. An editor writes invented bulletins that set, correct and withdraw facts, and says whether a value that reads like an earlier one is the same. Trainees open them one at a time, save an on-air summary after each, and have every field marked current, outdated, missing or never reported. The editor sees which corrections were overlooked, by whom, and for how many bulletins the old fact lingered. On a drill's Wordings screen, they can rule on what a trainee's wording meant, and the marks follow. NOTES.md has the rules.
 
 ## Starting it
 It's written in Stet, and needs Node 22.15 or later.
@@ -12,7 +12,7 @@ Sign in at http://127.0.0.1:8081, choose **Add the sample drill**, and rehearse 
 To check it, run `stet prove --thorough` and `stet test --thorough --scripts`, which needs Chromium and Python 3. Run `stet accept` after changing a saved type.
 
 ## Limits of matching
-Where no simple rule can settle a wording, this is what the app does. If that makes a bulletin's value look like an earlier one, the editor is asked.
+Where no simple rule can settle a wording, this is what the app does. If that makes a bulletin's value look like an earlier one, the editor is asked. If it gives a trainee's answer the wrong mark, an editor can rule on it, as the next section says.
 - **"Different value" only settles the two bulletins' own words.** Any other answer that fits both is current while either stands. So after "2 / 14" and then "14 / 2", "2 and 14", "2 dead, 14 injured" and "Dead / injured: 2 / 14" are current. So is a wording that was listed for the old value, if it fits the new one.
 - **Own words are read without their spacing and punctuation.** So "I-II" and "III" can't be different values, and one has to be reworded. And after "North East" and then "North and East", a different value, "North & East" is taken for the old one.
 - **The editor is only asked about values that look alike.** Any others are different, so after "Lifted", a bulletin's "Cancelled" corrects it. To keep both current, list one for the other.
@@ -28,25 +28,38 @@ Where no simple rule can settle a wording, this is what the app does. If that ma
 - **An answer that leaves out the labels** isn't read by its order, so "14, 2" passes for "2 dead, 14 injured".
 - **One comparison stops after 2,000 steps,** and then doesn't match. That takes a long list of nearly equal items, or of the name's own words. A drill of the largest size that's full of those takes seconds to open or publish, and other saves wait while it's published, or while a question about it is answered. In one that isn't, the slowest answers that we've found add about a second to its results for each trainee who gives them.
 
+## Rulings and those limits
+- **A ruling overrides matching in either direction.** It can credit "M5.8" or "two hundred", which fit nothing. It can also settle "2 dead, 14 injured", which fits two values, or reject "Cambridge", which passes for "Cam". Only a wording that's never reported is flagged as needing one, so look down the rest of the list for answers that pass wrongly.
+- **It's for one wording.** That covers case, spacing, punctuation and "5.80" for "5.8", but nothing else that matching allows. So a ruling on "M5.8" leaves "magnitude M5.8" alone, and one on "about 12" leaves "about twelve".
+- **It can't part answers that marking can't tell apart,** such as "I-II" and "III", or "A-" and "A". They're one wording, and it's shown as just one of them was written.
+- **It can't change the mark of a bulletin's own words,** or of a wording that one listed, from that bulletin on. So "North & East" above stays outdated. Nor can it change which bulletins are repeats.
+- **A wording has one ruling for the whole drill.** If "Issued" meant the warning in one summary and the advisory in another, leave it to matching.
+
 ## What's proved
 For every change that the server can make (src/state.stet):
 - A saved summary is never changed or removed.
 - A trainee's count of opened bulletins starts at one, and only goes up by one once the last one's summary is saved. A summary is of the bulletin that was opened last.
 - Trainees open bulletins and save summaries only in their own name, and only while the drill is open.
-- Only editors and admins change drills. Only a draft can be reworded or deleted, and a drill that anyone has started never becomes one again.
+- Only editors and admins change drills or rulings. Only a draft can be reworded or deleted, and a drill that anyone has started never becomes one again.
 - Each drill has its script, and only a published one has runs. Nobody has opened more bulletins than there are. A summary belongs to the trainee in its key, has one answer for each fact, and follows the one before it with no gap.
 
-These are also checked on every change. The last line is checked on all the saved rows when a new build starts, and it won't start if one breaks it.
+These are also checked on every change. The last line is checked on all the saved rows when a new build starts, and it won't start if one breaks it. That rulings belong to a drill that exists is checked at both times, but isn't proved.
+
+Making, changing or removing a ruling changes no summary, no script and no other drill's rulings (src/rulings.stet).
 
 For the hidden bulletins (src/privacy.stet):
 - Rewriting the bulletins that a trainee hasn't opened, but not their number, changes no reply or refusal of their four calls in src/desk.stet, and nothing that those save. This says nothing of timing or panics.
-- The compiler checks that no other call uses `released_script`, and that only four functions in src/access.stet and the invariants look inside a saved script or summary. That editors' calls refuse a trainee is only tested.
+- A trainee's view of a drill is the same with a ruling as without, while none of the bulletins that they've opened gives the words that it names.
+- The compiler checks that no other call uses `released_script`, that only that view uses `released_rulings`, and that only six functions in src/access.stet and the invariants look inside a saved script, summary or ruling. That editors' calls refuse a trainee is only tested.
 
-For marking (src/marking.stet, src/fair_marks.stet, src/history.stet, src/questions.stet, src/drills.stet, src/sitting.stet and src/corrections.stet):
-- Summary N is judged against exactly the first N bulletins, each answer against its own fact. Whatever later bulletins or other summaries say, its marks are the same.
+For marking (src/marking.stet, src/fair_marks.stet, src/history.stet, src/questions.stet, src/ruling.stet, src/drills.stet, src/sitting.stet and src/corrections.stet):
+- Summary N is judged against exactly the first N bulletins, each answer against its own fact. Under the same rulings, its marks are the same whatever later bulletins or other summaries say.
 - A fact's history holds just what each bulletin stated about it: nothing, a withdrawal, or a value and its other wordings. A value is only taken for a repeat if it fits an earlier report of that value.
 - Publishing a draft is refused while a question about it is open. With none open, two values only count as one through a chain of texts that are the same, case and surrounding spaces aside, or that the script has the editor's "Same value" for. This holds whatever matching accepts.
-- The latest word prevails, and an answer gets exactly the mark that NOTES.md describes. Reading a wording, and deciding whether an answer fits it, whether it's a blank, and which values look alike, are only tested.
+- The latest word prevails, and an answer with no ruling gets exactly the mark that NOTES.md describes. Reading a wording, and deciding whether an answer fits it, whether it's a blank, and which values look alike, are only tested.
+- A field has just the mark that it would have with no rulings, unless one is on that wording and fact, and names no words that are yet to be given. No ruling changes the mark of words that a bulletin had given or listed by then.
+- Otherwise a ruled wording is marked as the ruling's words would be, or as a blank would, or as never reported.
+- A mark has the trainee's own words, and mentions a ruling just if that changed it. Any value that it mentions is one that a bulletin had given by then.
 - Once a fact is withdrawn, and until it's given again, its values are outdated in their own words. A fact that no bulletin has mentioned yet is never missing or outdated.
 - Given a trainee's bulletins and summaries, each round has its own bulletin, summary and marks, and has the marks just when they're due. Reading the summaries from the store in order, here and for the editor's results, is only tested.
 - The latest value, in its bulletin's own words, is always current. Any other value is outdated in a bulletin's own words, whatever else they fit, unless the editor gave or listed those very words for the one that stands. In a drill that was published before editors were asked, it's still matching that decides which bulletins gave another value.
@@ -56,16 +69,18 @@ For marking (src/marking.stet, src/fair_marks.stet, src/history.stet, src/questi
 - That no other call shows a trainee a later bulletin, and none a draft, a mark that isn't due, or someone else's summary. For all but drafts, the tests change just that secret and compare the replies. The spellings on offer do show values from the bulletins that they have opened.
 - That what's allowed succeeds, including through races, lost replies, crashes and restarts.
 - Saving the editor's choices and keeping them through edits and copies, that nothing else is asked, that "Same value" makes a repeat, and when "Different value" is refused. On generated drills, the marks are compared with what the editor meant.
+- The list of wordings and its counts, which rulings are refused, that a stale editor is told, and that the marks use the rulings that were saved, so that removing one restores them. Copying rulings and dropping them from a draft are tested too, though the choice of which to drop is proved.
+- That a trainee sees no sign of a ruling before their marks are due, or of how someone else spelled its wording.
 - That adding words of a fact's name doesn't make a replaced value current, and that spacing, punctuation outside a number and a unit don't change a mark. These are tried on generated cases. For the first, those include values and words that are part of one another, other wordings, units, and answers with the name added. The first of the limits above is the known exception.
 - That matching's work grows no faster than an answer that repeats the fact's name.
-- Finding the corrections, the bulletin that replaced an answer, and the totals in the results. On generated drills and classes, the server's replies are compared with a plain model, src/notepad.tests.
+- Finding the corrections, the bulletin that replaced an answer, and the totals in the results. On generated drills, classes and rulings, the server's replies are compared with a plain model, src/notepad.tests.
 - Showing editors the addresses of trainees who share a name, and that a trainee can't tell when their namesake starts a drill.
 - The rest of the proofreading of drafts, accounts, and everything on the page.
 
 Nothing stops a trainee from reading ahead with a second account, unless you make joining invitation only in share/joining.stet.
 
 ## Page parts
-It uses Stet's look, data_table, sortable, combobox, dialog, menus, tabs, toasts, tooltips, relative_time, avatar and icons. Script, Rehearsal and Results are links and not tabs, since each has its own address. A corrected value is struck out by hand, since diff_view compares documents and code. There are no shortcuts, since the one frequent action can't be undone, and no panes, since a bulletin and its summary have to stack on a phone.
+It uses Stet's look, data_table, sortable, combobox, dialog, menus, tabs, toasts, tooltips, relative_time, avatar and icons. Script, Rehearsal, Results and Wordings are links and not tabs, since each has its own address. A corrected value is struck out by hand, since diff_view compares documents and code. There are no shortcuts, since the one frequent action can't be undone, and no panes, since a bulletin and its summary have to stack on a phone.
 
 ## Putting it online
 Stet's pages are experimental.

@@ -1,6 +1,6 @@
 // Proves that no reply to a trainee depends on a bulletin that they haven't opened. Each function
 // makes one of desk.stet's calls twice, with a script rewritten in between, and compares the
-// replies or the refusals. Nothing calls this code.
+// replies or the refusals. One adds a ruling instead. Nothing calls this code.
 import server/backend { Tx, User }
 import server/private_rows { Private }
 import ./access
