@@ -1,7 +1,7 @@
 # Notes
 
 ## Open questions for the owner
-- **Should an editor be able to rule that a lucky guess means an earlier value?** They can, since any listed wording may be given any of its fact's values. So a "6.1" written before its bulletin is current if it's ruled 5.8, though it's never credited as 6.1. The alternative is to refuse that ruling.
+- **Should a trainee be told that an answer was early before they've opened the bulletin that says it?** The ticket says "wherever a saved summary is shown with its marks", but that would tell them what a hidden bulletin says, so they aren't. This matters with marks after each summary, and in a drill that was closed before they finished. There they read "No bulletin had said this.", while the editor already reads "Aired early".
 
 ## Rules that must always hold
 
@@ -37,6 +37,11 @@
 | Outdated | has a value that a bulletin gave, and a later one corrected or withdrew |
 | Missing | is blank while a value stands |
 | Never reported | has a value that no bulletin so far gave for that fact |
+
+### Early answers
+- An answer is *early* just if it's marked never reported, and the same answer to that fact would be current in the summary of a later bulletin, counting listed wordings and rulings. The bulletin that's named is the first such one.
+- An early answer is still never reported. Being early changes no mark, outcome of a correction, lingering or other total.
+- A trainee can't tell that an answer is early until they have opened the bulletin that's named, and their marks are due.
 
 ### Rulings
 - A ruling never credits or gives away a value before its bulletin. Until a trainee has opened that bulletin, they can't tell the ruling from none at all.
@@ -80,5 +85,8 @@
 - If a ruling is made and removed again while an editor's screen is behind, that editor may still rule, since what they saw is what stands.
 - A ruled wording is marked as the ruling's words would be in the same summary, or as a blank would, or as never reported. That goes for every trainee, for summaries saved before or after, and in rehearsal. Corrections, lingering and totals follow.
 - A summary is marked as if there were no ruling if no bulletin up to it has given the words that the ruling names, or if one has given or listed the trainee's own words. Here too, words are the same if marking can't tell them apart.
-- Where a ruling changed a mark, or which old value an outdated answer counts as, the summary says so once its marks are due, as in "An editor read this as 5.8". Trainees see no other sign of rulings.
+- Where a ruling changed a mark, or which old value an outdated answer counts as, the summary says so once its marks are due, as in "An editor read this as 5.8". Trainees see no other sign of rulings, except in which answers are early.
 - A copy of a drill starts with its rulings, with their editors and times, and lists them even if no summary has them. From then on the two are independent. An edit to a draft drops a ruling for good if it removes the fact, or leaves no bulletin giving the words that the ruling names.
+- Beside its mark, an early answer says "Aired early. No bulletin said this until bulletin 3." in place of "No bulletin had said this.", and then gives the latest word. This follows the rulings, but adds no "An editor read this as".
+- An editor's replay and results find early answers in the whole script, however far the trainee has got. A rehearsal shows what a trainee would see, so it only looks in the bulletins opened so far.
+- The Trainees table counts each trainee's early answers, one for each field of each saved summary. They're also counted under Never reported.
