@@ -53,6 +53,7 @@ test "the corrections, marks and lingering agree with a notepad's" (class: Class
   for who in 0..trainee_count {
     marks = marker.mark_all(class.summaries(who))
     expect marks == class.marks(who)
+    expect marker.find_early(marks) == class.early(who, written.bulletins.size)
     expect faced(written, marks) == class.faced(who)
   }
 }

@@ -178,19 +178,22 @@ pub fn Class.rulings(self) -> List<Ruling> {
 // What a wording says if nobody has ruled on it.
 fn unlabeled(wording: Str) -> Text { wording.cut(' ').1 else wording }
 
+// What a wording is taken to mean in the summary of this bulletin.
+fn Class.meaning(self, fact: Int, wording: Str, number: Int) -> Text {
+  given = @pad(fact)[..number + 1]
+  match @ruling(fact, wording) {
+    _ if given.has(wording) => Text(wording)
+    some(:means(value)) if given.has(value) => Text(value)
+    some(:blank) => ""
+    some(:never_reported) => "something else"
+    else => unlabeled(wording)
+  }
+}
+
 // What a trainee is taken to mean by one field of each summary that they've saved.
 fn Class.meant(self, who: Int, fact: Int) -> List<Text> {
-  (pad, said) = (@pad(fact), @said(who, fact))
-  List.filled_by(said.size, at => {
-    given = pad[..at + 2]
-    match @ruling(fact, said[at]) {
-      _ if given.has(said[at]) => copy said[at]
-      some(:means(value)) if given.has(value) => Text(value)
-      some(:blank) => ""
-      some(:never_reported) => "something else"
-      else => unlabeled(said[at])
-    }
-  })
+  said = @said(who, fact)
+  List.filled_by(said.size, at => @meaning(fact, said[at], at + 1))
 }
 
 pub fn Class.summaries(self, who: Int) -> List<List<Answer>> {
@@ -240,6 +243,19 @@ fn Class.mark_if(self, who: Int, fact: Int, number: Int, meant: Str) -> Mark {
     latest_word_in,
     replaced_by: crossed_off,
   }
+}
+
+// The bulletin that each early answer is ahead of, for someone who may read this many.
+pub fn Class.early(self, who: Int, readable: Int) -> List<List<Int?>> {
+  List.filled_by(@said(who, 0).size, at => List.filled_by(fact_count, fact => {
+    if @mark(who, fact, at + 1).verdict is not :never_reported { return none }
+    (pad, said) = (@pad(fact), copy @said(who, fact)[at])
+    for later in at + 2..=readable {
+      if @meaning(fact, said, later) == pad[later] { return later }
+    }
+
+    none
+  }))
 }
 
 pub fn Class.corrections(self) -> List<Correction> {
