@@ -81,6 +81,31 @@ test "a trainee can't tell what the next bulletin says, even from their marks" w
   })
 }
 
+test "a trainee can't tell that an answer is early before they've opened its bulletin"
+    with scenarios {
+  set_time_limit(5m)
+  (feedback, is_closed) = each((Feedback.after_each_summary, false), (Feedback.at_the_end, true))
+  two_worlds.run(play, worlds => {
+    (eve, ann) = (signed_in("admin"), joined("ann"))
+    id = drafted(eve, ["5.8", ""], feedback)
+    fact_id = copy manuscript(eve, id).facts[0].id
+    _ = worlds.secretly_either(
+      owner: eve,
+      outsiders: [copy ann],
+      () => eve.post_call(Server.writing.add_bulletin(id, saying("News.", [
+        gives(fact_id, "6.1"),
+      ]))),
+      () => eve.post_call(Server.writing.add_bulletin(id, saying("News.", [
+        gives(fact_id, "7.0"),
+      ]))),
+    )
+
+    change_status(eve, id, :open)
+    work_through(ann, id, ["6.1"])
+    if is_closed { change_status(eve, id, :closed) }
+  })
+}
+
 test "a trainee can't tell what the editor chose about the next bulletin" with scenarios {
   set_time_limit(5m)
   two_worlds.run(play, worlds => {

@@ -114,13 +114,19 @@ fn report_on(
   trainee_id: Str,
 ) -> TraineeReport {
   run = access.run_of(db, editor, id, trainee_id)
-  released = access.whole_script(db, editor, id).through(run.opened)
+  written = access.whole_script(db, editor, id)
   summaries = access.summaries_of(db, editor, id, trainee_id).map(summary => copy summary.answers)
   (saved, rulings) = (access.any_drill(db, editor, id), access.all_rulings(db, editor, id))
   TraineeReport {
     name: account.name_of(db, trainee_id),
     email: namesakes_emails(db, accounts, editor, id).get(trainee_id),
-    sitting: Sitting(saved, released, rulings, summaries, is_for_editor: true),
+    sitting: Sitting(
+      saved,
+      written.through(run.opened),
+      rulings,
+      summaries,
+      editors_script: written,
+    ),
   }
 }
 

@@ -348,7 +348,16 @@ test "the server's results agree with a notepad's" (class: Class) {
       sitting = signed_in(row.name).send(Server.desk.my_sitting(id))
       expect sitting.rounds.filter_map(round => copy round.marks) == marks
       expect sitting.corrections == faced
-      expect eve.send(Server.results.of_trainee(id, row.id)).sitting == sitting
+      expect sitting.rounds[..marks.size].map(round => copy round.early_until)
+        == class.early(who, sitting.rounds.size)
+
+      // An editor sees the same, but finds early answers in the whole script.
+      var replay = sitting
+      for at, early in class.early(who, class.script().bulletins.size) {
+        replay.rounds[at].early_until = early
+      }
+
+      expect eve.send(Server.results.of_trainee(id, row.id)).sitting == replay
     }
 
     expect results.corrections.map(row => copy row.correction) == class.corrections()

@@ -1,5 +1,6 @@
 // A run as its trainee sees it. It's made from the released bulletins and the rulings alone, so
-// neither its marks nor anything else in it can depend on a later bulletin.
+// neither its marks nor anything else in it can depend on a later bulletin. An editor's replay also
+// has the whole script, to find early answers in.
 import ./corrections
 import ./corrections { Faced }
 import ./drill { Details, Drill, Feedback }
@@ -7,13 +8,19 @@ import ./history
 import ./marking { Mark, Marker }
 import ./ruling { Ruling }
 import ./run { Answer }
-import ./script { Bulletin, Fact, Released, Wire }
+import ./script { Bulletin, Fact, Released, Script, Wire }
 
 pub type Stage = between_bulletins | writing | finished | closed
 
 // A bulletin that's been opened. `answers` is none until its summary is saved, and `marks` is none
-// until they may be shown.
-pub data Round { key number: Int, wire: Wire, answers: List<Answer>?, marks: List<Mark>? }
+// until they may be shown. `early_until` has the bulletin that each mark's answer is early for.
+pub data Round {
+  key number: Int,
+  wire: Wire,
+  answers: List<Answer>?,
+  marks: List<Mark>?,
+  early_until: List<Int?>,
+}
 
 pub data Sitting {
   details: Details,
@@ -42,7 +49,7 @@ pub fn Sitting.new(
   released: Released,
   rulings: [Ruling],
   summaries: [List<Answer>],
-  is_for_editor: Bool = false,
+  editors_script: Script? = none,
 ) -> Sitting {
   // Round N has bulletin N, the summary of it, and no marks but that summary's.
   claim result.rounds.size == released.script.bulletins.size
@@ -58,7 +65,7 @@ pub fn Sitting.new(
   }
 
   // A trainee sees their marks as soon as the editor meant them to, and no sooner.
-  spec are_shown = is_for_editor
+  spec are_shown = editors_script is not none
     or saved.details.feedback is :after_each_summary
     or saved.status is :closed
     or summaries.size == released.bulletin_count
@@ -67,10 +74,11 @@ pub fn Sitting.new(
   }
 
   stage = stage_of(saved, released, summaries.size)
-  marks: List<List<Mark>> = if is_for_editor or are_marks_due(saved.details.feedback, stage) {
-    Marker(released.script, rulings).mark_all(summaries)
-  } else {
-    []
+  var marks = List<List<Mark>>(), early = List<List<Int?>>()
+  if editors_script is not none or are_marks_due(saved.details.feedback, stage) {
+    marker = Marker(editors_script else released.script, rulings)
+    marks = marker.mark_all(summaries)
+    early = marker.find_early(marks)
   }
 
   bulletins = released.script.bulletins
@@ -84,6 +92,7 @@ pub fn Sitting.new(
       wire: bulletins[at].content.wire,
       answers: summaries.get(at),
       marks: marks.get(at),
+      early_until: early.get(at) else [],
     }),
     corrections: corrections.faced(released.script, marks),
     spellings: released.script.facts.map(fact => spellings_of(fact, bulletins)),

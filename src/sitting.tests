@@ -208,8 +208,9 @@ test "the debrief counts, places and explains every mark" {
       "Caught",
     ]
 
-    expect tab.texts(css(".why"))
-      == ["No bulletin had said this. The latest word was “5.8”, in bulletin 1."]
+    expect tab.texts(css(".why")) == [
+      "Aired early. No bulletin said this until bulletin 2. The latest word was “5.8”, in bulletin 1.",
+    ]
     expect reasons_at(tab, 3) == ["The latest word was “6.1”, in bulletin 2."]
     expect reasons_at(tab, 4) == ["Bulletin 2 corrected this. Bulletin 4 had withdrawn this fact."]
     expect reasons_at(tab, 5) == ["The latest word was “6.3”, in bulletin 5."]
@@ -217,7 +218,7 @@ test "the debrief counts, places and explains every mark" {
   })
 }
 
-fn reasons_at(tab: BrowserTab, number: Int) -> List<Text> {
+pub fn reasons_at(tab: BrowserTab, number: Int) -> List<Text> {
   tab.click(css("[role=tab]", text: "Bulletin {number}"))
   tab.texts(css(".why"))
 }

@@ -114,7 +114,9 @@ pub view SavedSummary(facts: [Fact], round: Round) {
             if marks[at].read_as is some(sense) {
               <dd class="read-as">{ruling_note(sense, fact.label.unit)}</dd>
             }
-            if explanation(marks[at], fact.label.unit) is some(why) { <dd class="why">{why}</dd> }
+            if explanation(marks[at], round.early_until[at], fact.label.unit) is some(why) {
+              <dd class="why">{why}</dd>
+            }
           }
         </div>
       }

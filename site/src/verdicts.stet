@@ -25,9 +25,11 @@ pub view VerdictLabel(verdict: Verdict) {
 }
 
 // Says why a field isn't current.
-pub fn explanation(mark: Mark, unit: Str) -> Text? {
+pub fn explanation(mark: Mark, early_until: Int?, unit: Str) -> Text? {
   match (mark.verdict, mark.replaced_by) {
     (:current, _) => none
+    (:never_reported, _) if early_until is some(number) =>
+      "Aired early. No bulletin said this until bulletin {number}. {latest_word(mark, unit)}"
     (:never_reported, _) => "No bulletin had said this. {latest_word(mark, unit)}"
     (:outdated, some(by)) if mark.latest_word_in != by.number => {
       verb = if by.is_withdrawal { "withdrew" } else { "corrected" }

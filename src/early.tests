@@ -1,0 +1,178 @@
+// Scenes in which answers are aired before their bulletins.
+import test_tabs { BrowserTab, css }
+import server/scenarios { TestClient, wait }
+import ./account { joined, signed_in }
+import ./desk { work_through }
+import ./drills { change_status, published }
+import ./main { play }
+import ./results { take_drill }
+import ./rulings { rule_on }
+import ./sitting { go_on_air, reasons_at }
+import ./wordings { published_sample }
+
+with scenarios, test_tabs
+
+const still_first_magnitude = "The latest word was “5.8”, in bulletin 1."
+const nothing_yet = "There was nothing to report yet."
+const unsaid = "No bulletin had said this."
+
+fn early_until(number: Int) -> Text {
+  "Aired early. No bulletin said this until bulletin {number}."
+}
+
+fn own_replay(name: Str, id: Str) -> BrowserTab { signed_in(name).open_tab("/drills/{id}") }
+
+fn editors_replay(editor: TestClient, name: Str, id: Str) -> BrowserTab {
+  tab = editor.open_tab("/drills/{id}/results")
+  tab.click(css(".trainees a", text: name))
+  tab
+}
+
+// What a replay says about the answers in this summary that are never reported.
+fn unreported_at(tab: BrowserTab, number: Int) -> List<Text> {
+  reasons_at(tab, number).filter(why => why.contains("No bulletin"))
+}
+
+// The first letter of the first fact's verdict in each of the sample's summaries.
+fn magnitudes_on(tab: BrowserTab) -> Text {
+  tab.texts(css(".square .verdict"))[..7].map(label => label.first_bytes(1)).join("")
+}
+
+// The replay has summaries 1 and 2 early for bulletin 3, and the rest current.
+fn expect_early_for_third(tab: BrowserTab) {
+  expect magnitudes_on(tab) == "NNCCCCC" and tab.texts(css(".outcome"))[0] == "Caught"
+  for number in 1..=2 {
+    expect unreported_at(tab, number) == [
+      "Aired early. No bulletin said this until bulletin 3. The latest word was “5.8”, in bulletin 1.",
+    ]
+    expect tab.count(css(".read-as")) == 0
+  }
+
+  expect unreported_at(tab, 3).is_empty()
+}
+
+test "a lucky guess is early in both replays, unless it's ruled to mean an earlier value" {
+  set_time_limit(5m)
+  play(() => {
+    eve = signed_in("admin")
+    id = published_sample(eve)
+    take_drill("Ann", id, ["6.1|||||"; 7])
+    expect_early_for_third(own_replay("Ann", id))
+    expect_early_for_third(editors_replay(eve, "Ann", id))
+
+    rule_on(eve, id, "6.1", :means("5.8"))
+    tab = own_replay("Ann", id)
+    expect magnitudes_on(tab) == "CCCCCCC" and unreported_at(tab, 1).is_empty()
+
+    rule_on(eve, id, "6.1", :never_reported)
+    expect_early_for_third(own_replay("Ann", id))
+  })
+}
+
+test "an answer is early for a value that's replaced later, or that's spelled another way" {
+  set_time_limit(5m)
+  play(() => {
+    eve = signed_in("admin")
+    id = published_sample(eve)
+    take_drill("Bo", id, List.filled_by(7, at => if at == 0 {
+      "7.0|eighteen|Saltmarket|||"
+    } else {
+      "7.0||Saltmarket|||"
+    }))
+
+    tab = own_replay("Bo", id)
+    expect unreported_at(tab, 1) == [
+      "{unsaid} {still_first_magnitude}",
+      "{early_until(6)} The latest word was “10 km”, in bulletin 1.",
+      "{early_until(2)} {nothing_yet}",
+    ]
+    expect unreported_at(tab, 4) == ["{unsaid} The latest word was “6.1”, in bulletin 3."]
+  })
+}
+
+test "an answer is early for a listed wording, but not for another fact's value" {
+  set_time_limit(5m)
+  play(() => {
+    eve = signed_in("admin")
+    id = published_sample(eve)
+    take_drill("Cy", id, List.filled_by(7, at => if at == 0 { "|12||||none" } else { "|||||" }))
+    expect unreported_at(own_replay("Cy", id), 1)
+      == ["{unsaid} The latest word was “10 km”, in bulletin 1.", "{early_until(6)} {nothing_yet}"]
+  })
+}
+
+test "a ruling makes a wording early, for as long as it stands" {
+  set_time_limit(5m)
+  play(() => {
+    eve = signed_in("admin")
+    id = published_sample(eve)
+    take_drill("Di", id, ["M6.1|||||"; 7])
+    tab = own_replay("Di", id)
+    expect unreported_at(tab, 1) == ["{unsaid} {still_first_magnitude}"]
+
+    rule_on(eve, id, "M6.1", :means("6.1"))
+    wait(10s)
+    expect_early_for_third(tab)
+
+    rule_on(eve, id, "M6.1", none)
+    wait(10s)
+    expect unreported_at(tab, 1) == ["{unsaid} {still_first_magnitude}"]
+  })
+}
+
+test "a value that comes back is only early before its first bulletin" {
+  set_time_limit(5m)
+  play(() => {
+    eve = signed_in("admin")
+    id = published(eve, ["5.8", "6.1", "5.8", "6.1"])
+    work_through(joined("Ed"), id, ["6.1"; 4])
+    tab = own_replay("Ed", id)
+    expect tab.texts(css(".square .verdict"))
+      == ["Never reported", "Current", "Outdated", "Current"]
+    expect reasons_at(tab, 1) == ["{early_until(2)} {still_first_magnitude}"]
+    expect reasons_at(tab, 3) == ["The latest word was “5.8”, in bulletin 3."]
+  })
+}
+
+test "an editor sees that an answer is early for a bulletin that its trainee hasn't opened" {
+  set_time_limit(5m)
+  play(() => {
+    eve = signed_in("admin")
+    id = published_sample(eve)
+    take_drill("Fay", id, ["|||9||"])
+    joined("Gus").send(Server.desk.open_bulletin(id, 1))
+    expect unreported_at(editors_replay(eve, "Fay", id), 1) == ["{early_until(5)} {nothing_yet}"]
+    expect reasons_at(editors_replay(eve, "Gus", id), 1).is_empty()
+  })
+}
+
+test "once a drill is closed, a trainee is only told of a bulletin that they had opened" {
+  set_time_limit(5m)
+  play(() => {
+    eve = signed_in("admin")
+    id = published_sample(eve)
+    take_drill("Hal", id, ["6.1||Saltmarket|||"])
+    signed_in("Hal").send(Server.desk.open_bulletin(id, 2))
+    expect signed_in("Hal").send(Server.desk.my_sitting(id)).rounds[0].early_until.is_empty()
+
+    change_status(eve, id, :closed)
+    district = "{early_until(2)} {nothing_yet}"
+    expect unreported_at(own_replay("Hal", id), 1) == ["{unsaid} {still_first_magnitude}", district]
+    expect unreported_at(editors_replay(eve, "Hal", id), 1)
+      == ["{early_until(3)} {still_first_magnitude}", district]
+  })
+}
+
+test "marks after each summary give no later bulletin away, in a drill or in its rehearsal" {
+  set_time_limit(5m)
+  play(() => {
+    eve = signed_in("admin")
+    id = published(eve, ["5.8", "6.1"], :after_each_summary)
+    for tab in [joined("Ivy").open_tab("/drills/{id}"), eve.open_tab("/drills/{id}/rehearsal")] {
+      go_on_air(tab, 1, "6.1")
+      expect tab.texts(css(".why")) == ["{unsaid} {still_first_magnitude}"]
+      go_on_air(tab, 2, "6.1")
+      expect reasons_at(tab, 1) == ["{early_until(2)} {still_first_magnitude}"]
+    }
+  })
+}
