@@ -28,6 +28,16 @@ fn editors_replay(editor: TestClient, name: Str, id: Str) -> BrowserTab {
   tab
 }
 
+// Each trainee's name, and their counts under Never reported and Early.
+fn counts_on(tab: BrowserTab) -> List<Text> {
+  cells = tab.texts(css(".trainees tbody :is(th, td)"))
+  cells.chunks(9).map(row => "{row[0]} {row[6]} {row[7]}")
+}
+
+fn counts_for(editor: TestClient, id: Str) -> List<Text> {
+  counts_on(editor.open_tab("/drills/{id}/results"))
+}
+
 // What a replay says about the answers in this summary that are never reported.
 fn unreported_at(tab: BrowserTab, number: Int) -> List<Text> {
   reasons_at(tab, number).filter(why => why.contains("No bulletin"))
@@ -59,13 +69,16 @@ test "a lucky guess is early in both replays, unless it's ruled to mean an earli
     take_drill("Ann", id, ["6.1|||||"; 7])
     expect_early_for_third(own_replay("Ann", id))
     expect_early_for_third(editors_replay(eve, "Ann", id))
+    expect counts_for(eve, id) == ["Ann 2 2"]
 
     rule_on(eve, id, "6.1", :means("5.8"))
     tab = own_replay("Ann", id)
     expect magnitudes_on(tab) == "CCCCCCC" and unreported_at(tab, 1).is_empty()
+    expect counts_for(eve, id) == ["Ann 0 0"]
 
     rule_on(eve, id, "6.1", :never_reported)
     expect_early_for_third(own_replay("Ann", id))
+    expect counts_for(eve, id) == ["Ann 2 2"]
   })
 }
 
@@ -87,6 +100,7 @@ test "an answer is early for a value that's replaced later, or that's spelled an
       "{early_until(2)} {nothing_yet}",
     ]
     expect unreported_at(tab, 4) == ["{unsaid} The latest word was “6.1”, in bulletin 3."]
+    expect counts_for(eve, id) == ["Bo 9 2"]
   })
 }
 
@@ -98,6 +112,7 @@ test "an answer is early for a listed wording, but not for another fact's value"
     take_drill("Cy", id, List.filled_by(7, at => if at == 0 { "|12||||none" } else { "|||||" }))
     expect unreported_at(own_replay("Cy", id), 1)
       == ["{unsaid} The latest word was “10 km”, in bulletin 1.", "{early_until(6)} {nothing_yet}"]
+    expect counts_for(eve, id) == ["Cy 2 1"]
   })
 }
 
@@ -107,16 +122,19 @@ test "a ruling makes a wording early, for as long as it stands" {
     eve = signed_in("admin")
     id = published_sample(eve)
     take_drill("Di", id, ["M6.1|||||"; 7])
-    tab = own_replay("Di", id)
+    (tab, results) = (own_replay("Di", id), eve.open_tab("/drills/{id}/results"))
+    expect counts_on(results) == ["Di 7 0"]
     expect unreported_at(tab, 1) == ["{unsaid} {still_first_magnitude}"]
 
     rule_on(eve, id, "M6.1", :means("6.1"))
     wait(10s)
     expect_early_for_third(tab)
+    expect counts_on(results) == ["Di 2 2"]
 
     rule_on(eve, id, "M6.1", none)
     wait(10s)
     expect unreported_at(tab, 1) == ["{unsaid} {still_first_magnitude}"]
+    expect counts_on(results) == ["Di 7 0"]
   })
 }
 
@@ -131,6 +149,7 @@ test "a value that comes back is only early before its first bulletin" {
       == ["Never reported", "Current", "Outdated", "Current"]
     expect reasons_at(tab, 1) == ["{early_until(2)} {still_first_magnitude}"]
     expect reasons_at(tab, 3) == ["The latest word was “5.8”, in bulletin 3."]
+    expect counts_for(eve, id) == ["Ed 1 1"]
   })
 }
 
@@ -143,6 +162,26 @@ test "an editor sees that an answer is early for a bulletin that its trainee has
     joined("Gus").send(Server.desk.open_bulletin(id, 1))
     expect unreported_at(editors_replay(eve, "Fay", id), 1) == ["{early_until(5)} {nothing_yet}"]
     expect reasons_at(editors_replay(eve, "Gus", id), 1).is_empty()
+    expect counts_for(eve, id) == ["Fay 1 1", "Gus 0 0"]
+  })
+}
+
+test "the trainees can be sorted by their early answers, in the column after Never reported" {
+  set_time_limit(5m)
+  play(() => {
+    eve = signed_in("admin")
+    id = published_sample(eve)
+    take_drill("Fay", id, ["|||9||"])
+    take_drill("Gus", id, ["7|7|7|7||"])
+    take_drill("Hal", id, ["6.1|18||||"])
+    tab = eve.open_tab("/drills/{id}/results")
+    expect tab.texts(css(".trainees thead th"))[6..] == ["Never reported", "Early", "Last active"]
+
+    header = css(".trainees thead button", text: "Early")
+    tab.click(header)
+    expect counts_on(tab) == ["Gus 4 0", "Fay 1 1", "Hal 2 2"]
+    tab.click(header)
+    expect counts_on(tab) == ["Hal 2 2", "Fay 1 1", "Gus 4 0"]
   })
 }
 

@@ -34,6 +34,7 @@ pub data TraineeResult {
   email: Text?,
   summary_count: Int,
   tally: Tally,
+  early: Int,  // how many of the answers that were never reported
   overlooked: Int,
   active_at: Moment,
 }
@@ -62,11 +63,12 @@ export query of_drill(editor: Staff, request: Request, id: Text) -> Results {
 fn results_of(db: State, accounts: Members, editor: Staff, id: Str) -> Results {
   written = access.whole_script(db, editor, id)
   rulings = access.all_rulings(db, editor, id)
-  runs = marked_runs(db, accounts, editor, id, Marker(written, rulings))
+  marker = Marker(written, rulings)
+  runs = marked_runs(db, accounts, editor, id, marker)
   all = corrections.all_in(written)
   Results {
     corrections: all.map(correction => correction_result(correction, runs)),
-    trainees: runs.map(run => trainee_result(run, all)),
+    trainees: runs.map(run => trainee_result(run, all, marker)),
     tallies: List.filled_by(written.facts.size, fact => {
       List.filled_by(written.bulletins.size, bulletin => tally_at(runs, fact, bulletin))
     }),
@@ -198,13 +200,14 @@ fn correction_result(correction: Correction, runs: [MarkedRun]) -> CorrectionRes
   found
 }
 
-fn trainee_result(run: MarkedRun, all: [Correction]) -> TraineeResult {
+fn trainee_result(run: MarkedRun, all: [Correction], marker: Marker) -> TraineeResult {
   TraineeResult {
     id: run.trainee_id,
     name: run.name,
     email: run.email,
     summary_count: run.marks.size,
     tally: Tally(run.marks.flat_map(summary => copy summary)),
+    early: marker.find_early(run.marks).sum(summary => summary.count(it => it is not none)),
     overlooked: all.count(correction => correction.outcome(run.marks) is some(:overlooked(_))),
     active_at: run.active_at,
   }

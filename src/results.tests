@@ -86,12 +86,12 @@ test "the totals count only the summaries that have been saved" {
     tab = sample_results()
     expect tab.texts(css(".stats dd")) == ["2 of 4", "88 of 102", "5 of 13", "1.8 bulletins"]
     rows =
-      tab.texts(css(".trainees tbody :is(th, td)")).chunks(8).map(cells => cells[..7].join("|"))
+      tab.texts(css(".trainees tbody :is(th, td)")).chunks(9).map(cells => cells[..8].join("|"))
     expect rows == [
-      "Ann|7 of 7|1|41|1|0|0",
-      "Bo|7 of 7|3|33|7|0|2",
-      "Cy|3 of 7|1|14|1|3|0",
-      "Di|0 of 7|0|0|0|0|0",
+      "Ann|7 of 7|1|41|1|0|0|0",
+      "Bo|7 of 7|3|33|7|0|2|0",
+      "Cy|3 of 7|1|14|1|3|0|0",
+      "Di|0 of 7|0|0|0|0|0|0",
     ]
     tab.visit("/")
     expect tab.texts(css(".counts")) == ["7 bulletins · 4 started · 2 finished"]
@@ -343,6 +343,8 @@ test "the server's results agree with a notepad's" (class: Class) {
       (marks, faced) = (class.marks(who), class.faced(who))
       expect row.summary_count == marks.size
       expect row.tally == counted(marks.flat_map(summary => copy summary))
+      all_early = class.early(who, class.script().bulletins.size)
+      expect row.early == all_early.flat_map(summary => summary.filter_map(it => it)).size
       expect row.overlooked == faced.count(it => it.outcome is :overlooked(_))
 
       sitting = signed_in(row.name).send(Server.desk.my_sitting(id))
@@ -353,9 +355,7 @@ test "the server's results agree with a notepad's" (class: Class) {
 
       // An editor sees the same, but finds early answers in the whole script.
       var replay = sitting
-      for at, early in class.early(who, class.script().bulletins.size) {
-        replay.rounds[at].early_until = early
-      }
+      for at, early in all_early { replay.rounds[at].early_until = early }
 
       expect eve.send(Server.results.of_trainee(id, row.id)).sitting == replay
     }

@@ -14,13 +14,14 @@ pub data TraineeRow {
   outdated: Int,
   missing: Int,
   never_reported: Int,
+  early: Int,
   active_at: Moment,
 }
 
 pub TraineeRow is fields.Fields
 
 fn TraineeRow.new(found: TraineeResult) -> TraineeRow {
-  TraineeResult { id, name, email, summary_count, tally, overlooked, active_at } = found
+  TraineeResult { id, name, email, summary_count, tally, early, overlooked, active_at } = found
   Tally { current, outdated, missing, never_reported } = tally
   TraineeRow {
     id,
@@ -31,6 +32,7 @@ fn TraineeRow.new(found: TraineeResult) -> TraineeRow {
     outdated,
     missing,
     never_reported,
+    early,
     active_at,
   }
 }
@@ -45,6 +47,7 @@ pub view TraineesTable(drill_id: Str, trainees: [TraineeResult], bulletin_count:
     data_table.column("outdated", "Outdated"),
     data_table.column("missing", "Missing"),
     data_table.column("never_reported", "Never reported"),
+    data_table.column("early", "Early"),
     data_table.column("active_at", "Last active"),
   ]
   live table = data_table.table(@rows, row => row.id, @columns, default_sort: "name")
