@@ -124,6 +124,7 @@ def run_prank(editor):
 
     results, seconds = timed_results(editor, drill)
     assert results["trainees"][0]["tally"]["never_reported"] == FACTS * BULLETINS
+    assert results["trainees"][0]["early"] == 0
     assert seconds < 4, "one trainee's answers have stalled the results"
 
 
@@ -177,6 +178,35 @@ def run_rulings(editor):
     assert [len(listed["wordings"]) for listed in copied] == [BULLETINS * RULED_TRAINEES] * FACTS
 
 
+def run_foresight(editor):
+    """Every answer is the last bulletin's value, so each is tried against all the bulletins after it."""
+    givens = [
+        {"value": value(number), "alternatives": ";".join(f"{number}x{n}" for n in range(60))[:200]}
+        for number in range(1, BULLETINS + 1)
+    ]
+    drill = publish_drill(editor, [{"name": f"Fact {n}", "unit": ""} for n in range(FACTS)], givens)
+    trainees = [join(f"seer{n}") for n in range(TRAINEES)]
+
+    def early_until(sitting):
+        return {number for round in sitting["rounds"] for number in round["early_until"]}
+
+    def foresee(trainee):
+        for number in range(1, BULLETINS + 1):
+            assert early_until(trainee.call("desk/my_sitting", id=drill)) <= {None}
+            trainee.call("desk/open_bulletin", id=drill, number=number)
+            trainee.call("desk/save_summary", id=drill, number=number, answers=[value(BULLETINS)] * FACTS)
+
+    with ThreadPoolExecutor(TRAINEES) as pool:
+        list(pool.map(foresee, trainees))
+
+    results, _ = timed_results(editor, drill)
+    assert [trainee["early"] for trainee in results["trainees"]] == [FACTS * (BULLETINS - 1)] * TRAINEES
+    replay = editor.call("results/of_trainee", id=drill, trainee_id=results["trainees"][0]["id"])["sitting"]
+    for sitting in [replay, trainees[0].call("desk/my_sitting", id=drill)]:
+        expected = [[BULLETINS] * FACTS] * (BULLETINS - 1) + [[None] * FACTS]
+        assert [round["early_until"] for round in sitting["rounds"]] == expected
+
+
 # play.sh takes the same lock, and says why.
 fcntl.flock(os.open(os.path.dirname(os.path.abspath(__file__)), os.O_RDONLY), fcntl.LOCK_EX)
 
@@ -191,6 +221,7 @@ with open("server.log", "w") as output:
         run_prank(admin)
         run_rewordings(admin)
         run_rulings(admin)
+        run_foresight(admin)
     finally:
         server.terminate()
         server.wait()
