@@ -38,6 +38,36 @@ pub proof fn later_bulletins_make_no_difference(
   }
 }
 
+// The same goes for all of a run's summaries at once.
+pub proof fn whole_script_gives_same_marks(
+  whole: Script,
+  start: Script,
+  rulings: [Ruling],
+  run: [List<Answer>],
+) {
+  require whole.starts_with(start)
+  claim if Marker(whole, rulings) returns first and Marker(start, rulings) returns second {
+    if first.mark_all(run) returns marks and second.mark_all(run) returns others {
+      every at in 0..run.size { marks[at] == others[at] }
+    }
+  }
+
+  if Marker(whole, rulings) returns first and Marker(start, rulings) returns second {
+    if first.mark_all(run) returns marks and second.mark_all(run) returns others {
+      prove if start.facts.size > 0 and run.size > 0 {
+        second.are_marks_of(others[run.size - 1], run.size, run[run.size - 1])
+          and run.size <= second.histories[0].1.size
+      }
+
+      prove every at in 0..run.size { marks[at] == others[at] } by {
+        if start.facts.size > 0 {
+          later_bulletins_make_no_difference(whole, start, rulings, run, run, at + 1)
+        }
+      }
+    }
+  }
+}
+
 // Nobody is marked down for airing the latest value that they've been given, in its own words.
 pub proof fn latest_value_is_current(
   script: Script,

@@ -1,4 +1,5 @@
 // Classes each field of a summary as current, outdated, missing or never reported.
+part early
 part fair_marks
 
 import ./history
@@ -75,6 +76,12 @@ fn verdict(words: [Word], answer: Str, says_nothing: Bool) -> Verdict {
 
 // The latest of the values that the answer is a wording of.
 fn last_meaning(words: [Word], answer: Str) -> Size? {
+  claim if result is none {
+    every word in words {
+      if word is :reported(report) { is_wording_of(words, report, answer) returns _ }
+    }
+  }
+
   at = try words.find_last_where(word => meaning_in(words, word, answer) is not none)
   meaning_in(words, words[at], answer)
 }
@@ -249,11 +256,13 @@ fn senses_of(fact: Fact, rulings: [Ruling]) -> Senses {
   rulings.filter(it => it.fact_id == fact.id).map(it => (wording.gist(it.text), copy it.sense))
 }
 
+fn ruled_sense(senses: Senses, gist: Str) -> Sense? { senses.first_where(it => it.0 == gist)?.1 }
+
 // What a ruling makes of an answer in the summary of these bulletins, if it has any say there.
 fn sense_in(words: [Word], senses: Senses, answer: Str) -> Sense? {
   if senses.is_empty() { return none }
   gist = wording.gist(answer)
-  (_, sense) = try senses.first_where(it => it.0 == gist)
+  sense = try ruled_sense(senses, gist)
   if history.has_words(words, gist) { return none }
   :means(value) = sense else return sense
 
@@ -362,11 +371,19 @@ pub fn Marker.find_early(self, marks: [List<Mark>]) -> List<List<Int?>> {
 }
 
 // The first later summary in which an answer that's never reported in this one would be current.
-// Marking it again for each would take up to 15 times as long. But more bulletins never make it a
+// Marking it again for each would take many times as long. But more bulletins never make it a
 // wording of an earlier report, so each bulletin's own report is the only one to try.
 fn first_current_after(number: Size, words: [Word], senses: Senses, answer: Str) -> Int? {
+  claim if result is some(named) {
+    number < named <= words.size and is_said_at(words, senses, answer, named - 1)
+  }
+
+  claim every at in number..(result else words.size + 1) - 1 {
+    is_passed_over(words, senses, answer, at)
+  }
+
   gist = wording.gist(answer)
-  sense = senses.first_where(it => it.0 == gist)?.1
+  sense = ruled_sense(senses, gist)
   ruled_gist: Gist? = if sense is some(:means(value)) { wording.gist(value) } else { none }
   for at in number..words.size {
     :reported(report) = words[at] else continue

@@ -1,6 +1,7 @@
 // Decides whether an answer says the same as a value. A drill tests whether a fact is current, so a
 // trainee shouldn't lose a mark for writing "12 km" where the editor wrote "Twelve".
 import ./patterns { Filler, Item, Pattern, Role, Term }
+import ./wording
 
 // An answer clashes if it would fit, but has one word of the fact's name in place of another.
 pub type Fit = fits | clashes | unrelated
@@ -23,6 +24,8 @@ const ways_to_say_nothing: List<Text> = [
 ]
 
 pub fn blanks(filler: Filler) -> List<Pattern> {
+  claim result.size > 0 and result[0].gist == wording.gist("")
+
   ways_to_say_nothing.map(way => Pattern(way, filler))
 }
 

@@ -91,3 +91,9 @@ pub fn Script.through(self, opened: Size) -> Released {
     bulletin_count: @bulletins.size,
   }
 }
+
+pub spec fn Script.starts_with(self, start: Script) -> Bool {
+  identical(@facts, start.facts)
+    and start.bulletins.size <= @bulletins.size
+    and every at, bulletin in start.bulletins { identical(bulletin, @bulletins[at]) }
+}

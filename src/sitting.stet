@@ -5,6 +5,7 @@ import ./corrections
 import ./corrections { Faced }
 import ./drill { Details, Drill, Feedback }
 import ./history
+import ./marking
 import ./marking { Mark, Marker }
 import ./ruling { Ruling }
 import ./run { Answer }
@@ -51,6 +52,8 @@ pub fn Sitting.new(
   summaries: [List<Answer>],
   editors_script: Script? = none,
 ) -> Sitting {
+  proved require if editors_script is some(whole) { whole.starts_with(released.script) }
+
   // Round N has bulletin N, the summary of it, and no marks but that summary's.
   claim result.rounds.size == released.script.bulletins.size
   claim every at, round in result.rounds {
@@ -73,6 +76,25 @@ pub fn Sitting.new(
     (round.marks is not none) == (are_shown and at < summaries.size)
   }
 
+  // Early answers come with the marks. A trainee is only told of a bulletin that they've opened.
+  claim if Marker(editors_script else released.script, rulings) returns marker
+      and marker.mark_all(summaries) returns all
+      and marker.find_early(all) returns found {
+    every at, round in result.rounds {
+      if round.marks is none {
+        round.early_until.is_empty()
+      } else {
+        round.early_until == found[at]
+      }
+    }
+  }
+
+  claim editors_script is not none or every round in result.rounds {
+    every it in round.early_until {
+      if it is some(named) { named <= result.rounds.size }
+    }
+  }
+
   stage = stage_of(saved, released, summaries.size)
   var marks = List<List<Mark>>(), early = List<List<Int?>>()
   if editors_script is not none or are_marks_due(saved.details.feedback, stage) {
@@ -81,6 +103,12 @@ pub fn Sitting.new(
     early = marker.find_early(marks)
   }
 
+  proof marking.whole_script_gives_same_marks(
+    editors_script else released.script,
+    released.script,
+    rulings,
+    summaries,
+  )
   bulletins = released.script.bulletins
   Sitting {
     details: saved.details,

@@ -1,0 +1,179 @@
+// What editors and trainees can rely on from `find_early`. It takes a short cut, so these claims
+// compare it with the marks that later summaries would really get.
+part of marking
+
+// Only an answer that's never reported is early, and only for a later bulletin of the script.
+pub proof fn early_answer_is_never_reported(
+  script: Script,
+  rulings: List<Ruling>,
+  run: [List<Answer>],
+  number: Size,
+  field: Size,
+) {
+  require is_field(script, run, number, field)
+  claim if Marker(script, rulings) returns marker and marker.mark_all(run) returns marks {
+    if marker.find_early(marks) returns early and early[number - 1][field] is some(named) {
+      marks[number - 1][field].verdict is :never_reported
+        and number < named <= script.bulletins.size
+    }
+  }
+}
+
+// An answer that's never reported is early for the first later summary in which it would be
+// current, and for no other. `again` is a run that has the same answer in summary `later`.
+pub proof fn early_answer_names_first_bulletin(
+  script: Script,
+  rulings: List<Ruling>,
+  run: [List<Answer>],
+  again: [List<Answer>],
+  number: Size,
+  later: Size,
+  field: Size,
+) {
+  require is_field(script, run, number, field) and is_field(script, again, later, field)
+  require number < later and again[later - 1][field] == run[number - 1][field]
+  claim if Marker(script, rulings) returns marker and marker.mark_all(run) returns marks {
+    if marker.find_early(marks) returns early and marker.mark_all(again) returns others {
+      (named, is_current) = (early[number - 1][field], others[later - 1][field].verdict is :current)
+      (if named == later { is_current })
+        and if is_current and marks[number - 1][field].verdict is :never_reported {
+          named is some(first) and first <= later
+        }
+    }
+  }
+
+  if Marker(script, rulings) returns marker {
+    (blanks, words) = marker.histories[field]
+    stays_unreported_until_said(
+      blanks,
+      words,
+      marker.senses[field],
+      run[number - 1][field],
+      number,
+      later,
+    )
+  }
+}
+
+// An answer that's never reported first becomes current at the first bulletin that says it.
+proof fn stays_unreported_until_said(
+  blanks: [Pattern],
+  words: [Word],
+  senses: Senses,
+  answer: Str,
+  number: Size,
+  later: Size,
+) {
+  require number < later <= words.size and blanks.size > 0 and blanks[0].gist == wording.gist("")
+  require every word in words {
+    if word is :reported(report) { report.pattern.gist == wording.gist(report.value) }
+  }
+
+  claim if ruled_mark(blanks, words[..number], senses, answer) returns first
+      and first.verdict is :never_reported
+      and (every at in number..later - 1 { is_passed_over(words, senses, answer, at) })
+      and ruled_mark(blanks, words[..later], senses, answer) returns second {
+    (second.verdict is :current) == is_said_at(words, senses, answer, later - 1)
+  }
+
+  gist = wording.gist(answer)
+  if ruled_mark(blanks, words[..number], senses, answer) returns first
+      and first.verdict is :never_reported
+      and (every at in number..later - 1 { is_passed_over(words, senses, answer, at) })
+      and ruled_mark(blanks, words[..later], senses, answer) returns _ {
+    prove if words[later - 1] is :reported(_) { is_latest_word(words[..later], later - 1) }
+    prove not history.has_words(words[..number], gist)
+    prove not history.has_words(words[..later - 1], gist)
+    if ruled_sense(senses, gist) is some(:never_reported) {
+      prove history.has_words(words[..later], gist) == is_said_at(words, senses, answer, later - 1)
+    } else {
+      prove if sense_in(words[..number], senses, answer) returns found { found is none }
+      prove not matching.fits_any(blanks, gist)
+      unruled_answer_waits(words, gist, number, later)
+      if ruled_sense(senses, gist) is some(:means(value)) {
+        prove history.first_given_at(words[..later - 1], wording.gist(value)) is none
+      }
+    }
+  }
+}
+
+// The bulletin at this position doesn't say the answer, and finding that out doesn't panic.
+spec fn is_passed_over(words: [Word], senses: Senses, answer: Str, at: Int) -> Bool {
+  gist = wording.gist(answer)
+  not is_said_at(words, senses, answer, at)
+    and if ruled_sense(senses, gist) is not some(:never_reported)
+        and 0 <= at < words.size
+        and words[at] is :reported(report) {
+          is_wording_of(words[..at + 1], report, gist) returns _
+        }
+}
+
+// The bulletin at this position gives a value that the answer then counts as.
+spec fn is_said_at(words: [Word], senses: Senses, answer: Str, at: Int) -> Bool {
+  gist = wording.gist(answer)
+  sense = ruled_sense(senses, gist)
+  0 <= at < words.size
+    and words[at] is :reported(report)
+    and if sense is some(:never_reported) {
+      report.pattern.gist == gist or any it in report.alternatives { it.gist == gist }
+    } else {
+      (sense is some(:means(value)) and wording.gist(value) == report.pattern.gist)
+        or is_wording_of(words[..at + 1], report, gist)
+    }
+}
+
+// More bulletins never make an answer a wording of a report.
+proof fn more_bulletins_allow_no_more(
+  words: [Word],
+  few: Size,
+  many: Size,
+  report: Report,
+  gist: Str,
+) {
+  require few <= many <= words.size
+  claim if is_wording_of(words[..many], report, gist) returns after
+      and is_wording_of(words[..few], report, gist) returns before {
+    before or not after
+  }
+}
+
+// Unless it's ruled on, an answer that's never reported stays so until it's a wording of a new
+// report.
+proof fn unruled_answer_waits(words: [Word], gist: Str, number: Size, later: Size) {
+  require number < later <= words.size
+  require every at in number..later - 1 {
+    if words[at] is :reported(report) {
+      is_wording_of(words[..at + 1], report, gist) returns _
+        and not is_wording_of(words[..at + 1], report, gist)
+    }
+  }
+
+  claim if verdict(words[..number], gist, false) returns first
+      and first is :never_reported
+      and verdict(words[..later], gist, false) returns second {
+    (second is :current)
+      == (words[later - 1] is :reported(report) and is_wording_of(words[..later], report, gist))
+  }
+
+  if verdict(words[..number], gist, false) returns first and first is :never_reported {
+    prove every at in 0..number {
+      if words[at] is :reported(report) {
+        is_wording_of(words[..number], report, gist) returns _
+          and not is_wording_of(words[..number], report, gist)
+      }
+    }
+
+    prove every at in 0..later - 1 {
+      if words[at] is :reported(report)
+          and is_wording_of(words[..later], report, gist) returns found {
+        not found
+      }
+    } by {
+      if words[at] is :reported(report) {
+        more_bulletins_allow_no_more(words, max(number, at + 1), later, report, gist)
+      }
+    }
+
+    prove if words[later - 1] is :reported(_) { is_latest_word(words[..later], later - 1) }
+  }
+}
