@@ -1,6 +1,6 @@
 # Is That Still Current
 
-Drills for a broadcaster's earthquake desk. An editor writes invented bulletins that set, correct and withdraw facts, and says whether a value that reads like an earlier one is the same. Trainees open them one at a time, save an on-air summary after each, and have every field marked current, outdated, missing or never reported. The editor sees which corrections were overlooked, by whom, and for how many bulletins the old fact lingered. On a drill's Wordings screen, they can rule on what a trainee's wording meant, and the marks follow. NOTES.md has the rules.
+Drills for a broadcaster's earthquake desk. An editor writes invented bulletins that set, correct and withdraw facts, and says whether a value that reads like an earlier one is the same. Trainees open them one at a time, save an on-air summary after each, and have every field marked current, outdated, missing or never reported. The editor sees which corrections were overlooked, by whom, and for how many bulletins the old fact lingered. They also see who aired an answer early, before the bulletin that says it. On a drill's Wordings screen, they can rule on what a trainee's wording meant, and the marks follow. NOTES.md has the rules.
 
 ## Starting it
 It's written in Stet, and needs Node 22.15 or later.
@@ -52,7 +52,7 @@ For the hidden bulletins (src/privacy.stet):
 - A trainee's view of a drill is the same with a ruling as without, while none of the bulletins that they've opened gives the words that it names.
 - The compiler checks that no other call uses `released_script`, that only that view uses `released_rulings`, and that only six functions in src/access.stet and the invariants look inside a saved script, summary or ruling. That editors' calls refuse a trainee is only tested.
 
-For marking (src/marking.stet, src/fair_marks.stet, src/history.stet, src/questions.stet, src/ruling.stet, src/drills.stet, src/sitting.stet and src/corrections.stet):
+For marking (src/marking.stet, src/fair_marks.stet, src/early.stet, src/history.stet, src/questions.stet, src/ruling.stet, src/drills.stet, src/sitting.stet and src/corrections.stet):
 - Summary N is judged against exactly the first N bulletins, each answer against its own fact. Under the same rulings, its marks are the same whatever later bulletins or other summaries say.
 - A fact's history holds just what each bulletin stated about it: nothing, a withdrawal, or a value and its other wordings. A value is only taken for a repeat if it fits an earlier report of that value.
 - Publishing a draft is refused while a question about it is open. With none open, two values only count as one through a chain of texts that are the same, case and surrounding spaces aside, or that the script has the editor's "Same value" for. This holds whatever matching accepts.
@@ -62,11 +62,12 @@ For marking (src/marking.stet, src/fair_marks.stet, src/history.stet, src/questi
 - A mark has the trainee's own words, and mentions a ruling just if that changed it. Any value that it mentions is one that a bulletin had given by then.
 - Once a fact is withdrawn, and until it's given again, its values are outdated in their own words. A fact that no bulletin has mentioned yet is never missing or outdated.
 - Given a trainee's bulletins and summaries, each round has its own bulletin, summary and marks, and has the marks just when they're due. Reading the summaries from the store in order, here and for the editor's results, is only tested.
+- An answer is early just if it's never reported and would be current in a later summary, under the same rulings, and the first such bulletin is the one named. A round has its early answers along with its marks, and a trainee's only name bulletins that they've opened. That an editor's replay looks in the whole script, and the count in the results, are only tested.
 - The latest value, in its bulletin's own words, is always current. Any other value is outdated in a bulletin's own words, whatever else they fit, unless the editor gave or listed those very words for the one that stands. In a drill that was published before editors were asked, it's still matching that decides which bulletins gave another value.
 - Given a field's marks from a correction on, it's overlooked just if the first is outdated, and lingers for as long as they stay outdated by the same bulletin. Finding the corrections, those marks and that bulletin is only tested.
 
 ## What's only tested
-- That no other call shows a trainee a later bulletin, and none a draft, a mark that isn't due, or someone else's summary. For all but drafts, the tests change just that secret and compare the replies. The spellings on offer do show values from the bulletins that they have opened.
+- That no other call shows a trainee a later bulletin, and none a draft, a mark that isn't due, or someone else's summary. For all but drafts, the tests change just that secret and compare the replies. The spellings on offer do show values from the bulletins that they have opened. With marks after each summary, their browser also holds which answers were early for a bulletin as soon as they open it, though the page only shows that in the replay.
 - That what's allowed succeeds, including through races, lost replies, crashes and restarts.
 - Saving the editor's choices and keeping them through edits and copies, that nothing else is asked, that "Same value" makes a repeat, and when "Different value" is refused. On generated drills, the marks are compared with what the editor meant.
 - The list of wordings and its counts, which rulings are refused, that a stale editor is told, and that the marks use the rulings that were saved, so that removing one restores them. Copying rulings and dropping them from a draft are tested too, though the choice of which to drop is proved.
