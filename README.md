@@ -36,35 +36,50 @@ Where no simple rule can settle a wording, this is what the app does. If that ma
 - **A wording has one ruling for the whole drill.** If "Issued" meant the warning in one summary and the advisory in another, leave it to matching.
 
 ## What's proved
+The proofs are about the server. What the page draws is only tested.
+
 For every change that the server can make (src/state.stet):
 - A saved summary is never changed or removed.
 - A trainee's count of opened bulletins starts at one, and only goes up by one once the last one's summary is saved. A summary is of the bulletin that was opened last.
 - Trainees open bulletins and save summaries only in their own name, and only while the drill is open.
 - Only editors and admins change drills or rulings. Only a draft can be reworded or deleted, and a drill that anyone has started never becomes one again.
-- Each drill has its script, and only a published one has runs. Nobody has opened more bulletins than there are. A summary belongs to the trainee in its key, has one answer for each fact, and follows the one before it with no gap.
+- Each drill has its script, and nobody has started a draft. Nobody has opened more bulletins than there are. A summary belongs to the trainee who saved it, has one answer for each fact, and follows the one before it with no gap.
 
-These are also checked on every change. The last line is checked on all the saved rows when a new build starts, and it won't start if one breaks it. That rulings belong to a drill that exists is checked at both times, but isn't proved.
+These are also checked on every change. A new build checks all the saved data against the last line too, and won't start if it's broken. That rulings belong to a drill that exists is checked at both times, but isn't proved.
 
 Making, changing or removing a ruling changes no summary, no script and no other drill's rulings (src/rulings.stet).
 
 For the hidden bulletins (src/privacy.stet):
-- Rewriting the bulletins that a trainee hasn't opened, but not their number, changes no reply or refusal of their four calls in src/desk.stet, and nothing that those save. This says nothing of timing or panics.
-- A trainee's view of a drill is the same with a ruling as without, while none of the bulletins that they've opened gives the words that it names.
-- The compiler checks that no other call uses `released_script`, that only that view uses `released_rulings`, and that only six functions in src/access.stet and the invariants look inside a saved script, summary or ruling. That editors' calls refuse a trainee is only tested.
+- When a trainee lists their drills, views one, opens a bulletin or saves a summary, neither the reply nor what's saved depends on what their unopened bulletins say. They do learn how many there are. This says nothing of timing or panics.
+- A ruling that names a value makes no difference to a trainee's view of a drill, until they've opened a bulletin that gives those words.
+- The compiler checks that a script is only read through the few functions in src/access.stet that are listed in src/main.stet, and by the invariants. The same goes for summaries and rulings. That editors' calls refuse a trainee is only tested.
 
-For marking (src/marking.stet, src/fair_marks.stet, src/early.stet, src/history.stet, src/questions.stet, src/ruling.stet, src/drills.stet, src/sitting.stet and src/corrections.stet):
-- Summary N is judged against exactly the first N bulletins, each answer against its own fact. Under the same rulings, its marks are the same whatever later bulletins or other summaries say.
-- A fact's history holds just what each bulletin stated about it: nothing, a withdrawal, or a value and its other wordings. A value is only taken for a repeat if it fits an earlier report of that value.
-- Publishing a draft is refused while a question about it is open. With none open, two values only count as one through a chain of texts that are the same, case and surrounding spaces aside, or that the script has the editor's "Same value" for. This holds whatever matching accepts.
-- The latest word prevails, and an answer with no ruling gets exactly the mark that NOTES.md describes. Reading a wording, and deciding whether an answer fits it, whether it's a blank, and which values look alike, are only tested.
-- A field has just the mark that it would have with no rulings, unless one is on that wording and fact, and names no words that are yet to be given. No ruling changes the mark of words that a bulletin had given or listed by then.
+The rest is about marking, and shares one gap. **Comparing two texts is only tested:** whether they're the same words, whether an answer fits a value or is a blank, and which values look alike. The rules below hold for whatever those comparisons decide, so they don't rule out the limits of matching above. A bulletin's "own words" include any text that marking can't tell from them.
+
+For marks (src/marking.stet, src/fair_marks.stet and src/history.stet):
+- Summary N is judged against just what the first N bulletins state, each answer against its own fact. Under the same rulings, its marks are the same whatever later bulletins or other summaries say.
+- The latest word prevails. Given the values that it fits, an answer with no ruling is current, outdated, missing or never reported just as the table in NOTES.md says.
+- The latest value is always current in the words of the last bulletin that gave it.
+- A replaced value is outdated in its bulletin's own words, whatever else they fit, unless the editor gave or listed those words for the value that stands. Once a fact is withdrawn, all its values are outdated in their own words until it's given again.
+- A fact that no bulletin has mentioned yet is never missing or outdated.
+
+For repeated values (src/history.stet, src/questions.stet and src/drills.stet):
+- A draft can't be published while a "Same value" question is unanswered.
+- With none unanswered, two values only count as one if they're the same text, case and surrounding spaces aside, or the editor's "Same value" links them, directly or through others. In a drill that was published before editors were asked, matching may still take a correction for a repeat, and the old value then stays current.
+- The reverse is only tested: that a real repeat isn't taken for a correction.
+
+For rulings (src/marking.stet, src/fair_marks.stet and src/ruling.stet):
+- A ruling only changes the marks of its own wording, for its own fact. It changes none before a bulletin has given the words that it names, and never the mark of words that a bulletin had given or listed by then.
 - Otherwise a ruled wording is marked as the ruling's words would be, or as a blank would, or as never reported.
-- A mark has the trainee's own words, and mentions a ruling just if that changed it. Any value that it mentions is one that a bulletin had given by then.
-- Once a fact is withdrawn, and until it's given again, its values are outdated in their own words. A fact that no bulletin has mentioned yet is never missing or outdated.
-- Given a trainee's bulletins and summaries, each round has its own bulletin, summary and marks, and has the marks just when they're due. Reading the summaries from the store in order, here and for the editor's results, is only tested.
-- An answer is early just if it's never reported and would be current in a later summary, under the same rulings, and the first such bulletin is the one named. A round has its early answers along with its marks, and a trainee's only name bulletins that they've opened. That an editor's replay looks in the whole script, and the count in the results, are only tested.
-- The latest value, in its bulletin's own words, is always current. Any other value is outdated in a bulletin's own words, whatever else they fit, unless the editor gave or listed those very words for the one that stands. In a drill that was published before editors were asked, it's still matching that decides which bulletins gave another value.
-- Given a field's marks from a correction on, it's overlooked just if the first is outdated, and lingers for as long as they stay outdated by the same bulletin. Finding the corrections, those marks and that bulletin is only tested.
+- A mark keeps the trainee's own words, and mentions a ruling just if that changed it. The value in "An editor read this as" is one that a bulletin had given by then.
+
+For early answers (src/early.stet and src/sitting.stet):
+- An answer is early just if it's never reported and would be current in a later summary, under the same rulings. The first such bulletin is the one named.
+- For a trainee, only the bulletins that they've opened count. That an editor's replay looks in the whole script, and the Early count in the results, are only tested.
+
+For replays and corrections (src/sitting.stet and src/corrections.stet):
+- Each opened bulletin comes with its own summary, and with that summary's marks and early answers just when they're due. Reading the summaries from the store in order is only tested, and so is that nothing else in a reply gives a mark away sooner.
+- A correction is overlooked just if its field is outdated in that bulletin's summary. The old fact lingers for as long as the field stays outdated by the same bulletin. Finding the corrections, their fields' marks and that bulletin is only tested.
 
 ## What's only tested
 - That no other call shows a trainee a later bulletin, and none a draft, a mark that isn't due, or someone else's summary. For all but drafts, the tests change just that secret and compare the replies. The spellings on offer do show values from the bulletins that they have opened. With marks after each summary, their browser also holds which answers were early for a bulletin as soon as they open it, though the page only shows that in the replay.
