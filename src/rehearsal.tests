@@ -1,10 +1,14 @@
-import test_tabs { css }
+import calls { Seen }
+import test_tabs { BrowserTab, css }
 import server/scenarios
 import ./account { joined, signed_in }
 import ./drills { drafted, published }
 import ./main { play }
 import ./questions { choose_first }
+import ./script { Label }
 import ./sitting { go_on_air }
+import ./writing
+import ./writing { manuscript }
 
 with scenarios
 
@@ -46,5 +50,55 @@ test "a trainee can't rehearse, and summaries have to fit the script" {
     expect eve.send(Server.rehearsal.sitting_after(id, 3, [])) fails e and e.kind is :invalid
     expect eve.send(Server.rehearsal.sitting_after(id, 0, [["5.8"]])) fails e and e.kind is :invalid
     expect eve.send(Server.rehearsal.sitting_after(id, 1, [[]])) fails e and e.kind is :invalid
+  })
+}
+
+fn fields_on(tab: BrowserTab) -> List<Text> {
+  tab.texts(css(".answer-field > span:first-child")).map(label => tab.value(label))
+}
+
+test "a rehearsal starts with empty fields after a fact is added or removed" with test_tabs {
+  set_time_limit(5m)
+  play(() => {
+    eve = signed_in("admin")
+    id = eve.send(Server.drills.add_sample())
+    tab = eve.open_tab("/drills/{id}/rehearsal")
+    tab.click("Open bulletin 1")
+    tab.type("Magnitude", "5.8")
+    tab.type("Depth (km)", "10")
+    tab.click("Script")
+
+    field_count = each(7, 5)
+    if field_count == 7 {
+      _ = eve.send(Server.writing.add_fact(id, Label { name: "Deaths" }))
+    } else {
+      eve.send(Server.writing.remove_fact(id, Seen.of(manuscript(eve, id).facts[0])))
+    }
+
+    tab.click("Rehearsal")
+    tab.click("Open bulletin 1")
+    expect fields_on(tab) == List.filled(field_count, "")
+    tab.click("Save summary")
+    expect tab.texts(css(".said")) == List.filled(field_count, "Left blank")
+  })
+}
+
+test "a later summary has nothing of the last rehearsal, after Start over or a reload"
+    with test_tabs {
+  set_time_limit(5m)
+  play(() => {
+    eve = signed_in("admin")
+    tab = eve.open_tab("/drills/{eve.send(Server.drills.add_sample())}/rehearsal")
+    go_on_air(tab, 1, "5.8")
+    tab.click("Open bulletin 2")
+    tab.type("Depth (km)", "99")
+    if each(true, false) { tab.click("Start over") } else { tab.reload() }
+
+    go_on_air(tab, 1, "7.0")
+    tab.click("Open bulletin 2")
+    expect fields_on(tab) == ["7.0", "", "", "", "", ""]
+    expect not tab.screen().contains("You typed") and not tab.screen().contains("99")
+    tab.click("Save summary")
+    expect tab.texts(css(".said")) == ["7.0"] + List<Text>.filled(5, "Left blank")
   })
 }

@@ -65,6 +65,23 @@ test "neither Enter nor a reload saves a summary, and what was typed stays" {
   })
 }
 
+test "a trainee's unsaved typing outlasts a reload, and can then be saved" {
+  set_time_limit(5m)
+  play(() => {
+    (eve, ann) = (signed_in("admin"), joined("ann"))
+    id = eve.send(Server.drills.add_sample())
+    change_status(eve, id, :open)
+    tab = ann.open_tab("/drills/{id}")
+    go_on_air(tab, 1, "5.8")
+    tab.click("Open bulletin 2")
+    tab.type("Depth (km)", "99")
+    tab.reload()
+    expect tab.value("Depth (km)") == "99"
+    tab.click("Save summary")
+    expect saved_answers(ann, id) == ["5.8|||||", "5.8|99||||"]
+  })
+}
+
 test "Enter doesn't save a summary while Shift is still held for a capital" {
   set_time_limit(5m)
   play(() => {
