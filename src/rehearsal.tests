@@ -1,6 +1,6 @@
 import calls { Seen }
 import test_tabs { BrowserTab, css }
-import server/scenarios
+import server/scenarios { TestClient, wait }
 import ./account { joined, signed_in }
 import ./drills { drafted, published }
 import ./main { play }
@@ -101,4 +101,78 @@ test "a later summary has nothing of the last rehearsal, after Start over or a r
     tab.click("Save summary")
     expect tab.texts(css(".said")) == ["7.0"] + List<Text>.filled(5, "Left blank")
   })
+}
+
+// Another editor adds or removes the fact, while the rehearsal is on the screen.
+type Ending =
+  | starts_over
+  | reloads
+  | leaves_and_follows_link
+  | leaves_and_goes_back
+  | closes_tab
+  | opens_second_tab
+  | adds_fact
+  | removes_fact
+
+// How many summaries a rehearsal saves before the one that's only typed, and how it ends.
+data Attempt { saved: Int, ending: Ending } where 0 <= saved <= 1
+type Attempts = List<Attempt> where it.size <= 2  // The sample has room for two more facts.
+
+// Returns the tab that the next rehearsal is in.
+fn end_rehearsal(editor: TestClient, id: Str, tab: BrowserTab, ending: Ending) -> BrowserTab {
+  was = manuscript(editor, id)
+  match ending {
+    :starts_over => tab.click("Start over")
+    :reloads => tab.reload()
+    :leaves_and_follows_link | :leaves_and_goes_back => {
+      tab.click("Script")
+      if ending is :leaves_and_goes_back { tab.back() } else { tab.click("Rehearsal") }
+    }
+    :closes_tab | :opens_second_tab => {
+      if ending is :closes_tab { tab.close() }
+      return editor.open_tab("/drills/{id}/rehearsal")
+    }
+    :adds_fact => {
+      _ = editor.send(Server.writing.add_fact(id, Label { name: "Toll {was.version.revision}" }))
+    }
+    :removes_fact => editor.send(Server.writing.remove_fact(id, Seen.of(was.facts[0])))
+  }
+
+  wait(10s)
+  tab
+}
+
+// One more rehearsal follows these, and gets as far as any of them.
+fn expect_each_afresh(attempts: List<Attempt>) {
+  eve = signed_in("admin")
+  id = eve.send(Server.drills.add_sample())
+  var tab = eve.open_tab("/drills/{id}/rehearsal")
+  for at, attempt in attempts + [Attempt { saved: 1, ending: :starts_over }] {
+    var expected = List<Text>.filled(manuscript(eve, id).facts.size, "")
+    for number in 1..=attempt.saved + 1 {
+      expect not tab.screen().contains("typed")
+      tab.click("Open bulletin {number}")
+      expect fields_on(tab) == expected and not tab.screen().contains("typed")
+      tab.type("People injured", "typed in {at}")
+      if number > attempt.saved { break }
+
+      // Each summary starts as a copy of this rehearsal's last.
+      tab.type("People injured", "aired in {at}")
+      expected = fields_on(tab)
+      tab.click("Save summary")
+      expect tab.texts(css(".said strong")) == ["aired in {at}"]
+    }
+
+    tab = end_rehearsal(eve, id, tab, attempt.ending)
+  }
+}
+
+test "a rehearsal starts afresh, however the last one ended" with test_tabs {
+  set_time_limit(5m)
+  play(() => expect_each_afresh([Attempt { saved: each(0, 1), ending: each(Ending.all) }]))
+}
+
+test "every rehearsal in a row starts afresh" (attempts: Attempts) with test_tabs {
+  set_time_limit(5m)
+  play(() => expect_each_afresh(attempts))
 }
