@@ -16,6 +16,7 @@
 ### Drills
 - Only an editor can write or change a drill.
 - Every bulletin and every on-air summary is labeled as a drill.
+- Nothing typed in one rehearsal appears in another, however the first one ended.
 - A drill that anyone has started can't be reworded or deleted, so a mark changes only by a ruling.
 - Two differently written values count as one only if the editor said so. Case and surrounding spaces aren't differences. A drill that was published before editors were asked keeps its repeats.
 
@@ -23,6 +24,7 @@
 - Bulletins are opened one at a time, in order. The next stays hidden until the summary of this one is saved.
 - A summary is only saved by its own trainee, for the bulletin that they opened last, while the drill is open.
 - Nobody can change or remove a saved summary.
+- A trainee's own unsaved typing outlasts a reload.
 - A summary belongs to the trainee who saved it, and has one answer for each of the drill's facts. Nobody has opened more bulletins than the drill has.
 
 ### Marks
@@ -67,6 +69,7 @@
 - A drill has up to 8 facts, each with a name of its own, and up to 30 bulletins. Removing a fact removes what the bulletins state about it, and leaves their text alone.
 - A drill can't be published without a bulletin that sets a fact, or if one withdraws a fact that has no value or gives only punctuation as a value. A bulletin may change no fact at all.
 - What an editor types in a dialog stays on their device until they save it or choose Cancel. Escape and a reload keep it.
+- A rehearsal ends at Start over, a reload, leaving its screen or any change to the drill. Each tab has its own.
 - A published drill can go back to being a draft until someone starts it.
 - Closing a drill stops everyone where they are, and shows them their marks so far, but no more bulletins. If it's reopened, they go on from there. It isn't listed for those who hadn't started.
 - Anyone who can reach the site and confirm an email address may join, as a trainee.

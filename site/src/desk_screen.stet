@@ -17,6 +17,7 @@ view DeskScreen(id: Text) at "/drills/{id}" in Shell {
   </header>
   <Studio
     sitting={@sitting}
+    draft_name="summary"
     on.open={await Server.desk.open_bulletin(id, value)}
     on.save={await Server.desk.save_summary(id, value.number, value.answers)}
   />

@@ -56,7 +56,12 @@ pub view Shell(children: view()) in Layout {
     </header>
     <main class="flow">
       children()
-      <drafts.UnsavedDrafts/>
+      // A rehearsal mustn't quote another's typing. If the list weren't drawn, a notice would.
+      if router.segments().last() == "rehearsal" {
+        <div hidden><drafts.UnsavedDrafts/></div>
+      } else {
+        <drafts.UnsavedDrafts/>
+      }
     </main>
   </div>
   <dialog.ConfirmDialog/>

@@ -5,7 +5,7 @@ import ./debrief { Debrief }
 import ./summaries { Entry, SavedSummary, SummaryForm }
 import ./wires { DrillTape, WireCard }
 
-pub view Studio(sitting: Sitting, on.open: Int, on.save: Entry) {
+pub view Studio(sitting: Sitting, draft_name: Str, on.open: Int, on.save: Entry) {
   if sitting.stage is :finished | :closed and not sitting.rounds.is_empty() {
     <p class="sign-off" tabindex="-1" autofocus>
       if sitting.stage is :closed {
@@ -32,6 +32,7 @@ pub view Studio(sitting: Sitting, on.open: Int, on.save: Entry) {
           key={round.number}
           sitting={sitting}
           number={round.number}
+          draft_name={draft_name}
           on.save={await on.save(value)}
         />
       } else {

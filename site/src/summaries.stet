@@ -25,8 +25,9 @@ view OnAir(number: Int, children: view()) {
 }
 
 // It starts as a copy of the last summary, as a newsreader's script does. That's how old facts
-// linger in a real newsroom.
-pub view SummaryForm(sitting: Sitting, number: Int, on.save: Entry) {
+// linger in a real newsroom. What's typed stays on the device, and comes back in a form that has
+// the same `draft_name` and number.
+pub view SummaryForm(sitting: Sitting, number: Int, draft_name: Str, on.save: Entry) {
   // allow(unchecked-edit): this adds a summary, and the one that it starts from never changes.
   var draft = Draft.of(Entry { number, answers: last_answers(sitting) })
 
@@ -47,7 +48,7 @@ pub view SummaryForm(sitting: Sitting, number: Int, on.save: Entry) {
           answer={edit @draft.answers[at]}
         />
       }
-      <drafts.Autosave name="summary {number}"/>
+      <drafts.Autosave name="{draft_name} {number}"/>
       <footer>
         <small class="muted">
           "Leave a field blank if there's nothing to report. A saved summary can't be changed."
