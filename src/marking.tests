@@ -646,6 +646,29 @@ test "a mark names a ruled value as an opened bulletin spells it" {
   expect marker.marks(1, ["M6.1"])[0].read_as == :means("6.1")
 }
 
+// ## Unknown values
+
+fn injured(values: [Text]) -> Script { one_fact("People injured", values) }
+
+test "a blank is current while the value that stands is unknown" {
+  written = injured(["TBC", "12", "Unknown"])
+  expect aired_throughout(written, [], "") == "current missing current"
+  expect aired_throughout(written, [], each("not known", "N/A", "-")) == "current missing current"
+  expect aired_throughout(written, [], "TBC") == "current outdated outdated"
+  expect aired_throughout(written, [ruled("no figure yet", :blank)], "no figure yet")
+    == "current* missing* current*"
+}
+
+test "a blank is missing while any other phrase stands" {
+  written = one_fact("Tsunami advisory", ["In effect", "Withdrawn"])
+  expect aired_throughout(written, [], "Withdrawn") == "missing current"
+  expect aired_throughout(written, [], each("", "Unknown")) == "missing missing"
+
+  value = each("-", "Not yet known", "Pending=unknown", "12 unconfirmed")
+  expect judged_under("People injured", [value], "") is :missing
+  expect judged_under("Town in danger", ["Nain"], "") is :missing
+}
+
 // ## Early answers
 
 // The bulletin that's named for each summary if it has this answer, or a dash.

@@ -332,3 +332,28 @@ test "a ruling goes with its fact, with the last bulletin that gives its words, 
     expect ruled_in(eve, id) == ["M6.1 in 1", "deep in 1", "some in 1"]
   })
 }
+
+test "leaving a field blank catches a correction to Unknown, and so does a wording ruled Blank" {
+  set_time_limit(5m)
+  play(() => {
+    eve = signed_in("admin")
+    id = drafted(eve, ["12", "Unknown", "9"], name: "People injured")
+    change_status(eve, id, :open)
+    class = [("Ann", ""), ("Bo", "TBC"), ("Cy", "Unknown"), ("Di", "12"), ("Ed", "no figure yet")]
+    for (name, answer) in class { work_through(joined(name), id, ["12", answer, answer]) }
+
+    for name in ["Ann", "Bo"] {
+      sitting = sitting_of(name, id)
+      expect letters(sitting) == "ccm"
+      expect sitting.corrections.map(it => it.outcome) == [:caught, :fumbled]
+    }
+
+    expect letters(sitting_of("Cy", id)) == "cco" and letters(sitting_of("Di", id)) == "coo"
+    expect letters(sitting_of("Ed", id)) == "cnn"
+    rule_on(eve, id, "no figure yet", :blank)
+    expect letters(sitting_of("Ed", id)) == "cCM"
+
+    rows = eve.send(Server.results.of_drill(id)).corrections
+    expect rows.map(it => (it.caught, it.fumbled, it.oversights.size)) == [(4, 0, 1), (0, 3, 2)]
+  })
+}
