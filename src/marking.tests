@@ -669,6 +669,48 @@ test "a blank is missing while any other phrase stands" {
   expect judged_under("Town in danger", ["Nain"], "") is :missing
 }
 
+// Each of these counts as a blank when a trainee writes it.
+table Nothing   | text: Str       | is_news: Bool {
+  unknown       | "Unknown"       | false
+  not_known     | "not known"     | false
+  unconfirmed   | "Unconfirmed"   | false
+  not_confirmed | "Not confirmed" | false
+  tbc           | "TBC"           | false
+  not_available | "N/A"           | false
+  withdrawn     | "Withdrawn"     | true
+  dash          | "-"             | true
+}
+
+type Nothings = List<Nothing?> where 1 <= it.size <= 5
+
+// A bulletin gives one of those phrases in its own way, or else a figure.
+test "every blank is current just while the latest word is that nothing is known" (
+  bulletins: Nothings,
+  draws: List<u8>,
+  is_labeled: Bool,
+) {
+  values = bulletins.map(bulletin => match bulletin {
+    some(:dash) => "-"
+    some(it) => "{if is_labeled { "Injured: " } else { "" }}{rejoined(it.text, draws)}"
+    none => "12"
+  })
+
+  marker = Marker(injured(values))
+  for at, latest in bulletins {
+    blank: Verdict = if latest?.is_news == false { :current } else { :missing }
+    expect marker.marks(at + 1, [""])[0].verdict == blank
+    for said in Nothing.all {
+      expected: Verdict = match said {
+        _ if said == latest => :current
+        _ if bulletins[..at].has(said) => :outdated
+        else => blank
+      }
+
+      expect (said, marker.marks(at + 1, [said.text])[0].verdict) == (said, expected)
+    }
+  }
+}
+
 // ## Early answers
 
 // The bulletin that's named for each summary if it has this answer, or a dash.

@@ -1,5 +1,6 @@
 // A plain model of marking, written from NOTES.md. It follows each fact on a notepad, and shares
-// only types with the real code. Its values are numbers, so matching them is plain equality.
+// only types with the real code. Its values are numbers or "Unknown", so matching them is plain
+// equality.
 import ./corrections { Correction, Faced, Lingering, Outcome }
 import ./marking { Mark, Replacement, Verdict }
 import ./ruling { Ruling, Sense, ruled }
@@ -11,7 +12,7 @@ pub const trainee_count = 3
 
 // With so few values, they're often repeated, restored, and shared by both facts.
 pub type Figure = Int where 1 <= it <= 3
-pub type News = quiet | gives(Figure) | withdraws
+pub type News = quiet | gives(Figure) | gives_unknown | withdraws
 
 // Someone who labels a figure writes "Depth 2", which fits it. One who slurs it writes "M2".
 pub type Habit =
@@ -22,6 +23,8 @@ pub type Habit =
   | labels(Figure)
   | slurs(Figure)
   | leaves_blank
+  | writes_unknown
+  | writes_tbc
 
 // What one bulletin says about one fact, and what each trainee then does with that field.
 pub data Turn { news: News, habits: [Habit; trainee_count] }
@@ -57,6 +60,7 @@ fn Class.pad(self, fact: Int) -> List<Text> {
     pad.push(match turn.news {
       :quiet => copy pad[at]
       :gives(figure) => "{figure}"
+      :gives_unknown => "Unknown"
       :withdraws => ""
     })
   }
@@ -76,6 +80,7 @@ pub fn Class.script(self) -> Script {
     for fact in reverse 0..fact_count {
       match @turns(fact)[at].news {
         :gives(figure) => statements.push(gives("{fact}", "{figure}"))
+        :gives_unknown => statements.push(gives("{fact}", "Unknown"))
         :withdraws if @pad(fact)[at] != "" => statements.push(withdraws("{fact}"))
         else => {}
       }
@@ -102,6 +107,8 @@ fn Class.said(self, who: Int, fact: Int) -> List<Text> {
       :labels(figure) => "{label_of(fact).name} {figure}"
       :slurs(figure) => "M{figure}"
       :leaves_blank => ""
+      :writes_unknown => "Unknown"
+      :writes_tbc => "TBC"
     })
   }
 
@@ -176,7 +183,10 @@ pub fn Class.rulings(self) -> List<Ruling> {
 }
 
 // What a wording says if nobody has ruled on it.
-fn unlabeled(wording: Str) -> Text { wording.cut(' ').1 else wording }
+fn Class.unruled(self, fact: Int, wording: Str, number: Int) -> Text {
+  if wording is "Unknown" | "TBC" and not @pad(fact)[..number + 1].has(wording) { return "" }
+  wording.cut(' ').1 else wording
+}
 
 // What a wording is taken to mean in the summary of this bulletin.
 fn Class.meaning(self, fact: Int, wording: Str, number: Int) -> Text {
@@ -186,7 +196,7 @@ fn Class.meaning(self, fact: Int, wording: Str, number: Int) -> Text {
     some(:means(value)) if given.has(value) => Text(value)
     some(:blank) => ""
     some(:never_reported) => "something else"
-    else => unlabeled(wording)
+    else => @unruled(fact, wording, number)
   }
 }
 
@@ -213,7 +223,7 @@ pub fn Class.marks(self, who: Int) -> List<List<Mark>> {
 fn Class.mark(self, who: Int, fact: Int, number: Int) -> Mark {
   said = copy @said(who, fact)[number - 1]
   found = @mark_if(who, fact, number, @meant(who, fact)[number - 1])
-  if found == @mark_if(who, fact, number, unlabeled(said)) { return found }
+  if found == @mark_if(who, fact, number, @unruled(fact, said, number)) { return found }
   Mark { ..found, read_as: @ruling(fact, said) }
 }
 
@@ -221,7 +231,10 @@ fn Class.mark_if(self, who: Int, fact: Int, number: Int, meant: Str) -> Mark {
   (turns, pad) = (@turns(fact), @pad(fact))
   var crossed_off: Replacement? = none, latest_word_in: Int? = none
   for read in 1..=number {
-    if turns[read - 1].news is :gives(_) or pad[read] != pad[read - 1] { latest_word_in = read }
+    if turns[read - 1].news is :gives(_) | :gives_unknown or pad[read] != pad[read - 1] {
+      latest_word_in = read
+    }
+
     if meant == "" or pad[read] == meant {
       crossed_off = none
     } else if pad[read - 1] == meant {
@@ -231,7 +244,7 @@ fn Class.mark_if(self, who: Int, fact: Int, number: Int, meant: Str) -> Mark {
 
   verdict: Verdict = match meant {
     _ if meant == pad[number] => :current
-    "" => :missing
+    "" => if pad[number] == "Unknown" { :current } else { :missing }
     _ if pad[..number].has(meant) => :outdated
     else => :never_reported
   }
