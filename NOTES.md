@@ -35,10 +35,12 @@
 
 | Mark | The field |
 |-|-|
-| Current | has the value that stands, or is blank while none does |
+| Current | has the value that stands, or is blank while none does or while that value is *unknown* |
 | Outdated | has a value that a bulletin gave, and a later one corrected or withdrew |
-| Missing | is blank while a value stands |
+| Missing | is blank while any other value stands |
 | Never reported | has a value that no bulletin so far gave for that fact |
+
+A value is *unknown* if it's "Unknown", "not known", "unconfirmed", "not confirmed", "TBC" or "N/A", matched as answers are. It's still a value, so a bulletin that gives it may be a correction, and its own words are outdated once it's replaced, even by another of these.
 
 ### Early answers
 - An answer is *early* just if it's marked never reported, and the same answer to that fact would be current in the summary of a later bulletin, counting listed wordings and rulings. The bulletin that's named is the first such one.

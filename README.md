@@ -19,6 +19,7 @@ Where no simple rule can settle a wording, this is what the app does. If that ma
 - **A drill that was published before editors were asked** keeps its repeats, even "2 / 14" to "14 / 2". Copy it to choose.
 - **A dash** that touches a letter joins words. Otherwise it's a sign if it touches a figure, and a range between two. So "magnitude-6.1" and "- 6.1" are 6.1, "A -7" isn't "A-7", "5-intensity" isn't "5-", and "A-" is "A".
 - **A mark between two digits** is part of the number, so "7/9" and "7,9" aren't lists. Symbols such as +, =, > and % count anywhere, though a %, a ‰, a ° or a lone currency in the fact's name or unit is like its words.
+- **Only six phrases say that a value is unknown,** and so make a blank current: "Unknown", "not known", "unconfirmed", "not confirmed", "TBC" and "N/A". While any other stands, such as "Not yet known", "Withdrawn" or a dash, a blank is missing, even if one of the six is listed as another wording. Give one of the six as the value, or withdraw the fact.
 - **Only whole numbers below 100 may be spelled out,** so "two hundred" isn't "200". Two in a row may be read as one, so "twenty-five" passes for "20 dead, 5 injured" under "Dead and injured". A raised digit is read as a plain one, so "km²" is "km2", and "10³" is "103".
 - **An answer's letters are run together.** Under "Collapsed bridge", "Cambridge" passes for "Cam" until a bulletin gives it. "North East" passes for the list "North and East", until a bulletin gives it as a different value.
 - **Only the editor's value is split into words and items.** "Tern" doesn't pass for "Ternbridge". A value can be reordered only where it has "and", "&", a comma, a semicolon, a slash or a bar.
@@ -54,14 +55,14 @@ For the hidden bulletins (src/privacy.stet):
 - A ruling that names a value makes no difference to a trainee's view of a drill, until they've opened a bulletin that gives those words.
 - The compiler checks that a script is only read through the few functions in src/access.stet that are listed in src/main.stet, and by the invariants. The same goes for summaries and rulings. That editors' calls refuse a trainee is only tested.
 
-The rest is about marking, and shares one gap. **Comparing two texts is only tested:** whether they're the same words, whether an answer fits a value or is a blank, and which values look alike. The rules below hold for whatever those comparisons decide, so they don't rule out the limits of matching above. A bulletin's "own words" include any text that marking can't tell from them.
+The rest is about marking, and shares one gap. **Comparing two texts is only tested:** whether they're the same words, whether an answer fits a value or is a blank, whether a value is unknown, and which values look alike. The rules below hold for whatever those comparisons decide, so they don't rule out the limits of matching above. A bulletin's "own words" include any text that marking can't tell from them.
 
 For marks (src/marking.stet, src/fair_marks.stet and src/history.stet):
 - Summary N is judged against just what the first N bulletins state, each answer against its own fact. Under the same rulings, its marks are the same whatever later bulletins or other summaries say.
 - The latest word prevails. Given the values that it fits, an answer with no ruling is current, outdated, missing or never reported just as the table in NOTES.md says.
 - The latest value is always current in the words of the last bulletin that gave it.
 - A replaced value is outdated in its bulletin's own words, whatever else they fit, unless the editor gave or listed those words for the value that stands. Once a fact is withdrawn, all its values are outdated in their own words until it's given again.
-- A fact that no bulletin has mentioned yet is never missing or outdated.
+- A fact that no bulletin has mentioned yet is never missing or outdated. Nor is a field missing while the latest value is unknown, whatever is ruled.
 
 For repeated values (src/history.stet, src/questions.stet and src/drills.stet):
 - A draft can't be published while a "Same value" question is unanswered.

@@ -251,6 +251,29 @@ pub proof fn unmentioned_fact_is_not_missed(
   }
 }
 
+// Nobody is told that they've missed a fact while the latest word is that it's unknown.
+pub proof fn unknown_value_is_not_missed(
+  script: Script,
+  rulings: List<Ruling>,
+  run: [List<Answer>],
+  number: Size,
+  field: Size,
+  given_at: Size,
+  given: Given,
+) {
+  require is_field(script, run, number, field) and given_at < number
+  require states(script.bulletins[given_at], script.facts[field], given)
+  require every at in given_at + 1..number { is_silent(script.bulletins[at], script.facts[field]) }
+  require matching.is_unknown(given.value, history.filler_of(script.facts[field]))
+  claim if Marker(script, rulings) returns marker and marker.mark_all(run) returns marks {
+    marks[number - 1][field].verdict is not :missing
+  }
+
+  if Marker(script, rulings) returns marker {
+    prove is_latest_word(marker.histories[field].1[..number], given_at)
+  }
+}
+
 // A field has just the mark that it would have with no rulings, unless one is on its own wording,
 // names no words that are yet to be given, and isn't up against a bulletin's own words.
 pub proof fn ruling_changes_nothing_else(

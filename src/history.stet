@@ -13,6 +13,7 @@ pub data Report {
   pattern: Pattern,
   alternatives: List<Pattern>,
   doubts: List<Doubt>,
+  is_unknown: Bool,  // It's a value like any other, but leaves a trainee nothing to report.
 }
 
 // An earlier report that this one was taken for, though it has another text, and what the editor
@@ -158,6 +159,7 @@ fn report_of(given: Given, choices: [Choice], filler: Filler, earlier: [Word]) -
     pattern,
     alternatives,
     doubts,
+    is_unknown: matching.is_unknown(given.value, filler),
   }
 }
 

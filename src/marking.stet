@@ -21,8 +21,8 @@ fn verdict(words: [Word], answer: Str, says_nothing: Bool) -> Verdict {
     word is :reported(report) and is_wording_of(words, report, answer)
   }
 
-  spec has_value = any at in 0..words.size {
-    is_latest_word(words, at) and words[at] is :reported(_)
+  spec is_known = any at in 0..words.size {
+    is_latest_word(words, at) and words[at] is :reported(report) and not report.is_unknown
   }
 
   spec is_latest = any at in 0..words.size {
@@ -31,9 +31,9 @@ fn verdict(words: [Word], answer: Str, says_nothing: Bool) -> Verdict {
       and can_mean(words, answer, report.meaning)
   }
 
-  claim (result is :current) == (is_latest or (says_nothing and not was_given and not has_value))
+  claim (result is :current) == (is_latest or (says_nothing and not was_given and not is_known))
   claim (result is :outdated) == (was_given and not is_latest)
-  claim (result is :missing) == (says_nothing and not was_given and has_value)
+  claim (result is :missing) == (says_nothing and not was_given and is_known)
   claim (result is :never_reported) == (not says_nothing and not was_given)
 
   // Nobody is marked down for repeating the latest word, or passed for airing a withdrawn fact.
@@ -71,7 +71,7 @@ fn verdict(words: [Word], answer: Str, says_nothing: Bool) -> Verdict {
   if standing is some(report) and can_mean(words, answer, report.meaning) { return :current }
   if last_meaning(words, answer) is not none { return :outdated }
   if not says_nothing { return :never_reported }
-  if standing is none { :current } else { :missing }
+  if standing is some(report) and not report.is_unknown { :missing } else { :current }
 }
 
 // The latest of the values that the answer is a wording of.

@@ -19,14 +19,26 @@ pub fn fits(pattern: Pattern, answer: Str) -> Bool {
   answer == pattern.gist or can_read(pattern, answer)
 }
 
-const ways_to_say_nothing: List<Text> = [
-  "", "-", "na", "not confirmed", "not known", "tbc", "unconfirmed", "unknown", "withdrawn",
+const ways_to_say_unknown: List<Text> = [
+  "na", "not confirmed", "not known", "tbc", "unconfirmed", "unknown",
 ]
+
+const ways_to_say_nothing: List<Text> = ["", "-", "withdrawn"] + ways_to_say_unknown
 
 pub fn blanks(filler: Filler) -> List<Pattern> {
   claim result.size > 0 and result[0].gist == wording.gist("")
 
   ways_to_say_nothing.map(way => Pattern(way, filler))
+}
+
+// Whether a bulletin's value says that nothing is known. Under "Town in danger", the letters of
+// "Nain" fit "N/A", but the editor wrote them as a word of their own.
+pub fn is_unknown(value: Str, filler: Filler) -> Bool {
+  given = Pattern(value, filler)
+  ways_to_say_unknown.any(way => {
+    blank = Pattern(way, filler)
+    fits(blank, given.gist) and not given.says_more_than(blank)
+  })
 }
 
 pub fn fits_any(patterns: [Pattern], answer: Str) -> Bool {
