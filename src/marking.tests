@@ -591,6 +591,15 @@ test "spacing and punctuation outside a number never change a mark" (draws: List
   }
 }
 
+test "the case of a Turkish name changes no mark, though its accents do" {
+  expect judged_under("District", ["Kadıköy"], each("KADIKÖY", "kadiköy")) is :current
+  expect judged_under("District", ["Kadıköy"], "Kadikoy") is :never_reported
+  expect judged_under("District", ["Elazığ"], "ELAZIĞ") is :current
+  expect judged_under("District", ["İzmir"], each("İZMİR", "izmir", "Izmir")) is :current
+  expect judged_under("District", ["Kadıköy", "Üsküdar"], "KADIKÖY") is :outdated
+  expect judged_under("District", ["Vis"], each("Vís", "VÎS", "Vïs")) is :never_reported
+}
+
 // ## Rulings
 
 // Each summary's verdict if it has this answer, with a star where a ruling is mentioned.

@@ -226,3 +226,15 @@ test "a drill that was published without a choice asks once it's a draft again" 
     expect change_status(eve, "old", :open) fails e and e.message.contains("the same value")
   })
 }
+
+test "a Turkish name in capitals is a repeat, and nothing is asked" with scenarios {
+  play(() => {
+    eve = signed_in("admin")
+    id = drafted(eve, ["Kadıköy", "KADIKÖY"], name: "District")
+    expect asked_in(eve, id).is_empty()
+    change_status(eve, id, :open)
+    work_through(joined("ann"), id, ["Kadıköy", "Kadıköy"])
+    found = eve.send(Server.results.of_drill(id))
+    expect found.corrections.is_empty() and found.trainees[0].tally.current == 2
+  })
+}

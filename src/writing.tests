@@ -32,6 +32,15 @@ test "no two facts share a name" {
   })
 }
 
+test "a Turkish name in capitals is the same name" {
+  play(() => {
+    (eve, id, _) = new_draft()
+    _ = eve.send(Server.writing.add_fact(id, Label { name: "Yaralı" }))
+    expect eve.send(Server.writing.add_fact(id, Label { name: "YARALI" })) fails e
+      and e.message.contains("that name")
+  })
+}
+
 test "a drill has up to 8 facts and 30 bulletins" {
   play(() => {
     (eve, id, _) = new_draft()
