@@ -30,6 +30,7 @@
 ### Marks
 - A summary is judged only against the bulletins that its trainee had opened by then. A lucky guess at a later value is *never reported*, unless an editor rules that it meant something else.
 - Whatever a fact is called, a replaced value is never current in a bulletin's own words (case, spacing and punctuation aside), unless the editor gave or listed those very words for the value that stands. It's outdated, even if it also fits that one, and in old drills too.
+- Case alone never changes a mark, or makes a correction. Wherever case makes no difference, i, I, ı and İ are one letter.
 - Spacing or punctuation outside a number never turns a value that was reported into one that wasn't.
 - The latest word on each fact prevails. Each field gets exactly one mark, for what it says or is ruled to mean:
 

@@ -19,6 +19,7 @@ Where no simple rule can settle a wording, this is what the app does. If that ma
 - **A drill that was published before editors were asked** keeps its repeats, even "2 / 14" to "14 / 2". Copy it to choose.
 - **A dash** that touches a letter joins words. Otherwise it's a sign if it touches a figure, and a range between two. So "magnitude-6.1" and "- 6.1" are 6.1, "A -7" isn't "A-7", "5-intensity" isn't "5-", and "A-" is "A".
 - **A mark between two digits** is part of the number, so "7/9" and "7,9" aren't lists. Symbols such as +, =, > and % count anywhere, though a %, a ‰, a ° or a lone currency in the fact's name or unit is like its words.
+- **The letters i, I, ı and İ are one,** since a text can't show whether it's Turkish. So "kır" passes for "kir", and they can't be different values. Other accents still count, so "Kadikoy" isn't "Kadıköy", and nor is "ΑΘΗΝΑ" "Αθήνα".
 - **Only six phrases say that a value is unknown,** and so make a blank current: "Unknown", "not known", "unconfirmed", "not confirmed", "TBC" and "N/A". While any other stands, such as "Not yet known", "Withdrawn" or a dash, a blank is missing, even if one of the six is listed as another wording. Give one of the six as the value, or withdraw the fact.
 - **Only whole numbers below 100 may be spelled out,** so "two hundred" isn't "200". Two in a row may be read as one, so "twenty-five" passes for "20 dead, 5 injured" under "Dead and injured". A raised digit is read as a plain one, so "km²" is "km2", and "10³" is "103".
 - **An answer's letters are run together.** Under "Collapsed bridge", "Cambridge" passes for "Cam" until a bulletin gives it. "North East" passes for the list "North and East", until a bulletin gives it as a different value.
@@ -89,6 +90,7 @@ For replays and corrections (src/sitting.stet and src/corrections.stet):
 - The list of wordings and its counts, which rulings are refused, that a stale editor is told, and that the marks use the rulings that were saved, so that removing one restores them. Copying rulings and dropping them from a draft are tested too, though the choice of which to drop is proved.
 - That a trainee sees no sign of a ruling before their marks are due, or of how someone else spelled its wording.
 - That adding words of a fact's name doesn't make a replaced value current, and that spacing, punctuation outside a number and a unit don't change a mark. These are tried on generated cases. For the first, those include values and words that are part of one another, other wordings, units, and answers with the name added. The first of the limits above is the known exception.
+- That case changes no mark and makes no correction. This is tried on every letter that has a case, and on generated words.
 - That matching's work grows no faster than an answer that repeats the fact's name.
 - Finding the corrections, the bulletin that replaced an answer, and the totals in the results. On generated drills, classes and rulings, the server's replies are compared with a plain model, src/notepad.tests.
 - Showing editors the addresses of trainees who share a name, and that a trainee can't tell when their namesake starts a drill.

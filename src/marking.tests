@@ -633,6 +633,8 @@ test "no letter's case changes a mark or makes a correction" {
       expect_case_is_ignored("z{letter}z")
     }
   }
+
+  expect_case_is_ignored("ﬁ\u{307}")
 }
 
 // Their other case depends on the language or on what's beside them, or is several characters.

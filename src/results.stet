@@ -157,7 +157,7 @@ fn bare_name(name: Str) -> Text {
     if not char.is_space() and not unicode.is_default_ignorable(char) { bare.push_char(char) }
   }
 
-  unicode.name_key(bare)
+  wording.caseless(bare)
 }
 
 fn marked_runs(

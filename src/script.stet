@@ -1,6 +1,6 @@
 // A drill's script: the facts that each summary asks for, and the bulletins that report them.
 import time
-import unicode
+import ./wording
 
 pub const max_facts = 8  // A summary is meant to be short.
 pub const max_bulletins = 30
@@ -44,7 +44,7 @@ pub type Sameness = same | different
 pub data Choice { fact_id: Text, earlier: Value, later: Value, sameness: Sameness }
 
 // Texts that differ only in case and surrounding spaces need no choice.
-pub fn text_key(value: Str) -> Text { unicode.name_key(value) }
+pub fn text_key(value: Str) -> Text { wording.caseless(value) }
 
 // `choices` are between this bulletin's values and earlier ones, so they give no later one away.
 pub data Bulletin { key id: Text, content: Content, choices: List<Choice> = [] }

@@ -1,7 +1,6 @@
 // How editors write a draft's script. Each call changes one fact or one bulletin, so that several
 // of them can work on a drill at once.
 import calls { Edit, Seen }
-import unicode
 import server/backend { Staff, Tx }
 import server/private_rows { Private }
 import ./access
@@ -84,9 +83,9 @@ export mutation remove_fact(editor: Staff, edit db: State, id: Text, seen: Seen<
 }
 
 fn check_name_is_free(written: Script, fact: Fact) {
-  name = unicode.name_key(fact.label.name)
+  name = wording.caseless(fact.label.name)
   if written.facts.any(
-    other => other.id != fact.id and unicode.name_key(other.label.name) == name
+    other => other.id != fact.id and wording.caseless(other.label.name) == name
   ) {
     fail calls.invalid("This drill already has a fact with that name.")
   }
