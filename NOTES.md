@@ -1,7 +1,7 @@
 # Notes
 
 ## Open questions for the owner
-- **Should a trainee be told that an answer was early before they've opened the bulletin that says it?** The ticket says "wherever a saved summary is shown with its marks", but that would tell them what a hidden bulletin says, so they aren't. This matters with marks after each summary, and in a drill that was closed before they finished. There they read "No bulletin had said this.", while the editor already reads "Aired early".
+- **In a drill that was published while ı and İ still differed from i, is "KADIKÖY district" after "Kadıköy" a repeat?** Such values only look alike now, so the editor was never asked, and can't be once the drill is published. They're taken for a repeat, as in any drill that was published before editors were asked, since otherwise case would still make a correction. If a correction was meant, it's lost, and only a copy asks.
 
 ## Rules that must always hold
 
@@ -18,7 +18,7 @@
 - Every bulletin and every on-air summary is labeled as a drill.
 - Nothing typed in one rehearsal appears in another, however the first one ended.
 - A drill that anyone has started can't be reworded or deleted, so a mark changes only by a ruling.
-- Two differently written values count as one only if the editor said so. Case and surrounding spaces aren't differences. A drill that was published before editors were asked keeps its repeats.
+- Two differently written values count as one only if the editor said so. Case and surrounding spaces aren't differences. In a drill that was published before its editor could be asked about two values that look alike, they're a repeat.
 
 ### Taking a drill
 - Bulletins are opened one at a time, in order. The next stays hidden until the summary of this one is saved.
@@ -88,6 +88,7 @@ A value is *unknown* if it's "Unknown", "not known", "unconfirmed", "not confirm
 - A *wording* is all the answers to one fact that marking can't tell apart, such as "M5.8" and "m 5.8". The Wordings screen lists those in saved summaries, with their summaries, trainees and marks. It doesn't count an answer that's empty or only punctuation, or in words that a bulletin had given or listed for that fact by that summary. A dash or "unknown" is listed.
 - A wording *needs a ruling* if it has none and is never reported somewhere. Under each fact those come first, and then the rest, each with the most summaries first. The results say how many need one.
 - An editor may rule that a listed wording is Blank, is Never reported, or means one of its fact's values. Each value is offered once, in the words and with the number of the bulletin that first gave it. Any other ruling is refused. Any editor may change or remove a ruling, in an open drill, a closed one or a draft, and the screen shows who made it and when.
+- Where an earlier release saved two rulings on what's now one wording, or two choices about what's now one pair of texts, only the last stands.
 - If a ruling is made and removed again while an editor's screen is behind, that editor may still rule, since what they saw is what stands.
 - A ruled wording is marked as the ruling's words would be in the same summary, or as a blank would, or as never reported. That goes for every trainee, for summaries saved before or after, and in rehearsal. Corrections, lingering and totals follow.
 - A summary is marked as if there were no ruling if no bulletin up to it has given the words that the ruling names, or if one has given or listed the trainee's own words. Here too, words are the same if marking can't tell them apart.

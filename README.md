@@ -88,6 +88,7 @@ For replays and corrections (src/sitting.stet and src/corrections.stet):
 - That what's allowed succeeds, including through races, lost replies, crashes and restarts.
 - Saving the editor's choices and keeping them through edits and copies, that nothing else is asked, that "Same value" makes a repeat, and when "Different value" is refused. On generated drills, the marks are compared with what the editor meant.
 - The list of wordings and its counts, which rulings are refused, that a stale editor is told, and that the marks use the rulings that were saved, so that removing one restores them. Copying rulings and dropping them from a draft are tested too, though the choice of which to drop is proved.
+- Converting the choices and rulings that an earlier release saved.
 - That a trainee sees no sign of a ruling before their marks are due, or of how someone else spelled its wording.
 - That adding words of a fact's name doesn't make a replaced value current, and that spacing, punctuation outside a number and a unit don't change a mark. These are tried on generated cases. For the first, those include values and words that are part of one another, other wordings, units, and answers with the name added. The first of the limits above is the known exception.
 - That case changes no mark and makes no correction. This is tried on every letter that has a case, and on generated words.
@@ -108,5 +109,6 @@ For a hosting service, run `stet release --verify --target x86_64-linux-gnu` and
 - HOST=0.0.0.0 serves other machines, and PORT is 8080 by default. HOSTS lists the names that people call it by, separated by commas, such as notes.example.com or a router's nas.lan or nas.fritz.box. The server refuses any other, apart from an address or a local name such as localhost.
 - STET_BEHIND_PROXY=https says that a proxy in front of it handles TLS. With no proxy, as on a local network, set it to `none`. Passwords and cookies then travel unencrypted.
 - DATA is the folder that it saves in, which has to be on a disk that lasts. After the first start, set DATA_THERE=1, so that it won't start empty if that disk is missing. Back it up with `out/backup --from FOLDER --to NEW_FOLDER`, and never with cp.
+- Take a backup before you upgrade from a release that told ı and İ from i. Its choices and rulings are converted, and it won't start on the converted data.
 - ADMIN_EMAIL and ADMIN_PASSWORD add an admin. Use an address that's yours, since its mail can reset the password. If no admin can sign in, a new address adds another.
 - SMTP is the mail relay's HOST:PORT, and SMTP_LOGIN is user:password@HOST if it needs a login. MAIL_FROM is the sender's address, and SITE_URL is where a mail's links lead.

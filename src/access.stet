@@ -99,7 +99,7 @@ pub fn released_rulings(db: State, id: Str, released: Released) -> List<Ruling> 
 
 fn read_rulings(db: State, id: Str) -> List<Ruling> {
   stored = db.rulings.get(id) else return []
-  stored.read(private_rows.read_as(id)) else panic("rulings belong to their drill")
+  stored.read(private_rows.read_as(id))?.all else panic("rulings belong to their drill")
 }
 
 // These are in the order of their bulletins.

@@ -1,4 +1,5 @@
 // What an editor has said that a trainee's wording meant.
+import server/store
 import ./run { Answer }
 import ./script { Bulletin, Script, Statement, Value }
 import ./wording
@@ -11,6 +12,23 @@ pub data Ruling { fact_id: Text, text: Answer, sense: Sense, editor_id: Text, ma
 
 pub fn Ruling.is_about(self, fact_id: Str, gist: Str) -> Bool {
   @fact_id == fact_id and wording.gist(@text) == gist
+}
+
+// A drill's rulings, oldest first, with no more than one for each wording.
+pub data Rulings { all: List<Ruling> }
+
+// Version 1 told ı and İ from i, so it may have several on what's now one wording. The last stands.
+pub Rulings is store.Row {
+  version = 2
+
+  fn upgrade(take old: List<Ruling>) -> Rulings {
+    var seen = Set<(Text, Text)>(), kept = List<Ruling>()
+    for it in reverse old {
+      if seen.add((it.fact_id, wording.gist(it.text))) { kept.push(it) }
+    }
+
+    Rulings { all: kept.reversed() }
+  }
 }
 
 // Leaves out each ruling whose fact isn't in this script, or whose words none of its bulletins

@@ -5,7 +5,7 @@ import server/private_rows { Private }
 import ./access
 import ./history
 import ./history { Word }
-import ./ruling { Ruling, Sense }
+import ./ruling { Ruling, Rulings, Sense }
 import ./run { Answer }
 import ./state { State }
 import ./wording
@@ -81,7 +81,11 @@ fn as_written(db: State, editor: Staff, id: Str, field: Int, words: [Word], gist
 }
 
 pub fn save(edit db: State, id: Str, take rulings: List<Ruling>) {
-  if rulings.is_empty() { db.rulings.remove(id) } else { db.rulings.put(id, Private(id, rulings)) }
+  if rulings.is_empty() {
+    db.rulings.remove(id)
+  } else {
+    db.rulings.put(id, Private(id, Rulings { all: rulings }))
+  }
 }
 
 fn not_listed() -> calls.CallError { calls.invalid("That wording isn't on this drill's list.") }

@@ -1,5 +1,6 @@
 // A drill's script: the facts that each summary asks for, and the bulletins that report them.
 import time
+import server/store
 import ./wording
 
 pub const max_facts = 8  // A summary is meant to be short.
@@ -50,6 +51,21 @@ pub fn text_key(value: Str) -> Text { wording.caseless(value) }
 pub data Bulletin { key id: Text, content: Content, choices: List<Choice> = [] }
 
 pub data Script { facts: List<Fact> = [], bulletins: List<Bulletin> = [] }
+
+// Version 1 told ı and İ from i, so a choice didn't reach its texts in those other cases.
+pub Script is store.Row {
+  version = 2
+
+  fn upgrade(take old: ScriptV1) -> Script {
+    var written = Script { facts: old.facts, bulletins: old.bulletins }
+    written.set_choices(written.choices())
+    written
+  }
+}
+
+data ScriptV1 { facts: List<Fact> = [], bulletins: List<Bulletin> = [] }
+
+pub ScriptV1 is store.Row
 
 pub fn Script.choices(self) -> List<Choice> { @bulletins.flat_map(it => copy it.choices) }
 

@@ -1,4 +1,7 @@
 // Short ways to write a script in a test.
+import ./history
+import ./history { Change }
+import ./questions
 
 pub fn gives(fact_id: Str, value: Value, alternatives: Alternatives = "") -> Statement {
   Statement { fact_id, given: Given { value, alternatives } }
@@ -55,4 +58,23 @@ test "a choice is kept with each bulletin that gives one of its texts after the 
   written.bulletins.truncate(1)
   written.set_choices(choices)
   expect written.choices().is_empty()
+}
+
+test "a choice that version 1 saved reaches its texts in Turkish capitals, before it and after" {
+  values: List<Text> = ["KADIKÖY / ŞİŞLİ", "Şişli / Kadıköy", "Kadıköy / Şişli", "ŞİŞLİ / KADIKÖY"]
+  var saved = one_fact("District", values)
+  (sameness, change) = each((Sameness.same, Change.repeats), (Sameness.different, Change.corrects))
+  saved.bulletins[2].choices.push(Choice {
+    fact_id: "m",
+    earlier: values[1],
+    later: values[2],
+    sameness,
+  })
+
+  Script { facts, bulletins } =
+    Script.upgrade(ScriptV1 { facts: saved.facts, bulletins: saved.bulletins })
+  expect bulletins.map(it => it.content) == saved.bulletins.map(it => it.content)
+  expect history.steps(facts[0], bulletins).map(it => it.change) == [:sets, change, change, change]
+  expect questions.about(facts[0], history.of(facts[0], bulletins)).map(it => it.sameness)
+    == [sameness]
 }

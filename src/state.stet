@@ -6,7 +6,7 @@ import server/saved_state
 import server/store
 import ./drill { Drill }
 import ./roles { Role }
-import ./ruling { Ruling }
+import ./ruling { Rulings }
 import ./run { Run, Summary }
 import ./script { Script }
 
@@ -29,7 +29,7 @@ pub type State {
   pub summaries: store.Table<(Text, Text, Int), Private<Summary>> = store.Table(),
 
   // By drill id, which is also the row's owner. A drill that has no rulings has no row.
-  pub rulings: store.Table<Text, Private<List<Ruling>>> = store.Table(),
+  pub rulings: store.Table<Text, Private<Rulings>> = store.Table(),
 }
 
 pub State is store.Tables

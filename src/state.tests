@@ -76,7 +76,7 @@ test "only an editor can change a drill" {
 }
 
 fn force_ruling(edit db: State, id: Str, owner: Str) {
-  db.rulings.put(id, Private(owner, List.filled(1, ruled("M5.8", :blank))))
+  db.rulings.put(id, Private(owner, Rulings { all: [ruled("M5.8", :blank)] }))
 }
 
 test "only an editor can change a ruling" {
