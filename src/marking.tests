@@ -308,6 +308,19 @@ test "adding a word of the name doesn't bring an old value back" {
   expect judged_under("Code red", ["Red/amber", "Amber"], "Code red: amber") is :current
 }
 
+const utilities = "Power and water"
+
+test "a list of the name's words is the same list the other way round" {
+  values: List<Text> = [each("Water off", "Power off"), "Power and water off"]
+  turned = each("Water and power off", "water & power off", "The water/power off")
+  expect judged_under(utilities, values, turned) is :current
+  expect judged_under(utilities, values, values[1]) is :current
+  expect judged_under(utilities, values, each(values[0], "{utilities}: {values[0]}")) is :outdated
+
+  expect judged_under(utilities, values + ["The power and water off"], turned) is :current
+  expect judged_under(utilities, values + [values[0]], turned) is :outdated
+}
+
 // Most of these are part of another, as a list or as a figure. No two say the same.
 table Part    | items: Str {
   red         | "red"

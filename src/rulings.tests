@@ -357,3 +357,14 @@ test "leaving a field blank catches a correction to Unknown, and so does a wordi
     expect rows.map(it => (it.caught, it.fumbled, it.oversights.size)) == [(4, 0, 1), (0, 3, 2)]
   })
 }
+
+test "a trainee who turns a list round has caught its correction" {
+  set_time_limit(5m)
+  play(() => {
+    eve = signed_in("admin")
+    id = drafted(eve, ["Water off", "Power and water off"], name: "Power and water")
+    change_status(eve, id, :open)
+    work_through(joined("Ann"), id, ["Water off", "Water and power off"])
+    expect letters(sitting_of("Ann", id)) == "cc" and outcome_for(sitting_of("Ann", id)) == :caught
+  })
+}
