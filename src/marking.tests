@@ -394,6 +394,59 @@ test "a replaced value stays outdated among its parts, alternatives and units" (
   }
 }
 
+table Service | text: Str {
+  power       | "power"
+  water       | "water"
+  gas         | "mains gas"
+}
+
+// What's said of all the services in a list goes where the star is.
+table Outage | text: Str {
+  bare       | "*"
+  off        | "* off"
+  labeled    | "cut: *"
+  counted    | "* off for 2 days"
+  inside     | "no * today"
+  in_a_list  | "* off, roads open"
+}
+
+table Joiner | text: Str {
+  spelled    | " and "
+  either     | " or "
+  ampersand  | " & "
+  comma      | ", "
+}
+
+// These put the three services in an order.
+type Ranks = [u8; 3]
+
+fn in_order(services: [Service], ranks: Ranks, joiner: Joiner) -> Text {
+  services.sorted_by(it => ranks[Int(it)]).map(it => it.text).join(joiner.text)
+}
+
+test "whoever airs all of a longer list has not overlooked it, in whatever order" (
+  name_ranks: Ranks,
+  is_named: [Bool; 3],
+  name_joiner: Joiner,
+  joiner: Joiner,
+  outage: Outage,
+  kept: Service,
+  left_out: Service?,
+  ranks: Ranks,
+) {
+  services = Service.all.filter(it => it == kept or it != left_out)
+  named = Service.all.filter(it => is_named[Int(it)])
+  name = "Supply of {in_order(named, name_ranks, name_joiner)}"
+  (part, whole) = (kept.text, in_order(services, [0, 1, 2], joiner))
+  written = one_fact(name, [outage.text.replace("*", part), outage.text.replace("*", whole)])
+  marker = Marker(choosing(written, 1, 2, :different))
+  expect marker.marks(2, [outage.text.replace("*", part)])[0].verdict is :outdated
+
+  // If it isn't understood, the editor is asked to rule.
+  answer = outage.text.replace("*", in_order(services, ranks, joiner))
+  expect marker.marks(2, [answer])[0].verdict is :current | :never_reported
+}
+
 test "a value that has a word of the name inside it is a value of its own" {
   (name, one, other) = each(
     ("Warning in force", "Active", "Inactive"),
