@@ -65,6 +65,7 @@ A value is *unknown* if it's "Unknown", "not known", "unconfirmed", "not confirm
 - An answer that fits several released values, and is none of them in its own words, is current if one of them stands. Otherwise it's outdated, and counts as the last of them.
 - "Not" can't be added or left out by itself. Nor can half of a list: from "Warning and advisory" to "Advisory" is a correction, whatever the fact is called.
 - A replaced value is still outdated with words of the name around it, or with the whole name in front as a label, even if that also fits the value that stands or one of its other wordings. It's current if the added words give the value that stands, as in "North and south lanes: north", or if it fits that value and only the editor's "Different value" sets the two apart.
+- An answer that has all of a longer list that a bulletin gave, in an order that doesn't fit it, isn't taken for a part of that list with words of the name around it. It counts as the list if it only swaps two words of the name that share the rest, as "Water and power off" does under "Power and water". Otherwise it's *never reported*.
 - A word of the name inside a longer word isn't an added word, when a bulletin writes it. From "Active" to "Inactive" is a correction under "Warning in force", and so is "Tern" to "Ternbridge" under "Collapsed bridge". Once both have been given, an answer with the longer word's letters means that one.
 - A vaguer repeat doesn't change a value. After "Warning issued" and then "Issued", "Advisory issued" is still something else.
 - "Unknown", "not known", "unconfirmed", "not confirmed", "withdrawn", "TBC", "N/A" and a dash count as a blank, unless a bulletin gave that very value.

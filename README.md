@@ -26,6 +26,7 @@ Where no simple rule can settle a wording, this is what the app does. If that ma
 - **Only the editor's value is split into words and items.** "Tern" doesn't pass for "Ternbridge". A value can be reordered only where it has "and", "&", a comma, a semicolon, a slash or a bar.
 - **The app doesn't know what a name's words mean.** Two of them differ if they take the same place, so under "People injured", "12 injured" isn't "12 people". In different places they differ only if they're on each side of an "and", an "or" or a separator in the name, or label different items of the value. A number in a name or a unit may only be added with the whole of it, and only left out with the whole of it, after a figure.
 - **A list that has a word of the name beside a link** is only safe from being halved if it uses "and", "&" or a slash. If that half has other words, or the list has a number, the rest still passes for the list until a bulletin gives it as a value. So under "Tsunami warning", "Advisory issued" can pass for "Advisory and warning issued", as "Tern, Cam" does for "Tern Bridge and Cam" under "Bridge".
+- **A list whose items share words** may only be turned round if it has two items, and the words on both sides of its link are in the fact's name. So under "Power and water", "Water and power off" is "Power and water off". Any other order that doesn't fit is never reported, as "Water, gas and power off" is for "Power, gas and water off", and the editor is asked to rule. The exception is an answer that's also the whole name and then a shorter value, so under "Tsunami warning", "Tsunami warning & advisory issued" counts as "Advisory issued". A bulletin that turns such a list round corrects it.
 - **A value that's only words of the name** is also fitted by an answer that repeats the whole name. Under "Warning or advisory", that name followed by "warning" passes for "Advisory", until a bulletin gives "Warning".
 - **An answer that leaves out the labels** isn't read by its order, so "14, 2" passes for "2 dead, 14 injured".
 - **One comparison stops after 2,000 steps,** and then doesn't match. That takes a long list of nearly equal items, or of the name's own words. A drill of the largest size that's full of those takes seconds to open or publish, and other saves wait while it's published, or while a question about it is answered. In one that isn't, the slowest answers that we've found add about a second to its results for each trainee who gives them.
@@ -90,7 +91,8 @@ For replays and corrections (src/sitting.stet and src/corrections.stet):
 - The list of wordings and its counts, which rulings are refused, that a stale editor is told, and that the marks use the rulings that were saved, so that removing one restores them. Copying rulings and dropping them from a draft are tested too, though the choice of which to drop is proved.
 - Converting the choices and rulings that an earlier release saved.
 - That a trainee sees no sign of a ruling before their marks are due, or of how someone else spelled its wording.
-- That adding words of a fact's name doesn't make a replaced value current, and that spacing, punctuation outside a number and a unit don't change a mark. These are tried on generated cases. For the first, those include values and words that are part of one another, other wordings, units, and answers with the name added. The first of the limits above is the known exception.
+- That adding words of a fact's name doesn't make a replaced value current, and that spacing, punctuation outside a number and a unit don't change a mark. These are tried on generated cases. For the first, those include values and words that are part of one another, other wordings, units, and answers with the name added. The known exceptions are the first of the limits above, and added words that make a longer list which a bulletin gave.
+- That a longer list in another order isn't marked as the value that it replaced. This is tried on generated names, lists and orders.
 - That case changes no mark and makes no correction. This is tried on every letter that has a case, and on generated words.
 - That matching's work grows no faster than an answer that repeats the fact's name.
 - Finding the corrections, the bulletin that replaced an answer, and the totals in the results. On generated drills, classes and rulings, the server's replies are compared with a plain model, src/notepad.tests.

@@ -44,6 +44,7 @@ pub proof fn early_answer_names_first_bulletin(
 
   if Marker(script, rulings) returns marker {
     (blanks, words) = marker.histories[field]
+    prove identical(blanks, matching.blanks(history.filler_of(script.facts[field])))
     stays_unreported_until_said(
       blanks,
       words,

@@ -106,9 +106,13 @@ fn is_wording_of(words: [Word], report: Report, answer: Str) -> Bool {
       and not pads_other_value(words, answer, report))
 }
 
-// Whether the answer fits this wording, and needn't split a word of another value to do so.
+// Whether the answer fits this wording, and needn't split a word or a list of another value to do
+// so.
 fn fits_unsplit(words: [Word], answer: Str, pattern: Pattern, meaning: Size) -> Bool {
-  if not matching.fits(pattern, answer) { return false }
+  if not matching.fits(pattern, answer) and not matching.fits_turned(pattern, answer) {
+    return false
+  }
+
   pattern.is_labeled_in(answer) or not words.any(word => {
     word is :reported(other)
       and other.meaning != meaning
@@ -117,8 +121,11 @@ fn fits_unsplit(words: [Word], answer: Str, pattern: Pattern, meaning: Size) -> 
   })
 }
 
-// Whether the answer also fits `other`, which has all that `fitted` needs, inside a longer word.
+// Whether the answer also fits `other`, which has all that `fitted` needs, inside a longer word. Or
+// `other` is a longer list, and the answer has all of it in another order.
 fn is_fuller(other: Pattern, fitted: Pattern, answer: Str) -> Bool {
+  if fitted.is_completed_in(other, answer) and not matching.fits(other, answer) { return true }
+
   not fitted.says_more_than(other) and other.says_more_than(fitted) and matching.fits(other, answer)
 }
 
@@ -152,6 +159,7 @@ fn clashes(words: [Word], answer: Str, fitted: Report) -> Bool {
     if other.meaning == fitted.meaning {
       other.pattern.gist != fitted.pattern.gist
         and matching.compare(other.pattern, answer) is :clashes
+        and not matching.fits_turned(other.pattern, answer)
     } else {
       is_rather(other.pattern, fitted.pattern, answer)
     }

@@ -321,6 +321,36 @@ test "a list of the name's words is the same list the other way round" {
   expect judged_under(utilities, values + [values[0]], turned) is :outdated
 }
 
+test "turning a list round lets in neither half of it, nor another count" {
+  expect judged_under(utilities, ["Cut: water", "Cut: water, power"], "The cut: water") is :outdated
+  expect judged_under(utilities, ["Power and water off"], "Water off") is :never_reported
+  expect judged_under("Dead and injured", ["2 dead, injured 14"], "2 injured, dead 14")
+    is :never_reported
+  expect judged_under(
+    tsunami,
+    ["Warning issued", "Advisory issued"],
+    "Advisory issued (tsunami warning)",
+  ) is :current
+}
+
+test "counts that are given their labels aren't taken for an older list in another order" {
+  written = choosing(one_fact("Dead / injured", ["2 dead, 14 injured", "14 / 2"]), 1, 2, :different)
+  expect last_mark(written, "14 dead, 2 injured").verdict is :current
+}
+
+test "the limits that README.md gives for a list in another order" {
+  values: List<Text> = ["Water off", "Power, gas and water off"]
+  expect judged_under("Power, gas and water", values, "Water, gas and power off") is :never_reported
+
+  warnings: List<Text> = ["Advisory issued", "Advisory and tsunami warning issued"]
+  expect judged_under("Tsunami warning", warnings, "Tsunami warning and advisory issued")
+    is :never_reported
+  expect judged_under("Tsunami warning", warnings, "Tsunami warning & advisory issued") is :outdated
+
+  turned: List<Text> = ["Power and water off", "Water and power off"]
+  expect judged_under(utilities, turned, turned[0]) is :outdated
+}
+
 // Most of these are part of another, as a list or as a figure. No two say the same.
 table Part    | items: Str {
   red         | "red"

@@ -19,6 +19,12 @@ pub fn fits(pattern: Pattern, answer: Str) -> Bool {
   answer == pattern.gist or can_read(pattern, answer)
 }
 
+// Whether the answer fits once the two halves of the value's list have changed places.
+pub fn fits_turned(pattern: Pattern, answer: Str) -> Bool {
+  terms = pattern.turned_terms else return false
+  pattern.is_whole_in(answer) and can_read(Pattern { ..pattern, terms }, answer)
+}
+
 const ways_to_say_unknown: List<Text> = [
   "na", "not confirmed", "not known", "tbc", "unconfirmed", "unknown",
 ]

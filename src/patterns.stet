@@ -90,7 +90,13 @@ fn is_link(word: Str) -> Bool { word is "and" | "or" }
 pub type Item = List<List<Term>>
 
 // A wording that an editor gave. If it's a list, `sides` has the words beside its links.
-pub data Pattern { gist: Gist, terms: List<Term>, sides: List<Text>, filler: Filler }
+pub data Pattern {
+  gist: Gist,
+  terms: List<Term>,
+  turned_terms: List<Term>?,
+  sides: List<Text>,
+  filler: Filler,
+}
 
 pub fn Pattern.new(text: Str, facts_filler: Filler) -> Pattern {
   claim result.gist == wording.gist(text)
@@ -109,7 +115,21 @@ pub fn Pattern.new(text: Str, facts_filler: Filler) -> Pattern {
     terms = with_choices(terms, contrasted)
   }
 
-  Pattern { gist: wording.joined(tokens), terms, sides, filler }
+  Pattern { gist: wording.joined(tokens), terms, turned_terms: turned(terms), sides, filler }
+}
+
+// If a value's only link joins two words of the name, and the rest is said of both, they may change
+// places. So "Power and water off" is "Water and power off", but "2 dead, injured 14" stays put.
+fn turned(terms: [Term]) -> List<Term>? {
+  at = try terms.find_where(term => is_link(term.word))
+  (before, after) = (terms[..at], terms[at + 1..])
+  if after.any(term => is_link(term.word)) { return none }
+  if [try before.last(), try after.first()].any(it => it.role is :telling | :idle) { return none }
+  if [before, after].all(half => half.any(term => term.role is :telling)) { return none }
+
+  var swapped: List<Term> = terms
+  swapped.swap(at - 1, at + 1)
+  swapped
 }
 
 // A pattern that isn't a list has a single item.
@@ -130,6 +150,30 @@ pub fn Pattern.is_halved_in(self, gist: Str) -> Bool {
     .map(term => term.gists.any(it => gist.contains(it)))
   are_kept.has(true) and are_kept.has(false)
 }
+
+// Whether the answer has every word that this needs, and each member of a list as often as this
+// does.
+pub fn Pattern.is_whole_in(self, answer: Str) -> Bool {
+  @terms.all(term => {
+    if term.role is :telling { return term.gists.any(gist => answer.contains(gist)) }
+    not @is_member(term) or times_in(answer, term) == times_in(@gist, term)
+  })
+}
+
+// Whether the answer adds just those words of the name that this value lacks to be a longer list.
+pub fn Pattern.is_completed_in(self, list: Pattern, answer: Str) -> Bool {
+  list.terms.any(term => list.is_member(term) and not @gist.contains(term.gists[0]))
+    and @terms.count(term => is_link(term.word)) < list.terms.count(term => is_link(term.word))
+    and @terms.all(term => not @is_member(term) or list.gist.contains(term.gists[0]))
+    and list.is_whole_in(answer)
+}
+
+// Whether it's a word of the name that this value lists, or sets against another.
+fn Pattern.is_member(self, term: Term) -> Bool {
+  term.role is :choice | :listed or (term.role is :naming and @sides.has(term.word))
+}
+
+fn times_in(gist: Str, term: Term) -> Size { gist.split_text(term.gists[0]).list().size - 1 }
 
 // Whether the answer is this value, after the whole of a name or a unit that has several words.
 pub fn Pattern.is_labeled_in(self, answer: Str) -> Bool {
