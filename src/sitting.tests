@@ -3,8 +3,11 @@ import test_tabs { BrowserTab, css }
 import server/scenarios { wait }
 import ./account { joined, signed_in }
 import ./desk { saved_answers, work_through }
-import ./drills { change_status, drafted, published }
+import ./drills { change_status, drafted, published, titled }
 import ./main { play }
+import ./results { take_drill }
+import ./script { Label, gives, saying }
+import ./writing
 
 with scenarios, test_tabs
 
@@ -270,5 +273,33 @@ test "each field is saved under its own fact, and one that isn't touched is carr
     tab.type("Depth (km)", "10")
     tab.click("Save summary")
     expect saved_answers(ann, id) == ["5.8|||||", "5.8|10||3||"]
+  })
+}
+
+test "a unit is only added to a bare number, in a summary, a square and the latest word" {
+  set_time_limit(5m)
+  play(() => {
+    eve = signed_in("admin")
+    id = eve.send(Server.drills.create(titled("Quake")))
+    facts = [("Magnitude", "Mw", "6.1"), ("Damage", "€", "€500"), ("Area", "km2", "40")]
+    statements = facts.map(((name, unit, value)) => {
+      gives(eve.send(Server.writing.add_fact(id, Label { name, unit })), value)
+    })
+
+    _ = eve.send(Server.writing.add_bulletin(id, saying("News.", statements)))
+    change_status(eve, id, :open)
+    take_drill("Ann", id, ["Mw 6.1|$500|40 km2"])
+    take_drill("Bo", id, ["6.1|500|40"])
+
+    ann = signed_in("Ann").open_tab("/drills/{id}")
+    expect ann.texts(css(".said")) == ["Mw 6.1", "$500", "40 km2"]
+    expect ann.texts(css(".square > span")) == ["Mw 6.1", "$500", "40 km2"]
+    expect ann.texts(css(".square .verdict")) == ["Current", "Never reported", "Current"]
+    expect ann.texts(css(".why"))
+      == ["No bulletin had said this. The latest word was “€500”, in bulletin 1."]
+
+    bo = signed_in("Bo").open_tab("/drills/{id}")
+    expect bo.texts(css(".said")) == ["6.1 Mw", "500 €", "40 km2"]
+    expect bo.texts(css(".square .verdict")) == ["Current", "Current", "Current"]
   })
 }
