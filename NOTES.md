@@ -82,6 +82,7 @@ A value is *unknown* if it's "Unknown", "not known", "unconfirmed", "not confirm
 - A trainee is told from the start how many bulletins there are, and what the fields are called.
 - Each summary starts as a copy of the trainee's last, and they may reread earlier bulletins. No key saves it from a field, not even Enter.
 - Once a trainee has typed two letters of a name that a released bulletin gave for that fact, its spelling is offered, whether or not it's still current. When there's none to offer, nothing is shown or announced. Their browser holds those spellings before they're typed.
+- A fact's unit is only added to a bare number or range, such as "10", "-0.5" or "10-15". Any other value or answer is shown as it was written, even "10 to 15".
 - A correction or a withdrawal is *caught* if that field is current in the summary of its own bulletin, *overlooked* if it's outdated, and otherwise *fumbled*.
 - An overlooked fact *lingers* for as many bulletins in a row as that same old value stays in the summaries, counting the correction's own. If it outlives a second correction, both were overlooked. Going back to it later is outdated, but isn't lingering.
 - Wherever a drill's results name a trainee, the editor sees their email address too if someone else who started that drill has the same name, case and spacing aside. Trainees don't.
