@@ -44,15 +44,17 @@ pub fn tokens(wording: Str) -> List<Text> {
   if found.is_empty() and chars.has('-') { ["-"] } else { found }
 }
 
-// Sets aside case and surrounding spaces. The capital of i is I in most languages and İ in Turkish,
-// where I is that of ı. A text can't show which it's in, so all four are one letter.
-pub fn caseless(text: Str) -> Text {
-  key = unicode.name_key(text)
-  if not key.contains("ı") and not key.contains("{dot_above}") { return key }
+// Sets aside case and surrounding spaces.
+pub fn caseless(text: Str) -> Text { with_one_i(unicode.name_key(text)) }
 
-  // The key has İ as an i and a dot, and another accent may come between them.
+// The capital of i is I in most languages and İ in Turkish, where I is that of ı. A text can't show
+// which it's in, so all four are one letter. Folding has made İ an i and a dot, and may have taken
+// other letters apart, which this puts together again.
+fn with_one_i(take text: Text) -> Text {
+  if text.chars.all(char => char != 'ı' and unicode.mark_category(char) is none) { return text }
+
   var undotted = "", is_on_i = false
-  for char in unicode.nfd(key.replace("ı", "i")).chars {
+  for char in unicode.nfd(text.replace("ı", "i")).chars {
     if unicode.mark_category(char) is none { is_on_i = char == 'i' }
     if not (is_on_i and char == dot_above) { undotted.push_char(char) }
   }
@@ -64,7 +66,7 @@ const dot_above: Char = '\u{307}'
 
 fn folded(wording: Str) -> List<Char> {
   var chars = List<Char>()
-  for char in caseless(unicode.nfkc(wording.replace("´", "'"))).chars {
+  for char in with_one_i(unicode.fold_full(unicode.nfkc(wording.replace("´", "'")))).chars {
     is_apostrophe = char is '\'' | '’' | 'ʼ' and not (chars.last() else ' ').is_digit()
     if is_apostrophe or unicode.is_default_ignorable(char) { continue }
     chars.push(plain(char))
