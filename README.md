@@ -16,7 +16,7 @@ Where no simple rule can settle a wording, this is what the app does. If that ma
 - **"Different value" only settles the two bulletins' own words.** Any other answer that fits both is current while either stands. So after "2 / 14" and then "14 / 2", "2 and 14", "2 dead, 14 injured" and "Dead / injured: 2 / 14" are current. So is a wording that was listed for the old value, if it fits the new one.
 - **Own words are read without their spacing and punctuation.** So "I-II" and "III" can't be different values, and one has to be reworded. And after "North East" and then "North and East", a different value, "North & East" is taken for the old one.
 - **The editor is only asked about values that look alike.** Any others are different, so after "Lifted", a bulletin's "Cancelled" corrects it. To keep both current, list one for the other.
-- **A drill that was published before editors were asked** keeps its repeats, even "2 / 14" to "14 / 2". Copy it to choose.
+- **A drill that was published before editors were asked** keeps its repeats, even "2 / 14" to "14 / 2". The same goes for values that only look alike since ı and İ became i, such as "Kadıköy" and "KADIKÖY district". Copy it to choose.
 - **A dash** that touches a letter joins words. Otherwise it's a sign if it touches a figure, and a range between two. So "magnitude-6.1" and "- 6.1" are 6.1, "A -7" isn't "A-7", "5-intensity" isn't "5-", and "A-" is "A".
 - **A mark between two digits** is part of the number, so "7/9" and "7,9" aren't lists. Symbols such as +, =, > and % count anywhere, though a %, a ‰, a ° or a lone currency in the fact's name or unit is like its words.
 - **The letters i, I, ı and İ are one,** since a text can't show whether it's Turkish. So "kır" passes for "kir", and they can't be different values. Other accents still count, so "Kadikoy" isn't "Kadıköy", and nor is "ΑΘΗΝΑ" "Αθήνα".
@@ -68,7 +68,7 @@ For marks (src/marking.stet, src/fair_marks.stet and src/history.stet):
 
 For repeated values (src/history.stet, src/questions.stet and src/drills.stet):
 - A draft can't be published while a "Same value" question is unanswered.
-- With none unanswered, two values only count as one if they're the same text, case and surrounding spaces aside, or the editor's "Same value" links them, directly or through others. In a drill that was published before editors were asked, matching may still take a correction for a repeat, and the old value then stays current.
+- With none unanswered, two values only count as one if they're the same text, case and surrounding spaces aside, or the editor's "Same value" links them, directly or through others. In a drill that was published before its editor could be asked, matching may still take a correction for a repeat, and the old value then stays current.
 - The reverse is only tested: that a real repeat isn't taken for a correction.
 
 For rulings (src/marking.stet, src/fair_marks.stet and src/ruling.stet):
