@@ -124,6 +124,16 @@ test "a published drill can't be changed or deleted, but its copy can" with scen
   })
 }
 
+test "a copy's title says that it's one, if there's room" with scenarios {
+  play(() => {
+    eve = signed_in("admin")
+    (length, ending) = each((73, " (copy)"), (74, ""))
+    title = "é".repeat(length)
+    id = eve.send(Server.drills.create(titled(title)))
+    expect manuscript(eve, eve.send(Server.drills.duplicate(id))).details.title == title + ending
+  })
+}
+
 // Under `toll`, matching takes many of these for one another.
 table Toll     | text: Str {
   quiet        | ""

@@ -13,6 +13,7 @@ import ./rulings { rule_on }
 import ./run { Answer }
 import ./script { Content, Statement }
 import ./wordings
+import ./wordings { published_sample }
 import ./writing
 
 with scenarios, test_tabs
@@ -138,6 +139,30 @@ test "the results start empty, and follow summaries as they're saved" {
     work_through(ann, id, ["5.8", "5.8"])
     wait(10s)
     expect tab.texts(css(".overlooked")) == ["1 of 1", "Not reached"]
+  })
+}
+
+test "the results keep a trainee who has since been disabled, or made an editor" {
+  set_time_limit(5m)
+  play(() => {
+    eve = signed_in("admin")
+    id = published_sample(eve)
+    take_drill("Ann", id, ["5.8|||||"; 3])
+    take_drill("Bo", id, ["5.8|||||", "5.8|||||", "6.1|||||"])
+    before = eve.send(Server.results.of_drill(id))
+    expect before.corrections[0].caught == 1
+
+    office = eve.open_tab("/people")
+    click_each(office, ["Disable Ann@example.com", "Make Bo@example.com editor"])
+    expect signed_in("Bo").send(Server.account.is_editor())
+    expect office.is_visible("Enable Ann@example.com")
+    expect eve.send(Server.results.of_drill(id)) == before
+
+    tab = eve.open_tab("/drills/{id}/results")
+    expect tab.texts(css(".overlooked"))[0] == "1 of 2"
+    expect tab.texts(css(".oversights a")) == ["Ann · 1+"]
+    tab.click("Ann")
+    expect tab.texts(css(".outcome")) == ["Overlooked Still on air after 1 bulletin"]
   })
 }
 

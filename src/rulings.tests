@@ -214,6 +214,21 @@ test "an editor who acts on a ruling that has since been made, changed or remove
   })
 }
 
+test "an editor may still rule if a ruling was made and removed again since they looked" {
+  set_time_limit(5m)
+  play(() => {
+    (eve, flo) = (signed_in("admin"), invited("flo", :editor).0)
+    id = published_sample(eve)
+    take_drill("Cy", id, ["M5.8|||||"])
+    seen = Seen.of(listed(flo, id)[0].subject)
+    expect seen.value.ruling is none
+    for sense in [some(Sense.blank), none] { rule_on(eve, id, "M5.8", sense) }
+
+    flo.send(Server.rulings.rule(id, seen, :means("5.8")))
+    expect listed(flo, id).map(it => (it.summary_count, it.tally.current)) == [(1, 1)]
+  })
+}
+
 test "of editors who rule at once, one wins each wording, and no other wording's ruling is lost" {
   set_time_limit(5m)
   play(() => {

@@ -136,6 +136,22 @@ test "a name's spelling is offered once it's been begun, if it's been released" 
   })
 }
 
+test "a value with a digit is never offered" {
+  set_time_limit(5m)
+  play(() => {
+    (eve, ann) = (signed_in("admin"), joined("ann"))
+    id = drafted(eve, ["Coast road", "Route 7"], name: "Road closed")
+    change_status(eve, id, :open)
+    work_through(ann, id, [""])
+    tab = ann.open_tab("/drills/{id}")
+    tab.click("Open bulletin 2")
+    tab.type("Road closed", "Co")
+    expect tab.texts(css("[role=option]")) == ["Coast road"]
+    tab.type("Road closed", "Ro")
+    expect tab.count(css("[role=option]")) == 0
+  })
+}
+
 test "nothing is shown or announced when there's no spelling to offer" {
   set_time_limit(5m)
   play(() => {
@@ -235,6 +251,20 @@ test "the debrief counts, places and explains every mark" {
     expect reasons_at(tab, 4) == ["Bulletin 2 corrected this. Bulletin 4 had withdrawn this fact."]
     expect reasons_at(tab, 5) == ["The latest word was “6.3”, in bulletin 5."]
     expect reasons_at(tab, 7).is_empty()
+  })
+}
+
+test "a replay opens at the first slip, and says which bulletin withdrew an old value" {
+  set_time_limit(5m)
+  play(() => {
+    (ann, id) = (joined("Ann"), published(signed_in("admin"), ["5.8", "x", "6.1"]))
+    work_through(ann, id, ["5.8", "", "5.8"])
+    tab = ann.open_tab("/drills/{id}")
+    expect tab.texts(css(".square .verdict")) == ["Current", "Current", "Outdated"]
+    expect tab.texts(css(".revision, .outcome")) == ["5.8 → withdrawn", "Caught"]
+    expect tab.texts(css("[role=tab][aria-selected=true]")) == ["Bulletin 3"]
+    expect tab.texts(css(".why"))
+      == ["Bulletin 2 withdrew this. The latest word was “6.1”, in bulletin 3."]
   })
 }
 

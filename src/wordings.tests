@@ -78,6 +78,18 @@ test "the wordings that need a ruling come first, with the most summaries first"
   })
 }
 
+test "wordings with as many summaries are in the order of their letters, case aside" {
+  set_time_limit(5m)
+  play(() => {
+    eve = signed_in("admin")
+    id = published(eve, ["5.8", "", "", ""])
+    work_through(joined("Cy"), id, ["strong", "Big", "huge", "huge"])
+    tab = eve.open_tab("/drills/{id}/results")
+    tab.click("3 wordings need a ruling")
+    expect rows_on(tab) == ["huge|2|1", "Big|1|1", "strong|1|1"]
+  })
+}
+
 test "neither a trainee nor a visitor can read the list" {
   play(() => {
     listing = Server.wordings.of_drill(sample_with_m58(signed_in("admin")))
@@ -108,6 +120,24 @@ test "an editor is offered each value once, and makes, changes and removes a rul
 
     click_each(tab, [m58_menu, "Remove ruling"])
     expect tab.texts(css(".decided, .marks small")) == ["5 never reported", "Needs a ruling"]
+  })
+}
+
+test "a value has its unit in the menu, and in the replay that mentions the ruling" {
+  set_time_limit(5m)
+  play(() => {
+    eve = signed_in("admin")
+    id = published_sample(eve)
+    take_drill("Di", id, ["|10 km deep||||"])
+    tab = eve.open_tab("/drills/{id}/wordings")
+    tab.click("Rule on “10 km deep” for Depth")
+    expect tab.texts(css("[role=menu] button"))
+      == ["10 km (bulletin 1)", "18 km (bulletin 6)", "Blank", "Never reported"]
+
+    click_each(tab, ["10 km (bulletin 1)", "Results", "Di"])
+    expect tab.texts(css(".aired .said"))[1] == "10 km deep"
+    expect tab.texts(css(".aired .verdict"))[1] == "Current"
+    expect tab.texts(css(".read-as")) == ["An editor read this as 10 km"]
   })
 }
 
