@@ -89,7 +89,7 @@ proof fn stays_unreported_until_said(
       prove history.has_words(words[..later], gist) == is_said_at(words, senses, answer, later - 1)
     } else {
       prove if sense_in(words[..number], senses, answer) returns found { found is none }
-      prove not matching.fits_any(blanks, gist)
+      prove not matching.says_nothing(blanks, gist)
       unruled_answer_waits(words, gist, number, later)
       if ruled_sense(senses, gist) is some(:means(value)) {
         prove history.first_given_at(words[..later - 1], wording.gist(value)) is none

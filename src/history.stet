@@ -76,8 +76,8 @@ spec fn fits_earlier(pattern: Pattern, meaning: Int, earlier: [Word]) -> Bool {
   any word in earlier {
     word is :reported(other)
       and other.meaning == meaning
-      and (matching.compare(other.pattern, pattern.gist) is :fits
-        or matching.compare(pattern, other.pattern.gist) is :fits)
+      and (matching.compare(other.pattern, pattern.gist, :as_written) is :fits
+        or matching.compare(pattern, other.pattern.gist, :as_written) is :fits)
   }
 }
 
@@ -197,8 +197,8 @@ fn look_alikes(
   for at, word in earlier {
     :reported(report) = word else continue
     both_ways = [
-      matching.compare(report.pattern, pattern.gist),
-      matching.compare(pattern, report.pattern.gist),
+      matching.compare(report.pattern, pattern.gist, :as_written),
+      matching.compare(pattern, report.pattern.gist, :as_written),
     ]
 
     if (both_ways[0] is :fits and not pattern.says_more_than(report.pattern))

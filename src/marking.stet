@@ -109,10 +109,7 @@ fn is_wording_of(words: [Word], report: Report, answer: Str) -> Bool {
 // Whether the answer fits this wording, and needn't split a word or a list of another value to do
 // so.
 fn fits_unsplit(words: [Word], answer: Str, pattern: Pattern, meaning: Size) -> Bool {
-  if not matching.fits(pattern, answer) and not matching.fits_turned(pattern, answer) {
-    return false
-  }
-
+  if not matching.fits(pattern, answer, :either_way) { return false }
   pattern.is_labeled_in(answer) or not words.any(word => {
     word is :reported(other)
       and other.meaning != meaning
@@ -124,9 +121,13 @@ fn fits_unsplit(words: [Word], answer: Str, pattern: Pattern, meaning: Size) -> 
 // Whether the answer also fits `other`, which has all that `fitted` needs, inside a longer word. Or
 // `other` is a longer list, and the answer has all of it in another order.
 fn is_fuller(other: Pattern, fitted: Pattern, answer: Str) -> Bool {
-  if fitted.is_completed_in(other, answer) and not matching.fits(other, answer) { return true }
+  if fitted.is_completed_in(other, answer) and not matching.fits(other, answer, :as_written) {
+    return true
+  }
 
-  not fitted.says_more_than(other) and other.says_more_than(fitted) and matching.fits(other, answer)
+  not fitted.says_more_than(other)
+    and other.says_more_than(fitted)
+    and matching.fits(other, answer, :as_written)
 }
 
 // Whether the answer only fits this report's alternatives by way of another value's words.
@@ -136,7 +137,7 @@ fn pads_other_value(words: [Word], answer: Str, fitted: Report) -> Bool {
       and other.meaning != fitted.meaning
       and padding_of(other.pattern, answer) is some(padding)
       and (other.pattern.is_labeled_in(answer)
-        or not matching.fits_any(fitted.alternatives, padding))
+        or not fitted.alternatives.any(it => matching.fits(it, padding, :as_written)))
       and not fitted.alternatives.any(it => {
         it.gist == other.pattern.gist or is_fuller(it, other.pattern, answer)
       })
@@ -148,7 +149,7 @@ fn pads_other_value(words: [Word], answer: Str, fitted: Report) -> Bool {
 fn padding_of(value: Pattern, answer: Str) -> Text? {
   if value.gist.is_empty() { return none }
   (before, some(after)) = answer.cut_text(value.gist) else return none
-  if matching.fits(value, answer) { "{before}{after}" } else { none }
+  if matching.fits(value, answer, :as_written) { "{before}{after}" } else { none }
 }
 
 // An answer that fits one report may clash with another of the same value. Or it may be a different
@@ -158,8 +159,7 @@ fn clashes(words: [Word], answer: Str, fitted: Report) -> Bool {
     :reported(other) = word else return false
     if other.meaning == fitted.meaning {
       other.pattern.gist != fitted.pattern.gist
-        and matching.compare(other.pattern, answer) is :clashes
-        and not matching.fits_turned(other.pattern, answer)
+        and matching.compare(other.pattern, answer, :either_way) is :clashes
     } else {
       is_rather(other.pattern, fitted.pattern, answer)
     }
@@ -174,8 +174,8 @@ fn is_rather(other: Pattern, fitted: Pattern, answer: Str) -> Bool {
     return other.is_labeled_in(answer) or fitted.is_halved_in(answer)
   }
 
-  (fitted.is_part_of(other) or matching.compare(other, fitted.gist) is :clashes)
-    and (other.is_labeled_in(answer) or not matching.fits(fitted, padding))
+  (fitted.is_part_of(other) or matching.compare(other, fitted.gist, :as_written) is :clashes)
+    and (other.is_labeled_in(answer) or not matching.fits(fitted, padding, :as_written))
 }
 
 fn is_other_value(words: [Word], answer: Str, meaning: Size) -> Bool {
@@ -219,7 +219,7 @@ pub data Mark {
 fn mark(blanks: [Pattern], words: [Word], answer: Str) -> Mark {
   claim result.answer == answer
   claim result.verdict
-    == verdict(words, wording.gist(answer), matching.fits_any(blanks, wording.gist(answer)))
+    == verdict(words, wording.gist(answer), matching.says_nothing(blanks, wording.gist(answer)))
   claim every at in 0..words.size {
     if is_latest_word(words, at) {
       result.latest_word_in == at + 1
@@ -238,7 +238,7 @@ fn mark(blanks: [Pattern], words: [Word], answer: Str) -> Mark {
   gist = wording.gist(answer)
   Mark {
     answer,
-    verdict: verdict(words, gist, matching.fits_any(blanks, gist)),
+    verdict: verdict(words, gist, matching.says_nothing(blanks, gist)),
     standing: history.standing(words)?.value,
     latest_word_in: history.latest_word_at(words).map(at => at + 1),
     replaced_by: replacement(words, gist),

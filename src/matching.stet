@@ -6,21 +6,32 @@ import ./wording
 // An answer clashes if it would fit, but has one word of the fact's name in place of another.
 pub type Fit = fits | clashes | unrelated
 
-pub fn compare(pattern: Pattern, answer: Str) -> Fit {
-  claim (result is :fits) == fits(pattern, answer)
+// Whether a list whose two items share the rest may be turned round, as "Power and water off" is in
+// "Water and power off". Any other list fits in every order, whichever of these is asked for.
+pub type Order =
+  // For asking whether a trainee's answer says a value.
+  | either_way
+  // For all else. Between two bulletins, turning would make a published correction into a repeat
+  // that its editor never agreed to. And marking asks whether an answer has a value's own order, to
+  // tell that value from a part of it.
+  | as_written
 
-  if fits(pattern, answer) { return :fits }
+pub fn compare(pattern: Pattern, answer: Str, order: Order) -> Fit {
+  claim (result is :fits) == fits(pattern, answer, order)
+
+  if fits(pattern, answer, order) { return :fits }
   if can_read(pattern, answer, may_clash: true) { :clashes } else { :unrelated }
 }
 
-pub fn fits(pattern: Pattern, answer: Str) -> Bool {
+pub fn fits(pattern: Pattern, answer: Str, order: Order) -> Bool {
   claim if answer == pattern.gist { result }
 
-  answer == pattern.gist or can_read(pattern, answer)
+  answer == pattern.gist
+    or can_read(pattern, answer)
+    or (order is :either_way and can_read_turned(pattern, answer))
 }
 
-// Whether the answer fits once the two halves of the value's list have changed places.
-pub fn fits_turned(pattern: Pattern, answer: Str) -> Bool {
+fn can_read_turned(pattern: Pattern, answer: Str) -> Bool {
   terms = pattern.turned_terms else return false
   pattern.is_whole_in(answer) and can_read(Pattern { ..pattern, terms }, answer)
 }
@@ -37,18 +48,19 @@ pub fn blanks(filler: Filler) -> List<Pattern> {
   ways_to_say_nothing.map(way => Pattern(way, filler))
 }
 
+// `ways` are the fact's `blanks`.
+pub fn says_nothing(ways: [Pattern], answer: Str) -> Bool {
+  ways.any(way => fits(way, answer, :as_written))
+}
+
 // Whether a bulletin's value says that nothing is known. Under "Town in danger", the letters of
 // "Nain" fit "N/A", but the editor wrote them as a word of their own.
 pub fn is_unknown(value: Str, filler: Filler) -> Bool {
   given = Pattern(value, filler)
   ways_to_say_unknown.any(way => {
     blank = Pattern(way, filler)
-    fits(blank, given.gist) and not given.says_more_than(blank)
+    fits(blank, given.gist, :as_written) and not given.says_more_than(blank)
   })
-}
-
-pub fn fits_any(patterns: [Pattern], answer: Str) -> Bool {
-  patterns.any(pattern => fits(pattern, answer))
 }
 
 // A list of 40 items, backwards, takes under 1,000 steps. Without a limit, a list of many items

@@ -5,7 +5,7 @@ fn filler_in(context: Str) -> Filler { patterns.filler_of(context, "") }
 
 // `context` is the fact's name.
 fn accepts(value: Str, answer: Str, context: Str = "") -> Bool {
-  compare(Pattern(value, filler_in(context)), wording.gist(answer)) is :fits
+  compare(Pattern(value, filler_in(context)), wording.gist(answer), :as_written) is :fits
 }
 
 fn are_same(a: Str, b: Str, context: Str = "") -> Bool {
@@ -13,8 +13,8 @@ fn are_same(a: Str, b: Str, context: Str = "") -> Bool {
   accepts(a, b, context: context)
 }
 
-fn says_nothing(answer: Str, context: Str) -> Bool {
-  fits_any(blanks(filler_in(context)), wording.gist(answer))
+fn is_blank(answer: Str, context: Str) -> Bool {
+  says_nothing(blanks(filler_in(context)), wording.gist(answer))
 }
 
 test "case, spacing and punctuation make no difference" {
@@ -44,20 +44,27 @@ test "the fact's own name and unit may be repeated" {
   expect are_same("Magnitude 6.1", "6.1", context: "Magnitude")
   expect are_same(each("10km", "ten km"), "10", context: "Depth km")
   expect are_same("the Harbour district", "Harbour", context: "Affected district")
-  expect not says_nothing("Warning", "Tsunami warning")
+  expect not is_blank("Warning", "Tsunami warning")
   expect not are_same("1 hour", "hour", context: "Line 1 delay")
 }
 
 test "a fact's name doesn't swallow a sign, a separator or a way to report nothing" {
   expect not are_same("5-", "5", context: "Intensity - city center")
   expect are_same("A1 and B2", "B2, A1", context: "Roads and bridges")
-  expect says_nothing("Not confirmed", "Confirmed dead")
+  expect is_blank("Not confirmed", "Confirmed dead")
 }
 
 test "a list matches in any order" {
   expect are_same("Old Town, Quayside and Eastmoor", "Eastmoor & Old Town, and Quayside")
   expect not are_same("North Quay and South Hill", "South Quay and North Hill")
   expect not are_same("Old Town and Quayside", "Old Town")
+}
+
+test "a list whose items share words is only turned round when that's asked for" {
+  pattern = Pattern("Power and water off", filler_in("Power and water"))
+  turned = wording.gist("Water and power off")
+  expect fits(pattern, turned, :either_way) and compare(pattern, turned, :either_way) is :fits
+  expect not fits(pattern, turned, :as_written)
 }
 
 test "values that look alike are kept apart" {
@@ -76,8 +83,8 @@ test "two numbers match only if they're equal" (a: u16, b: u16, hundredths: u8) 
 }
 
 test "there are several ways to report nothing" {
-  expect says_nothing(each("", " \u{a0}", "?", "—", "N/A", "Unknown", "not confirmed"), "Depth")
-  expect not says_nothing(each("0", "None"), "People injured")
+  expect is_blank(each("", " \u{a0}", "?", "—", "N/A", "Unknown", "not confirmed"), "Depth")
+  expect not is_blank(each("0", "None"), "People injured")
 }
 
 test "any text has a gist, which the spaces around it don't change" (text: Text, context: Text) {
@@ -113,7 +120,7 @@ test "no name makes a value the same as its denial" {
   expect are_same("12", "12 not accounted for", context: "People not accounted for")
 }
 
-test "a blank may repeat the fact's name" { expect says_nothing("Depth unknown", "Depth") }
+test "a blank may repeat the fact's name" { expect is_blank("Depth unknown", "Depth") }
 
 test "the longest list matches backwards" {
   letters = List.filled_by(40, at => "{Char(u8(97 + at % 26))}")
