@@ -259,10 +259,11 @@ pub fn first_given_at(history: [Word], gist: Str) -> Size? {
 
 // Whether a bulletin has given these words, or listed them for its value.
 pub fn has_words(history: [Word], gist: Str) -> Bool {
-  history.any(word => {
-    word is :reported(report)
-      and (report.pattern.gist == gist or report.alternatives.any(it => it.gist == gist))
-  })
+  history.any(word => word is :reported(report) and report.has_words(gist))
+}
+
+pub fn Report.has_words(self, gist: Str) -> Bool {
+  @pattern.gist == gist or @alternatives.any(it => it.gist == gist)
 }
 
 // The position of the last bulletin that mentions the fact.

@@ -5,6 +5,7 @@ part fair_marks
 import ./history
 import ./history { Report, Word, is_latest_word }
 import ./matching
+import ./meanings { can_mean, is_wording_of, last_meaning }
 import ./patterns { Pattern }
 import ./questions
 import ./ruling { Ruling, Sense }
@@ -72,127 +73,6 @@ fn verdict(words: [Word], answer: Str, says_nothing: Bool) -> Verdict {
   if last_meaning(words, answer) is not none { return :outdated }
   if not says_nothing { return :never_reported }
   if standing is some(report) and not report.is_unknown { :missing } else { :current }
-}
-
-// The latest of the values that the answer is a wording of.
-fn last_meaning(words: [Word], answer: Str) -> Size? {
-  claim if result is none {
-    every word in words {
-      if word is :reported(report) { is_wording_of(words, report, answer) returns _ }
-    }
-  }
-
-  at = try words.find_last_where(word => meaning_in(words, word, answer) is not none)
-  meaning_in(words, words[at], answer)
-}
-
-// What the answer means, if it's one of this bulletin's wordings.
-fn meaning_in(words: [Word], word: Word, answer: Str) -> Size? {
-  :reported(report) = word else return none
-  if is_wording_of(words, report, answer) { report.meaning } else { none }
-}
-
-// An answer may say more than a report does, so a vague one such as "Issued" could let in another
-// value. The rest of the history rules that out, unless the editor gave those very words.
-fn is_wording_of(words: [Word], report: Report, answer: Str) -> Bool {
-  if report.pattern.gist == answer or report.alternatives.any(it => it.gist == answer) {
-    return true
-  }
-
-  if is_other_value(words, answer, report.meaning) { return false }
-  (fits_unsplit(words, answer, report.pattern, report.meaning)
-      and not clashes(words, answer, report))
-    or (report.alternatives.any(it => fits_unsplit(words, answer, it, report.meaning))
-      and not pads_other_value(words, answer, report))
-}
-
-// Whether the answer fits this wording, and needn't split a word or a list of another value to do
-// so.
-fn fits_unsplit(words: [Word], answer: Str, pattern: Pattern, meaning: Size) -> Bool {
-  if not matching.fits(pattern, answer, :either_way) { return false }
-  pattern.is_labeled_in(answer) or not words.any(word => {
-    word is :reported(other)
-      and other.meaning != meaning
-      and (is_fuller(other.pattern, pattern, answer)
-        or other.alternatives.any(it => is_fuller(it, pattern, answer)))
-  })
-}
-
-// Whether the answer also fits `other`, which has all that `fitted` needs, inside a longer word. Or
-// `other` is a longer list, and the answer has all of it in another order.
-fn is_fuller(other: Pattern, fitted: Pattern, answer: Str) -> Bool {
-  if fitted.is_completed_in(other, answer) and not matching.fits(other, answer, :as_written) {
-    return true
-  }
-
-  not fitted.says_more_than(other)
-    and other.says_more_than(fitted)
-    and matching.fits(other, answer, :as_written)
-}
-
-// Whether the answer only fits this report's alternatives by way of another value's words.
-fn pads_other_value(words: [Word], answer: Str, fitted: Report) -> Bool {
-  words.any(word => {
-    word is :reported(other)
-      and other.meaning != fitted.meaning
-      and padding_of(other.pattern, answer) is some(padding)
-      and (other.pattern.is_labeled_in(answer)
-        or not fitted.alternatives.any(it => matching.fits(it, padding, :as_written)))
-      and not fitted.alternatives.any(it => {
-        it.gist == other.pattern.gist or is_fuller(it, other.pattern, answer)
-      })
-  })
-}
-
-// If the answer is all of `value` with words of the name around it, this returns those words. They
-// may be an answer themselves, as in "North and south lanes: north".
-fn padding_of(value: Pattern, answer: Str) -> Text? {
-  if value.gist.is_empty() { return none }
-  (before, some(after)) = answer.cut_text(value.gist) else return none
-  if matching.fits(value, answer, :as_written) { "{before}{after}" } else { none }
-}
-
-// An answer that fits one report may clash with another of the same value. Or it may be a different
-// value, such as "North and south", which only looks like "North" with words of the name added.
-fn clashes(words: [Word], answer: Str, fitted: Report) -> Bool {
-  words.any(word => {
-    :reported(other) = word else return false
-    if other.meaning == fitted.meaning {
-      other.pattern.gist != fitted.pattern.gist
-        and matching.compare(other.pattern, answer, :either_way) is :clashes
-    } else {
-      is_rather(other.pattern, fitted.pattern, answer)
-    }
-  })
-}
-
-// Whether an answer that fits one value is really another, which it gives in full.
-fn is_rather(other: Pattern, fitted: Pattern, answer: Str) -> Bool {
-  padding = padding_of(other, answer) else return false
-  if fitted.is_labeled_in(answer) { return false }
-  if other.is_part_of(fitted) {
-    return other.is_labeled_in(answer) or fitted.is_halved_in(answer)
-  }
-
-  (fitted.is_part_of(other) or matching.compare(other, fitted.gist, :as_written) is :clashes)
-    and (other.is_labeled_in(answer) or not matching.fits(fitted, padding, :as_written))
-}
-
-fn is_other_value(words: [Word], answer: Str, meaning: Size) -> Bool {
-  words.any(word => {
-    word is :reported(report) and report.meaning != meaning and report.pattern.gist == answer
-  })
-}
-
-// This looks at every bulletin, so that one which repeats a value needn't list its wordings again.
-fn can_mean(words: [Word], answer: Str, meaning: Size) -> Bool {
-  claim result == any word in words {
-    word is :reported(report) and report.meaning == meaning and is_wording_of(words, report, answer)
-  }
-
-  words.any(word => {
-    word is :reported(report) and report.meaning == meaning and is_wording_of(words, report, answer)
-  })
 }
 
 // The bulletin that corrected or withdrew a value.
