@@ -1,6 +1,47 @@
-// What editors and trainees can rely on from `find_early`. It takes a short cut, so these claims
-// compare it with the marks that later summaries would really get.
+// Finds the answers that were aired before the bulletin that says them.
 part of marking
+
+// For each of a run's marks, the bulletin that it was aired ahead of, if it's early. Unlike the
+// marks, this tells of later bulletins, as far as the marker's script goes.
+pub fn Marker.find_early(self, marks: [List<Mark>]) -> List<List<Int?>> {
+  List.filled_by(marks.size, at => List.filled_by(@histories.size, field => {
+    if marks[at][field].verdict is not :never_reported { return none }
+    first_current_after(at + 1, @histories[field].1, @senses[field], marks[at][field].answer)
+  }))
+}
+
+// The first later summary in which an answer that's never reported in this one would be current.
+// Marking it again for each would take many times as long. But more bulletins never make it a
+// wording of an earlier report, so each bulletin's own report is the only one to try.
+fn first_current_after(number: Size, words: [Word], senses: Senses, answer: Str) -> Int? {
+  claim if result is some(named) {
+    number < named <= words.size and is_said_at(words, senses, answer, named - 1)
+  }
+
+  claim every at in number..(result else words.size + 1) - 1 {
+    is_passed_over(words, senses, answer, at)
+  }
+
+  gist = wording.gist(answer)
+  sense = ruled_sense(senses, gist)
+  ruled_gist: Gist? = if sense is some(:means(value)) { wording.gist(value) } else { none }
+  for at in number..words.size {
+    :reported(report) = words[at] else continue
+    is_current = if sense is some(:never_reported) {
+      history.has_words(words[at..at + 1], gist)
+    } else {
+      ruled_gist == report.pattern.gist or is_wording_of(words[..at + 1], report, gist)
+    }
+
+    if is_current { return at + 1 }
+  }
+
+  none
+}
+
+// ## What editors and trainees can rely on
+// The search takes a short cut, so these claims compare it with the marks that later summaries
+// would really get.
 
 // Only an answer that's never reported is early, and only for a later bulletin of the script.
 pub proof fn early_answer_is_never_reported(

@@ -1,6 +1,8 @@
-// Classes each field of a summary as current, outdated, missing or never reported.
+// Classes each field of a summary as current, outdated, missing or never reported. Other modules
+// start at `Marker`. Which value an answer means is decided in meanings.stet.
 part early
 part fair_marks
+part ruled_marks
 
 import ./history
 import ./history { Report, Word, is_latest_word }
@@ -125,70 +127,6 @@ fn mark(blanks: [Pattern], words: [Word], answer: Str) -> Mark {
   }
 }
 
-// The gist of each of a fact's ruled wordings, and what it's ruled to mean.
-type Senses = List<(Gist, Sense)>
-
-fn senses_of(fact: Fact, rulings: [Ruling]) -> Senses {
-  claim every (gist, sense) in result {
-    any it in rulings {
-      it.fact_id == fact.id and wording.gist(it.text) == gist and it.sense == sense
-    }
-  }
-
-  claim every it in rulings {
-    if it.fact_id == fact.id {
-      any (gist, _) in result { gist == wording.gist(it.text) }
-    }
-  }
-
-  rulings.filter(it => it.fact_id == fact.id).map(it => (wording.gist(it.text), copy it.sense))
-}
-
-fn ruled_sense(senses: Senses, gist: Str) -> Sense? { senses.first_where(it => it.0 == gist)?.1 }
-
-// What a ruling makes of an answer in the summary of these bulletins, if it has any say there.
-fn sense_in(words: [Word], senses: Senses, answer: Str) -> Sense? {
-  if senses.is_empty() { return none }
-  gist = wording.gist(answer)
-  sense = try ruled_sense(senses, gist)
-  if history.has_words(words, gist) { return none }
-  :means(value) = sense else return sense
-
-  // The ruling may spell the value as only a later bulletin does, so this takes an opened one's.
-  :reported(report) = words[try history.first_given_at(words, wording.gist(value))] else never
-  :means(report.value)
-}
-
-fn ruled_mark(blanks: [Pattern], words: [Word], senses: Senses, answer: Str) -> Mark {
-  // A trainee is shown their own words, and told of a ruling just if it has changed their mark.
-  claim result.answer == answer
-  claim if mark(blanks, words, answer) returns plain {
-    if result.read_as is none {
-      identical(result, plain)
-    } else {
-      result.verdict != plain.verdict or result.replaced_by != plain.replaced_by
-    }
-  }
-
-  // The value that they're told of is one that a bulletin has given them.
-  claim if result.read_as is some(:means(value)) {
-    any word in words { word is :reported(report) and report.value == value }
-  }
-
-  unruled = mark(blanks, words, answer)
-  sense = sense_in(words, senses, answer) else return unruled
-  ruled = match sense {
-    :means(value) => mark(blanks, words, value)
-    :blank => mark(blanks, words, "")
-    :never_reported => Mark { ..unruled, verdict: :never_reported, replaced_by: none }
-  }
-
-  // An outdated answer's mark also says which old value it was.
-  is_changed = ruled.verdict != unruled.verdict
-    or (ruled.verdict is :outdated and ruled.replaced_by != unruled.replaced_by)
-  if is_changed { Mark { ..ruled, answer, read_as: sense } } else { unruled }
-}
-
 // Each fact's ways to say nothing, its history and its rulings, worked out once for any number of
 // summaries.
 pub type Marker { histories: List<(List<Pattern>, List<Word>)>, senses: List<Senses> }
@@ -247,42 +185,4 @@ pub fn Marker.mark_all(self, summaries: [List<Answer>]) -> List<List<Mark>> {
   }
 
   List.filled_by(summaries.size, at => @marks(at + 1, summaries[at]))
-}
-
-// For each of a run's marks, the bulletin that it was aired ahead of, if it's early. Unlike the
-// marks, this tells of later bulletins, as far as the marker's script goes.
-pub fn Marker.find_early(self, marks: [List<Mark>]) -> List<List<Int?>> {
-  List.filled_by(marks.size, at => List.filled_by(@histories.size, field => {
-    if marks[at][field].verdict is not :never_reported { return none }
-    first_current_after(at + 1, @histories[field].1, @senses[field], marks[at][field].answer)
-  }))
-}
-
-// The first later summary in which an answer that's never reported in this one would be current.
-// Marking it again for each would take many times as long. But more bulletins never make it a
-// wording of an earlier report, so each bulletin's own report is the only one to try.
-fn first_current_after(number: Size, words: [Word], senses: Senses, answer: Str) -> Int? {
-  claim if result is some(named) {
-    number < named <= words.size and is_said_at(words, senses, answer, named - 1)
-  }
-
-  claim every at in number..(result else words.size + 1) - 1 {
-    is_passed_over(words, senses, answer, at)
-  }
-
-  gist = wording.gist(answer)
-  sense = ruled_sense(senses, gist)
-  ruled_gist: Gist? = if sense is some(:means(value)) { wording.gist(value) } else { none }
-  for at in number..words.size {
-    :reported(report) = words[at] else continue
-    is_current = if sense is some(:never_reported) {
-      history.has_words(words[at..at + 1], gist)
-    } else {
-      ruled_gist == report.pattern.gist or is_wording_of(words[..at + 1], report, gist)
-    }
-
-    if is_current { return at + 1 }
-  }
-
-  none
 }
