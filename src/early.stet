@@ -4,9 +4,14 @@ part of marking
 // For each of a run's marks, the bulletin that it was aired ahead of, if it's early. Unlike the
 // marks, this tells of later bulletins, as far as the marker's script goes.
 pub fn Marker.find_early(self, marks: [List<Mark>]) -> List<List<Int?>> {
-  List.filled_by(marks.size, at => List.filled_by(@histories.size, field => {
+  List.filled_by(marks.size, at => List.filled_by(@dossiers.size, field => {
     if marks[at][field].verdict is not :never_reported { return none }
-    first_current_after(at + 1, @histories[field].1, @senses[field], marks[at][field].answer)
+    first_current_after(
+      at + 1,
+      @history_of(field),
+      @dossiers[field].senses,
+      marks[at][field].answer,
+    )
   }))
 }
 
@@ -84,16 +89,9 @@ pub proof fn early_answer_names_first_bulletin(
   }
 
   if Marker(script, rulings) returns marker {
-    (blanks, words) = marker.histories[field]
+    Dossier { blanks, history: words, senses } = marker.dossiers[field]
     prove identical(blanks, matching.blanks(history.filler_of(script.facts[field])))
-    stays_unreported_until_said(
-      blanks,
-      words,
-      marker.senses[field],
-      run[number - 1][field],
-      number,
-      later,
-    )
+    stays_unreported_until_said(blanks, words, senses, run[number - 1][field], number, later)
   }
 }
 

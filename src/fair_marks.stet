@@ -24,14 +24,14 @@ pub proof fn later_bulletins_make_no_difference(
 
   if Marker(a, rulings) returns first and Marker(b, rulings) returns second {
     prove every at in 0..a.facts.size {
-      identical(first.histories[at].1[..number], second.histories[at].1[..number])
+      identical(first.dossiers[at].history[..number], second.dossiers[at].history[..number])
     } by {
       history.starts_alike(
         a.facts[at],
         a.bulletins,
         b.bulletins,
-        first.histories[at].1,
-        second.histories[at].1,
+        first.dossiers[at].history,
+        second.dossiers[at].history,
         number,
       )
     }
@@ -56,7 +56,7 @@ pub proof fn whole_script_gives_same_marks(
     if first.mark_all(run) returns marks and second.mark_all(run) returns others {
       prove if start.facts.size > 0 and run.size > 0 {
         second.are_marks_of(others[run.size - 1], run.size, run[run.size - 1])
-          and run.size <= second.histories[0].1.size
+          and run.size <= second.dossiers[0].history.size
       }
 
       prove every at in 0..run.size { marks[at] == others[at] } by {
@@ -88,7 +88,7 @@ pub proof fn latest_value_is_current(
 
   // That bulletin has the latest word in the fact's history.
   if Marker(script, rulings) returns marker {
-    prove is_latest_word(marker.histories[field].1[..number], given_at)
+    prove is_latest_word(marker.dossiers[field].history[..number], given_at)
   }
 }
 
@@ -125,7 +125,7 @@ pub proof fn replaced_value_is_outdated(
   }
 
   if Marker(script, rulings) returns marker {
-    words = marker.histories[field].1
+    words = marker.dossiers[field].history
     prove identical(words, history.of(script.facts[field], script.bulletins))
     prove is_latest_word(words[..number], latest_at)
     prove every at in 0..number {
@@ -231,7 +231,7 @@ pub proof fn withdrawn_value_is_outdated(
 
   // The withdrawal is the latest word in the fact's history.
   if Marker(script, rulings) returns marker {
-    prove is_latest_word(marker.histories[field].1[..number], withdrawn_at)
+    prove is_latest_word(marker.dossiers[field].history[..number], withdrawn_at)
   }
 }
 
@@ -270,7 +270,7 @@ pub proof fn unknown_value_is_not_missed(
   }
 
   if Marker(script, rulings) returns marker {
-    prove is_latest_word(marker.histories[field].1[..number], given_at)
+    prove is_latest_word(marker.dossiers[field].history[..number], given_at)
   }
 }
 
@@ -298,10 +298,13 @@ pub proof fn ruling_changes_nothing_else(
   }
 
   if Marker(script, rulings) returns marker and Marker(script) returns plain {
-    words = marker.histories[field].1
-    prove identical(plain.histories[field], marker.histories[field])
-      and plain.senses[field].is_empty()
-    prove if sense_in(words[..number], marker.senses[field], run[number - 1][field]) returns found {
+    words = marker.dossiers[field].history
+    prove identical(plain.dossiers[field], Dossier { ..marker.dossiers[field], senses: [] })
+    prove if sense_in(
+      words[..number],
+      marker.dossiers[field].senses,
+      run[number - 1][field],
+    ) returns found {
       found is none
     }
   }
@@ -332,11 +335,14 @@ pub proof fn bulletins_words_outrank_rulings(
   }
 
   if Marker(script, rulings) returns marker and Marker(script) returns plain {
-    words = marker.histories[field].1
-    prove identical(plain.histories[field], marker.histories[field])
-      and plain.senses[field].is_empty()
+    words = marker.dossiers[field].history
+    prove identical(plain.dossiers[field], Dossier { ..marker.dossiers[field], senses: [] })
     prove history.has_words(words[..number], wording.gist(run[number - 1][field]))
-    prove if sense_in(words[..number], marker.senses[field], run[number - 1][field]) returns found {
+    prove if sense_in(
+      words[..number],
+      marker.dossiers[field].senses,
+      run[number - 1][field],
+    ) returns found {
       found is none
     }
   }
@@ -388,15 +394,14 @@ pub proof fn ruled_wording_is_marked_as_ruled(
   }
 
   if Marker(script, rulings) returns marker and Marker(script) returns plain {
-    (words, answer) = (marker.histories[field].1[..number], run[number - 1][field])
-    prove identical(plain.histories[field], marker.histories[field])
-      and plain.senses[field].is_empty()
+    (words, answer) = (marker.dossiers[field].history[..number], run[number - 1][field])
+    prove identical(plain.dossiers[field], Dossier { ..marker.dossiers[field], senses: [] })
     prove not history.has_words(words, wording.gist(answer))
     prove if sense is :means(value) {
       history.first_given_at(words, wording.gist(value)) is not none
     }
 
-    prove if sense_in(words, marker.senses[field], answer) returns found {
+    prove if sense_in(words, marker.dossiers[field].senses, answer) returns found {
       if sense is :means(value) {
         found is some(:means(given)) and wording.gist(given) == wording.gist(value)
       } else {

@@ -127,28 +127,31 @@ fn mark(blanks: [Pattern], words: [Word], answer: Str) -> Mark {
   }
 }
 
-// Each fact's ways to say nothing, its history and its rulings, worked out once for any number of
-// summaries.
-pub type Marker { histories: List<(List<Pattern>, List<Word>)>, senses: List<Senses> }
+// All that marking needs to know about one fact. `blanks` are the ways to say nothing about it.
+type Dossier { blanks: List<Pattern>, history: List<Word>, senses: Senses }
+
+// A dossier on each of a script's facts, worked out once for any number of summaries.
+pub type Marker { dossiers: List<Dossier> }
 
 pub fn Marker.new(script: Script, rulings: [Ruling] = []) -> Marker {
   claim result.is_for(script, rulings)
 
   Marker {
-    histories: script.facts.map(
-      fact => (matching.blanks(history.filler_of(fact)), history.of(fact, script.bulletins))
-    ),
-    senses: script.facts.map(fact => senses_of(fact, rulings)),
+    dossiers: script.facts.map(fact => Dossier {
+      blanks: matching.blanks(history.filler_of(fact)),
+      history: history.of(fact, script.bulletins),
+      senses: senses_of(fact, rulings),
+    }),
   }
 }
 
-pub fn Marker.history_of(self, field: Int) -> [Word] { @histories[field].1 }
+pub fn Marker.history_of(self, field: Int) -> [Word] { @dossiers[field].history }
 
 pub spec fn Marker.is_for(self, script: Script, rulings: [Ruling]) -> Bool {
-  @histories.size == @senses.size == script.facts.size and every at in 0..script.facts.size {
-    (fact, (blanks, words)) = (script.facts[at], @histories[at])
+  @dossiers.size == script.facts.size and every at in 0..script.facts.size {
+    (fact, Dossier { blanks, history: words, senses }) = (script.facts[at], @dossiers[at])
     identical(blanks, matching.blanks(history.filler_of(fact)))
-      and identical(@senses[at], senses_of(fact, rulings))
+      and identical(senses, senses_of(fact, rulings))
       and words.size == script.bulletins.size
       and history.is_history(words, fact, script.bulletins)
       and every i in 0..words.size { history.is_stated(words[i], fact, script.bulletins[i]) }
@@ -157,12 +160,11 @@ pub spec fn Marker.is_for(self, script: Script, rulings: [Ruling]) -> Bool {
 
 // Each answer is marked against its own fact, in just the first `number` bulletins.
 pub spec fn Marker.are_marks_of(self, marks: [Mark], number: Int, answers: [Answer]) -> Bool {
-  marks.size == @histories.size and every at in 0..marks.size {
-    (blanks, words) = @histories[at]
+  marks.size == @dossiers.size and every at in 0..marks.size {
+    Dossier { blanks, history: words, senses } = @dossiers[at]
     0 <= number <= words.size
       and at < answers.size
-      and at < @senses.size
-      and identical(marks[at], ruled_mark(blanks, words[..number], @senses[at], answers[at]))
+      and identical(marks[at], ruled_mark(blanks, words[..number], senses, answers[at]))
   }
 }
 
@@ -170,9 +172,9 @@ pub spec fn Marker.are_marks_of(self, marks: [Mark], number: Int, answers: [Answ
 fn Marker.marks(self, number: Size, answers: [Answer]) -> List<Mark> {
   claim @are_marks_of(result, number, answers)
 
-  List.filled_by(@histories.size, at => {
-    (blanks, words) = @histories[at]
-    ruled_mark(blanks, words[..number], @senses[at], answers[at])
+  List.filled_by(@dossiers.size, at => {
+    dossier = @dossiers[at]
+    ruled_mark(dossier.blanks, dossier.history[..number], dossier.senses, answers[at])
   })
 }
 
