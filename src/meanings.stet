@@ -40,7 +40,10 @@ fn meaning_in(words: [Word], word: Word, answer: Str) -> Size? {
 // answer has to pass for the report's value, or for one of the alternatives that it lists.
 pub fn is_wording_of(words: [Word], report: Report, answer: Str) -> Bool {
   if report.has_words(answer) { return true }
-  if any_other_value(words, report, other => other.pattern.gist == answer) { return false }
+  if words.any(word => other_value(word, report) is some(other) and other.pattern.gist == answer) {
+    return false
+  }
+
   passes_for_value(words, report, answer) or passes_for_alternative(words, report, answer)
 }
 
@@ -48,7 +51,8 @@ fn passes_for_value(words: [Word], report: Report, answer: Str) -> Bool {
   matching.fits(report.pattern, answer, :either_way)
     and not would_split_other_value(words, report, report.pattern, answer)
     and not would_lean_on_vague_repeat(words, report, answer)
-    and not any_other_value(words, report, other => {
+    and not words.any(word => {
+      other = other_value(word, report) else return false
       would_hide_behind_value(other.pattern, report.pattern, answer)
     })
 }
@@ -58,16 +62,18 @@ fn passes_for_alternative(words: [Word], report: Report, answer: Str) -> Bool {
     matching.fits(it, answer, :either_way)
       and not would_split_other_value(words, report, it, answer)
   })
-    and not any_other_value(words, report, other => {
+    and not words.any(word => {
+      other = other_value(word, report) else return false
       would_hide_behind_alternative(other.pattern, report.alternatives, answer)
     })
 }
 
-// Whether this is true of any report of another value.
-fn any_other_value(words: [Word], report: Report, is_true_of: fn(Report) -> Bool) -> Bool {
-  words.any(
-    word => word is :reported(other) and other.meaning != report.meaning and is_true_of(other)
-  )
+// This bulletin's report, if it's of another value than `report` is.
+fn other_value(word: Word, report: Report) -> read Report? {
+  from word
+
+  :reported(other) = word else return none
+  if other.meaning != report.meaning { other } else { none }
 }
 
 // ## Taking a whole value for a part of it
@@ -75,7 +81,8 @@ fn any_other_value(words: [Word], report: Report, is_true_of: fn(Report) -> Bool
 // `fitted` is the report's value, or one of its alternatives. After the whole name as a label, it
 // means just itself.
 fn would_split_other_value(words: [Word], report: Report, fitted: Pattern, answer: Str) -> Bool {
-  not fitted.is_labeled_in(answer) and any_other_value(words, report, other => {
+  not fitted.is_labeled_in(answer) and words.any(word => {
+    other = other_value(word, report) else return false
     would_split(other.pattern, fitted, answer)
       or other.alternatives.any(it => would_split(it, fitted, answer))
   })
