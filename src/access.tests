@@ -1,20 +1,21 @@
 import calls { Edit, Seen }
 import server/access_test { Customer }
-import server/scenarios { TestClient, anonymous }
+import server/scenarios { anonymous }
 import server/two_worlds
 import ./account { joined, signed_in }
 import ./desk
-import ./desk { work_through }
 import ./drill { Feedback }
-import ./drills { change_status, drafted, published, titled }
+import ./drills
 import ./main { play }
 import ./people { invited }
-import ./questions { choose_first }
 import ./ruling { Sense }
-import ./rulings { rule_on, seen_of }
+import ./rulings
+import ./scenes {
+  change_status, choose_first, drafted, manuscript, published, rule_on, seen_of, titled,
+  work_through,
+}
 import ./script { gives, saying, withdraws }
 import ./writing
-import ./writing { manuscript }
 
 // This fails if a user can see or change what's another's, or use what's only for editors. It finds
 // each export by itself.

@@ -3,25 +3,12 @@ import calls { Seen }
 import tasks
 import server/scenarios { TestClient, kill, start }
 import ./account { joined, signed_in }
-import ./drills { change_status, drafted, published }
+import ./drills
 import ./main { play }
 import ./marking { Verdict }
-import ./writing { manuscript }
+import ./scenes { change_status, drafted, manuscript, published, saved_answers, work_through }
 
 with scenarios
-
-// Opens a bulletin for each answer, and saves that as its summary.
-pub fn work_through(trainee: TestClient, id: Str, answers: [Str], from: Int = 1) {
-  for at, answer in answers {
-    trainee.send(Server.desk.open_bulletin(id, from + at))
-    trainee.send(Server.desk.save_summary(id, from + at, [answer]))
-  }
-}
-
-pub fn saved_answers(trainee: TestClient, id: Str) -> List<Text> {
-  rounds = trainee.send(Server.desk.my_sitting(id)).rounds
-  rounds.filter_map(round => round.answers.map(answers => answers.join("|")))
-}
 
 fn shown_verdicts(trainee: TestClient, id: Str) -> List<Verdict> {
   rounds = trainee.send(Server.desk.my_sitting(id)).rounds

@@ -1,44 +1,10 @@
 import test_tabs { css }
-import server/scenarios { TestClient, anonymous }
+import server/scenarios { anonymous }
 import ./account { joined, signed_in }
-import ./drill { Feedback }
 import ./main { play }
-import ./questions { choose_first }
-import ./script { FactName, Statement, one_fact, saying }
+import ./scenes { change_status, choose_first, drafted, manuscript, published, titled }
+import ./script { saying, toll }
 import ./writing
-import ./writing { manuscript }
-
-pub fn titled(title: Title, feedback: Feedback = :at_the_end) -> Details {
-  Details { title, briefing: "", feedback }
-}
-
-// Writes a draft with the script that `one_fact` makes, and returns its id.
-pub fn drafted(
-  editor: TestClient,
-  values: [Text],
-  feedback: Feedback = :at_the_end,
-  name: FactName = "Magnitude",
-) -> Text {
-  written = one_fact(name, values)
-  id = editor.send(Server.drills.create(titled("Quake", feedback)))
-  fact_id = editor.send(Server.writing.add_fact(id, written.facts[0].label))
-  for bulletin in written.bulletins {
-    statements = bulletin.content.statements.map(it => Statement { ..it, fact_id })
-    _ = editor.send(Server.writing.add_bulletin(id, saying(bulletin.content.wire.body, statements)))
-  }
-
-  id
-}
-
-pub fn published(editor: TestClient, values: [Text], feedback: Feedback = :at_the_end) -> Text {
-  id = drafted(editor, values, feedback)
-  change_status(editor, id, :open)
-  id
-}
-
-pub fn change_status(editor: TestClient, id: Str, status: Status) {
-  editor.send(Server.drills.set_status(Seen.of(manuscript(editor, id).version), status))
-}
 
 test "an editor's drills are listed, newest first" with scenarios, test_tabs {
   play(() => {
@@ -151,7 +117,6 @@ table Toll     | text: Str {
 }
 
 type Tolls = List<Toll> where it.size <= 7
-pub const toll = "Dead / injured"
 
 test "unless the editor is asked, a published repeat has the same text" (tolls: Tolls)
     with scenarios {

@@ -2,13 +2,12 @@
 import test_tabs { BrowserTab, css }
 import server/scenarios { TestClient, wait }
 import ./account { joined, signed_in }
-import ./desk { work_through }
-import ./drills { change_status, published }
+import ./desk
 import ./main { play }
-import ./results { take_drill }
-import ./rulings { rule_on }
-import ./sitting { go_on_air, reasons_at }
-import ./wordings { published_sample }
+import ./scenes {
+  change_status, go_on_air, published, published_sample, reasons_at, rule_on, take_drill,
+  work_through,
+}
 
 with scenarios, test_tabs
 

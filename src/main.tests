@@ -1,4 +1,5 @@
-// Scenes run the real main on a simulated network, disk and clock. items.tests has examples.
+// Scenes run the real main on a simulated network, disk and clock. scenes.tests has the steps that
+// they share, and desk.tests has examples.
 import server/members
 import server/private_rows { Private }
 import server/scenarios

@@ -2,8 +2,9 @@
 import test_tabs { BrowserTab, css }
 import server/scenarios
 import ./account { signed_in }
-import ./drills { drafted }
+import ./drills
 import ./main { play }
+import ./scenes { click_each, drafted }
 
 with scenarios, test_tabs
 
@@ -228,8 +229,4 @@ fn reword(tab: BrowserTab, number: Int, name: Str, value: Str) {
   tab.click("Edit bulletin {number}")
   tab.type("Value of {name}", value)
   tab.click("Save bulletin")
-}
-
-pub fn click_each(tab: BrowserTab, labels: [Str]) {
-  for label in labels { tab.click(label) }
 }

@@ -2,17 +2,14 @@ import calls { Edit, Seen }
 import tasks
 import server/scenarios { TestClient }
 import ./account { joined, signed_in }
-import ./desk
-import ./desk { work_through }
 import ./drills
-import ./drills { change_status, drafted, toll }
 import ./main { play, play_with_old_drill }
 import ./marking { Marker, Verdict }
 import ./people { invited }
 import ./results
-import ./script { FactName, Label, Script, choosing, gives, one_fact, saying }
+import ./scenes { change_status, choose_first, drafted, manuscript, work_through }
+import ./script { FactName, Label, Script, choosing, gives, one_fact, saying, toll }
 import ./writing
-import ./writing { manuscript }
 
 // Each question's two bulletins, and its answer.
 fn outline(asked: [Question]) -> List<Text> {
@@ -97,12 +94,6 @@ test "the marks follow what the editor meant, however it's worded" (
       expect marker.mark_all(List.filled(at + 1, [answer]))[at][0].verdict == expected
     }
   }
-}
-
-// Answers the first question that's still open.
-pub fn choose_first(editor: TestClient, id: Str, sameness: Sameness) {
-  question = manuscript(editor, id).questions.first_where(it => it.sameness is none) else never
-  editor.send(Server.writing.choose(id, Seen.of(question), sameness))
 }
 
 fn asked_in(editor: TestClient, id: Str) -> List<Text> { outline(manuscript(editor, id).questions) }

@@ -2,13 +2,11 @@ import calls { Seen }
 import test_tabs { BrowserTab, css }
 import server/scenarios { TestClient, wait }
 import ./account { joined, signed_in }
-import ./drills { drafted, published }
+import ./drills
 import ./main { play }
-import ./questions { choose_first }
+import ./scenes { choose_first, drafted, go_on_air, manuscript, published }
 import ./script { Label }
-import ./sitting { go_on_air }
 import ./writing
-import ./writing { manuscript }
 
 with scenarios
 

@@ -2,24 +2,22 @@ import test_tabs { BrowserTab, css }
 import server/scenarios { wait }
 import ./account { joined, signed_in }
 import ./desk
-import ./desk { work_through }
 import ./drills
-import ./drills { change_status, drafted, published }
 import ./main { play }
-import ./manuscripts { click_each }
 import ./notepad
 import ./notepad { Class }
-import ./rulings { rule_on }
-import ./run { Answer }
+import ./scenes {
+  change_status, click_each, drafted, published, published_sample, rule_on, take_drill, titled,
+  work_through,
+}
 import ./script { Content, Statement }
 import ./wordings
-import ./wordings { published_sample }
 import ./writing
 
 with scenarios, test_tabs
 
 // Returns an editor's tab on the results of the sample drill, which four trainees have started.
-pub fn sample_results() -> BrowserTab {
+fn sample_results() -> BrowserTab {
   eve = signed_in("admin")
   id = eve.send(Server.drills.add_sample())
   change_status(eve, id, :open)
@@ -44,16 +42,6 @@ pub fn sample_results() -> BrowserTab {
   take_drill("Cy", id, ["5.8|||||", "5.8||Saltmarket|||", "5.8|10|Saltmarket|12|Tern|yes"])
   joined("Di").send(Server.desk.open_bulletin(id, 1))
   eve.open_tab("/drills/{id}/results")
-}
-
-// Each summary is its fields, with bars between them.
-pub fn take_drill(name: Str, id: Str, summaries: [Str], called: Text? = none) {
-  trainee = joined(name, called: called)
-  for at, summary in summaries {
-    answers = summary.split('|').list().filter_map(answer => Answer.of(answer))
-    trainee.send(Server.desk.open_bulletin(id, at + 1))
-    trainee.send(Server.desk.save_summary(id, at + 1, answers))
-  }
 }
 
 test "the most overlooked corrections come first, with who kept the old fact and for how long" {
@@ -309,7 +297,7 @@ test "a name is the same whatever its case and spacing, and only then" {
 // Has an editor write and publish the class's drill, and returns its id.
 fn published_for(class: Class) -> Text {
   (eve, written) = (signed_in("admin"), class.script())
-  id = eve.send(Server.drills.create(drills.titled("Quake", :after_each_summary)))
+  id = eve.send(Server.drills.create(titled("Quake", :after_each_summary)))
   fact_ids =
     Map.of(written.facts, fact => (copy fact.id, eve.send(Server.writing.add_fact(id, fact.label))))
   for bulletin in written.bulletins {

@@ -4,43 +4,25 @@ import tasks
 import server/scenarios { TestClient, anonymous }
 import ./account { joined, signed_in }
 import ./corrections { Lingering, Outcome }
-import ./desk
-import ./desk { work_through }
-import ./drills { change_status, drafted, published, toll }
+import ./drills
 import ./main { play }
 import ./people { invited }
-import ./questions { choose_first }
-import ./results
-import ./results { take_drill }
-import ./script { Content, gives, saying }
-import ./sitting { Sitting }
-import ./wordings { Wording, published_sample, sample_with_m58 }
 import ./rehearsal
+import ./results
+import ./scenes {
+  change_status, choose_first, drafted, manuscript, published, published_sample, rule_on,
+  sample_with_m58, seen_of, sitting_of, take_drill, work_through,
+}
+import ./script { Content, gives, saying, toll }
+import ./sitting { Sitting }
+import ./wordings { Wording }
 import ./writing
-import ./writing { manuscript }
 
 with scenarios
 
 fn listed(editor: TestClient, id: Str) -> List<Wording> {
   editor.send(Server.wordings.of_drill(id)).flat_map(it => copy it.wordings)
 }
-
-// What the editor now sees of this wording, or would if it were listed with no ruling.
-pub fn seen_of(editor: TestClient, id: Str, text: Str, field: Int = 0) -> Seen<Subject> {
-  (facts, gist) = (editor.send(Server.wordings.of_drill(id)), wording.gist(text))
-  ruling = facts[field].wordings.first_where(it => it.subject.gist == gist)?.subject.ruling
-  Seen.of(Subject { fact_id: facts[field].fact.id, gist, ruling })
-}
-
-pub fn rule_on(editor: TestClient, id: Str, text: Str, sense: Sense?, field: Int = 0) {
-  seen = seen_of(editor, id, text, field: field)
-  match sense {
-    some(chosen) => editor.send(Server.rulings.rule(id, seen, chosen))
-    none => editor.send(Server.rulings.remove(id, seen))
-  }
-}
-
-fn sitting_of(name: Str, id: Str) -> Sitting { signed_in(name).send(Server.desk.my_sitting(id)) }
 
 // A letter for each of the field's verdicts, which is a capital where a ruling is mentioned.
 fn letters(sitting: Sitting, field: Int = 0) -> Text {

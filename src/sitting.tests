@@ -1,21 +1,17 @@
 // Scenes in which a trainee takes a drill through the page.
-import test_tabs { BrowserTab, css }
+import test_tabs { css }
 import server/scenarios { wait }
 import ./account { joined, signed_in }
-import ./desk { saved_answers, work_through }
-import ./drills { change_status, drafted, published, titled }
+import ./drills
 import ./main { play }
-import ./results { take_drill }
+import ./scenes {
+  change_status, drafted, go_on_air, published, reasons_at, saved_answers, take_drill, titled,
+  work_through,
+}
 import ./script { Label, gives, saying }
 import ./writing
 
 with scenarios, test_tabs
-
-pub fn go_on_air(tab: BrowserTab, number: Int, answer: Str) {
-  tab.click("Open bulletin {number}")
-  tab.type("Magnitude", answer)
-  tab.click("Save summary")
-}
 
 test "a trainee opens the bulletins in turn, and each summary starts from their last" {
   set_time_limit(5m)
@@ -266,11 +262,6 @@ test "a replay opens at the first slip, and says which bulletin withdrew an old 
     expect tab.texts(css(".why"))
       == ["Bulletin 2 withdrew this. The latest word was “6.1”, in bulletin 3."]
   })
-}
-
-pub fn reasons_at(tab: BrowserTab, number: Int) -> List<Text> {
-  tab.click(css("[role=tab]", text: "Bulletin {number}"))
-  tab.texts(css(".why"))
 }
 
 test "a coached trainee sees each mark at once, and is told when the drill closes" {

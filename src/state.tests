@@ -2,8 +2,8 @@
 // never do, so nothing else would notice if a rule were weakened or removed. Each names the rule
 // that it expects to be broken, since another may refuse the same change.
 import ./drill { Status }
-import ./drills { titled }
 import ./ruling { ruled }
+import ./scenes { titled }
 import ./script { magnitudes }
 
 fn drill_that_is(status: Status) -> Drill {

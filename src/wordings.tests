@@ -1,37 +1,18 @@
 import test_tabs { BrowserTab, css }
-import server/scenarios { TestClient, anonymous, kill, start, wait }
+import server/scenarios { anonymous, kill, start, wait }
 import ./account { joined, signed_in }
-import ./desk { work_through }
 import ./drills
-import ./drills { change_status, published }
 import ./main { play }
-import ./manuscripts { click_each }
 import ./people { invited }
-import ./rulings { rule_on }
-import ./results { take_drill }
+import ./scenes {
+  change_status, click_each, published, published_sample, rule_on, sample_with_m58, take_drill,
+  work_through,
+}
 
 with scenarios, test_tabs
 
-pub fn published_sample(editor: TestClient) -> Text {
-  id = editor.send(Server.drills.add_sample())
-  change_status(editor, id, :open)
-  id
-}
-
-// Ann keeps "M5.8" on air after its correction, and Bo drops his "m 5.8" in time.
-pub fn sample_with_m58(editor: TestClient) -> Text {
-  id = published_sample(editor)
-  take_drill("Ann", id, [
-    "M5.8|||||", "M5.8|||||", "M5.8|||||", "5.8|||||", "6.1|||||", "6.1|||||", "6.1|||||",
-  ])
-  take_drill("Bo", id, [
-    "m 5.8|||||", "m 5.8|||||", "6.1|||||", "6.1|||||", "6.1|||||", "6.1|||||", "6.1|||||",
-  ])
-  id
-}
-
 // Each row of the screen's tables, with its summaries and trainees.
-pub fn rows_on(tab: BrowserTab) -> List<Text> {
+fn rows_on(tab: BrowserTab) -> List<Text> {
   tab.texts(css(".wordings tbody :is(th, td)")).chunks(5).map(cells => cells[..3].join("|"))
 }
 

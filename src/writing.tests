@@ -1,10 +1,10 @@
 import tasks
 import server/scenarios { TestClient }
 import ./account { signed_in }
-import ./drills { titled }
+import ./drills
 import ./main { play }
-import ./manuscripts { Manuscript }
 import ./people { invited }
+import ./scenes { manuscript, titled }
 import ./script { gives, saying, withdraws }
 
 with scenarios
@@ -15,10 +15,6 @@ fn new_draft() -> (TestClient, Text, Text) {
   id = eve.send(Server.drills.create(titled("Quake")))
   fact_id = eve.send(Server.writing.add_fact(id, Label { name: "Magnitude" }))
   (eve, id, fact_id)
-}
-
-pub fn manuscript(editor: TestClient, id: Str) -> Manuscript {
-  editor.send(Server.manuscripts.one(id))
 }
 
 test "no two facts share a name" {
