@@ -11,8 +11,7 @@ import ./people { invited }
 import ./ruling { Sense }
 import ./rulings
 import ./scenes {
-  change_status, choose_first, drafted, manuscript, published, rule_on, seen_of, titled,
-  work_through,
+  change_status, choose_first, drafted, manuscript, published, rule_on, seen_of, take_drill, titled,
 }
 import ./script { gives, saying, withdraws }
 import ./writing
@@ -48,7 +47,7 @@ test "a trainee can't tell that another of their name has started a drill" with 
   two_worlds.run(play, worlds => {
     (sam, id) = (joined("sam1", called: "Sam"), published(signed_in("admin"), ["5.8"]))
     other = joined("sam2", called: "Sam")
-    work_through(sam, id, ["5.8"])
+    take_drill(sam, id, ["5.8"])
     _ = worlds.secretly_either(
       owner: other,
       outsiders: [sam],
@@ -76,7 +75,7 @@ test "a trainee can't tell what the next bulletin says, even from their marks" w
     )
 
     change_status(eve, id, :open)
-    work_through(ann, id, ["6.1"])
+    take_drill(ann, id, ["6.1"])
     ann.send(Server.desk.open_bulletin(id, 2))
     expect ann.send(Server.desk.open_bulletin(id, 3)) fails _
   })
@@ -102,7 +101,7 @@ test "a trainee can't tell that an answer is early before they've opened its bul
     )
 
     change_status(eve, id, :open)
-    work_through(ann, id, ["6.1"])
+    take_drill(ann, id, ["6.1"])
     if is_closed { change_status(eve, id, :closed) }
   })
 }
@@ -122,7 +121,7 @@ test "a trainee can't tell what the editor chose about the next bulletin" with s
     )
 
     change_status(eve, id, :open)
-    work_through(ann, id, ["Six"])
+    take_drill(ann, id, ["Six"])
   })
 }
 
@@ -143,7 +142,7 @@ test "a trainee can't tell whether they were right until their marks are due" wi
 
     _ = eve.send(Server.writing.add_bulletin(id, saying("No news.", [])))
     change_status(eve, id, :open)
-    work_through(ann, id, ["5.8", "5.8"])
+    take_drill(ann, id, ["5.8", "5.8"])
   })
 }
 
@@ -154,7 +153,7 @@ test "a trainee can't tell a ruling from none before its bulletin, or before the
   two_worlds.run(play, worlds => {
     (eve, cy) = (signed_in("admin"), joined("cy"))
     id = published(eve, ["5.8", "", "6.1"], feedback)
-    work_through(cy, id, ["M6.1", "M6.1"])
+    take_drill(cy, id, ["M6.1", "M6.1"])
     seen = seen_of(eve, id, "M6.1")
     expect cy.send(Server.rulings.rule(id, seen, :blank)) fails e and e.kind is :forbidden
     _ = worlds.secretly(
@@ -180,7 +179,7 @@ test "a trainee can't tell how the wording that was ruled on was written by anot
     )
 
     rule_on(eve, id, "M5.8", :means("5.8"))
-    work_through(bo, id, ["m 5.8"])
+    take_drill(bo, id, ["m 5.8"])
   })
 }
 
@@ -188,7 +187,7 @@ test "a trainee can't tell what another has written" with scenarios {
   set_time_limit(5m)
   two_worlds.run(play, worlds => {
     (ann, bo, id) = (joined("ann"), joined("bo"), published(signed_in("admin"), ["5.8"]))
-    work_through(bo, id, ["5.8"])
+    take_drill(bo, id, ["5.8"])
     ann.send(Server.desk.open_bulletin(id, 1))
     _ = worlds.secretly_either(
       owner: ann,
@@ -213,7 +212,7 @@ fn set_up_users(name: Str) -> Customer {
   ((clerk, _), (leaver, leaver_id)) =
     (invited("clerk-{name}", :editor), invited("left-{name}", :editor))
   id = copy user.send(Server.desk.assignments())[0].id
-  work_through(user, id, ["{name}'s answer"])
+  take_drill(user, id, ["{name}'s answer"])
   for sense in [some(Sense.blank), none, some(Sense.means("5.8"))] {
     rule_on(admin, id, "{name}'s answer", sense)
   }

@@ -6,7 +6,7 @@ import ./account { joined, signed_in }
 import ./drills
 import ./main { play }
 import ./marking { Verdict }
-import ./scenes { change_status, drafted, manuscript, published, saved_answers, work_through }
+import ./scenes { change_status, drafted, manuscript, published, saved_answers, take_drill }
 
 with scenarios
 
@@ -22,7 +22,7 @@ fn shown_bodies(trainee: TestClient, id: Str) -> List<Text> {
 test "the next bulletin stays hidden until this trainee's own summary is saved" {
   play(() => {
     (ann, id) = (joined("ann"), published(signed_in("admin"), ["5.8", "6.1", "6.3"]))
-    work_through(joined("bo"), id, ["5.8", "6.1", "6.3"])
+    take_drill(joined("bo"), id, ["5.8", "6.1", "6.3"])
     expect shown_bodies(ann, id).is_empty()
     for _ in 0..2 { ann.send(Server.desk.open_bulletin(id, 1)) }
     expect ann.send(Server.desk.open_bulletin(id, 2)) fails e
@@ -63,12 +63,12 @@ test "marks wait for the end, unless the editor gives them after each summary" {
     (eve, ann) = (signed_in("admin"), joined("ann"))
     (held, coached) =
       (published(eve, ["5.8", "6.1", ""]), published(eve, ["5.8", "6.1", ""], :after_each_summary))
-    for id in [copy held, copy coached] { work_through(ann, id, ["6.1", "5.8"]) }
+    for id in [copy held, copy coached] { take_drill(ann, id, ["6.1", "5.8"]) }
     expect shown_verdicts(ann, coached) == [:never_reported, :outdated]
     expect shown_verdicts(ann, held).is_empty()
     ann.send(Server.desk.open_bulletin(held, 3))
     expect shown_verdicts(ann, held).is_empty()
-    work_through(ann, held, ["6.1"], from: 3)
+    take_drill(ann, held, ["6.1"], from: 3)
     expect shown_verdicts(ann, held) == [:never_reported, :outdated, :current]
   })
 }
@@ -77,7 +77,7 @@ test "closing a drill stops a trainee where they are, and reopening it lets them
   play(() => {
     (eve, ann) = (signed_in("admin"), joined("ann"))
     id = published(eve, ["5.8", "6.1", "6.3"])
-    work_through(ann, id, ["5.8"])
+    take_drill(ann, id, ["5.8"])
     ann.send(Server.desk.open_bulletin(id, 2))
     change_status(eve, id, :closed)
     expect ann.send(Server.desk.save_summary(id, 2, ["6.1"])) fails e
@@ -90,7 +90,7 @@ test "closing a drill stops a trainee where they are, and reopening it lets them
     expect change_status(eve, id, :draft) fails e and e.message.contains("has started")
 
     change_status(eve, id, :open)
-    work_through(ann, id, ["6.1"], from: 2)
+    take_drill(ann, id, ["6.1"], from: 2)
     expect saved_answers(ann, id) == ["5.8", "6.1"]
   })
 }
@@ -98,8 +98,8 @@ test "closing a drill stops a trainee where they are, and reopening it lets them
 test "nobody takes a draft, and an editor takes nothing" {
   play(() => {
     eve = signed_in("admin")
-    expect work_through(joined("ann"), drafted(eve, ["5.8"]), [""]) fails e and e.kind is :not_found
-    expect work_through(eve, published(eve, ["5.8"]), [""]) fails e and e.kind is :forbidden
+    expect take_drill(joined("ann"), drafted(eve, ["5.8"]), [""]) fails e and e.kind is :not_found
+    expect take_drill(eve, published(eve, ["5.8"]), [""]) fails e and e.kind is :forbidden
   })
 }
 

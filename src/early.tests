@@ -6,7 +6,6 @@ import ./desk
 import ./main { play }
 import ./scenes {
   change_status, go_on_air, published, published_sample, reasons_at, rule_on, take_drill,
-  work_through,
 }
 
 with scenarios, test_tabs
@@ -65,7 +64,7 @@ test "a lucky guess is early in both replays, unless it's ruled to mean an earli
   play(() => {
     eve = signed_in("admin")
     id = published_sample(eve)
-    take_drill("Ann", id, ["6.1|||||"; 7])
+    take_drill(joined("Ann"), id, ["6.1|||||"; 7])
     expect_early_for_third(own_replay("Ann", id))
     expect_early_for_third(editors_replay(eve, "Ann", id))
     expect counts_for(eve, id) == ["Ann 2 2"]
@@ -86,12 +85,11 @@ test "an answer is early for a value that's replaced later, or that's spelled an
   play(() => {
     eve = signed_in("admin")
     id = published_sample(eve)
-    take_drill("Bo", id, List.filled_by(7, at => if at == 0 {
-      "7.0|eighteen|Saltmarket|||"
-    } else {
-      "7.0||Saltmarket|||"
-    }))
-
+    take_drill(
+      joined("Bo"),
+      id,
+      ["7.0|eighteen|Saltmarket|||"] + List<Text>.filled(6, "7.0||Saltmarket|||"),
+    )
     tab = own_replay("Bo", id)
     expect unreported_at(tab, 1) == [
       "{unsaid} {still_first_magnitude}",
@@ -108,7 +106,7 @@ test "an answer is early for a listed wording, but not for another fact's value"
   play(() => {
     eve = signed_in("admin")
     id = published_sample(eve)
-    take_drill("Cy", id, List.filled_by(7, at => if at == 0 { "|12||||none" } else { "|||||" }))
+    take_drill(joined("Cy"), id, ["|12||||none"] + List<Text>.filled(6, "|||||"))
     expect unreported_at(own_replay("Cy", id), 1)
       == ["{unsaid} The latest word was “10 km”, in bulletin 1.", "{early_until(6)} {nothing_yet}"]
     expect counts_for(eve, id) == ["Cy 2 1"]
@@ -120,7 +118,7 @@ test "a ruling makes a wording early, for as long as it stands" {
   play(() => {
     eve = signed_in("admin")
     id = published_sample(eve)
-    take_drill("Di", id, ["M6.1|||||"; 7])
+    take_drill(joined("Di"), id, ["M6.1|||||"; 7])
     (tab, results) = (own_replay("Di", id), eve.open_tab("/drills/{id}/results"))
     expect counts_on(results) == ["Di 7 0"]
     expect unreported_at(tab, 1) == ["{unsaid} {still_first_magnitude}"]
@@ -142,7 +140,7 @@ test "a value that comes back is only early before its first bulletin" {
   play(() => {
     eve = signed_in("admin")
     id = published(eve, ["5.8", "6.1", "5.8", "6.1"])
-    work_through(joined("Ed"), id, ["6.1"; 4])
+    take_drill(joined("Ed"), id, ["6.1"; 4])
     tab = own_replay("Ed", id)
     expect tab.texts(css(".square .verdict"))
       == ["Never reported", "Current", "Outdated", "Current"]
@@ -157,7 +155,7 @@ test "an editor sees that an answer is early for a bulletin that its trainee has
   play(() => {
     eve = signed_in("admin")
     id = published_sample(eve)
-    take_drill("Fay", id, ["|||9||"])
+    take_drill(joined("Fay"), id, ["|||9||"])
     joined("Gus").send(Server.desk.open_bulletin(id, 1))
     expect unreported_at(editors_replay(eve, "Fay", id), 1) == ["{early_until(5)} {nothing_yet}"]
     expect reasons_at(editors_replay(eve, "Gus", id), 1).is_empty()
@@ -170,9 +168,9 @@ test "the trainees can be sorted by their early answers, in the column after Nev
   play(() => {
     eve = signed_in("admin")
     id = published_sample(eve)
-    take_drill("Fay", id, ["|||9||"])
-    take_drill("Gus", id, ["7|7|7|7||"])
-    take_drill("Hal", id, ["6.1|18||||"])
+    take_drill(joined("Fay"), id, ["|||9||"])
+    take_drill(joined("Gus"), id, ["7|7|7|7||"])
+    take_drill(joined("Hal"), id, ["6.1|18||||"])
     tab = eve.open_tab("/drills/{id}/results")
     expect tab.texts(css(".trainees thead th"))[6..] == ["Never reported", "Early", "Last active"]
 
@@ -189,7 +187,7 @@ test "once a drill is closed, a trainee is only told of a bulletin that they had
   play(() => {
     eve = signed_in("admin")
     id = published_sample(eve)
-    take_drill("Hal", id, ["6.1||Saltmarket|||"])
+    take_drill(joined("Hal"), id, ["6.1||Saltmarket|||"])
     signed_in("Hal").send(Server.desk.open_bulletin(id, 2))
     expect signed_in("Hal").send(Server.desk.my_sitting(id)).rounds[0].early_until.is_empty()
 

@@ -7,7 +7,7 @@ import ./main { play, play_with_old_drill }
 import ./marking { Marker, Verdict }
 import ./people { invited }
 import ./results
-import ./scenes { change_status, choose_first, drafted, manuscript, work_through }
+import ./scenes { change_status, choose_first, drafted, manuscript, take_drill }
 import ./script { FactName, Label, Script, choosing, gives, one_fact, saying, toll }
 import ./writing
 
@@ -194,7 +194,7 @@ test "a drill that was published without a choice keeps its repeats, but its cop
     with scenarios {
   play_with_old_drill(one_fact(toll, ["2 / 14", "14 / 2", ""]), () => {
     eve = signed_in("admin")
-    work_through(joined("cy"), "old", List.filled(3, "2 / 14"))
+    take_drill(joined("cy"), "old", List.filled(3, "2 / 14"))
     change_status(eve, "old", :closed)
     change_status(eve, "old", :open)
     found = eve.send(Server.results.of_drill("old"))
@@ -224,7 +224,7 @@ test "a Turkish name in capitals is a repeat, and nothing is asked" with scenari
     id = drafted(eve, ["Kadıköy", "KADIKÖY"], name: "District")
     expect asked_in(eve, id).is_empty()
     change_status(eve, id, :open)
-    work_through(joined("ann"), id, ["Kadıköy", "Kadıköy"])
+    take_drill(joined("ann"), id, ["Kadıköy", "Kadıköy"])
     found = eve.send(Server.results.of_drill(id))
     expect found.corrections.is_empty() and found.trainees[0].tally.current == 2
   })

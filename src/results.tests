@@ -7,21 +7,17 @@ import ./main { play }
 import ./notepad
 import ./notepad { Class }
 import ./scenes {
-  change_status, click_each, drafted, published, published_sample, rule_on, take_drill, titled,
-  work_through,
+  change_status, click_each, drafted, published, published_sample, rule_on, send_script, take_drill,
 }
-import ./script { Content, Statement }
 import ./wordings
-import ./writing
 
 with scenarios, test_tabs
 
 // Returns an editor's tab on the results of the sample drill, which four trainees have started.
 fn sample_results() -> BrowserTab {
   eve = signed_in("admin")
-  id = eve.send(Server.drills.add_sample())
-  change_status(eve, id, :open)
-  take_drill("Ann", id, [
+  id = published_sample(eve)
+  take_drill(joined("Ann"), id, [
     "5.8|10||||",
     "5.8|10|Saltmarket|||In effect",
     "6.1|10|Saltmarket|12|Tern Bridge|In effect",
@@ -30,7 +26,7 @@ fn sample_results() -> BrowserTab {
     "6.1|10|Ropewalk|nine||cancelled",
     "6.1|18 km|Ropewalk|nine||cancelled",
   ])
-  take_drill("Bo", id, [
+  take_drill(joined("Bo"), id, [
     "5.8|10||||",
     "5.8|10|Saltmarket|||In effect",
     "5.8|10|Saltmarket|12|Tern|In effect",
@@ -39,7 +35,7 @@ fn sample_results() -> BrowserTab {
     "6.1|10|Ropewalk|21|Tern|Lifted",
     "6.1|10|Ropewalk|9||Lifted",
   ])
-  take_drill("Cy", id, ["5.8|||||", "5.8||Saltmarket|||", "5.8|10|Saltmarket|12|Tern|yes"])
+  take_drill(joined("Cy"), id, ["5.8|||||", "5.8||Saltmarket|||", "5.8|10|Saltmarket|12|Tern|yes"])
   joined("Di").send(Server.desk.open_bulletin(id, 1))
   eve.open_tab("/drills/{id}/results")
 }
@@ -124,7 +120,7 @@ test "the results start empty, and follow summaries as they're saved" {
     id = published(eve, ["5.8", "6.1", "x"])
     tab = eve.open_tab("/drills/{id}/results")
     expect tab.is_visible("Nobody has started this drill")
-    work_through(ann, id, ["5.8", "5.8"])
+    take_drill(ann, id, ["5.8", "5.8"])
     wait(10s)
     expect tab.texts(css(".overlooked")) == ["1 of 1", "Not reached"]
   })
@@ -135,8 +131,8 @@ test "the results keep a trainee who has since been disabled, or made an editor"
   play(() => {
     eve = signed_in("admin")
     id = published_sample(eve)
-    take_drill("Ann", id, ["5.8|||||"; 3])
-    take_drill("Bo", id, ["5.8|||||", "5.8|||||", "6.1|||||"])
+    take_drill(joined("Ann"), id, ["5.8|||||"; 3])
+    take_drill(joined("Bo"), id, ["5.8|||||", "5.8|||||", "6.1|||||"])
     before = eve.send(Server.results.of_drill(id))
     expect before.corrections[0].caught == 1
 
@@ -159,7 +155,7 @@ test "a trainee was last active when they last opened a bulletin or saved a summ
   play(() => {
     (eve, ann, bo) = (signed_in("admin"), joined("ann"), joined("bo"))
     id = published(eve, ["5.8", "6.1"])
-    for trainee in [copy ann, copy bo] { work_through(trainee, id, ["5.8"]) }
+    for trainee in [copy ann, copy bo] { take_drill(trainee, id, ["5.8"]) }
     wait(10m)
     for trainee in [copy ann, copy bo] { trainee.send(Server.desk.open_bulletin(id, 2)) }
     wait(5m)
@@ -174,14 +170,13 @@ test "a correction is listed even if its values differ only in words of the fact
   set_time_limit(5m)
   play(() => {
     eve = signed_in("admin")
-    id = drafted(
+    id = published(
       eve,
       ["Warning issued", "Advisory issued", ""],
       name: "Tsunami warning or advisory",
     )
-    change_status(eve, id, :open)
-    take_drill("Ann", id, ["Warning issued", "Warning issued", "Warning issued"])
-    take_drill("Bo", id, ["Warning issued", "Tsunami advisory issued", "Issued"])
+    take_drill(joined("Ann"), id, ["Warning issued", "Warning issued", "Warning issued"])
+    take_drill(joined("Bo"), id, ["Warning issued", "Tsunami advisory issued", "Issued"])
 
     tab = eve.open_tab("/drills/{id}/script")
     expect tab.texts(css(".statements li"))[1]
@@ -220,8 +215,8 @@ test "a value that the editor calls different is a correction, in the drill and 
     expect tab.count(css(".question")) == 0
 
     id = copy eve.send(Server.drills.list())[0].id
-    take_drill("Ann", id, ["2 / 14", "2 / 14", "2 / 14"])
-    take_drill("Bo", id, ["2 / 14", "14 / 2", "14 / 2"])
+    take_drill(joined("Ann"), id, ["2 / 14", "2 / 14", "2 / 14"])
+    take_drill(joined("Bo"), id, ["2 / 14", "14 / 2", "14 / 2"])
     tab.visit("/drills/{id}/results")
     expect tab.texts(css(".overlooked")) == ["1 of 2"]
     expect tab.texts(css(".oversights a")) == ["Ann · 2+"]
@@ -240,9 +235,8 @@ test "an old fact lingers in the words that are said on air" {
   set_time_limit(5m)
   play(() => {
     eve = signed_in("admin")
-    id = eve.send(Server.drills.add_sample())
-    change_status(eve, id, :open)
-    take_drill("Ann", id, ["5.8-magnitude|||||"; 7])
+    id = published_sample(eve)
+    take_drill(joined("Ann"), id, ["5.8-magnitude|||||"; 7])
 
     tab = eve.open_tab("/drills/{id}/results")
     expect tab.texts(css(".oversights a")) == ["Ann · 5+"]
@@ -258,11 +252,10 @@ test "trainees of one name are shown with their addresses, in the drills that bo
   set_time_limit(5m)
   play(() => {
     eve = signed_in("admin")
-    id = eve.send(Server.drills.add_sample())
-    change_status(eve, id, :open)
-    take_drill("sam1", id, ["5.8|||||"; 3], called: "Sam Lee")
-    take_drill("sam2", id, ["5.8|||||"; 4], called: "sam  lee")
-    take_drill("Ann", id, ["5.8|||||"; 5])
+    id = published_sample(eve)
+    take_drill(joined("sam1", called: "Sam Lee"), id, ["5.8|||||"; 3])
+    take_drill(joined("sam2", called: "sam  lee"), id, ["5.8|||||"; 4])
+    take_drill(joined("Ann"), id, ["5.8|||||"; 5])
 
     tab = eve.open_tab("/drills/{id}/results")
     (first, second) = ("Sam Lee (sam1@example.com)", "sam lee (sam2@example.com)")
@@ -275,7 +268,7 @@ test "trainees of one name are shown with their addresses, in the drills that bo
     }
 
     other_id = published(eve, ["5.8", "6.1"])
-    work_through(signed_in("sam1"), other_id, ["5.8", "5.8"])
+    take_drill(signed_in("sam1"), other_id, ["5.8", "5.8"])
     tab.visit("/drills/{other_id}/results")
     expect tab.texts(css(".trainees a, .oversights a")) == ["Sam Lee · 1+", "Sam Lee"]
     tab.click("Sam Lee")
@@ -292,25 +285,6 @@ test "a name is the same whatever its case and spacing, and only then" {
   expect bare_name("Işıl İnce") == bare_name(each("IŞIL İNCE", "ışıl ince"))
   expect bare_name("Zoë") == bare_name("ZOE\u{308}")
   expect bare_name(each("Sam Leigh", "Sam Lée", "Sam-Lee")) != bare_name("Sam Lee")
-}
-
-// Has an editor write and publish the class's drill, and returns its id.
-fn published_for(class: Class) -> Text {
-  (eve, written) = (signed_in("admin"), class.script())
-  id = eve.send(Server.drills.create(titled("Quake", :after_each_summary)))
-  fact_ids =
-    Map.of(written.facts, fact => (copy fact.id, eve.send(Server.writing.add_fact(id, fact.label))))
-  for bulletin in written.bulletins {
-    statements = bulletin.content.statements.map(it => Statement {
-      ..it,
-      fact_id: fact_ids.get(it.fact_id) else never,
-    })
-
-    _ = eve.send(Server.writing.add_bulletin(id, Content { ..bulletin.content, statements }))
-  }
-
-  change_status(eve, id, :open)
-  id
 }
 
 fn counted(marks: [Mark]) -> Tally {
@@ -330,15 +304,14 @@ fn counted(marks: [Mark]) -> Tally {
 test "the server's results agree with a notepad's" (class: Class) {
   set_time_limit(5m)
   play(() => {
-    (eve, id) = (signed_in("admin"), published_for(class))
+    eve = signed_in("admin")
+    id = send_script(eve, class.script(), :after_each_summary)
+    change_status(eve, id, :open)
     names: List<Text> = ["Ann", "Bo", "Cy"]
     for who, name in names {
       trainee = joined(name)
       trainee.send(Server.desk.open_bulletin(id, 1))
-      for at, answers in class.summaries(who) {
-        trainee.send(Server.desk.open_bulletin(id, at + 1))
-        trainee.send(Server.desk.save_summary(id, at + 1, answers))
-      }
+      take_drill(trainee, id, class.summaries(who).map(answers => answers.join("|")))
     }
 
     for attempt in class.attempts {

@@ -11,7 +11,7 @@ import ./rehearsal
 import ./results
 import ./scenes {
   change_status, choose_first, drafted, manuscript, published, published_sample, rule_on,
-  sample_with_m58, seen_of, sitting_of, take_drill, work_through,
+  sample_with_m58, seen_of, sitting_of, take_drill,
 }
 import ./script { Content, gives, saying, toll }
 import ./sitting { Sitting }
@@ -67,8 +67,8 @@ test "a ruling waits for its value's bulletin, and leaves a longer wording alone
   play(() => {
     eve = signed_in("admin")
     id = published_sample(eve)
-    take_drill("Cy", id, ["M6.1|||||"; 7])
-    take_drill("Di", id, ["about M6.1|||||"; 7])
+    take_drill(joined("Cy"), id, ["M6.1|||||"; 7])
+    take_drill(joined("Di"), id, ["about M6.1|||||"; 7])
     rule_on(eve, id, "M6.1", :means("6.1"))
     cy = sitting_of("Cy", id)
     expect letters(cy) == "nnCCCCC" and outcome_for(cy) == :caught
@@ -83,7 +83,7 @@ test "a ruling of Blank is for one fact, and gives way to a bulletin's own words
   play(() => {
     (eve, bridge, tsunami) = (signed_in("admin"), 4, 5)
     id = published_sample(eve)
-    take_drill("Ed", id, ["||||none|none"; 7])
+    take_drill(joined("Ed"), id, ["||||none|none"; 7])
     rule_on(eve, id, "none", :blank, field: tsunami)
     expect letters(sitting_of("Ed", id), field: tsunami) == "CMMMMcc"
     expect letters(sitting_of("Ed", id), field: bridge) == "nnnnnnn"
@@ -100,12 +100,7 @@ test "a ruling may confirm a mark, but only for a listed wording and with what's
   play(() => {
     eve = signed_in("admin")
     id = published_sample(eve)
-    take_drill("Fay", id, List.filled_by(7, at => if at == 0 {
-      "6.1|||||"
-    } else {
-      "6.1||Saltmarket|||"
-    }))
-
+    take_drill(joined("Fay"), id, ["6.1|||||"] + List<Text>.filled(6, "6.1||Saltmarket|||"))
     before = sitting_of("Fay", id)
     rule_on(eve, id, "6.1", :never_reported)
     after = listed(eve, id)
@@ -134,7 +129,7 @@ test "a ruling settles an answer that fits two different values" {
     id = drafted(eve, ["2 / 14", "14 / 2"], name: toll)
     choose_first(eve, id, :different)
     change_status(eve, id, :open)
-    work_through(joined("Gus"), id, [answer; 2])
+    take_drill(joined("Gus"), id, [answer; 2])
     expect letters(sitting_of("Gus", id)) == "cc"
     expect listed(eve, id).map(it => it.needs_ruling) == [false]
 
@@ -153,19 +148,19 @@ test "a ruling holds for later summaries and in rehearsal, and shows when marks 
   play(() => {
     (eve, hal) = (signed_in("admin"), joined("Hal"))
     (id, other_id) = (published(eve, ["5.8", "6.1", "5.8", "x"]), published(eve, ["5.8"]))
-    work_through(hal, id, ["M5.8"; 2])
+    take_drill(hal, id, ["M5.8"; 2])
     before = sitting_of("Hal", id)
     offers = copy eve.send(Server.wordings.of_drill(id))[0].offers
     expect offers.map(it => "{it.value} in {it.number}") == ["5.8 in 1", "6.1 in 2"]
 
     rule_on(eve, id, "M5.8", :means("5.8"))
     expect letters(before) == "" and sitting_of("Hal", id) == before
-    work_through(hal, id, ["M5.8"; 2], from: 3)
+    take_drill(hal, id, ["M5.8"; 2], from: 3)
     expect letters(sitting_of("Hal", id)) == "COCO"
     expect letters(eve.send(Server.rehearsal.sitting_after(id, 4, List.filled(4, ["m5.8"]))))
       == "COCO"
 
-    work_through(hal, other_id, ["M5.8"])
+    take_drill(hal, other_id, ["M5.8"])
     expect letters(sitting_of("Hal", other_id)) == "n"
   })
 }
@@ -175,7 +170,7 @@ test "an editor who acts on a ruling that has since been made, changed or remove
   play(() => {
     (eve, flo) = (signed_in("admin"), invited("flo", :editor).0)
     id = published(eve, ["5.8"])
-    work_through(joined("Ann"), id, ["M5.8"])
+    take_drill(joined("Ann"), id, ["M5.8"])
     for sense in [some(Sense.blank), some(Sense.means("5.8")), none] {
       stale = seen_of(flo, id, "M5.8")
       rule_on(eve, id, "M5.8", sense)
@@ -191,7 +186,7 @@ test "an editor who acts on a ruling that has since been made, changed or remove
 
     // Another summary with the wording doesn't stop them.
     seen = seen_of(flo, id, "M5.8")
-    work_through(joined("Bo"), id, ["m 5.8"])
+    take_drill(joined("Bo"), id, ["m 5.8"])
     flo.send(Server.rulings.rule(id, seen, :blank))
   })
 }
@@ -201,7 +196,7 @@ test "an editor may still rule if a ruling was made and removed again since they
   play(() => {
     (eve, flo) = (signed_in("admin"), invited("flo", :editor).0)
     id = published_sample(eve)
-    take_drill("Cy", id, ["M5.8|||||"])
+    take_drill(joined("Cy"), id, ["M5.8|||||"])
     seen = Seen.of(listed(flo, id)[0].subject)
     expect seen.value.ruling is none
     for sense in [some(Sense.blank), none] { rule_on(eve, id, "M5.8", sense) }
@@ -216,7 +211,7 @@ test "of editors who rule at once, one wins each wording, and no other wording's
   play(() => {
     editors = [signed_in("admin"), invited("flo", :editor).0, invited("gil", :editor).0]
     id = published(editors[0], ["5.8", "6.1"])
-    work_through(joined("Ann"), id, ["M5.8", "M6.1"])
+    take_drill(joined("Ann"), id, ["M5.8", "M6.1"])
     seen = ["M5.8", "M5.8", "M6.1"].map(text => seen_of(editors[0], id, text))
     senses = [Sense.means("5.8"), Sense.blank, Sense.means("6.1")]
     statuses = simulate(only: [], () => tasks.map_index(3, i => {
@@ -304,7 +299,7 @@ test "a ruling goes with its fact, with the last bulletin that gives its words, 
   play(() => {
     eve = signed_in("admin")
     id = published_sample(eve)
-    take_drill("Ann", id, ["M6.1|deep||some||"])
+    take_drill(joined("Ann"), id, ["M6.1|deep||some||"])
     rule_on(eve, id, "M6.1", :means("6.1"))
     rule_on(eve, id, "deep", :blank, field: 1)
     rule_on(eve, id, "some", :never_reported, field: 3)
@@ -334,10 +329,9 @@ test "leaving a field blank catches a correction to Unknown, and so does a wordi
   set_time_limit(5m)
   play(() => {
     eve = signed_in("admin")
-    id = drafted(eve, ["12", "Unknown", "9"], name: "People injured")
-    change_status(eve, id, :open)
+    id = published(eve, ["12", "Unknown", "9"], name: "People injured")
     class = [("Ann", ""), ("Bo", "TBC"), ("Cy", "Unknown"), ("Di", "12"), ("Ed", "no figure yet")]
-    for (name, answer) in class { work_through(joined(name), id, ["12", answer, answer]) }
+    for (name, answer) in class { take_drill(joined(name), id, ["12", answer, answer]) }
 
     for name in ["Ann", "Bo"] {
       sitting = sitting_of(name, id)
@@ -359,9 +353,8 @@ test "a trainee who turns a list round has caught its correction" {
   set_time_limit(5m)
   play(() => {
     eve = signed_in("admin")
-    id = drafted(eve, ["Water off", "Power and water off"], name: "Power and water")
-    change_status(eve, id, :open)
-    work_through(joined("Ann"), id, ["Water off", "Water and power off"])
+    id = published(eve, ["Water off", "Power and water off"], name: "Power and water")
+    take_drill(joined("Ann"), id, ["Water off", "Water and power off"])
     expect letters(sitting_of("Ann", id)) == "cc" and outcome_for(sitting_of("Ann", id)) == :caught
   })
 }

@@ -11,7 +11,7 @@ import ./manuscripts { Manuscript }
 import ./ruling { Sense }
 import ./rulings
 import ./run { Answer }
-import ./script { FactName, Sameness, Statement, one_fact, saying }
+import ./script { Content, FactName, Sameness, Script, Statement, one_fact }
 import ./sitting { Sitting }
 import ./wording
 import ./wordings { Subject }
@@ -23,26 +23,42 @@ pub fn titled(title: Title, feedback: Feedback = :at_the_end) -> Details {
   Details { title, briefing: "", feedback }
 }
 
-// Writes a draft with the script that `one_fact` makes, and returns its id.
+// Writes this script into a new draft, a call at a time, and returns the draft's id.
+pub fn send_script(editor: TestClient, written: Script, feedback: Feedback = :at_the_end) -> Text {
+  id = editor.send(Server.drills.create(titled("Quake", feedback)))
+  fact_ids = Map.of(written.facts, fact => {
+    (copy fact.id, editor.send(Server.writing.add_fact(id, fact.label)))
+  })
+
+  for bulletin in written.bulletins {
+    statements = bulletin.content.statements.map(it => Statement {
+      ..it,
+      fact_id: fact_ids.get(it.fact_id) else never,
+    })
+
+    _ = editor.send(Server.writing.add_bulletin(id, Content { ..bulletin.content, statements }))
+  }
+
+  id
+}
+
+// These two are for the script that `one_fact` makes.
 pub fn drafted(
   editor: TestClient,
   values: [Text],
   feedback: Feedback = :at_the_end,
   name: FactName = "Magnitude",
 ) -> Text {
-  written = one_fact(name, values)
-  id = editor.send(Server.drills.create(titled("Quake", feedback)))
-  fact_id = editor.send(Server.writing.add_fact(id, written.facts[0].label))
-  for bulletin in written.bulletins {
-    statements = bulletin.content.statements.map(it => Statement { ..it, fact_id })
-    _ = editor.send(Server.writing.add_bulletin(id, saying(bulletin.content.wire.body, statements)))
-  }
-
-  id
+  send_script(editor, one_fact(name, values), feedback)
 }
 
-pub fn published(editor: TestClient, values: [Text], feedback: Feedback = :at_the_end) -> Text {
-  id = drafted(editor, values, feedback)
+pub fn published(
+  editor: TestClient,
+  values: [Text],
+  feedback: Feedback = :at_the_end,
+  name: FactName = "Magnitude",
+) -> Text {
+  id = drafted(editor, values, feedback, name: name)
   change_status(editor, id, :open)
   id
 }
@@ -69,31 +85,22 @@ pub fn choose_first(editor: TestClient, id: Str, sameness: Sameness) {
 
 // ## Taking a drill
 
-// Opens a bulletin for each answer, and saves that as its summary.
-pub fn work_through(trainee: TestClient, id: Str, answers: [Str], from: Int = 1) {
-  for at, answer in answers {
-    trainee.send(Server.desk.open_bulletin(id, from + at))
-    trainee.send(Server.desk.save_summary(id, from + at, [answer]))
-  }
-}
-
-// Each summary is its fields, with bars between them.
-pub fn take_drill(name: Str, id: Str, summaries: [Str], called: Text? = none) {
-  trainee = joined(name, called: called)
+// Opens a bulletin for each summary, and saves that. A summary is its fields, with bars between.
+pub fn take_drill(trainee: TestClient, id: Str, summaries: [Text], from: Int = 1) {
   for at, summary in summaries {
-    answers = summary.split('|').list().filter_map(answer => Answer.of(answer))
-    trainee.send(Server.desk.open_bulletin(id, at + 1))
-    trainee.send(Server.desk.save_summary(id, at + 1, answers))
+    answers = summary.split('|').list().map(answer => Answer(answer))
+    trainee.send(Server.desk.open_bulletin(id, from + at))
+    trainee.send(Server.desk.save_summary(id, from + at, answers))
   }
 }
 
 // Ann keeps "M5.8" on air after its correction, and Bo drops his "m 5.8" in time.
 pub fn sample_with_m58(editor: TestClient) -> Text {
   id = published_sample(editor)
-  take_drill("Ann", id, [
+  take_drill(joined("Ann"), id, [
     "M5.8|||||", "M5.8|||||", "M5.8|||||", "5.8|||||", "6.1|||||", "6.1|||||", "6.1|||||",
   ])
-  take_drill("Bo", id, [
+  take_drill(joined("Bo"), id, [
     "m 5.8|||||", "m 5.8|||||", "6.1|||||", "6.1|||||", "6.1|||||", "6.1|||||", "6.1|||||",
   ])
   id

@@ -5,8 +5,8 @@ import ./account { joined, signed_in }
 import ./drills
 import ./main { play }
 import ./scenes {
-  change_status, drafted, go_on_air, published, reasons_at, saved_answers, take_drill, titled,
-  work_through,
+  change_status, drafted, go_on_air, published, published_sample, reasons_at, saved_answers,
+  take_drill, titled,
 }
 import ./script { Label, gives, saying }
 import ./writing
@@ -38,9 +38,9 @@ test "a trainee's list has their own progress, and no drafts" {
     (eve, ann) = (signed_in("admin"), joined("ann"))
     _ = drafted(eve, ["5.8"])
     expect ann.open_tab("/").is_visible("The wires are quiet")
-    work_through(ann, published(eve, ["5.8"]), ["5.8"])
-    work_through(ann, published(eve, ["5.8", "", "x"]), ["5.8", "5.8"])
-    work_through(joined("bo"), published(eve, ["5.8", "x"]), ["5.8"])
+    take_drill(ann, published(eve, ["5.8"]), ["5.8"])
+    take_drill(ann, published(eve, ["5.8", "", "x"]), ["5.8", "5.8"])
+    take_drill(joined("bo"), published(eve, ["5.8", "x"]), ["5.8"])
 
     tab = ann.open_tab("/")
     expect tab.texts(css(".drill-card a")) == ["Start", "Continue", "Review"]
@@ -68,8 +68,7 @@ test "a trainee's unsaved typing outlasts a reload, and can then be saved" {
   set_time_limit(5m)
   play(() => {
     (eve, ann) = (signed_in("admin"), joined("ann"))
-    id = eve.send(Server.drills.add_sample())
-    change_status(eve, id, :open)
+    id = published_sample(eve)
     tab = ann.open_tab("/drills/{id}")
     go_on_air(tab, 1, "5.8")
     tab.click("Open bulletin 2")
@@ -120,7 +119,7 @@ test "a name's spelling is offered once it's been begun, if it's been released" 
   set_time_limit(5m)
   play(() => {
     (ann, id) = (joined("ann"), published(signed_in("admin"), ["Strong", "Stiff", "Mild", "Stark"]))
-    work_through(ann, id, ["", ""])
+    take_drill(ann, id, ["", ""])
     tab = ann.open_tab("/drills/{id}")
     tab.click("Open bulletin 3")
     tab.type("Magnitude", "s")
@@ -136,9 +135,8 @@ test "a value with a digit is never offered" {
   set_time_limit(5m)
   play(() => {
     (eve, ann) = (signed_in("admin"), joined("ann"))
-    id = drafted(eve, ["Coast road", "Route 7"], name: "Road closed")
-    change_status(eve, id, :open)
-    work_through(ann, id, [""])
+    id = published(eve, ["Coast road", "Route 7"], name: "Road closed")
+    take_drill(ann, id, [""])
     tab = ann.open_tab("/drills/{id}")
     tab.click("Open bulletin 2")
     tab.type("Road closed", "Co")
@@ -152,8 +150,7 @@ test "nothing is shown or announced when there's no spelling to offer" {
   set_time_limit(5m)
   play(() => {
     eve = signed_in("admin")
-    id = eve.send(Server.drills.add_sample())
-    change_status(eve, id, :open)
+    id = published_sample(eve)
     tab = joined("ann").open_tab("/drills/{id}")
     go_on_air(tab, 1, "")
     tab.click("Open bulletin 2")
@@ -197,7 +194,7 @@ test "a late save from a second device is refused, and shows the summary that st
     phone.type("Magnitude", "5.8")
     phone.set_network(:late_request(2s))
     phone.click("Save summary")
-    work_through(ann, id, ["8.5"])
+    take_drill(ann, id, ["8.5"])
     wait(8s)
     expect phone.has_text(css("body"), "You've already saved your summary of bulletin 1")
     expect phone.texts(css(".said")) == ["8.5"]
@@ -254,7 +251,7 @@ test "a replay opens at the first slip, and says which bulletin withdrew an old 
   set_time_limit(5m)
   play(() => {
     (ann, id) = (joined("Ann"), published(signed_in("admin"), ["5.8", "x", "6.1"]))
-    work_through(ann, id, ["5.8", "", "5.8"])
+    take_drill(ann, id, ["5.8", "", "5.8"])
     tab = ann.open_tab("/drills/{id}")
     expect tab.texts(css(".square .verdict")) == ["Current", "Current", "Outdated"]
     expect tab.texts(css(".revision, .outcome")) == ["5.8 → withdrawn", "Caught"]
@@ -285,8 +282,7 @@ test "each field is saved under its own fact, and one that isn't touched is carr
   set_time_limit(5m)
   play(() => {
     (eve, ann) = (signed_in("admin"), joined("ann"))
-    id = eve.send(Server.drills.add_sample())
-    change_status(eve, id, :open)
+    id = published_sample(eve)
     tab = ann.open_tab("/drills/{id}")
     go_on_air(tab, 1, "5.8")
     tab.click("Open bulletin 2")
@@ -309,8 +305,8 @@ test "a unit is only added to a bare number, in a summary, a square and the late
 
     _ = eve.send(Server.writing.add_bulletin(id, saying("News.", statements)))
     change_status(eve, id, :open)
-    take_drill("Ann", id, ["Mw 6.1|$500|40 km2"])
-    take_drill("Bo", id, ["6.1|500|40"])
+    take_drill(joined("Ann"), id, ["Mw 6.1|$500|40 km2"])
+    take_drill(joined("Bo"), id, ["6.1|500|40"])
 
     ann = signed_in("Ann").open_tab("/drills/{id}")
     expect ann.texts(css(".said")) == ["Mw 6.1", "$500", "40 km2"]

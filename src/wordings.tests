@@ -6,7 +6,6 @@ import ./main { play }
 import ./people { invited }
 import ./scenes {
   change_status, click_each, published, published_sample, rule_on, sample_with_m58, take_drill,
-  work_through,
 }
 
 with scenarios, test_tabs
@@ -33,7 +32,7 @@ test "an answer isn't counted once a bulletin has given or listed its words for 
   play(() => {
     eve = signed_in("admin")
     id = published_sample(eve)
-    take_drill("Ed", id, ["6.1|?|saltmarket| |none|none"; 7])
+    take_drill(joined("Ed"), id, ["6.1|?|saltmarket| |none|none"; 7])
     tab = eve.open_tab("/drills/{id}/wordings")
     expect tab.texts(css("h2"))
       == ["Magnitude", "Worst-hit district", "Collapsed bridge", "Tsunami advisory"]
@@ -49,8 +48,8 @@ test "the wordings that need a ruling come first, with the most summaries first"
     tab = eve.open_tab("/drills/{id}/wordings")
     expect tab.is_visible("No wordings yet")
 
-    work_through(joined("ann"), id, ["unknown", "big", "magnitude 5.8", "huge", "huge"])
-    work_through(joined("bo"), id, ["Magnitude 5.8", "Magnitude 5.8", "Magnitude 5.8"])
+    take_drill(joined("ann"), id, ["unknown", "big", "magnitude 5.8", "huge", "huge"])
+    take_drill(joined("bo"), id, ["Magnitude 5.8", "Magnitude 5.8", "Magnitude 5.8"])
     wait(10s)
     expect rows_on(tab) == ["huge|2|1", "big|1|1", "magnitude 5.8|4|2", "unknown|1|1"]
     expect tab.texts(css(".marks small"))
@@ -64,7 +63,7 @@ test "wordings with as many summaries are in the order of their letters, case as
   play(() => {
     eve = signed_in("admin")
     id = published(eve, ["5.8", "", "", ""])
-    work_through(joined("Cy"), id, ["strong", "Big", "huge", "huge"])
+    take_drill(joined("Cy"), id, ["strong", "Big", "huge", "huge"])
     tab = eve.open_tab("/drills/{id}/results")
     tab.click("3 wordings need a ruling")
     expect rows_on(tab) == ["huge|2|1", "Big|1|1", "strong|1|1"]
@@ -109,7 +108,7 @@ test "a value has its unit in the menu, and in the replay that mentions the ruli
   play(() => {
     eve = signed_in("admin")
     id = published_sample(eve)
-    take_drill("Di", id, ["|10 km deep||||"])
+    take_drill(joined("Di"), id, ["|10 km deep||||"])
     tab = eve.open_tab("/drills/{id}/wordings")
     tab.click("Rule on “10 km deep” for Depth")
     expect tab.texts(css("[role=menu] button"))
@@ -128,7 +127,7 @@ test "an editor whose screen is behind is told, and may then change the ruling" 
     (eve, flo) =
       (invited("eve", :editor, called: "Eve").0, invited("flo", :editor, called: "Flo").0)
     id = sample_with_m58(eve)
-    take_drill("Cy", id, ["big|||||"])  // Once "M5.8" is ruled on, it moves below this.
+    take_drill(joined("Cy"), id, ["big|||||"])  // Once "M5.8" is ruled on, it moves below this.
     change_status(eve, id, :closed)
     (first, second) = (eve.open_tab("/drills/{id}/wordings"), flo.open_tab("/drills/{id}/wordings"))
 
@@ -188,7 +187,7 @@ test "an editor can reach the last of 30 wordings, and give it the last of 30 va
   play(() => {
     (eve, ann) = (signed_in("admin"), joined("ann"))
     id = published(eve, List.filled_by(30, at => "{at + 10}"))
-    for at in 0..30 { work_through(ann, id, ["M{at + 10}"], from: at + 1) }
+    for at in 0..30 { take_drill(ann, id, ["M{at + 10}"], from: at + 1) }
     tab = eve.open_tab("/drills/{id}/wordings")
     tab.resize(390, 600)
     click_each(tab, ["Next page", "Rule on “M39” for Magnitude", "39 (bulletin 30)"])
@@ -233,7 +232,7 @@ test "a replay says when an editor read an answer as a blank, or as never report
   play(() => {
     (eve, ann) = (signed_in("admin"), joined("ann"))
     id = published(eve, ["5.8", "", ""])
-    work_through(ann, id, ["no idea", "magnitude 5.8", "7"])
+    take_drill(ann, id, ["no idea", "magnitude 5.8", "7"])
     expect eve.open_tab("/drills/{id}/results").is_visible("2 wordings need a ruling")
     rule_on(eve, id, "no idea", :blank)
     for text in ["magnitude 5.8", "7"] { rule_on(eve, id, text, :never_reported) }
