@@ -5,15 +5,11 @@ import server/scenarios { TestClient, kill, start }
 import ./account { joined, signed_in }
 import ./drills
 import ./main { play }
-import ./marking { Verdict }
-import ./scenes { change_status, drafted, manuscript, published, saved_answers, take_drill }
+import ./scenes {
+  change_status, drafted, manuscript, published, saved_answers, sitting_of, take_drill, verdicts_in,
+}
 
 with scenarios
-
-fn shown_verdicts(trainee: TestClient, id: Str) -> List<Verdict> {
-  rounds = trainee.send(Server.desk.my_sitting(id)).rounds
-  rounds.filter_map(round => round.marks.map(marks => marks[0].verdict))
-}
 
 fn shown_bodies(trainee: TestClient, id: Str) -> List<Text> {
   trainee.send(Server.desk.my_sitting(id)).rounds.map(round => "{round.wire.body}")
@@ -64,12 +60,12 @@ test "marks wait for the end, unless the editor gives them after each summary" {
     (held, coached) =
       (published(eve, ["5.8", "6.1", ""]), published(eve, ["5.8", "6.1", ""], :after_each_summary))
     for id in [copy held, copy coached] { take_drill(ann, id, ["6.1", "5.8"]) }
-    expect shown_verdicts(ann, coached) == [:never_reported, :outdated]
-    expect shown_verdicts(ann, held).is_empty()
+    expect verdicts_in(sitting_of("ann", coached)) == "no"
+    expect verdicts_in(sitting_of("ann", held)) == ""
     ann.send(Server.desk.open_bulletin(held, 3))
-    expect shown_verdicts(ann, held).is_empty()
+    expect verdicts_in(sitting_of("ann", held)) == ""
     take_drill(ann, held, ["6.1"], from: 3)
-    expect shown_verdicts(ann, held) == [:never_reported, :outdated, :current]
+    expect verdicts_in(sitting_of("ann", held)) == "noc"
   })
 }
 
@@ -82,7 +78,7 @@ test "closing a drill stops a trainee where they are, and reopening it lets them
     change_status(eve, id, :closed)
     expect ann.send(Server.desk.save_summary(id, 2, ["6.1"])) fails e
       and e.message.contains("closed")
-    expect shown_verdicts(ann, id) == [:current] and shown_bodies(ann, id).size == 2
+    expect verdicts_in(sitting_of("ann", id)) == "c" and shown_bodies(ann, id).size == 2
 
     bo = joined("bo")
     expect bo.send(Server.desk.assignments()).is_empty()

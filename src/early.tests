@@ -6,6 +6,7 @@ import ./desk
 import ./main { play }
 import ./scenes {
   change_status, go_on_air, published, published_sample, reasons_at, rule_on, take_drill,
+  verdicts_on,
 }
 
 with scenarios, test_tabs
@@ -41,14 +42,9 @@ fn unreported_at(tab: BrowserTab, number: Int) -> List<Text> {
   reasons_at(tab, number).filter(why => why.contains("No bulletin"))
 }
 
-// The first letter of the first fact's verdict in each of the sample's summaries.
-fn magnitudes_on(tab: BrowserTab) -> Text {
-  tab.texts(css(".square .verdict"))[..7].map(label => label.first_bytes(1)).join("")
-}
-
 // The replay has summaries 1 and 2 early for bulletin 3, and the rest current.
 fn expect_early_for_third(tab: BrowserTab) {
-  expect magnitudes_on(tab) == "NNCCCCC" and tab.texts(css(".outcome"))[0] == "Caught"
+  expect verdicts_on(tab) == "nnccccc" and tab.texts(css(".outcome"))[0] == "Caught"
   for number in 1..=2 {
     expect unreported_at(tab, number) == [
       "Aired early. No bulletin said this until bulletin 3. The latest word was “5.8”, in bulletin 1.",
@@ -71,7 +67,7 @@ test "a lucky guess is early in both replays, unless it's ruled to mean an earli
 
     rule_on(eve, id, "6.1", :means("5.8"))
     tab = own_replay("Ann", id)
-    expect magnitudes_on(tab) == "CCCCCCC" and unreported_at(tab, 1).is_empty()
+    expect verdicts_on(tab) == "ccccccc" and unreported_at(tab, 1).is_empty()
     expect counts_for(eve, id) == ["Ann 0 0"]
 
     rule_on(eve, id, "6.1", :never_reported)

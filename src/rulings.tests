@@ -11,7 +11,7 @@ import ./rehearsal
 import ./results
 import ./scenes {
   change_status, choose_first, drafted, manuscript, published, published_sample, rule_on,
-  sample_with_m58, seen_of, sitting_of, take_drill,
+  sample_with_m58, seen_of, sitting_of, take_drill, verdicts_in,
 }
 import ./script { Content, gives, saying, toll }
 import ./sitting { Sitting }
@@ -24,17 +24,6 @@ fn listed(editor: TestClient, id: Str) -> List<Wording> {
   editor.send(Server.wordings.of_drill(id)).flat_map(it => copy it.wordings)
 }
 
-// A letter for each of the field's verdicts, which is a capital where a ruling is mentioned.
-fn letters(sitting: Sitting, field: Int = 0) -> Text {
-  marks = sitting.rounds.filter_map(round => round.marks.map(all => copy all[field]))
-  marks
-    .map(mark => {
-      letter = mark.verdict.name.first_bytes(1)
-      if mark.read_as is none { letter.lower_ascii() } else { letter.upper_ascii() }
-    })
-    .join("")
-}
-
 fn outcome_for(sitting: Sitting, field: Int = 0) -> Outcome? {
   sitting.corrections.first_where(it => it.correction.fact_position == field)?.outcome
 }
@@ -45,11 +34,11 @@ test "a ruling changes everyone's marks and the results, and removing it brings 
     eve = signed_in("admin")
     id = sample_with_m58(eve)
     (first_marks, first_results) = (sitting_of("Ann", id), eve.send(Server.results.of_drill(id)))
-    expect letters(first_marks) == "nnnoccc" and outcome_for(first_marks) == :fumbled
+    expect verdicts_in(first_marks) == "nnnoccc" and outcome_for(first_marks) == :fumbled
 
     rule_on(eve, id, "M5.8", :means("5.8"))
     ann = sitting_of("Ann", id)
-    expect letters(ann) == "CCOoccc" and letters(sitting_of("Bo", id)) == "CCccccc"
+    expect verdicts_in(ann) == "CCOoccc" and verdicts_in(sitting_of("Bo", id)) == "CCccccc"
     expect outcome_for(ann) == :overlooked(Lingering { bulletins: 2, is_still_on_air: false })
     ann_id = copy first_results.trainees[0].id
     expect eve.send(Server.results.of_trainee(id, ann_id)).sitting == ann
@@ -71,8 +60,8 @@ test "a ruling waits for its value's bulletin, and leaves a longer wording alone
     take_drill(joined("Di"), id, ["about M6.1|||||"; 7])
     rule_on(eve, id, "M6.1", :means("6.1"))
     cy = sitting_of("Cy", id)
-    expect letters(cy) == "nnCCCCC" and outcome_for(cy) == :caught
-    expect letters(sitting_of("Di", id)) == "nnnnnnn"
+    expect verdicts_in(cy) == "nnCCCCC" and outcome_for(cy) == :caught
+    expect verdicts_in(sitting_of("Di", id)) == "nnnnnnn"
     expect listed(eve, id).map(it => "{it.text} {it.needs_ruling}")
       == ["about M6.1 true", "M6.1 false"]
   })
@@ -85,13 +74,13 @@ test "a ruling of Blank is for one fact, and gives way to a bulletin's own words
     id = published_sample(eve)
     take_drill(joined("Ed"), id, ["||||none|none"; 7])
     rule_on(eve, id, "none", :blank, field: tsunami)
-    expect letters(sitting_of("Ed", id), field: tsunami) == "CMMMMcc"
-    expect letters(sitting_of("Ed", id), field: bridge) == "nnnnnnn"
+    expect verdicts_in(sitting_of("Ed", id), field: tsunami) == "CMMMMcc"
+    expect verdicts_in(sitting_of("Ed", id), field: bridge) == "nnnnnnn"
 
     rule_on(eve, id, "none", :blank, field: bridge)
     ed = sitting_of("Ed", id)
-    expect letters(ed, field: bridge) == "CCMMCCC" and outcome_for(ed, field: bridge) == :caught
-    expect letters(ed, field: tsunami) == "CMMMMcc"
+    expect verdicts_in(ed, field: bridge) == "CCMMCCC" and outcome_for(ed, field: bridge) == :caught
+    expect verdicts_in(ed, field: tsunami) == "CMMMMcc"
   })
 }
 
@@ -118,7 +107,7 @@ test "a ruling may confirm a mark, but only for a listed wording and with what's
     }
 
     expect listed(eve, id) == after
-    expect letters(before) == "nnccccc" and sitting_of("Fay", id) == before
+    expect verdicts_in(before) == "nnccccc" and sitting_of("Fay", id) == before
   })
 }
 
@@ -130,16 +119,17 @@ test "a ruling settles an answer that fits two different values" {
     choose_first(eve, id, :different)
     change_status(eve, id, :open)
     take_drill(joined("Gus"), id, [answer; 2])
-    expect letters(sitting_of("Gus", id)) == "cc"
+    expect verdicts_in(sitting_of("Gus", id)) == "cc"
     expect listed(eve, id).map(it => it.needs_ruling) == [false]
 
     rule_on(eve, id, answer, :means("2 / 14"))
     gus = sitting_of("Gus", id)
-    expect letters(gus) == "cO"
+    expect verdicts_in(gus) == "cO"
     expect outcome_for(gus) == :overlooked(Lingering { bulletins: 1, is_still_on_air: true })
 
     rule_on(eve, id, answer, :never_reported)
-    expect letters(sitting_of("Gus", id)) == "NN" and outcome_for(sitting_of("Gus", id)) == :fumbled
+    expect verdicts_in(sitting_of("Gus", id)) == "NN"
+      and outcome_for(sitting_of("Gus", id)) == :fumbled
   })
 }
 
@@ -154,14 +144,14 @@ test "a ruling holds for later summaries and in rehearsal, and shows when marks 
     expect offers.map(it => "{it.value} in {it.number}") == ["5.8 in 1", "6.1 in 2"]
 
     rule_on(eve, id, "M5.8", :means("5.8"))
-    expect letters(before) == "" and sitting_of("Hal", id) == before
+    expect verdicts_in(before) == "" and sitting_of("Hal", id) == before
     take_drill(hal, id, ["M5.8"; 2], from: 3)
-    expect letters(sitting_of("Hal", id)) == "COCO"
-    expect letters(eve.send(Server.rehearsal.sitting_after(id, 4, List.filled(4, ["m5.8"]))))
+    expect verdicts_in(sitting_of("Hal", id)) == "COCO"
+    expect verdicts_in(eve.send(Server.rehearsal.sitting_after(id, 4, List.filled(4, ["m5.8"]))))
       == "COCO"
 
     take_drill(hal, other_id, ["M5.8"])
-    expect letters(sitting_of("Hal", other_id)) == "n"
+    expect verdicts_in(sitting_of("Hal", other_id)) == "n"
   })
 }
 
@@ -219,7 +209,7 @@ test "of editors who rule at once, one wins each wording, and no other wording's
     }))
 
     expect (statuses[0] == 200) != (statuses[1] == 200) and statuses[2] == 200
-    expect letters(sitting_of("Ann", id)) == if statuses[0] == 200 { "CC" } else { "MC" }
+    expect verdicts_in(sitting_of("Ann", id)) == if statuses[0] == 200 { "CC" } else { "MC" }
   })
 }
 
@@ -252,7 +242,7 @@ fn rewrite_first(editor: TestClient, id: Str, content: Content) {
 // The sample's Magnitude after bulletin 1. A rehearsal only shows that mark at the end.
 fn rehearsed(editor: TestClient, id: Str, answer: Answer) -> Text {
   summaries: List<List<Answer>> = List.filled(7, [answer, "", "", "", "", ""])
-  letters(editor.send(Server.rehearsal.sitting_after(id, 7, summaries))).first_bytes(1)
+  verdicts_in(editor.send(Server.rehearsal.sitting_after(id, 7, summaries))).first_bytes(1)
 }
 
 test "a copy starts with its drill's rulings, and the two are then independent" {
@@ -335,14 +325,14 @@ test "leaving a field blank catches a correction to Unknown, and so does a wordi
 
     for name in ["Ann", "Bo"] {
       sitting = sitting_of(name, id)
-      expect letters(sitting) == "ccm"
+      expect verdicts_in(sitting) == "ccm"
       expect sitting.corrections.map(it => it.outcome) == [:caught, :fumbled]
     }
 
-    expect letters(sitting_of("Cy", id)) == "cco" and letters(sitting_of("Di", id)) == "coo"
-    expect letters(sitting_of("Ed", id)) == "cnn"
+    expect verdicts_in(sitting_of("Cy", id)) == "cco" and verdicts_in(sitting_of("Di", id)) == "coo"
+    expect verdicts_in(sitting_of("Ed", id)) == "cnn"
     rule_on(eve, id, "no figure yet", :blank)
-    expect letters(sitting_of("Ed", id)) == "cCM"
+    expect verdicts_in(sitting_of("Ed", id)) == "cCM"
 
     rows = eve.send(Server.results.of_drill(id)).corrections
     expect rows.map(it => (it.caught, it.fumbled, it.oversights.size)) == [(4, 0, 1), (0, 3, 2)]
@@ -355,6 +345,7 @@ test "a trainee who turns a list round has caught its correction" {
     eve = signed_in("admin")
     id = published(eve, ["Water off", "Power and water off"], name: "Power and water")
     take_drill(joined("Ann"), id, ["Water off", "Water and power off"])
-    expect letters(sitting_of("Ann", id)) == "cc" and outcome_for(sitting_of("Ann", id)) == :caught
+    expect verdicts_in(sitting_of("Ann", id)) == "cc"
+      and outcome_for(sitting_of("Ann", id)) == :caught
   })
 }

@@ -115,6 +115,26 @@ pub fn saved_answers(trainee: TestClient, id: Str) -> List<Text> {
   rounds.filter_map(round => round.answers.map(answers => answers.join("|")))
 }
 
+// ## Reading a run's verdicts
+// These give one fact's verdicts as a letter for each marked summary. So "ccomn" is current twice,
+// and then outdated, missing and never reported.
+
+// A letter is a capital where the mark mentions a ruling.
+pub fn verdicts_in(sitting: Sitting, field: Int = 0) -> Text {
+  marks = sitting.rounds.filter_map(round => round.marks.map(all => copy all[field]))
+  marks.map(mark => letter_of(mark.verdict.name, is_ruled: mark.read_as is not none)).join("")
+}
+
+// The first fact's, in a replay's grid. That never mentions a ruling.
+pub fn verdicts_on(tab: BrowserTab) -> Text {
+  tab.texts(css(".fact-grid tbody tr:first-child .verdict")).map(label => letter_of(label)).join("")
+}
+
+fn letter_of(verdict: Str, is_ruled: Bool = false) -> Text {
+  letter = verdict.first_bytes(1)
+  if is_ruled { letter.upper_ascii() } else { letter.lower_ascii() }
+}
+
 // ## Ruling
 
 // What the editor now sees of this wording, or would if it were listed with no ruling.
