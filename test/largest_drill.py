@@ -83,11 +83,18 @@ def join(name):
     return trainee
 
 
-def stay_a_bulletin_behind(trainee, drill):
+def take_drill(trainee, drill, answers_to, before_opening=None):
+    """`answers_to` is called once each bulletin is open, with its number, and gives its summary."""
     for number in range(1, BULLETINS + 1):
+        if before_opening:
+            before_opening()
         trainee.call("desk/open_bulletin", id=drill, number=number)
-        assert len(trainee.call("desk/my_sitting", id=drill)["rounds"]) == number
-        trainee.call("desk/save_summary", id=drill, number=number, answers=[value(number - 1)] * FACTS)
+        trainee.call("desk/save_summary", id=drill, number=number, answers=answers_to(number))
+
+
+def all_at_once(work, items):
+    with ThreadPoolExecutor(len(items)) as pool:
+        list(pool.map(work, items))
 
 
 def run_class(editor):
@@ -99,8 +106,15 @@ def run_class(editor):
     ]
     drill = publish_drill(editor, labels, givens)
     trainees = [join(f"trainee{n}") for n in range(TRAINEES)]
-    with ThreadPoolExecutor(TRAINEES) as pool:
-        list(pool.map(lambda trainee: stay_a_bulletin_behind(trainee, drill), trainees))
+
+    def stay_a_bulletin_behind(trainee):
+        def answers_to(number):
+            assert len(trainee.call("desk/my_sitting", id=drill)["rounds"]) == number
+            return [value(number - 1)] * FACTS
+
+        take_drill(trainee, drill, answers_to)
+
+    all_at_once(stay_a_bulletin_behind, trainees)
 
     results, _ = timed_results(editor, drill)
     corrections = FACTS * (BULLETINS - 1)
@@ -117,10 +131,7 @@ def run_prank(editor):
     givens = [{"value": f"{n}", "alternatives": f"about {n}; some {n}; only {n}; just {n}"} for n in figures]
     drill = publish_drill(editor, [{"name": name, "unit": ""} for name in names], givens)
     answers = [name.replace(" ", "") * 11 + " 1 2 3 4 5 about some only just" for name in names]
-    trainee = join("prankster")
-    for number in range(1, BULLETINS + 1):
-        trainee.call("desk/open_bulletin", id=drill, number=number)
-        trainee.call("desk/save_summary", id=drill, number=number, answers=answers)
+    take_drill(join("prankster"), drill, lambda _: answers)
 
     results, seconds = timed_results(editor, drill)
     assert results["trainees"][0]["tally"]["never_reported"] == FACTS * BULLETINS
@@ -133,10 +144,7 @@ def run_rewordings(editor):
     orders = [" / ".join(order) for order in itertools.permutations(letter * 24 for letter in "éöü")]
     givens = [{"value": orders[n % len(orders)], "alternatives": ""} for n in range(BULLETINS)]
     drill = publish_drill(editor, [{"name": f"Fact {n}", "unit": ""} for n in range(FACTS)], givens, "different")
-    trainee = join("unmoved")
-    for number in range(1, BULLETINS + 1):
-        trainee.call("desk/open_bulletin", id=drill, number=number)
-        trainee.call("desk/save_summary", id=drill, number=number, answers=[orders[0]] * FACTS)
+    take_drill(join("unmoved"), drill, lambda _: [orders[0]] * FACTS)
 
     results, _ = timed_results(editor, drill)
     current = FACTS * BULLETINS // len(orders)
@@ -152,13 +160,9 @@ def run_rulings(editor):
     trainees = [join(f"talker{n}") for n in range(TRAINEES)]
 
     def talk(who):
-        for number in range(1, BULLETINS + 1):
-            answer = f"{who} said {number} ".ljust(120, "é")
-            trainees[who].call("desk/open_bulletin", id=drill, number=number)
-            trainees[who].call("desk/save_summary", id=drill, number=number, answers=[answer] * FACTS)
+        take_drill(trainees[who], drill, lambda number: [f"{who} said {number} ".ljust(120, "é")] * FACTS)
 
-    with ThreadPoolExecutor(TRAINEES) as pool:
-        list(pool.map(talk, range(TRAINEES)))
+    all_at_once(talk, range(TRAINEES))
 
     assert timed_results(editor, drill)[0]["needing_ruling"] == FACTS * BULLETINS * TRAINEES
     for listed in editor.call("wordings/of_drill", id=drill):
@@ -191,13 +195,12 @@ def run_foresight(editor):
         return {number for round in sitting["rounds"] for number in round["early_until"]}
 
     def foresee(trainee):
-        for number in range(1, BULLETINS + 1):
+        def check_nothing_is_early():
             assert early_until(trainee.call("desk/my_sitting", id=drill)) <= {None}
-            trainee.call("desk/open_bulletin", id=drill, number=number)
-            trainee.call("desk/save_summary", id=drill, number=number, answers=[value(BULLETINS)] * FACTS)
 
-    with ThreadPoolExecutor(TRAINEES) as pool:
-        list(pool.map(foresee, trainees))
+        take_drill(trainee, drill, lambda _: [value(BULLETINS)] * FACTS, before_opening=check_nothing_is_early)
+
+    all_at_once(foresee, trainees)
 
     results, _ = timed_results(editor, drill)
     assert [trainee["early"] for trainee in results["trainees"]] == [FACTS * (BULLETINS - 1)] * TRAINEES
