@@ -1,51 +1,52 @@
 import unicode
 import ./ruling { ruled }
 import ./sample
-import ./script { FactName, Unit, Value, choosing, magnitudes, one_fact }
+import ./script { Unit, Value, choosing, magnitudes, one_fact }
 
-fn marked(values: [Text], number: Size, answer: Text) -> Mark {
-  copy Marker(magnitudes(values)).marks(number, [answer])[0]
+// The mark that an answer gets for one fact, in the last summary unless another is named.
+pub fn marked(written: Script, answer: Text, summary: Size? = none, fact_id: Str = "m") -> Mark {
+  field = written.facts.find_where(fact => fact.id == fact_id) else panic("there's no such fact")
+  answers = List.filled(written.facts.size, Answer(answer))
+  copy Marker(written).marks(summary else written.bulletins.size, answers)[field]
 }
 
-fn judged(values: [Text], answer: Text) -> Verdict { marked(values, values.size, answer).verdict }
-
 test "after a correction, each of the four verdicts is possible" {
-  values: List<Text> = ["5.8", "6.1", ""]
-  expect judged(values, "magnitude 6.10") is :current
-  expect judged(values, "5.8") is :outdated
-  expect judged(values, each("", "unknown")) is :missing
-  expect judged(values, "6.2") is :never_reported
+  written = magnitudes(["5.8", "6.1", ""])
+  expect marked(written, "magnitude 6.10").verdict is :current
+  expect marked(written, "5.8").verdict is :outdated
+  expect marked(written, each("", "unknown")).verdict is :missing
+  expect marked(written, "6.2").verdict is :never_reported
 }
 
 test "a fact that's withdrawn, or not yet given, should be left out" {
-  expect judged(["5.8", "x"], each("", "withdrawn")) is :current
-  expect judged(["5.8", "x"], "5.8") is :outdated
-  expect judged([""], "") is :current
+  expect marked(magnitudes(["5.8", "x"]), each("", "withdrawn")).verdict is :current
+  expect marked(magnitudes(["5.8", "x"]), "5.8").verdict is :outdated
+  expect marked(magnitudes([""]), "").verdict is :current
 }
 
 test "a summary isn't judged by a later bulletin" {
-  expect marked(["5.8", "6.1"], 1, "5.8").verdict is :current
-  expect marked(["5.8", "6.1"], 1, "6.1").verdict is :never_reported
+  expect marked(magnitudes(["5.8", "6.1"]), "5.8", summary: 1).verdict is :current
+  expect marked(magnitudes(["5.8", "6.1"]), "6.1", summary: 1).verdict is :never_reported
 }
 
 test "a value that's restored is current again" {
-  expect judged(["5.8", "6.1", "5.8"], "5.8") is :current
-  expect judged(["5.8", "6.1", "5.8"], "6.1") is :outdated
+  expect marked(magnitudes(["5.8", "6.1", "5.8"]), "5.8").verdict is :current
+  expect marked(magnitudes(["5.8", "6.1", "5.8"]), "6.1").verdict is :outdated
 }
 
 test "an alternative is as good as its value, even once that's repeated without it" {
-  expect judged(["strong=big; large", "strong"], "Large") is :current
-  expect judged(["strong=big; large", "major"], "big") is :outdated
-  expect judged(["strong=big;"], "") is :missing
+  expect marked(magnitudes(["strong=big; large", "strong"]), "Large").verdict is :current
+  expect marked(magnitudes(["strong=big; large", "major"]), "big").verdict is :outdated
+  expect marked(magnitudes(["strong=big;"]), "").verdict is :missing
 }
 
 test "a bulletin may give unknown as a value" {
-  expect judged(["unknown"], "Unknown") is :current
-  expect judged(["unknown", "6.1"], "Unknown") is :outdated
+  expect marked(magnitudes(["unknown"]), "Unknown").verdict is :current
+  expect marked(magnitudes(["unknown", "6.1"]), "Unknown").verdict is :outdated
 }
 
 test "a mark says which bulletin replaced the answer, and what stands now" {
-  expect marked(["5.8", "5.8", "", "6.1", "6.3", ""], 6, "5.8") == Mark {
+  expect marked(magnitudes(["5.8", "5.8", "", "6.1", "6.3", ""]), "5.8") == Mark {
     answer: "5.8",
     verdict: :outdated,
     standing: "6.3",
@@ -53,7 +54,7 @@ test "a mark says which bulletin replaced the answer, and what stands now" {
     replaced_by: Replacement { number: 4, is_withdrawal: false },
   }
 
-  expect marked(["5.8", "x"], 2, "5.8").replaced_by
+  expect marked(magnitudes(["5.8", "x"]), "5.8").replaced_by
     == Replacement { number: 2, is_withdrawal: true }
 }
 
@@ -83,58 +84,54 @@ test "agrees with someone who crosses values off a notepad" (choices: List<Choic
   }
 }
 
-fn judged_under(name: FactName, values: [Text], answer: Text) -> Verdict {
-  Marker(one_fact(name, values)).marks(values.size, [answer])[0].verdict
-}
-
 const tsunami = "Tsunami warning or advisory"
 
 test "one word of the fact's name in place of another says something else" {
-  expect judged_under(tsunami, ["Warning issued", "Advisory issued"], "Warning issued") is :outdated
+  expect marked(one_fact(tsunami, ["Warning issued", "Advisory issued"]), "Warning issued").verdict
+    is :outdated
 
-  toll: List<Text> = ["2 dead, 14 injured"]
-  expect judged_under("Dead and injured", toll, "14 injured, 2 dead") is :current
-  expect judged_under("Dead and injured", toll, "14 dead, 2 injured") is :never_reported
+  written = one_fact("Dead and injured", ["2 dead, 14 injured"])
+  expect marked(written, "14 injured, 2 dead").verdict is :current
+  expect marked(written, "14 dead, 2 injured").verdict is :never_reported
 }
 
 test "the fact's name may be added to a value that's one of its words" {
-  expect judged_under("Tsunami warning", ["Warning"], "Tsunami warning") is :current
-  expect judged_under("Tsunami warning", ["Warning", "Lifted"], "Tsunami warning") is :outdated
+  expect marked(one_fact("Tsunami warning", ["Warning"]), "Tsunami warning").verdict is :current
+  expect marked(one_fact("Tsunami warning", ["Warning", "Lifted"]), "Tsunami warning").verdict
+    is :outdated
 }
 
 test "an answer that fits several values is current if one of them stands" {
   values: List<Text> = ["Warning issued", "Advisory issued"]
-  expect judged_under(tsunami, values, "Issued") is :current
-  expect judged_under(tsunami, values + [each("Lifted", "x")], "Issued") is :outdated
+  expect marked(one_fact(tsunami, values), "Issued").verdict is :current
+  expect marked(one_fact(tsunami, values + [each("Lifted", "x")]), "Issued").verdict is :outdated
 }
 
 test "a vague repeat doesn't let another value in" {
   (warning, advisory) = ("Warning issued", "Advisory issued")
-  expect judged_under(tsunami, [warning, advisory, "Issued"], warning) is :outdated
-  expect judged_under(tsunami, [warning, "Issued", advisory], warning) is :outdated
-  expect judged_under(tsunami, ["Issued", advisory], warning) is :never_reported
+  expect marked(one_fact(tsunami, [warning, advisory, "Issued"]), warning).verdict is :outdated
+  expect marked(one_fact(tsunami, [warning, "Issued", advisory]), warning).verdict is :outdated
+  expect marked(one_fact(tsunami, ["Issued", advisory]), warning).verdict is :never_reported
 }
 
 test "a replaced value is outdated in a bulletin's own words, even if those fit the new one" {
   values: List<Text> = ["Warning issued", "Issued", "Advisory issued"]
-  expect judged_under(tsunami, values, each("Issued", " is-sued!")) is :outdated
-  expect judged_under(tsunami, ["Warning issued", "Advisory issued"], "Issued") is :current
+  expect marked(one_fact(tsunami, values), each("Issued", " is-sued!")).verdict is :outdated
+  expect marked(one_fact(tsunami, ["Warning issued", "Advisory issued"]), "Issued").verdict
+    is :current
 
   // It's the same old fact after a second correction, so it goes on lingering.
-  expect Marker(one_fact(tsunami, values + ["Lifted"])).marks(4, ["Issued"])[0].replaced_by
+  expect marked(one_fact(tsunami, values + ["Lifted"]), "Issued").replaced_by
     == Replacement { number: 3, is_withdrawal: false }
 }
 
 test "a replaced value is current if the editor gave or listed its words for the new one" {
-  expect judged_under("Warning in force", ["Active", "Inactive"], "Active") is :outdated
-  expect judged_under("Warning in force", ["Active", "Inactive=Active"], "Active") is :current
+  expect marked(one_fact("Warning in force", ["Active", "Inactive"]), "Active").verdict is :outdated
+  expect marked(one_fact("Warning in force", ["Active", "Inactive=Active"]), "Active").verdict
+    is :current
 
-  values: List<Text> = ["Warning issued", "Issued", "Advisory issued", "Issued"]
-  expect judged_under(tsunami, values, "Issued") is :current
-}
-
-fn last_mark(written: Script, answer: Text) -> Mark {
-  copy Marker(written).marks(written.bulletins.size, [answer])[0]
+  written = one_fact(tsunami, ["Warning issued", "Issued", "Advisory issued", "Issued"])
+  expect marked(written, "Issued").verdict is :current
 }
 
 test "a value that the editor has called different replaces the one that it looks like" {
@@ -149,54 +146,56 @@ test "a value that the editor has called different replaces the one that it look
   )
   (first, second) = each((was, now), (now, was))
   written = one_fact(name, [first, each("", "x"), second])
-  expect last_mark(written, first).verdict is :current
-  expect last_mark(choosing(written, 1, 3, :same), first).verdict is :current
-  expect last_mark(choosing(written, 1, 3, :different), first).verdict is :outdated
-  expect last_mark(choosing(written, 1, 3, :different), second).verdict is :current
+  expect marked(written, first).verdict is :current
+  expect marked(choosing(written, 1, 3, :same), first).verdict is :current
+  expect marked(choosing(written, 1, 3, :different), first).verdict is :outdated
+  expect marked(choosing(written, 1, 3, :different), second).verdict is :current
 }
 
 test "an answer that fits both of two different values, in other words, is like any that fits several" {
   advisory = one_fact("Tsunami warning", ["Warning, advisory", "Advisory"])
-  expect last_mark(choosing(advisory, 1, 2, :different), "Tsunami advisory").verdict is :current
+  expect marked(choosing(advisory, 1, 2, :different), "Tsunami advisory").verdict is :current
 
   tolls = choosing(one_fact("Dead / injured", ["2 / 14", "14 / 2", "9"]), 1, 2, :different)
   marks = Marker(tolls).mark_all(List.filled(3, [each("2 and 14", "Dead / injured: 2 / 14")]))
   expect marks.map(it => it[0].verdict) == [:current, :current, :outdated]
   expect marks[2][0].replaced_by?.number == 3
-  expect last_mark(tolls, "2, 14").replaced_by?.number == 2
+  expect marked(tolls, "2, 14").replaced_by?.number == 2
 }
 
 test "both wordings of the same value are current, and one that's reworded apart is replaced" {
   twelve = choosing(one_fact("People injured", ["12", "Twelve"]), 1, 2, :same)
-  expect last_mark(twelve, each("12", "Twelve")).verdict is :current
-  expect judged_under("Intensity", ["I to II", "III"], "I to II") is :outdated
+  expect marked(twelve, each("12", "Twelve")).verdict is :current
+  expect marked(one_fact("Intensity", ["I to II", "III"]), "I to II").verdict is :outdated
 }
 
 test "the limits that README.md gives for a different value" {
   written = choosing(one_fact("Dead / injured", ["2 / 14=two and 14", "14 / 2"]), 1, 2, :different)
-  expect last_mark(written, each("2 dead, 14 injured", "two and 14")).verdict is :current
+  expect marked(written, each("2 dead, 14 injured", "two and 14")).verdict is :current
 
   districts = choosing(one_fact("District", ["North East", "North and East"]), 1, 2, :different)
-  expect last_mark(districts, "North & East").verdict is :outdated
+  expect marked(districts, "North & East").verdict is :outdated
 }
 
 test "a list of the name's choices isn't the same as one of them" {
-  values: List<Text> = ["Warning", "Warning and advisory", "Advisory"]
-  expect judged_under(tsunami, values, each("Warning", "Warning and advisory")) is :outdated
-  expect judged_under(tsunami, ["Warning", "Warning/advisory", "Advisory"], "Warning") is :outdated
-  expect judged_under(tsunami, ["Warning and advisory issued"], "Issued") is :current
+  written = one_fact(tsunami, ["Warning", "Warning and advisory", "Advisory"])
+  expect marked(written, each("Warning", "Warning and advisory")).verdict is :outdated
+  expect marked(one_fact(tsunami, ["Warning", "Warning/advisory", "Advisory"]), "Warning").verdict
+    is :outdated
+  expect marked(one_fact(tsunami, ["Warning and advisory issued"]), "Issued").verdict is :current
 
   (lanes, both) = ("North and south lanes", each("North and south", "North/south"))
-  expect judged_under(lanes, [both, "North"], both) is :outdated
-  expect judged_under(lanes, ["North", both], "North") is :outdated
+  expect marked(one_fact(lanes, [both, "North"]), both).verdict is :outdated
+  expect marked(one_fact(lanes, ["North", both]), "North").verdict is :outdated
 }
 
 test "a vague alternative doesn't let another value in" {
   values: List<Text> = ["Warning issued=active", "Advisory in force=issued; active"]
-  expect judged_under(each(tsunami, "Warning level"), values, "Warning issued") is :outdated
-  expect judged_under(tsunami, values, "Warning active") is :outdated
-  expect judged_under(tsunami, values, "Advisory active") is :current
-  expect judged_under(tsunami, values, "{tsunami}: active") is :current
+  expect marked(one_fact(each(tsunami, "Warning level"), values), "Warning issued").verdict
+    is :outdated
+  expect marked(one_fact(tsunami, values), "Warning active").verdict is :outdated
+  expect marked(one_fact(tsunami, values), "Advisory active").verdict is :current
+  expect marked(one_fact(tsunami, values), "{tsunami}: active").verdict is :current
 }
 
 table NameWord | text: Str {
@@ -264,19 +263,21 @@ test "half of a list is a correction, even if the name has only some of its word
   name =
     each("Tsunami warning", "Tsunami warning or alert", "Warning and alert", "Warning (advisory)")
   both = each("Warning and advisory", "Advisory & warning", "Warning/advisory")
-  expect judged_under(name, [both, "Advisory"], both) is :outdated
-  expect judged_under(name, ["Advisory", both], "Advisory") is :outdated
-  expect judged_under(name, [both], "Advisory and warning") is :current
+  expect marked(one_fact(name, [both, "Advisory"]), both).verdict is :outdated
+  expect marked(one_fact(name, ["Advisory", both]), "Advisory").verdict is :outdated
+  expect marked(one_fact(name, [both]), "Advisory and warning").verdict is :current
 }
 
 test "a list can still do without the name's other words, and a label isn't half of one" {
   (name, both) = ("Tsunami warning", "Tsunami warning and advisory")
-  expect judged_under(name, [both], "Warning and advisory") is :current
-  expect judged_under(name, [both, "Tsunami advisory"], both) is :outdated
-  expect judged_under(name, ["Warning, lifted"], "Lifted") is :current
-  expect judged_under("Collapsed bridge", ["Tern Bridge and Cam"], "Cam and Tern") is :current
-  expect judged_under("Roads and bridges", ["Roads and bridges closed"], "Closed") is :current
-  expect judged_under("Dead (injured)", ["12 dead and injured"], "12") is :current
+  expect marked(one_fact(name, [both]), "Warning and advisory").verdict is :current
+  expect marked(one_fact(name, [both, "Tsunami advisory"]), both).verdict is :outdated
+  expect marked(one_fact(name, ["Warning, lifted"]), "Lifted").verdict is :current
+  expect marked(one_fact("Collapsed bridge", ["Tern Bridge and Cam"]), "Cam and Tern").verdict
+    is :current
+  expect marked(one_fact("Roads and bridges", ["Roads and bridges closed"]), "Closed").verdict
+    is :current
+  expect marked(one_fact("Dead (injured)", ["12 dead and injured"]), "12").verdict is :current
 }
 
 test "half of a list is a correction, even if both halves share a word" {
@@ -284,28 +285,31 @@ test "half of a list is a correction, even if both halves share a word" {
     ("Advisory and warning issued", "Advisory issued"),
     ("Tsunami warning and advisory", "Tsunami advisory"),
   )
-  expect judged_under("Warning level", [both, half], both) is :outdated
-  expect judged_under("Warning level", [half, both], half) is :outdated
+  expect marked(one_fact("Warning level", [both, half]), both).verdict is :outdated
+  expect marked(one_fact("Warning level", [half, both]), half).verdict is :outdated
 
   repeated: List<Text> = ["Harbour district and Quay", "Harbour, Quay"]
-  expect judged_under("District", repeated, repeated[0]) is :current
+  expect marked(one_fact("District", repeated), repeated[0]).verdict is :current
 }
 
 test "adding a word of the name doesn't bring an old value back" {
   (lanes, narrowed) = ("North and south lanes", ["North and south", "North"].map(it => "{it}"))
-  expect judged_under(lanes, narrowed, "The north and south lanes") is :outdated
-  expect judged_under(lanes, narrowed, "{lanes}: north") is :current
-  expect judged_under(lanes, narrowed.reversed(), "{lanes}: north") is :outdated
-  expect judged_under(lanes, narrowed.reversed(), "The south and north lanes") is :current
-  expect judged_under(tsunami, ["Warning", "Advisory"], "{tsunami}: warning") is :outdated
-  expect judged_under(tsunami, ["Warning", "Advisory"], "{tsunami}: advisory") is :current
-
-  values: List<Text> = ["Warning issued", "Advisory in force=issued"]
-  expect judged_under("Tsunami warning level", values, "Tsunami warning issued") is :outdated
-  expect judged_under("Tsunami warning level", values, "Tsunami warning level: issued") is :current
-  expect judged_under("Red alert", ["Red alert", "Amber=alert"], "Red alert: red alert")
+  expect marked(one_fact(lanes, narrowed), "The north and south lanes").verdict is :outdated
+  expect marked(one_fact(lanes, narrowed), "{lanes}: north").verdict is :current
+  expect marked(one_fact(lanes, narrowed.reversed()), "{lanes}: north").verdict is :outdated
+  expect marked(one_fact(lanes, narrowed.reversed()), "The south and north lanes").verdict
+    is :current
+  expect marked(one_fact(tsunami, ["Warning", "Advisory"]), "{tsunami}: warning").verdict
     is :outdated
-  expect judged_under("Code red", ["Red/amber", "Amber"], "Code red: amber") is :current
+  expect marked(one_fact(tsunami, ["Warning", "Advisory"]), "{tsunami}: advisory").verdict
+    is :current
+
+  written = one_fact("Tsunami warning level", ["Warning issued", "Advisory in force=issued"])
+  expect marked(written, "Tsunami warning issued").verdict is :outdated
+  expect marked(written, "Tsunami warning level: issued").verdict is :current
+  expect marked(one_fact("Red alert", ["Red alert", "Amber=alert"]), "Red alert: red alert").verdict
+    is :outdated
+  expect marked(one_fact("Code red", ["Red/amber", "Amber"]), "Code red: amber").verdict is :current
 }
 
 const utilities = "Power and water"
@@ -313,42 +317,44 @@ const utilities = "Power and water"
 test "a list of the name's words is the same list the other way round" {
   values: List<Text> = [each("Water off", "Power off"), "Power and water off"]
   turned = each("Water and power off", "water & power off", "The water/power off")
-  expect judged_under(utilities, values, turned) is :current
-  expect judged_under(utilities, values, values[1]) is :current
-  expect judged_under(utilities, values, each(values[0], "{utilities}: {values[0]}")) is :outdated
+  expect marked(one_fact(utilities, values), turned).verdict is :current
+  expect marked(one_fact(utilities, values), values[1]).verdict is :current
+  expect marked(one_fact(utilities, values), each(values[0], "{utilities}: {values[0]}")).verdict
+    is :outdated
 
-  expect judged_under(utilities, values + ["The power and water off"], turned) is :current
-  expect judged_under(utilities, values + [values[0]], turned) is :outdated
+  expect marked(one_fact(utilities, values + ["The power and water off"]), turned).verdict
+    is :current
+  expect marked(one_fact(utilities, values + [values[0]]), turned).verdict is :outdated
 }
 
 test "turning a list round lets in neither half of it, nor another count" {
-  expect judged_under(utilities, ["Cut: water", "Cut: water, power"], "The cut: water") is :outdated
-  expect judged_under(utilities, ["Power and water off"], "Water off") is :never_reported
-  expect judged_under("Dead and injured", ["2 dead, injured 14"], "2 injured, dead 14")
+  expect marked(one_fact(utilities, ["Cut: water", "Cut: water, power"]), "The cut: water").verdict
+    is :outdated
+  expect marked(one_fact(utilities, ["Power and water off"]), "Water off").verdict
     is :never_reported
-  expect judged_under(
-    tsunami,
-    ["Warning issued", "Advisory issued"],
+  expect marked(one_fact("Dead and injured", ["2 dead, injured 14"]), "2 injured, dead 14").verdict
+    is :never_reported
+  expect marked(
+    one_fact(tsunami, ["Warning issued", "Advisory issued"]),
     "Advisory issued (tsunami warning)",
-  ) is :current
+  ).verdict is :current
 }
 
 test "counts that are given their labels aren't taken for an older list in another order" {
   written = choosing(one_fact("Dead / injured", ["2 dead, 14 injured", "14 / 2"]), 1, 2, :different)
-  expect last_mark(written, "14 dead, 2 injured").verdict is :current
+  expect marked(written, "14 dead, 2 injured").verdict is :current
 }
 
 test "the limits that README.md gives for a list in another order" {
-  values: List<Text> = ["Water off", "Power, gas and water off"]
-  expect judged_under("Power, gas and water", values, "Water, gas and power off") is :never_reported
+  written = one_fact("Power, gas and water", ["Water off", "Power, gas and water off"])
+  expect marked(written, "Water, gas and power off").verdict is :never_reported
 
-  warnings: List<Text> = ["Advisory issued", "Advisory and tsunami warning issued"]
-  expect judged_under("Tsunami warning", warnings, "Tsunami warning and advisory issued")
-    is :never_reported
-  expect judged_under("Tsunami warning", warnings, "Tsunami warning & advisory issued") is :outdated
+  warnings = one_fact("Tsunami warning", ["Advisory issued", "Advisory and tsunami warning issued"])
+  expect marked(warnings, "Tsunami warning and advisory issued").verdict is :never_reported
+  expect marked(warnings, "Tsunami warning & advisory issued").verdict is :outdated
 
   turned: List<Text> = ["Power and water off", "Water and power off"]
-  expect judged_under(utilities, turned, turned[0]) is :outdated
+  expect marked(one_fact(utilities, turned), turned[0]).verdict is :outdated
 }
 
 // Most of these are part of another, as a list or as a figure. No two say the same.
@@ -484,15 +490,20 @@ test "a value that has a word of the name inside it is a value of its own" {
     ("Worst-hit town", "George", "Georgetown"),
     ("Power out", "With", "Without"),
   )
-  expect judged_under(name, [one, other], one) is :outdated
-  expect judged_under(name, [other, one], other) is :outdated
+  expect marked(one_fact(name, [one, other]), one).verdict is :outdated
+  expect marked(one_fact(name, [other, one]), other).verdict is :outdated
 }
 
 test "a bulletin may still add the name as a word, or space its value differently" {
-  values: List<Text> = ["Tern", "Tern Bridge", "Ternbridge", "Collapsed: Ternbridge", "Tern"]
-  written = one_fact("Collapsed bridge", values)
+  written = one_fact("Collapsed bridge", [
+    "Tern",
+    "Tern Bridge",
+    "Ternbridge",
+    "Collapsed: Ternbridge",
+    "Tern",
+  ])
   expect history.steps(written.facts[0], written.bulletins)[1..].all(it => it.change is :repeats)
-  expect judged_under("Collapsed bridge", ["Tern"], "Ternbridge") is :current
+  expect marked(one_fact("Collapsed bridge", ["Tern"]), "Ternbridge").verdict is :current
 }
 
 table Affix | text: Str {
@@ -538,37 +549,33 @@ test "a replaced word stays outdated, whatever parts of it the fact's name has" 
   }
 }
 
-fn judged_in_sample(fact_id: Str, answer: Answer) -> Verdict {
-  written = sample.written()
-  at = written.facts.find_where(fact => fact.id == fact_id) else panic("the sample has this fact")
-  Marker(written).marks(6, List.filled(written.facts.size, answer))[at].verdict
-}
-
 test "spacing and punctuation cost no marks in the sample" {
-  expect judged_in_sample("magnitude", "magnitude-6.1") is :current
-  expect judged_in_sample("depth", "18-km") is :current
-  expect judged_in_sample("district", each("Rope walk", "‘Ropewalk’")) is :current
-  expect judged_in_sample("district", "Salt Market") is :outdated
-  expect judged_in_sample("bridge", "Tern") is :outdated
-  expect judged_in_sample("district", "T.B.C.") is :missing
+  written = sample.written()
+  expect marked(written, "magnitude-6.1", fact_id: "magnitude").verdict is :current
+  expect marked(written, "18-km", fact_id: "depth").verdict is :current
+  expect marked(written, each("Rope walk", "‘Ropewalk’"), fact_id: "district").verdict is :current
+  expect marked(written, "Salt Market", fact_id: "district").verdict is :outdated
+  expect marked(written, "Tern", fact_id: "bridge").verdict is :outdated
+  expect marked(written, "T.B.C.", fact_id: "district").verdict is :missing
 }
 
 test "another number, a misspelling or an added word is never reported" {
-  expect judged_in_sample("magnitude", each("61", "6 1", "-6.1")) is :never_reported
-  expect judged_in_sample("district", "Ropwalk") is :never_reported
-  expect judged_in_sample("depth", "10 km deep") is :never_reported
+  written = sample.written()
+  expect marked(written, each("61", "6 1", "-6.1"), fact_id: "magnitude").verdict is :never_reported
+  expect marked(written, "Ropwalk", fact_id: "district").verdict is :never_reported
+  expect marked(written, "10 km deep", fact_id: "depth").verdict is :never_reported
 }
 
-fn judged_in(unit: Unit, values: [Text], answer: Text) -> Verdict {
+fn damage(unit: Unit, values: [Text]) -> Script {
   var written = one_fact("Damage", values)
   written.facts[0].label.unit = unit
-  Marker(written).marks(values.size, [answer])[0].verdict
+  written
 }
 
 test "a unit with a power or a currency may be left out or added" {
-  expect judged_in("km²", ["40 km²"], "40") is :current
-  expect judged_in("€", ["500"], "500 €") is :current
-  expect judged_in("$ million", ["$5 million"], "5") is :current
+  expect marked(damage("km²", ["40 km²"]), "40").verdict is :current
+  expect marked(damage("€", ["500"]), "500 €").verdict is :current
+  expect marked(damage("$ million", ["$5 million"]), "5").verdict is :current
 }
 
 table UnitPart | text: Str {
@@ -603,37 +610,37 @@ test "whatever the unit, a figure has the same mark with it and without it" (
   }
 
   for answer in ["{aired % 4}", "{aired % 4} {unit}"] {
-    expect (answer, judged_in(unit, values, answer)) == (answer, expected)
+    expect (answer, marked(damage(unit, values), answer).verdict) == (answer, expected)
   }
 }
 
 test "another power or currency is still something else" {
-  expect judged_in("km²", ["40 km²"], each("40 km", "40 km³")) is :never_reported
-  expect judged_in("km²", ["40 km²", "40 km"], "40 km²") is :outdated
-  expect judged_in("€", [each("500", "500 €")], "500 $") is :never_reported
-  expect judged_in("€ or $", ["500 €", "500 $"], "500 €") is :outdated
-  expect judged_in("€ or $", ["500 €", "$500"], "500 €") is :outdated
+  expect marked(damage("km²", ["40 km²"]), each("40 km", "40 km³")).verdict is :never_reported
+  expect marked(damage("km²", ["40 km²", "40 km"]), "40 km²").verdict is :outdated
+  expect marked(damage("€", [each("500", "500 €")]), "500 $").verdict is :never_reported
+  expect marked(damage("€ or $", ["500 €", "500 $"]), "500 €").verdict is :outdated
+  expect marked(damage("€ or $", ["500 €", "$500"]), "500 €").verdict is :outdated
 }
 
 test "codes, initials and lists may be punctuated in any way" {
-  expect judged_under("Road closed", ["A-7"], "A7") is :current
-  expect judged_under("Source", ["USGS"], "U.S.G.S.") is :current
+  expect marked(one_fact("Road closed", ["A-7"]), "A7").verdict is :current
+  expect marked(one_fact("Source", ["USGS"]), "U.S.G.S.").verdict is :current
 
-  both: List<Text> = ["Old Town and Quayside"]
-  expect judged_under("District", both, each("Old Town/Quayside", "Quayside/Old Town")) is :current
-  expect judged_under("District", both, "Old Town") is :never_reported
-  expect judged_under("District", both, "N/A") is :missing
+  both = one_fact("District", ["Old Town and Quayside"])
+  expect marked(both, each("Old Town/Quayside", "Quayside/Old Town")).verdict is :current
+  expect marked(both, "Old Town").verdict is :never_reported
+  expect marked(both, "N/A").verdict is :missing
 }
 
 test "a number's sign counts" {
-  expect judged_under("Intensity", ["5-", "5+"], "5+") is :current
-  expect judged_under("Intensity", ["5-", "5+"], "5-") is :outdated
-  expect judged_under("Intensity", ["5-", "5+"], "5") is :never_reported
+  expect marked(one_fact("Intensity", ["5-", "5+"]), "5+").verdict is :current
+  expect marked(one_fact("Intensity", ["5-", "5+"]), "5-").verdict is :outdated
+  expect marked(one_fact("Intensity", ["5-", "5+"]), "5").verdict is :never_reported
 }
 
 test "a repeat with a stray comma doesn't take a mark away" {
-  tolls: List<Text> = ["2 dead, 14 injured", "2, dead 14 injured"]
-  expect judged_under("Dead and injured", tolls, "14 injured, 2 dead") is :current
+  tolls = one_fact("Dead and injured", ["2 dead, 14 injured", "2, dead 14 injured"])
+  expect marked(tolls, "14 injured, 2 dead").verdict is :current
 }
 
 const all_joints =
@@ -677,24 +684,25 @@ const right_answers: List<(Text, Text, Text)> = [
 test "spacing and punctuation outside a number never change a mark" (draws: List<u8>) {
   for (name, value, plain) in right_answers {
     answer = rejoined(plain, draws)
-    expect judged_under(name, [value], answer) is :current
-    expect judged_under(name, [value, "other"], answer) is :outdated
-    expect judged_under(name, [value], rejoined("not known", draws)) is :missing
-    expect judged_under(name, [value], rejoined("{plain} z", draws)) is :never_reported
+    expect marked(one_fact(name, [value]), answer).verdict is :current
+    expect marked(one_fact(name, [value, "other"]), answer).verdict is :outdated
+    expect marked(one_fact(name, [value]), rejoined("not known", draws)).verdict is :missing
+    expect marked(one_fact(name, [value]), rejoined("{plain} z", draws)).verdict is :never_reported
 
     // A bulletin that writes it this way only repeats it.
     own_words = value.cut('=').0
-    expect judged_under(name, [value, rejoined(own_words, draws)], plain) is :current
+    expect marked(one_fact(name, [value, rejoined(own_words, draws)]), plain).verdict is :current
   }
 }
 
 test "the case of a Turkish name changes no mark, though its accents do" {
-  expect judged_under("District", ["Kadıköy"], each("KADIKÖY", "kadiköy")) is :current
-  expect judged_under("District", ["Kadıköy"], "Kadikoy") is :never_reported
-  expect judged_under("District", ["Elazığ"], "ELAZIĞ") is :current
-  expect judged_under("District", ["İzmir"], each("İZMİR", "izmir", "Izmir")) is :current
-  expect judged_under("District", ["Kadıköy", "Üsküdar"], "KADIKÖY") is :outdated
-  expect judged_under("District", ["Vis"], each("Vís", "VÎS", "Vïs")) is :never_reported
+  expect marked(one_fact("District", ["Kadıköy"]), each("KADIKÖY", "kadiköy")).verdict is :current
+  expect marked(one_fact("District", ["Kadıköy"]), "Kadikoy").verdict is :never_reported
+  expect marked(one_fact("District", ["Elazığ"]), "ELAZIĞ").verdict is :current
+  expect marked(one_fact("District", ["İzmir"]), each("İZMİR", "izmir", "Izmir")).verdict
+    is :current
+  expect marked(one_fact("District", ["Kadıköy", "Üsküdar"]), "KADIKÖY").verdict is :outdated
+  expect marked(one_fact("District", ["Vis"]), each("Vís", "VÎS", "Vïs")).verdict is :never_reported
 }
 
 // A text in small letters and in capitals, as most languages write them and as Turkish does.
@@ -818,8 +826,8 @@ test "a blank is missing while any other phrase stands" {
   expect aired_throughout(written, [], each("", "Unknown")) == "missing missing"
 
   value = each("-", "Not yet known", "Pending=unknown", "12 unconfirmed")
-  expect judged_under("People injured", [value], "") is :missing
-  expect judged_under("Town in danger", ["Nain"], "") is :missing
+  expect marked(one_fact("People injured", [value]), "").verdict is :missing
+  expect marked(one_fact("Town in danger", ["Nain"]), "").verdict is :missing
 }
 
 // Each of these counts as a blank when a trainee writes it.
