@@ -10,7 +10,9 @@ import ./main { play }
 import ./people { invited }
 import ./ruling { Sense }
 import ./rulings
-import ./scenes { change_status, choose_first, drafted, manuscript, published, rule_on, seen_of, take_drill, titled }
+import ./scenes {
+  change_status, choose_first, drafted, manuscript, published, rule_on, seen_of, take_drill, titled,
+}
 import ./script { gives, saying, withdraws }
 import ./writing
 

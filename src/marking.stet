@@ -169,7 +169,7 @@ pub spec fn Marker.are_marks_of(self, marks: [Mark], number: Int, answers: [Answ
 }
 
 // Marks the summary of bulletin `number`, which has an answer for each fact.
-fn Marker.marks(self, number: Size, answers: [Answer]) -> List<Mark> {
+pub fn Marker.marks(self, number: Size, answers: [Answer]) -> List<Mark> {
   claim @are_marks_of(result, number, answers)
 
   List.filled_by(@dossiers.size, at => {

@@ -6,7 +6,9 @@ import ./drills
 import ./main { play }
 import ./notepad
 import ./notepad { Class }
-import ./scenes { change_status, click_each, drafted, published, published_sample, rule_on, send_script, take_drill }
+import ./scenes {
+  change_status, click_each, drafted, published, published_sample, rule_on, send_script, take_drill,
+}
 import ./wordings
 
 with scenarios, test_tabs

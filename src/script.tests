@@ -35,6 +35,9 @@ pub fn magnitudes(values: [Text]) -> Script { one_fact("Magnitude", values) }
 // Under this name, matching takes "2 / 14" and "14 / 2" for one value.
 pub const toll = "Dead / injured"
 
+// This name sets two of its words against each other.
+pub const tsunami = "Tsunami warning or advisory"
+
 // The script once the editor has said this about the values of two of its bulletins.
 pub fn choosing(take written: Script, earlier: Int, later: Int, sameness: Sameness) -> Script {
   values = written.bulletins.map(it => it.content.statements.first()?.given?.value)

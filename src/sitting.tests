@@ -4,7 +4,10 @@ import server/scenarios { wait }
 import ./account { joined, signed_in }
 import ./drills
 import ./main { play }
-import ./scenes { change_status, drafted, go_on_air, published, published_sample, reasons_at, saved_answers, take_drill, titled }
+import ./scenes {
+  change_status, drafted, go_on_air, published, published_sample, reasons_at, saved_answers,
+  take_drill, titled,
+}
 import ./script { Label, gives, saying }
 import ./writing
 

@@ -4,7 +4,9 @@ import ./account { joined, signed_in }
 import ./drills
 import ./main { play }
 import ./people { invited }
-import ./scenes { change_status, click_each, published, published_sample, rule_on, sample_with_m58, take_drill }
+import ./scenes {
+  change_status, click_each, published, published_sample, rule_on, sample_with_m58, take_drill,
+}
 
 with scenarios, test_tabs
 
