@@ -7,7 +7,8 @@ import ./main { play }
 import ./notepad
 import ./notepad { Class }
 import ./scenes {
-  change_status, click_each, drafted, published, published_sample, rule_on, send_script, take_drill,
+  change_status, click_each, drafted, published, published_sample, rule_on, send_script, sitting_of,
+  take_drill, verdicts_in,
 }
 import ./wordings
 
@@ -228,6 +229,17 @@ test "a value that the editor calls different is a correction, in the drill and 
     tab.click("Bo")
     expect tab.texts(css(".square .verdict")) == ["Current", "Current", "Current"]
     expect tab.texts(css(".outcome")) == ["Caught"]
+  })
+}
+
+test "a trainee who turns a list round has caught its correction" {
+  set_time_limit(5m)
+  play(() => {
+    eve = signed_in("admin")
+    id = published(eve, ["Water off", "Power and water off"], name: "Power and water")
+    take_drill(joined("Ann"), id, ["Water off", "Water and power off"])
+    ann = sitting_of("Ann", id)
+    expect verdicts_in(ann) == "cc" and ann.corrections.map(it => it.outcome) == [:caught]
   })
 }
 

@@ -28,6 +28,8 @@ fn outcome_for(sitting: Sitting, field: Int = 0) -> Outcome? {
   sitting.corrections.first_where(it => it.correction.fact_position == field)?.outcome
 }
 
+// ## What a ruling does to marks
+
 test "a ruling changes everyone's marks and the results, and removing it brings the first back" {
   set_time_limit(5m)
   play(() => {
@@ -81,6 +83,30 @@ test "a ruling of Blank is for one fact, and gives way to a bulletin's own words
     ed = sitting_of("Ed", id)
     expect verdicts_in(ed, field: bridge) == "CCMMCCC" and outcome_for(ed, field: bridge) == :caught
     expect verdicts_in(ed, field: tsunami) == "CMMMMcc"
+  })
+}
+
+test "leaving a field blank catches a correction to Unknown, and so does a wording ruled Blank" {
+  set_time_limit(5m)
+  play(() => {
+    eve = signed_in("admin")
+    id = published(eve, ["12", "Unknown", "9"], name: "People injured")
+    class = [("Ann", ""), ("Bo", "TBC"), ("Cy", "Unknown"), ("Di", "12"), ("Ed", "no figure yet")]
+    for (name, answer) in class { take_drill(joined(name), id, ["12", answer, answer]) }
+
+    for name in ["Ann", "Bo"] {
+      sitting = sitting_of(name, id)
+      expect verdicts_in(sitting) == "ccm"
+      expect sitting.corrections.map(it => it.outcome) == [:caught, :fumbled]
+    }
+
+    expect verdicts_in(sitting_of("Cy", id)) == "cco" and verdicts_in(sitting_of("Di", id)) == "coo"
+    expect verdicts_in(sitting_of("Ed", id)) == "cnn"
+    rule_on(eve, id, "no figure yet", :blank)
+    expect verdicts_in(sitting_of("Ed", id)) == "cCM"
+
+    rows = eve.send(Server.results.of_drill(id)).corrections
+    expect rows.map(it => (it.caught, it.fumbled, it.oversights.size)) == [(4, 0, 1), (0, 3, 2)]
   })
 }
 
@@ -154,6 +180,8 @@ test "a ruling holds for later summaries and in rehearsal, and shows when marks 
     expect verdicts_in(sitting_of("Hal", other_id)) == "n"
   })
 }
+
+// ## Who may rule, and when
 
 test "an editor who acts on a ruling that has since been made, changed or removed is refused" {
   set_time_limit(5m)
@@ -312,40 +340,5 @@ test "a ruling goes with its fact, with the last bulletin that gives its words, 
 
     eve.send(Server.drills.delete(Seen.of(manuscript(eve, copy_id).version)))
     expect ruled_in(eve, id) == ["M6.1 in 1", "deep in 1", "some in 1"]
-  })
-}
-
-test "leaving a field blank catches a correction to Unknown, and so does a wording ruled Blank" {
-  set_time_limit(5m)
-  play(() => {
-    eve = signed_in("admin")
-    id = published(eve, ["12", "Unknown", "9"], name: "People injured")
-    class = [("Ann", ""), ("Bo", "TBC"), ("Cy", "Unknown"), ("Di", "12"), ("Ed", "no figure yet")]
-    for (name, answer) in class { take_drill(joined(name), id, ["12", answer, answer]) }
-
-    for name in ["Ann", "Bo"] {
-      sitting = sitting_of(name, id)
-      expect verdicts_in(sitting) == "ccm"
-      expect sitting.corrections.map(it => it.outcome) == [:caught, :fumbled]
-    }
-
-    expect verdicts_in(sitting_of("Cy", id)) == "cco" and verdicts_in(sitting_of("Di", id)) == "coo"
-    expect verdicts_in(sitting_of("Ed", id)) == "cnn"
-    rule_on(eve, id, "no figure yet", :blank)
-    expect verdicts_in(sitting_of("Ed", id)) == "cCM"
-
-    rows = eve.send(Server.results.of_drill(id)).corrections
-    expect rows.map(it => (it.caught, it.fumbled, it.oversights.size)) == [(4, 0, 1), (0, 3, 2)]
-  })
-}
-
-test "a trainee who turns a list round has caught its correction" {
-  set_time_limit(5m)
-  play(() => {
-    eve = signed_in("admin")
-    id = published(eve, ["Water off", "Power and water off"], name: "Power and water")
-    take_drill(joined("Ann"), id, ["Water off", "Water and power off"])
-    expect verdicts_in(sitting_of("Ann", id)) == "cc"
-      and outcome_for(sitting_of("Ann", id)) == :caught
   })
 }
