@@ -4,6 +4,7 @@ part early
 part fair_marks
 part ruled_marks
 
+import ../share/verdict { Verdict }
 import ./history
 import ./history { Report, Word, is_latest_word }
 import ./matching
@@ -15,8 +16,6 @@ import ./run { Answer }
 import ./script { Bulletin, Fact, Given, Script, text_key }
 import ./wording
 import ./wording { Gist }
-
-pub type Verdict = current | outdated | missing | never_reported
 
 // `words` is the fact's history in the bulletins so far, and `answer` is a gist.
 fn verdict(words: [Word], answer: Str, says_nothing: Bool) -> Verdict {

@@ -1,5 +1,6 @@
 // Marks where an answer is blank, or a bulletin says that a value is unknown.
-import ./marking { Marker, Verdict, aired_throughout, marked, rejoined }
+import ../share/verdict { Verdict }
+import ./marking { Marker, aired_throughout, marked, rejoined }
 import ./ruling { ruled }
 import ./script { Script, magnitudes, one_fact }
 

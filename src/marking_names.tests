@@ -1,6 +1,7 @@
 // Marks where an answer or a value has words of the fact's name.
+import ../share/verdict { Verdict }
 import ./history
-import ./marking { Marker, Verdict, marked }
+import ./marking { Marker, marked }
 import ./script { one_fact, tsunami }
 
 // ## Adding them, and putting one in another's place

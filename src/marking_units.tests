@@ -1,5 +1,6 @@
 // Marks where a fact has a unit.
-import ./marking { Verdict, marked }
+import ../share/verdict { Verdict }
+import ./marking { marked }
 import ./script { Script, Unit, one_fact }
 
 fn damage(unit: Unit, values: [Text]) -> Script {

@@ -1,8 +1,9 @@
 // A plain model of marking, written from NOTES.md. It follows each fact on a notepad, and shares
 // only types with the real code. Its values are numbers or "Unknown", so matching them is plain
 // equality.
+import ../share/verdict { Verdict }
 import ./corrections { Correction, Faced, Lingering, Outcome }
-import ./marking { Mark, Replacement, Verdict }
+import ./marking { Mark, Replacement }
 import ./ruling { Ruling, Sense, ruled }
 import ./run { Answer }
 import ./script { Bulletin, Fact, Label, Script, Statement, gives, saying, withdraws }

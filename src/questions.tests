@@ -1,10 +1,11 @@
 import calls { Edit, Seen }
 import tasks
 import server/scenarios { TestClient }
+import ../share/verdict { Verdict }
 import ./account { joined, signed_in }
 import ./drills
 import ./main { play, play_with_old_drill }
-import ./marking { Marker, Verdict }
+import ./marking { Marker }
 import ./people { invited }
 import ./results
 import ./scenes { change_status, choose_first, drafted, manuscript, take_drill }

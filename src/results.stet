@@ -4,6 +4,7 @@ import unicode
 import server/backend { Staff }
 import server/http { Request }
 import server/members { Members }
+import ../share/tally { Tally }
 import ./access
 import ./account
 import ./corrections
@@ -14,8 +15,6 @@ import ./script { Fact }
 import ./sitting { Sitting }
 import ./state { database, State }
 import ./wording
-
-pub data Tally { current: Int, outdated: Int, missing: Int, never_reported: Int }
 
 // Here and below, `email` is none unless someone else in the drill has that name.
 pub data Oversight { key trainee_id: Text, name: Text, email: Text?, lingering: Lingering }
@@ -206,7 +205,7 @@ fn trainee_result(run: MarkedRun, all: [Correction], marker: Marker) -> TraineeR
     name: run.name,
     email: run.email,
     summary_count: run.marks.size,
-    tally: Tally(run.marks.flat_map(summary => copy summary)),
+    tally: Tally(run.marks.flat_map(summary => summary.map(mark => mark.verdict))),
     early: marker.find_early(run.marks).sum(summary => summary.count(it => it is not none)),
     overlooked: all.count(correction => correction.outcome(run.marks) is some(:overlooked(_))),
     active_at: run.active_at,
@@ -214,14 +213,5 @@ fn trainee_result(run: MarkedRun, all: [Correction], marker: Marker) -> TraineeR
 }
 
 fn tally_at(runs: [MarkedRun], fact: Int, bulletin: Int) -> Tally {
-  Tally(runs.filter_map(run => run.marks.get(bulletin).map(summary => copy summary[fact])))
-}
-
-pub fn Tally.new(marks: [Mark]) -> Tally {
-  Tally {
-    current: marks.count(mark => mark.verdict is :current),
-    outdated: marks.count(mark => mark.verdict is :outdated),
-    missing: marks.count(mark => mark.verdict is :missing),
-    never_reported: marks.count(mark => mark.verdict is :never_reported),
-  }
+  Tally(runs.filter_map(run => run.marks.get(bulletin).map(summary => summary[fact].verdict)))
 }

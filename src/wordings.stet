@@ -1,12 +1,12 @@
 // The wordings in a drill's saved summaries, as its editors see them.
 import server/backend { Staff }
+import ../share/tally { Tally }
 import ./access
 import ./account
 import ./history
 import ./history { Word }
 import ./marking { Mark, Marker }
 import ./questions { Mention }
-import ./results { Tally }
 import ./ruling { Ruling, Sense }
 import ./script { Fact }
 import ./state { State }
@@ -104,7 +104,7 @@ fn listed(
   }
 
   found = by_gist.map((gist, uses) => {
-    tally = Tally(uses.marks)
+    tally = Tally(uses.marks.map(mark => mark.verdict))
     Wording {
       subject: Subject {
         fact_id: fact.id,

@@ -1,7 +1,8 @@
 // All the marks of one run. A trainee sees this at the end, and an editor at any time.
 import widgets/tabs
+import ../../share/tally { Tally }
+import ../../share/verdict { Verdict }
 import ../../src/corrections { Faced }
-import ../../src/marking { Verdict }
 import ../../src/sitting { Sitting }
 import ./answer_key { Revision }
 import ./fact_grid { FactGrid }
@@ -12,6 +13,7 @@ import ./wires { WireCard }
 
 pub view Debrief(sitting: Sitting) {
   live marks = sitting.rounds.filter_map(round => round.marks)
+  live tally = Tally(@marks.flat_map(summary => summary.map(mark => mark.verdict)))
   live squares =
     List.filled_by(sitting.facts.size, fact => @marks.map(summary => Square.aired(summary[fact])))
 
@@ -19,7 +21,7 @@ pub view Debrief(sitting: Sitting) {
     for verdict in Verdict.all key verdict {
       <div class="tally {verdict.name}">
         <dt>{label_of(verdict)}</dt>
-        <dd>"{@marks.sum(summary => summary.count(mark => mark.verdict == verdict))}"</dd>
+        <dd>"{@tally.count_of(verdict)}"</dd>
       </div>
     }
   </dl>

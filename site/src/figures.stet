@@ -1,9 +1,5 @@
 // The sums and the small bars of the results screen.
-import ../../src/results { CorrectionResult, Oversight, Tally }
-
-pub fn total(tally: Tally) -> Int {
-  tally.current + tally.outdated + tally.missing + tally.never_reported
-}
+import ../../src/results { CorrectionResult, Oversight }
 
 pub fn times_faced(found: CorrectionResult) -> Int {
   found.caught + found.fumbled + found.oversights.size

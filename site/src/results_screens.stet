@@ -1,11 +1,12 @@
 // A drill's results, for everyone together and for one trainee. Both follow summaries as they come.
+import ../../share/tally { Tally }
 import ../../src/manuscripts { Manuscript }
-import ../../src/results { Results, Tally }
+import ../../src/results { Results }
 import ./corrections_table { CorrectionsTable }
 import ./debrief { Debrief }
 import ./drill_header { DrillHeader }
 import ./fact_grid { FactGrid }
-import ./figures { average_lingering, times_faced, total }
+import ./figures { average_lingering, times_faced }
 import ./layout { Shell }
 import ./progress { Progress }
 import ./squares { Square }
@@ -61,7 +62,7 @@ view Headlines(found: Results, bulletin_count: Int) {
     </div>
     <div>
       <dt>"Fields that were current"</dt>
-      <dd>"{@trainees.sum(it => it.tally.current)} of {@trainees.sum(it => total(it.tally))}"</dd>
+      <dd>"{@trainees.sum(it => it.tally.current)} of {@trainees.sum(it => it.tally.total())}"</dd>
     </div>
     <div>
       <dt>"Corrections overlooked"</dt>

@@ -1,8 +1,8 @@
 // What a FactGrid shows for one fact at one bulletin.
+import ../../share/tally { Tally }
 import ../../src/history { Step }
 import ../../src/marking { Mark }
-import ../../src/results { Tally }
-import ./figures { Bar, total }
+import ./figures { Bar }
 import ./verdicts { VerdictLabel }
 import ./wires { with_unit }
 
@@ -46,10 +46,10 @@ view TallySquare(tally: Tally, is_correction: Bool) {
 
   <div class="square" class.outdated={outdated > 0} class.turning-point={is_correction}>
     if is_correction { <span class="sr-only">"Corrected here."</span> }
-    if total(tally) == 0 {
+    if tally.total() == 0 {
       <small>"Not reached"</small>
     } else {
-      if current == total(tally) { <small>"All current"</small> }
+      if current == tally.total() { <small>"All current"</small> }
       if outdated > 0 { <small class="outdated">"{outdated} outdated"</small> }
       if missing > 0 { <small class="missing">"{missing} missing"</small> }
       if never_reported > 0 {
@@ -62,7 +62,7 @@ view TallySquare(tally: Tally, is_correction: Bool) {
           ("never_reported", never_reported),
           ("current", current),
         ]}
-        description="{current} of {total(tally)} current"
+        description="{current} of {tally.total()} current"
       />
     }
   </div>

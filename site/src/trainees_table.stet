@@ -2,7 +2,8 @@
 import fields
 import extra/data_table
 import widgets/relative_time
-import ../../src/results { Tally, TraineeResult }
+import ../../share/tally { Tally }
+import ../../src/results { TraineeResult }
 import ./trainee_names { with_email }
 
 pub data TraineeRow {

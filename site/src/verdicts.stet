@@ -1,7 +1,8 @@
 // How marks and outcomes are put into words.
 import icons { Icon }
+import ../../share/verdict { Verdict }
 import ../../src/corrections { Outcome }
-import ../../src/marking { Mark, Verdict }
+import ../../src/marking { Mark }
 import ../../src/ruling { Sense }
 import ./wires { with_unit }
 

@@ -1,9 +1,9 @@
 // Where editors see how trainees worded each fact, and rule on what they meant.
 import fields
 import extra/data_table
+import ../../share/tally { Tally }
+import ../../share/verdict { Verdict }
 import ../../src/manuscripts
-import ../../src/marking { Verdict }
-import ../../src/results { Tally }
 import ../../src/wordings { FactWordings, Wording }
 import ./drill_header { DrillHeader }
 import ./layout { Shell }
@@ -83,18 +83,11 @@ view FactSection(drill_id: Str, listed: FactWordings) {
   </section>
 }
 
-table count_of(tally: Tally, verdict: Verdict) -> Int {
-  _ | :current        => tally.current
-  _ | :outdated       => tally.outdated
-  _ | :missing        => tally.missing
-  _ | :never_reported => tally.never_reported
-}
-
 view MarksNow(tally: Tally) {
   <div class="marks">
-    for verdict in Verdict.all.filter(it => count_of(tally, it) > 0) key verdict {
+    for verdict in Verdict.all.filter(it => tally.count_of(it) > 0) key verdict {
       <small class="verdict {verdict.name}">
-        "{count_of(tally, verdict)} {label_of(verdict).lower_ascii()}"
+        "{tally.count_of(verdict)} {label_of(verdict).lower_ascii()}"
       </small>
     }
   </div>
