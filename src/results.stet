@@ -1,6 +1,5 @@
 // What editors learn from a drill's summaries. Marks aren't saved, but are worked out from the
 // rulings, the script and the summaries. Only the rulings can change.
-import unicode
 import server/backend { Staff }
 import server/http { Request }
 import server/members { Members }
@@ -10,6 +9,7 @@ import ./account
 import ./corrections
 import ./corrections { Correction, Lingering }
 import ./marking { Mark, Marker }
+import ./namesakes
 import ./ruling { Ruling }
 import ./script { Fact }
 import ./sitting { Sitting }
@@ -120,7 +120,7 @@ fn report_on(
   (saved, rulings) = (access.any_drill(db, editor, id), access.all_rulings(db, editor, id))
   TraineeReport {
     name: account.name_of(db, trainee_id),
-    email: namesakes_emails(db, accounts, editor, id).get(trainee_id),
+    email: namesakes.emails(db, accounts, editor, id).get(trainee_id),
     sitting: Sitting(
       saved,
       written.through(run.opened),
@@ -131,34 +131,6 @@ fn report_on(
   }
 }
 
-// By trainee id, the address of each who shares a name with another who has started this drill.
-fn namesakes_emails(db: State, accounts: Members, editor: Staff, id: Str) -> Map<Text, Text> {
-  var ids_by_name = Map<Text, List<Text>>()
-  for (trainee_id, _) in access.all_runs(db, editor, id) {
-    ids_by_name.get_or_insert(bare_name(account.name_of(db, trainee_id)), []).push(trainee_id)
-  }
-
-  var emails = Map<Text, Text>()
-  for _, ids in ids_by_name {
-    if ids.size < 2 { continue }
-    for trainee_id in ids {
-      if accounts.get(trainee_id) is some(member) { emails[trainee_id] = member.name }
-    }
-  }
-
-  emails
-}
-
-// Sets aside case and spacing, including any that can't be seen.
-fn bare_name(name: Str) -> Text {
-  var bare = ""
-  for char in name.chars {
-    if not char.is_space() and not unicode.is_default_ignorable(char) { bare.push_char(char) }
-  }
-
-  wording.caseless(bare)
-}
-
 fn marked_runs(
   db: State,
   accounts: Members,
@@ -166,7 +138,7 @@ fn marked_runs(
   id: Str,
   marker: Marker,
 ) -> List<MarkedRun> {
-  emails = namesakes_emails(db, accounts, editor, id)
+  emails = namesakes.emails(db, accounts, editor, id)
   access.all_runs(db, editor, id).map(((trainee_id, run)) => {
     summaries = access.summaries_of(db, editor, id, trainee_id)
     MarkedRun {

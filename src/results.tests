@@ -292,13 +292,6 @@ test "trainees of one name are shown with their addresses, in the drills that bo
   })
 }
 
-test "a name is the same whatever its case and spacing, and only then" {
-  expect bare_name(each(" sam\tLEE ", "SamLee", "Sam\u{a0}Lee\u{200b}")) == bare_name("Sam Lee")
-  expect bare_name("Işıl İnce") == bare_name(each("IŞIL İNCE", "ışıl ince"))
-  expect bare_name("Zoë") == bare_name("ZOE\u{308}")
-  expect bare_name(each("Sam Leigh", "Sam Lée", "Sam-Lee")) != bare_name("Sam Lee")
-}
-
 fn counted(marks: [Mark]) -> Tally {
   var tally = Tally { current: 0, outdated: 0, missing: 0, never_reported: 0 }
   for mark in marks {
