@@ -4,13 +4,14 @@ import ./account { joined, signed_in }
 import ./desk
 import ./drills
 import ./main { play }
+import ./marking { Mark }
 import ./notepad
 import ./notepad { Class }
 import ./scenes {
   change_status, click_each, drafted, published, published_sample, rule_on, send_script, sitting_of,
   take_drill, verdicts_in,
 }
-import ./wordings
+import ./wording
 
 with scenarios, test_tabs
 

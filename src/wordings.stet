@@ -1,11 +1,11 @@
 // The wordings in a drill's saved summaries, as its editors see them.
 import server/backend { Staff }
 import ../share/tally { Tally }
-import ./access
+import ../share/verdict { Verdict }
 import ./account
 import ./history
 import ./history { Word }
-import ./marking { Mark, Marker }
+import ./marked_drill { MarkedDrill }
 import ./questions { Mention }
 import ./ruling { Ruling, Sense }
 import ./script { Fact }
@@ -40,21 +40,22 @@ pub data Wording {
 pub data FactWordings { fact: Fact, offers: List<Mention>, wordings: List<Wording> }
 
 export query of_drill(editor: Staff, db: State, id: Text) -> List<FactWordings> {
-  written = access.whole_script(db, editor, id)
-  rulings = access.all_rulings(db, editor, id)
-  marker = Marker(written, rulings)
-  runs = access.all_runs(db, editor, id).map(((trainee_id, _)) => {
-    marker.mark_all(access.summaries_of(db, editor, id, trainee_id).map(it => copy it.answers))
+  drill = MarkedDrill(db, editor, id)
+  List.filled_by(drill.written.facts.size, field => FactWordings {
+    fact: drill.written.facts[field],
+    offers: offers(drill.marker.history_of(field)),
+    wordings: listed(db, drill, field),
   })
+}
 
-  List.filled_by(written.facts.size, field => {
-    (fact, words) = (written.facts[field], marker.history_of(field))
-    FactWordings {
-      fact,
-      offers: offers(words),
-      wordings: listed(db, fact, field, words, rulings, runs),
-    }
-  })
+// Only an answer that's never reported can make its wording need a ruling, so this skips the rest.
+pub fn count_needing_ruling(drill: MarkedDrill) -> Int {
+  var count = 0
+  for field in 0..drill.written.facts.size {
+    count += uses_by_gist(drill, field, only: :never_reported).count((_, it) => it.needs_ruling())
+  }
+
+  count
 }
 
 // Each value that a ruling may name, as it was first given.
@@ -74,49 +75,53 @@ pub fn is_counted(words: [Word], gist: Str) -> Bool {
   not gist.is_empty() and not history.has_words(words, gist)
 }
 
-type Uses { text: Text, ruling: Ruling? = none, marks: List<Mark> = [], trainees: Set<Int> = Set() }
+// One wording's ruling, and the verdict and the trainee of each summary that counts toward it.
+type Uses {
+  text: Text,
+  ruling: Ruling? = none,
+  verdicts: List<Verdict> = [],
+  trainees: Set<Int> = Set(),
+}
 
-// `field` is the fact's position and `words` is its history. `runs` has each trainee's marks.
-fn listed(
-  db: State,
-  fact: Fact,
-  field: Int,
-  words: [Word],
-  rulings: [Ruling],
-  runs: [List<List<Mark>>],
-) -> List<Wording> {
+fn Uses.needs_ruling(self) -> Bool { @ruling is none and @verdicts.has(:never_reported) }
+
+// The wordings of the fact at position `field`. `only` leaves out the answers with other verdicts.
+fn uses_by_gist(drill: MarkedDrill, field: Int, only: Verdict? = none) -> Map<Gist, Uses> {
   var by_gist = Map<Gist, Uses>()
-  for ruling in rulings {
-    if ruling.fact_id == fact.id {
+  for ruling in drill.rulings {
+    if ruling.fact_id == drill.written.facts[field].id {
       by_gist[wording.gist(ruling.text)] = Uses { text: ruling.text, ruling }
     }
   }
 
-  for trainee, run in runs {
-    for at, summary in run {
+  words = drill.marker.history_of(field)
+  for trainee, run in drill.runs {
+    for at, summary in run.marks {
       mark = summary[field]
+      if only is some(verdict) and mark.verdict != verdict { continue }
       gist = wording.gist(mark.answer)
       if not is_counted(words[..at + 1], gist) { continue }
       edit uses = by_gist.get_or_insert(gist, Uses { text: mark.answer })
-      uses.marks.push(mark)
+      uses.verdicts.push(mark.verdict)
       _ = uses.trainees.add(trainee)
     }
   }
 
-  found = by_gist.map((gist, uses) => {
-    tally = Tally(uses.marks.map(mark => mark.verdict))
-    Wording {
-      subject: Subject {
-        fact_id: fact.id,
-        gist,
-        ruling: uses.ruling.map(it => ShownRuling(db, it)),
-      },
-      text: uses.text,
-      summary_count: uses.marks.size,
-      trainee_count: uses.trainees.size,
-      tally,
-      needs_ruling: uses.ruling is none and tally.never_reported > 0,
-    }
+  by_gist
+}
+
+fn listed(db: State, drill: MarkedDrill, field: Int) -> List<Wording> {
+  found = uses_by_gist(drill, field).map((gist, uses) => Wording {
+    subject: Subject {
+      fact_id: drill.written.facts[field].id,
+      gist,
+      ruling: uses.ruling.map(it => ShownRuling(db, it)),
+    },
+    text: uses.text,
+    summary_count: uses.verdicts.size,
+    trainee_count: uses.trainees.size,
+    tally: Tally(uses.verdicts),
+    needs_ruling: uses.needs_ruling(),
   })
 
   found.sorted_by(it => (not it.needs_ruling, -it.summary_count, it.subject.gist[..]))
