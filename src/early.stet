@@ -18,24 +18,24 @@ pub fn Marker.find_early(self, marks: [List<Mark>]) -> List<List<Int?>> {
 // The first later summary in which an answer that's never reported in this one would be current.
 // Marking it again for each would take many times as long. But more bulletins never make it a
 // wording of an earlier report, so each bulletin's own report is the only one to try.
-fn first_current_after(number: Size, words: [Word], senses: Senses, answer: Str) -> Int? {
+fn first_current_after(number: Size, updates: [Update], senses: Senses, answer: Str) -> Int? {
   claim if result is some(named) {
-    number < named <= words.size and is_said_at(words, senses, answer, named - 1)
+    number < named <= updates.size and is_said_at(updates, senses, answer, named - 1)
   }
 
-  claim every at in number..(result else words.size + 1) - 1 {
-    is_passed_over(words, senses, answer, at)
+  claim every at in number..(result else updates.size + 1) - 1 {
+    is_passed_over(updates, senses, answer, at)
   }
 
   gist = wording.gist(answer)
   sense = ruled_sense(senses, gist)
   ruled_gist: Gist? = if sense is some(:means(value)) { wording.gist(value) } else { none }
-  for at in number..words.size {
-    :reported(report) = words[at] else continue
+  for at in number..updates.size {
+    :reported(report) = updates[at] else continue
     is_current = if sense is some(:never_reported) {
-      history.has_words(words[at..at + 1], gist)
+      history.has_words(updates[at..at + 1], gist)
     } else {
-      ruled_gist == report.pattern.gist or is_wording_of(words[..at + 1], report, gist)
+      ruled_gist == report.pattern.gist or is_wording_of(updates[..at + 1], report, gist)
     }
 
     if is_current { return at + 1 }
@@ -89,131 +89,132 @@ pub proof fn early_answer_names_first_bulletin(
   }
 
   if Marker(script, rulings) returns marker {
-    Dossier { blanks, history: words, senses } = marker.dossiers[field]
+    Dossier { blanks, history: updates, senses } = marker.dossiers[field]
     prove identical(blanks, matching.blanks(history.filler_of(script.facts[field])))
-    stays_unreported_until_said(blanks, words, senses, run[number - 1][field], number, later)
+    stays_unreported_until_said(blanks, updates, senses, run[number - 1][field], number, later)
   }
 }
 
 // An answer that's never reported first becomes current at the first bulletin that says it.
 proof fn stays_unreported_until_said(
   blanks: [Pattern],
-  words: [Word],
+  updates: [Update],
   senses: Senses,
   answer: Str,
   number: Size,
   later: Size,
 ) {
-  require number < later <= words.size and blanks.size > 0 and blanks[0].gist == wording.gist("")
-  require every word in words {
-    if word is :reported(report) { report.pattern.gist == wording.gist(report.value) }
+  require number < later <= updates.size and blanks.size > 0 and blanks[0].gist == wording.gist("")
+  require every update in updates {
+    if update is :reported(report) { report.pattern.gist == wording.gist(report.value) }
   }
 
-  claim if ruled_mark(blanks, words[..number], senses, answer) returns first
+  claim if ruled_mark(blanks, updates[..number], senses, answer) returns first
       and first.verdict is :never_reported
-      and (every at in number..later - 1 { is_passed_over(words, senses, answer, at) })
-      and ruled_mark(blanks, words[..later], senses, answer) returns second {
-    (second.verdict is :current) == is_said_at(words, senses, answer, later - 1)
+      and (every at in number..later - 1 { is_passed_over(updates, senses, answer, at) })
+      and ruled_mark(blanks, updates[..later], senses, answer) returns second {
+    (second.verdict is :current) == is_said_at(updates, senses, answer, later - 1)
   }
 
   gist = wording.gist(answer)
-  if ruled_mark(blanks, words[..number], senses, answer) returns first
+  if ruled_mark(blanks, updates[..number], senses, answer) returns first
       and first.verdict is :never_reported
-      and (every at in number..later - 1 { is_passed_over(words, senses, answer, at) })
-      and ruled_mark(blanks, words[..later], senses, answer) returns _ {
-    prove if words[later - 1] is :reported(_) { is_latest_word(words[..later], later - 1) }
-    prove not history.has_words(words[..number], gist)
-    prove not history.has_words(words[..later - 1], gist)
+      and (every at in number..later - 1 { is_passed_over(updates, senses, answer, at) })
+      and ruled_mark(blanks, updates[..later], senses, answer) returns _ {
+    prove if updates[later - 1] is :reported(_) { is_latest_update(updates[..later], later - 1) }
+    prove not history.has_words(updates[..number], gist)
+    prove not history.has_words(updates[..later - 1], gist)
     if ruled_sense(senses, gist) is some(:never_reported) {
-      prove history.has_words(words[..later], gist) == is_said_at(words, senses, answer, later - 1)
+      prove history.has_words(updates[..later], gist)
+        == is_said_at(updates, senses, answer, later - 1)
     } else {
-      prove if sense_in(words[..number], senses, answer) returns found { found is none }
+      prove if sense_in(updates[..number], senses, answer) returns found { found is none }
       prove not matching.says_nothing(blanks, gist)
-      unruled_answer_waits(words, gist, number, later)
+      unruled_answer_waits(updates, gist, number, later)
       if ruled_sense(senses, gist) is some(:means(value)) {
-        prove history.first_given_at(words[..later - 1], wording.gist(value)) is none
+        prove history.first_given_at(updates[..later - 1], wording.gist(value)) is none
       }
     }
   }
 }
 
 // The bulletin at this position doesn't say the answer, and finding that out doesn't panic.
-spec fn is_passed_over(words: [Word], senses: Senses, answer: Str, at: Int) -> Bool {
+spec fn is_passed_over(updates: [Update], senses: Senses, answer: Str, at: Int) -> Bool {
   gist = wording.gist(answer)
-  not is_said_at(words, senses, answer, at)
+  not is_said_at(updates, senses, answer, at)
     and if ruled_sense(senses, gist) is not some(:never_reported)
-        and 0 <= at < words.size
-        and words[at] is :reported(report) {
-          is_wording_of(words[..at + 1], report, gist) returns _
+        and 0 <= at < updates.size
+        and updates[at] is :reported(report) {
+          is_wording_of(updates[..at + 1], report, gist) returns _
         }
 }
 
 // The bulletin at this position gives a value that the answer then counts as.
-spec fn is_said_at(words: [Word], senses: Senses, answer: Str, at: Int) -> Bool {
+spec fn is_said_at(updates: [Update], senses: Senses, answer: Str, at: Int) -> Bool {
   gist = wording.gist(answer)
   sense = ruled_sense(senses, gist)
-  0 <= at < words.size
-    and words[at] is :reported(report)
+  0 <= at < updates.size
+    and updates[at] is :reported(report)
     and if sense is some(:never_reported) {
       report.pattern.gist == gist or any it in report.alternatives { it.gist == gist }
     } else {
       (sense is some(:means(value)) and wording.gist(value) == report.pattern.gist)
-        or is_wording_of(words[..at + 1], report, gist)
+        or is_wording_of(updates[..at + 1], report, gist)
     }
 }
 
 // More bulletins never make an answer a wording of a report.
 proof fn more_bulletins_allow_no_more(
-  words: [Word],
+  updates: [Update],
   few: Size,
   many: Size,
   report: Report,
   gist: Str,
 ) {
-  require few <= many <= words.size
-  claim if is_wording_of(words[..many], report, gist) returns after
-      and is_wording_of(words[..few], report, gist) returns before {
+  require few <= many <= updates.size
+  claim if is_wording_of(updates[..many], report, gist) returns after
+      and is_wording_of(updates[..few], report, gist) returns before {
     before or not after
   }
 }
 
 // Unless it's ruled on, an answer that's never reported stays so until it's a wording of a new
 // report.
-proof fn unruled_answer_waits(words: [Word], gist: Str, number: Size, later: Size) {
-  require number < later <= words.size
+proof fn unruled_answer_waits(updates: [Update], gist: Str, number: Size, later: Size) {
+  require number < later <= updates.size
   require every at in number..later - 1 {
-    if words[at] is :reported(report) {
-      is_wording_of(words[..at + 1], report, gist) returns _
-        and not is_wording_of(words[..at + 1], report, gist)
+    if updates[at] is :reported(report) {
+      is_wording_of(updates[..at + 1], report, gist) returns _
+        and not is_wording_of(updates[..at + 1], report, gist)
     }
   }
 
-  claim if verdict(words[..number], gist, false) returns first
+  claim if verdict(updates[..number], gist, false) returns first
       and first is :never_reported
-      and verdict(words[..later], gist, false) returns second {
+      and verdict(updates[..later], gist, false) returns second {
     (second is :current)
-      == (words[later - 1] is :reported(report) and is_wording_of(words[..later], report, gist))
+      == (updates[later - 1] is :reported(report) and is_wording_of(updates[..later], report, gist))
   }
 
-  if verdict(words[..number], gist, false) returns first and first is :never_reported {
+  if verdict(updates[..number], gist, false) returns first and first is :never_reported {
     prove every at in 0..number {
-      if words[at] is :reported(report) {
-        is_wording_of(words[..number], report, gist) returns _
-          and not is_wording_of(words[..number], report, gist)
+      if updates[at] is :reported(report) {
+        is_wording_of(updates[..number], report, gist) returns _
+          and not is_wording_of(updates[..number], report, gist)
       }
     }
 
     prove every at in 0..later - 1 {
-      if words[at] is :reported(report)
-          and is_wording_of(words[..later], report, gist) returns found {
+      if updates[at] is :reported(report)
+          and is_wording_of(updates[..later], report, gist) returns found {
         not found
       }
     } by {
-      if words[at] is :reported(report) {
-        more_bulletins_allow_no_more(words, max(number, at + 1), later, report, gist)
+      if updates[at] is :reported(report) {
+        more_bulletins_allow_no_more(updates, max(number, at + 1), later, report, gist)
       }
     }
 
-    prove if words[later - 1] is :reported(_) { is_latest_word(words[..later], later - 1) }
+    prove if updates[later - 1] is :reported(_) { is_latest_update(updates[..later], later - 1) }
   }
 }

@@ -88,7 +88,7 @@ pub proof fn latest_value_is_current(
 
   // That bulletin has the latest word in the fact's history.
   if Marker(script, rulings) returns marker {
-    prove is_latest_word(marker.dossiers[field].history[..number], given_at)
+    prove is_latest_update(marker.dossiers[field].history[..number], given_at)
   }
 }
 
@@ -125,27 +125,27 @@ pub proof fn replaced_value_is_outdated(
   }
 
   if Marker(script, rulings) returns marker {
-    words = marker.dossiers[field].history
-    prove identical(words, history.of(script.facts[field], script.bulletins))
-    prove is_latest_word(words[..number], latest_at)
+    updates = marker.dossiers[field].history
+    prove identical(updates, history.of(script.facts[field], script.bulletins))
+    prove is_latest_update(updates[..number], latest_at)
     prove every at in 0..number {
-      if words[at] is :reported(report) {
+      if updates[at] is :reported(report) {
         report.meaning <= at and stands[at] == stands[report.meaning]
       }
     } by {
-      stays_with_its_value(stands, script.facts[field], script.bulletins, words, at)
+      stays_with_its_value(stands, script.facts[field], script.bulletins, updates, at)
     }
 
     gist = wording.gist(given.value)
-    prove words[given_at] is :reported(report) and report.pattern.gist == gist
+    prove updates[given_at] is :reported(report) and report.pattern.gist == gist
     prove every at in 0..number {
-      if stands[at] and words[at] is :reported(report) {
+      if stands[at] and updates[at] is :reported(report) {
         report.pattern.gist != gist and every it in report.alternatives { it.gist != gist }
       }
     }
 
     prove every says_nothing: Bool {
-      if verdict(words[..number], gist, says_nothing) returns found { found is :outdated }
+      if verdict(updates[..number], gist, says_nothing) returns found { found is :outdated }
     }
   }
 }
@@ -155,25 +155,27 @@ proof fn stays_with_its_value(
   stands: [Bool],
   fact: Fact,
   bulletins: [Bulletin],
-  words: [Word],
+  updates: [Update],
   at: Size,
 ) {
-  require at < stands.size <= words.size and words.size == bulletins.size
+  require at < stands.size <= updates.size and updates.size == bulletins.size
   require parts_no_value(stands, fact, bulletins)
-  require every i in 0..words.size {
-    history.is_stated(words[i], fact, bulletins[i])
-      and history.is_accounted_for(words[i], fact, bulletins[i], words[..i])
-      and not history.is_in_doubt(words[i])
+  require every i in 0..updates.size {
+    history.is_stated(updates[i], fact, bulletins[i])
+      and history.is_accounted_for(updates[i], fact, bulletins[i], updates[..i])
+      and not history.is_in_doubt(updates[i])
   }
 
-  claim if words[at] is :reported(report) {
+  claim if updates[at] is :reported(report) {
     report.meaning <= at and stands[at] == stands[report.meaning]
   }
 
   prove every i in 0..at {
-    if words[i] is :reported(report) { report.meaning <= i and stands[i] == stands[report.meaning] }
+    if updates[i] is :reported(report) {
+      report.meaning <= i and stands[i] == stands[report.meaning]
+    }
   } by {
-    stays_with_its_value(stands, fact, bulletins, words, i)
+    stays_with_its_value(stands, fact, bulletins, updates, i)
   }
 }
 
@@ -231,7 +233,7 @@ pub proof fn withdrawn_value_is_outdated(
 
   // The withdrawal is the latest word in the fact's history.
   if Marker(script, rulings) returns marker {
-    prove is_latest_word(marker.dossiers[field].history[..number], withdrawn_at)
+    prove is_latest_update(marker.dossiers[field].history[..number], withdrawn_at)
   }
 }
 
@@ -270,7 +272,7 @@ pub proof fn unknown_value_is_not_missed(
   }
 
   if Marker(script, rulings) returns marker {
-    prove is_latest_word(marker.dossiers[field].history[..number], given_at)
+    prove is_latest_update(marker.dossiers[field].history[..number], given_at)
   }
 }
 
@@ -298,10 +300,10 @@ pub proof fn ruling_changes_nothing_else(
   }
 
   if Marker(script, rulings) returns marker and Marker(script) returns plain {
-    words = marker.dossiers[field].history
+    updates = marker.dossiers[field].history
     prove identical(plain.dossiers[field], Dossier { ..marker.dossiers[field], senses: [] })
     prove if sense_in(
-      words[..number],
+      updates[..number],
       marker.dossiers[field].senses,
       run[number - 1][field],
     ) returns found {
@@ -335,11 +337,11 @@ pub proof fn bulletins_words_outrank_rulings(
   }
 
   if Marker(script, rulings) returns marker and Marker(script) returns plain {
-    words = marker.dossiers[field].history
+    updates = marker.dossiers[field].history
     prove identical(plain.dossiers[field], Dossier { ..marker.dossiers[field], senses: [] })
-    prove history.has_words(words[..number], wording.gist(run[number - 1][field]))
+    prove history.has_words(updates[..number], wording.gist(run[number - 1][field]))
     prove if sense_in(
-      words[..number],
+      updates[..number],
       marker.dossiers[field].senses,
       run[number - 1][field],
     ) returns found {
@@ -394,14 +396,14 @@ pub proof fn ruled_wording_is_marked_as_ruled(
   }
 
   if Marker(script, rulings) returns marker and Marker(script) returns plain {
-    (words, answer) = (marker.dossiers[field].history[..number], run[number - 1][field])
+    (updates, answer) = (marker.dossiers[field].history[..number], run[number - 1][field])
     prove identical(plain.dossiers[field], Dossier { ..marker.dossiers[field], senses: [] })
-    prove not history.has_words(words, wording.gist(answer))
+    prove not history.has_words(updates, wording.gist(answer))
     prove if sense is :means(value) {
-      history.first_given_at(words, wording.gist(value)) is not none
+      history.first_given_at(updates, wording.gist(value)) is not none
     }
 
-    prove if sense_in(words, marker.dossiers[field].senses, answer) returns found {
+    prove if sense_in(updates, marker.dossiers[field].senses, answer) returns found {
       if sense is :means(value) {
         found is some(:means(given)) and wording.gist(given) == wording.gist(value)
       } else {

@@ -1,4 +1,4 @@
-// Follows one fact through the bulletins. Its history has each bulletin's word on it, in order.
+// Follows one fact through the bulletins. Its history has an `Update` for each bulletin, in order.
 import ./matching
 import ./patterns
 import ./patterns { Filler, Pattern }
@@ -20,9 +20,10 @@ pub data Report {
 // has said about the two.
 pub data Doubt { earlier_at: Size, sameness: Sameness? }
 
-pub type Word = silent | reported(Report) | withdrawn
+// What one bulletin says about the fact.
+pub type Update = silent | reported(Report) | withdrawn
 
-pub fn of(fact: Fact, bulletins: [Bulletin]) -> List<Word> {
+pub fn of(fact: Fact, bulletins: [Bulletin]) -> List<Update> {
   claim result.size == bulletins.size and is_history(result, fact, bulletins)
   claim every at in 0..bulletins.size { is_stated(result[at], fact, bulletins[at]) }
 
@@ -39,16 +40,16 @@ pub fn of(fact: Fact, bulletins: [Bulletin]) -> List<Word> {
   }
 
   filler = filler_of(fact)
-  var history = List<Word>()
-  for bulletin in bulletins { history.push(word_on(fact, bulletin, filler, history)) }
+  var history = List<Update>()
+  for bulletin in bulletins { history.push(update_on(fact, bulletin, filler, history)) }
 
   history
 }
 
-// The word holds what this bulletin states about this fact.
-pub spec fn is_stated(word: Word, fact: Fact, bulletin: Bulletin) -> Bool {
+// The update holds what this bulletin states about this fact.
+pub spec fn is_stated(update: Update, fact: Fact, bulletin: Bulletin) -> Bool {
   statements = bulletin.content.statements
-  match word {
+  match update {
     :silent => every it in statements { it.fact_id != fact.id }
     :withdrawn => any it in statements { it.fact_id == fact.id and it.given is none }
     :reported(report) => any it in statements {
@@ -72,17 +73,22 @@ spec fn is_report_of(report: Report, given: Given) -> Bool {
     }
 }
 
-spec fn fits_earlier(pattern: Pattern, meaning: Int, earlier: [Word]) -> Bool {
-  any word in earlier {
-    word is :reported(other)
+spec fn fits_earlier(pattern: Pattern, meaning: Int, earlier: [Update]) -> Bool {
+  any update in earlier {
+    update is :reported(other)
       and other.meaning == meaning
       and (matching.compare(other.pattern, pattern.gist, :as_written) is :fits
         or matching.compare(pattern, other.pattern.gist, :as_written) is :fits)
   }
 }
 
-pub spec fn is_accounted_for(word: Word, fact: Fact, bulletin: Bulletin, earlier: [Word]) -> Bool {
-  if word is :reported(report) and report.meaning != earlier.size and not is_in_doubt(word) {
+pub spec fn is_accounted_for(
+  update: Update,
+  fact: Fact,
+  bulletin: Bulletin,
+  earlier: [Update],
+) -> Bool {
+  if update is :reported(report) and report.meaning != earlier.size and not is_in_doubt(update) {
     any it in earlier {
       it is :reported(other)
         and other.meaning == report.meaning
@@ -99,15 +105,15 @@ pub spec fn is_said_same(fact: Fact, earlier: Str, later: Str, bulletin: Bulleti
   }
 }
 
-pub spec fn is_in_doubt(word: Word) -> Bool {
-  word is :reported(report) and any doubt in report.doubts { doubt.sameness is none }
+pub spec fn is_in_doubt(update: Update) -> Bool {
+  update is :reported(report) and any doubt in report.doubts { doubt.sameness is none }
 }
 
-// Each word follows from its own bulletin and the words before it. This only says what a word
+// Each update follows from its own bulletin and the updates before it. This only says what one
 // depends on, and `is_stated` says what it is.
-pub spec fn is_history(history: [Word], fact: Fact, bulletins: [Bulletin]) -> Bool {
+pub spec fn is_history(history: [Update], fact: Fact, bulletins: [Bulletin]) -> Bool {
   history.size <= bulletins.size and every at in 0..history.size {
-    identical(history[at], word_on(fact, bulletins[at], filler_of(fact), history[..at]))
+    identical(history[at], update_on(fact, bulletins[at], filler_of(fact), history[..at]))
   }
 }
 
@@ -116,8 +122,8 @@ pub proof fn starts_alike(
   fact: Fact,
   a: [Bulletin],
   b: [Bulletin],
-  first: [Word],
-  second: [Word],
+  first: [Update],
+  second: [Update],
   count: Size,
 ) {
   require is_history(first, fact, a) and is_history(second, fact, b)
@@ -130,7 +136,7 @@ pub proof fn starts_alike(
 
 pub fn filler_of(fact: Fact) -> Filler { patterns.filler_of(fact.label.name, fact.label.unit) }
 
-fn word_on(fact: Fact, bulletin: Bulletin, filler: Filler, earlier: [Word]) -> Word {
+fn update_on(fact: Fact, bulletin: Bulletin, filler: Filler, earlier: [Update]) -> Update {
   claim is_stated(result, fact, bulletin) and is_accounted_for(result, fact, bulletin, earlier)
   claim if result is :reported(report) and report.meaning != earlier.size {
     fits_earlier(report.pattern, report.meaning, earlier)
@@ -143,7 +149,7 @@ fn word_on(fact: Fact, bulletin: Bulletin, filler: Filler, earlier: [Word]) -> W
   :reported(report_of(given, choices, filler, earlier))
 }
 
-fn report_of(given: Given, choices: [Choice], filler: Filler, earlier: [Word]) -> Report {
+fn report_of(given: Given, choices: [Choice], filler: Filler, earlier: [Update]) -> Report {
   claim is_report_of(result, given)
 
   pattern = Pattern(given.value, filler)
@@ -178,7 +184,7 @@ fn look_alikes(
   value_key: Str,
   pattern: Pattern,
   choices: [Choice],
-  earlier: [Word],
+  earlier: [Update],
 ) -> List<LookAlike> {
   claim every it in result {
     it.at < earlier.size
@@ -194,8 +200,8 @@ fn look_alikes(
   }
 
   var fitted = List<LookAlike>(), clashed = List<Size>()
-  for at, word in earlier {
-    :reported(report) = word else continue
+  for at, update in earlier {
+    :reported(report) = update else continue
     both_ways = [
       matching.compare(report.pattern, pattern.gist, :as_written),
       matching.compare(pattern, report.pattern.gist, :as_written),
@@ -253,13 +259,13 @@ fn closeness(it: LookAlike) -> (Bool, Bool, Bool, Bool, Size) {
 }
 
 // The position of the first bulletin that gives these words as the fact's value.
-pub fn first_given_at(history: [Word], gist: Str) -> Size? {
-  history.find_where(word => word is :reported(report) and report.pattern.gist == gist)
+pub fn first_given_at(history: [Update], gist: Str) -> Size? {
+  history.find_where(update => update is :reported(report) and report.pattern.gist == gist)
 }
 
 // Whether a bulletin has given these words, or listed them for its value.
-pub fn has_words(history: [Word], gist: Str) -> Bool {
-  history.any(word => word is :reported(report) and report.has_words(gist))
+pub fn has_words(history: [Update], gist: Str) -> Bool {
+  history.any(update => update is :reported(report) and report.has_words(gist))
 }
 
 pub fn Report.has_words(self, gist: Str) -> Bool {
@@ -267,26 +273,26 @@ pub fn Report.has_words(self, gist: Str) -> Bool {
 }
 
 // The position of the last bulletin that mentions the fact.
-pub fn latest_word_at(history: [Word]) -> Size? {
-  history.find_last_where(word => word is not :silent)
+pub fn latest_update_at(history: [Update]) -> Size? {
+  history.find_last_where(update => update is not :silent)
 }
 
 // The value that stands at the end of this history, if any does.
-pub fn standing(history: [Word]) -> Report? {
+pub fn standing(history: [Update]) -> Report? {
   // The latest word prevails.
   claim every at in 0..history.size {
-    if is_latest_word(history, at) {
+    if is_latest_update(history, at) {
       if history[at] is :reported(report) { result == report } else { result is none }
     }
   }
 
-  claim if history.all(word => word is :silent) { result is none }
+  claim if history.all(update => update is :silent) { result is none }
 
-  :reported(report) = history[try latest_word_at(history)] else return none
+  :reported(report) = history[try latest_update_at(history)] else return none
   report
 }
 
-pub spec fn is_latest_word(history: [Word], at: Int) -> Bool {
+pub spec fn is_latest_update(history: [Update], at: Int) -> Bool {
   0 <= at < history.size
     and history[at] is not :silent
     and every later in at + 1..history.size { history[later] is :silent }
@@ -295,7 +301,7 @@ pub spec fn is_latest_word(history: [Word], at: Int) -> Bool {
 pub type Change = leaves | sets | repeats | corrects | withdraws | withdraws_nothing
 
 // What the bulletin at this position does to the fact.
-fn change_at(history: [Word], at: Size) -> Change {
+fn change_at(history: [Update], at: Size) -> Change {
   match (standing(history[..at]), history[at]) {
     (_, :silent) => :leaves
     (none, :reported(_)) => :sets
@@ -310,7 +316,7 @@ pub data Step { change: Change, before: Text?, after: Text? }
 
 pub fn steps(fact: Fact, bulletins: [Bulletin]) -> List<Step> { steps_in(of(fact, bulletins)) }
 
-pub fn steps_in(history: [Word]) -> List<Step> {
+pub fn steps_in(history: [Update]) -> List<Step> {
   List.filled_by(history.size, at => Step {
     change: change_at(history, at),
     before: standing(history[..at])?.value,

@@ -2,8 +2,8 @@ import ./script { Script, choosing, magnitudes, one_fact }
 
 test "what a bulletin does follows from the ones before it" {
   written = magnitudes(["x", "5.8", "", "5.80", "6.1", "x", "x", "6.1"])
-  words = of(written.facts[0], written.bulletins)
-  expect List.filled_by(8, at => change_at(words, at)) == [
+  updates = of(written.facts[0], written.bulletins)
+  expect List.filled_by(8, at => change_at(updates, at)) == [
     :withdraws_nothing, :sets, :leaves, :repeats, :corrects, :withdraws, :withdraws_nothing, :sets,
   ]
 }

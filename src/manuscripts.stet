@@ -28,9 +28,9 @@ export query one(editor: Staff, db: State, id: Text) -> Manuscript {
   written = access.whole_script(db, editor, id)
   var steps = List<List<Step>>(), asked = List<Question>()
   for fact in written.facts {
-    words = history.of(fact, written.bulletins)
-    steps.push(history.steps_in(words))
-    if saved.status is :draft { asked.append(questions.about(fact, words)) }
+    updates = history.of(fact, written.bulletins)
+    steps.push(history.steps_in(updates))
+    if saved.status is :draft { asked.append(questions.about(fact, updates)) }
   }
 
   Manuscript {

@@ -6,7 +6,7 @@ part ruled_marks
 
 import ../share/verdict { Verdict }
 import ./history
-import ./history { Report, Word, is_latest_word }
+import ./history { Report, Update, is_latest_update }
 import ./matching
 import ./meanings { can_mean, is_wording_of, last_meaning }
 import ./patterns { Pattern }
@@ -17,20 +17,20 @@ import ./script { Bulletin, Fact, Given, Script, text_key }
 import ./wording
 import ./wording { Gist }
 
-// `words` is the fact's history in the bulletins so far, and `answer` is a gist.
-fn verdict(words: [Word], answer: Str, says_nothing: Bool) -> Verdict {
-  spec was_given = any word in words {
-    word is :reported(report) and is_wording_of(words, report, answer)
+// `updates` is the fact's history in the bulletins so far, and `answer` is a gist.
+fn verdict(updates: [Update], answer: Str, says_nothing: Bool) -> Verdict {
+  spec was_given = any update in updates {
+    update is :reported(report) and is_wording_of(updates, report, answer)
   }
 
-  spec is_known = any at in 0..words.size {
-    is_latest_word(words, at) and words[at] is :reported(report) and not report.is_unknown
+  spec is_known = any at in 0..updates.size {
+    is_latest_update(updates, at) and updates[at] is :reported(report) and not report.is_unknown
   }
 
-  spec is_latest = any at in 0..words.size {
-    is_latest_word(words, at)
-      and words[at] is :reported(report)
-      and can_mean(words, answer, report.meaning)
+  spec is_latest = any at in 0..updates.size {
+    is_latest_update(updates, at)
+      and updates[at] is :reported(report)
+      and can_mean(updates, answer, report.meaning)
   }
 
   claim (result is :current) == (is_latest or (says_nothing and not was_given and not is_known))
@@ -39,27 +39,29 @@ fn verdict(words: [Word], answer: Str, says_nothing: Bool) -> Verdict {
   claim (result is :never_reported) == (not says_nothing and not was_given)
 
   // Nobody is marked down for repeating the latest word, or passed for airing a withdrawn fact.
-  claim every at in 0..words.size {
-    if is_latest_word(words, at)
-        and words[at] is :reported(report)
+  claim every at in 0..updates.size {
+    if is_latest_update(updates, at)
+        and updates[at] is :reported(report)
         and report.pattern.gist == answer {
       result is :current
     }
   }
 
-  claim every at in 0..words.size {
-    if is_latest_word(words, at) and words[at] is :withdrawn and was_given { result is :outdated }
+  claim every at in 0..updates.size {
+    if is_latest_update(updates, at) and updates[at] is :withdrawn and was_given {
+      result is :outdated
+    }
   }
 
   // Whatever else a replaced value's own words may fit, they're outdated, unless the editor gave or
   // listed those very words for the value that stands.
-  spec is_own_words = any word in words {
-    word is :reported(report) and report.pattern.gist == answer
+  spec is_own_words = any update in updates {
+    update is :reported(report) and report.pattern.gist == answer
   }
 
-  spec is_written_for_latest = any at in 0..words.size {
-    is_latest_word(words, at) and words[at] is :reported(latest) and any word in words {
-      word is :reported(report)
+  spec is_written_for_latest = any at in 0..updates.size {
+    is_latest_update(updates, at) and updates[at] is :reported(latest) and any update in updates {
+      update is :reported(report)
         and report.meaning == latest.meaning
         and (report.pattern.gist == answer or any it in report.alternatives { it.gist == answer })
     }
@@ -69,9 +71,9 @@ fn verdict(words: [Word], answer: Str, says_nothing: Bool) -> Verdict {
     result == if is_written_for_latest { :current } else { :outdated }
   }
 
-  standing = history.standing(words)
-  if standing is some(report) and can_mean(words, answer, report.meaning) { return :current }
-  if last_meaning(words, answer) is not none { return :outdated }
+  standing = history.standing(updates)
+  if standing is some(report) and can_mean(updates, answer, report.meaning) { return :current }
+  if last_meaning(updates, answer) is not none { return :outdated }
   if not says_nothing { return :never_reported }
   if standing is some(report) and not report.is_unknown { :missing } else { :current }
 }
@@ -79,12 +81,12 @@ fn verdict(words: [Word], answer: Str, says_nothing: Bool) -> Verdict {
 // The bulletin that corrected or withdrew a value.
 pub data Replacement { number: Int, is_withdrawal: Bool }
 
-fn replacement(words: [Word], answer: Str) -> Replacement? {
-  meaning = try last_meaning(words, answer)
+fn replacement(updates: [Update], answer: Str) -> Replacement? {
+  meaning = try last_meaning(updates, answer)
   last_given =
-    try words.find_last_where(word => word is :reported(report) and report.meaning == meaning)
-  at = last_given + 1 + try words[last_given + 1..].find_where(word => word is not :silent)
-  Replacement { number: at + 1, is_withdrawal: words[at] is :withdrawn }
+    try updates.find_last_where(update => update is :reported(report) and report.meaning == meaning)
+  at = last_given + 1 + try updates[last_given + 1..].find_where(update => update is not :silent)
+  Replacement { number: at + 1, is_withdrawal: updates[at] is :withdrawn }
 }
 
 // One field of one summary, with what explains its verdict. Bulletins are numbered from 1.
@@ -97,14 +99,14 @@ pub data Mark {
   read_as: Sense? = none,  // if a ruling has changed the mark
 }
 
-fn mark(blanks: [Pattern], words: [Word], answer: Str) -> Mark {
+fn mark(blanks: [Pattern], updates: [Update], answer: Str) -> Mark {
   claim result.answer == answer
   claim result.verdict
-    == verdict(words, wording.gist(answer), matching.says_nothing(blanks, wording.gist(answer)))
-  claim every at in 0..words.size {
-    if is_latest_word(words, at) {
+    == verdict(updates, wording.gist(answer), matching.says_nothing(blanks, wording.gist(answer)))
+  claim every at in 0..updates.size {
+    if is_latest_update(updates, at) {
       result.latest_word_in == at + 1
-        and if words[at] is :reported(report) {
+        and if updates[at] is :reported(report) {
           result.standing == report.value
         } else {
           result.standing is none
@@ -112,22 +114,22 @@ fn mark(blanks: [Pattern], words: [Word], answer: Str) -> Mark {
     }
   }
 
-  claim if words.all(word => word is :silent) {
+  claim if updates.all(update => update is :silent) {
     result.standing is none and result.latest_word_in is none
   }
 
   gist = wording.gist(answer)
   Mark {
     answer,
-    verdict: verdict(words, gist, matching.says_nothing(blanks, gist)),
-    standing: history.standing(words)?.value,
-    latest_word_in: history.latest_word_at(words).map(at => at + 1),
-    replaced_by: replacement(words, gist),
+    verdict: verdict(updates, gist, matching.says_nothing(blanks, gist)),
+    standing: history.standing(updates)?.value,
+    latest_word_in: history.latest_update_at(updates).map(at => at + 1),
+    replaced_by: replacement(updates, gist),
   }
 }
 
 // All that marking needs to know about one fact. `blanks` are the ways to say nothing about it.
-type Dossier { blanks: List<Pattern>, history: List<Word>, senses: Senses }
+type Dossier { blanks: List<Pattern>, history: List<Update>, senses: Senses }
 
 // A dossier on each of a script's facts, worked out once for any number of summaries.
 pub type Marker { dossiers: List<Dossier> }
@@ -144,26 +146,26 @@ pub fn Marker.new(script: Script, rulings: [Ruling] = []) -> Marker {
   }
 }
 
-pub fn Marker.history_of(self, field: Int) -> [Word] { @dossiers[field].history }
+pub fn Marker.history_of(self, field: Int) -> [Update] { @dossiers[field].history }
 
 pub spec fn Marker.is_for(self, script: Script, rulings: [Ruling]) -> Bool {
   @dossiers.size == script.facts.size and every at in 0..script.facts.size {
-    (fact, Dossier { blanks, history: words, senses }) = (script.facts[at], @dossiers[at])
+    (fact, Dossier { blanks, history: updates, senses }) = (script.facts[at], @dossiers[at])
     identical(blanks, matching.blanks(history.filler_of(fact)))
       and identical(senses, senses_of(fact, rulings))
-      and words.size == script.bulletins.size
-      and history.is_history(words, fact, script.bulletins)
-      and every i in 0..words.size { history.is_stated(words[i], fact, script.bulletins[i]) }
+      and updates.size == script.bulletins.size
+      and history.is_history(updates, fact, script.bulletins)
+      and every i in 0..updates.size { history.is_stated(updates[i], fact, script.bulletins[i]) }
   }
 }
 
 // Each answer is marked against its own fact, in just the first `number` bulletins.
 pub spec fn Marker.are_marks_of(self, marks: [Mark], number: Int, answers: [Answer]) -> Bool {
   marks.size == @dossiers.size and every at in 0..marks.size {
-    Dossier { blanks, history: words, senses } = @dossiers[at]
-    0 <= number <= words.size
+    Dossier { blanks, history: updates, senses } = @dossiers[at]
+    0 <= number <= updates.size
       and at < answers.size
-      and identical(marks[at], ruled_mark(blanks, words[..number], senses, answers[at]))
+      and identical(marks[at], ruled_mark(blanks, updates[..number], senses, answers[at]))
   }
 }
 

@@ -3,76 +3,82 @@
 // matching.stet fits an answer to one value at a time, and lets it add words of the fact's name.
 // That's too generous where two values differ by just such words. So a fit only counts if the rest
 // of the history shows no mistake in it, and each `would_` function looks for one kind.
-import ./history { Report, Word }
+import ./history { Report, Update }
 import ./matching
 import ./patterns { Pattern }
 
 // This looks at every bulletin, so that one which repeats a value needn't list its wordings again.
-pub fn can_mean(words: [Word], answer: Str, meaning: Size) -> Bool {
-  claim result == any word in words {
-    word is :reported(report) and report.meaning == meaning and is_wording_of(words, report, answer)
+pub fn can_mean(updates: [Update], answer: Str, meaning: Size) -> Bool {
+  claim result == any update in updates {
+    update is :reported(report)
+      and report.meaning == meaning
+      and is_wording_of(updates, report, answer)
   }
 
-  words.any(word => {
-    word is :reported(report) and report.meaning == meaning and is_wording_of(words, report, answer)
+  updates.any(update => {
+    update is :reported(report)
+      and report.meaning == meaning
+      and is_wording_of(updates, report, answer)
   })
 }
 
 // The latest of the values that the answer is a wording of.
-pub fn last_meaning(words: [Word], answer: Str) -> Size? {
+pub fn last_meaning(updates: [Update], answer: Str) -> Size? {
   claim if result is none {
-    every word in words {
-      if word is :reported(report) { is_wording_of(words, report, answer) returns _ }
+    every update in updates {
+      if update is :reported(report) { is_wording_of(updates, report, answer) returns _ }
     }
   }
 
-  at = try words.find_last_where(word => meaning_in(words, word, answer) is not none)
-  meaning_in(words, words[at], answer)
+  at = try updates.find_last_where(update => meaning_in(updates, update, answer) is not none)
+  meaning_in(updates, updates[at], answer)
 }
 
 // What the answer means, if it's one of this bulletin's wordings.
-fn meaning_in(words: [Word], word: Word, answer: Str) -> Size? {
-  :reported(report) = word else return none
-  if is_wording_of(words, report, answer) { report.meaning } else { none }
+fn meaning_in(updates: [Update], update: Update, answer: Str) -> Size? {
+  :reported(report) = update else return none
+  if is_wording_of(updates, report, answer) { report.meaning } else { none }
 }
 
 // The editor's own words come first, whether they're this report's or another value's. Any other
 // answer has to pass for the report's value, or for one of the alternatives that it lists.
-pub fn is_wording_of(words: [Word], report: Report, answer: Str) -> Bool {
+pub fn is_wording_of(updates: [Update], report: Report, answer: Str) -> Bool {
   if report.has_words(answer) { return true }
-  if words.any(word => other_value(word, report) is some(other) and other.pattern.gist == answer) {
+  if updates.any(
+    update => other_value(update, report) is some(other) and other.pattern.gist == answer
+  ) {
     return false
   }
 
-  passes_for_value(words, report, answer) or passes_for_alternative(words, report, answer)
+  passes_for_value(updates, report, answer) or passes_for_alternative(updates, report, answer)
 }
 
-fn passes_for_value(words: [Word], report: Report, answer: Str) -> Bool {
+fn passes_for_value(updates: [Update], report: Report, answer: Str) -> Bool {
   matching.fits(report.pattern, answer, :either_way)
-    and not would_split_other_value(words, report, report.pattern, answer)
-    and not would_lean_on_vague_repeat(words, report, answer)
-    and not words.any(word => {
-      other = other_value(word, report) else return false
+    and not would_split_other_value(updates, report, report.pattern, answer)
+    and not would_lean_on_vague_repeat(updates, report, answer)
+    and not updates.any(update => {
+      other = other_value(update, report) else return false
       would_hide_behind_value(other.pattern, report.pattern, answer)
     })
 }
 
-fn passes_for_alternative(words: [Word], report: Report, answer: Str) -> Bool {
+fn passes_for_alternative(updates: [Update], report: Report, answer: Str) -> Bool {
   report.alternatives.any(it => {
     matching.fits(it, answer, :either_way)
-      and not would_split_other_value(words, report, it, answer)
+      and not would_split_other_value(updates, report, it, answer)
   })
-    and not words.any(word => {
-      other = other_value(word, report) else return false
+    and not updates.any(update => {
+      other = other_value(update, report) else return false
       would_hide_behind_alternative(other.pattern, report.alternatives, answer)
     })
 }
 
 // This bulletin's report, if it's of another value than `report` is.
-fn other_value(word: Word, report: Report) -> read Report? {
-  from word
+fn other_value(update: Update, report: Report) -> read Report? {
+  from update
 
-  :reported(other) = word else return none
+  :reported(other) = update else return none
   if other.meaning != report.meaning { other } else { none }
 }
 
@@ -80,9 +86,14 @@ fn other_value(word: Word, report: Report) -> read Report? {
 
 // `fitted` is the report's value, or one of its alternatives. After the whole name as a label, it
 // means just itself.
-fn would_split_other_value(words: [Word], report: Report, fitted: Pattern, answer: Str) -> Bool {
-  not fitted.is_labeled_in(answer) and words.any(word => {
-    other = other_value(word, report) else return false
+fn would_split_other_value(
+  updates: [Update],
+  report: Report,
+  fitted: Pattern,
+  answer: Str,
+) -> Bool {
+  not fitted.is_labeled_in(answer) and updates.any(update => {
+    other = other_value(update, report) else return false
     would_split(other.pattern, fitted, answer)
       or other.alternatives.any(it => would_split(it, fitted, answer))
   })
@@ -111,9 +122,9 @@ fn would_split_word(longer: Pattern, part: Pattern, answer: Str) -> Bool {
 
 // After "Warning issued" and its repeat "Issued", the answer "Advisory issued" fits the repeat, but
 // clashes with the first wording of that same value.
-fn would_lean_on_vague_repeat(words: [Word], report: Report, answer: Str) -> Bool {
-  words.any(word => {
-    word is :reported(other)
+fn would_lean_on_vague_repeat(updates: [Update], report: Report, answer: Str) -> Bool {
+  updates.any(update => {
+    update is :reported(other)
       and other.meaning == report.meaning
       and other.pattern.gist != report.pattern.gist
       and matching.compare(other.pattern, answer, :either_way) is :clashes

@@ -6,10 +6,10 @@ import ./wording
 // Whether the answer fits the last bulletin's value or an alternative, but isn't a wording of it.
 fn is_stopped(name: FactName, values: [Text], answer: Str) -> Bool {
   (written, gist) = (one_fact(name, values), wording.gist(answer))
-  words = history.of(written.facts[0], written.bulletins)
-  report = history.standing(words) else never
+  updates = history.of(written.facts[0], written.bulletins)
+  report = history.standing(updates) else never
   (report.alternatives + [report.pattern]).any(it => matching.fits(it, gist, :either_way))
-    and not is_wording_of(words, report, gist)
+    and not is_wording_of(updates, report, gist)
 }
 
 test "another value's list or word isn't split" {

@@ -1,6 +1,6 @@
 // Finds the mistakes in a draft, since it can't be mended once a trainee has started it.
 import ./history
-import ./history { Step, Word }
+import ./history { Step, Update }
 import ./patterns
 import ./questions
 import ./questions { Question }
@@ -26,10 +26,10 @@ pub fn remarks(written: Script) -> List<Remark> {
       every it in written.facts[..at] { questions.are_answered_about(it, written) }
     }
 
-    words = history.of(fact, written.bulletins)
-    steps = history.steps_in(words)
-    found.append(remarks_on(fact, words, steps, written))
-    found.append(questions.about(fact, words).filter(it => it.sameness is none).map(asking))
+    updates = history.of(fact, written.bulletins)
+    steps = history.steps_in(updates)
+    found.append(remarks_on(fact, updates, steps, written))
+    found.append(questions.about(fact, updates).filter(it => it.sameness is none).map(asking))
     if steps.any(step => step.change is :corrects | :withdraws) { has_correction = true }
   }
 
@@ -40,15 +40,15 @@ pub fn remarks(written: Script) -> List<Remark> {
   found
 }
 
-fn remarks_on(fact: Fact, words: [Word], steps: [Step], written: Script) -> List<Remark> {
+fn remarks_on(fact: Fact, updates: [Update], steps: [Step], written: Script) -> List<Remark> {
   var found = List<Remark>()
-  for at, word in words {
+  for at, update in updates {
     (bulletin, name) = ("Bulletin {at + 1}", fact.label.name)
     if steps[at].change is :withdraws_nothing {
       found.push(problem("{bulletin} withdraws {name}, which has no value at that point."))
     }
 
-    :reported(report) = word else continue
+    :reported(report) = update else continue
     body = written.bulletins[at].content.wire.body
     if report.pattern.terms.all(term => term.word == "and") {
       found.push(problem("{bulletin} gives {name} as “{report.value}”, which reads as a blank."))

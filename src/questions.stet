@@ -1,6 +1,6 @@
 // What the editor is asked about a draft, where the words can't settle whether a value is new.
 import ./history
-import ./history { Word, is_in_doubt }
+import ./history { Update, is_in_doubt }
 import ./script { Fact, Sameness, Script, Value }
 
 // A value, and the number of the bulletin that gives it.
@@ -9,21 +9,21 @@ pub data Mention { number: Int, value: Value }
 // `sameness` is none until the editor has chosen.
 pub data Question { fact: Fact, earlier: Mention, later: Mention, sameness: Sameness? }
 
-// `words` is the fact's history. Each pair of texts is asked about once, where it first comes up.
-pub fn about(fact: Fact, words: [Word]) -> List<Question> {
-  claim if any word in words { is_in_doubt(word) } { has_open(result) }
+// `updates` is the fact's history. Each pair of texts is asked about once, where it first comes up.
+pub fn about(fact: Fact, updates: [Update]) -> List<Question> {
+  claim if any update in updates { is_in_doubt(update) } { has_open(result) }
 
   var found = List<Question>(), asked = Set<(Text, Text, Sameness?)>()
-  for at, word in words {
-    :reported(report) = word else continue
+  for at, update in updates {
+    :reported(report) = update else continue
     for i, doubt in report.doubts {
       invariant if (any it in asked { it.2 is none })
-          or (any it in words[..at] { is_in_doubt(it) })
+          or (any it in updates[..at] { is_in_doubt(it) })
           or any it in report.doubts[..i] { it.sameness is none } {
         has_open(found)
       }
 
-      :reported(other) = words[doubt.earlier_at] else panic("a doubt is about a report")
+      :reported(other) = updates[doubt.earlier_at] else panic("a doubt is about a report")
       (first, second) = (other.value_key, report.value_key)
       if not asked.add((min(first, second), max(first, second), doubt.sameness)) { continue }
       found.push(Question {
@@ -48,7 +48,7 @@ pub spec fn are_answered(written: Script) -> Bool {
 }
 
 pub spec fn are_answered_about(fact: Fact, written: Script) -> Bool {
-  if history.of(fact, written.bulletins) returns words {
-    every word in words { not is_in_doubt(word) }
+  if history.of(fact, written.bulletins) returns updates {
+    every update in updates { not is_in_doubt(update) }
   }
 }

@@ -23,22 +23,22 @@ fn senses_of(fact: Fact, rulings: [Ruling]) -> Senses {
 fn ruled_sense(senses: Senses, gist: Str) -> Sense? { senses.first_where(it => it.0 == gist)?.1 }
 
 // What a ruling makes of an answer in the summary of these bulletins, if it has any say there.
-fn sense_in(words: [Word], senses: Senses, answer: Str) -> Sense? {
+fn sense_in(updates: [Update], senses: Senses, answer: Str) -> Sense? {
   if senses.is_empty() { return none }
   gist = wording.gist(answer)
   sense = try ruled_sense(senses, gist)
-  if history.has_words(words, gist) { return none }
+  if history.has_words(updates, gist) { return none }
   :means(value) = sense else return sense
 
   // The ruling may spell the value as only a later bulletin does, so this takes an opened one's.
-  :reported(report) = words[try history.first_given_at(words, wording.gist(value))] else never
+  :reported(report) = updates[try history.first_given_at(updates, wording.gist(value))] else never
   :means(report.value)
 }
 
-fn ruled_mark(blanks: [Pattern], words: [Word], senses: Senses, answer: Str) -> Mark {
+fn ruled_mark(blanks: [Pattern], updates: [Update], senses: Senses, answer: Str) -> Mark {
   // A trainee is shown their own words, and told of a ruling just if it has changed their mark.
   claim result.answer == answer
-  claim if mark(blanks, words, answer) returns plain {
+  claim if mark(blanks, updates, answer) returns plain {
     if result.read_as is none {
       identical(result, plain)
     } else {
@@ -48,14 +48,14 @@ fn ruled_mark(blanks: [Pattern], words: [Word], senses: Senses, answer: Str) -> 
 
   // The value that they're told of is one that a bulletin has given them.
   claim if result.read_as is some(:means(value)) {
-    any word in words { word is :reported(report) and report.value == value }
+    any update in updates { update is :reported(report) and report.value == value }
   }
 
-  unruled = mark(blanks, words, answer)
-  sense = sense_in(words, senses, answer) else return unruled
+  unruled = mark(blanks, updates, answer)
+  sense = sense_in(updates, senses, answer) else return unruled
   ruled = match sense {
-    :means(value) => mark(blanks, words, value)
-    :blank => mark(blanks, words, "")
+    :means(value) => mark(blanks, updates, value)
+    :blank => mark(blanks, updates, "")
     :never_reported => Mark { ..unruled, verdict: :never_reported, replaced_by: none }
   }
 

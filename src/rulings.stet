@@ -4,7 +4,7 @@ import server/backend { Staff, Tx }
 import server/private_rows { Private }
 import ./access
 import ./history
-import ./history { Word }
+import ./history { Update }
 import ./ruling { Ruling, Rulings, Sense }
 import ./run { Answer }
 import ./state { State }
@@ -28,9 +28,10 @@ export mutation rule(
   replaced = take_out(db, edit rulings, seen)
   Subject { fact_id, gist, .. } = seen.value
   field = written.facts.find_where(fact => fact.id == fact_id) else fail not_listed()
-  words = history.of(written.facts[field], written.bulletins)
-  text = replaced?.text else (as_written(db, editor, id, field, words, gist) else fail not_listed())
-  if sense is :means(value) and not wordings.offers(words).any(offer => offer.value == value) {
+  updates = history.of(written.facts[field], written.bulletins)
+  text =
+    replaced?.text else (as_written(db, editor, id, field, updates, gist) else fail not_listed())
+  if sense is :means(value) and not wordings.offers(updates).any(offer => offer.value == value) {
     fail calls.invalid("“{value}” isn't one of the values on offer for this fact.")
   }
 
@@ -67,11 +68,18 @@ fn take_out(db: State, edit rulings: List<Ruling>, seen: Seen<Subject>) -> Rulin
 }
 
 // The first answer that puts this wording on the list.
-fn as_written(db: State, editor: Staff, id: Str, field: Int, words: [Word], gist: Str) -> Answer? {
+fn as_written(
+  db: State,
+  editor: Staff,
+  id: Str,
+  field: Int,
+  updates: [Update],
+  gist: Str,
+) -> Answer? {
   for (trainee_id, _) in access.all_runs(db, editor, id) {
     for at, summary in access.summaries_of(db, editor, id, trainee_id) {
       answer = summary.answers[field]
-      if wording.gist(answer) == gist and wordings.is_counted(words[..at + 1], gist) {
+      if wording.gist(answer) == gist and wordings.is_counted(updates[..at + 1], gist) {
         return answer
       }
     }

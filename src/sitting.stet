@@ -131,8 +131,8 @@ pub fn Sitting.new(
 // sorted, so their order doesn't tell which is current.
 fn spellings_of(fact: Fact, bulletins: [Bulletin]) -> List<Text> {
   var values = List<Text>()
-  for word in history.of(fact, bulletins) {
-    :reported(report) = word else continue
+  for update in history.of(fact, bulletins) {
+    :reported(report) = update else continue
     if not report.value.bytes.any(byte => byte.is_digit()) and not values.has(report.value) {
       values.push(report.value)
     }

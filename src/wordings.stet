@@ -4,7 +4,7 @@ import ../share/tally { Tally }
 import ../share/verdict { Verdict }
 import ./account
 import ./history
-import ./history { Word }
+import ./history { Update }
 import ./marked_drill { MarkedDrill }
 import ./questions { Mention }
 import ./ruling { Ruling, Sense }
@@ -59,10 +59,10 @@ pub fn count_needing_ruling(drill: MarkedDrill) -> Int {
 }
 
 // Each value that a ruling may name, as it was first given.
-pub fn offers(words: [Word]) -> List<Mention> {
+pub fn offers(updates: [Update]) -> List<Mention> {
   var found = List<Mention>()
-  for at, word in words {
-    if word is :reported(report) and report.meaning == at {
+  for at, update in updates {
+    if update is :reported(report) and report.meaning == at {
       found.push(Mention { number: at + 1, value: report.value })
     }
   }
@@ -71,8 +71,8 @@ pub fn offers(words: [Word]) -> List<Mention> {
 }
 
 // Whether an answer counts toward its wording, in the summary of these bulletins.
-pub fn is_counted(words: [Word], gist: Str) -> Bool {
-  not gist.is_empty() and not history.has_words(words, gist)
+pub fn is_counted(updates: [Update], gist: Str) -> Bool {
+  not gist.is_empty() and not history.has_words(updates, gist)
 }
 
 // One wording's ruling, and the verdict and the trainee of each summary that counts toward it.
@@ -94,13 +94,13 @@ fn uses_by_gist(drill: MarkedDrill, field: Int, only: Verdict? = none) -> Map<Gi
     }
   }
 
-  words = drill.marker.history_of(field)
+  updates = drill.marker.history_of(field)
   for trainee, run in drill.runs {
     for at, summary in run.marks {
       mark = summary[field]
       if only is some(verdict) and mark.verdict != verdict { continue }
       gist = wording.gist(mark.answer)
-      if not is_counted(words[..at + 1], gist) { continue }
+      if not is_counted(updates[..at + 1], gist) { continue }
       edit uses = by_gist.get_or_insert(gist, Uses { text: mark.answer })
       uses.verdicts.push(mark.verdict)
       _ = uses.trainees.add(trainee)
