@@ -4,7 +4,7 @@ import ./script { choosing, one_fact, tsunami }
 
 // ## Half of a list
 
-test "a list of the name's choices isn't the same as one of them" {
+test "a list of the name's rivals isn't the same as one of them" {
   written = one_fact(tsunami, ["Warning", "Warning and advisory", "Advisory"])
   expect marked(written, each("Warning", "Warning and advisory")).verdict is :outdated
   expect marked(one_fact(tsunami, ["Warning", "Warning/advisory", "Advisory"]), "Warning").verdict

@@ -146,7 +146,7 @@ test "a replaced value stays outdated among its parts, alternatives and units" (
     :withdraws => "x"
   })
 
-  // "Level" is kept away from any "or", which would make it a choice that an answer can't just add.
+  // "Level" is kept away from any "or", which would make it a rival that an answer can't just add.
   var written = one_fact("Level now {name_words.map(word => "{word.text}").join(" ")}", values)
   written.facts[0].label.unit = "km {unit_word?.text else ""}"
   (marker, steps) = (Marker(written), history.steps(written.facts[0], written.bulletins))

@@ -156,7 +156,7 @@ fn Search.end_item(edit self, items: [Item], rest: Str, reading: Reading) -> Boo
     if @is_used[at] { continue }
 
     // "Advisory" is only half of the list "Warning and advisory".
-    if ending.has_kept_choice { ending.has_clash = true }
+    if ending.has_kept_rival { ending.has_clash = true }
     for term in item[0] {
       if term.role is :telling { return false }
       ending = ending.editing(term.role, :left_out)
@@ -178,29 +178,29 @@ fn after_word(rest: Str, gist: Str, role: Role) -> Str? {
 type Edit = added | left_out | moved
 
 // What an answer has done with the name's words so far. Two kinds of edit clash if no word is kept
-// in place between them, or if both are to choices.
+// in place between them, or if both are to rivals.
 type Reading {
   edit_here: Edit? = none,
-  edit_of_choices: Edit? = none,
+  edit_of_rivals: Edit? = none,
   has_clash: Bool = false,
-  has_kept_choice: Bool = false,
+  has_kept_rival: Bool = false,
   item: Size = 0,
-  item_order: Size = 0,  // Any but the first moves the item's choices.
+  item_order: Size = 0,  // Any but the first moves the item's rivals.
   item_has_word: Bool = false,
 }
 
 fn Reading.starting_item(self, item: Size, item_order: Size) -> Reading {
   start = Reading { ..self, item, item_order, item_has_word: false }
-  if item_order > 0 { start.editing_choice(:moved) } else { start }
+  if item_order > 0 { start.editing_rival(:moved) } else { start }
 }
 
 fn Reading.keeping(self, role: Role) -> Reading {
   if role is :idle { return self }
-  is_moved = role is :choice and @item_order > 0
+  is_moved = role is :rival and @item_order > 0
   Reading {
     ..self,
     item_has_word: true,
-    has_kept_choice: @has_kept_choice or role is :choice,
+    has_kept_rival: @has_kept_rival or role is :rival,
     edit_here: if is_moved { @edit_here } else { none },
   }
 }
@@ -209,15 +209,11 @@ fn Reading.editing(self, role: Role, kind: Edit) -> Reading {
   if role is :idle { return self }
   if role is :listed { return Reading { ..self, has_clash: true } }
   edited = Reading { ..self, edit_here: kind, has_clash: @has_clash or differs(@edit_here, kind) }
-  if role is :choice { edited.editing_choice(kind) } else { edited }
+  if role is :rival { edited.editing_rival(kind) } else { edited }
 }
 
-fn Reading.editing_choice(self, kind: Edit) -> Reading {
-  Reading {
-    ..self,
-    edit_of_choices: kind,
-    has_clash: @has_clash or differs(@edit_of_choices, kind),
-  }
+fn Reading.editing_rival(self, kind: Edit) -> Reading {
+  Reading { ..self, edit_of_rivals: kind, has_clash: @has_clash or differs(@edit_of_rivals, kind) }
 }
 
 fn differs(earlier: Edit?, kind: Edit) -> Bool { earlier is some(other) and other != kind }

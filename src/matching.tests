@@ -109,7 +109,7 @@ test "a count stays with the word that it belongs to" {
   }
 }
 
-test "one of a name's choices doesn't pass for another, wherever it's put" {
+test "one of a name's rivals doesn't pass for another, wherever it's put" {
   expect not are_same("2 dead", "Injured: 2", context: "Dead and injured")
   expect not are_same("North shut", "Shut: south", context: "North bridge or south bridge")
   expect not are_same("Warning", "Advisory", context: "Tsunami warning or advisory")

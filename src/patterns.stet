@@ -7,7 +7,7 @@ import ./wording { Gist }
 pub type Role =
   | telling  // An answer has to have it.
   | naming   // It's in the fact's name or unit, so an answer may add it or leave it out.
-  | choice   // The same, but it's set against another, as in "Warning or advisory".
+  | rival    // The same, but it's set against another, as in "Warning or advisory".
   | listed   // The same, but without it a list is one short, which says something else.
   | idle     // Like "the", it says nothing.
 
@@ -26,17 +26,17 @@ pub type Filler = Frozen<List<Term>>
 
 pub fn filler_of(fact_name: Str, unit: Str) -> Filler {
   (name, unit_words) = (words_in(wording.tokens(fact_name)), words_in(wording.tokens(unit)))
-  choices = choices_in(name)
+  rivals = beside_links(name)
   var filler: List<Term> = [Term("the", :idle)]
   words = name + unit_words
 
-  // With a choice of currencies, a value's own says something.
+  // With several currencies, a value's own says something.
   has_one_currency = Set.of(words.filter(is_currency)).size == 1
   for word in words {
     if word == "not" or filler.any(it => it.word == word) { continue }
     is_units_sign = word is "%" | "‰" | "°" or (has_one_currency and is_currency(word))
     if is_units_sign or word.chars.all(wording.is_letter) {
-      filler.push(Term(word, if choices.has(word) { :choice } else { :naming }))
+      filler.push(Term(word, if rivals.has(word) { :rival } else { :naming }))
     }
   }
 
@@ -71,17 +71,17 @@ fn words_in(tokens: [Text]) -> List<Text> {
 
 // The words on each side of an "and" or an "or". Those that both sides have are passed over, so
 // "North bridge or south bridge" sets north against south.
-fn choices_in(name: [Text]) -> List<Text> {
+fn beside_links(name: [Text]) -> List<Text> {
   words =
     name.filter(word => is_link(word) or (word != "the" and name.count(it => it == word) == 1))
-  var choices = List<Text>()
+  var found = List<Text>()
   for at in 1..words.size - 1 {
     if is_link(words[at]) {
-      choices.extend(words[at - 1..at + 2].filter(it => not is_link(it)))
+      found.extend(words[at - 1..at + 2].filter(it => not is_link(it)))
     }
   }
 
-  choices
+  found
 }
 
 fn is_link(word: Str) -> Bool { word is "and" | "or" }
@@ -107,12 +107,12 @@ pub fn Pattern.new(text: Str, facts_filler: Filler) -> Pattern {
 
   // A comma may only set off a label, as in "Warning, lifted".
   is_linked = tokens.has("and") or text.has('&') or text.has('/')
-  sides: List<Text> = if is_linked { choices_in(words_in(tokens)) } else { [] }
+  sides: List<Text> = if is_linked { beside_links(words_in(tokens)) } else { [] }
   if is_linked { terms = with_listed(terms, sides) }
-  if terms.count(term => term.role is :naming | :choice) >= 2 {
+  if terms.count(term => term.role is :naming | :rival) >= 2 {
     contrasted = contrasts_in(split_list(terms))
-    filler = Frozen.of(with_choices(filler, contrasted))
-    terms = with_choices(terms, contrasted)
+    filler = Frozen.of(with_rivals(filler, contrasted))
+    terms = with_rivals(terms, contrasted)
   }
 
   Pattern { gist: wording.joined(tokens), terms, turned_terms: turned(terms), sides, filler }
@@ -170,7 +170,7 @@ pub fn Pattern.is_completed_in(self, list: Pattern, answer: Str) -> Bool {
 
 // Whether it's a word of the name that this value lists, or sets against another.
 fn Pattern.is_member(self, term: Term) -> Bool {
-  term.role is :choice | :listed or (term.role is :naming and @sides.has(term.word))
+  term.role is :rival | :listed or (term.role is :naming and @sides.has(term.word))
 }
 
 fn times_in(gist: Str, term: Term) -> Size { gist.split_text(term.gists[0]).list().size - 1 }
@@ -215,7 +215,7 @@ fn whole_unit(words: [Text], filler: Filler) -> Term? {
     size = term.parts.size
     if not 0 < size < words.size or words[1..size + 1] != term.parts { return false }
     term.parts.any(word => role_of(word, filler) is :telling)
-      or choices_in(words[..size + 1]).has(words[0])
+      or beside_links(words[..size + 1]).has(words[0])
   })
 }
 
@@ -226,12 +226,12 @@ fn role_of(word: Str, filler: Filler) -> Role {
 
 // Under "Tsunami warning", one half of "Warning and advisory" has only a word of the name, and
 // could be left out. So such a list needs the words beside its links, unless the name has them as
-// choices.
+// rivals.
 fn with_listed(terms: [Term], sides: [Text]) -> List<Term> {
   if terms.any(term => numbers.is_figure(term.word)) or not has_bare_part(terms) { return terms }
-  if terms.all(term => term.role is :choice or not sides.has(term.word)) { return terms }
+  if terms.all(term => term.role is :rival or not sides.has(term.word)) { return terms }
   terms.map(term => {
-    is_listed = term.role is :naming | :choice and sides.has(term.word)
+    is_listed = term.role is :naming | :rival and sides.has(term.word)
     Term { ..term, role: if is_listed { :listed } else { term.role } }
   })
 }
@@ -249,12 +249,12 @@ fn has_bare_part(terms: [Term]) -> Bool {
   is_bare
 }
 
-// The name's words are no item by themselves, so "Dead, 2" isn't a list. Its choices can be where
+// The name's words are no item by themselves, so "Dead, 2" isn't a list. Its rivals can be where
 // there's no number for them to go with, as in "Warning and advisory".
 fn split_list(terms: [Term]) -> List<List<Term>> {
   has_number = terms.any(term => numbers.is_figure(term.word))
   is_core =
-    terms.map(term => term.role is :telling | :listed or (term.role is :choice and not has_number))
+    terms.map(term => term.role is :telling | :listed or (term.role is :rival and not has_number))
   var items = List<List<Term>>(), start = 0
   for at, term in terms {
     if term.word == "and" and is_core[start..at].has(true) and is_core[at..].has(true) {
@@ -267,25 +267,25 @@ fn split_list(terms: [Term]) -> List<List<Term>> {
   items
 }
 
-// The list "2 dead, 14 injured" makes choices of those two words, however the name puts them.
+// The list "2 dead, 14 injured" makes rivals of those two words, however the name puts them.
 fn contrasts_in(items: [List<Term>]) -> List<Term> {
-  named = items.map(item => item.filter(term => term.role is :naming | :choice))
+  named = items.map(item => item.filter(term => term.role is :naming | :rival))
   own = named.map(terms => terms.filter(term => named.count(other => other.has(term)) == 1))
   if own.count(terms => not terms.is_empty()) < 2 { [] } else { own.flat_map(terms => copy terms) }
 }
 
-fn with_choices(terms: [Term], choices: [Term]) -> List<Term> {
-  terms.map(term => Term { ..term, role: if choices.has(term) { :choice } else { term.role } })
+fn with_rivals(terms: [Term], rivals: [Term]) -> List<Term> {
+  terms.map(term => Term { ..term, role: if rivals.has(term) { :rival } else { term.role } })
 }
 
 // "2 dead" may be written "Dead: 2". The editor's own order comes first.
 fn orders_of(terms: List<Term>) -> Item {
   var orders: Item = [terms]
-  choices = terms.filter(term => term.role is :choice)
-  if choices.is_empty() { return orders }
+  rivals = terms.filter(term => term.role is :rival)
+  if rivals.is_empty() { return orders }
 
-  others = terms.filter(term => term.role is not :choice)
-  for order in [choices + others, others + choices] {
+  others = terms.filter(term => term.role is not :rival)
+  for order in [rivals + others, others + rivals] {
     if not orders.has(order) { orders.push(order) }
   }
 
@@ -295,8 +295,8 @@ fn orders_of(terms: List<Term>) -> Item {
 // What may be added to this value's other wordings. If "Advisory issued" may be called "in force",
 // then "Warning in force" still says something else.
 pub fn Pattern.filler_for_alternatives(self) -> Filler {
-  if not @terms.any(term => term.role is :choice) { return @filler }
-  Frozen.of(@filler.filter(term => term.role is not :choice or @terms.has(term)))
+  if not @terms.any(term => term.role is :rival) { return @filler }
+  Frozen.of(@filler.filter(term => term.role is not :rival or @terms.has(term)))
 }
 
 // Whether a longer text has every word that one of these patterns needs, however it spaces them.

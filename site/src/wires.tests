@@ -8,8 +8,8 @@ const numbers = "10|6.1|6,1|1,200.5|.5|-3|−0.5|+2|04:10|١٢|٦٫١"
 const dashes = "-|–| - | — "
 const additions = "Mw |M|€|$|>|~|about |km2|%|°| km| or | to |x|²|/|(|?"
 
-fn one_of(choices: Str, draw: u8) -> Text {
-  all = choices.split('|').list()
+fn one_of(options: Str, draw: u8) -> Text {
+  all = options.split('|').list()
   all[Int(draw) % all.size]
 }
 
