@@ -188,7 +188,7 @@ spec fn parts_no_value(stands: [Bool], fact: Fact, bulletins: [Bulletin]) -> Boo
               and b.fact_id == fact.id
               and a.given is some(first)
               and b.given is some(second)
-              and (text_key(first.value) == text_key(second.value)
+              and (wording.caseless(first.value) == wording.caseless(second.value)
                 or history.is_said_same(fact, first.value, second.value, bulletins[later])) {
             stands[earlier] == stands[later]
           }

@@ -2,13 +2,13 @@
 import ./matching
 import ./patterns
 import ./patterns { Filler, Pattern }
-import ./script { Bulletin, Choice, Fact, Given, Sameness, Value, text_key }
+import ./script { Bulletin, Choice, Fact, Given, Sameness, Value }
 import ./wording
 
 // Reports of the same value have the same `meaning`, which is the position of the first of them.
 pub data Report {
   value: Value,
-  value_key: Text,
+  caseless_value: Text,
   meaning: Size,
   pattern: Pattern,
   alternatives: List<Pattern>,
@@ -62,7 +62,7 @@ pub spec fn is_stated(update: Update, fact: Fact, bulletin: Bulletin) -> Bool {
 spec fn is_report_of(report: Report, given: Given) -> Bool {
   listed = given.alternatives.split(';').list()
   report.value == given.value
-    and report.value_key == text_key(given.value)
+    and report.caseless_value == wording.caseless(given.value)
     and report.pattern.gist == wording.gist(given.value)
     and (every text in listed {
       wording.gist(text).is_empty()
@@ -92,7 +92,7 @@ pub spec fn is_accounted_for(
     any it in earlier {
       it is :reported(other)
         and other.meaning == report.meaning
-        and (other.value_key == report.value_key
+        and (other.caseless_value == report.caseless_value
           or is_said_same(fact, other.value, report.value, bulletin))
     }
   }
@@ -156,11 +156,11 @@ fn report_of(given: Given, choices: [Choice], filler: Filler, earlier: [Update])
   other_filler = pattern.filler_for_alternatives()
   var alternatives = given.alternatives.split(';').list().map(text => Pattern(text, other_filler))
   alternatives.retain(it => not it.gist.is_empty())
-  value_key = text_key(given.value)
-  (meaning, doubts) = meaning_among(look_alikes(value_key, pattern, choices, earlier))
+  caseless_value = wording.caseless(given.value)
+  (meaning, doubts) = meaning_among(look_alikes(caseless_value, pattern, choices, earlier))
   Report {
     value: given.value,
-    value_key,
+    caseless_value,
     meaning: meaning else earlier.size,
     pattern,
     alternatives,
@@ -181,7 +181,7 @@ data LookAlike {
 // The reports that a wording fits, unless it clashes with another wording of the same value. So
 // "Issued" can repeat "Warning issued", but can't make "Advisory issued" a repeat too.
 fn look_alikes(
-  value_key: Str,
+  caseless_value: Str,
   pattern: Pattern,
   choices: [Choice],
   earlier: [Update],
@@ -191,7 +191,7 @@ fn look_alikes(
       and earlier[it.at] is :reported(report)
       and report.meaning == it.meaning
       and fits_earlier(pattern, it.meaning, earlier)
-      and it.has_same_text == (report.value_key == value_key)
+      and it.has_same_text == (report.caseless_value == caseless_value)
       and if it.sameness is some(sameness) {
         any choice in choices {
           choice.earlier == report.value and choice.sameness == sameness
@@ -212,7 +212,7 @@ fn look_alikes(
       fitted.push(LookAlike {
         at,
         meaning: report.meaning,
-        has_same_text: report.value_key == value_key,
+        has_same_text: report.caseless_value == caseless_value,
         has_same_gist: report.pattern.gist == pattern.gist,
         sameness: choices.first_where(it => it.earlier == report.value)?.sameness,
       })

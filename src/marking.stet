@@ -13,7 +13,7 @@ import ./patterns { Pattern }
 import ./questions
 import ./ruling { Ruling, Sense }
 import ./run { Answer }
-import ./script { Bulletin, Fact, Given, Script, text_key }
+import ./script { Bulletin, Fact, Given, Script }
 import ./wording
 import ./wording { Gist }
 

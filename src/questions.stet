@@ -24,7 +24,7 @@ pub fn about(fact: Fact, updates: [Update]) -> List<Question> {
       }
 
       :reported(other) = updates[doubt.earlier_at] else panic("a doubt is about a report")
-      (first, second) = (other.value_key, report.value_key)
+      (first, second) = (other.caseless_value, report.caseless_value)
       if not asked.add((min(first, second), max(first, second), doubt.sameness)) { continue }
       found.push(Question {
         fact,

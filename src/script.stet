@@ -44,9 +44,6 @@ pub type Sameness = same | different
 // What the editor has said about two texts that matching takes for one value.
 pub data Choice { fact_id: Text, earlier: Value, later: Value, sameness: Sameness }
 
-// Texts that differ only in case and surrounding spaces need no choice.
-pub fn text_key(value: Str) -> Text { wording.caseless(value) }
-
 // `choices` are between this bulletin's values and earlier ones, so they give no later one away.
 pub data Bulletin { key id: Text, content: Content, choices: List<Choice> = [] }
 
@@ -69,13 +66,14 @@ pub ScriptV1 is store.Row
 
 pub fn Script.choices(self) -> List<Choice> { @bulletins.flat_map(it => copy it.choices) }
 
-// A choice is about two texts, wherever they are. So each bulletin gets those that it now needs,
-// and the rest are forgotten. If several are about one pair, the last prevails.
+// A choice is about two texts, wherever they are, and whatever their case and surrounding spaces.
+// So each bulletin gets those that it now needs, and the rest are forgotten. If several are about
+// one pair, the last prevails.
 pub fn Script.set_choices(edit self, choices: [Choice]) {
   var by_pair = Map<(Text, Text, Text), Sameness>()
   for Choice { fact_id, earlier, later, sameness } in choices {
-    by_pair[(fact_id, text_key(earlier), text_key(later))] = sameness
-    by_pair[(fact_id, text_key(later), text_key(earlier))] = sameness
+    by_pair[(fact_id, wording.caseless(earlier), wording.caseless(later))] = sameness
+    by_pair[(fact_id, wording.caseless(later), wording.caseless(earlier))] = sameness
   }
 
   var keys_by_fact = Map<Text, Map<Value, Text>>()
@@ -83,7 +81,7 @@ pub fn Script.set_choices(edit self, choices: [Choice]) {
     bulletin.choices.clear()
     for Statement { fact_id, given } in bulletin.content.statements {
       later = given?.value else continue
-      later_key = text_key(later)
+      later_key = wording.caseless(later)
       edit keys = keys_by_fact.get_or_insert(fact_id, Map())
       for earlier, earlier_key in keys {
         sameness = by_pair.get((fact_id, earlier_key, later_key)) else continue
