@@ -4,7 +4,7 @@ import ../../src/manuscripts { Manuscript }
 import ../../src/script { Label }
 import ./fact_grid { FactGrid }
 import ./squares { Square }
-import ./wires { with_unit }
+import ./values { Revision }
 
 pub view AnswerKey(manuscript: Manuscript) {
   live squares = manuscript.steps.map(steps => steps.map(step => Square.scripted(step)))
@@ -46,12 +46,4 @@ view StatementLine(label: Label, step: Step) {
       unit={label.unit}
     />
   </li>
-}
-
-pub view Revision(before: Text?, after: Text?, unit: Str) {
-  <span class="revision">
-    if before is some(value) { <del>{with_unit(value, unit)}</del> }
-    if before is not none and after is not none { " → " }
-    if after is some(value) { <strong>{with_unit(value, unit)}</strong> }
-  </span>
 }

@@ -7,7 +7,7 @@ import ../../src/manuscripts { Manuscript }
 import ../../src/script { Bulletin, Content, Label, Statement }
 import ../../src/writing
 import ./layout { DialogButtons, Field }
-import ./wires { with_unit }
+import ./values { with_unit }
 
 pub view NewBulletinDialog(manuscript: Manuscript, on.close) {
   live position = manuscript.bulletins.size

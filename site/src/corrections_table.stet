@@ -2,9 +2,9 @@
 import fields
 import extra/data_table
 import ../../src/results { CorrectionResult, Oversight }
-import ./answer_key { Revision }
 import ./figures { Bar, average_lingering, times_faced }
 import ./trainee_names { with_email }
+import ./values { Revision }
 
 // What the table sorts by. `position` finds the rest in the results.
 pub data CorrectionRow {

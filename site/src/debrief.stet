@@ -4,10 +4,10 @@ import ../../share/tally { Tally }
 import ../../share/verdict { Verdict }
 import ../../src/corrections { Faced }
 import ../../src/sitting { Sitting }
-import ./answer_key { Revision }
 import ./fact_grid { FactGrid }
 import ./squares { Square }
 import ./summaries { SavedSummary }
+import ./values { Revision }
 import ./verdicts { OutcomeLabel, label_of }
 import ./wires { WireCard }
 

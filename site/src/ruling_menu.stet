@@ -8,7 +8,7 @@ import ../../src/ruling { Sense }
 import ../../src/rulings
 import ../../src/script { Label }
 import ../../src/wordings { Wording }
-import ./wires { with_unit }
+import ./values { with_unit }
 
 pub view RulingMenu(drill_id: Str, label: Label, offers: [Mention], wording: Wording) {
   live decision = calls.deciding_on(wording.subject)

@@ -3,8 +3,8 @@ import ../../share/tally { Tally }
 import ../../src/history { Step }
 import ../../src/marking { Mark }
 import ./figures { Bar }
+import ./values { with_unit }
 import ./verdicts { VerdictLabel }
-import ./wires { with_unit }
 
 pub type Square = scripted(Step) | aired(Mark) | tallied(Tally, Step)
 

@@ -8,8 +8,8 @@ import widgets/combobox
 import ../../src/run { Answer }
 import ../../src/script { Fact, Label }
 import ../../src/sitting { Round, Sitting }
+import ./values { with_unit }
 import ./verdicts { VerdictLabel, explanation, ruling_note }
-import ./wires { with_unit }
 
 pub data Entry { number: Int, answers: List<Answer> }
 

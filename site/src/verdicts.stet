@@ -4,7 +4,7 @@ import ../../share/verdict { Verdict }
 import ../../src/corrections { Outcome }
 import ../../src/marking { Mark }
 import ../../src/ruling { Sense }
-import ./wires { with_unit }
+import ./values { with_unit }
 
 pub table label_of(verdict: Verdict) -> Str {
   :current        => "Current"
