@@ -2,7 +2,7 @@
 import fields
 import extra/data_table
 import ../../src/results { CorrectionResult, Oversight }
-import ./figures { Bar, average_lingering, times_faced }
+import ./figures { Bar, average_lingering, average_lingering_text, times_faced }
 import ./trainee_names { with_email }
 import ./values { Revision }
 
@@ -87,13 +87,7 @@ view CorrectionCell(drill_id: Str, found: CorrectionResult, field: Str) {
         description="{oversights.size} overlooked, {fumbled} fumbled, {caught} caught"
       />
     </div>
-    "lingering" => <span class="lingering">
-      if average_lingering(oversights) is some(average) {
-        "{average.to_fixed(1)} bulletins"
-      } else {
-        "—"
-      }
-    </span>
+    "lingering" => <span class="lingering">{average_lingering_text(oversights)}</span>
     else => <div class="oversights">
       for oversight in oversights {
         <OversightLink drill_id={drill_id} oversight={oversight}/>

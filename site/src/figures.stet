@@ -10,6 +10,11 @@ pub fn average_lingering(oversights: [Oversight]) -> F64? {
   F64(oversights.sum(oversight => oversight.lingering.bulletins)) / F64(oversights.size)
 }
 
+pub fn average_lingering_text(oversights: [Oversight]) -> Text {
+  average = average_lingering(oversights) else return "—"
+  "{average.to_fixed(1)} bulletins"
+}
+
 // Each part is a class, which gives its color, and a count.
 pub view Bar(parts: [(Literal, Int)], description: Str) {
   <div class="bar" role="img" aria-label={description} data-tip={description}>

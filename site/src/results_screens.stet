@@ -6,7 +6,7 @@ import ./corrections_table { CorrectionsTable }
 import ./debrief { Debrief }
 import ./drill_header { DrillHeader }
 import ./fact_grid { FactGrid }
-import ./figures { average_lingering, times_faced }
+import ./figures { average_lingering_text, times_faced }
 import ./layout { Shell }
 import ./progress { Progress }
 import ./squares { Square }
@@ -70,13 +70,7 @@ view Headlines(found: Results, bulletin_count: Int) {
     </div>
     <div>
       <dt>"An old fact lingers on average"</dt>
-      <dd>
-        if average_lingering(@oversights) is some(average) {
-          "{average.to_fixed(1)} bulletins"
-        } else {
-          "—"
-        }
-      </dd>
+      <dd>{average_lingering_text(@oversights)}</dd>
     </div>
   </dl>
 }
