@@ -56,17 +56,28 @@ pub view Shell(children: view()) in Layout {
     </header>
     <main class="flow">
       children()
-      // A rehearsal mustn't quote another's typing. If the list weren't drawn, a notice would.
-      if router.segments().last() == "rehearsal" {
-        <div hidden><drafts.UnsavedDrafts/></div>
-      } else {
-        <drafts.UnsavedDrafts/>
-      }
+      <UnsavedTyping/>
     </main>
   </div>
   <dialog.ConfirmDialog/>
   <toasts.ToastList/>
   <tooltips.Tooltips/>
+}
+
+// What's typed in a form stays on the device until it's saved. If that form is no longer on its
+// screen, this lists the typing, so that it can still be copied.
+view UnsavedTyping() {
+  // Every rehearsal of a drill has one address, so there the list would quote an earlier rehearsal,
+  // or another tab's, and NOTES.md forbids that. A screen can't tell its layout anything, so this
+  // goes by the address that rehearsal_screen.stet gives it.
+  live is_rehearsal = router.segments().last() == "rehearsal"
+
+  // The list is hidden and not left out, since without one Stet quotes the typing in a notice.
+  if @is_rehearsal {
+    <div hidden><drafts.UnsavedDrafts/></div>
+  } else {
+    <drafts.UnsavedDrafts/>
+  }
 }
 
 // An input and its label. If what's typed is refused, Stet puts the reason after the label, inside

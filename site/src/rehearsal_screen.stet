@@ -9,6 +9,7 @@ import ./drill_header { DrillHeader }
 import ./layout { Shell }
 import ./studio { Studio }
 
+// `UnsavedTyping`, in layout.stet, knows this screen by the end of its address.
 view RehearsalScreen(id: Text) at "/drills/{id}/rehearsal" in Shell {
   live manuscript = await Server.manuscripts.one(id)
   var restarts = 0
