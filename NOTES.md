@@ -21,7 +21,7 @@ There are none.
 ### Taking a drill
 - Bulletins are opened one at a time, in order, and no more than the drill has. The next stays hidden until the summary of this one is saved.
 - A summary belongs to the trainee who saved it, and has one answer for each of the drill's facts. They can only save it for the bulletin that they opened last, while the drill is open.
-- Nobody can change or remove a saved summary.
+- A trainee's unsaved typing outlasts a reload. Once a summary is saved, nobody can change or remove it.
 
 ### Marks
 - A summary is judged only against the bulletins that its trainee had opened by then. A lucky guess at a later value is *never reported*, unless an editor rules that it meant something else.
@@ -44,7 +44,7 @@ There are none.
 - A trainee can't tell that an answer is early until they have opened the bulletin that's named, and their marks are due.
 
 ### Rulings
-- A ruling changes nothing but its own wording's marks, in its own fact and drill, and removing it restores every mark exactly. It shows a trainee nobody else's words.
+- A ruling changes only its own wording's marks, in its own fact and drill, and removing it restores every mark exactly. It never changes a script, or shows a trainee anyone else's words.
 - A summary is marked as if there were no ruling if a bulletin up to it has given or listed the trainee's own words, or if none has yet given the words that the ruling names. Words are the same if marking can't tell them apart. Until a trainee has opened a bulletin that gives the ruling's words, they can't tell the ruling from none at all.
 - An editor who acts on a ruling, or on the lack of one, is told if that's no longer what stands, and nothing is overwritten. If it was made and removed again in the meantime, they may still rule.
 
@@ -61,10 +61,9 @@ There are none.
 - What an editor types in a dialog stays on their device until they save it or choose Cancel. Escape and a reload keep it.
 
 ### Taking a drill
-- Anyone who can reach the site and confirm an email address may join, as a trainee.
-- A trainee takes each drill once, and is told from the start how many bulletins there are, and what the fields are called.
+- A trainee is told from the start how many bulletins there are, and what the fields are called.
 - The editor chooses when a drill's trainees see their marks: at the end, which is the default, or after each summary.
-- Each summary starts as a copy of the trainee's last, and they may reread earlier bulletins. What they type outlasts a reload. No key saves it from a field, not even Enter.
+- Each summary starts as a copy of the trainee's last, and they may reread earlier bulletins. No key saves it from a field, not even Enter.
 - Once a trainee has typed two letters of a value that a released bulletin gave for that fact, its spelling is offered, whether or not it's still current. A value with a digit is never offered. When there's none to offer, nothing is shown or announced. Their browser holds those spellings before they're typed.
 - Closing a drill stops everyone where they are, and shows them their marks so far, but no more bulletins. If it's reopened, they go on from there. It isn't listed for those who hadn't started.
 - A fact's unit is only added to a bare number or range, such as "10", "-0.5" or "10-15". Any other value or answer is shown as it was written, even "10 to 15".
@@ -79,7 +78,6 @@ There are none.
 - A replaced value is still outdated with words of the name around it, or with the whole name in front as a label, even if that also fits the value that stands or one of its other wordings. It's current if the added words give the value that stands, as in "North and south lanes: north", or if it fits that value and only the editor's "Different value" sets the two apart.
 
 ### Results and replays
-- A correction or a withdrawal is *caught* if that field is current in the summary of its own bulletin, *overlooked* if it's outdated, and otherwise *fumbled*.
 - An overlooked fact *lingers* for as many bulletins in a row as that same old value stays in the summaries, counting the correction's own. If it outlives a second correction, both were overlooked. Going back to it later is outdated, but isn't lingering. One that's still on air counts for as long as it has lingered so far.
 - A drill's results count everyone who has saved the summary in question, even if they haven't finished or have since been promoted or disabled.
 - Wherever a drill's results name a trainee, the editor sees their email address too if someone else who started that drill has the same name, case and spacing aside. Trainees don't.
@@ -92,6 +90,5 @@ There are none.
 - A wording *needs a ruling* if it has none and is never reported somewhere, even if it's only early. Under each fact those come first, and then the rest, each with the most summaries first. Ties are in the order of their letters, case aside. The results say how many need one.
 - An editor may rule that a listed wording is Blank, is Never reported, or means one of its fact's values. Each value is offered once, in the words and with the number of the bulletin that first gave it. Any other ruling is refused. A ruling can be changed or removed in an open drill, a closed one or a draft, and the screen shows who made it and when.
 - A ruled wording is marked as the ruling's words would be in the same summary, or as a blank would, or as never reported. That goes for every trainee, for summaries saved before or after, and in rehearsal. Corrections, lingering and totals follow.
-- Where a ruling changed a mark, or which old value an outdated answer counts as, the summary says so once its marks are due, as in "An editor read this as 5.8". Trainees see no other sign of rulings. One that only makes an answer early isn't mentioned.
+- Where a ruling changed a mark, or which old value an outdated answer counts as, the summary says so once its marks are due, as in "An editor read this as 5.8". Trainees see no other sign of rulings, except in which answers are early.
 - An edit to a draft drops a ruling for good if it removes the fact, or leaves no bulletin giving the words that the ruling names.
-- Where an earlier release saved two rulings on what's now one wording, or two choices about what's now one pair of texts, only the last stands.
