@@ -52,7 +52,7 @@ To write a drill of your own, choose **New drill**, and try it with **Rehearsal*
 Anyone who can reach the site and confirm an email address may join as a trainee. Admins make editors on the People screen, and any admin can demote or disable another. NOTES.md has the rest of the rules.
 
 ## What's proved
-The compiler proves the rules in this section for every input. In short, a saved summary never changes, a trainee's drill screens tell them nothing of what their unopened bulletins say, and each summary is marked by the latest word in the bulletins so far. The proofs are about the server. What the page draws is only tested, and so is comparing two texts.
+The compiler proves the rules in this section for every input. In short, a saved summary never changes, the calls with which a trainee takes a drill give away nothing that their unopened bulletins say, and each summary is marked by the latest word in the bulletins so far. The proofs are about the server. What the page draws is only tested, and so is comparing two texts.
 
 These hold for every change that the server can make (src/state.stet):
 - A saved summary is never changed or removed.

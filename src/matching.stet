@@ -7,13 +7,13 @@ import ./wording
 pub type Fit = fits | clashes | unrelated
 
 // Whether a list whose two items share the rest may be turned round, as "Power and water off" is in
-// "Water and power off". Any other list fits in every order, whichever of these is asked for.
+// "Water and power off". One such as "Old Town and Quay" fits in any order under both of these.
 pub type Order =
   // For asking whether a trainee's answer says a value.
   | either_way
   // For all else. Between two bulletins, turning would make a published correction into a repeat
-  // that its editor never agreed to. And marking asks whether an answer has a value's own order, to
-  // tell that value from a part of it.
+  // that its editor never agreed to. meanings.stet needs to know whether an answer has a
+  // list's own order, to tell the list from a part of it. And a blank has no list to turn.
   | as_written
 
 pub fn compare(pattern: Pattern, answer: Str, order: Order) -> Fit {
